@@ -1,0 +1,138 @@
+// Straightens a path's outline, so that a place on it is a distance along it and a sideways
+// position, and maps such places back onto the caller's plan.
+
+import vectors { Vec2, vec2 }
+import ./span { Span }
+import ./units { Millimeters, to_meters, to_millimeters }
+
+// Meters on the caller's plan. The range has room for national grids and for UTM.
+pub type Coordinate = F64 where -1e7 <= it <= 1e7
+
+// A place on the plan, with x to the east and y to the north.
+pub data Point { x: Coordinate, y: Coordinate }
+
+// A line across a path, between its edges. Left and right are as the riders see them.
+pub data Section { left: Point, right: Point }
+
+// The part of an outline between this section and the next is folded, backward or missing.
+pub data BadOutline { section: Size }
+
+pub type Vector = Vec2<F64>
+
+// A section, both on the plan and on the straightened path.
+type Station { left: Vector, right: Vector, direction: Vector, along: Millimeters, span: Span }
+
+pub type Course { stations: List<Station> } where stations.size >= 2
+
+fn Point.vector(self) -> Vector { vec2<F64>(@x, @y) }
+
+fn Section.middle(self) -> Vector { @left.vector().mix(@right.vector(), 0.5) }
+
+fn Section.across(self) -> Vector { @left.vector() - @right.vector() }
+
+pub fn Course.new(outline: [Section]) -> Course fails BadOutline {
+  if outline.size < 2 { fail BadOutline { section: 0 } }
+
+  directions = travel_directions(outline)
+  var stations = List<Station>(), along = 0, middle = 0.0
+  for index, section in outline {
+    arriving = directions[max(index - 1, 0)]
+    leaving = directions[min(index, directions.size - 1)]
+    if index > 0 {
+      step = section.middle() - outline[index - 1].middle()
+      length = to_millimeters(arriving.dot(step))
+      if length <= 0 { fail BadOutline { section: index - 1 } }
+      along += length
+      middle += arriving.cross(step)
+    }
+
+    // A section may be askew, as at a corner, so the width is measured square to the riders.
+    half = min(arriving.cross(section.across()), leaving.cross(section.across())) / 2.0
+    span = Span { right: to_millimeters(middle - half), left: to_millimeters(middle + half) }
+    if span.width() <= 0 { fail BadOutline { section: min(index, outline.size - 2) } }
+
+    (left, right) = (section.left.vector(), section.right.vector())
+    stations.push(Station { left, right, direction: leaving, along, span })
+  }
+
+  Course { stations }
+}
+
+// Returns the direction of travel from each section to the next. Riders go straight on unless both
+// edges turn the same way, so a bay on one side doesn't pull them toward it.
+fn travel_directions(outline: [Section]) -> List<Vector> {
+  across = outline[0].across().normalize_or_zero()
+  var direction = vec2(across.y, -across.x), directions = List<Vector>()
+  for index in 0..outline.size - 1 {
+    (from, to) = (outline[index], outline[index + 1])
+    left = (to.left.vector() - from.left.vector()).normalize_or_zero()
+    right = (to.right.vector() - from.right.vector()).normalize_or_zero()
+    if not [left, right].all(
+      edge => edge.cross(from.across()) > 0.0 and edge.cross(to.across()) > 0.0
+    ) {
+      fail BadOutline { section: index }
+    }
+
+    if direction.cross(left) * direction.cross(right) > 0.0 {
+      direction = if direction.dot(left) > direction.dot(right) { left } else { right }
+    }
+
+    directions.push(direction)
+  }
+
+  directions
+}
+
+pub fn Course.length(self) -> Millimeters { @stations[@stations.size - 1].along }
+
+// Returns the station that begins the piece of the path that's nearest to a distance along it.
+fn Course.piece_at(self, along: Millimeters) -> Size {
+  (@stations.partition_point(station => station.along <= along) - 1).clamp(0, @stations.size - 2)
+}
+
+// Beyond its ends, a path keeps the width that it has there.
+fn Course.span_at(self, along: Millimeters) -> Span {
+  piece = @piece_at(along)
+  (from, to) = (@stations[piece], @stations[piece + 1])
+  length = to.along - from.along
+  part = F64((along - from.along).clamp(0, length)) / F64(length)
+  Span {
+    right: from.span.right + to_millimeters(to_meters(to.span.right - from.span.right) * part),
+    left: from.span.left + to_millimeters(to_meters(to.span.left - from.span.left) * part),
+  }
+}
+
+// Returns the part of the width that's paved all the way from one distance to another.
+pub fn Course.room(self, from: Millimeters, to: Millimeters) -> Span {
+  var room = @span_at(from).intersection(@span_at(to))
+  for station in @stations[@piece_at(from) + 1..] {
+    if station.along >= to { break }
+    room = room.intersection(station.span)
+  }
+
+  room
+}
+
+// Returns the width of the widest thing of this length that can travel the whole path.
+pub fn Course.clearance(self, length: Millimeters) -> Millimeters {
+  // The tightest place always has one end of the thing at a station.
+  var least = @stations[0].span.width()
+  for station in @stations {
+    least = min(least, @room(station.along - length, station.along).width())
+    least = min(least, @room(station.along, station.along + length).width())
+  }
+
+  least
+}
+
+// Returns where a place is on the plan. Beyond its ends, a path goes straight on.
+pub fn Course.locate(self, along: Millimeters, sideways: Millimeters) -> Vector {
+  piece = @piece_at(along)
+  (from, to) = (@stations[piece], @stations[piece + 1])
+  inside = along.clamp(from.along, to.along)
+  part = F64(inside - from.along) / F64(to.along - from.along)
+  span = @span_at(inside)
+  leftward = F64(sideways - span.right) / F64(span.width())
+  place = from.right.mix(to.right, part).mix(from.left.mix(to.left, part), leftward)
+  place + from.direction * to_meters(along - inside)
+}

@@ -1,0 +1,56 @@
+import ./outlines { eastward, section, straight }
+
+fn is_near(place: Vector, x: F64, y: F64) -> Bool { (place - vec2(x, y)).length() < 0.002 }
+
+test "a straight path keeps its measurements, and goes straight on beyond its ends" {
+  course = Course.new(straight(50.0, 2.0))
+  expect course.length() == 50_000
+  expect course.room(-5000, 60_000) == Span { right: -1000, left: 1000 }
+  expect is_near(course.locate(10_000, 500), 10.0, 1.5)
+  expect is_near(course.locate(-1000, 0), -1.0, 1.0)
+  expect is_near(course.locate(52_000, 0), 52.0, 1.0)
+}
+
+test "a bay on one side adds room there, and doesn't bend the riders' lines" {
+  course =
+    Course.new(eastward([(0.0, 0.0, 2.0), (10.0, 0.0, 2.0), (10.1, 0.0, 5.0), (20.0, 0.0, 5.0)]))
+  expect course.length() == 20_000
+  expect course.room(11_000, 13_000) == Span { right: -1000, left: 4000 }
+  expect course.room(9000, 13_000) == Span { right: -1000, left: 1000 }
+  along = each(5000, 10_050, 15_000)
+  expect is_near(course.locate(along, 0), to_meters(along), 1.0)
+}
+
+test "the room over a stretch is that of its narrowest place" {
+  course = Course.new(eastward([(0.0, 0.0, 3.0), (10.0, 1.0, 2.0), (20.0, 0.0, 3.0)]))
+  expect course.room(0, 5000).width() == 2000
+  expect course.room(5000, 15_000).width() == 1000
+  expect course.clearance(2000) == 1000
+}
+
+test "a chicane has less clearance for a long bike than its width suggests" {
+  course =
+    Course.new(eastward([(0.0, 0.0, 2.0), (0.1, 0.0, 3.5), (2.0, 0.0, 3.5), (2.1, 1.5, 3.5)]))
+  expect course.clearance(1000) == 2000
+  expect course.clearance(2600) == 500
+}
+
+test "a path keeps its width around a mitered corner" {
+  course = Course.new([
+    section(0.0, 2.0, 0.0, 0.0),
+    section(18.0, 2.0, 20.0, 0.0),
+    section(18.0, 20.0, 20.0, 20.0),
+  ])
+
+  expect course.length() == 38_000
+  expect course.room(0, 38_000) == Span { right: -1000, left: 1000 }
+  expect is_near(course.locate(29_000, 0), 19.0, 11.0)
+}
+
+test "an outline that's too short, mirrored or folded back is refused" {
+  expect Course.new([]) fails BadOutline { section: 0 }
+  expect Course.new(eastward([(0.0, 0.0, 2.0)])) fails BadOutline { section: 0 }
+  expect Course.new(straight(10.0, each(-2.0, 0.0, 0.0001))) fails BadOutline { section: 0 }
+  folded = eastward([(0.0, 0.0, 2.0), (9.0, 0.0, 2.0), (each(5.0, 9.0), 0.0, 2.0)])
+  expect Course.new(folded) fails BadOutline { section: 1 }
+}

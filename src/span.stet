@@ -1,0 +1,13 @@
+import ./units { Millimeters }
+
+// A part of a path's width. Sideways positions grow toward the riders' left.
+pub data Span { right: Millimeters, left: Millimeters }
+
+pub fn Span.width(self) -> Millimeters { @left - @right }
+
+pub fn Span.contains(self, other: Span) -> Bool { @right <= other.right and other.left <= @left }
+
+// The result has a negative width if the two have nothing in common.
+pub fn Span.intersection(self, other: Span) -> Span {
+  Span { right: max(@right, other.right), left: min(@left, other.left) }
+}

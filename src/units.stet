@@ -1,0 +1,16 @@
+// The simulation counts in whole numbers, so that whether two bikes touch has an exact answer.
+// Callers see meters and meters per second.
+
+pub type Millimeters = Int
+
+// Tenths of a second. Signal plans are written in these, and the simulation takes one step in each.
+pub type Tenths = Size
+
+// Millimeters in a tenth of a second, up to the 45 km/h of the fastest electric bikes.
+pub type Speed = Int where 0 <= it <= 1250
+
+pub fn to_meters(length: Millimeters) -> F64 { F64(length) / 1000.0 }
+
+pub fn to_millimeters(meters: F64) -> Millimeters {
+  (meters * 1000.0).round().to_int() else panic("coordinates have a limited range")
+}
