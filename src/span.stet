@@ -11,3 +11,6 @@ pub fn Span.contains(self, other: Span) -> Bool { @right <= other.right and othe
 pub fn Span.intersection(self, other: Span) -> Span {
   Span { right: max(@right, other.right), left: min(@left, other.left) }
 }
+
+// Spans that only touch don't overlap.
+pub fn Span.overlaps(self, other: Span) -> Bool { @right < other.left and other.right < @left }

@@ -1,0 +1,80 @@
+// The riders on one path. Other modules decide where riders would like to go, but only this one
+// moves them, and it cuts short any move that would hit a bike or an edge.
+
+import ./course { Course }
+import ./rider { Rider }
+import ./units { Millimeters, Speed }
+
+spec fn are_apart(a: Rider, b: Rider) -> Bool {
+  a.front <= b.front - b.bike.length
+    or b.front <= a.front - a.bike.length
+    or a.right + a.bike.width <= b.right
+    or b.right + b.bike.width <= a.right
+}
+
+pub type Traffic { pub readonly course: Course, pub readonly riders: List<Rider> = [] }
+  // Nobody rides through another bike, or off the path.
+  claim every i in 0..@riders.size {
+    every j in 0..@riders.size { i == j or are_apart(@riders[i], @riders[j]) }
+  }
+  claim every rider in @riders { is_on_path(rider, @course) }
+
+fn is_on_path(rider: Rider, course: Course) -> Bool {
+  course.room(rider.rear(), rider.front).contains(rider.body())
+}
+
+fn collide(a: Rider, b: Rider) -> Bool { a.is_alongside(b) and a.body().overlaps(b.body()) }
+
+pub fn Traffic.new(take course: Course) -> Traffic { Traffic { course } }
+
+// Adds a rider if their place is free, and returns whether it was.
+pub fn Traffic.admit(edit self, rider: Rider) -> Bool {
+  claim @riders == if result { old @riders + [rider] } else { old @riders }
+
+  if not is_on_path(rider, @course) or @riders.any(other => collide(rider, other)) { return false }
+  @riders.push(rider)
+  true
+}
+
+// Moves a rider sideways, unless a bike or an edge is in the way.
+pub fn Traffic.shift(edit self, index: Size, right: Millimeters) {
+  require index < @riders.size
+
+  shifted = Rider { ..@riders[index], right }
+  if not is_on_path(shifted, @course) { return }
+  for at, other in @riders {
+    if at != index and collide(shifted, other) { return }
+  }
+
+  @riders[index] = shifted
+}
+
+// Moves a rider forward for one step, at this speed or as near to it as there's room for.
+pub fn Traffic.roll(edit self, index: Size, wanted: Speed) {
+  require index < @riders.size
+
+  rider = @riders[index]
+  var speed = wanted
+  for at, other in @riders {
+    invariant every seen in @riders[..at] {
+      if seen.rear() >= rider.front and seen.body().overlaps(rider.body()) {
+        rider.front + speed <= seen.rear()
+      }
+    }
+
+    if other.rear() >= rider.front and other.body().overlaps(rider.body()) {
+      speed = min(speed, other.rear() - rider.front)
+    }
+  }
+
+  rolled = Rider { ..rider, front: rider.front + speed, speed }
+  @riders[index] = if is_on_path(rolled, @course) { rolled } else { Rider { ..rider, speed: 0 } }
+}
+
+// Removes the riders who are wholly past the end of the path, and returns how many there were.
+pub fn Traffic.release(edit self) -> Size {
+  before = @riders.size
+  end = @course.length()
+  @riders.retain(rider => rider.rear() < end)
+  before - @riders.size
+}
