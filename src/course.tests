@@ -1,4 +1,4 @@
-import ./outlines { eastward, section, straight }
+import ./samples { eastward, section, straight }
 
 fn is_near(place: Vector, x: F64, y: F64) -> Bool { (place - vec2(x, y)).length() < 0.002 }
 

@@ -12,6 +12,15 @@ pub table Bike | length: Millimeters | width: Millimeters | acceleration: Speed 
 // Riders are numbered from 0, in the order that they arrive.
 pub type RiderId = Size
 
+// A rider who's slower than this is queuing.
+const walking_pace = 120
+
+// What a rider means to do, which those nearby can see.
+pub data Intent {
+  // Where the rider is steering the right side of their bike.
+  line: Millimeters = 0,
+}
+
 // On the straightened path, a rider is a rectangle that stays parallel to the direction of travel.
 pub data Rider {
   id: RiderId,
@@ -21,6 +30,7 @@ pub data Rider {
   front: Millimeters = 0,
   right: Millimeters = 0,
   speed: Speed = 0,
+  intent: Intent = Intent {},
 }
 
 pub fn Rider.rear(self) -> Millimeters { @front - @bike.length }
@@ -38,3 +48,13 @@ pub fn Rider.body(self) -> Span { @body_at(@right) }
 pub fn Rider.is_alongside(self, other: Rider) -> Bool {
   @rear() < other.front and other.rear() < @front
 }
+
+// The part of the width that the rider covers on the way to their line.
+pub fn Rider.strip(self) -> Span { @body().hull(@body_at(@intent.line)) }
+
+// Of two who are level, the one who arrived later counts as behind.
+pub fn Rider.is_behind(self, other: Rider) -> Bool {
+  @front < other.front or (@front == other.front and @id > other.id)
+}
+
+pub fn Rider.is_rolling(self) -> Bool { @speed >= walking_pace }

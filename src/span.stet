@@ -14,3 +14,8 @@ pub fn Span.intersection(self, other: Span) -> Span {
 
 // Spans that only touch don't overlap.
 pub fn Span.overlaps(self, other: Span) -> Bool { @right < other.left and other.right < @left }
+
+// Returns the least span that contains both.
+pub fn Span.hull(self, other: Span) -> Span {
+  Span { right: min(@right, other.right), left: max(@left, other.left) }
+}

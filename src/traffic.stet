@@ -2,7 +2,7 @@
 // moves them, and it cuts short any move that would hit a bike or an edge.
 
 import ./course { Course }
-import ./rider { Rider }
+import ./rider { Intent, Rider }
 import ./units { Millimeters, Speed }
 
 spec fn are_apart(a: Rider, b: Rider) -> Bool {
@@ -34,6 +34,12 @@ pub fn Traffic.admit(edit self, rider: Rider) -> Bool {
   if not is_on_path(rider, @course) or @riders.any(other => collide(rider, other)) { return false }
   @riders.push(rider)
   true
+}
+
+pub fn Traffic.set_intent(edit self, index: Size, intent: Intent) {
+  require index < @riders.size
+
+  @riders[index].intent = intent
 }
 
 // Moves a rider sideways, unless a bike or an edge is in the way.

@@ -1,15 +1,11 @@
-import ./outlines { eastward, straight }
+import ./samples { eastward, straight, traffic_on }
 
 fn rider_at(front: Millimeters, right: Millimeters) -> Rider {
   Rider { id: 0, bike: :ordinary, cruising: 500, front, right }
 }
 
 // The path's edges are at -1000 and 1000.
-fn traffic_of(riders: [Rider]) -> Traffic {
-  var traffic = Traffic.new(Course.new(straight(20.0, 2.0)))
-  for rider in riders { expect traffic.admit(rider) }
-  traffic
-}
+fn traffic_of(riders: [Rider]) -> Traffic { traffic_on(straight(20.0, 2.0), riders) }
 
 test "a rider is only admitted to a free place on the path" {
   var traffic = traffic_of([rider_at(0, -1000)])

@@ -1,0 +1,64 @@
+// How fast a rider can safely go, given what's ahead.
+
+import ./course { Course }
+import ./rider { Rider }
+import ./units { Millimeters, Speed, Tenths }
+
+// The speed that's lost in a step. Riders plan for 1.5 m/s², and manage 4 m/s² when surprised.
+const easy_braking = 15
+pub const hard_braking = 40
+
+// The space that's left to the bike in front when standing, and the time on top of it when riding.
+pub const standing_gap = 250
+const headway = 7
+
+// How much slower a rider goes than a neighbor, to fall in behind them.
+const drop_back = 100
+
+pub fn braking_distance(speed: Speed) -> Millimeters { speed * speed / (2 * easy_braking) }
+
+// Returns the highest speed that can be kept for a while, and then lost within the distance.
+fn speed_to_stop_within(distance: Millimeters, delay: Tenths) -> Int {
+  lag = easy_braking * delay
+  (lag * lag + 2 * easy_braking * max(distance, 0)).isqrt() - lag
+}
+
+// Returns the highest speed at which a rider stays behind a leader, or gets behind them.
+pub fn speed_behind(rider: Rider, leader: Rider) -> Int {
+  gap = leader.rear() - rider.front
+  if gap < 0 { return max(leader.speed - drop_back, 0) }
+  speed_to_stop_within(gap - standing_gap + braking_distance(leader.speed), headway)
+}
+
+// Whether two riders could be in the same line without either having to brake hard.
+pub fn can_share_line(a: Rider, b: Rider) -> Bool {
+  (follower, leader) = if a.is_behind(b) { (a, b) } else { (b, a) }
+  not a.is_alongside(b) and speed_behind(follower, leader) >= follower.speed - easy_braking
+}
+
+// Returns the highest speed that keeps a rider clear of those ahead, and lets them merge.
+pub fn speed_in_traffic(rider: Rider, others: [Rider]) -> Speed {
+  // In a queue, a rider who's in a neighbor's way goes first. If they waited to let someone else
+  // in, all three could end up waiting for each other.
+  is_in_the_way =
+    others.any(other => other.is_alongside(rider) and other.strip().overlaps(rider.body()))
+
+  var speed: Int = rider.cruising
+  for other in others {
+    if not rider.is_behind(other) or not rider.strip().overlaps(other.strip()) { continue }
+    if rider.strip().overlaps(other.body()) or other.is_rolling() or not is_in_the_way {
+      speed = min(speed, speed_behind(rider, other))
+    }
+  }
+
+  speed
+}
+
+// Returns the rider's speed for the next step, which is as near to a limit as their legs, their
+// brakes and the edges of the path allow.
+pub fn next_speed(rider: Rider, limit: Speed, course: Course) -> Speed {
+  slowest = max(rider.speed - hard_braking, 0)
+  speed = limit.clamp(slowest, rider.speed + rider.bike.acceleration)
+  room = course.room(rider.rear(), rider.front + speed + braking_distance(speed))
+  if room.contains(rider.body()) { speed } else { slowest }
+}

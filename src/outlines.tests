@@ -1,17 +1,0 @@
-// Outlines for the other tests to use.
-
-import ./course { Point, Section }
-
-pub fn section(left_x: F64, left_y: F64, right_x: F64, right_y: F64) -> Section {
-  Section { left: Point { x: left_x, y: left_y }, right: Point { x: right_x, y: right_y } }
-}
-
-// Each row has an x, and the y of the right edge and of the left edge there.
-pub fn eastward(rows: [(F64, F64, F64)]) -> List<Section> {
-  rows.map(((x, right, left)) => section(x, left, x, right))
-}
-
-// A path that runs east from the origin, with its right edge on the x axis.
-pub fn straight(length: F64, width: F64) -> List<Section> {
-  eastward([(0.0, 0.0, width), (length, 0.0, width)])
-}

@@ -1,0 +1,40 @@
+import ./samples { cruiser, eastward, straight, traffic_on }
+
+// Rides for some steps, in which nobody may lose speed faster than brakes allow.
+fn ride_for(edit traffic: Traffic, steps: Size) {
+  for _ in 0..steps {
+    speeds = traffic.riders.map(rider => rider.speed)
+    ride_all(edit traffic)
+    for index, rider in traffic.riders {
+      expect rider.speed >= speeds[index] - following.hard_braking
+    }
+  }
+}
+
+test "a lone rider speeds up to their cruising speed, and keeps right" {
+  var traffic = traffic_on(straight(100.0, 2.0), [Rider { ..cruiser(0, 0, 300, 500), speed: 0 }])
+  ride_for(edit traffic, 10)
+  expect traffic.riders[0].speed == 100
+  ride_for(edit traffic, 90)
+  expect traffic.riders[0].speed == 500 and traffic.riders[0].right == -900
+}
+
+test "a fast rider settles in behind a slow one on a narrow path" {
+  riders = [cruiser(0, 60_000, -400, 300), cruiser(1, 0, -400, each(600, 1250))]
+  var traffic = traffic_on(straight(500.0, 1.0), riders)
+  ride_for(edit traffic, 600)
+  expect traffic.riders[1].speed == 300
+  expect 1500 < traffic.riders[0].rear() - traffic.riders[1].front < 2500
+}
+
+test "two riders who are level merge for a narrowing without stopping" {
+  right = each(0.0, 0.5, 1.0)
+  outline = eastward([(0.0, 0.0, 2.0), (40.0, 0.0, 2.0), (each(40.1, 50.0), right, right + 1.0)])
+  var traffic = traffic_on(outline, [cruiser(0, 0, -900, 500), cruiser(1, 0, 0, 500)])
+  for _ in 0..150 {
+    ride_for(edit traffic, 1)
+    expect traffic.riders.all(rider => rider.speed >= 300)
+  }
+
+  expect traffic.riders.all(rider => rider.rear() > 50_000)
+}

@@ -1,0 +1,37 @@
+// Outlines and riders for the other tests to use.
+
+import ./course { Course, Point, Section }
+import ./rider { Bike, Intent, Rider, RiderId }
+import ./traffic { Traffic }
+import ./units { Millimeters, Speed }
+
+pub fn section(left_x: F64, left_y: F64, right_x: F64, right_y: F64) -> Section {
+  Section { left: Point { x: left_x, y: left_y }, right: Point { x: right_x, y: right_y } }
+}
+
+// Each row has an x, and the y of the right edge and of the left edge there.
+pub fn eastward(rows: [(F64, F64, F64)]) -> List<Section> {
+  rows.map(((x, right, left)) => section(x, left, x, right))
+}
+
+// A path that runs east from the origin, with its right edge on the x axis.
+pub fn straight(length: F64, width: F64) -> List<Section> {
+  eastward([(0.0, 0.0, width), (length, 0.0, width)])
+}
+
+// A rider who's holding their line, at their cruising speed.
+pub fn cruiser(
+  id: RiderId,
+  front: Millimeters,
+  right: Millimeters,
+  speed: Speed,
+  bike: Bike = :ordinary,
+) -> Rider {
+  Rider { id, bike, cruising: speed, front, right, speed, intent: Intent { line: right } }
+}
+
+pub fn traffic_on(outline: [Section], riders: [Rider]) -> Traffic {
+  var traffic = Traffic.new(Course.new(outline))
+  for rider in riders { expect traffic.admit(rider) }
+  traffic
+}

@@ -1,0 +1,79 @@
+// Where a rider can go sideways. A line is a sideways position for the right side of a bike.
+
+import ./course { Course }
+import ./following
+import ./rider { Rider }
+import ./span { Span }
+import ./units { Millimeters }
+
+// The space that riders like to have beside them, to another bike and to an edge.
+pub const elbow_room = 200
+pub const edge_room = 100
+
+// A bike has to fit a path with this much length to spare, or it couldn't find its way through.
+pub const least_sight = 500
+
+// Returns how far ahead a rider looks for a narrowing. Even from a standstill, that leaves the
+// longest bike room to pull clear of a neighbor before it has to merge.
+pub fn sight(rider: Rider) -> Millimeters {
+  3500 + 30 * rider.speed + following.braking_distance(rider.speed)
+}
+
+// Returns the part of the width that's open for as far as the rider looks. Where the path winds too
+// much for any one line to last that long, the rider looks less far.
+pub fn room_ahead(rider: Rider, course: Course) -> Span {
+  var distance = sight(rider)
+  loop {
+    room = course.room(rider.rear(), rider.front + distance)
+    if room.width() >= rider.bike.width or distance <= least_sight { return room }
+    distance /= 2
+  }
+}
+
+// Returns the line that's nearest to a wanted one, of those that keep the bike within a span.
+pub fn nearest_line(rider: Rider, wanted: Millimeters, span: Span) -> Millimeters {
+  require span.width() >= rider.bike.width
+
+  wanted.clamp(span.right, span.left - rider.bike.width)
+}
+
+pub fn keep_right(rider: Rider, room: Span) -> Millimeters {
+  room.right + min(edge_room, (room.width() - rider.bike.width) / 2)
+}
+
+// Returns the part of the room that a rider can move into without cutting anyone off.
+pub fn free_band(rider: Rider, others: [Rider], room: Span, clearance: Millimeters) -> Span {
+  var band = room
+  for other in others {
+    if other.body().overlaps(rider.body()) or following.can_share_line(rider, other) { continue }
+    if other.right < rider.right {
+      band.right = max(band.right, other.strip().left + clearance)
+    } else {
+      band.left = min(band.left, other.strip().right - clearance)
+    }
+  }
+
+  band
+}
+
+// Returns the line to aim for, given the one that a rider would like. A rider whose own line runs
+// out aims for the open room even if it's taken, which tells the others to let them in.
+pub fn line_toward(rider: Rider, wanted: Millimeters, others: [Rider], room: Span) -> Millimeters {
+  band = free_band(rider, others, room, elbow_room)
+  if room.contains(rider.body()) and band.width() >= rider.bike.width {
+    nearest_line(rider, wanted, band)
+  } else {
+    nearest_line(rider, rider.right, room)
+  }
+}
+
+// Returns the rider's sideways position after one step toward their line. They wait until the whole
+// way there is clear, or two who came from opposite sides would jam the mouth of a narrowing.
+pub fn next_right(rider: Rider, others: [Rider]) -> Millimeters {
+  if others.any(other => other.is_alongside(rider) and other.body().overlaps(rider.strip())) {
+    return rider.right
+  }
+
+  most = 40 + rider.speed / 10  // A rider who's standing can still shuffle.
+  rider.right + (rider.intent.line - rider.right).clamp(-most, most)
+}
