@@ -14,3 +14,7 @@ pub fn to_meters(length: Millimeters) -> F64 { F64(length) / 1000.0 }
 pub fn to_millimeters(meters: F64) -> Millimeters {
   (meters * 1000.0).round().to_int() else panic("coordinates have a limited range")
 }
+
+pub fn to_meters_per_second(speed: Speed) -> F64 { to_meters(speed * 10) }
+
+pub fn to_speed(meters_per_second: F64) -> Speed { to_millimeters(meters_per_second / 10.0) }

@@ -1,0 +1,40 @@
+import math { pi }
+import ./src/samples { section, straight }
+
+fn is_near(a: F64, b: F64) -> Bool { (a - b).abs() < 0.002 }
+
+test "a rider is reported on the caller's plan, until they leave it" {
+  northward = [section(8.0, 20.0, 10.0, 20.0), section(8.0, 70.0, 10.0, 70.0)]
+  var junction = Junction.new([CyclePath { outline: northward }])
+  id = junction.add_rider(0, :cargo, 4.0)
+
+  frame = junction.advance(50)
+  expect frame.time == 50 and frame.positions.size == 1
+  seen = frame.positions[0]
+  expect seen.rider == id and seen.bike == :cargo and seen.speed == 4.0
+  expect is_near(seen.x, 9.4) and is_near(seen.y, 38.7) and is_near(seen.heading, pi / 2.0)
+
+  expect junction.advance(100).positions.is_empty()
+  expect junction.path_totals()[0].finished == 1
+}
+
+test "riders who find no room wait outside, and get on in the order that they came" {
+  var junction = Junction.new([CyclePath { outline: straight(200.0, 1.0) }])
+  for _ in 0..10 { _ = junction.add_rider(0, :ordinary, 5.0) }
+  _ = junction.advance(1)
+  expect junction.path_totals()[0] is PathTotals { outside: 9, riding: 1, finished: 0, .. }
+
+  positions = junction.advance(200).positions
+  expect positions.sorted_by(seen => -seen.x).map(seen => seen.rider)
+    == [0, 1, 2, 3, 4, 5, 6, 7, 8, 9]
+}
+
+test "a bad outline, an unknown path and a bike that can't get through are refused" {
+  narrow = CyclePath { outline: straight(50.0, 0.9) }
+  expect Junction.new([narrow, CyclePath { outline: [] }]) fails :bad_outline(1, 0)
+
+  var junction = Junction.new([narrow])
+  expect junction.add_rider(1, :ordinary, 5.0) fails :no_such_path(1)
+  expect junction.add_rider(0, :cargo, 5.0) fails :too_narrow(0, :cargo)
+  expect junction.add_rider(0, :ordinary, 5.0) == 0
+}

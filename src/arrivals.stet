@@ -1,0 +1,37 @@
+// Brings riders onto the start of a path.
+
+import ./following
+import ./rider { Intent, Rider }
+import ./steering
+import ./traffic { Traffic }
+
+// Puts a rider at the start of the path, as far right as there's a safe gap. Returns false if there
+// is none.
+pub fn enter(edit traffic: Traffic, arrival: Rider) -> Bool {
+  room = steering.room_ahead(Rider { ..arrival, speed: arrival.cruising }, traffic.course)
+  var lines = traffic.riders.map(other => other.strip().left + steering.elbow_room)
+  lines.push(steering.keep_right(arrival, room))
+  lines.retain(line => room.contains(arrival.body_at(line)))
+  lines.sort()
+  lines.dedup()
+  for line in lines {
+    placed = Rider { ..arrival, right: line, intent: Intent { line } }
+    if at_safe_speed(placed, traffic.riders) is some(rider) { return traffic.admit(rider) }
+  }
+
+  false
+}
+
+// Returns none if the rider would have to be slower than someone they're following. Letting them in
+// would slow the next even more, and start a queue that the path didn't cause.
+fn at_safe_speed(rider: Rider, others: [Rider]) -> Rider? {
+  var speed = rider.cruising
+  for other in others {
+    if not other.strip().overlaps(rider.body()) { continue }
+    safe = following.speed_behind(rider, other)
+    if other.is_alongside(rider) or safe < min(other.speed, rider.cruising) { return none }
+    speed = min(speed, safe)
+  }
+
+  Rider { ..rider, speed }
+}
