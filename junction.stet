@@ -2,6 +2,7 @@
 // the time, and draws what comes back.
 
 import ./src/course { Course, Section }
+import ./src/demand { Arrival, Demand, Mix }
 import ./src/rider { Bike, Rider, RiderId }
 import ./src/route { Route }
 import ./src/units { Tenths }
@@ -10,6 +11,7 @@ import ./src/units { Tenths }
 pub data CyclePath {
   // Lines across the path, in the order that riders pass them. The edges run straight between them.
   outline: List<Section>,
+  mix: Mix = Mix {},
 }
 
 // Meters per second, from 7.2 to 45 km/h.
@@ -56,17 +58,30 @@ pub data PathTotals {
   finished: Size,
 }
 
-pub type Junction { routes: List<Route>, now: Tenths = 0, next_rider: RiderId = 0 }
+pub type Junction {
+  routes: List<Route>,
+  demands: List<Demand>,
+  now: Tenths = 0,
+  next_rider: RiderId = 0,
+}
 
-export fn Junction.new(paths: [CyclePath]) -> Junction fails Problem {
+// Begins with empty paths, at time 0. The same seed and mixes bring the same riders at the same
+// times, whatever the layout.
+export fn Junction.new(paths: [CyclePath], seed: Int = 0) -> Junction fails Problem {
   var routes = List<Route>()
   for index, path in paths { routes.push(build_route(index, path)) }
-  Junction { routes }
+  demands = List.filled_by(paths.size, index => Demand.new(paths[index].mix, seed, index))
+  Junction { routes, demands }
 }
 
 fn build_route(index: Size, path: CyclePath) -> Route fails Problem {
   course = Course.new(path.outline) catch e { fail :bad_outline(index, e.section) }
-  Route.new(course)
+  route = Route.new(course)
+  for bike in Bike.all {
+    if path.mix.per_hour(bike) > 0.0 and not route.fits(bike) { fail :too_narrow(index, bike) }
+  }
+
+  route
 }
 
 // Has one rider arrive at the start of a path now.
@@ -75,8 +90,12 @@ export fn Junction.add_rider(edit self, path: Size, bike: Bike, speed: CruisingS
   claim if fails { identical(self, old self) }
 
   @check_fit(path, bike)
+  @receive(path, Arrival { bike, cruising: units.to_speed(speed) })
+}
+
+fn Junction.receive(edit self, path: Size, arrival: Arrival) -> RiderId {
   id = @next_rider
-  @routes[path].add(Rider { id, bike, cruising: units.to_speed(speed) })
+  @routes[path].add(Rider { id, bike: arrival.bike, cruising: arrival.cruising })
   @next_rider += 1
   id
 }
@@ -88,12 +107,17 @@ fn Junction.check_fit(self, path: Size, bike: Bike) fails Problem {
 
 // Simulates some tenths of a second. One long call does just the same as many short ones.
 export fn Junction.advance(edit self, tenths: Tenths) -> Frame {
-  for _ in 0..tenths {
-    for edit route in @routes { route.step() }
-    @now += 1
+  for _ in 0..tenths { @step() }
+  Frame { time: @now, positions: @positions() }
+}
+
+fn Junction.step(edit self) {
+  for path in 0..@routes.size {
+    if @demands[path].draw() is some(arrival) { _ = @receive(path, arrival) }
+    @routes[path].step()
   }
 
-  Frame { time: @now, positions: @positions() }
+  @now += 1
 }
 
 fn Junction.positions(self) -> List<Position> {

@@ -38,3 +38,20 @@ test "a bad outline, an unknown path and a bike that can't get through are refus
   expect junction.add_rider(0, :cargo, 5.0) fails :too_narrow(0, :cargo)
   expect junction.add_rider(0, :ordinary, 5.0) == 0
 }
+
+test "a mix is refused only if it has a bike that can't get through" {
+  outline = straight(50.0, 0.9)
+  expect Junction.new([CyclePath { outline, mix: Mix { cargo: 1.0 } }]) fails :too_narrow(0, :cargo)
+  expect Junction.new([CyclePath { outline, mix: Mix { electric: 1.0 } }]) succeeds
+}
+
+fn bikes_after_a_minute(width: F64) -> List<Bike> {
+  mix = Mix { ordinary: 600.0, electric: 300.0, cargo: 200.0 }
+  var junction = Junction.new([CyclePath { outline: straight(900.0, width), mix }], 5)
+  junction.advance(600).positions.map(seen => seen.bike)
+}
+
+test "two layouts with the same seed get the same riders" {
+  expect bikes_after_a_minute(2.0).size > 10
+  expect bikes_after_a_minute(2.0) == bikes_after_a_minute(4.0)
+}

@@ -3,10 +3,11 @@ import ./units { Millimeters, Speed }
 
 // A bike's width includes the rider's elbows. Its acceleration is the speed that it gains in a
 // step.
-pub table Bike | length: Millimeters | width: Millimeters | acceleration: Speed {
-  ordinary     | 1900                | 700                | 10
-  electric     | 1900                | 750                | 14
-  cargo        | 2600                | 1000               | 7
+pub table Bike | length: Millimeters | width: Millimeters | acceleration: Speed
+    | usual_speed: Speed {
+  ordinary | 1900 | 700  | 10 | 480
+  electric | 1900 | 750  | 14 | 620
+  cargo    | 2600 | 1000 | 7  | 430
 }
 
 // Riders are numbered from 0, in the order that they arrive.

@@ -4,12 +4,12 @@ use stet_junction::{stet, Bike, CyclePath, Junction, Point, Problem, Section};
 
 fn straight(length: f64, width: f64) -> CyclePath {
     let section = |x| Section { left: Point { x, y: width }, right: Point { x, y: 0.0 } };
-    CyclePath { outline: vec![section(0.0), section(length)] }
+    CyclePath::with_defaults(vec![section(0.0), section(length)])
 }
 
 #[test]
 fn a_rider_moves_along_the_path() {
-    let mut junction = Junction::new(&[straight(50.0, 2.0)]).unwrap();
+    let mut junction = Junction::new(&[straight(50.0, 2.0)], 1).unwrap();
     let rider = junction.add_rider(0, Bike::Ordinary, 5.0).unwrap();
     let frame = junction.advance(20).unwrap();
     assert_eq!(frame.positions[0].rider, rider);
@@ -18,7 +18,7 @@ fn a_rider_moves_along_the_path() {
 
 #[test]
 fn a_refusal_arrives_as_a_problem_with_a_message() {
-    let mut junction = Junction::new(&[straight(50.0, 0.9)]).unwrap();
+    let mut junction = Junction::new(&[straight(50.0, 0.9)], 1).unwrap();
     let error = junction.add_rider(0, Bike::Cargo, 4.0).unwrap_err();
     assert!(matches!(error, stet::Error::Failed(Problem::TooNarrow { path: 0, .. })));
     assert_eq!(error.to_string(), "path 0 is too narrow for cargo bikes");
@@ -26,9 +26,9 @@ fn a_refusal_arrives_as_a_problem_with_a_message() {
 
 #[test]
 fn a_number_out_of_range_is_refused_and_the_junction_still_works() {
-    let mut junction = Junction::new(&[straight(50.0, 2.0)]).unwrap();
+    let mut junction = Junction::new(&[straight(50.0, 2.0)], 1).unwrap();
     for bad in [f64::NAN, f64::INFINITY, -1e8, 1e8] {
-        assert!(matches!(Junction::new(&[straight(bad, 2.0)]), Err(stet::Error::Call(_))));
+        assert!(matches!(Junction::new(&[straight(bad, 2.0)], 1), Err(stet::Error::Call(_))));
         assert!(matches!(junction.add_rider(0, Bike::Cargo, bad), Err(stet::Error::Call(_))));
     }
     assert_eq!(junction.add_rider(0, Bike::Cargo, 4.0).unwrap(), 0);
