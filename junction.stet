@@ -5,12 +5,15 @@ import ./src/course { Course, Section }
 import ./src/demand { Arrival, Demand, Mix }
 import ./src/rider { Bike, Rider, RiderId }
 import ./src/route { Route }
+import ./src/signal { Light, Signal }
 import ./src/units { Tenths }
 
 // A one-way path. A two-way track is two of these, side by side.
 pub data CyclePath {
   // Lines across the path, in the order that riders pass them. The edges run straight between them.
   outline: List<Section>,
+  // These too are in the order that riders pass them.
+  signals: List<Signal> = [],
   mix: Mix = Mix {},
 }
 
@@ -20,6 +23,7 @@ pub type CruisingSpeed = F64 where 2.0 <= it <= 12.5
 // Paths and their parts are named by their positions in the caller's lists.
 pub type Problem =
   | bad_outline(path: Size, section: Size)
+  | bad_stop_line(path: Size, signal: Size)
   | too_narrow(path: Size, bike: Bike)
   | no_such_path(Size)
 
@@ -28,6 +32,7 @@ Problem is Shown {
     match self {
       :bad_outline(path, section) =>
         "path {path} has to lead forward from section {section}, with its left edge on the left"
+      :bad_stop_line(path, index) => "signal {index} of path {path} has to be at a section of the outline, after the signal before it"
       :too_narrow(path, bike) => "path {path} is too narrow for {bike.name} bikes"
       :no_such_path(path) => "there's no path {path}"
     }
@@ -48,7 +53,12 @@ pub data Position {
 }
 
 // How things stand after a call of `advance`.
-pub data Frame { time: Tenths, positions: List<Position> }
+pub data Frame {
+  time: Tenths,
+  positions: List<Position>,
+  // For each path, whether each of its signals is green now.
+  is_green: List<List<Bool>>,
+}
 
 // What has happened on one path since the start.
 pub data PathTotals {
@@ -76,7 +86,14 @@ export fn Junction.new(paths: [CyclePath], seed: Int = 0) -> Junction fails Prob
 
 fn build_route(index: Size, path: CyclePath) -> Route fails Problem {
   course = Course.new(path.outline) catch e { fail :bad_outline(index, e.section) }
-  route = Route.new(course)
+  var lights = List<Light>()
+  for at, signal in path.signals {
+    line = course.distance_to(signal.stop_line) else fail :bad_stop_line(index, at)
+    if lights.any(light => light.line >= line) { fail :bad_stop_line(index, at) }
+    lights.push(Light { line, signal })
+  }
+
+  route = Route.new(course, lights)
   for bike in Bike.all {
     if path.mix.per_hour(bike) > 0.0 and not route.fits(bike) { fail :too_narrow(index, bike) }
   }
@@ -108,13 +125,14 @@ fn Junction.check_fit(self, path: Size, bike: Bike) fails Problem {
 // Simulates some tenths of a second. One long call does just the same as many short ones.
 export fn Junction.advance(edit self, tenths: Tenths) -> Frame {
   for _ in 0..tenths { @step() }
-  Frame { time: @now, positions: @positions() }
+  is_green = @routes.map(route => route.lights.map(light => light.signal.is_green(@now)))
+  Frame { time: @now, positions: @positions(), is_green }
 }
 
 fn Junction.step(edit self) {
   for path in 0..@routes.size {
     if @demands[path].draw() is some(arrival) { _ = @receive(path, arrival) }
-    @routes[path].step()
+    @routes[path].step(@now)
   }
 
   @now += 1

@@ -1,5 +1,6 @@
 import math { pi }
-import ./src/samples { section, straight }
+import ./src/samples { eastward, section, straight }
+import ./src/signal { Green }
 
 fn is_near(a: F64, b: F64) -> Bool { (a - b).abs() < 0.002 }
 
@@ -54,4 +55,30 @@ fn bikes_after_a_minute(width: F64) -> List<Bike> {
 test "two layouts with the same seed get the same riders" {
   expect bikes_after_a_minute(2.0).size > 10
   expect bikes_after_a_minute(2.0) == bikes_after_a_minute(4.0)
+}
+
+fn signal_at(stop_line: Size, start: Tenths, duration: Tenths) -> Signal {
+  Signal { stop_line, cycle: 600, greens: [Green { start, duration }] }
+}
+
+// A path with a stop line at x = 40, whose light turns green halfway through each minute.
+fn signaled(width: F64, green: Tenths) -> CyclePath {
+  outline = eastward([(0.0, 0.0, width), (40.0, 0.0, width), (60.0, 0.0, width)])
+  CyclePath { outline, signals: [signal_at(1, 300, green)] }
+}
+
+test "a rider waits at the line while the light is red, and sets off when it turns green" {
+  var junction = Junction.new([signaled(2.0, 100)])
+  _ = junction.add_rider(0, :ordinary, 5.0)
+  red = junction.advance(299)
+  expect red.is_green == [[false]]
+  expect is_near(red.positions[0].x, 39.05) and red.positions[0].speed == 0.0
+
+  expect junction.advance(1).is_green == [[true]]
+  expect junction.advance(10).positions[0].speed == 1.0
+}
+
+test "a stop line that isn't on the outline, or is out of order, is refused" {
+  signals = [signal_at(1, 0, 10), signal_at(each(0, 1, 3), 0, 10)]
+  expect Junction.new([CyclePath { ..signaled(2.0, 10), signals }]) fails :bad_stop_line(0, 1)
 }

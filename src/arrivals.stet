@@ -4,10 +4,11 @@ import ./following
 import ./rider { Intent, Rider }
 import ./steering
 import ./traffic { Traffic }
+import ./units { Millimeters }
 
 // Puts a rider at the start of the path, as far right as there's a safe gap. Returns false if there
 // is none.
-pub fn enter(edit traffic: Traffic, arrival: Rider) -> Bool {
+pub fn enter(edit traffic: Traffic, arrival: Rider, stop: Millimeters?) -> Bool {
   room = steering.room_ahead(Rider { ..arrival, speed: arrival.cruising }, traffic.course)
   var lines = traffic.riders.map(other => other.strip().left + steering.elbow_room)
   lines.push(steering.keep_right(arrival, room))
@@ -16,7 +17,7 @@ pub fn enter(edit traffic: Traffic, arrival: Rider) -> Bool {
   lines.dedup()
   for line in lines {
     placed = Rider { ..arrival, right: line, intent: Intent { line } }
-    if at_safe_speed(placed, traffic.riders) is some(rider) { return traffic.admit(rider) }
+    if at_safe_speed(placed, traffic.riders, stop) is some(rider) { return traffic.admit(rider) }
   }
 
   false
@@ -24,8 +25,8 @@ pub fn enter(edit traffic: Traffic, arrival: Rider) -> Bool {
 
 // Returns none if the rider would have to be slower than someone they're following. Letting them in
 // would slow the next even more, and start a queue that the path didn't cause.
-fn at_safe_speed(rider: Rider, others: [Rider]) -> Rider? {
-  var speed = rider.cruising
+fn at_safe_speed(rider: Rider, others: [Rider], stop: Millimeters?) -> Rider? {
+  var speed = following.speed_before(rider, stop)
   for other in others {
     if not other.strip().overlaps(rider.body()) { continue }
     safe = following.speed_behind(rider, other)

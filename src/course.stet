@@ -85,6 +85,9 @@ fn travel_directions(outline: [Section]) -> List<Vector> {
 
 pub fn Course.length(self) -> Millimeters { @stations[@stations.size - 1].along }
 
+// Returns how far along the path one of the outline's sections is.
+pub fn Course.distance_to(self, section: Size) -> Millimeters? { @stations.get(section)?.along }
+
 // Returns the station that begins the piece of the path that's nearest to a distance along it.
 fn Course.piece_at(self, along: Millimeters) -> Size {
   (@stations.partition_point(station => station.along <= along) - 1).clamp(0, @stations.size - 2)

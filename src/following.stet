@@ -23,6 +23,16 @@ fn speed_to_stop_within(distance: Millimeters, delay: Tenths) -> Int {
   (lag * lag + 2 * easy_braking * max(distance, 0)).isqrt() - lag
 }
 
+// Returns the highest speed from which a rider can easily stop at a line, if there is one.
+pub fn speed_before(rider: Rider, stop: Millimeters?) -> Speed {
+  line = stop else return rider.cruising
+  min(speed_to_stop_within(line - rider.front, 1), rider.cruising)
+}
+
+pub fn can_stop_by(rider: Rider, line: Millimeters) -> Bool {
+  rider.speed * rider.speed <= 2 * hard_braking * (line - rider.front)
+}
+
 // Returns the highest speed at which a rider stays behind a leader, or gets behind them.
 pub fn speed_behind(rider: Rider, leader: Rider) -> Int {
   gap = leader.rear() - rider.front

@@ -5,31 +5,29 @@ import ./following
 import ./rider { Intent, Rider }
 import ./steering
 import ./traffic { Traffic }
-import ./units { Speed }
+import ./units { Millimeters, Speed }
 
 // Riders ignore those who are farther off than this, which is more than the fastest needs to stop.
 const awareness = 70_000
 
-// Moves everyone for one step. Those in front go first, so that the rest can react to them.
-pub fn ride_all(edit traffic: Traffic) {
-  order = List
-    .filled_by(traffic.riders.size, index => index)
-    .sorted_by(index => -traffic.riders[index].front)
-  var speeds = List.filled<Speed>(order.size, 0)
-  for index in order { speeds[index] = steer(edit traffic, index) }
+// Moves everyone sideways, and returns the speeds that they choose. `stop_for` gives the line that
+// a rider has to stop at, if any.
+pub fn steer_all(edit traffic: Traffic, stop_for: fn(Rider) -> Millimeters?) -> List<Speed> {
+  var speeds = List.filled<Speed>(traffic.riders.size, 0)
+  for index in traffic.front_to_back() {
+    speeds[index] = steer(edit traffic, index, stop_for(traffic.riders[index]))
+  }
 
-  // Nobody rolls until all have chosen, or the gap to a leader would seem a step longer than it is.
-  for index in order { traffic.roll(index, speeds[index]) }
+  speeds
 }
 
-// Moves a rider sideways, and returns the speed that they choose.
-fn steer(edit traffic: Traffic, index: Size) -> Speed {
+fn steer(edit traffic: Traffic, index: Size, stop: Millimeters?) -> Speed {
   others = neighbors(traffic.riders[index], traffic.riders)
   traffic.set_intent(index, choose_intent(traffic.riders[index], others, traffic.course))
   traffic.shift(index, steering.next_right(traffic.riders[index], others))
 
   rider = traffic.riders[index]
-  limit = following.speed_in_traffic(rider, others)
+  limit = min(following.speed_in_traffic(rider, others), following.speed_before(rider, stop))
   following.next_speed(rider, limit, traffic.course)
 }
 

@@ -1,10 +1,11 @@
 import ./samples { cruiser, eastward, straight, traffic_on }
 
 // Rides for some steps, in which nobody may lose speed faster than brakes allow.
-fn ride_for(edit traffic: Traffic, steps: Size) {
+fn ride_for(edit traffic: Traffic, steps: Size, stop: Millimeters? = none) {
   for _ in 0..steps {
     speeds = traffic.riders.map(rider => rider.speed)
-    ride_all(edit traffic)
+    chosen = steer_all(edit traffic, _ => stop)
+    traffic.roll_all(chosen, [])
     for index, rider in traffic.riders {
       expect rider.speed >= speeds[index] - following.hard_braking
     }
@@ -37,4 +38,10 @@ test "two riders who are level merge for a narrowing without stopping" {
   }
 
   expect traffic.riders.all(rider => rider.rear() > 50_000)
+}
+
+test "a rider brakes to a stand at the line" {
+  var traffic = traffic_on(straight(100.0, 2.0), [cruiser(0, 0, -900, each(200, 500, 1250))])
+  ride_for(edit traffic, 350, stop: 60_000)
+  expect traffic.riders[0].speed == 0 and 59_990 <= traffic.riders[0].front <= 60_000
 }

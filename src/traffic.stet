@@ -12,6 +12,11 @@ spec fn are_apart(a: Rider, b: Rider) -> Bool {
     or b.right + b.bike.width <= a.right
 }
 
+pub spec fn nobody_passed(line: Millimeters, before: [Rider], after: [Rider]) -> Bool {
+  before.size == after.size
+    and every i in 0..before.size { before[i].front > line or after[i].front <= line }
+}
+
 pub type Traffic { pub readonly course: Course, pub readonly riders: List<Rider> = [] }
   // Nobody rides through another bike, or off the path.
   claim every i in 0..@riders.size {
@@ -55,8 +60,31 @@ pub fn Traffic.shift(edit self, index: Size, right: Millimeters) {
   @riders[index] = shifted
 }
 
+// Returns the riders' indexes in the order that lets each react to those ahead.
+pub fn Traffic.front_to_back(self) -> List<Size> {
+  List.filled_by<Size>(@riders.size, index => index).sorted_by(index => -@riders[index].front)
+}
+
+// Moves everyone forward for one step, but nobody's front wheel over a closed line. They all choose
+// their speeds first, or the gap to a leader would seem a step longer than it is.
+pub fn Traffic.roll_all(edit self, speeds: [Speed], closed: [Millimeters]) {
+  require speeds.size == @riders.size
+
+  claim every line in closed { nobody_passed(line, old @riders, @riders) }
+
+  for index in @front_to_back() {
+    front = @riders[index].front
+    var speed = speeds[index]
+    for line in closed {
+      if front <= line { speed = min(speed, line - front) }
+    }
+
+    @roll(index, speed)
+  }
+}
+
 // Moves a rider forward for one step, at this speed or as near to it as there's room for.
-pub fn Traffic.roll(edit self, index: Size, wanted: Speed) {
+fn Traffic.roll(edit self, index: Size, wanted: Speed) {
   require index < @riders.size
 
   rider = @riders[index]

@@ -44,3 +44,9 @@ test "a rider leaves once their rear wheel is past the end" {
   expect traffic.release() == 1
   expect traffic.riders == [rider_at(21_899, 0)]
 }
+
+test "a closed line holds those who haven't passed it, whatever speed they ask for" {
+  var traffic = traffic_of([rider_at(4900, -1000), rider_at(5001, 0)])
+  traffic.roll_all([500, 500], [9000, 5000])
+  expect traffic.riders.map(rider => rider.front) == [5000, 5501]
+}

@@ -1,0 +1,45 @@
+// Traffic lights with fixed times, and when riders stop for them.
+
+import ./following
+import ./rider { Rider }
+import ./units { Millimeters, Tenths }
+
+// A part of the cycle in which riders may pass, in tenths of a second. It may run over into the
+// next cycle.
+pub data Green { start: Tenths, duration: Tenths }
+
+pub type Cycle = Tenths where it >= 1
+
+pub data Signal {
+  // The section of the path's outline that riders stop at.
+  stop_line: Size,
+  // Tenths of a second. Every signal's first cycle begins at time 0.
+  cycle: Cycle,
+  // Greens that touch or overlap make one green phase.
+  greens: List<Green>,
+}
+
+// Whether the signal is green for the step that begins at this time.
+pub fn Signal.is_green(self, time: Int) -> Bool {
+  @greens.any(green => (time - green.start).floor_mod(@cycle) < green.duration)
+}
+
+// A signal, and how far along the path its stop line is.
+pub data Light { line: Millimeters, signal: Signal }
+
+// Returns the nearest stop line that the rider means to stop at. The lights are in the path's
+// order.
+pub fn next_stop(lights: [Light], rider: Rider, now: Tenths) -> Millimeters? {
+  lights.first_where(light => rider.front <= light.line and light.stops(rider, now))?.line
+}
+
+// Riders want to reach the line with this much green to spare, in case they're slowed.
+const spare_green = 5
+
+// As if warned by an amber light, a rider who can still stop doesn't ride at a green that will be
+// over when they get there.
+fn Light.stops(self, rider: Rider, now: Tenths) -> Bool {
+  if not @signal.is_green(now) { return true }
+  if not rider.is_rolling() or not following.can_stop_by(rider, @line) { return false }
+  not @signal.is_green(now + (@line - rider.front) / rider.speed + spare_green)
+}
