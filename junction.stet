@@ -4,7 +4,7 @@
 import ./src/course { Course, Section }
 import ./src/demand { Arrival, Demand, Mix }
 import ./src/rider { Bike, Rider, RiderId }
-import ./src/route { Route }
+import ./src/route { MissedGreen, Route }
 import ./src/signal { Light, Signal }
 import ./src/units { Tenths }
 
@@ -58,6 +58,8 @@ pub data Frame {
   positions: List<Position>,
   // For each path, whether each of its signals is green now.
   is_green: List<List<Bool>>,
+  // Those that were missed during this call. No other call reports them.
+  missed_greens: List<MissedGreen>,
 }
 
 // What has happened on one path since the start.
@@ -66,6 +68,7 @@ pub data PathTotals {
   outside: Size,
   riding: Size,
   finished: Size,
+  missed_greens: Size,
 }
 
 pub type Junction {
@@ -93,7 +96,7 @@ fn build_route(index: Size, path: CyclePath) -> Route fails Problem {
     lights.push(Light { line, signal })
   }
 
-  route = Route.new(course, lights)
+  route = Route.new(index, course, lights)
   for bike in Bike.all {
     if path.mix.per_hour(bike) > 0.0 and not route.fits(bike) { fail :too_narrow(index, bike) }
   }
@@ -124,15 +127,16 @@ fn Junction.check_fit(self, path: Size, bike: Bike) fails Problem {
 
 // Simulates some tenths of a second. One long call does just the same as many short ones.
 export fn Junction.advance(edit self, tenths: Tenths) -> Frame {
-  for _ in 0..tenths { @step() }
+  var missed_greens = List<MissedGreen>()
+  for _ in 0..tenths { @step(edit missed_greens) }
   is_green = @routes.map(route => route.lights.map(light => light.signal.is_green(@now)))
-  Frame { time: @now, positions: @positions(), is_green }
+  Frame { time: @now, positions: @positions(), is_green, missed_greens }
 }
 
-fn Junction.step(edit self) {
+fn Junction.step(edit self, edit missed_greens: List<MissedGreen>) {
   for path in 0..@routes.size {
     if @demands[path].draw() is some(arrival) { _ = @receive(path, arrival) }
-    @routes[path].step(@now)
+    missed_greens.append(@routes[path].step(@now))
   }
 
   @now += 1
@@ -170,6 +174,7 @@ export fn Junction.path_totals(self) -> List<PathTotals> {
     outside: route.backlog.size,
     riding: route.traffic.riders.size,
     finished: route.finished,
+    missed_greens: route.missed_greens,
   })
 }
 

@@ -82,3 +82,36 @@ test "a stop line that isn't on the outline, or is out of order, is refused" {
   signals = [signal_at(1, 0, 10), signal_at(each(0, 1, 3), 0, 10)]
   expect Junction.new([CyclePath { ..signaled(2.0, 10), signals }]) fails :bad_stop_line(0, 1)
 }
+
+test "everyone left behind by a green is counted once, even if the queue runs off the outline" {
+  var junction = Junction.new([signaled(1.0, 80)])
+  for _ in 0..30 { _ = junction.add_rider(0, :ordinary, 5.0) }
+
+  // On so narrow a path they finish in order, and those who got through are gone by each minute.
+  var total = 0
+  for minute in 0..8 {
+    missed = junction.advance(600).missed_greens
+    totals = junction.path_totals()[0]
+    if minute == 0 { expect totals.outside > 0 }
+    time = 600 * minute + 380
+    expect missed == List.filled_by(30 - totals.finished, n => MissedGreen {
+      rider: totals.finished + n,
+      path: 0,
+      signal: 0,
+      time,
+    })
+
+    total += missed.size
+  }
+
+  expect junction.path_totals()[0]
+    == PathTotals { outside: 0, riding: 0, finished: 30, missed_greens: total }
+}
+
+test "a rider who arrives as the light turns red has missed nothing" {
+  var junction = Junction.new([signaled(2.0, 100)])
+  _ = junction.advance(each(310..330))
+  _ = junction.add_rider(0, :ordinary, 5.0)
+  expect junction.advance(800).missed_greens.is_empty()
+  expect junction.path_totals()[0].finished == 1
+}

@@ -2,23 +2,38 @@
 
 import ./arrivals
 import ./course { Course }
-import ./rider { Bike, Rider }
+import ./queue { Queue }
+import ./rider { Bike, Rider, RiderId }
 import ./riding
 import ./signal { Light }
 import ./steering
 import ./traffic { Traffic }
 import ./units { Speed, Tenths }
 
+// A green phase that ended while a rider was waiting for it.
+pub data MissedGreen {
+  rider: RiderId,
+  path: Size,
+  signal: Size,
+  // When the phase ended.
+  time: Tenths,
+}
+
 pub type Route {
+  path: Size,
   pub readonly traffic: Traffic,
   pub readonly lights: List<Light>,
+  queues: List<Queue>,
   // Those who have arrived and found no room at the start, the earliest first.
   pub readonly backlog: Deque<Rider> = Deque(),
   pub readonly finished: Size = 0,
+  pub readonly missed_greens: Size = 0,
 }
 
-pub fn Route.new(take course: Course, take lights: List<Light>) -> Route {
-  Route { traffic: Traffic.new(course), lights }
+pub fn Route.new(path: Size, take course: Course, take lights: List<Light>) -> Route {
+  queues =
+    List.filled_by(lights.size, index => Queue.new(lights[index], lights.get(index - 1)?.line))
+  Route { path, traffic: Traffic.new(course), lights, queues }
 }
 
 pub fn Route.fits(self, bike: Bike) -> Bool {
@@ -28,11 +43,14 @@ pub fn Route.fits(self, bike: Bike) -> Bool {
 pub fn Route.add(edit self, rider: Rider) { @backlog.push_back(rider) }
 
 // Simulates the tenth of a second that begins at `now`.
-pub fn Route.step(edit self, now: Tenths) {
+pub fn Route.step(edit self, now: Tenths) -> List<MissedGreen> {
   @admit(now)
   speeds = riding.steer_all(edit @traffic, rider => signal.next_stop(@lights, rider, now))
   @roll(speeds, now)
+  missed = @update_queues(now)
+  @missed_greens += missed.size
   @finished += @traffic.release()
+  missed
 }
 
 fn Route.admit(edit self, now: Tenths) {
@@ -52,4 +70,15 @@ fn Route.roll(edit self, speeds: [Speed], now: Tenths) {
 
   red = @lights.filter(light => not light.signal.is_green(now))
   @traffic.roll_all(speeds, red.map(light => light.line))
+}
+
+fn Route.update_queues(edit self, now: Tenths) -> List<MissedGreen> {
+  var missed = List<MissedGreen>()
+  for index in 0..@queues.size {
+    for id in @queues[index].update(@traffic.riders, @backlog, now).sorted() {
+      missed.push(MissedGreen { rider: id, path: @path, signal: index, time: now + 1 })
+    }
+  }
+
+  missed
 }

@@ -1,0 +1,52 @@
+import ./samples { cruiser }
+import ./signal { Green, Signal }
+
+fn queue_with(greens: [Green], previous_line: Millimeters? = none) -> Queue {
+  Queue.new(
+    Light { line: 30_000, signal: Signal { stop_line: 0, cycle: 10, greens } },
+    previous_line,
+  )
+}
+
+fn standing(id: RiderId, front: Millimeters) -> Rider {
+  Rider { ..cruiser(id, front, 0, 500), speed: 0 }
+}
+
+// The steps in two cycles at which a rider who never moves is counted.
+fn counted_at(greens: [(Tenths, Tenths)]) -> List<Int> {
+  var queue = queue_with(greens.map(((start, duration)) => Green { start, duration }))
+  var steps = List<Int>()
+  for now in 0..20 {
+    for _ in queue.update([standing(7, 29_000)], Deque(), now) { steps.push(now) }
+  }
+
+  steps
+}
+
+test counted_at {
+  [(2, 3)]         => [4, 14]
+  [(2, 1), (4, 1)] => [2, 4, 12, 14]
+  [(4, 2), (2, 2)] => [5, 15]
+  [(2, 3), (2, 3)] => [4, 14]
+  [(8, 2), (0, 2)] => [1, 11]
+  [(0, 10)]        => []
+  [(3, 0)]         => []
+  []               => []
+}
+
+test "a queue reaches back as far as it's unbroken" {
+  var queue = queue_with([Green { start: 0, duration: 1 }])
+  riders = [standing(0, 15_000), standing(1, 8100), standing(2, 1199), cruiser(3, 29_000, 0, 500)]
+  expect queue.update(riders, Deque(), 0) == [0, 1]
+}
+
+test "a rider who has set off is counted, unless they got over the line" {
+  var queue = queue_with([Green { start: 0, duration: 2 }])
+  expect queue.update([standing(0, 29_600), standing(1, 29_600)], Deque(), 0) == []
+  expect queue.update([cruiser(0, 30_001, 0, 401), cruiser(1, 30_000, 0, 400)], Deque(), 1) == [1]
+}
+
+test "a rider at an earlier light isn't waiting for this one" {
+  var queue = queue_with([Green { start: 0, duration: 1 }], previous_line: 25_000)
+  expect queue.update([standing(0, 25_001), standing(1, 25_000)], Deque(), 0) == [0]
+}
