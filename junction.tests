@@ -115,3 +115,38 @@ test "a rider who arrives as the light turns red has missed nothing" {
   expect junction.advance(800).missed_greens.is_empty()
   expect junction.path_totals()[0].finished == 1
 }
+
+// Has twelve riders come up to a red light, and returns where they stand.
+fn queue_on(path: CyclePath) -> List<Position> {
+  var junction = Junction.new([path])
+  for _ in 0..12 {
+    _ = junction.add_rider(0, :ordinary, 5.0)
+    _ = junction.advance(10)
+  }
+
+  junction.advance(179).positions
+}
+
+fn front_row(width: F64) -> Size { queue_on(signaled(width, 100)).count(seen => seen.x > 39.0) }
+
+test front_row {
+  1.0 => 1
+  1.5 => 2
+  2.2 => 3
+  3.0 => 4
+  4.5 => 6
+}
+
+test "a bay on either side fills up, though the path is narrow again right after the line" {
+  right = each(0.0, -1.5, -3.0)
+  left = right + 5.0
+  outline = eastward([
+    (0.0, 0.0, 2.0),
+    (32.0, 0.0, 2.0),
+    (33.0, right, left),
+    (40.0, right, left),
+    (40.5, 0.0, 2.0),
+  ])
+  standing = queue_on(CyclePath { outline, signals: [signal_at(3, 300, 100)] })
+  expect standing.size == 12 and standing.all(seen => seen.x > 33.0)
+}

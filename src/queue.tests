@@ -1,4 +1,4 @@
-import ./samples { cruiser }
+import ./samples { cruiser, standing }
 import ./signal { Green, Signal }
 
 fn queue_with(greens: [Green], previous_line: Millimeters? = none) -> Queue {
@@ -6,10 +6,6 @@ fn queue_with(greens: [Green], previous_line: Millimeters? = none) -> Queue {
     Light { line: 30_000, signal: Signal { stop_line: 0, cycle: 10, greens } },
     previous_line,
   )
-}
-
-fn standing(id: RiderId, front: Millimeters) -> Rider {
-  Rider { ..cruiser(id, front, 0, 500), speed: 0 }
 }
 
 // The steps in two cycles at which a rider who never moves is counted.

@@ -20,6 +20,8 @@ const walking_pace = 120
 pub data Intent {
   // Where the rider is steering the right side of their bike.
   line: Millimeters = 0,
+  // Where the front wheel will come to a stand, if the rider is stopping.
+  halt: Millimeters? = none,
 }
 
 // On the straightened path, a rider is a rectangle that stays parallel to the direction of travel.
@@ -50,8 +52,10 @@ pub fn Rider.is_alongside(self, other: Rider) -> Bool {
   @rear() < other.front and other.rear() < @front
 }
 
+pub fn Rider.destination(self) -> Span { @body_at(@intent.line) }
+
 // The part of the width that the rider covers on the way to their line.
-pub fn Rider.strip(self) -> Span { @body().hull(@body_at(@intent.line)) }
+pub fn Rider.strip(self) -> Span { @body().hull(@destination()) }
 
 // Of two who are level, the one who arrived later counts as behind.
 pub fn Rider.is_behind(self, other: Rider) -> Bool {

@@ -2,6 +2,7 @@
 
 import ./course { Course }
 import ./following
+import ./packing
 import ./rider { Intent, Rider }
 import ./steering
 import ./traffic { Traffic }
@@ -23,8 +24,8 @@ pub fn steer_all(edit traffic: Traffic, stop_for: fn(Rider) -> Millimeters?) -> 
 
 fn steer(edit traffic: Traffic, index: Size, stop: Millimeters?) -> Speed {
   others = neighbors(traffic.riders[index], traffic.riders)
-  traffic.set_intent(index, choose_intent(traffic.riders[index], others, traffic.course))
-  traffic.shift(index, steering.next_right(traffic.riders[index], others))
+  traffic.set_intent(index, choose_intent(traffic.riders[index], others, stop, traffic.course))
+  traffic.shift(index, steering.next_right(traffic.riders[index], others, traffic.course))
 
   rider = traffic.riders[index]
   limit = min(following.speed_in_traffic(rider, others), following.speed_before(rider, stop))
@@ -35,7 +36,9 @@ fn neighbors(rider: Rider, riders: [Rider]) -> List<Rider> {
   riders.filter(other => other.id != rider.id and (other.front - rider.front).abs() < awareness)
 }
 
-fn choose_intent(rider: Rider, others: [Rider], course: Course) -> Intent {
+fn choose_intent(rider: Rider, others: [Rider], stop: Millimeters?, course: Course) -> Intent {
+  if packing.choose_slot(rider, others, stop, course) is some(intent) { return intent }
+
   room = steering.room_ahead(rider, course)
   Intent { line: steering.line_toward(rider, steering.keep_right(rider, room), others, room) }
 }

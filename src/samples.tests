@@ -35,3 +35,7 @@ pub fn traffic_on(outline: [Section], riders: [Rider]) -> Traffic {
   for rider in riders { expect traffic.admit(rider) }
   traffic
 }
+
+pub fn standing(id: RiderId, front: Millimeters, right: Millimeters = 0) -> Rider {
+  Rider { ..cruiser(id, front, right, 500), speed: 0 }
+}

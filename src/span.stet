@@ -5,6 +5,8 @@ pub data Span { right: Millimeters, left: Millimeters }
 
 pub fn Span.width(self) -> Millimeters { @left - @right }
 
+pub fn Span.middle(self) -> Millimeters { @right + @width() / 2 }
+
 pub fn Span.contains(self, other: Span) -> Bool { @right <= other.right and other.left <= @left }
 
 // The result has a negative width if the two have nothing in common.

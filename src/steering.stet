@@ -69,11 +69,12 @@ pub fn line_toward(rider: Rider, wanted: Millimeters, others: [Rider], room: Spa
 
 // Returns the rider's sideways position after one step toward their line. They wait until the whole
 // way there is clear, or two who came from opposite sides would jam the mouth of a narrowing.
-pub fn next_right(rider: Rider, others: [Rider]) -> Millimeters {
+pub fn next_right(rider: Rider, others: [Rider], course: Course) -> Millimeters {
   if others.any(other => other.is_alongside(rider) and other.body().overlaps(rider.strip())) {
     return rider.right
   }
 
   most = 40 + rider.speed / 10  // A rider who's standing can still shuffle.
-  rider.right + (rider.intent.line - rider.right).clamp(-most, most)
+  wanted = rider.right + (rider.intent.line - rider.right).clamp(-most, most)
+  nearest_line(rider, wanted, course.room(rider.rear(), rider.front))
 }
