@@ -50,6 +50,7 @@ pub data Position {
   heading: F64,
   // Meters per second.
   speed: F64,
+  is_overtaking: Bool,
 }
 
 // How things stand after a call of `advance`.
@@ -165,6 +166,7 @@ fn position(rider: Rider, path: Size, course: Course) -> Position {
     y: middle.y,
     heading: (front.y - rear.y).atan2(front.x - rear.x),
     speed: units.to_meters_per_second(rider.speed),
+    is_overtaking: rider.intent.pass is not none,
   }
 }
 

@@ -40,6 +40,12 @@ pub fn speed_behind(rider: Rider, leader: Rider) -> Int {
   speed_to_stop_within(gap - standing_gap + braking_distance(leader.speed), headway)
 }
 
+// Returns the highest speed at which a rider doesn't draw level with a leader in another line, or
+// gain on one who's already beside them.
+pub fn speed_to_hang_back(rider: Rider, leader: Rider) -> Int {
+  leader.speed + speed_to_stop_within(leader.rear() - rider.front, headway)
+}
+
 // Whether two riders could be in the same line without either having to brake hard.
 pub fn can_share_line(a: Rider, b: Rider) -> Bool {
   (follower, leader) = if a.is_behind(b) { (a, b) } else { (b, a) }

@@ -1,5 +1,5 @@
 import ./span { Span }
-import ./units { Millimeters, Speed }
+import ./units { Millimeters, Speed, Tenths }
 
 // A bike's width includes the rider's elbows. Its acceleration is the speed that it gains in a
 // step.
@@ -16,12 +16,16 @@ pub type RiderId = Size
 // A rider who's slower than this is queuing.
 const walking_pace = 120
 
+// Leave to overtake a rider, for as long as the gap was found to last.
+pub data Pass { leader: RiderId, time_left: Tenths }
+
 // What a rider means to do, which those nearby can see.
 pub data Intent {
   // Where the rider is steering the right side of their bike.
   line: Millimeters = 0,
   // Where the front wheel will come to a stand, if the rider is stopping.
   halt: Millimeters? = none,
+  pass: Pass? = none,
 }
 
 // On the straightened path, a rider is a rectangle that stays parallel to the direction of travel.

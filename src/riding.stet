@@ -2,6 +2,7 @@
 
 import ./course { Course }
 import ./following
+import ./overtaking
 import ./packing
 import ./rider { Intent, Rider }
 import ./steering
@@ -24,21 +25,30 @@ pub fn steer_all(edit traffic: Traffic, stop_for: fn(Rider) -> Millimeters?) -> 
 
 fn steer(edit traffic: Traffic, index: Size, stop: Millimeters?) -> Speed {
   others = neighbors(traffic.riders[index], traffic.riders)
-  traffic.set_intent(index, choose_intent(traffic.riders[index], others, stop, traffic.course))
+  traffic.set_intent(index, choose_intent(traffic.riders[index], others, stop, traffic))
   traffic.shift(index, steering.next_right(traffic.riders[index], others, traffic.course))
-
-  rider = traffic.riders[index]
-  limit = min(following.speed_in_traffic(rider, others), following.speed_before(rider, stop))
-  following.next_speed(rider, limit, traffic.course)
+  choose_speed(traffic.riders[index], others, stop, traffic.course)
 }
 
 fn neighbors(rider: Rider, riders: [Rider]) -> List<Rider> {
   riders.filter(other => other.id != rider.id and (other.front - rider.front).abs() < awareness)
 }
 
-fn choose_intent(rider: Rider, others: [Rider], stop: Millimeters?, course: Course) -> Intent {
-  if packing.choose_slot(rider, others, stop, course) is some(intent) { return intent }
+fn choose_intent(rider: Rider, others: [Rider], stop: Millimeters?, traffic: Traffic) -> Intent {
+  packing.choose_slot(rider, others, stop, traffic.course)
+    else overtaking.begin(rider, traffic.riders, stop, traffic.course)
+    else overtaking.carry_on(rider, others)
+    else Intent { line: cruising_line(rider, others, traffic.course) }
+}
 
+fn cruising_line(rider: Rider, others: [Rider], course: Course) -> Millimeters {
   room = steering.room_ahead(rider, course)
-  Intent { line: steering.line_toward(rider, steering.keep_right(rider, room), others, room) }
+  steering.line_toward(rider, steering.keep_right(rider, room), others, room)
+}
+
+fn choose_speed(rider: Rider, others: [Rider], stop: Millimeters?, course: Course) -> Speed {
+  var limit = following.speed_before(rider, stop)
+  limit = min(limit, following.speed_in_traffic(rider, others))
+  limit = min(limit, overtaking.speed_without_passing(rider, others))
+  following.next_speed(rider, limit, course)
 }

@@ -45,3 +45,37 @@ test "a rider brakes to a stand at the line" {
   ride_for(edit traffic, 350, stop: 60_000)
   expect traffic.riders[0].speed == 0 and 59_990 <= traffic.riders[0].front <= 60_000
 }
+
+test "a fast rider pulls out, passes with room to spare and pulls in, and nobody slows down" {
+  var traffic =
+    traffic_on(straight(500.0, 2.0), [cruiser(0, 25_000, -900, 400), cruiser(1, 0, -900, 650)])
+  for _ in 0..200 {
+    ride_for(edit traffic, 1)
+    (slow, fast) = (traffic.riders[0], traffic.riders[1])
+    expect slow.speed == 400 and fast.speed == 650
+    if fast.is_alongside(slow) {
+      expect fast.right >= slow.left() + 200 and fast.intent.pass is not none
+    }
+  }
+
+  expect traffic.riders[1].rear() > traffic.riders[0].front and traffic.riders[1].right == -900
+}
+
+test "a fast rider whose own line is free still hangs back if it's about to run out" {
+  outline = eastward([
+    (0.0, 0.0, 2.0),
+    (40.0, 0.0, 2.0),
+    (41.0, 0.0, 1.0),
+    (60.0, 0.0, 1.0),
+    (61.0, 0.0, 2.0),
+  ])
+  var traffic = traffic_on(outline, [cruiser(0, 4000, -900, 400), cruiser(1, 0, 200, 550)])
+  while traffic.riders[1].front < 60_000 {
+    ride_for(edit traffic, 1)
+    expect traffic.riders[1].front <= traffic.riders[0].rear()
+  }
+
+  // They get past once the path is wide again.
+  ride_for(edit traffic, 150)
+  expect traffic.riders[1].rear() > traffic.riders[0].front
+}

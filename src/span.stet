@@ -21,3 +21,7 @@ pub fn Span.overlaps(self, other: Span) -> Bool { @right < other.left and other.
 pub fn Span.hull(self, other: Span) -> Span {
   Span { right: min(@right, other.right), left: max(@left, other.left) }
 }
+
+pub fn Span.widened(self, each_side: Millimeters) -> Span {
+  Span { right: @right - each_side, left: @left + each_side }
+}
