@@ -1,5 +1,6 @@
 // Brings riders onto the start of a path.
 
+import ./companions
 import ./following
 import ./rider { Intent, Rider }
 import ./steering
@@ -10,6 +11,11 @@ import ./units { Millimeters }
 // is none.
 pub fn enter(edit traffic: Traffic, arrival: Rider, stop: Millimeters?) -> Bool {
   room = steering.room_ahead(Rider { ..arrival, speed: arrival.cruising }, traffic.course)
+  if traffic.riders.first_where(other => arrival.is_with(other)) is some(mate) {
+    is_narrow = companions.formation(arrival, mate, traffic.course) == :single_file
+    if is_narrow and mate.is_alongside(arrival) { return false }
+  }
+
   var lines = traffic.riders.map(other => other.strip().left + steering.elbow_room)
   lines.push(steering.keep_right(arrival, room))
   lines.retain(line => room.contains(arrival.body_at(line)))

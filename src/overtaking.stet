@@ -168,5 +168,8 @@ fn cleared_front(rider: Rider, others: [Rider]) -> Millimeters {
 }
 
 fn holds_back(other: Rider, rider: Rider, cleared: Millimeters) -> Bool {
-  other.is_rolling() and rider.is_behind(other) and other.front > cleared
+  other.is_rolling()
+    and rider.is_behind(other)
+    and other.front > cleared
+    and not rider.is_with(other)
 }

@@ -35,7 +35,8 @@ pub fn choose_slot(rider: Rider, others: [Rider], stop: Millimeters?, course: Co
     .filter(slot => can_reach(rider, slot, course) and not would_jam(rider, slot, course))
 
   approach = course.room(rider.front - approach_length, rider.front)
-  best = try slots.max_by(slot => merit(rider, slot, approach))
+  mate = others.first_where(other => rider.is_with(other))
+  best = try slots.max_by(slot => merit(rider, slot, approach, mate))
   Intent { line: best.line, halt: best.front }
 }
 
@@ -88,10 +89,17 @@ fn would_jam(rider: Rider, slot: Slot, course: Course) -> Bool {
   exit.width() < 2 * Bike.cargo.width and body.right < exit.right < body.left
 }
 
-// Riders want to be far forward. Where that makes little difference, they fill the area from the
-// sides, which leaves the way in open for those who come later.
-fn merit(rider: Rider, slot: Slot, approach: Span) -> Int {
+// Riders want to be far forward, but give up a row to be beside a companion. Where that makes
+// little difference, they fill the area from the sides, which leaves the way in open for others.
+fn merit(rider: Rider, slot: Slot, approach: Span, mate: Rider?) -> Int {
+  company = if mate is some(other) and is_beside(rider, slot, other) { 3000 } else { 0 }
   aside = (rider.body_at(slot.line).middle() - approach.middle()).abs()
   effort = (slot.line - rider.right).abs()
-  8 * slot.front + 2 * aside - effort
+  8 * (slot.front + company) + 2 * aside - effort
+}
+
+fn is_beside(rider: Rider, slot: Slot, other: Rider) -> Bool {
+  halt = other.intent.halt else return false
+  (halt - slot.front).abs() < rider.bike.length / 2
+    and rider.body_at(slot.line).widened(steering.elbow_room).overlaps(other.destination())
 }

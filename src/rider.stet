@@ -34,6 +34,7 @@ pub data Rider {
   bike: Bike,
   // The speed that the rider keeps on an empty path.
   cruising: Speed,
+  companion: RiderId? = none,
   front: Millimeters = 0,
   right: Millimeters = 0,
   speed: Speed = 0,
@@ -67,3 +68,5 @@ pub fn Rider.is_behind(self, other: Rider) -> Bool {
 }
 
 pub fn Rider.is_rolling(self) -> Bool { @speed >= walking_pace }
+
+pub fn Rider.is_with(self, other: Rider) -> Bool { @companion == other.id }

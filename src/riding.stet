@@ -1,5 +1,6 @@
 // Puts the habits of riders together, to choose each one's line and speed.
 
+import ./companions
 import ./course { Course }
 import ./following
 import ./overtaking
@@ -42,13 +43,19 @@ fn choose_intent(rider: Rider, others: [Rider], stop: Millimeters?, traffic: Tra
 }
 
 fn cruising_line(rider: Rider, others: [Rider], course: Course) -> Millimeters {
-  room = steering.room_ahead(rider, course)
-  steering.line_toward(rider, steering.keep_right(rider, room), others, room)
+  match others.first_where(other => rider.is_with(other)) {
+    some(mate) => companions.line_with(rider, mate, others, course)
+    none => steering.line_alone(rider, others, course)
+  }
 }
 
 fn choose_speed(rider: Rider, others: [Rider], stop: Millimeters?, course: Course) -> Speed {
   var limit = following.speed_before(rider, stop)
   limit = min(limit, following.speed_in_traffic(rider, others))
   limit = min(limit, overtaking.speed_without_passing(rider, others))
+  if others.first_where(other => rider.is_with(other)) is some(mate) {
+    limit = min(limit, companions.pace_with(rider, mate, others, course))
+  }
+
   following.next_speed(rider, limit, course)
 }

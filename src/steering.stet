@@ -67,6 +67,12 @@ pub fn line_toward(rider: Rider, wanted: Millimeters, others: [Rider], room: Spa
   }
 }
 
+// Returns the line of a rider who has no reason to leave the right side of the path.
+pub fn line_alone(rider: Rider, others: [Rider], course: Course) -> Millimeters {
+  room = room_ahead(rider, course)
+  line_toward(rider, keep_right(rider, room), others, room)
+}
+
 // Returns the rider's sideways position after one step toward their line. They wait until the whole
 // way there is clear, or two who came from opposite sides would jam the mouth of a narrowing.
 pub fn next_right(rider: Rider, others: [Rider], course: Course) -> Millimeters {

@@ -1,0 +1,58 @@
+// Keeps two companions side by side where there's room, and in single file where there isn't.
+
+import ./course { Course }
+import ./rider { Rider }
+import ./steering { edge_room, elbow_room }
+import ./units { Millimeters, Speed }
+
+pub type Formation = abreast | single_file
+
+// A companion who's farther behind than this keeps right while catching up.
+const catching_up = 10_000
+
+// The slowest that a rider goes to let their companion catch up, as a part of their cruising speed.
+const easiest_percent = 70
+
+// Both companions get the same answer, since it covers the path that either of them can see.
+pub fn formation(a: Rider, b: Rider, course: Course) -> Formation {
+  from = min(a.rear(), b.rear())
+  to = max(a.front + steering.sight(a), b.front + steering.sight(b))
+  needed = a.bike.width + b.bike.width + elbow_room + 2 * edge_room
+  if course.room(from, to).width() >= needed { :abreast } else { :single_file }
+}
+
+// Returns the line for a rider who is neither stopping nor overtaking.
+pub fn line_with(rider: Rider, mate: Rider, others: [Rider], course: Course) -> Millimeters {
+  room = steering.room_ahead(rider, course)
+  if not is_outer(rider, mate) or (rider.front - mate.front).abs() > catching_up {
+    return steering.line_alone(rider, others, course)
+  }
+
+  match formation(rider, mate, course) {
+    :abreast => steering.line_toward(rider, mate.destination().left + elbow_room, others, room)
+    // Aiming for the companion's line makes whichever of them is behind drop back.
+    :single_file => steering.nearest_line(rider, mate.intent.line, room)
+  }
+}
+
+// The outer rider is the one on the left, or in single file, the one behind.
+fn is_outer(rider: Rider, mate: Rider) -> Bool {
+  if rider.body().overlaps(mate.body()) { rider.is_behind(mate) } else { rider.right > mate.right }
+}
+
+// Returns the highest speed at which a rider lets their companion catch up.
+pub fn pace_with(rider: Rider, mate: Rider, others: [Rider], course: Course) -> Speed {
+  // Dawdling would spoil a pass, or hold up a queue for the sake of someone who's still standing.
+  if rider.intent.pass is not none or not mate.is_rolling() { return rider.cruising }
+
+  var lead = rider.front - mate.front
+  if formation(rider, mate, course) == :single_file {
+    if others.any(other => mate.is_behind(other) and other.is_behind(rider)) {
+      return rider.cruising
+    }
+
+    lead -= rider.bike.length + 10 * rider.cruising
+  }
+
+  max(rider.cruising - max(lead, 0) / 20, rider.cruising * easiest_percent / 100)
+}
