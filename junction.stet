@@ -114,9 +114,42 @@ export fn Junction.add_rider(edit self, path: Size, bike: Bike, speed: CruisingS
   @receive(path, Arrival { bike, cruising: units.to_speed(speed) })
 }
 
-fn Junction.receive(edit self, path: Size, arrival: Arrival) -> RiderId {
+// Has two companions arrive at the start of a path now.
+export fn Junction.add_companions(
+  edit self,
+  path: Size,
+  first: Bike,
+  second: Bike,
+  speed: CruisingSpeed,
+) -> (RiderId, RiderId) fails Problem {
+  claim if fails { identical(self, old self) }
+
+  @check_fit(path, first)
+  @check_fit(path, second)
+  cruising = units.to_speed(speed)
+  @receive_pair(path, Arrival { bike: first, cruising }, Arrival { bike: second, cruising })
+}
+
+// Companions ride at the speed of the slower one.
+fn Junction.receive_pair(
+  edit self,
+  path: Size,
+  first: Arrival,
+  second: Arrival,
+) -> (RiderId, RiderId) {
+  cruising = min(first.cruising, second.cruising)
+  id = @receive(path, Arrival { ..first, cruising }, companion: @next_rider + 1)
+  (id, @receive(path, Arrival { ..second, cruising }, companion: id))
+}
+
+fn Junction.receive(
+  edit self,
+  path: Size,
+  arrival: Arrival,
+  companion: RiderId? = none,
+) -> RiderId {
   id = @next_rider
-  @routes[path].add(Rider { id, bike: arrival.bike, cruising: arrival.cruising })
+  @routes[path].add(Rider { id, bike: arrival.bike, cruising: arrival.cruising, companion })
   @next_rider += 1
   id
 }
@@ -136,7 +169,12 @@ export fn Junction.advance(edit self, tenths: Tenths) -> Frame {
 
 fn Junction.step(edit self, edit missed_greens: List<MissedGreen>) {
   for path in 0..@routes.size {
-    if @demands[path].draw() is some(arrival) { _ = @receive(path, arrival) }
+    match @demands[path].draw() {
+      some(:alone(arrival)) => _ = @receive(path, arrival)
+      some(:pair(first, second)) => _ = @receive_pair(path, first, second)
+      none => {}
+    }
+
     missed_greens.append(@routes[path].step(@now))
   }
 

@@ -150,3 +150,25 @@ test "a bay on either side fills up, though the path is narrow again right after
   standing = queue_on(CyclePath { outline, signals: [signal_at(3, 300, 100)] })
   expect standing.size == 12 and standing.all(seen => seen.x > 33.0)
 }
+
+// Whether two companions are level, when they have been on a path for a second.
+fn enter_abreast(width: F64) -> Bool {
+  var junction = Junction.new([CyclePath { outline: straight(50.0, width) }])
+  expect junction.add_companions(0, :ordinary, :electric, 5.0) == (0, 1)
+  [first, second] = junction.advance(10).positions else return false
+  (first.x - second.x).abs() < 1.9
+}
+
+test enter_abreast {
+  1.0  => false
+  1.8  => false
+  1.85 => true
+}
+
+test "companions from a mix ride at one speed, whatever their bikes" {
+  mix = Mix { electric: 30.0, cargo: 30.0, in_pairs: 1.0 }
+  var junction = Junction.new([CyclePath { outline: straight(50.0, 3.0), mix }], each(0..4))
+  while junction.advance(1).positions.is_empty() {}
+  positions = junction.advance(30).positions
+  expect positions[0].speed == positions[1].speed and (positions[0].x - positions[1].x).abs() < 0.5
+}

@@ -6,11 +6,19 @@ import ./units { Speed }
 
 const steps_per_hour = 36_000.0
 
-// With all three kinds at the top of this range, someone arrives in every step.
+// With all three kinds at the top of this range, there's a rider for every step.
 pub type PerHour = F64 where 0.0 <= it <= 12_000.0
 
+pub type Share = F64 where 0.0 <= it <= 1.0
+
 // How many riders arrive in an hour on each kind of bike, on average.
-pub data Mix { ordinary: PerHour = 0.0, electric: PerHour = 0.0, cargo: PerHour = 0.0 }
+pub data Mix {
+  ordinary: PerHour = 0.0,
+  electric: PerHour = 0.0,
+  cargo: PerHour = 0.0,
+  // The part of those riders who come with a companion.
+  in_pairs: Share = 0.0,
+}
 
 pub fn Mix.per_hour(self, bike: Bike) -> F64 {
   match bike {
@@ -22,6 +30,8 @@ pub fn Mix.per_hour(self, bike: Bike) -> F64 {
 
 pub data Arrival { bike: Bike, cruising: Speed }
 
+pub type Party = alone(Arrival) | pair(Arrival, Arrival)
+
 // Each path has its own random numbers, which nothing else draws from. So two layouts that are
 // given the same seed get the same riders at the same times, and can be compared fairly.
 pub type Demand { mix: Mix, rng: random.Rng }
@@ -31,10 +41,14 @@ pub fn Demand.new(mix: Mix, seed: Int, path: Size) -> Demand {
 }
 
 // Returns who arrives in the next step.
-pub fn Demand.draw(edit self) -> Arrival? {
+pub fn Demand.draw(edit self) -> Party? {
   per_hour = @mix.ordinary + @mix.electric + @mix.cargo
-  if not @rng.chance(per_hour / steps_per_hour) { return none }
-  @draw_rider()
+  pairs = per_hour * @mix.in_pairs / 2.0
+  parties = per_hour - pairs
+  if not @rng.chance(parties / steps_per_hour) { return none }
+
+  first = @draw_rider()
+  if @rng.chance(pairs / parties) { :pair(first, @draw_rider()) } else { :alone(first) }
 }
 
 fn Demand.draw_rider(edit self) -> Arrival {

@@ -1,7 +1,11 @@
 fn an_hour_of(mix: Mix, seed: Int = 1, path: Size = 0) -> List<Arrival> {
   var demand = Demand.new(mix, seed, path), arrivals = List<Arrival>()
   for _ in 0..36_000 {
-    if demand.draw() is some(arrival) { arrivals.push(arrival) }
+    match demand.draw() {
+      some(:alone(rider)) => arrivals.push(rider)
+      some(:pair(first, second)) => arrivals.extend([first, second])
+      none => {}
+    }
   }
 
   arrivals
@@ -20,4 +24,17 @@ test "a seed repeats a path's arrivals, and another seed or path has its own" {
   expect an_hour_of(mix) == an_hour_of(mix)
   expect an_hour_of(mix) != an_hour_of(mix, seed: 2)
   expect an_hour_of(mix) != an_hour_of(mix, path: 1)
+}
+
+test "companions are a share of the mix, and don't come on top of it" {
+  var demand = Demand.new(Mix { ordinary: 4000.0, in_pairs: 0.5 }, 1, 0), alone = 0, paired = 0
+  for _ in 0..36_000 {
+    match demand.draw() {
+      some(:alone(_)) => alone += 1
+      some(:pair(_, _)) => paired += 2
+      none => {}
+    }
+  }
+
+  expect 1850 < alone < 2150 and 1850 < paired < 2150
 }
