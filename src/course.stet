@@ -34,17 +34,18 @@ pub fn Course.new(outline: [Section]) -> Course fails BadOutline {
   if outline.size < 2 { fail BadOutline { section: 0 } }
 
   directions = travel_directions(outline)
-  var stations = List<Station>(), along = 0, middle = 0.0
+  var stations = List<Station>(), distance = 0.0, middle = 0.0
   for index, section in outline {
     arriving = directions[max(index - 1, 0)]
     leaving = directions[min(index, directions.size - 1)]
     if index > 0 {
       step = section.middle() - outline[index - 1].middle()
-      length = to_millimeters(arriving.dot(step))
-      if length <= 0 { fail BadOutline { section: index - 1 } }
-      along += length
+      distance += arriving.dot(step)
       middle += arriving.cross(step)
     }
+
+    along = to_millimeters(distance)
+    if index > 0 and along <= stations[index - 1].along { fail BadOutline { section: index - 1 } }
 
     // A section may be askew, as at a corner, so the width is measured square to the riders.
     half = min(arriving.cross(section.across()), leaving.cross(section.across())) / 2.0
@@ -138,4 +139,49 @@ pub fn Course.locate(self, along: Millimeters, sideways: Millimeters) -> Vector 
   leftward = F64(sideways - span.right) / F64(span.width())
   place = from.right.mix(to.right, part).mix(from.left.mix(to.left, part), leftward)
   place + from.direction * to_meters(along - inside)
+}
+
+// The convex part of an outline between two sections, and a circle that it lies in.
+pub type Piece { from: Station, to: Station, pub readonly middle: Vector, pub readonly radius: F64 }
+
+pub fn Course.pieces(self) -> List<Piece> {
+  List.filled_by(@stations.size - 1, index => {
+    (from, to) = (@stations[index], @stations[index + 1])
+    middle = (from.left + from.right + to.left + to.right) / 4.0
+    var radius = 0.0
+    for corner in [from.left, from.right, to.left, to.right] {
+      radius = max(radius, (corner - middle).length())
+    }
+
+    Piece { from, to, middle, radius }
+  })
+}
+
+pub fn Piece.start(self) -> Millimeters { @from.along }
+
+pub fn Piece.end(self) -> Millimeters { @to.along }
+
+// Returns the corners counterclockwise, with the edges of the path drawn in by `inset`.
+pub fn Piece.corners(self, inset: Millimeters) -> [Vector; 4] {
+  (from_right, from_left) = @from.ends(inset)
+  (to_right, to_left) = @to.ends(inset)
+  [from_right, to_right, to_left, from_left]
+}
+
+fn Station.ends(self, inset: Millimeters) -> (Vector, Vector) {
+  part = min(F64(inset) / F64(@span.width()), 0.25)
+  (@right.mix(@left, part), @left.mix(@right, part))
+}
+
+// Returns how far along the path a place in this piece is, to the nearest millimeter.
+pub fn Piece.distance_to(self, place: Vector) -> Millimeters {
+  var low = @start(), high = @end()
+  while low < high {
+    guess = low + (high - low) / 2
+    part = (F64(guess - @start()) + 0.5) / F64(@end() - @start())
+    (left, right) = (@from.left.mix(@to.left, part), @from.right.mix(@to.right, part))
+    if (place - right).cross(left - right) > 0.0 { low = guess + 1 } else { high = guess }
+  }
+
+  low
 }

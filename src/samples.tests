@@ -39,3 +39,19 @@ pub fn traffic_on(outline: [Section], riders: [Rider]) -> Traffic {
 pub fn standing(id: RiderId, front: Millimeters, right: Millimeters = 0) -> Rider {
   Rider { ..cruiser(id, front, right, 500), speed: 0 }
 }
+
+// A straight path with its middle on the line between two places.
+pub fn between(
+  from: (F64, F64),
+  to: (F64, F64),
+  width: F64 = 2.0,
+  pieces: Size = 1,
+) -> List<Section> {
+  (dx, dy) = (to.0 - from.0, to.1 - from.1)
+  scale = width / 2.0 / (dx * dx + dy * dy).sqrt()
+  List.filled_by(pieces + 1, index => {
+    part = F64(index) / F64(pieces)
+    (x, y) = (from.0 + dx * part, from.1 + dy * part)
+    section(x - dy * scale, y + dx * scale, x + dy * scale, y - dx * scale)
+  })
+}

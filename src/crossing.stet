@@ -1,0 +1,107 @@
+// Finds the places where the outlines of two paths overlap.
+
+import ./course { Course, Piece, Vector }
+import ./units { Millimeters }
+
+// Paths that are drawn edge to edge or end to end seldom meet exactly, so this much overlap isn't
+// taken for a crossing.
+const tolerance = 40
+
+// The part of a path's length that lies on a crossing.
+pub data Stretch { path: Size, entry: Millimeters, exit: Millimeters }
+
+pub data Crossing { first: Stretch, second: Stretch }
+
+// Returns the crossings, ordered by their paths. The first path of each has the lower number.
+pub fn find_all(courses: [Course]) -> List<Crossing> {
+  pieces = courses.map(course => course.pieces())
+  var crossings = List<Crossing>()
+  for first in 0..courses.size {
+    for second in first + 1..courses.size { crossings.append(find_between(first, second, pieces)) }
+  }
+
+  crossings
+}
+
+fn find_between(first: Size, second: Size, pieces: [List<Piece>]) -> List<Crossing> {
+  var crossings = List<Crossing>()
+  for a in pieces[first] {
+    for b in pieces[second] {
+      if not may_overlap(a, b)
+          or clip(a.corners(tolerance / 2), b.corners(tolerance / 2)).is_empty() {
+        continue
+      }
+
+      overlap = clip(a.corners(0), b.corners(0))
+      absorb(edit crossings, Crossing {
+        first: stretch_of(first, a, overlap),
+        second: stretch_of(second, b, overlap),
+      })
+    }
+  }
+
+  crossings.retain(found => min(found.first.length(), found.second.length()) > tolerance)
+  crossings.sorted_by(found => found.first.entry)
+}
+
+// A quick test, which spares most pairs of pieces the exact one.
+fn may_overlap(a: Piece, b: Piece) -> Bool {
+  (a.middle - b.middle).length_squared() <= (a.radius + b.radius).powi(2)
+}
+
+// Returns the polygon that two convex ones have in common. Their corners go counterclockwise.
+fn clip(subject: [Vector], window: [Vector]) -> List<Vector> {
+  var polygon = copy subject
+  for index, start in window {
+    edge = window[(index + 1) % window.size] - start
+    var kept = List<Vector>()
+    for at, from in polygon {
+      to = polygon[(at + 1) % polygon.size]
+      (from_depth, to_depth) = (edge.cross(from - start), edge.cross(to - start))
+      if from_depth >= 0.0 { kept.push(from) }
+      if (from_depth >= 0.0) != (to_depth >= 0.0) {
+        kept.push(from.mix(to, from_depth / (from_depth - to_depth)))
+      }
+    }
+
+    polygon = kept
+  }
+
+  polygon
+}
+
+fn stretch_of(path: Size, piece: Piece, polygon: [Vector]) -> Stretch {
+  var entry = piece.end(), exit = piece.start()
+  for corner in polygon {
+    along = piece.distance_to(corner)
+    (entry, exit) = (min(entry, along), max(exit, along))
+  }
+
+  Stretch { path, entry, exit }
+}
+
+// Adds a crossing, and joins it with those that it touches on both of its paths.
+fn absorb(edit crossings: List<Crossing>, found: Crossing) {
+  var joined = found
+  while crossings.find_where(
+    other => other.first.touches(joined.first) and other.second.touches(joined.second)
+  ) is some(at) {
+    other = crossings.remove(at)
+    joined = Crossing {
+      first: joined.first.hull(other.first),
+      second: joined.second.hull(other.second),
+    }
+  }
+
+  crossings.push(joined)
+}
+
+fn Stretch.length(self) -> Millimeters { @exit - @entry }
+
+fn Stretch.touches(self, other: Stretch) -> Bool {
+  @entry <= other.exit + tolerance and other.entry <= @exit + tolerance
+}
+
+fn Stretch.hull(self, other: Stretch) -> Stretch {
+  Stretch { path: @path, entry: min(@entry, other.entry), exit: max(@exit, other.exit) }
+}
