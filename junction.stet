@@ -2,8 +2,10 @@
 // the time, and draws what comes back.
 
 import ./src/course { Course, Section }
+import ./src/crossing
 import ./src/demand { Arrival, Demand, Mix }
 import ./src/rider { Bike, Rider, RiderId }
+import ./src/right_of_way { RightOfWay }
 import ./src/route { MissedGreen, Route }
 import ./src/signal { Light, Signal }
 import ./src/units { Tenths }
@@ -14,6 +16,8 @@ pub data CyclePath {
   outline: List<Section>,
   // These too are in the order that riders pass them.
   signals: List<Signal> = [],
+  // Where two paths cross, the lower number gives way. Equals give way to the right.
+  priority: Int = 0,
   mix: Mix = Mix {},
 }
 
@@ -75,6 +79,7 @@ pub data PathTotals {
 pub type Junction {
   routes: List<Route>,
   demands: List<Demand>,
+  right_of_way: RightOfWay,
   now: Tenths = 0,
   next_rider: RiderId = 0,
 }
@@ -85,7 +90,9 @@ export fn Junction.new(paths: [CyclePath], seed: Int = 0) -> Junction fails Prob
   var routes = List<Route>()
   for index, path in paths { routes.push(build_route(index, path)) }
   demands = List.filled_by(paths.size, index => Demand.new(paths[index].mix, seed, index))
-  Junction { routes, demands }
+  crossings = crossing.find_all(routes.map(route => route.traffic.course))
+  right_of_way = RightOfWay.new(crossings, routes, paths.map(path => path.priority))
+  Junction { routes, demands, right_of_way }
 }
 
 fn build_route(index: Size, path: CyclePath) -> Route fails Problem {
@@ -175,7 +182,8 @@ fn Junction.step(edit self, edit missed_greens: List<MissedGreen>) {
       none => {}
     }
 
-    missed_greens.append(@routes[path].step(@now))
+    gates = @right_of_way.gates(path, @routes, @now)
+    missed_greens.append(@routes[path].step(gates, @now))
   }
 
   @now += 1

@@ -1,5 +1,5 @@
 import math { pi }
-import ./src/samples { eastward, section, straight }
+import ./src/samples { between, eastward, section, straight }
 import ./src/signal { Green }
 
 fn is_near(a: F64, b: F64) -> Bool { (a - b).abs() < 0.002 }
@@ -171,4 +171,57 @@ test "companions from a mix ride at one speed, whatever their bikes" {
   while junction.advance(1).positions.is_empty() {}
   positions = junction.advance(30).positions
   expect positions[0].speed == positions[1].speed and (positions[0].x - positions[1].x).abs() < 0.5
+}
+
+fn path_between(from: (F64, F64), to: (F64, F64), priority: Int = 0) -> CyclePath {
+  CyclePath { outline: between(from, to), priority }
+}
+
+// Two riders would reach a crossing together. Returns the paths of those who have to slow down.
+fn who_gives_way(eastward_priority: Int, northward_priority: Int) -> List<Size> {
+  var junction = Junction.new([
+    path_between((-40.0, 0.0), (20.0, 0.0), eastward_priority),
+    path_between((0.0, -40.0), (0.0, 20.0), northward_priority),
+  ])
+
+  for path in 0..2 { _ = junction.add_rider(path, :ordinary, 5.0) }
+  var slowed = List<Size>()
+  for _ in 0..200 {
+    for seen in junction.advance(1).positions {
+      if seen.speed < 5.0 { slowed.push_unique(seen.path) }
+    }
+  }
+
+  expect junction.path_totals().all(totals => totals.finished == 1)
+  slowed
+}
+
+test who_gives_way {
+  1, 0 => [1]
+  0, 1 => [0]
+  0, 0 => [0]
+}
+
+test "four crowds who each give way to the next all get through" {
+  side = each(1.0, 4.0)
+  var junction = Junction.new([
+    path_between((-20.0, -side), (20.0, -side)),
+    path_between((side, -20.0), (side, 20.0)),
+    path_between((20.0, side), (-20.0, side)),
+    path_between((-side, 20.0), (-side, -20.0)),
+  ])
+
+  for count in 0..40 { _ = junction.add_rider(count % 4, :ordinary, 5.0) }
+  _ = junction.advance(900)
+  expect junction.path_totals().all(totals => totals.finished == 10)
+}
+
+test "nobody gives way to a rider who is stopping for a red light" {
+  var junction = Junction.new([
+    CyclePath { ..signaled(2.0, 100), priority: 1 },
+    path_between((42.0, -40.0), (42.0, 20.0)),
+  ])
+
+  for path in 0..2 { _ = junction.add_rider(path, :ordinary, 5.0) }
+  for _ in 0..100 { expect junction.advance(1).positions[1].speed == 5.0 }
 }

@@ -96,6 +96,8 @@ fn absorb(edit crossings: List<Crossing>, found: Crossing) {
   crossings.push(joined)
 }
 
+pub fn Stretch.middle(self) -> Millimeters { @entry + @length() / 2 }
+
 fn Stretch.length(self) -> Millimeters { @exit - @entry }
 
 fn Stretch.touches(self, other: Stretch) -> Bool {

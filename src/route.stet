@@ -2,13 +2,14 @@
 
 import ./arrivals
 import ./course { Course }
+import ./gate { Gate }
 import ./queue { Queue }
 import ./rider { Bike, Rider, RiderId }
 import ./riding
 import ./signal { Light }
 import ./steering
 import ./traffic { Traffic }
-import ./units { Speed, Tenths }
+import ./units { Millimeters, Speed, Tenths }
 
 // A green phase that ended while a rider was waiting for it.
 pub data MissedGreen {
@@ -43,9 +44,12 @@ pub fn Route.fits(self, bike: Bike) -> Bool {
 pub fn Route.add(edit self, rider: Rider) { @backlog.push_back(rider) }
 
 // Simulates the tenth of a second that begins at `now`.
-pub fn Route.step(edit self, now: Tenths) -> List<MissedGreen> {
-  @admit(now)
-  speeds = riding.steer_all(edit @traffic, rider => signal.next_stop(@lights, rider, now))
+pub fn Route.step(edit self, gates: [Gate], now: Tenths) -> List<MissedGreen> {
+  @admit(gates, now)
+  speeds = riding.steer_all(edit @traffic, rider => {
+    nearer(signal.next_stop(@lights, rider, now), gate.next_stop(gates, rider))
+  })
+
   @roll(speeds, now)
   missed = @update_queues(now)
   @missed_greens += missed.size
@@ -53,12 +57,17 @@ pub fn Route.step(edit self, now: Tenths) -> List<MissedGreen> {
   missed
 }
 
-fn Route.admit(edit self, now: Tenths) {
+fn Route.admit(edit self, gates: [Gate], now: Tenths) {
   while @backlog.first() is some(rider) {
-    stop = signal.next_stop(@lights, Rider { ..rider, speed: rider.cruising }, now)
+    light = signal.next_stop(@lights, Rider { ..rider, speed: rider.cruising }, now)
+    stop = nearer(light, gate.next_stop(gates, rider))
     if not arrivals.enter(edit @traffic, rider, stop) { return }
     _ = @backlog.pop_front()
   }
+}
+
+fn nearer(a: Millimeters?, b: Millimeters?) -> Millimeters? {
+  if a is some(first) and b is some(second) { min(first, second) } else { a else b }
 }
 
 fn Route.roll(edit self, speeds: [Speed], now: Tenths) {

@@ -1,0 +1,128 @@
+// Decides who may enter each crossing. Only the riders of one path hold a crossing at a time.
+
+import ./crossing { Crossing, Stretch }
+import ./gate { Access, Gate }
+import ./rider { Rider }
+import ./route { Route }
+import ./signal
+import ./units { Tenths }
+
+// One path's side of a crossing.
+type Approach { crossing: Size, own: Stretch, other: Stretch, gives_way: Bool }
+
+pub type RightOfWay {
+  crossings: List<Crossing>,
+  // For each path, in the order that its riders come to them.
+  approaches: List<List<Approach>>,
+}
+
+pub fn RightOfWay.new(crossings: [Crossing], routes: [Route], priorities: [Int]) -> RightOfWay {
+  var approaches = List.filled(routes.size, List<Approach>())
+  for index, found in crossings {
+    (first, second) = (found.first, found.second)
+    gives_way = first_gives_way(found, routes, priorities)
+    approaches[first.path].push(Approach { crossing: index, own: first, other: second, gives_way })
+    approaches[second.path].push(Approach {
+      crossing: index,
+      own: second,
+      other: first,
+      gives_way: not gives_way,
+    })
+  }
+
+  for edit list in approaches { list.sort_by(approach => approach.own.entry) }
+  RightOfWay { crossings, approaches }
+}
+
+// Between equals, the Dutch rule applies: those who come from the right go first.
+fn first_gives_way(found: Crossing, routes: [Route], priorities: [Int]) -> Bool {
+  (first, second) = (found.first, found.second)
+  if priorities[first.path] != priorities[second.path] {
+    return priorities[first.path] < priorities[second.path]
+  }
+
+  direction = routes[first.path].traffic.course.direction_at(first.middle())
+  direction.cross(routes[second.path].traffic.course.direction_at(second.middle())) > 0.0
+}
+
+// Returns a path's gates. They stay true until the riders of another path move.
+pub fn RightOfWay.gates(self, path: Size, routes: [Route], now: Tenths) -> List<Gate> {
+  var holders = @crossings.map(found => holder(found, routes)), gates = List<Gate>()
+
+  // Every gate that opens may be entered in this step, so each is judged as if those beyond it
+  // were.
+  for _, approach in reverse @approaches[path] {
+    held_by = holders[approach.crossing]
+    holders[approach.crossing] = held_by else path
+    is_available = if held_by is none {
+      not @could_gridlock(path, holders)
+    } else {
+      held_by == path
+    }
+
+    if not is_available { holders[approach.crossing] = held_by }
+
+    access: Access = if not is_available {
+      :closed
+    } else if approach.gives_way {
+      gap_in(routes[approach.other.path], approach.other, held_by == path, now)
+    } else {
+      :open
+    }
+
+    gates.push(Gate { stretch: approach.own, gives_way: approach.gives_way, access })
+  }
+
+  gates.reversed()
+}
+
+fn holder(found: Crossing, routes: [Route]) -> Size? {
+  for stretch in [found.first, found.second] {
+    if routes[stretch.path].traffic.riders.any(rider => gate.holds(rider, stretch)) {
+      return stretch.path
+    }
+  }
+
+  none
+}
+
+// A path that holds a crossing may be unable to clear it until it gets each one beyond. If that
+// leads in a ring back to the same path, the queues could lock for good.
+fn RightOfWay.could_gridlock(self, path: Size, holders: [Size?]) -> Bool {
+  var seen = Set<Size>(), pending: List<Size> = [path]
+  while pending.pop() is some(waiter) {
+    approaches = @approaches[waiter]
+    first_held =
+      approaches.find_where(approach => holders[approach.crossing] == waiter) else continue
+    for approach in approaches[first_held..] {
+      awaited = holders[approach.crossing] else continue
+      if awaited == waiter or seen.has(awaited) { continue }
+      if awaited == path { return true }
+      seen.add(awaited)
+      pending.push(awaited)
+    }
+  }
+
+  false
+}
+
+// Returns how long the riders who have priority leave a crossing free.
+fn gap_in(route: Route, stretch: Stretch, is_kept_from_them: Bool, now: Tenths) -> Access {
+  coming = route.traffic.riders.filter(rider => is_coming(rider, route, stretch, now))
+
+  // Someone who stands at a free crossing has another reason to, and needn't be waited for.
+  if is_kept_from_them and coming.any(rider => stretch.entry - rider.front < 1000) {
+    return :closed
+  }
+
+  times = coming
+    .filter(rider => rider.speed > 0)
+    .map(rider => (stretch.entry - gate.reach(rider)) / rider.speed)
+  if times.min() is some(time) { :free_for(time) } else { :open }
+}
+
+fn is_coming(rider: Rider, route: Route, stretch: Stretch, now: Tenths) -> Bool {
+  if gate.reach(rider) > stretch.entry { return false }
+  stop = signal.next_stop(route.lights, rider, now) else return true
+  stop > stretch.entry
+}
