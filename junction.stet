@@ -1,8 +1,9 @@
 // Simulates cyclists at a junction, without fixed lanes. The caller describes the paths, advances
 // the time, and draws what comes back.
 
+import ./src/blockage { Blockage, Watch }
 import ./src/course { Course, Section }
-import ./src/crossing
+import ./src/crossing { Crossing }
 import ./src/demand { Arrival, Demand, Mix }
 import ./src/rider { Bike, Rider, RiderId }
 import ./src/right_of_way { RightOfWay }
@@ -65,6 +66,8 @@ pub data Frame {
   is_green: List<List<Bool>>,
   // Those that were missed during this call. No other call reports them.
   missed_greens: List<MissedGreen>,
+  // Those that ended during this call, and then those that still last.
+  blockages: List<Blockage>,
 }
 
 // What has happened on one path since the start.
@@ -76,10 +79,21 @@ pub data PathTotals {
   missed_greens: Size,
 }
 
+// A place where two outlines overlap, and what has happened there since the start.
+pub data CrossingTotals {
+  paths: (Size, Size),
+  // The middle of the first path where it crosses, on the caller's plan.
+  x: F64,
+  y: F64,
+  blockages: Size,
+  blocked_time: Tenths,
+}
+
 pub type Junction {
   routes: List<Route>,
   demands: List<Demand>,
   right_of_way: RightOfWay,
+  watches: List<Watch>,
   now: Tenths = 0,
   next_rider: RiderId = 0,
 }
@@ -92,7 +106,7 @@ export fn Junction.new(paths: [CyclePath], seed: Int = 0) -> Junction fails Prob
   demands = List.filled_by(paths.size, index => Demand.new(paths[index].mix, seed, index))
   crossings = crossing.find_all(routes.map(route => route.traffic.course))
   right_of_way = RightOfWay.new(crossings, routes, paths.map(path => path.priority))
-  Junction { routes, demands, right_of_way }
+  Junction { routes, demands, right_of_way, watches: blockage.watches(crossings) }
 }
 
 fn build_route(index: Size, path: CyclePath) -> Route fails Problem {
@@ -168,13 +182,14 @@ fn Junction.check_fit(self, path: Size, bike: Bike) fails Problem {
 
 // Simulates some tenths of a second. One long call does just the same as many short ones.
 export fn Junction.advance(edit self, tenths: Tenths) -> Frame {
-  var missed_greens = List<MissedGreen>()
-  for _ in 0..tenths { @step(edit missed_greens) }
+  var missed_greens = List<MissedGreen>(), blockages = List<Blockage>()
+  for _ in 0..tenths { @step(edit missed_greens, edit blockages) }
+  blockages.append(@watches.filter_map(watch => watch.current))
   is_green = @routes.map(route => route.lights.map(light => light.signal.is_green(@now)))
-  Frame { time: @now, positions: @positions(), is_green, missed_greens }
+  Frame { time: @now, positions: @positions(), is_green, missed_greens, blockages }
 }
 
-fn Junction.step(edit self, edit missed_greens: List<MissedGreen>) {
+fn Junction.step(edit self, edit missed_greens: List<MissedGreen>, edit blockages: List<Blockage>) {
   for path in 0..@routes.size {
     match @demands[path].draw() {
       some(:alone(arrival)) => _ = @receive(path, arrival)
@@ -187,6 +202,10 @@ fn Junction.step(edit self, edit missed_greens: List<MissedGreen>) {
   }
 
   @now += 1
+  for edit watch in @watches {
+    riders = @routes[watch.stretch.path].traffic.riders
+    if watch.update(riders, @now) is some(ended) { blockages.push(ended) }
+  }
 }
 
 fn Junction.positions(self) -> List<Position> {
@@ -224,6 +243,26 @@ export fn Junction.path_totals(self) -> List<PathTotals> {
     finished: route.finished,
     missed_greens: route.missed_greens,
   })
+}
+
+// Returns the crossings. A blockage names one by its position in this list.
+export fn Junction.crossing_totals(self) -> List<CrossingTotals> {
+  var totals = List<CrossingTotals>()
+  for index, found in @right_of_way.crossings {
+    course = @routes[found.first.path].traffic.course
+    along = found.first.middle()
+    place = course.locate(along, course.room(along, along).middle())
+    watches = @watches.filter(watch => watch.crossing == index)
+    totals.push(CrossingTotals {
+      paths: (found.first.path, found.second.path),
+      x: place.x,
+      y: place.y,
+      blockages: watches.sum(watch => watch.blockages),
+      blocked_time: watches.sum(watch => watch.blocked_time),
+    })
+  }
+
+  totals
 }
 
 // Returns a bike's length and width in meters, for drawing it.

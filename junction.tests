@@ -225,3 +225,36 @@ test "nobody gives way to a rider who is stopping for a red light" {
   for path in 0..2 { _ = junction.add_rider(path, :ordinary, 5.0) }
   for _ in 0..100 { expect junction.advance(1).positions[1].speed == 5.0 }
 }
+
+// Has riders queue in single file at a light, with another path 5 m before the stop line.
+fn junction_with_queue(riders: Size) -> Junction {
+  var junction = Junction.new([path_between((34.0, -20.0), (34.0, 20.0), 1), signaled(1.0, 200)])
+  for _ in 0..riders { _ = junction.add_rider(1, :ordinary, 5.0) }
+  junction
+}
+
+test "a queue that fits the waiting area blocks nothing" {
+  var junction = junction_with_queue(2)
+  expect junction.advance(600).blockages.is_empty()
+  expect junction.crossing_totals()[0] is CrossingTotals { blockages: 0, blocked_time: 0, .. }
+}
+
+test "one rider too many blocks the other path until the light turns green" {
+  var junction = junction_with_queue(3)
+  _ = junction.advance(150)
+  _ = junction.add_rider(0, :ordinary, 5.0)
+
+  red = junction.advance(149)
+  expect red.blockages
+    is [Blockage { crossing: 0, queuing_path: 1, blocked_path: 0, until: none, .. }]
+  expect red.positions[0].speed == 0.0 and is_near(red.positions[0].y, -0.95)
+
+  green = junction.advance(300)
+  until = green.blockages[0].until else panic("the queue has left")
+  expect green.blockages == [Blockage { ..red.blockages[0], until }] and 300 < until < 340
+  expect green.positions.is_empty() and junction.advance(1).blockages.is_empty()
+
+  totals = junction.crossing_totals()[0]
+  expect totals.paths == (0, 1) and is_near(totals.x, 34.0) and is_near(totals.y, 0.5)
+  expect totals.blockages == 1 and totals.blocked_time == until - red.blockages[0].since
+}

@@ -11,7 +11,7 @@ import ./units { Tenths }
 type Approach { crossing: Size, own: Stretch, other: Stretch, gives_way: Bool }
 
 pub type RightOfWay {
-  crossings: List<Crossing>,
+  pub readonly crossings: List<Crossing>,
   // For each path, in the order that its riders come to them.
   approaches: List<List<Approach>>,
 }
