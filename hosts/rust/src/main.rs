@@ -1,0 +1,49 @@
+//! Compares waiting areas of several widths over the same rush hour, or draws one of them.
+
+mod picture;
+mod scene;
+
+use std::{env, error::Error, process::ExitCode};
+use stet_junction::Junction;
+
+const SEED: i64 = 1;
+const TENTHS_PER_HOUR: usize = 36_000;
+
+fn compare() -> Result<(), Box<dyn Error>> {
+    println!("width  riders  missed greens  track blocked");
+    for width in [2.0, 3.0, 4.0, 5.0, 6.0] {
+        let mut junction = Junction::new(&scene::paths(width), SEED)?;
+        junction.advance(TENTHS_PER_HOUR)?;
+        let totals = &junction.path_totals()?[0];
+        let riders = totals.outside + totals.riding + totals.finished;
+        // The first crossing is with the half of the track that's next to the waiting area.
+        let blocked = junction.crossing_totals()?[0].blocked_time / 10;
+        println!("{width:3.1} m  {riders:6}  {:13}  {blocked:11} s", totals.missed_greens);
+    }
+    Ok(())
+}
+
+fn draw(width: f64, seconds: u32) -> Result<(), Box<dyn Error>> {
+    let paths = scene::paths(width);
+    let frame = Junction::new(&paths, SEED)?.advance(usize::try_from(u64::from(seconds) * 10)?)?;
+    println!("{}", picture::draw(&paths, &frame)?);
+    Ok(())
+}
+
+fn run(arguments: &[String]) -> Result<(), Box<dyn Error>> {
+    match arguments {
+        [] => compare(),
+        [width, seconds] => draw(width.parse()?, seconds.parse()?),
+        _ => Err("usage: waiting_area [WIDTH SECONDS]".into()),
+    }
+}
+
+fn main() -> ExitCode {
+    match run(&env::args().skip(1).collect::<Vec<_>>()) {
+        Ok(()) => ExitCode::SUCCESS,
+        Err(error) => {
+            eprintln!("{error}");
+            ExitCode::FAILURE
+        }
+    }
+}
