@@ -258,3 +258,18 @@ test "one rider too many blocks the other path until the light turns green" {
   expect totals.paths == (0, 1) and is_near(totals.x, 34.0) and is_near(totals.y, 0.5)
   expect totals.blockages == 1 and totals.blocked_time == until - red.blockages[0].since
 }
+
+test "a rider gets past two lights that are close together and never green at once" {
+  outline = eastward([(0.0, 0.0, 3.0), (30.0, 0.0, 3.0), (30.5, 1.0, 2.0), (40.0, 1.0, 2.0)])
+  var junction =
+    Junction.new([CyclePath { outline, signals: [signal_at(1, 200, 100), signal_at(2, 400, 100)] }])
+  _ = junction.add_rider(0, each(Bike.all), 5.0)
+  expect junction.advance(600).positions.is_empty()
+}
+
+test "a rider at a stop line on the very edge of another path doesn't block it" {
+  x = each(40.99, 41.0, 41.01)
+  var junction = Junction.new([signaled(2.0, 100), path_between((x, -20.0), (x, 20.0))])
+  _ = junction.add_rider(0, :ordinary, 5.0)
+  expect junction.advance(600).blockages.is_empty()
+}

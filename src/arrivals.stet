@@ -1,11 +1,12 @@
 // Brings riders onto the start of a path.
 
 import ./companions
+import ./dead_end
 import ./following
 import ./rider { Intent, Rider }
 import ./steering
 import ./traffic { Traffic }
-import ./units { Millimeters }
+import ./units { Millimeters, nearer }
 
 // Puts a rider at the start of the path, as far right as there's a safe gap. Returns false if there
 // is none.
@@ -22,8 +23,13 @@ pub fn enter(edit traffic: Traffic, arrival: Rider, stop: Millimeters?) -> Bool 
   lines.sort()
   lines.dedup()
   for line in lines {
-    placed = Rider { ..arrival, right: line, intent: Intent { line } }
-    if at_safe_speed(placed, traffic.riders, stop) is some(rider) { return traffic.admit(rider) }
+    var placed = Rider { ..arrival, right: line, intent: Intent { line } }
+    placed.intent.keep_clear = dead_end.keep_clear(placed, traffic.riders, traffic.course)
+    farthest = dead_end.farthest(placed, traffic.riders, traffic.course)
+    if farthest is some(end) and end < placed.front { return false }
+    if at_safe_speed(placed, traffic.riders, nearer(stop, farthest)) is some(rider) {
+      return traffic.admit(rider)
+    }
   }
 
   false

@@ -33,7 +33,13 @@ fn Section.across(self) -> Vector { @left.vector() - @right.vector() }
 pub fn Course.new(outline: [Section]) -> Course fails BadOutline {
   if outline.size < 2 { fail BadOutline { section: 0 } }
 
-  directions = travel_directions(outline)
+  var directions = List<Vector>()
+  for index in 0..outline.size - 1 {
+    direction = travel_direction(outline[index], outline[index + 1])
+      else fail BadOutline { section: index }
+    directions.push(direction)
+  }
+
   var stations = List<Station>(), distance = 0.0, middle = 0.0
   for index, section in outline {
     arriving = directions[max(index - 1, 0)]
@@ -59,29 +65,20 @@ pub fn Course.new(outline: [Section]) -> Course fails BadOutline {
   Course { stations }
 }
 
-// Returns the direction of travel from each section to the next. Riders go straight on unless both
-// edges turn the same way, so a bay on one side doesn't pull them toward it.
-fn travel_directions(outline: [Section]) -> List<Vector> {
-  across = outline[0].across().normalize_or_zero()
-  var direction = vec2(across.y, -across.x), directions = List<Vector>()
-  for index in 0..outline.size - 1 {
-    (from, to) = (outline[index], outline[index + 1])
-    left = (to.left.vector() - from.left.vector()).normalize_or_zero()
-    right = (to.right.vector() - from.right.vector()).normalize_or_zero()
-    if not [left, right].all(
-      edge => edge.cross(from.across()) > 0.0 and edge.cross(to.across()) > 0.0
-    ) {
-      fail BadOutline { section: index }
-    }
-
-    if direction.cross(left) * direction.cross(right) > 0.0 {
-      direction = if direction.dot(left) > direction.dot(right) { left } else { right }
-    }
-
-    directions.push(direction)
+// Returns the direction of travel from one section to the next, or none if that isn't forward.
+// Riders go square to the sections unless both edges lean the same way, so a bay on one side
+// doesn't pull them toward it.
+fn travel_direction(from: Section, to: Section) -> Vector? {
+  left = try (to.left.vector() - from.left.vector()).normalize()
+  right = try (to.right.vector() - from.right.vector()).normalize()
+  for edge in [left, right] {
+    if edge.cross(from.across()) <= 0.0 or edge.cross(to.across()) <= 0.0 { return none }
   }
 
-  directions
+  across = try (from.across() + to.across()).normalize()
+  square = vec2(across.y, -across.x)
+  if square.cross(left) * square.cross(right) <= 0.0 { return square }
+  if square.dot(left) > square.dot(right) { left } else { right }
 }
 
 pub fn Course.length(self) -> Millimeters { @stations[@stations.size - 1].along }
@@ -115,6 +112,19 @@ pub fn Course.room(self, from: Millimeters, to: Millimeters) -> Span {
   }
 
   room
+}
+
+// Returns how far a span is paved without a break, or none if it's paved all the way.
+pub fn Course.end_of(self, span: Span, from: Millimeters, to: Millimeters) -> Millimeters? {
+  if @room(from, to).contains(span) { return none }
+
+  var paved = from, unpaved = to
+  while unpaved - paved > 1 {
+    guess = paved + (unpaved - paved) / 2
+    if @room(from, guess).contains(span) { paved = guess } else { unpaved = guess }
+  }
+
+  paved
 }
 
 // Returns the width of the widest thing of this length that can travel the whole path.

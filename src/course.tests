@@ -54,3 +54,8 @@ test "an outline that's too short, mirrored or folded back is refused" {
   folded = eastward([(0.0, 0.0, 2.0), (9.0, 0.0, 2.0), (each(5.0, 9.0), 0.0, 2.0)])
   expect Course.new(folded) fails BadOutline { section: 1 }
 }
+
+test "a path that jogs sideways and then flares at once is accepted" {
+  course = Course.new(eastward([(0.0, 0.0, 3.0), (0.5, 1.7, 4.7), (1.0, -0.3, 6.4)]))
+  expect is_near(course.direction_at(course.length()), 1.0, 0.0)
+}

@@ -1,6 +1,5 @@
 // How fast a rider can safely go, given what's ahead.
 
-import ./course { Course }
 import ./rider { Rider }
 import ./units { Millimeters, Speed, Tenths }
 
@@ -70,11 +69,7 @@ pub fn speed_in_traffic(rider: Rider, others: [Rider]) -> Speed {
   speed
 }
 
-// Returns the rider's speed for the next step, which is as near to a limit as their legs, their
-// brakes and the edges of the path allow.
-pub fn next_speed(rider: Rider, limit: Speed, course: Course) -> Speed {
-  slowest = max(rider.speed - hard_braking, 0)
-  speed = limit.clamp(slowest, rider.speed + rider.bike.acceleration)
-  room = course.room(rider.rear(), rider.front + speed + braking_distance(speed))
-  if room.contains(rider.body()) { speed } else { slowest }
+// Returns the speed that's as near to a limit as the rider's legs and brakes allow in one step.
+pub fn next_speed(rider: Rider, limit: Speed) -> Speed {
+  limit.clamp(rider.speed - hard_braking, rider.speed + rider.bike.acceleration)
 }

@@ -1,8 +1,9 @@
 // Finds a gap in the queue for a rider who has to stop.
 
 import ./course { Course }
+import ./dead_end
 import ./following
-import ./rider { Bike, Intent, Rider }
+import ./rider { Intent, Rider }
 import ./span { Span }
 import ./steering
 import ./units { Millimeters }
@@ -24,15 +25,20 @@ pub fn choose_slot(rider: Rider, others: [Rider], stop: Millimeters?, course: Co
 
   horizon = rider.front + steering.sight(rider)
   limit = min(stop else horizon, horizon)
-  straight_on = farthest_front(rider, rider.intent.line, others, limit)
+  straight_on = farthest_front(rider, rider.destination(), others, limit)
   if straight_on == horizon { return none }
 
   room = course.room(rider.rear(), rider.front)
     .hull(course.room(straight_on - rider.bike.length, straight_on))
   band = steering.free_band(rider, others, room, side_gap).hull(rider.body())
-  slots = lines_to_try(rider, others, band)
-    .map(line => Slot { line, front: farthest_front(rider, line, others, limit) })
-    .filter(slot => can_reach(rider, slot, course) and not would_jam(rider, slot, course))
+  exit = course.room(limit - rider.bike.length, limit + way_out(rider))
+
+  // The first rider goes right up to the stop. From a bay short of it, they might never get past a
+  // green light that's followed closely by a red one.
+  is_first = not others.any(other => rider.is_behind(other) and other.front <= limit)
+  slots = lines_to_try(rider, others, band, exit)
+    .filter_map(line => slot_on(rider, line, others, limit, course))
+    .filter(slot => not is_first or slot.front == limit)
 
   approach = course.room(rider.front - approach_length, rider.front)
   mate = others.first_where(other => rider.is_with(other))
@@ -40,31 +46,36 @@ pub fn choose_slot(rider: Rider, others: [Rider], stop: Millimeters?, course: Co
   Intent { line: best.line, halt: best.front }
 }
 
-// The lines that waste no width: hard against an edge of the band or against another rider.
-fn lines_to_try(rider: Rider, others: [Rider], band: Span) -> List<Millimeters> {
-  var lines: List<Millimeters> = [rider.right, band.right, band.left - rider.bike.width]
+// How far the line of a slot has to go on. With no slack, a rider who set off from it would be
+// using their reserve at once, and the whole row would have to wait for them.
+fn way_out(rider: Rider) -> Millimeters { dead_end.reserve(rider) + 100 }
+
+// The lines that waste no width: hard against another rider, or an edge of the band or of the exit.
+fn lines_to_try(rider: Rider, others: [Rider], band: Span, exit: Span) -> List<Millimeters> {
+  width = rider.bike.width
+  var lines: List<Millimeters> = [
+    rider.right,
+    band.right,
+    band.left - width,
+    exit.right,
+    exit.left - width,
+  ]
   for other in others {
-    taken = other.destination()
-    for line in [taken.left + side_gap, taken.right - side_gap - rider.bike.width] {
-      if band.contains(rider.body_at(line)) { lines.push_unique(line) }
-    }
+    taken = other.destination().widened(side_gap)
+    lines.extend([taken.left, taken.right - width])
   }
 
+  lines.retain(line => band.contains(rider.body_at(line)))
+  lines.sort()
+  lines.dedup()
   lines
 }
 
-// Returns how far a rider could get on a line, once those ahead have stopped.
-fn farthest_front(
-  rider: Rider,
-  line: Millimeters,
-  others: [Rider],
-  limit: Millimeters,
-) -> Millimeters {
+// Returns how far a rider could get within a span, once those ahead have stopped.
+fn farthest_front(rider: Rider, span: Span, others: [Rider], limit: Millimeters) -> Millimeters {
   var front = limit
   for other in others {
-    if not rider.is_behind(other) or not other.destination().overlaps(rider.body_at(line)) {
-      continue
-    }
+    if not rider.is_behind(other) or not other.destination().overlaps(span) { continue }
 
     if other.intent.halt is none and other.is_rolling() { continue }
     front =
@@ -74,19 +85,35 @@ fn farthest_front(
   max(front, rider.front)
 }
 
-// A rider can either move over first, or ride on and move over into a bay that's still ahead.
-fn can_reach(rider: Rider, slot: Slot, course: Course) -> Bool {
-  body = rider.body_at(slot.line)
-  on_the_way = course.room(rider.rear(), slot.front)
-  at_the_slot = course.room(slot.front - rider.bike.length, slot.front)
-  on_the_way.contains(body) or (on_the_way.contains(rider.body()) and at_the_slot.contains(body))
-}
+// Returns the foremost place on a line that leaves room to ride out of, if the rider can get there.
+fn slot_on(
+  rider: Rider,
+  line: Millimeters,
+  others: [Rider],
+  limit: Millimeters,
+  course: Course,
+) -> Slot? {
+  body = rider.body_at(line)
+  lead = way_out(rider)
 
-// Bikes can't reverse, so two that each stood half in the mouth of a narrow exit would never leave.
-fn would_jam(rider: Rider, slot: Slot, course: Course) -> Bool {
-  body = rider.body_at(slot.line)
-  exit = steering.room_ahead(Rider { ..rider, front: slot.front, speed: 0 }, course)
-  exit.width() < 2 * Bike.cargo.width and body.right < exit.right < body.left
+  // For a bay that's still ahead, they ride on, and turn in behind anyone who's in the way.
+  is_bay_ahead = not course.room(rider.rear(), rider.front).contains(body)
+  turn = if is_bay_ahead {
+    farthest_front(rider, body.hull(rider.body()), others, limit)
+  } else {
+    rider.front
+  }
+
+  needed = farthest_front(rider, body, others, limit) + lead
+  front = (course.end_of(body, turn, needed) else needed) - lead
+
+  turned = min(turn, front)
+  if is_bay_ahead and not course.room(rider.rear(), turned + lead).contains(rider.body()) {
+    return none
+  }
+
+  fits = course.room(turned - rider.bike.length, front + lead).contains(body)
+  if fits and front >= rider.front { Slot { line, front } } else { none }
 }
 
 // Riders want to be far forward, but give up a row to be beside a companion. Where that makes

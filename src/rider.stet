@@ -26,6 +26,8 @@ pub data Intent {
   // Where the front wheel will come to a stand, if the rider is stopping.
   halt: Millimeters? = none,
   pass: Pass? = none,
+  // A line that those behind mustn't pass, because the rider needs the room beyond it to merge.
+  keep_clear: Millimeters? = none,
 }
 
 // On the straightened path, a rider is a rectangle that stays parallel to the direction of travel.

@@ -2,13 +2,14 @@
 
 import ./companions
 import ./course { Course }
+import ./dead_end
 import ./following
 import ./overtaking
 import ./packing
 import ./rider { Intent, Rider }
 import ./steering
 import ./traffic { Traffic }
-import ./units { Millimeters, Speed }
+import ./units { Millimeters, Speed, nearer }
 
 // Riders ignore those who are farther off than this, which is more than the fastest needs to stop.
 const awareness = 70_000
@@ -25,10 +26,17 @@ pub fn steer_all(edit traffic: Traffic, stop_for: fn(Rider) -> Millimeters?) -> 
 }
 
 fn steer(edit traffic: Traffic, index: Size, stop: Millimeters?) -> Speed {
-  others = neighbors(traffic.riders[index], traffic.riders)
-  traffic.set_intent(index, choose_intent(traffic.riders[index], others, stop, traffic))
-  traffic.shift(index, steering.next_right(traffic.riders[index], others, traffic.course))
-  choose_speed(traffic.riders[index], others, stop, traffic.course)
+  var rider = copy traffic.riders[index]
+  others = neighbors(rider, traffic.riders)
+  rider.intent = choose_intent(rider, others, stop, traffic)
+
+  room = dead_end.room_to_shift(rider, others, traffic.course)
+  traffic.shift(index, steering.next_right(rider, others, room))
+  rider.right = traffic.riders[index].right
+
+  rider.intent.keep_clear = dead_end.keep_clear(rider, others, traffic.course)
+  traffic.set_intent(index, rider.intent)
+  choose_speed(rider, others, stop, traffic.course)
 }
 
 fn neighbors(rider: Rider, riders: [Rider]) -> List<Rider> {
@@ -50,12 +58,14 @@ fn cruising_line(rider: Rider, others: [Rider], course: Course) -> Millimeters {
 }
 
 fn choose_speed(rider: Rider, others: [Rider], stop: Millimeters?, course: Course) -> Speed {
-  var limit = following.speed_before(rider, stop)
+  farthest = dead_end.farthest(rider, others, course)
+  var limit = following.speed_before(rider, nearer(farthest, rider.intent.halt else stop))
   limit = min(limit, following.speed_in_traffic(rider, others))
   limit = min(limit, overtaking.speed_without_passing(rider, others))
   if others.first_where(other => rider.is_with(other)) is some(mate) {
     limit = min(limit, companions.pace_with(rider, mate, others, course))
   }
 
-  following.next_speed(rider, limit, course)
+  speed = following.next_speed(rider, limit)
+  if farthest is some(end) { (end - rider.front).clamp(0, speed) } else { speed }
 }

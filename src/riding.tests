@@ -1,3 +1,4 @@
+import ./rider { Bike }
 import ./samples { cruiser, eastward, straight, traffic_on }
 
 // Rides for some steps, in which nobody may lose speed faster than brakes allow.
@@ -78,4 +79,23 @@ test "a fast rider whose own line is free still hangs back if it's about to run 
   // They get past once the path is wide again.
   ride_for(edit traffic, 150)
   expect traffic.riders[1].rear() > traffic.riders[0].front
+}
+
+test "a slow crowd drains through a funnel, without two riders wedging each other in" {
+  outline = eastward([(0.0, 0.0, 3.2), (20.0, 0.0, 3.2), (each(20.5, 23.0, 28.0, 45.0), 1.1, 2.1)])
+  speed = each(200, 500)
+  crowd = List.filled_by(
+    15,
+    id => cruiser(
+      id,
+      16_000 - 2900 * (id / 3),
+      1050 * (id % 3) - 1600,
+      speed,
+      Bike.all[id % 4 % 3],
+    ),
+  )
+  var traffic = traffic_on(outline, crowd.map(rider => Rider { ..rider, speed: 0 }))
+  ride_for(edit traffic, 300, stop: 30_000)
+  ride_for(edit traffic, 600)
+  expect traffic.riders.all(rider => rider.rear() > 45_000)
 }

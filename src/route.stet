@@ -9,7 +9,7 @@ import ./riding
 import ./signal { Light }
 import ./steering
 import ./traffic { Traffic }
-import ./units { Millimeters, Speed, Tenths }
+import ./units { Millimeters, Speed, Tenths, nearer }
 
 // A green phase that ended while a rider was waiting for it.
 pub data MissedGreen {
@@ -64,10 +64,6 @@ fn Route.admit(edit self, gates: [Gate], now: Tenths) {
     if not arrivals.enter(edit @traffic, rider, stop) { return }
     _ = @backlog.pop_front()
   }
-}
-
-fn nearer(a: Millimeters?, b: Millimeters?) -> Millimeters? {
-  if a is some(first) and b is some(second) { min(first, second) } else { a else b }
 }
 
 fn Route.roll(edit self, speeds: [Speed], now: Tenths) {

@@ -74,13 +74,13 @@ pub fn line_alone(rider: Rider, others: [Rider], course: Course) -> Millimeters 
 }
 
 // Returns the rider's sideways position after one step toward their line. They wait until the whole
-// way there is clear, or two who came from opposite sides would jam the mouth of a narrowing.
-pub fn next_right(rider: Rider, others: [Rider], course: Course) -> Millimeters {
+// way there is clear, so as not to crowd a neighbor.
+pub fn next_right(rider: Rider, others: [Rider], room: Span) -> Millimeters {
   if others.any(other => other.is_alongside(rider) and other.body().overlaps(rider.strip())) {
     return rider.right
   }
 
-  most = 40 + rider.speed / 10  // A rider who's standing can still shuffle.
+  most = 70 + rider.speed / 20  // A rider who's standing can still shuffle.
   wanted = rider.right + (rider.intent.line - rider.right).clamp(-most, most)
-  nearest_line(rider, wanted, course.room(rider.rear(), rider.front))
+  nearest_line(rider, wanted, room)
 }

@@ -18,3 +18,8 @@ pub fn to_millimeters(meters: F64) -> Millimeters {
 pub fn to_meters_per_second(speed: Speed) -> F64 { to_meters(speed * 10) }
 
 pub fn to_speed(meters_per_second: F64) -> Speed { to_millimeters(meters_per_second / 10.0) }
+
+// Returns the first of two places along a path, either of which may be missing.
+pub fn nearer(a: Millimeters?, b: Millimeters?) -> Millimeters? {
+  if a is some(first) and b is some(second) { min(first, second) } else { a else b }
+}

@@ -1,0 +1,213 @@
+//! Sends crowds through random junctions, and judges them only by what a viewer would see.
+
+use std::collections::{HashMap, HashSet};
+use std::ops::Range;
+use stet_junction::*;
+
+struct Dice(u64);
+
+impl Dice {
+    fn below(&mut self, limit: usize) -> usize {
+        self.0 = self.0.wrapping_mul(6364136223846793005).wrapping_add(1442695040888963407);
+        (self.0 >> 33) as usize % limit
+    }
+
+    fn pick<T: Copy>(&mut self, choices: &[T]) -> T {
+        choices[self.below(choices.len())]
+    }
+}
+
+/// Each path is a quarter turn from the one before, so four of them cross in a ring.
+const DIRECTIONS: [(f64, f64); 4] = [(1.0, 0.0), (0.0, 1.0), (-1.0, 0.0), (0.0, -1.0)];
+
+/// Positions are exact to the millimeter.
+const ROUNDING: f64 = 0.0005;
+
+/// Outlines may overlap by this much without it being part of a crossing.
+const IGNORED_OVERLAP: f64 = 0.04;
+
+fn along(path: usize, x: f64, y: f64) -> f64 {
+    x * DIRECTIONS[path].0 + y * DIRECTIONS[path].1
+}
+
+/// A path with bays, tapers and pinch points on both sides, and some lights. It bends where both
+/// edges move the same way.
+fn random_path(index: usize, may_bend: bool, dice: &mut Dice) -> CyclePath {
+    let (dx, dy) = DIRECTIONS[index];
+    let point =
+        |ahead: f64, left: f64| Point { x: ahead * dx - left * dy, y: ahead * dy + left * dx };
+    let middle = dice.pick(&[-3.0, -5.0, -9.0]);
+    let mut path = CyclePath { priority: dice.pick(&[0, 1]), ..CyclePath::with_defaults(vec![]) };
+    let (mut ahead, mut left, mut right) = (-40.0, 1.0, 1.0);
+    while ahead < 45.0 {
+        if dice.below(5) == 0 {
+            let green = Green { start: dice.below(300), duration: dice.pick(&[60, 150]) };
+            path.signals.push(Signal {
+                stop_line: path.outline.len(),
+                cycle: 300,
+                greens: vec![green],
+            });
+        }
+        let next = [left, right].map(|side| dice.pick(&[side, side, 0.5, 0.8, 1.2, 2.5]));
+        if may_bend || (next[0] - left) * (next[1] - right) >= 0.0 {
+            [left, right] = next;
+        }
+        path.outline.push(Section {
+            left: point(ahead, middle + left),
+            right: point(ahead, middle - right),
+        });
+        ahead += dice.pick(&[0.5, 3.0, 8.0, 15.0, 25.0]);
+    }
+    path
+}
+
+/// Returns how many riders it added.
+fn add_party(
+    junction: &mut Junction,
+    path: usize,
+    dice: &mut Dice,
+) -> Result<usize, stet::Error<Problem>> {
+    let bikes = [Bike::Ordinary, Bike::Ordinary, Bike::Electric, Bike::Cargo];
+    let speed = dice.pick(&[2.0, 4.0, 4.5, 5.0, 5.5, 7.0, 12.5]);
+    if dice.below(4) == 0 {
+        junction.add_companions(path, dice.pick(&bikes), dice.pick(&bikes), speed).map(|_| 2)
+    } else {
+        junction.add_rider(path, dice.pick(&bikes), speed).map(|_| 1)
+    }
+}
+
+/// Half of a bike's extent in x, and in y.
+fn half_extent(rider: &Position) -> (f64, f64) {
+    let (length, width) = bike_size(rider.bike).unwrap();
+    let (dx, dy) = DIRECTIONS[rider.path];
+    ((length * dx + width * dy).abs() / 2.0, (length * dy + width * dx).abs() / 2.0)
+}
+
+fn check_no_collisions(frame: &Frame) {
+    let extents: Vec<_> = frame.positions.iter().map(half_extent).collect();
+    for (i, a) in frame.positions.iter().enumerate() {
+        for (j, b) in frame.positions[..i].iter().enumerate() {
+            let x_gap = (a.x - b.x).abs() - extents[i].0 - extents[j].0;
+            let y_gap = (a.y - b.y).abs() - extents[i].1 - extents[j].1;
+            let allowed = if a.path == b.path { 4.0 * ROUNDING } else { IGNORED_OVERLAP };
+            assert!(x_gap.max(y_gap) > -allowed, "at {}, {a:?} hit {b:?}", frame.time);
+        }
+    }
+}
+
+/// The signal that a rider has yet to pass, and how far off its stop line is.
+fn next_signal(paths: &[CyclePath], rider: &Position) -> Option<(usize, f64)> {
+    let path = &paths[rider.path];
+    let front = along(rider.path, rider.x, rider.y) + bike_size(rider.bike).unwrap().0 / 2.0;
+    let lines = path.signals.iter().map(|signal| &path.outline[signal.stop_line].left);
+    let distances = lines.map(|line| along(rider.path, line.x, line.y) - front);
+    distances.enumerate().find(|&(_, distance)| distance > -ROUNDING)
+}
+
+/// Someone who stands by the lights, and takes notes.
+#[derive(Default)]
+struct Observer {
+    next_signals: HashMap<usize, usize>,
+    /// Each has a rider and the signal that they were coming to.
+    slowed: HashSet<(usize, usize)>,
+    slowed_near_line: HashSet<(usize, usize)>,
+}
+
+impl Observer {
+    fn note_those_kept_outside(&mut self, arrivals: Range<usize>, frame: &Frame) {
+        let outside = arrivals.filter(|&id| frame.positions.iter().all(|rider| rider.rider != id));
+        self.slowed.extend(outside.map(|id| (id, 0)));
+    }
+
+    fn check_lights(&mut self, paths: &[CyclePath], before: &Frame, frame: &Frame) {
+        for rider in &frame.positions {
+            let next = next_signal(paths, rider);
+            if let Some(earlier) = self.next_signals.remove(&rider.rider) {
+                let has_passed = next.map(|(signal, _)| signal) != Some(earlier);
+                assert!(
+                    !has_passed || before.is_green[rider.path][earlier],
+                    "{rider:?} ran a red light"
+                );
+            }
+
+            let counted: Vec<_> =
+                frame.missed_greens.iter().filter(|missed| missed.rider == rider.rider).collect();
+            let Some((signal, distance)) = next else {
+                assert!(counted.is_empty(), "{rider:?} got through, and was counted");
+                continue;
+            };
+
+            self.next_signals.insert(rider.rider, signal);
+            let key = (rider.rider, signal);
+            if rider.speed < 1.2 {
+                self.slowed.insert(key);
+                self.slowed_near_line.extend((distance < 15.0).then_some(key));
+            }
+
+            // Farther back, whether a rider is waiting depends on the queue in front of them.
+            let has_ended =
+                before.is_green[rider.path][signal] && !frame.is_green[rider.path][signal];
+            if !counted.is_empty() || (has_ended && self.slowed_near_line.contains(&key)) {
+                assert!(has_ended && self.slowed.contains(&key), "{rider:?} missed nothing");
+                assert_eq!(
+                    counted,
+                    [&MissedGreen {
+                        rider: rider.rider,
+                        path: rider.path,
+                        signal,
+                        time: frame.time
+                    }]
+                );
+            }
+        }
+    }
+}
+
+fn run_crowd(seed: u64, may_bend: bool) {
+    println!("seed {seed}");
+    let mut dice = Dice(seed);
+    let paths: Vec<_> =
+        (0..dice.pick(&[1, 2, 4])).map(|index| random_path(index, may_bend, &mut dice)).collect();
+    let mut junction = Junction::new(&paths, 0).unwrap();
+    let mut observer = Observer::default();
+    let mut before = junction.advance(0).unwrap();
+    let (mut added, mut last_movement) = (0, 0);
+    while before.time < 400 || !before.positions.is_empty() {
+        let first_new = added;
+        if before.time < 400 && dice.below(8) == 0 {
+            match add_party(&mut junction, dice.below(paths.len()), &mut dice) {
+                Ok(count) => added += count,
+                // A path that's just wide enough for a bike is narrower where it runs aslant.
+                Err(stet::Error::Failed(Problem::TooNarrow { .. })) if may_bend => {}
+                Err(error) => panic!("{error}"),
+            }
+        }
+        let frame = junction.advance(1).unwrap();
+        // These checks take every bike to be parallel to an axis.
+        if !may_bend {
+            check_no_collisions(&frame);
+            observer.note_those_kept_outside(first_new..added, &frame);
+            observer.check_lights(&paths, &before, &frame);
+        }
+
+        if frame.positions.iter().any(|rider| rider.speed > 0.0) {
+            last_movement = frame.time;
+        }
+        assert!(frame.time - last_movement < 600, "stuck for two whole cycles: {frame:?}");
+        before = frame;
+    }
+
+    let finished: usize =
+        junction.path_totals().unwrap().iter().map(|totals| totals.finished).sum();
+    assert_eq!(finished, added);
+}
+
+#[test]
+fn on_straight_paths_everyone_gets_through_unharmed_and_is_counted_rightly() {
+    (0..60).for_each(|seed| run_crowd(seed, false));
+}
+
+#[test]
+fn on_winding_paths_everyone_gets_through() {
+    (0..60).for_each(|seed| run_crowd(seed, true));
+}

@@ -1,0 +1,56 @@
+// Keeps riders from wedging each other into a narrowing, which would be for good, as bikes can't
+// reverse. The rule is that a rider's line always goes on far enough to pull clear of everyone who
+// is behind them. The foremost rider can then always get out, and after them the next.
+
+import ./course { Course }
+import ./following
+import ./rider { Rider }
+import ./span { Span }
+import ./steering
+import ./units { Millimeters, nearer }
+
+// How far a rider has to go to pull clear of someone who's level with them.
+pub fn reserve(rider: Rider) -> Millimeters { rider.bike.length + 100 }
+
+// Returns where the rider's present line runs off the path, if they can see that.
+fn end_of_line(rider: Rider, course: Course) -> Millimeters? {
+  course.end_of(rider.body(), rider.front, rider.front + steering.sight(rider))
+}
+
+// Returns the line that those behind a rider mustn't pass. A rider who stops with their reserve in
+// hand needs none, and so holds nobody up. They do that in a queue, and while neighbors ride by.
+pub fn keep_clear(rider: Rider, others: [Rider], course: Course) -> Millimeters? {
+  line = (try end_of_line(rider, course)) - reserve(rider)
+  beside = others.filter(other => other.is_alongside(rider))
+  is_stalled = rider.speed == 0 and beside.all(other => other.speed == 0)
+  would_wait = rider.intent.halt is not none or not (beside.is_empty() or is_stalled)
+  if would_wait and following.can_stop_by(rider, line) { none } else { line }
+}
+
+// Returns how far a rider may go, if the rule limits that.
+pub fn farthest(rider: Rider, others: [Rider], course: Course) -> Millimeters? {
+  end = end_of_line(rider, course)
+  last_place = end.map(at => at - reserve(rider))
+  var limit = if rider.intent.keep_clear is none { last_place } else { end }
+  for other in others {
+    if not rider.is_behind(other) { continue }
+    limit = nearer(limit, other.intent.keep_clear)
+
+    // Whoever gets ahead of someone has to be able to pull clear of them too.
+    if last_place is some(at) { limit = nearer(limit, max(at, other.front - 1)) }
+  }
+
+  limit
+}
+
+// Returns the part of the width that a rider can shift in, and still stop in time and pull clear of
+// those behind.
+pub fn room_to_shift(rider: Rider, others: [Rider], course: Course) -> Span {
+  var needed = rider.front + rider.speed + following.braking_distance(rider.speed)
+  if rider.intent.halt is not none { needed += reserve(rider) }
+  for other in others {
+    if other.is_behind(rider) { needed = max(needed, other.front + reserve(rider)) }
+  }
+
+  course.room(rider.rear(), needed).hull(rider.body())
+}
