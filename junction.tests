@@ -273,3 +273,34 @@ test "a rider at a stop line on the very edge of another path doesn't block it" 
   _ = junction.add_rider(0, :ordinary, 5.0)
   expect junction.advance(600).blockages.is_empty()
 }
+
+fn busy_junction(seed: Int) -> Junction {
+  mix = Mix { ordinary: 900.0, electric: 300.0, cargo: 100.0, in_pairs: 0.3 }
+  Junction.new(
+    [
+      CyclePath { ..signaled(2.0, 50), mix },
+      CyclePath { ..path_between((35.0, -20.0), (35.0, 20.0)), mix },
+    ],
+    seed,
+  )
+}
+
+test "however the time is cut up, the same missed greens and blockages are each reported once" (
+  seed: u8,
+  cuts: [u8; 6],
+) {
+  set_time_limit(120s)
+  var junction = busy_junction(seed), missed = List<MissedGreen>(), ended = List<Blockage>()
+
+  // The first green ends at 380.
+  lengths: List<Tenths> = [379, 0, 1, 0] + cuts.map(cut => Tenths(cut))
+  for length in lengths {
+    frame = junction.advance(length)
+    missed.extend(frame.missed_greens)
+    ended.append(frame.blockages.filter(spell => spell.until is not none))
+  }
+
+  last = junction.advance(0)
+  expect busy_junction(seed).advance(last.time)
+    == Frame { ..last, missed_greens: missed, blockages: ended + last.blockages }
+}

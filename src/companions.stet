@@ -1,6 +1,7 @@
 // Keeps two companions side by side where there's room, and in single file where there isn't.
 
 import ./course { Course }
+import ./following
 import ./rider { Rider }
 import ./steering { edge_room, elbow_room }
 import ./units { Millimeters, Speed }
@@ -30,7 +31,6 @@ pub fn line_with(rider: Rider, mate: Rider, others: [Rider], course: Course) -> 
 
   match formation(rider, mate, course) {
     :abreast => steering.line_toward(rider, mate.destination().left + elbow_room, others, room)
-    // Aiming for the companion's line makes whichever of them is behind drop back.
     :single_file => steering.nearest_line(rider, mate.intent.line, room)
   }
 }
@@ -40,19 +40,27 @@ fn is_outer(rider: Rider, mate: Rider) -> Bool {
   if rider.body().overlaps(mate.body()) { rider.is_behind(mate) } else { rider.right > mate.right }
 }
 
-// Returns the highest speed at which a rider lets their companion catch up.
+// Returns the highest speed at which a rider stays in formation with their companion.
 pub fn pace_with(rider: Rider, mate: Rider, others: [Rider], course: Course) -> Speed {
-  // Dawdling would spoil a pass, or hold up a queue for the sake of someone who's still standing.
-  if rider.intent.pass is not none or not mate.is_rolling() { return rider.cruising }
-
-  var lead = rider.front - mate.front
-  if formation(rider, mate, course) == :single_file {
-    if others.any(other => mate.is_behind(other) and other.is_behind(rider)) {
-      return rider.cruising
-    }
-
-    lead -= rider.bike.length + 10 * rider.cruising
+  // Where it's narrow, whoever is a little behind drops back, even if they're overtaking.
+  claim if formation(rider, mate, course) == :single_file and mate.is_rolling() {
+    if mate.rear() < rider.front < mate.front { result < mate.speed }
   }
 
-  max(rider.cruising - max(lead, 0) / 20, rider.cruising * easiest_percent / 100)
+  is_single_file = formation(rider, mate, course) == :single_file
+
+  // Nobody holds up a queue for the sake of a companion who's still standing in it.
+  if not mate.is_rolling() { return rider.cruising }
+  if is_single_file and rider.is_behind(mate) {
+    return min(following.speed_behind(rider, mate), rider.cruising)
+  }
+
+  // Easing off would spoil a pass, and is no use if the companion is stuck behind a stranger.
+  is_cut_off =
+    is_single_file and others.any(other => mate.is_behind(other) and other.is_behind(rider))
+  if is_cut_off or rider.intent.pass is not none { return rider.cruising }
+
+  usual_lead = if is_single_file { rider.bike.length + 10 * rider.cruising } else { 0 }
+  excess = max(rider.front - mate.front - usual_lead, 0)
+  max(rider.cruising - excess / 20, rider.cruising * easiest_percent / 100)
 }

@@ -59,3 +59,30 @@ test "a path that jogs sideways and then flares at once is accepted" {
   course = Course.new(eastward([(0.0, 0.0, 3.0), (0.5, 1.7, 4.7), (1.0, -0.3, 6.4)]))
   expect is_near(course.direction_at(course.length()), 1.0, 0.0)
 }
+
+// The path has a section every meter, and each of `halves` sets half of its width, in centimeters.
+test "the room is what measuring every 10 cm finds" (halves: [u8; 5], a: u8, b: u8) {
+  rows = List.filled_by(
+    5,
+    x => (F64(x), -0.01 * F64(Int(halves[x]) + 1), 0.01 * F64(Int(halves[x]) + 1)),
+  )
+  (from, to) = (min(Int(a) % 60, Int(b) % 60) - 10, max(Int(a) % 60, Int(b) % 60) - 10)
+  var least = Int.max_value()
+  for step in from..=to {
+    at = step.clamp(0, 40)
+    (before, after) = (Int(halves[at / 10]) + 1, Int(halves[at.ceil_div(10)]) + 1)
+    least = min(least, before * 10 + (after - before) * (at % 10))
+  }
+
+  expect Course.new(eastward(rows)).room(from * 100, to * 100)
+    == Span { right: -least, left: least }
+}
+
+test "any outline is either refused, or gives finite places" (outline: List<Section>, along: i16) {
+  course = Course.new(outline) catch e {
+    expect e.section == 0 or e.section < outline.size - 1
+    return
+  }
+
+  expect course.locate(along, 0).length().is_finite()
+}
