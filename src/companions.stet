@@ -16,6 +16,14 @@ const easiest_percent = 70
 
 // Both companions get the same answer, since it covers the path that either of them can see.
 pub fn formation(a: Rider, b: Rider, course: Course) -> Formation {
+  // They ride abreast exactly where there's 40 cm to spare.
+  spec seen = course.room(
+    min(a.rear(), b.rear()),
+    max(a.front + steering.sight(a), b.front + steering.sight(b)),
+  )
+
+  claim (result == :abreast) == (seen.left - seen.right >= a.bike.width + b.bike.width + 400)
+
   from = min(a.rear(), b.rear())
   to = max(a.front + steering.sight(a), b.front + steering.sight(b))
   needed = a.bike.width + b.bike.width + elbow_room + 2 * edge_room

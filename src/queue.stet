@@ -21,6 +21,10 @@ pub fn Queue.new(light: Light, previous_line: Millimeters?) -> Queue {
   Queue { light, previous_line }
 }
 
+spec fn has_passed(id: Int, line: Int, riders: [Rider]) -> Bool {
+  any rider in riders { rider.id == id and rider.front > line }
+}
+
 // Takes in where everyone is after the step that began at `now`. If that was the last step of a
 // green phase, returns those who missed it. `outside` has those who have yet to get onto the path.
 pub fn Queue.update(
@@ -38,11 +42,18 @@ pub fn Queue.update(
       == if is_end_of_green and @waiting.has(id) { 1 } else { 0 }
   }
 
+  // Anyone who has slowed to a walk in the last 15 m before the line is waiting.
+  claim every rider in riders {
+    if rider.speed < 120
+        and @light.line - rider.front <= 15_000
+        and not has_passed(rider.id, @light.line, riders) {
+      @waiting.has(rider.id) or (@previous_line is some(previous) and rider.front <= previous)
+    }
+  }
+
   // Nobody who got through is counted, and nobody who didn't is forgotten.
   claim every rider in riders { rider.front <= @light.line or not @waiting.has(rider.id) }
-  claim every id in old @waiting {
-    @waiting.has(id) or any rider in riders { rider.id == id and rider.front > @light.line }
-  }
+  claim every id in old @waiting { @waiting.has(id) or has_passed(id, @light.line, riders) }
 
   for rider in riders {
     if not @waiting.has(rider.id) and @is_joined_by(rider, riders) { @waiting.add(rider.id) }

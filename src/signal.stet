@@ -19,8 +19,21 @@ pub data Signal {
   greens: List<Green>,
 }
 
+spec fn falls_in(time: Int, green: Green, cycle: Int, cycles_done: Int) -> Bool {
+  0 <= time - (green.start + cycles_done * cycle) < green.duration
+}
+
 // Whether the signal is green for the step that begins at this time.
 pub fn Signal.is_green(self, time: Int) -> Bool {
+  claim result == any green in @greens {
+    any cycles_done: Int { falls_in(time, green, @cycle, cycles_done) }
+  }
+
+  prove every green in @greens {
+    falls_in(time, green, @cycle, (time - green.start).floor_div(@cycle))
+      == ((time - green.start).floor_mod(@cycle) < green.duration)
+  }
+
   @greens.any(green => (time - green.start).floor_mod(@cycle) < green.duration)
 }
 
