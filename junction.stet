@@ -190,6 +190,7 @@ export fn Junction.advance(edit self, tenths: Tenths) -> Frame {
 }
 
 fn Junction.step(edit self, edit missed_greens: List<MissedGreen>, edit blockages: List<Blockage>) {
+  @right_of_way.update_waivers(@routes)
   for path in 0..@routes.size {
     match @demands[path].draw() {
       some(:alone(arrival)) => _ = @receive(path, arrival)

@@ -304,3 +304,12 @@ test "however the time is cut up, the same missed greens and blockages are each 
   expect busy_junction(seed).advance(last.time)
     == Frame { ..last, missed_greens: missed, blockages: ended + last.blockages }
 }
+
+test "a queue that never ends lets others across, even though it has priority" {
+  main_path = CyclePath { ..signaled(2.0, 50), priority: 1, mix: Mix { ordinary: 2000.0 } }
+  var junction = Junction.new([main_path, path_between((34.0, -20.0), (34.0, 20.0))])
+  expect not junction.advance(600).blockages.is_empty()
+  for _ in 0..2 { _ = junction.add_rider(1, :ordinary, 5.0) }
+  _ = junction.advance(600)
+  expect junction.path_totals()[1].finished == 2
+}

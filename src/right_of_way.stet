@@ -7,6 +7,9 @@ import ./route { Route }
 import ./signal
 import ./units { Tenths }
 
+// Riders who stand this near a crossing are waiting to get over it.
+const near_crossing = 10_000
+
 // One path's side of a crossing.
 type Approach { crossing: Size, own: Stretch, other: Stretch, gives_way: Bool }
 
@@ -14,6 +17,8 @@ pub type RightOfWay {
   pub readonly crossings: List<Crossing>,
   // For each path, in the order that its riders come to them.
   approaches: List<List<Approach>>,
+  // For each crossing, whether the path that has priority is letting the other through.
+  is_waived: List<Bool>,
 }
 
 pub fn RightOfWay.new(crossings: [Crossing], routes: [Route], priorities: [Int]) -> RightOfWay {
@@ -31,7 +36,7 @@ pub fn RightOfWay.new(crossings: [Crossing], routes: [Route], priorities: [Int])
   }
 
   for edit list in approaches { list.sort_by(approach => approach.own.entry) }
-  RightOfWay { crossings, approaches }
+  RightOfWay { crossings, approaches, is_waived: List.filled(crossings.size, false) }
 }
 
 // Between equals, the Dutch rule applies: those who come from the right go first.
@@ -43,6 +48,24 @@ fn first_gives_way(found: Crossing, routes: [Route], priorities: [Int]) -> Bool 
 
   direction = routes[first.path].traffic.course.direction_at(first.middle())
   direction.cross(routes[second.path].traffic.course.direction_at(second.middle())) > 0.0
+}
+
+// A queue that stands across another path gives up its priority until those it held up are moving.
+// Otherwise, one that never cleared would shut that path for good.
+pub fn RightOfWay.update_waivers(edit self, routes: [Route]) {
+  for approaches in @approaches {
+    for approach in approaches {
+      if not approach.gives_way { continue }
+      (own, other) = (approach.own, approach.other)
+      is_held_up = routes[own.path].traffic.riders.any(
+        rider => not rider.is_rolling() and 0 <= own.entry - rider.front < near_crossing
+      )
+      is_blocked = routes[other.path].traffic.riders.any(
+        rider => rider.speed == 0 and gate.holds(rider, other)
+      )
+      @is_waived[approach.crossing] = is_held_up and (is_blocked or @is_waived[approach.crossing])
+    }
+  }
 }
 
 // Returns a path's gates. They stay true until the riders of another path move.
@@ -62,15 +85,16 @@ pub fn RightOfWay.gates(self, path: Size, routes: [Route], now: Tenths) -> List<
 
     if not is_available { holders[approach.crossing] = held_by }
 
+    gives_way = approach.gives_way != @is_waived[approach.crossing]
     access: Access = if not is_available {
       :closed
-    } else if approach.gives_way {
+    } else if gives_way {
       gap_in(routes[approach.other.path], approach.other, held_by == path, now)
     } else {
       :open
     }
 
-    gates.push(Gate { stretch: approach.own, gives_way: approach.gives_way, access })
+    gates.push(Gate { stretch: approach.own, gives_way, access })
   }
 
   gates.reversed()
