@@ -1,5 +1,13 @@
 # Notes
 
+## Open questions about the spec
+Each has the answer that the library takes today.
+- **Who is "a waiting rider"?** One who has dropped below walking pace (1.2 m/s) within 15 m of their next stop line, or within 5 m behind someone who is waiting for it. They wait until their front wheel is over the line. That includes someone who joined the queue during the green, someone whom cross traffic holds up within those distances, and a queue that runs off the start of the outline.
+- **Whose are the "current speeds" of a pass?** Everyone else's. The overtaker may speed up to their cruising speed, or a rider who had slowed behind another could never pass. The gap has to stay free both at their current speed and at any higher one.
+- **Does one wheel across a path block it?** Yes, all of it, since riders don't thread through a queue. Real ones do, so this overstates the delay to cross traffic.
+- **Do riders turn from one path onto another?** No. A turn is a path of its own, and wherever it overlaps another, the two take turns as at a crossing. Riders of two paths can't share a queue.
+- **Are the riders realistic?** Their sizes, speeds and habits are plausible guesses, and haven't been fitted to counts at a real junction.
+
 ## Rules that must always hold
 1. A rider begins overtaking only when the gap fits the bike's width, and lasts long enough at current speeds.
 2. Companions drop into single file where the path narrows, and ride together where there is room.
@@ -7,4 +15,19 @@
 4. Nobody rides through another bike, or off the path.
 5. Nobody rides through a red light.
 6. A crossing is reported as blocked when a queue stands on it, and not when riders only pass over it.
-7. Nobody vanishes, and nobody is stuck for good while the lights keep turning green.
+7. Nobody vanishes, and riders never lock each other in for good while the lights keep turning green.
+
+## Other rules that a user would notice
+- Bikes measure 1.9 by 0.7 m (ordinary), 1.9 by 0.75 m (electric) and 2.6 by 1 m (cargo). Those from a mix cruise within 30% of 4.8, 6.2 and 4.3 m/s.
+- Riders keep right, and pull out to the left to overtake, with 20 cm to spare. Filtering past those who are below walking pace isn't overtaking.
+- Companions come in twos, at the slower one's speed. They ride abreast where the path is 40 cm wider than both bikes, but may queue side by side in less. One who gets through a light doesn't wait for the other.
+- Stopping riders fill an area from the front and the sides, 5 cm apart. They keep a bike's length of paving ahead to ride out on, so the last 2 m of a bay that ends abruptly stay empty.
+- There's no amber, so give its usable part as green. Riders stop for a green that they can't make, and one who misjudges it, or is cut off, stops dead.
+- Riders enter a crossing even if the queue beyond has no room for them.
+- A blockage begins when a rider stands still on the crossing, and ends when nobody on it is below walking pace.
+- A queue that blocks a crossing gives up its priority until those it held up are moving. A stream that keeps rolling doesn't, however long the others wait.
+- Any rider holds back from a crossing if taking it could lock queues in a ring.
+- Every overlap of two outlines is a level crossing, though up to 4 cm is ignored. On each path it takes in the full width, even if it's slanted. A path isn't checked against itself.
+- A path's width is measured square to the riders, so sections should be square to it, or mitered at a corner. Distances are those along its middle, so bikes can be drawn overlapping on the inside of a tight bend.
+- A queue that runs off the start of its outline has no positions there and blocks nothing, so draw the approaches long enough.
+- A path is refused for a kind of bike that couldn't get through it.

@@ -3,7 +3,7 @@
 
 import ./src/blockage { Blockage, Watch }
 import ./src/course { Course, Section }
-import ./src/crossing { Crossing }
+import ./src/crossing
 import ./src/demand { Arrival, Demand, Mix }
 import ./src/rider { Bike, Rider, RiderId }
 import ./src/right_of_way { RightOfWay }
@@ -37,7 +37,8 @@ Problem is Shown {
     match self {
       :bad_outline(path, section) =>
         "path {path} has to lead forward from section {section}, with its left edge on the left"
-      :bad_stop_line(path, index) => "signal {index} of path {path} has to be at a section of the outline, after the signal before it"
+      :bad_stop_line(path, index) =>
+        "signal {index} of path {path} has to be at one of its sections, after earlier signals"
       :too_narrow(path, bike) => "path {path} is too narrow for {bike.name} bikes"
       :no_such_path(path) => "there's no path {path}"
     }
