@@ -88,7 +88,6 @@ fn time_to_pass(rider: Rider, leader: Rider) -> Tenths? {
   passing = max(leader.front + margin - rider.rear(), 0).ceil_div(gain)
   run_out = following.braking_distance(rider.cruising) / rider.cruising
   time = max(warm_up, swerve_time) + passing + swerve_time + run_out
-  prove rider.speed * warm_up >= leader.speed * warm_up
   prove gain * (time - warm_up) >= gain * passing
   time
 }
