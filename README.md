@@ -11,7 +11,7 @@ Build the crate, and run the small caller in hosts/rust:
 It sends the same rush hour through waiting areas of five widths, each between a two-way track and a red light:
 
     width  riders  missed greens  track blocked
-    2.0 m     804           3175         1923 s
+    2.0 m     804           3252         1916 s
     3.0 m     804            390          951 s
     4.0 m     804             91          234 s
     5.0 m     804             36           23 s

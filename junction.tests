@@ -165,6 +165,31 @@ test enter_abreast {
   1.85 => true
 }
 
+test "companions who come onto a narrow path behind slower riders stay in single file" {
+  var junction = Junction.new([CyclePath { outline: straight(150.0, 2.0) }])
+  for speed in [3.0, 6.0] {
+    _ = junction.add_rider(0, :ordinary, speed)
+    _ = junction.advance(5)
+  }
+
+  _ = junction.add_companions(0, :ordinary, :cargo, 7.0)
+  for _ in 0..150 {
+    if junction.advance(1).positions is [_, _, first, second] { expect first.x - second.x >= 2.25 }
+  }
+}
+
+test "a fast rider doesn't get by a slow one on the speed that they arrive with" {
+  // There's room for two at the start, but not for as long as a pass would take.
+  outline = eastward([(0.0, 0.0, 2.0), (70.0, 0.0, 2.0), (71.0, 0.0, 1.0), (99.0, 0.0, 1.0)])
+  var junction = Junction.new([CyclePath { outline }])
+  _ = junction.add_rider(0, :ordinary, 2.0)
+  _ = junction.advance(each(0, 5, 15))
+  _ = junction.add_rider(0, :ordinary, 10.0)
+  for _ in 0..50 {
+    if junction.advance(1).positions is [slow, fast] { expect fast.x <= slow.x }
+  }
+}
+
 test "companions from a mix ride at one speed, whatever their bikes" {
   mix = Mix { electric: 30.0, cargo: 30.0, in_pairs: 1.0 }
   var junction = Junction.new([CyclePath { outline: straight(50.0, 3.0), mix }], each(0..4))

@@ -40,6 +40,11 @@ pub fn enter(edit traffic: Traffic, arrival: Rider, stop: Millimeters?) -> Bool 
 fn at_safe_speed(rider: Rider, others: [Rider], stop: Millimeters?) -> Rider? {
   var speed = following.speed_before(rider, stop)
   for other in others {
+    // A rider who came in any faster would draw level with those in other lines, whatever the gap.
+    if other.is_rolling() {
+      speed = min(speed, following.speed_to_hang_back(rider, other))
+    }
+
     if not other.strip().overlaps(rider.body()) { continue }
     safe = following.speed_behind(rider, other)
     if other.is_alongside(rider) or safe < min(other.speed, rider.cruising) { return none }
