@@ -2,7 +2,7 @@
 
 import ./course { Course }
 import ./following
-import ./rider { Rider }
+import ./rider { Rider, fastest_walk }
 import ./steering { edge_room, elbow_room }
 import ./units { Millimeters, Speed }
 
@@ -26,8 +26,21 @@ pub fn formation(a: Rider, b: Rider, course: Course) -> Formation {
 
   from = min(a.rear(), b.rear())
   to = max(a.front + steering.sight(a), b.front + steering.sight(b))
-  needed = a.bike.width + b.bike.width + elbow_room + 2 * edge_room
-  if course.room(from, to).width() >= needed { :abreast } else { :single_file }
+  if course.room(from, to).width() >= width_abreast(a, b) { :abreast } else { :single_file }
+}
+
+fn width_abreast(a: Rider, b: Rider) -> Millimeters {
+  a.bike.width + b.bike.width + elbow_room + 2 * edge_room
+}
+
+// Whether two companions are riding side by side at a place that's too narrow for that.
+pub fn are_squeezed(a: Rider, b: Rider, course: Course) -> Bool {
+  a.is_with(b)
+    and b.is_with(a)
+    and a.is_rolling()
+    and b.is_rolling()
+    and a.is_alongside(b)
+    and course.room(max(a.rear(), b.rear()), min(a.front, b.front)).width() < width_abreast(a, b)
 }
 
 // Returns the line for a rider who is neither stopping nor overtaking.
@@ -50,18 +63,21 @@ fn is_outer(rider: Rider, mate: Rider) -> Bool {
 
 // Returns the highest speed at which a rider stays in formation with their companion.
 pub fn pace_with(rider: Rider, mate: Rider, others: [Rider], course: Course) -> Speed {
-  // Where it's narrow, whoever is a little behind drops back, even if they're overtaking.
-  claim if formation(rider, mate, course) == :single_file and mate.is_rolling() {
-    if mate.rear() < rider.front < mate.front { result < mate.speed }
-  }
+  // Where it's narrow, whoever is a little behind drops back, even if they're overtaking. Of two
+  // who are level, that's the one who arrived later. They don't get up to riding pace until they're
+  // clear.
+  spec has_to_drop_back = formation(rider, mate, course) == :single_file
+    and (mate.rear() < rider.front < mate.front
+      or (rider.front == mate.front and rider.id > mate.id))
+
+  claim if has_to_drop_back and mate.speed >= 120 { result < mate.speed }
+  claim if has_to_drop_back { result < 120 or result <= rider.speed }
 
   is_single_file = formation(rider, mate, course) == :single_file
+  if is_single_file and rider.is_behind(mate) { return pace_behind(rider, mate) }
 
   // Nobody holds up a queue for the sake of a companion who's still standing in it.
   if not mate.is_rolling() { return rider.cruising }
-  if is_single_file and rider.is_behind(mate) {
-    return min(following.speed_behind(rider, mate), rider.cruising)
-  }
 
   // Easing off would spoil a pass, and is no use if the companion is stuck behind a stranger.
   is_cut_off =
@@ -71,4 +87,13 @@ pub fn pace_with(rider: Rider, mate: Rider, others: [Rider], course: Course) -> 
   usual_lead = if is_single_file { rider.bike.length + 10 * rider.cruising } else { 0 }
   excess = max(rider.front - mate.front - usual_lead, 0)
   max(rider.cruising - excess / 20, rider.cruising * easiest_percent / 100)
+}
+
+// Returns the highest speed for the second of two in single file, who may still draw up beside the
+// first in a queue.
+fn pace_behind(rider: Rider, mate: Rider) -> Speed {
+  var pace = rider.cruising
+  if rider.is_alongside(mate) { pace = min(pace, max(rider.speed, fastest_walk)) }
+  if mate.is_rolling() { pace = min(pace, following.speed_behind(rider, mate)) }
+  pace
 }

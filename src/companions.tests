@@ -1,6 +1,6 @@
 import ./rider { Bike }
 import ./riding
-import ./samples { cruiser, eastward, straight, traffic_on }
+import ./samples { cruiser, eastward, standing, straight, traffic_on }
 import ./traffic { Traffic }
 
 fn formation_on(width: F64, bike: Bike) -> Formation {
@@ -74,4 +74,17 @@ test "companions wait next to each other, even where strangers would spread out"
     traffic_on(straight(99.0, 5.0), pair(cruiser(0, 0, -2400, 500), cruiser(1, 0, -1500, 500)))
   for _ in 0..200 { step(edit traffic, stop: 50_000) }
   expect traffic.riders[0].speed == 0 and are_side_by_side(traffic.riders[0], traffic.riders[1])
+}
+
+test "companions who stand level where it's narrow set off one after the other" {
+  riders =
+    pair(standing(0, 0, -800), Rider { ..standing(1, 0, 0), bike: each(Bike.ordinary, :electric) })
+  var traffic = traffic_on(straight(99.0, 1.7), riders)
+  while traffic.riders[0].is_alongside(traffic.riders[1]) {
+    speeds = traffic.riders.map(rider => rider.speed)
+    step(edit traffic)
+    expect traffic.riders[0].speed > speeds[0] and not traffic.riders[1].is_rolling()
+  }
+
+  expect traffic.riders[1].is_behind(traffic.riders[0])
 }

@@ -15,6 +15,7 @@ pub type RiderId = Size
 
 // A rider who's slower than this is queuing.
 const walking_pace = 120
+pub const fastest_walk = walking_pace - 1
 
 // Leave to overtake a rider, for as long as the gap was found to last.
 pub data Pass { leader: RiderId, time_left: Tenths }

@@ -1,18 +1,35 @@
 import random
 import ./samples { eastward }
+import ./signal { Green, Signal }
 
-// Has riders arrive about every two seconds, half of them in pairs, on a path that narrows to 1.7 m
-// from 60 m to 90 m. Shows them to a judge after each step.
-fn watch_busy_path(seed: Int, judge: fn([Rider])) {
+// Each path is 1.7 m wide from 60 m to 90 m, which is too narrow for any two to ride abreast. These
+// are its edges before that, and its light.
+table Layout             | right: F64 | left: F64 | stop_line: Millimeters? {
+  open_road              | 0.0        | 3.0       | none
+  narrow_start           | 0.3        | 2.3       | none
+  light_before_narrowing | 0.0        | 3.0       | 57_000
+  light_in_narrowing     | 0.5        | 2.2       | 75_000
+}
+
+// Has riders arrive about every two seconds, half of them in pairs. Shows the traffic to a judge
+// after each step.
+fn watch_busy_path(layout: Layout, seed: Int, judge: fn(Traffic)) {
   outline = eastward([
-    (0.0, 0.0, 3.0),
-    (57.0, 0.0, 3.0),
+    (0.0, layout.right, layout.left),
+    (57.0, layout.right, layout.left),
     (60.0, 0.5, 2.2),
     (90.0, 0.5, 2.2),
     (93.0, 0.0, 3.0),
     (150.0, 0.0, 3.0),
   ])
-  var route = Route.new(0, Course.new(outline), []), rng = random.new(seed), id = 0
+  timing = Signal { stop_line: 0, cycle: 300, greens: [Green { start: 0, duration: 200 }] }
+  lights: List<Light> = if layout.stop_line is some(line) {
+    [Light { line, signal: timing }]
+  } else {
+    []
+  }
+
+  var route = Route.new(0, Course.new(outline), lights), rng = random.new(seed), id = 0
   for now in 0..900 {
     if rng.below(25) == 0 {
       rider = Rider { id, bike: Bike.all[rng.below(3)], cruising: 350 + rng.below(400) }
@@ -27,17 +44,21 @@ fn watch_busy_path(seed: Int, judge: fn([Rider])) {
     }
 
     _ = route.step([], now)
-    judge(route.traffic.riders)
+    judge(route.traffic)
   }
 }
 
-test "in traffic too, companions never ride abreast where the path is narrow" (seed: u16) {
-  watch_busy_path(seed, riders => {
-    for rider in riders {
-      if rider.rear() > 60_000 and rider.front < 90_000 and rider.is_rolling() {
-        expect not riders.any(
-          other => rider.is_with(other) and other.is_rolling() and rider.is_alongside(other)
-        )
+test "in traffic too, companions never ride abreast where the path is narrow" (
+  layout: Layout,
+  seed: u16,
+) {
+  set_time_limit(120s)
+  watch_busy_path(layout, seed, seen => {
+    for rider in seen.riders {
+      mate = seen.riders.first_where(other => rider.is_with(other)) else continue
+      if rider.is_rolling() and mate.is_rolling() and rider.is_alongside(mate) {
+        room = seen.course.room(max(rider.rear(), mate.rear()), min(rider.front, mate.front))
+        expect room.width() >= rider.bike.width + mate.bike.width + 400
       }
     }
   })
@@ -46,9 +67,9 @@ test "in traffic too, companions never ride abreast where the path is narrow" (s
 test "nobody gets past a stranger who keeps riding, except by overtaking" (seed: u16) {
   // Each has a rider who was wholly behind another, and has had no leave to pass them since.
   var held_back = Set<(RiderId, RiderId)>()
-  watch_busy_path(seed, riders => {
-    for rider in riders {
-      for other in riders {
+  watch_busy_path(:open_road, seed, seen => {
+    for rider in seen.riders {
+      for other in seen.riders {
         both = (rider.id, other.id)
         if rider.intent.pass is not none or not other.is_rolling() or rider.is_with(other) {
           _ = held_back.swap_remove(both)

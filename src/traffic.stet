@@ -1,8 +1,10 @@
 // The riders on one path. Other modules decide where riders would like to go, but only this one
-// moves them, and it cuts short any move that would hit a bike or an edge.
+// moves them, and it cuts short any move that would hit a bike or an edge, or have companions ride
+// abreast in a narrowing.
 
+import ./companions
 import ./course { Course }
-import ./rider { Intent, Rider }
+import ./rider { Intent, Rider, fastest_walk }
 import ./units { Millimeters, Speed }
 
 spec fn are_apart(a: Rider, b: Rider) -> Bool {
@@ -10,6 +12,12 @@ spec fn are_apart(a: Rider, b: Rider) -> Bool {
     or b.front <= a.front - a.bike.length
     or a.right + a.bike.width <= b.right
     or b.right + b.bike.width <= a.right
+}
+
+spec fn have_room_to_ride(a: Rider, b: Rider, course: Course) -> Bool {
+  if a.companion != b.id or b.companion != a.id or a.speed < 120 or b.speed < 120 { return true }
+  (from, to) = (max(a.rear(), b.rear()), min(a.front, b.front))
+  to <= from or course.room(from, to).width() >= a.bike.width + b.bike.width + 400
 }
 
 pub spec fn nobody_passed(line: Millimeters, before: [Rider], after: [Rider]) -> Bool {
@@ -23,12 +31,21 @@ pub type Traffic { pub readonly course: Course, pub readonly riders: List<Rider>
     every j in 0..@riders.size { i == j or are_apart(@riders[i], @riders[j]) }
   }
   claim every rider in @riders { is_on_path(rider, @course) }
+  // Companions only ride side by side where there's 40 cm to spare.
+  claim every i in 0..@riders.size {
+    every j in 0..@riders.size { i == j or have_room_to_ride(@riders[i], @riders[j], @course) }
+  }
 
 fn is_on_path(rider: Rider, course: Course) -> Bool {
   course.room(rider.rear(), rider.front).contains(rider.body())
 }
 
 fn collide(a: Rider, b: Rider) -> Bool { a.is_alongside(b) and a.body().overlaps(b.body()) }
+
+fn Traffic.is_squeezed(self, rider: Rider) -> Bool {
+  rider.companion is not none
+    and @riders.any(other => companions.are_squeezed(rider, other, @course))
+}
 
 pub fn Traffic.new(take course: Course) -> Traffic { Traffic { course } }
 
@@ -37,6 +54,7 @@ pub fn Traffic.admit(edit self, rider: Rider) -> Bool {
   claim @riders == if result { old @riders + [rider] } else { old @riders }
 
   if not is_on_path(rider, @course) or @riders.any(other => collide(rider, other)) { return false }
+  if @is_squeezed(rider) { return false }
   @riders.push(rider)
   true
 }
@@ -101,8 +119,13 @@ fn Traffic.roll(edit self, index: Size, wanted: Speed) {
     }
   }
 
-  rolled = Rider { ..rider, front: rider.front + speed, speed }
+  if @is_squeezed(after_step(rider, speed)) { speed = min(speed, fastest_walk) }
+  rolled = after_step(rider, speed)
   @riders[index] = if is_on_path(rolled, @course) { rolled } else { Rider { ..rider, speed: 0 } }
+}
+
+fn after_step(rider: Rider, speed: Speed) -> Rider {
+  Rider { ..rider, front: rider.front + speed, speed }
 }
 
 // Removes the riders who are wholly past the end of the path, and returns how many there were.

@@ -50,3 +50,14 @@ test "a closed line holds those who haven't passed it, whatever speed they ask f
   traffic.roll_all([500, 500], [9000, 5000])
   expect traffic.riders.map(rider => rider.front) == [5000, 5501]
 }
+
+test "of two companions who ask to ride abreast where it's narrow, one is held to a walk" {
+  (width, speeds) = each((1.798, [500, 119]), (1.8, [500, 500]))
+  riders = [
+    Rider { ..rider_at(0, -800), companion: 1 },
+    Rider { ..rider_at(0, 0), id: 1, companion: 0 },
+  ]
+  var traffic = traffic_on(straight(20.0, width), riders)
+  traffic.roll_all([500, 500], [])
+  expect traffic.riders.map(rider => Int(rider.speed)) == speeds
+}
