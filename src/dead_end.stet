@@ -46,6 +46,8 @@ pub fn farthest(rider: Rider, others: [Rider], course: Course) -> Millimeters? {
 // Returns the part of the width that a rider can shift in, and still stop in time and pull clear of
 // those behind.
 pub fn room_to_shift(rider: Rider, others: [Rider], course: Course) -> Span {
+  claim result.right <= rider.right and rider.right + rider.bike.width <= result.left
+
   var needed = rider.front + rider.speed + following.braking_distance(rider.speed)
   if rider.intent.halt is not none { needed += reserve(rider) }
   for other in others {

@@ -31,14 +31,17 @@ spec fn is_free_at(rider: Rider, line: Int, speed: Int, other: Rider, time: Int)
 }
 
 // Whether the gap stays free all that time, be the overtaker at their current speed or any higher.
-spec fn gap_lasts(rider: Rider, line: Int, duration: Int, riders: [Rider]) -> Bool {
-  every other in riders {
-    every time in 0..=duration {
-      every speed in rider.speed..=rider.cruising {
-        other.id == rider.id or is_free_at(rider, line, speed, other, time)
-      }
+pub spec fn stays_free(rider: Rider, line: Int, duration: Int, other: Rider) -> Bool {
+  opaque
+  every time in 0..=duration {
+    every speed in rider.speed..=rider.cruising {
+      other.id == rider.id or is_free_at(rider, line, speed, other, time)
     }
   }
+}
+
+pub spec fn gap_lasts(rider: Rider, line: Int, duration: Int, riders: [Rider]) -> Bool {
+  every other in riders { stays_free(rider, line, duration, other) }
 }
 
 // Whether a rider is wholly past a leader after some time, even if they gain nothing from speeding
@@ -47,6 +50,58 @@ spec fn is_past_at(rider: Rider, leader: Rider, time: Int) -> Bool {
   warm_up = (rider.cruising - rider.speed).ceil_div(rider.bike.acceleration)
   ridden = rider.speed * warm_up + rider.cruising * (time - warm_up)
   time >= warm_up and rider.front - rider.bike.length + ridden > leader.front + leader.speed * time
+}
+
+spec fn is_paved(rider: Rider, line: Int, duration: Tenths, course: Course) -> Bool {
+  opaque
+  end = rider.front + rider.cruising * duration
+  if end > Int.max_value() { return false }
+  room = course.room(rider.rear(), end)
+  room.right <= line and line + rider.bike.width <= room.left
+}
+
+// Whether a line is paved for the whole of a pass, and the pass is long enough to get by.
+pub spec fn fits(
+  rider: Rider,
+  line: Millimeters,
+  pass: Pass,
+  riders: [Rider],
+  course: Course,
+) -> Bool {
+  rider.speed <= rider.cruising
+    and is_paved(rider, line, pass.time_left, course)
+    and any leader in riders {
+      leader.id == pass.leader and is_past_at(rider, leader, pass.time_left)
+    }
+}
+
+// Whether it's the same pass a step later, in the same gap.
+pub spec fn continues(before: Intent, after: Intent) -> Bool {
+  before.pass is some(was)
+    and after.pass is some(pass)
+    and after.line == before.line
+    and pass.leader == was.leader
+    and pass.time_left == was.time_left - 1
+}
+
+// Whether a speed gains on no stranger who's riding beside the rider and a little ahead, other than
+// those that their pass covers. A rider who's already gaining has to brake as hard as they can.
+pub spec fn passes_only_with_leave(
+  rider: Rider,
+  leave: Pass?,
+  speed: Int,
+  riders: [Rider],
+) -> Bool {
+  every other in riders {
+    if other.front - other.bike.length < rider.front < other.front
+        and other.speed >= 120
+        and other.id != rider.id
+        and rider.companion != other.id {
+      speed <= max(other.speed, rider.speed - 40)
+        or (leave is some(pass)
+          and any leader in riders { leader.id == pass.leader and other.front <= leader.front })
+    }
+  }
 }
 
 // Returns a pass if the gap on this line fits the bike, and lasts until it's past the leader.
@@ -58,6 +113,13 @@ fn try_gap(
   course: Course,
 ) -> Pass? {
   claim if result is some(pass) { gap_lasts(rider, line, pass.time_left, riders) }
+  claim if result is some(pass) {
+    is_paved(rider, line, pass.time_left, course) and rider.speed <= rider.cruising
+  }
+
+  claim if result is some(pass) {
+    pass.leader == leader.id and is_past_at(rider, leader, pass.time_left)
+  }
 
   time = try time_to_pass(rider, leader)
   body = rider.body_at(line)
@@ -103,12 +165,8 @@ pub fn begin(rider: Rider, riders: [Rider], stop: Millimeters?, course: Course) 
   // The gap fits the bike's width, and lasts at current speeds until the rider is past.
   claim if result is some(intent) {
     intent.pass is some(pass)
-      and course.room(rider.rear(), rider.front + rider.cruising * pass.time_left)
-        .contains(rider.body_at(intent.line))
+      and fits(rider, intent.line, pass, riders, course)
       and gap_lasts(rider, intent.line, pass.time_left, riders)
-      and any leader in riders {
-        leader.id == pass.leader and is_past_at(rider, leader, pass.time_left)
-      }
   }
 
   cleared = cleared_front(rider, riders)
@@ -141,6 +199,8 @@ fn is_closing_on(rider: Rider, other: Rider) -> Bool {
 // Returns the intent of a rider who is still overtaking. A pass ends when it's done, or when the
 // time that its gap was checked for is up.
 pub fn carry_on(rider: Rider, others: [Rider]) -> Intent? {
+  claim if result is some(intent) { continues(rider.intent, intent) }
+
   pass = try rider.intent.pass
   leader = try others.first_where(other => other.id == pass.leader)
   if pass.time_left <= 1 or rider.rear() >= leader.front + margin { return none }
@@ -149,6 +209,8 @@ pub fn carry_on(rider: Rider, others: [Rider]) -> Intent? {
 
 // Returns the highest speed at which a rider overtakes nobody that they have no pass for.
 pub fn speed_without_passing(rider: Rider, others: [Rider]) -> Speed {
+  claim passes_only_with_leave(rider, rider.intent.pass, result, others)
+
   cleared = cleared_front(rider, others)
   var speed = rider.cruising
   for other in others {

@@ -20,6 +20,8 @@ type Slot { line: Millimeters, front: Millimeters }
 // Returns where a rider should stand. Returns none if they aren't about to stop, or have to merge
 // before they can.
 pub fn choose_slot(rider: Rider, others: [Rider], stop: Millimeters?, course: Course) -> Intent? {
+  claim result?.pass is none
+
   // A queue that's moving off would only be slowed by weaving.
   if stop is none and not rider.is_rolling() { return none }
 

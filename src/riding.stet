@@ -14,18 +14,97 @@ import ./units { Millimeters, Speed, nearer }
 // Riders ignore those who are farther off than this, which is more than the fastest needs to stop.
 const awareness = 70_000
 
+// Whether a rider has only moved sideways, and only toward their line.
+spec fn has_only_steered(before: Rider, after: Rider) -> Bool {
+  after == Rider { ..before, right: after.right, intent: after.intent }
+    and has_kept_to_line(before, after)
+}
+
+pub spec fn has_kept_to_line(before: Rider, after: Rider) -> Bool {
+  min(before.right, after.intent.line) <= after.right <= max(before.right, after.intent.line)
+}
+
+// Whether any pass that a rider holds after a step was under way before it, or has a gap that fits
+// and lasts. Riders steer in turn, so each of the others is seen either before or after they did.
+pub spec fn has_earned_pass(index: Int, before: [Rider], after: [Rider], course: Course) -> Bool {
+  require 0 <= index < before.size and before.size == after.size
+
+  (rider, intent) = (before[index], after[index].intent)
+  pass = intent.pass else return true
+  overtaking.continues(rider.intent, intent)
+    or (overtaking.fits(rider, intent.line, pass, before, course) and every at in 0..before.size {
+      overtaking.stays_free(rider, intent.line, pass.time_left, before[at])
+        or overtaking.stays_free(rider, intent.line, pass.time_left, Rider {
+          ..before[at],
+          right: after[at].right,
+          intent: after[at].intent,
+        })
+    })
+}
+
 // Moves everyone sideways, and returns the speeds that they choose. `stop_for` gives the line that
 // a rider has to stop at, if any.
 pub fn steer_all(edit traffic: Traffic, stop_for: fn(Rider) -> Millimeters?) -> List<Speed> {
+  spec before = old traffic.riders
+  spec course = old traffic.course
+
+  claim result.size == traffic.riders.size == before.size
+  claim every i in 0..before.size { has_only_steered(before[i], traffic.riders[i]) }
+  claim every i in 0..before.size { has_earned_pass(i, before, traffic.riders, course) }
+  claim every i in 0..before.size {
+    overtaking.passes_only_with_leave(before[i], traffic.riders[i].intent.pass, result[i], before)
+  }
+
   var speeds = List.filled<Speed>(traffic.riders.size, 0)
-  for index in traffic.front_to_back() {
+  order = traffic.front_to_back()
+  for turn, index in order {
+    invariant speeds.size == traffic.riders.size == before.size
+    invariant identical(traffic.course, course)
+    invariant every i in 0..before.size { has_only_steered(before[i], traffic.riders[i]) }
+    invariant every later in turn..order.size {
+      traffic.riders[order[later]] == before[order[later]]
+    }
+
+    invariant every done in 0..turn { has_earned_pass(order[done], before, traffic.riders, course) }
+    invariant every done in 0..turn {
+      overtaking.passes_only_with_leave(
+        before[order[done]],
+        traffic.riders[order[done]].intent.pass,
+        speeds[order[done]],
+        before,
+      )
+    }
+
+    spec seen = traffic.riders
+    prove seen[index] == before[index]
+    prove every at in 0..before.size {
+      seen[at] == before[at] or (any done in 0..turn { order[done] == at })
+    }
+
     speeds[index] = steer(edit traffic, index, stop_for(traffic.riders[index]))
+    prove has_earned_pass(index, before, traffic.riders, course)
+    prove every done in 0..turn { has_earned_pass(order[done], before, traffic.riders, course) }
   }
 
   speeds
 }
 
 fn steer(edit traffic: Traffic, index: Size, stop: Millimeters?) -> Speed {
+  require index < traffic.riders.size
+
+  spec before = old traffic.riders
+
+  claim traffic.riders.size == before.size
+  claim every i in 0..before.size { i == index or traffic.riders[i] == before[i] }
+  claim has_only_steered(before[index], traffic.riders[index])
+  claim is_allowed(traffic.riders[index].intent, before[index], before, old traffic.course)
+  claim overtaking.passes_only_with_leave(
+    before[index],
+    traffic.riders[index].intent.pass,
+    result,
+    before,
+  )
+
   var rider = copy traffic.riders[index]
   others = neighbors(rider, traffic.riders)
   rider.intent = choose_intent(rider, others, stop, traffic)
@@ -40,10 +119,26 @@ fn steer(edit traffic: Traffic, index: Size, stop: Millimeters?) -> Speed {
 }
 
 fn neighbors(rider: Rider, riders: [Rider]) -> List<Rider> {
+  claim every other in result { riders.has(other) }
+  claim every other in riders {
+    if other.id != rider.id and -awareness < other.front - rider.front < awareness {
+      result.has(other)
+    }
+  }
+
   riders.filter(other => other.id != rider.id and (other.front - rider.front).abs() < awareness)
 }
 
+spec fn is_allowed(intent: Intent, rider: Rider, riders: [Rider], course: Course) -> Bool {
+  pass = intent.pass else return true
+  overtaking.continues(rider.intent, intent)
+    or (overtaking.fits(rider, intent.line, pass, riders, course)
+      and overtaking.gap_lasts(rider, intent.line, pass.time_left, riders))
+}
+
 fn choose_intent(rider: Rider, others: [Rider], stop: Millimeters?, traffic: Traffic) -> Intent {
+  claim is_allowed(result, rider, traffic.riders, traffic.course)
+
   packing.choose_slot(rider, others, stop, traffic.course)
     else overtaking.begin(rider, traffic.riders, stop, traffic.course)
     else overtaking.carry_on(rider, others)
@@ -58,6 +153,8 @@ fn cruising_line(rider: Rider, others: [Rider], course: Course) -> Millimeters {
 }
 
 fn choose_speed(rider: Rider, others: [Rider], stop: Millimeters?, course: Course) -> Speed {
+  claim overtaking.passes_only_with_leave(rider, rider.intent.pass, result, others)
+
   farthest = dead_end.farthest(rider, others, course)
   var limit = following.speed_before(rider, nearer(farthest, rider.intent.halt else stop))
   limit = min(limit, following.speed_in_traffic(rider, others))

@@ -3,6 +3,7 @@
 import ./arrivals
 import ./course { Course }
 import ./gate { Gate }
+import ./overtaking
 import ./queue { Queue }
 import ./rider { Bike, Rider, RiderId }
 import ./riding
@@ -46,11 +47,7 @@ pub fn Route.add(edit self, rider: Rider) { @backlog.push_back(rider) }
 // Simulates the tenth of a second that begins at `now`.
 pub fn Route.step(edit self, gates: [Gate], now: Tenths) -> List<MissedGreen> {
   @admit(gates, now)
-  speeds = riding.steer_all(edit @traffic, rider => {
-    nearer(signal.next_stop(@lights, rider, now), gate.next_stop(gates, rider))
-  })
-
-  @roll(speeds, now)
+  @ride(gates, now)
   missed = @update_queues(now)
   @missed_greens += missed.size
   @finished += @traffic.release()
@@ -66,12 +63,36 @@ fn Route.admit(edit self, gates: [Gate], now: Tenths) {
   }
 }
 
-fn Route.roll(edit self, speeds: [Speed], now: Tenths) {
+// Moves everyone who's on the path.
+fn Route.ride(edit self, gates: [Gate], now: Tenths) {
+  spec before = old @traffic.riders
+
+  claim @traffic.riders.size == before.size
+
+  // A rider only begins to overtake through a gap that fits and lasts. They steer for that gap, and
+  // gain on nobody beside them whom their pass doesn't cover.
+  claim every i in 0..before.size {
+    riding.has_earned_pass(i, before, @traffic.riders, old @traffic.course)
+  }
+
+  claim every i, rider in @traffic.riders { riding.has_kept_to_line(before[i], rider) }
+  claim every i, rider in @traffic.riders {
+    overtaking.passes_only_with_leave(
+      before[i],
+      rider.intent.pass,
+      rider.front - before[i].front,
+      before,
+    )
+  }
+
   // Nobody rides through a red light.
   claim every light in @lights {
-    light.signal.is_green(now)
-      or traffic.nobody_passed(light.line, old @traffic.riders, @traffic.riders)
+    light.signal.is_green(now) or traffic.nobody_passed(light.line, before, @traffic.riders)
   }
+
+  speeds = riding.steer_all(edit @traffic, rider => {
+    nearer(signal.next_stop(@lights, rider, now), gate.next_stop(gates, rider))
+  })
 
   red = @lights.filter(light => not light.signal.is_green(now))
   @traffic.roll_all(speeds, red.map(light => light.line))

@@ -76,6 +76,10 @@ pub fn line_alone(rider: Rider, others: [Rider], course: Course) -> Millimeters 
 // Returns the rider's sideways position after one step toward their line. They wait until the whole
 // way there is clear, so as not to crowd a neighbor.
 pub fn next_right(rider: Rider, others: [Rider], room: Span) -> Millimeters {
+  claim if room.right <= rider.right and rider.right + rider.bike.width <= room.left {
+    min(rider.right, rider.intent.line) <= result <= max(rider.right, rider.intent.line)
+  }
+
   if others.any(other => other.is_alongside(rider) and other.body().overlaps(rider.strip())) {
     return rider.right
   }

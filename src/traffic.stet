@@ -25,6 +25,13 @@ pub spec fn nobody_passed(line: Millimeters, before: [Rider], after: [Rider]) ->
     and every i in 0..before.size { before[i].front > line or after[i].front <= line }
 }
 
+// Whether a rider has only gone straight on, and no faster than they wanted.
+pub spec fn has_only_rolled(before: Rider, after: Rider, wanted: Int) -> Bool {
+  after == Rider { ..before, front: after.front, speed: after.speed }
+    and after.front == before.front + after.speed
+    and after.speed <= wanted
+}
+
 pub type Traffic { pub readonly course: Course, pub readonly riders: List<Rider> = [] }
   // Nobody rides through another bike, or off the path.
   claim every i in 0..@riders.size {
@@ -62,12 +69,17 @@ pub fn Traffic.admit(edit self, rider: Rider) -> Bool {
 pub fn Traffic.set_intent(edit self, index: Size, intent: Intent) {
   require index < @riders.size
 
+  claim @riders == (old @riders).with_item_at(index, Rider { ..(old @riders)[index], intent })
+
   @riders[index].intent = intent
 }
 
 // Moves a rider sideways, unless a bike or an edge is in the way.
 pub fn Traffic.shift(edit self, index: Size, right: Millimeters) {
   require index < @riders.size
+
+  claim @riders == old @riders
+    or @riders == (old @riders).with_item_at(index, Rider { ..(old @riders)[index], right })
 
   shifted = Rider { ..@riders[index], right }
   if not is_on_path(shifted, @course) { return }
@@ -80,6 +92,15 @@ pub fn Traffic.shift(edit self, index: Size, right: Millimeters) {
 
 // Returns the riders' indexes in the order that lets each react to those ahead.
 pub fn Traffic.front_to_back(self) -> List<Size> {
+  claim every index in result { index < @riders.size }
+  claim every index in 0..@riders.size {
+    any turn in 0..result.size { result[turn] == index }
+  }
+
+  claim every j in 0..result.size {
+    every i in 0..j { result[i] != result[j] }
+  }
+
   List.filled_by<Size>(@riders.size, index => index).sorted_by(index => -@riders[index].front)
 }
 
@@ -89,8 +110,22 @@ pub fn Traffic.roll_all(edit self, speeds: [Speed], closed: [Millimeters]) {
   require speeds.size == @riders.size
 
   claim every line in closed { nobody_passed(line, old @riders, @riders) }
+  claim @riders.size == speeds.size
+  claim every i in 0..speeds.size { has_only_rolled((old @riders)[i], @riders[i], speeds[i]) }
 
-  for index in @front_to_back() {
+  order = @front_to_back()
+  for turn, index in order {
+    invariant @riders.size == speeds.size
+    invariant every later in turn..order.size {
+      @riders[order[later]] == (old @riders)[order[later]]
+    }
+
+    invariant every done in 0..turn {
+      has_only_rolled((old @riders)[order[done]], @riders[order[done]], speeds[order[done]])
+    }
+
+    invariant every line in closed { nobody_passed(line, old @riders, @riders) }
+
     front = @riders[index].front
     var speed = speeds[index]
     for line in closed {
@@ -104,6 +139,10 @@ pub fn Traffic.roll_all(edit self, speeds: [Speed], closed: [Millimeters]) {
 // Moves a rider forward for one step, at this speed or as near to it as there's room for.
 fn Traffic.roll(edit self, index: Size, wanted: Speed) {
   require index < @riders.size
+
+  claim @riders.size == (old @riders).size
+  claim every i in 0..@riders.size { i == index or @riders[i] == (old @riders)[i] }
+  claim has_only_rolled((old @riders)[index], @riders[index], wanted)
 
   rider = @riders[index]
   var speed = wanted
