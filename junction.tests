@@ -190,6 +190,38 @@ test "a fast rider doesn't get by a slow one on the speed that they arrive with"
   }
 }
 
+test "a viewer sees a rider overtake from before they pull out until they're past, and nobody else" {
+  (width, has_room) = each((2.0, true), (1.6, false))
+  var junction = Junction.new([CyclePath { outline: straight(300.0, width) }])
+  _ = junction.add_rider(0, :ordinary, 4.0)
+  _ = junction.advance(80)
+  _ = junction.add_rider(0, :ordinary, 6.5)
+
+  var shown = List<Bool>()
+  for _ in 0..250 {
+    [slow, fast] = junction.advance(1).positions else panic("both are on the path")
+    expect not slow.is_overtaking
+    shown.push(fast.is_overtaking)
+    lead = fast.x - slow.x
+    if not is_near(fast.y, slow.y) and lead < 1.9 { expect fast.is_overtaking }
+    if lead > 4.0 { expect not fast.is_overtaking }
+  }
+
+  shown.dedup()
+  expect shown == if has_room { [false, true, false] } else { [false] }
+  last = junction.advance(0).positions
+  expect (last[1].x > last[0].x) == has_room
+}
+
+test "filtering past a queue isn't shown as overtaking" {
+  var junction = Junction.new([signaled(2.0, 100)])
+  _ = junction.add_rider(0, :ordinary, 5.0)
+  _ = junction.advance(150)
+  _ = junction.add_rider(0, :ordinary, 7.0)
+  for _ in 0..149 { expect not junction.advance(1).positions[1].is_overtaking }
+  expect junction.advance(0).positions.all(seen => is_near(seen.x, 39.05))
+}
+
 test "companions from a mix ride at one speed, whatever their bikes" {
   mix = Mix { electric: 30.0, cargo: 30.0, in_pairs: 1.0 }
   var junction = Junction.new([CyclePath { outline: straight(50.0, 3.0), mix }], each(0..4))

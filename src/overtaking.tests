@@ -48,3 +48,10 @@ test "nobody begins a pass that a narrowing or a red light would cut short" {
   expect (pass_among([], Course.new(straight(200.0, 2.0)), stop: distance * 1000) is not none)
     == lasts
 }
+
+test "a gap that someone else is steering into is taken" {
+  course = Course.new(straight(200.0, 2.0))
+  follower = cruiser(2, -10_000, -1000, 700)
+  expect pass_among([follower], course) is not none
+  expect pass_among([Rider { ..follower, intent: Intent { line: 0 } }], course) is none
+}

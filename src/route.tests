@@ -64,19 +64,30 @@ test "in traffic too, companions never ride abreast where the path is narrow" (
   })
 }
 
-test "nobody gets past a stranger who keeps riding, except by overtaking" (seed: u16) {
+// Whether a rider has leave to pass this other one, or someone who's ahead of them.
+fn may_pass(rider: Rider, other: Rider, riders: [Rider]) -> Bool {
+  riders.any(leader => rider.intent.pass?.leader == leader.id and leader.front >= other.front)
+}
+
+test "nobody gets ahead of a stranger who keeps riding, without leave to pass that stranger" (
+  layout: Layout,
+  seed: u16,
+) {
+  set_time_limit(120s)
+
   // Each has a rider who was wholly behind another, and has had no leave to pass them since.
   var held_back = Set<(RiderId, RiderId)>()
-  watch_busy_path(:open_road, seed, seen => {
+  watch_busy_path(layout, seed, seen => {
     for rider in seen.riders {
       for other in seen.riders {
         both = (rider.id, other.id)
-        if rider.intent.pass is not none or not other.is_rolling() or rider.is_with(other) {
+        has_leave = rider.intent.pass is not none and may_pass(rider, other, seen.riders)
+        if has_leave or not other.is_rolling() or rider.is_with(other) {
           _ = held_back.swap_remove(both)
         } else if rider.front <= other.rear() {
           held_back.add(both)
         } else if held_back.has(both) {
-          expect rider.rear() < other.front
+          expect rider.front <= other.front
         }
       }
     }
