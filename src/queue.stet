@@ -1,6 +1,6 @@
 // Keeps track of who is waiting for a light, and counts the green phases that they miss.
 
-import ./rider { Rider, RiderId }
+import ./rider { Rider, RiderId, are_in_order, has_id }
 import ./signal { Light }
 import ./units { Millimeters, Tenths }
 
@@ -23,6 +23,49 @@ pub fn Queue.new(light: Light, previous_line: Millimeters?) -> Queue {
 
 spec fn has_passed(id: Int, line: Int, riders: [Rider]) -> Bool {
   any rider in riders { rider.id == id and rider.front > line }
+}
+
+// Whether a rider has slowed to a walk on their way to this light, in the last 15 m or within 5 m
+// behind someone who is waiting.
+spec fn Queue.is_held_up(self, rider: Rider, riders: [Rider]) -> Bool {
+  if rider.speed >= 120 or rider.front > @light.line { return false }
+  if @previous_line is some(previous) and rider.front <= previous { return false }
+  @light.line - rider.front <= 15_000 or any other in riders {
+    @waiting.has(other.id)
+      and (rider.front < other.front or (rider.front == other.front and rider.id > other.id))
+      and other.front - other.bike.length - rider.front <= 5000
+  }
+}
+
+// Those outside are in one line, so whoever is ahead of a waiting rider there is waiting too.
+pub spec fn Queue.is_unbroken(self, outside: [Rider]) -> Bool {
+  every j in 0..outside.size {
+    every i in 0..j {
+      @waiting.has(outside[i].id) or not @waiting.has(outside[j].id)
+    }
+  }
+}
+
+// Whether this is the queue that follows from an earlier one, now that everyone is where they are.
+pub spec fn Queue.follows(self, earlier: Queue, riders: [Rider], outside: [Rider]) -> Bool {
+  // On the path, a rider waits from when they're held up until they're over the line.
+  on_path = every rider in riders {
+    @waiting.has(rider.id)
+      == (rider.front <= @light.line
+        and (earlier.waiting.has(rider.id) or @is_held_up(rider, riders)))
+  }
+
+  // Once the queue reaches the first of those outside, it takes in all of them.
+  off_start = every rider in outside {
+    @waiting.has(rider.id)
+      == (earlier.waiting.has(outside[0].id) or @is_held_up(outside[0], riders))
+  }
+
+  nobody_else = every id in @waiting {
+    earlier.waiting.has(id) or has_id(riders, id) or has_id(outside, id)
+  }
+
+  on_path and off_start and nobody_else
 }
 
 // Takes in where everyone is after the step that began at `now`. If that was the last step of a
@@ -55,19 +98,30 @@ pub fn Queue.update(
   claim every rider in riders { rider.front <= @light.line or not @waiting.has(rider.id) }
   claim every id in old @waiting { @waiting.has(id) or has_passed(id, @light.line, riders) }
 
-  for rider in riders {
-    if not @waiting.has(rider.id) and @is_joined_by(rider, riders) { @waiting.add(rider.id) }
+  // Exactly those who are held up begin waiting.
+  claim if are_in_order(riders, outside.items()) and (old self).is_unbroken(outside.items()) {
+    @follows(old self, riders, outside.items())
   }
 
+  @add_riders(riders)
+  spec joined = self
   if outside.first() is some(first) and (@waiting.has(first.id) or @is_joined_by(first, riders)) {
-    for index in reverse 0..outside.size {
-      if @waiting.has(outside[index].id) { break }
-      @waiting.add(outside[index].id)
+    @add_all(outside)
+  }
+
+  @remove_passed(riders)
+
+  // Neither of the last two changes makes a difference to who is held up.
+  prove if are_in_order(riders, outside.items()) {
+    every rider in riders {
+      rider.front > @light.line or @waiting.has(rider.id) == joined.waiting.has(rider.id)
     }
   }
 
-  for rider in riders {
-    if rider.front > @light.line { _ = @waiting.swap_remove(rider.id) }
+  prove if are_in_order(riders, outside.items()) {
+    every rider: Rider {
+      @is_held_up(rider, riders) == joined.is_held_up(rider, riders)
+    }
   }
 
   if @light.signal.is_green(now) and not @light.signal.is_green(now + 1) {
@@ -77,7 +131,53 @@ pub fn Queue.update(
   }
 }
 
+// Each rider who joins may bring the queue within reach of others, who can be anywhere in the list.
+fn Queue.add_riders(edit self, riders: [Rider]) {
+  claim every rider in riders { @waiting.has(rider.id) or not @is_held_up(rider, riders) }
+  claim every id in old @waiting { @waiting.has(id) }
+  claim every id in @waiting {
+    (old @waiting).has(id) or any rider in riders { rider.id == id and @is_held_up(rider, riders) }
+  }
+
+  while riders.first_where(rider => not @waiting.has(rider.id) and @is_joined_by(rider, riders))
+      is some(next) {
+    invariant every id in old @waiting { @waiting.has(id) }
+    invariant every id in @waiting {
+      (old @waiting).has(id)
+        or any rider in riders { rider.id == id and @is_held_up(rider, riders) }
+    }
+
+    @waiting.add(next.id)
+  }
+}
+
+// There may be thousands outside, so this only visits those who have come since the last time.
+fn Queue.add_all(edit self, outside: Deque<Rider>) {
+  claim if (old self).is_unbroken(outside.items()) {
+    every rider in outside.items() { @waiting.has(rider.id) }
+  }
+
+  claim every id in old @waiting { @waiting.has(id) }
+  claim every id in @waiting { (old @waiting).has(id) or has_id(outside.items(), id) }
+
+  var first_new = outside.size
+  while first_new > 0 and not @waiting.has(outside[first_new - 1].id) { first_new -= 1 }
+  for index in first_new..outside.size { @waiting.add(outside[index].id) }
+}
+
+fn Queue.remove_passed(edit self, riders: [Rider]) {
+  claim every id: RiderId {
+    @waiting.has(id) == ((old @waiting).has(id) and not has_passed(id, @light.line, riders))
+  }
+
+  for rider in riders {
+    if rider.front > @light.line { _ = @waiting.swap_remove(rider.id) }
+  }
+}
+
 fn Queue.is_joined_by(self, rider: Rider, riders: [Rider]) -> Bool {
+  claim result == @is_held_up(rider, riders)
+
   if rider.is_rolling() or rider.front > @light.line { return false }
   if @previous_line is some(previous) and rider.front <= previous { return false }
 

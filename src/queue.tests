@@ -46,3 +46,15 @@ test "a rider at an earlier light isn't waiting for this one" {
   var queue = queue_with([Green { start: 0, duration: 1 }], previous_line: 25_000)
   expect queue.update([standing(0, 25_001), standing(1, 25_000)], Deque(), 0) == [0]
 }
+
+test "the whole of a queue is counted as soon as it forms, whoever overtook whom on the way" {
+  var queue = queue_with([Green { start: 0, duration: 1 }])
+  riders = [standing(0, 5000), standing(1, 10_000), standing(2, 15_000)]
+  expect queue.update(riders, Deque.of([standing(3, 0), standing(4, 0)]), 0).sorted()
+    == [0, 1, 2, 3, 4]
+}
+
+test "those outside aren't waiting for a light whose queue doesn't reach them" {
+  var queue = queue_with([Green { start: 0, duration: 1 }])
+  expect queue.update([standing(0, 15_000)], Deque.of([standing(1, 0)]), 0) == [0]
+}

@@ -73,3 +73,21 @@ pub fn Rider.is_behind(self, other: Rider) -> Bool {
 pub fn Rider.is_rolling(self) -> Bool { @speed >= walking_pace }
 
 pub fn Rider.is_with(self, other: Rider) -> Bool { @companion == other.id }
+
+pub spec fn has_id(riders: [Rider], id: Int) -> Bool {
+  any rider in riders { rider.id == id }
+}
+
+pub spec fn is_in_order(riders: [Rider]) -> Bool {
+  every j in 0..riders.size {
+    every i in 0..j { riders[i].id < riders[j].id }
+  }
+}
+
+// Whether those on a path, and then those outside it, are listed in the order that they arrived.
+// If so, nobody is listed twice.
+pub spec fn are_in_order(riders: [Rider], outside: [Rider]) -> Bool {
+  is_in_order(riders) and is_in_order(outside) and every rider in riders {
+    every later in outside { rider.id < later.id }
+  }
+}
