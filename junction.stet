@@ -98,6 +98,14 @@ pub type Junction {
   now: Tenths = 0,
   next_rider: RiderId = 0,
 }
+  // Each rider has arrived at one path, which keeps track of them from then on.
+  claim every id in 0..@next_rider {
+    any route in @routes { route.arrived.has(id) }
+  }
+  claim every route in @routes {
+    every id in route.arrived { id < @next_rider }
+  }
+  claim @routes.sum(route => route.arrived.size) == @next_rider
 
 // Begins with empty paths, at time 0. The same seed and mixes bring the same riders at the same
 // times, whatever the layout.
@@ -111,6 +119,8 @@ export fn Junction.new(paths: [CyclePath], seed: Int = 0) -> Junction fails Prob
 }
 
 fn build_route(index: Size, path: CyclePath) -> Route fails Problem {
+  claim if succeeds { result.arrived.size == 0 }
+
   course = Course.new(path.outline) catch e { fail :bad_outline(index, e.section) }
   var lights = List<Light>()
   for at, signal in path.signals {
@@ -131,6 +141,7 @@ fn build_route(index: Size, path: CyclePath) -> Route fails Problem {
 export fn Junction.add_rider(edit self, path: Size, bike: Bike, speed: CruisingSpeed) -> RiderId
     fails Problem {
   claim if fails { identical(self, old self) }
+  claim if succeeds { @routes[path].arrived.has(result) }
 
   @check_fit(path, bike)
   @receive(path, Arrival { bike, cruising: units.to_speed(speed) })
@@ -145,6 +156,9 @@ export fn Junction.add_companions(
   speed: CruisingSpeed,
 ) -> (RiderId, RiderId) fails Problem {
   claim if fails { identical(self, old self) }
+  claim if succeeds {
+    @routes[path].arrived.has(result.0) and @routes[path].arrived.has(result.1)
+  }
 
   @check_fit(path, first)
   @check_fit(path, second)
@@ -183,6 +197,8 @@ fn Junction.check_fit(self, path: Size, bike: Bike) fails Problem {
 
 // Simulates some tenths of a second. One long call does just the same as many short ones.
 export fn Junction.advance(edit self, tenths: Tenths) -> Frame {
+  claim shows_everyone(result.positions, @routes)
+
   var missed_greens = List<MissedGreen>(), blockages = List<Blockage>()
   for _ in 0..tenths { @step(edit missed_greens, edit blockages) }
   blockages.append(@watches.filter_map(watch => watch.current))
@@ -210,7 +226,25 @@ fn Junction.step(edit self, edit missed_greens: List<MissedGreen>, edit blockage
   }
 }
 
+// Whether there's one position for each rider who's on a path.
+spec fn shows_everyone(positions: [Position], routes: [Route]) -> Bool {
+  positions.size == routes.sum(route => route.traffic.riders.size) and every path, route in routes {
+    every rider in route.traffic.riders {
+      any seen in positions { shows(seen, rider, path) }
+    }
+  }
+}
+
+spec fn shows(seen: Position, rider: Rider, path: Int) -> Bool {
+  seen.rider == rider.id
+    and seen.path == path
+    and seen.bike == rider.bike
+    and seen.is_overtaking == (rider.intent.pass is not none)
+}
+
 fn Junction.positions(self) -> List<Position> {
+  claim shows_everyone(result, @routes)
+
   var positions = List<Position>()
   for path, route in @routes {
     for rider in route.traffic.riders {
@@ -222,6 +256,8 @@ fn Junction.positions(self) -> List<Position> {
 }
 
 fn position(rider: Rider, path: Size, course: Course) -> Position {
+  claim shows(result, rider, path)
+
   sideways = rider.right + rider.bike.width / 2
   (front, rear) = (course.locate(rider.front, sideways), course.locate(rider.rear(), sideways))
   middle = front.mix(rear, 0.5)
@@ -239,6 +275,8 @@ fn position(rider: Rider, path: Size, course: Course) -> Position {
 
 // Returns the totals for each path, in the order that the paths were given.
 export fn Junction.path_totals(self) -> List<PathTotals> {
+  claim result.sum(totals => totals.outside + totals.riding + totals.finished) == @next_rider
+
   @routes.map(route => PathTotals {
     outside: route.backlog.size,
     riding: route.traffic.riders.size,

@@ -11,6 +11,16 @@ import ./units { Millimeters, nearer }
 // Puts a rider at the start of the path, as far right as there's a safe gap. Returns false if there
 // is none.
 pub fn enter(edit traffic: Traffic, arrival: Rider, stop: Millimeters?) -> Bool {
+  spec before = old traffic.riders
+
+  claim if result {
+    traffic.riders.last() is some(rider)
+      and traffic.riders == before + [rider]
+      and rider.id == arrival.id
+  } else {
+    traffic.riders == before
+  }
+
   room = steering.room_ahead(Rider { ..arrival, speed: arrival.cruising }, traffic.course)
   if traffic.riders.first_where(other => arrival.is_with(other)) is some(mate) {
     is_narrow = companions.formation(arrival, mate, traffic.course) == :single_file

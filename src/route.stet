@@ -5,7 +5,7 @@ import ./course { Course }
 import ./gate { Gate }
 import ./overtaking
 import ./queue { Queue }
-import ./rider { Bike, Rider, RiderId }
+import ./rider { Bike, Rider, RiderId, are_in_order, has_id }
 import ./riding
 import ./signal { Light }
 import ./steering
@@ -30,9 +30,25 @@ pub type Route {
   pub readonly backlog: Deque<Rider> = Deque(),
   pub readonly finished: Size = 0,
   pub readonly missed_greens: Size = 0,
+  pub readonly arrived: ProofOnly<List<RiderId>> = proof_only([]),
+  // Each is where they were last seen.
+  departed: ProofOnly<List<Rider>> = proof_only([]),
 }
+  // Nobody vanishes. Whoever has arrived is outside, on the path, or has ridden off the end of it.
+  claim every id in @arrived {
+    has_id(@backlog.items(), id) or has_id(@traffic.riders, id) or has_id(@departed, id)
+  }
+  claim every rider in @departed { traffic.has_finished(rider, @traffic.course) }
+  claim @finished == @departed.size
+  claim @backlog.size + @traffic.riders.size + @finished == @arrived.size
+  // Nobody appears from nowhere, or twice.
+  claim every rider in @traffic.riders { @arrived.has(rider.id) }
+  claim every rider in @backlog.items() { @arrived.has(rider.id) }
+  claim are_in_order(@traffic.riders, @backlog.items())
 
 pub fn Route.new(path: Size, take course: Course, take lights: List<Light>) -> Route {
+  claim result.arrived.size == 0
+
   queues =
     List.filled_by(lights.size, index => Queue.new(lights[index], lights.get(index - 1)?.line))
   Route { path, traffic: Traffic.new(course), lights, queues }
@@ -42,7 +58,14 @@ pub fn Route.fits(self, bike: Bike) -> Bool {
   @traffic.course.clearance(bike.length + steering.least_sight) >= bike.width
 }
 
-pub fn Route.add(edit self, rider: Rider) { @backlog.push_back(rider) }
+pub fn Route.add(edit self, rider: Rider) {
+  proved require every id in @arrived { id < rider.id }
+
+  claim @arrived == old @arrived + [rider.id]
+
+  @backlog.push_back(rider)
+  @arrived = proof_only(@arrived + [rider.id])
+}
 
 // Simulates the tenth of a second that begins at `now`.
 pub fn Route.step(edit self, gates: [Gate], now: Tenths) -> List<MissedGreen> {
@@ -50,7 +73,7 @@ pub fn Route.step(edit self, gates: [Gate], now: Tenths) -> List<MissedGreen> {
   @ride(gates, now)
   missed = @update_queues(now)
   @missed_greens += missed.size
-  @finished += @traffic.release()
+  @release()
   missed
 }
 
@@ -107,4 +130,11 @@ fn Route.update_queues(edit self, now: Tenths) -> List<MissedGreen> {
   }
 
   missed
+}
+
+fn Route.release(edit self) {
+  @departed = proof_only(
+    @departed + @traffic.riders.filter(rider => traffic.has_finished(rider, @traffic.course))
+  )
+  @finished += @traffic.release()
 }

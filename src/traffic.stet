@@ -167,8 +167,15 @@ fn after_step(rider: Rider, speed: Speed) -> Rider {
   Rider { ..rider, front: rider.front + speed, speed }
 }
 
+pub spec fn has_finished(rider: Rider, course: Course) -> Bool {
+  rider.front - rider.bike.length >= course.length()
+}
+
 // Removes the riders who are wholly past the end of the path, and returns how many there were.
 pub fn Traffic.release(edit self) -> Size {
+  claim @riders == (old @riders).filter(rider => not has_finished(rider, @course))
+  claim result == (old @riders).count(rider => has_finished(rider, @course))
+
   before = @riders.size
   end = @course.length()
   @riders.retain(rider => rider.rear() < end)
