@@ -97,6 +97,8 @@ pub type Junction {
   watches: List<Watch>,
   now: Tenths = 0,
   next_rider: RiderId = 0,
+  // Every green that has been missed since the start.
+  missed: ProofOnly<List<MissedGreen>> = proof_only([]),
 }
   // Each rider has arrived at one path, which keeps track of them from then on.
   claim every id in 0..@next_rider {
@@ -106,6 +108,12 @@ pub type Junction {
     every id in route.arrived { id < @next_rider }
   }
   claim @routes.sum(route => route.arrived.size) == @next_rider
+  // No green is counted twice for the same rider, and each path's total has them all.
+  claim every green: MissedGreen { @missed.count_of(green) <= 1 }
+  claim every green in @missed { green.time <= @now }
+  claim every path, route in @routes {
+    route.path == path and route.missed_greens == @missed.count(green => green.path == path)
+  }
 
 // Begins with empty paths, at time 0. The same seed and mixes bring the same riders at the same
 // times, whatever the layout.
@@ -119,7 +127,11 @@ export fn Junction.new(paths: [CyclePath], seed: Int = 0) -> Junction fails Prob
 }
 
 fn build_route(index: Size, path: CyclePath) -> Route fails Problem {
-  claim if succeeds { result.arrived.size == 0 }
+  claim if succeeds {
+    result.path == index and result.arrived.size == 0 and result.missed_greens == 0
+  }
+
+  claim if succeeds { result.lights.map(light => light.signal) == path.signals }
 
   course = Course.new(path.outline) catch e { fail :bad_outline(index, e.section) }
   var lights = List<Light>()
@@ -198,32 +210,98 @@ fn Junction.check_fit(self, path: Size, bike: Bike) fails Problem {
 // Simulates some tenths of a second. One long call does just the same as many short ones.
 export fn Junction.advance(edit self, tenths: Tenths) -> Frame {
   claim shows_everyone(result.positions, @routes)
+  claim result.time == @now == old @now + tenths
+
+  // So the frames of a run, put together, have each missed green once.
+  claim @missed == old @missed + result.missed_greens
 
   var missed_greens = List<MissedGreen>(), blockages = List<Blockage>()
-  for _ in 0..tenths { @step(edit missed_greens, edit blockages) }
+  for _ in 0..tenths { missed_greens.append(@step(edit blockages)) }
   blockages.append(@watches.filter_map(watch => watch.current))
   is_green = @routes.map(route => route.lights.map(light => light.signal.is_green(@now)))
   Frame { time: @now, positions: @positions(), is_green, missed_greens, blockages }
 }
 
-fn Junction.step(edit self, edit missed_greens: List<MissedGreen>, edit blockages: List<Blockage>) {
+fn Junction.step(edit self, edit blockages: List<Blockage>) -> List<MissedGreen> {
+  // Each green phase that a waiting rider fails to use is counted exactly once, as it ends.
+  claim every green: MissedGreen {
+    result.count_of(green) == if is_missed(green, @routes, old @now) { 1 } else { 0 }
+  }
+
+  claim @missed == old @missed + result
+  claim @now == old @now + 1
+
+  @receive_from_mixes()
   @right_of_way.update_waivers(@routes)
+  missed = step_routes(edit @routes, @right_of_way, @now)
+  @missed = proof_only(@missed + missed)
+  @now += 1
+  for edit watch in @watches {
+    riders = @routes[watch.stretch.path].traffic.riders
+    if watch.update(riders, @now) is some(ended) { blockages.push(ended) }
+  }
+
+  missed
+}
+
+fn Junction.receive_from_mixes(edit self) {
   for path in 0..@routes.size {
     match @demands[path].draw() {
       some(:alone(arrival)) => _ = @receive(path, arrival)
       some(:pair(first, second)) => _ = @receive_pair(path, first, second)
       none => {}
     }
+  }
+}
 
-    gates = @right_of_way.gates(path, @routes, @now)
-    missed_greens.append(@routes[path].step(gates, @now))
+spec fn is_missed(green: MissedGreen, routes: [Route], now: Tenths) -> Bool {
+  green.path < routes.size and routes[green.path].is_missed(green, now)
+}
+
+// The paths take turns, so that each sees which crossings the others have just taken.
+fn step_routes(
+  edit routes: List<Route>,
+  right_of_way: RightOfWay,
+  now: Tenths,
+) -> List<MissedGreen> {
+  proved require every path, route in routes { route.path == path }
+
+  claim routes.size == (old routes).size
+  claim every green: MissedGreen {
+    result.count_of(green) == if is_missed(green, routes, now) { 1 } else { 0 }
   }
 
-  @now += 1
-  for edit watch in @watches {
-    riders = @routes[watch.stretch.path].traffic.riders
-    if watch.update(riders, @now) is some(ended) { blockages.push(ended) }
+  claim every path, route in routes {
+    route.path == path
+      and route.arrived == (old routes)[path].arrived
+      and route.missed_greens
+        == (old routes)[path].missed_greens + result.count(green => green.path == path)
   }
+
+  var missed = List<MissedGreen>()
+  for path in 0..routes.size {
+    invariant every green: MissedGreen {
+      missed.count_of(green)
+        == if green.path < path and is_missed(green, routes, now) { 1 } else { 0 }
+    }
+
+    invariant every at, route in routes {
+      route.path == at
+        and route.missed_greens
+          == (old routes)[at].missed_greens + missed.count(green => green.path == at)
+    }
+
+    gates = right_of_way.gates(path, routes, now)
+    missed_here = routes[path].step(gates, now)
+    prove every green in missed_here { missed_here.count_of(green) > 0 and green.path == path }
+    prove every at in 0..routes.size {
+      missed_here.count(green => green.path == at) == if at == path { missed_here.size } else { 0 }
+    }
+
+    missed.append(missed_here)
+  }
+
+  missed
 }
 
 // Whether there's one position for each rider who's on a path.
@@ -276,6 +354,10 @@ fn position(rider: Rider, path: Size, course: Course) -> Position {
 // Returns the totals for each path, in the order that the paths were given.
 export fn Junction.path_totals(self) -> List<PathTotals> {
   claim result.sum(totals => totals.outside + totals.riding + totals.finished) == @next_rider
+  claim result.size == @routes.size
+  claim every path, totals in result {
+    totals.missed_greens == @missed.count(green => green.path == path)
+  }
 
   @routes.map(route => PathTotals {
     outside: route.backlog.size,

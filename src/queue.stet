@@ -81,8 +81,7 @@ pub fn Queue.update(
 
   // Each waiting rider is counted once as a green phase ends, and nobody at any other time.
   claim every id: RiderId {
-    result.count(counted => counted == id)
-      == if is_end_of_green and @waiting.has(id) { 1 } else { 0 }
+    result.count_of(id) == if is_end_of_green and @waiting.has(id) { 1 } else { 0 }
   }
 
   // Anyone who has slowed to a walk in the last 15 m before the line is waiting.

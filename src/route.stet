@@ -22,7 +22,7 @@ pub data MissedGreen {
 }
 
 pub type Route {
-  path: Size,
+  pub readonly path: Size,
   pub readonly traffic: Traffic,
   pub readonly lights: List<Light>,
   queues: List<Queue>,
@@ -45,9 +45,17 @@ pub type Route {
   claim every rider in @traffic.riders { @arrived.has(rider.id) }
   claim every rider in @backlog.items() { @arrived.has(rider.id) }
   claim are_in_order(@traffic.riders, @backlog.items())
+  // Each light has a queue, for those who are past the light before it.
+  claim @queues.size == @lights.size and every index, each in @queues {
+    each.light == @lights[index] and each.previous_line == @lights.get(index - 1)?.line
+  }
+  claim every each in @queues { each.is_unbroken(@backlog.items()) }
+  claim every each in @queues {
+    every id in each.waiting { @arrived.has(id) }
+  }
 
 pub fn Route.new(path: Size, take course: Course, take lights: List<Light>) -> Route {
-  claim result.arrived.size == 0
+  claim result.path == path and result.arrived.size == 0 and result.missed_greens == 0
 
   queues =
     List.filled_by(lights.size, index => Queue.new(lights[index], lights.get(index - 1)?.line))
@@ -67,8 +75,33 @@ pub fn Route.add(edit self, rider: Rider) {
   @arrived = proof_only(@arrived + [rider.id])
 }
 
+// Whether this names a green phase whose last step began at `now`, and a rider who is still waiting
+// for it.
+pub spec fn Route.is_missed(self, green: MissedGreen, now: Tenths) -> Bool {
+  if green.path != @path or green.time != now + 1 or green.signal >= @lights.size { return false }
+  timing = @lights[green.signal].signal
+  timing.is_green(now)
+    and not timing.is_green(now + 1)
+    and @queues[green.signal].waiting.has(green.rider)
+}
+
 // Simulates the tenth of a second that begins at `now`.
 pub fn Route.step(edit self, gates: [Gate], now: Tenths) -> List<MissedGreen> {
+  // Who is waiting is judged by where the step leaves everyone.
+  claim every index, each in @queues {
+    each.follows(
+      (old @queues)[index],
+      @traffic.riders + @departed[old @finished..],
+      @backlog.items(),
+    )
+  }
+
+  claim every green: MissedGreen {
+    result.count_of(green) == if @is_missed(green, now) { 1 } else { 0 }
+  }
+
+  claim @missed_greens == old @missed_greens + result.size
+
   @admit(gates, now)
   @ride(gates, now)
   missed = @update_queues(now)
@@ -122,17 +155,53 @@ fn Route.ride(edit self, gates: [Gate], now: Tenths) {
 }
 
 fn Route.update_queues(edit self, now: Tenths) -> List<MissedGreen> {
+  claim @queues.size == (old @queues).size
+  claim every index, each in @queues {
+    each.follows((old @queues)[index], @traffic.riders, @backlog.items())
+  }
+
+  claim every green: MissedGreen {
+    result.count_of(green) == if @is_missed(green, now) { 1 } else { 0 }
+  }
+
   var missed = List<MissedGreen>()
   for index in 0..@queues.size {
-    for id in @queues[index].update(@traffic.riders, @backlog, now).sorted() {
-      missed.push(MissedGreen { rider: id, path: @path, signal: index, time: now + 1 })
+    invariant every green: MissedGreen {
+      missed.count_of(green) == if green.signal < index and @is_missed(green, now) { 1 } else { 0 }
     }
+
+    ids = @queues[index].update(@traffic.riders, @backlog, now)
+    missed_here = missed_by(ids, @path, index, now + 1)
+    prove every green: MissedGreen {
+      missed_here.count_of(green)
+        == if green.signal == index and @is_missed(green, now) { 1 } else { 0 }
+    }
+
+    missed.append(missed_here)
   }
 
   missed
 }
 
+fn missed_by(ids: [RiderId], path: Size, index: Size, time: Tenths) -> List<MissedGreen> {
+  claim every green: MissedGreen {
+    result.count_of(green)
+      == if (green.path, green.signal, green.time) == (path, index, time) {
+        ids.count_of(green.rider)
+      } else {
+        0
+      }
+  }
+
+  ids.sorted().map(id => MissedGreen { rider: id, path, signal: index, time })
+}
+
 fn Route.release(edit self) {
+  claim @finished >= old @finished
+  claim every rider: Rider {
+    (old @traffic.riders).has(rider) == (@traffic.riders + @departed[old @finished..]).has(rider)
+  }
+
   @departed = proof_only(
     @departed + @traffic.riders.filter(rider => traffic.has_finished(rider, @traffic.course))
   )
