@@ -6,7 +6,7 @@ import ./src/course { Course, Section }
 import ./src/crossing
 import ./src/demand { Arrival, Demand, Mix }
 import ./src/rider { Bike, Rider, RiderId }
-import ./src/right_of_way { RightOfWay }
+import ./src/right_of_way { RightOfWay, is_shared }
 import ./src/route { MissedGreen, Route }
 import ./src/signal { Light, Signal }
 import ./src/units { Tenths }
@@ -108,6 +108,8 @@ pub type Junction {
     every id in route.arrived { id < @next_rider }
   }
   claim @routes.sum(route => route.arrived.size) == @next_rider
+  // Riders of two paths are never on the same crossing.
+  claim every found in @right_of_way.crossings { not is_shared(found, @routes) }
   // No green is counted twice for the same rider, and each path's total has them all.
   claim every green: MissedGreen { @missed.count_of(green) <= 1 }
   claim every green in @missed { green.time <= @now }
@@ -267,6 +269,10 @@ fn step_routes(
   proved require every path, route in routes { route.path == path }
 
   claim routes.size == (old routes).size
+  claim every found in right_of_way.crossings {
+    is_shared(found, old routes) or not is_shared(found, routes)
+  }
+
   claim every green: MissedGreen {
     result.count_of(green) == if is_missed(green, routes, now) { 1 } else { 0 }
   }
@@ -292,7 +298,7 @@ fn step_routes(
     }
 
     gates = right_of_way.gates(path, routes, now)
-    missed_here = routes[path].step(gates, now)
+    missed_here = routes[path].step(gates, right_of_way.taken_from(path, routes), now)
     prove every green in missed_here { missed_here.count_of(green) > 0 and green.path == path }
     prove every at in 0..routes.size {
       missed_here.count(green => green.path == at) == if at == path { missed_here.size } else { 0 }

@@ -273,6 +273,24 @@ test "four crowds who each give way to the next all get through" {
   expect junction.path_totals().all(totals => totals.finished == 10)
 }
 
+test "riders see in time that a crossing is taken, and don't have to be stopped dead at it" {
+  var junction = Junction.new([
+    path_between((-40.0, 0.0), (20.0, 0.0), each(0, 1)),
+    path_between((each(0.0, -60.0), -40.0), (0.0, 20.0)),
+  ])
+
+  var speeds = Map<RiderId, F64>()
+  for now in 0..900 {
+    if now < 300 and now % 15 == 0 { _ = junction.add_rider(now % 2, :ordinary, 5.0) }
+    for seen in junction.advance(1).positions {
+      if speeds.get(seen.rider) is some(before) { expect before - seen.speed < 0.401 }
+      speeds[seen.rider] = seen.speed
+    }
+  }
+
+  expect junction.path_totals().all(totals => totals.finished == 10)
+}
+
 test "nobody gives way to a rider who is stopping for a red light" {
   var junction = Junction.new([
     CyclePath { ..signaled(2.0, 100), priority: 1 },

@@ -17,6 +17,7 @@ pub fn enter(edit traffic: Traffic, arrival: Rider, stop: Millimeters?) -> Bool 
     traffic.riders.last() is some(rider)
       and traffic.riders == before + [rider]
       and rider.id == arrival.id
+      and rider.front == 0
   } else {
     traffic.riders == before
   }
@@ -33,7 +34,7 @@ pub fn enter(edit traffic: Traffic, arrival: Rider, stop: Millimeters?) -> Bool 
   lines.sort()
   lines.dedup()
   for line in lines {
-    var placed = Rider { ..arrival, right: line, intent: Intent { line } }
+    var placed = Rider { ..arrival, front: 0, right: line, intent: Intent { line } }
     placed.intent.keep_clear = dead_end.keep_clear(placed, traffic.riders, traffic.course)
     farthest = dead_end.farthest(placed, traffic.riders, traffic.course)
     if farthest is some(end) and end < placed.front { return false }

@@ -34,16 +34,12 @@ pub fn watches(crossings: [Crossing]) -> List<Watch> {
   list
 }
 
-spec fn is_across(rider: Rider, stretch: Stretch) -> Bool {
-  rider.front > stretch.entry and rider.front - rider.bike.length < stretch.exit
-}
-
 // Takes in where the riders are at this time, and returns the blockage that has just ended, if any.
 // A queue that only shuffles forward is still the same blockage.
 pub fn Watch.update(edit self, riders: [Rider], now: Tenths) -> Blockage? {
   spec stretch = old @stretch
-  spec is_stood_on = any rider in riders { is_across(rider, stretch) and rider.speed == 0 }
-  spec is_crept_on = any rider in riders { is_across(rider, stretch) and rider.speed < 120 }
+  spec is_stood_on = any rider in riders { stretch.has(rider) and rider.speed == 0 }
+  spec is_crept_on = any rider in riders { stretch.has(rider) and rider.speed < 120 }
 
   // A blockage begins exactly when someone stands on the crossing, and lasts until they roll.
   claim (@current is not none) == if old @current is none { is_stood_on } else { is_crept_on }

@@ -1,6 +1,7 @@
 // Finds the places where the outlines of two paths overlap.
 
 import ./course { Course, Piece, Vector }
+import ./rider { Rider }
 import ./units { Millimeters }
 
 // Paths that are drawn edge to edge or end to end seldom meet exactly, so this much overlap isn't
@@ -8,9 +9,9 @@ import ./units { Millimeters }
 const tolerance = 40
 
 // The part of a path's length that lies on a crossing.
-pub data Stretch { path: Size, entry: Millimeters, exit: Millimeters }
+pub data Stretch { path: Size, entry: Millimeters, exit: Millimeters } where entry >= 0
 
-pub data Crossing { first: Stretch, second: Stretch }
+pub data Crossing { first: Stretch, second: Stretch } where first.path != second.path
 
 // Returns the crossings, ordered by their paths. The first path of each has the lower number.
 pub fn find_all(courses: [Course]) -> List<Crossing> {
@@ -94,6 +95,17 @@ fn absorb(edit crossings: List<Crossing>, found: Crossing) {
   }
 
   crossings.push(joined)
+}
+
+// Whether any part of anyone's bike is on this stretch.
+pub fn Stretch.is_used_by(self, riders: [Rider]) -> Bool {
+  claim result == any rider in riders { @has(rider) }
+
+  riders.any(rider => rider.front > @entry and rider.rear() < @exit)
+}
+
+pub spec fn Stretch.has(self, rider: Rider) -> Bool {
+  rider.front > @entry and rider.front - rider.bike.length < @exit
 }
 
 pub fn Stretch.middle(self) -> Millimeters { @entry + @length() / 2 }

@@ -48,6 +48,8 @@ pub spec fn Queue.is_unbroken(self, outside: [Rider]) -> Bool {
 
 // Whether this is the queue that follows from an earlier one, now that everyone is where they are.
 pub spec fn Queue.follows(self, earlier: Queue, riders: [Rider], outside: [Rider]) -> Bool {
+  opaque
+
   // On the path, a rider waits from when they're held up until they're over the line.
   on_path = every rider in riders {
     @waiting.has(rider.id)
@@ -66,6 +68,21 @@ pub spec fn Queue.follows(self, earlier: Queue, riders: [Rider], outside: [Rider
   }
 
   on_path and off_start and nobody_else
+}
+
+pub proof fn follows_in_any_order(
+  later: Queue,
+  earlier: Queue,
+  a: [Rider],
+  b: [Rider],
+  outside: [Rider],
+) {
+  require later.follows(earlier, a, outside), every rider: Rider { a.has(rider) == b.has(rider) }
+  claim later.follows(earlier, b, outside)
+
+  prove every rider in a { b.has(rider) }
+  prove every rider in b { a.has(rider) }
+  prove every rider: Rider { later.is_held_up(rider, a) == later.is_held_up(rider, b) }
 }
 
 // Takes in where everyone is after the step that began at `now`. If that was the last step of a

@@ -100,6 +100,40 @@ pub fn RightOfWay.gates(self, path: Size, routes: [Route], now: Tenths) -> List<
   gates.reversed()
 }
 
+// Whether the riders of a crossing's two paths are on it together.
+pub spec fn is_shared(found: Crossing, routes: [Route]) -> Bool {
+  is_in_use(found.first, routes) and is_in_use(found.second, routes)
+}
+
+spec fn is_in_use(stretch: Stretch, routes: [Route]) -> Bool {
+  stretch.path < routes.size and routes[stretch.path].is_on(stretch)
+}
+
+// Returns the parts of a path that other paths' riders are crossing.
+pub fn RightOfWay.taken_from(self, path: Size, routes: [Route]) -> List<Stretch> {
+  claim every found in @crossings {
+    if found.first.path == path and is_in_use(found.second, routes) { result.has(found.first) }
+  }
+
+  claim every found in @crossings {
+    if found.second.path == path and is_in_use(found.first, routes) { result.has(found.second) }
+  }
+
+  @crossings.filter_map(found => {
+    (own, other) = if found.first.path == path {
+      (found.first, found.second)
+    } else {
+      (found.second, found.first)
+    }
+
+    if own.path == path and other.is_used_by(routes[other.path].traffic.riders) {
+      own
+    } else {
+      none
+    }
+  })
+}
+
 fn holder(found: Crossing, routes: [Route]) -> Size? {
   for stretch in [found.first, found.second] {
     if routes[stretch.path].traffic.riders.any(rider => gate.holds(rider, stretch)) {

@@ -2,6 +2,7 @@
 
 import ./arrivals
 import ./course { Course }
+import ./crossing { Stretch }
 import ./gate { Gate }
 import ./overtaking
 import ./queue { Queue }
@@ -85,8 +86,15 @@ pub spec fn Route.is_missed(self, green: MissedGreen, now: Tenths) -> Bool {
     and @queues[green.signal].waiting.has(green.rider)
 }
 
-// Simulates the tenth of a second that begins at `now`.
-pub fn Route.step(edit self, gates: [Gate], now: Tenths) -> List<MissedGreen> {
+pub spec fn Route.is_on(self, stretch: Stretch) -> Bool {
+  any rider in @traffic.riders { stretch.has(rider) }
+}
+
+// Simulates the tenth of a second that begins at `now`. The gates tell riders when to slow for a
+// crossing. Whatever they choose, they're kept off those that another path has taken.
+pub fn Route.step(edit self, gates: [Gate], taken: [Stretch], now: Tenths) -> List<MissedGreen> {
+  claim every stretch in taken { (old self).is_on(stretch) or not @is_on(stretch) }
+
   // Who is waiting is judged by where the step leaves everyone.
   claim every index, each in @queues {
     each.follows(
@@ -103,14 +111,24 @@ pub fn Route.step(edit self, gates: [Gate], now: Tenths) -> List<MissedGreen> {
   claim @missed_greens == old @missed_greens + result.size
 
   @admit(gates, now)
-  @ride(gates, now)
+  @ride(gates, taken, now)
   missed = @update_queues(now)
   @missed_greens += missed.size
+  spec moved = @traffic.riders
   @release()
+  spec everyone = @traffic.riders + @departed[old @finished..]
+  prove every index, each in @queues {
+    each.follows((old @queues)[index], everyone, @backlog.items())
+  } by {
+    queue.follows_in_any_order(each, (old @queues)[index], moved, everyone, @backlog.items())
+  }
+
   missed
 }
 
 fn Route.admit(edit self, gates: [Gate], now: Tenths) {
+  claim every rider in @traffic.riders { (old @traffic.riders).has(rider) or rider.front == 0 }
+
   while @backlog.first() is some(rider) {
     light = signal.next_stop(@lights, Rider { ..rider, speed: rider.cruising }, now)
     stop = nearer(light, gate.next_stop(gates, rider))
@@ -120,7 +138,7 @@ fn Route.admit(edit self, gates: [Gate], now: Tenths) {
 }
 
 // Moves everyone who's on the path.
-fn Route.ride(edit self, gates: [Gate], now: Tenths) {
+fn Route.ride(edit self, gates: [Gate], taken: [Stretch], now: Tenths) {
   spec before = old @traffic.riders
 
   claim @traffic.riders.size == before.size
@@ -146,12 +164,14 @@ fn Route.ride(edit self, gates: [Gate], now: Tenths) {
     light.signal.is_green(now) or traffic.nobody_passed(light.line, before, @traffic.riders)
   }
 
+  claim every stretch in taken { (old self).is_on(stretch) or not @is_on(stretch) }
+
   speeds = riding.steer_all(edit @traffic, rider => {
     nearer(signal.next_stop(@lights, rider, now), gate.next_stop(gates, rider))
   })
 
   red = @lights.filter(light => not light.signal.is_green(now))
-  @traffic.roll_all(speeds, red.map(light => light.line))
+  @traffic.roll_all(speeds, red.map(light => light.line) + taken.map(stretch => stretch.entry))
 }
 
 fn Route.update_queues(edit self, now: Tenths) -> List<MissedGreen> {
