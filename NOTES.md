@@ -6,6 +6,7 @@ Each has the answer that the library takes today.
 - **Whose are the "current speeds" of a pass?** Everyone else's. The overtaker may speed up to their cruising speed, or a rider who had slowed behind another could never pass. The gap has to stay free both at their current speed and at any higher one.
 - **Does one wheel across a path block it?** Yes, all of it, since riders don't thread through a queue. Real ones do, so this overstates the delay to cross traffic.
 - **Do riders turn from one path onto another?** No. A turn is a path of its own, and wherever it overlaps another, the two take turns as at a crossing. Riders of two paths can't share a queue.
+- **What about the part of a bike that's off its outline?** It isn't kept clear of other paths. A bike sticks out by up to its length as it enters and leaves, and a little where it cuts a corner, and there it can be drawn over a rider of another path. So begin and end each path 3 m clear of the others. Ruling it out would make crossings of paths that only lie end to end, or side by side around a bend.
 - **Are the riders realistic?** Their sizes, speeds and habits are plausible guesses, and haven't been fitted to counts at a real junction.
 
 ## Rules that must always hold
@@ -30,5 +31,6 @@ Each has the answer that the library takes today.
 - Any rider holds back from a crossing if taking it could lock queues in a ring.
 - Every overlap of two outlines is a level crossing, though up to 4 cm is ignored. On each path it takes in the full width, even if it's slanted. A path isn't checked against itself.
 - A path's width is measured square to the riders, so sections should be square to it, or mitered at a corner. Distances are those along its middle, so bikes can be drawn overlapping on the inside of a tight bend.
+- Where a path bends or a section is askew, riders keep back from stop lines and crossings far enough that no corner of any kind of bike would be over them. That's half a meter for a line at 45 degrees, and standing in that margin of a crossing blocks it.
 - A queue that runs off the start of its outline has no positions there and blocks nothing, so draw the approaches long enough.
 - A path is refused for a kind of bike that couldn't get through it.

@@ -5,6 +5,7 @@ import ./src/blockage { Blockage, Watch }
 import ./src/course { Course, Section }
 import ./src/crossing
 import ./src/demand { Arrival, Demand, Mix }
+import ./src/pose { Pose }
 import ./src/rider { Bike, Rider, RiderId }
 import ./src/right_of_way { RightOfWay, is_shared }
 import ./src/route { MissedGreen, Route }
@@ -138,8 +139,15 @@ fn build_route(index: Size, path: CyclePath) -> Route fails Problem {
   course = Course.new(path.outline) catch e { fail :bad_outline(index, e.section) }
   var lights = List<Light>()
   for at, signal in path.signals {
-    line = course.distance_to(signal.stop_line) else fail :bad_stop_line(index, at)
-    if lights.any(light => light.line >= line) { fail :bad_stop_line(index, at) }
+    painted = course.distance_to(signal.stop_line) else fail :bad_stop_line(index, at)
+    var line = pose.short_of(painted, course)
+    if lights.last() is some(previous) {
+      if previous.signal.stop_line >= signal.stop_line { fail :bad_stop_line(index, at) }
+
+      // Riders need somewhere to wait between two lights.
+      line = max(line, (previous.line + painted).ceil_div(2))
+    }
+
     lights.push(Light { line, signal })
   }
 
@@ -342,16 +350,14 @@ fn Junction.positions(self) -> List<Position> {
 fn position(rider: Rider, path: Size, course: Course) -> Position {
   claim shows(result, rider, path)
 
-  sideways = rider.right + rider.bike.width / 2
-  (front, rear) = (course.locate(rider.front, sideways), course.locate(rider.rear(), sideways))
-  middle = front.mix(rear, 0.5)
+  Pose { middle, heading } = Pose.new(rider.bike, rider.front, rider.right, course)
   Position {
     rider: rider.id,
     path,
     bike: rider.bike,
     x: middle.x,
     y: middle.y,
-    heading: (front.y - rear.y).atan2(front.x - rear.x),
+    heading,
     speed: units.to_meters_per_second(rider.speed),
     is_overtaking: rider.intent.pass is not none,
   }

@@ -349,6 +349,28 @@ test "a rider at a stop line on the very edge of another path doesn't block it" 
   expect junction.advance(600).blockages.is_empty()
 }
 
+test "at a slanted stop line on the edge of another path, all of a bike waits short of both" {
+  outline = [0.0, 40.0, 60.0].map(x => section(x + 2.0, 2.0, x, 0.0))
+  slanted = [section(20.0, -20.0, 23.0, -20.0), section(60.0, 20.0, 63.0, 20.0)]
+  var junction =
+    Junction.new([CyclePath { ..signaled(2.0, 100), outline }, CyclePath { outline: slanted }])
+  bike = each(Bike.all)
+  _ = junction.add_rider(0, bike, 5.0)
+
+  red = junction.advance(299)
+  (seen, (length, width)) = (red.positions[0], bike_size(bike))
+  over_the_line = (seen.x + length / 2.0) - (40.0 + seen.y - width / 2.0)
+  expect -0.2 < over_the_line < 0.01 and red.blockages.is_empty()
+}
+
+test "a rider gets past two slanted stop lines at the very start of a path" {
+  outline = [0.0, 0.4, 20.0].map(x => section(x + 2.0, 2.0, x, 0.0))
+  var junction =
+    Junction.new([CyclePath { outline, signals: [signal_at(0, 200, 100), signal_at(1, 400, 100)] }])
+  _ = junction.add_rider(0, :cargo, 5.0)
+  expect junction.advance(600).positions.is_empty()
+}
+
 fn busy_junction(seed: Int) -> Junction {
   mix = Mix { ordinary: 900.0, electric: 300.0, cargo: 100.0, in_pairs: 0.3 }
   Junction.new(

@@ -1,6 +1,7 @@
 // Finds the places where the outlines of two paths overlap.
 
 import ./course { Course, Piece, Vector }
+import ./pose
 import ./rider { Rider }
 import ./units { Millimeters }
 
@@ -21,7 +22,10 @@ pub fn find_all(courses: [Course]) -> List<Crossing> {
     for second in first + 1..courses.size { crossings.append(find_between(first, second, pieces)) }
   }
 
-  crossings
+  crossings.map(found => Crossing {
+    first: found.first.with_overhang(courses),
+    second: found.second.with_overhang(courses),
+  })
 }
 
 fn find_between(first: Size, second: Size, pieces: [List<Piece>]) -> List<Crossing> {
@@ -109,6 +113,11 @@ pub spec fn Stretch.has(self, rider: Rider) -> Bool {
 }
 
 pub fn Stretch.middle(self) -> Millimeters { @entry + @length() / 2 }
+
+fn Stretch.with_overhang(self, courses: [Course]) -> Stretch {
+  course = courses[@path]
+  Stretch { path: @path, entry: pose.short_of(@entry, course), exit: pose.clear_of(@exit, course) }
+}
 
 fn Stretch.length(self) -> Millimeters { @exit - @entry }
 

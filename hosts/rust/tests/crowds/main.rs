@@ -1,5 +1,7 @@
 //! Sends crowds through random junctions, and judges them only by what a viewer would see.
 
+mod collisions;
+
 use std::collections::{HashMap, HashSet};
 use std::ops::Range;
 use stet_junction::*;
@@ -15,6 +17,13 @@ impl Dice {
     fn pick<T: Copy>(&mut self, choices: &[T]) -> T {
         choices[self.below(choices.len())]
     }
+}
+
+#[derive(Clone, Copy, PartialEq)]
+enum Shape {
+    Straight,
+    Winding,
+    Turning,
 }
 
 /// Each path is a quarter turn from the one before, so four of them cross in a ring.
@@ -61,6 +70,29 @@ fn random_path(index: usize, may_bend: bool, dice: &mut Dice) -> CyclePath {
     path
 }
 
+/// A path that heads for the middle of the plan from any direction, and has mitered corners of up
+/// to a right angle around there.
+fn turning_path(dice: &mut Dice) -> CyclePath {
+    let bearing = (dice.below(360) as f64).to_radians();
+    let width = dice.pick(&[1.2, 2.0, 3.0]);
+    let (mut x, mut y, mut heading) = (-20.0 * bearing.cos(), -20.0 * bearing.sin(), bearing);
+    let mut path = CyclePath { priority: dice.pick(&[0, 1]), ..CyclePath::with_defaults(vec![]) };
+    for index in 0..6 {
+        let aside: f64 = dice.pick(&[-45.0, -15.0, 0.0, 0.0, 15.0, 45.0]);
+        let turn =
+            if index == 0 || index == 5 { 0.0 } else { bearing + aside.to_radians() - heading };
+        let half = width / 2.0 / (turn / 2.0).cos();
+        let (sin, cos) = (heading + turn / 2.0).sin_cos();
+        let point = |left: f64| Point { x: x - left * sin, y: y + left * cos };
+        path.outline.push(Section { left: point(half), right: point(-half) });
+
+        let length = if index == 0 || index == 4 { 14.0 } else { dice.pick(&[3.5, 5.0, 8.0]) };
+        heading += turn;
+        (x, y) = (x + length * heading.cos(), y + length * heading.sin());
+    }
+    path
+}
+
 /// Returns how many riders it added.
 fn add_party(
     junction: &mut Junction,
@@ -91,6 +123,19 @@ fn check_no_collisions(frame: &Frame) {
             let y_gap = (a.y - b.y).abs() - extents[i].1 - extents[j].1;
             let allowed = if a.path == b.path { 4.0 * ROUNDING } else { IGNORED_OVERLAP };
             assert!(x_gap.max(y_gap) > -allowed, "at {}, {a:?} hit {b:?}", frame.time);
+        }
+    }
+}
+
+fn check_no_collisions_between_paths(paths: &[CyclePath], frame: &Frame) {
+    for a in &frame.positions {
+        let near = frame
+            .positions
+            .iter()
+            .filter(|b| a.path < b.path && (a.x - b.x).hypot(a.y - b.y) < 3.0);
+        for b in near {
+            let overlap = collisions::overlap(a, b, paths);
+            assert!(overlap < IGNORED_OVERLAP, "at {}, {a:?} hit {b:?}", frame.time);
         }
     }
 }
@@ -163,11 +208,16 @@ impl Observer {
     }
 }
 
-fn run_crowd(seed: u64, may_bend: bool) {
+fn run_crowd(seed: u64, shape: Shape) {
     println!("seed {seed}");
     let mut dice = Dice(seed);
-    let paths: Vec<_> =
-        (0..dice.pick(&[1, 2, 4])).map(|index| random_path(index, may_bend, &mut dice)).collect();
+    let paths: Vec<_> = (0..dice.pick(&[1, 2, 4]))
+        .map(|index| match shape {
+            Shape::Straight => random_path(index, false, &mut dice),
+            Shape::Winding => random_path(index, true, &mut dice),
+            Shape::Turning => turning_path(&mut dice),
+        })
+        .collect();
     let mut junction = Junction::new(&paths, 0).unwrap();
     let mut observer = Observer::default();
     let mut before = junction.advance(0).unwrap();
@@ -178,13 +228,14 @@ fn run_crowd(seed: u64, may_bend: bool) {
             match add_party(&mut junction, dice.below(paths.len()), &mut dice) {
                 Ok(count) => added += count,
                 // A path that's just wide enough for a bike is narrower where it runs aslant.
-                Err(stet::Error::Failed(Problem::TooNarrow { .. })) if may_bend => {}
+                Err(stet::Error::Failed(Problem::TooNarrow { .. })) if shape == Shape::Winding => {}
                 Err(error) => panic!("{error}"),
             }
         }
         let frame = junction.advance(1).unwrap();
+        check_no_collisions_between_paths(&paths, &frame);
         // These checks take every bike to be parallel to an axis.
-        if !may_bend {
+        if shape == Shape::Straight {
             check_no_collisions(&frame);
             observer.note_those_kept_outside(first_new..added, &frame);
             observer.check_lights(&paths, &before, &frame);
@@ -204,10 +255,15 @@ fn run_crowd(seed: u64, may_bend: bool) {
 
 #[test]
 fn on_straight_paths_everyone_gets_through_unharmed_and_is_counted_rightly() {
-    (0..60).for_each(|seed| run_crowd(seed, false));
+    (0..60).for_each(|seed| run_crowd(seed, Shape::Straight));
 }
 
 #[test]
-fn on_winding_paths_everyone_gets_through() {
-    (0..60).for_each(|seed| run_crowd(seed, true));
+fn on_winding_paths_everyone_gets_through_unharmed() {
+    (0..60).for_each(|seed| run_crowd(seed, Shape::Winding));
+}
+
+#[test]
+fn on_paths_that_turn_and_cross_at_any_angle_everyone_gets_through_unharmed() {
+    (0..120).for_each(|seed| run_crowd(seed, Shape::Turning));
 }

@@ -1,0 +1,71 @@
+//! Measures how far two bikes overlap on the plan, at whatever angles they're drawn.
+
+use stet_junction::{bike_size, CyclePath, Position};
+
+type Place = (f64, f64);
+
+/// A convex shape's corners, counterclockwise.
+type Polygon = Vec<Place>;
+
+/// Counts only the parts of the bikes that are over their own outlines. A bike sticks out of its
+/// outline at either end, and where it cuts a corner.
+pub fn overlap(a: &Position, b: &Position, paths: &[CyclePath]) -> f64 {
+    let mut parts = vec![intersection(&footprint(a), &footprint(b))];
+    for path in [&paths[a.path], &paths[b.path]] {
+        parts.retain(|part| !part.is_empty());
+        parts = parts
+            .iter()
+            .flat_map(|part| pieces(path).map(|piece| intersection(part, &piece)))
+            .collect();
+    }
+    parts.iter().map(thickness).fold(0.0, f64::max)
+}
+
+fn footprint(rider: &Position) -> Polygon {
+    let (length, width) = bike_size(rider.bike).unwrap();
+    let (sin, cos) = rider.heading.sin_cos();
+    let corner = |(ahead, left): Place| {
+        let (ahead, left) = (ahead * length, left * width);
+        (rider.x + ahead * cos - left * sin, rider.y + ahead * sin + left * cos)
+    };
+    [(-0.5, -0.5), (0.5, -0.5), (0.5, 0.5), (-0.5, 0.5)].map(corner).into()
+}
+
+fn pieces(path: &CyclePath) -> impl Iterator<Item = Polygon> + '_ {
+    path.outline.windows(2).map(|ends| {
+        let corners = [&ends[0].right, &ends[1].right, &ends[1].left, &ends[0].left];
+        corners.map(|corner| (corner.x, corner.y)).into()
+    })
+}
+
+fn edges(polygon: &Polygon) -> impl Iterator<Item = (Place, Place)> + '_ {
+    (0..polygon.len()).map(|at| (polygon[at], polygon[(at + 1) % polygon.len()]))
+}
+
+/// How far a place is to the left of an edge.
+fn depth(place: Place, (from, to): (Place, Place)) -> f64 {
+    let (dx, dy) = (to.0 - from.0, to.1 - from.1);
+    (dx * (place.1 - from.1) - dy * (place.0 - from.0)) / dx.hypot(dy)
+}
+
+fn intersection(a: &Polygon, b: &Polygon) -> Polygon {
+    edges(b).fold(a.clone(), |rest, edge| {
+        let mut kept = vec![];
+        for (from, to) in edges(&rest) {
+            let (from_depth, to_depth) = (depth(from, edge), depth(to, edge));
+            if from_depth > 0.0 {
+                kept.push(from);
+            }
+            if (from_depth > 0.0) != (to_depth > 0.0) {
+                let part = from_depth / (from_depth - to_depth);
+                kept.push((from.0 + (to.0 - from.0) * part, from.1 + (to.1 - from.1) * part));
+            }
+        }
+        kept
+    })
+}
+
+fn thickness(polygon: &Polygon) -> f64 {
+    let height = |edge| polygon.iter().map(|&corner| depth(corner, edge).abs()).fold(0.0, f64::max);
+    edges(polygon).filter(|(from, to)| from != to).map(height).reduce(f64::min).unwrap_or(0.0)
+}
