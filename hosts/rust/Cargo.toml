@@ -5,3 +5,7 @@ edition = "2021"
 
 [dependencies]
 stet_junction = { path = "../../dist/rust" }
+
+# The crowds are judged a pair of riders at a time, which is slow without this.
+[profile.test]
+opt-level = 2

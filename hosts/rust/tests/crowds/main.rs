@@ -1,6 +1,7 @@
 //! Sends crowds through random junctions, and judges them only by what a viewer would see.
 
 mod collisions;
+mod manners;
 
 use std::collections::{HashMap, HashSet};
 use std::ops::Range;
@@ -220,6 +221,7 @@ fn run_crowd(seed: u64, shape: Shape) {
         .collect();
     let mut junction = Junction::new(&paths, 0).unwrap();
     let mut observer = Observer::default();
+    let mut manners = manners::Manners::default();
     let mut before = junction.advance(0).unwrap();
     let (mut added, mut last_movement) = (0, 0);
     while before.time < 400 || !before.positions.is_empty() {
@@ -232,6 +234,9 @@ fn run_crowd(seed: u64, shape: Shape) {
                 Err(error) => panic!("{error}"),
             }
         }
+        if added == first_new + 2 {
+            manners.note_companions(first_new, first_new + 1);
+        }
         let frame = junction.advance(1).unwrap();
         check_no_collisions_between_paths(&paths, &frame);
         // These checks take every bike to be parallel to an axis.
@@ -239,6 +244,7 @@ fn run_crowd(seed: u64, shape: Shape) {
             check_no_collisions(&frame);
             observer.note_those_kept_outside(first_new..added, &frame);
             observer.check_lights(&paths, &before, &frame);
+            manners.check(&paths, &frame);
         }
 
         if frame.positions.iter().any(|rider| rider.speed > 0.0) {
