@@ -299,18 +299,9 @@ fn step_routes(
         == if green.path < path and is_missed(green, routes, now) { 1 } else { 0 }
     }
 
-    invariant every at, route in routes {
-      route.path == at
-        and route.missed_greens
-          == (old routes)[at].missed_greens + missed.count(green => green.path == at)
-    }
-
     gates = right_of_way.gates(path, routes, now)
     missed_here = routes[path].step(gates, right_of_way.taken_from(path, routes), now)
     prove every green in missed_here { missed_here.count_of(green) > 0 and green.path == path }
-    prove every at in 0..routes.size {
-      missed_here.count(green => green.path == at) == if at == path { missed_here.size } else { 0 }
-    }
 
     missed.append(missed_here)
   }

@@ -79,10 +79,6 @@ pub proof fn follows_in_any_order(
 ) {
   require later.follows(earlier, a, outside), every rider: Rider { a.has(rider) == b.has(rider) }
   claim later.follows(earlier, b, outside)
-
-  prove every rider in a { b.has(rider) }
-  prove every rider in b { a.has(rider) }
-  prove every rider: Rider { later.is_held_up(rider, a) == later.is_held_up(rider, b) }
 }
 
 // Takes in where everyone is after the step that began at `now`. If that was the last step of a
@@ -157,7 +153,6 @@ fn Queue.add_riders(edit self, riders: [Rider]) {
 
   while riders.first_where(rider => not @waiting.has(rider.id) and @is_joined_by(rider, riders))
       is some(next) {
-    invariant every id in old @waiting { @waiting.has(id) }
     invariant every id in @waiting {
       (old @waiting).has(id)
         or any rider in riders { rider.id == id and @is_held_up(rider, riders) }

@@ -115,7 +115,6 @@ pub fn Traffic.roll_all(edit self, speeds: [Speed], closed: [Millimeters]) {
 
   order = @front_to_back()
   for turn, index in order {
-    invariant @riders.size == speeds.size
     invariant every later in turn..order.size {
       @riders[order[later]] == (old @riders)[order[later]]
     }
@@ -123,8 +122,6 @@ pub fn Traffic.roll_all(edit self, speeds: [Speed], closed: [Millimeters]) {
     invariant every done in 0..turn {
       has_only_rolled((old @riders)[order[done]], @riders[order[done]], speeds[order[done]])
     }
-
-    invariant every line in closed { nobody_passed(line, old @riders, @riders) }
 
     front = @riders[index].front
     var speed = speeds[index]
