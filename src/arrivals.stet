@@ -18,6 +18,7 @@ pub fn enter(edit traffic: Traffic, arrival: Rider, stop: Millimeters?) -> Bool 
       and traffic.riders == before + [rider]
       and rider.id == arrival.id
       and rider.front == 0
+      and rider.intent.pass is none
   } else {
     traffic.riders == before
   }
