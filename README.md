@@ -13,7 +13,7 @@ It sends the same rush hour through waiting areas of five widths, each between a
     width  riders  missed greens  track blocked
     2.0 m     804           3252         1916 s
     3.0 m     804            390          951 s
-    4.0 m     804             91          234 s
+    4.0 m     804             91          233 s
     5.0 m     804             36           23 s
     6.0 m     804             36           10 s
 
@@ -57,16 +57,19 @@ fn main() -> Result<(), Box<dyn std::error::Error>> {
 
 junction.stet has these calls, and src/riding.stet is the place to start on how riders behave. Read NOTES.md before you quote a result, since it lists what the model assumes.
 
-An hour of the demo takes a second or two. An hour of eight jammed paths, with some 500 riders on them, takes about half a minute.
+An hour of the demo takes a few seconds. An hour of eight jammed paths, with some 500 riders on them, takes about half a minute.
 
 ## What's proved
-These are about single steps, on a path that has been straightened. Straightening it, measuring its width and mapping riders back onto your plan are only tested.
-- **Overtaking.** A rider is only given leave to overtake if the gap is paved for the whole pass, and stays clear of everyone who keeps their current speed and line until the rider can be past. That nobody passes without leave, and that riders do overtake, is only tested.
-- **Companions.** They choose single file exactly where the path in sight is too narrow for both. If they're then rolling side by side, the one behind aims for a lower speed than the other's. That they're in file in time, and come together again, is only tested.
-- **Missed greens.** As a green ends, each rider who is waiting for it is counted once, and nobody is counted at any other time. Anyone who slows to a walk in the last 15 m before their next light is waiting, until they pass it. Who else is waiting, and getting each count to the caller once, are only tested.
-- **Collisions and red lights.** No move puts a bike over another on its path, off the path, or past a red light. Each move is checked as it's made, and cut short if need be.
-- **Blockages.** One begins exactly when a rider stands on a crossing, and lasts while anyone on it is below walking pace. Finding the crossings is only tested.
-- A refused `add_rider` or `add_companions` changes nothing.
+These are about paths that have been straightened. Straightening one, measuring its width, placing its stop lines and mapping riders back onto your plan are only tested. Here "riding" is going at walking pace or more.
+- **Overtaking.** A rider only begins a pass if the gap is paved for all of it, and stays clear of everyone who keeps their current speed and line until the rider can be past. From then on they steer only toward that gap, and the pass ends when its time is up, if not before. A rider who is beside a riding stranger and a little behind, with no pass that covers them, goes no faster than the stranger was going or else brakes hard. A frame's `is_overtaking` is true of exactly those who hold a pass. That this keeps others from getting ahead, and that riders do overtake and reach their gap, is only tested.
+- **Companions.** They never ride side by side at a place that isn't 40 cm wider than both bikes. Each move is checked as it's made, and held to a walk if need be. They choose single file exactly where the path in sight is that narrow, and the one behind, or the later of two who are level, then aims for a lower speed than a companion who's riding beside them. Pairing them as they arrive, and that they come together again, are only tested.
+- **Missed greens.** A rider is waiting exactly when NOTES.md says so, however far back the queue goes, and off the start of the outline too. As a green ends, each rider who is waiting for it is counted once, and nobody else is, nor anyone at any other time. The frames of a run have each of those counts once, and each path's total is the number of them.
+- **Collisions and red lights.** No move puts a bike over another on its path, off the path, past a red light, or on a crossing that another path's rider is on. Each move is checked as it's made, and cut short if need be. Finding the crossings, and that they're long enough to keep bikes apart on your plan, are only tested. The part of a bike that's off its own outline isn't kept clear of other paths (see NOTES.md).
+- **Nobody vanishes.** Each rider who has arrived is outside their path, on it, or has ridden off its end. The totals add up to all of them, and a frame has one position for each who is on a path. That they all get to the end is only tested.
+- **Blockages.** One begins exactly when a rider stands on a crossing, and lasts while anyone on it is below walking pace. That each crossing is watched at every step, and that the result reaches the frames and totals, is only tested.
+- A refused `add_rider` or `add_companions` changes nothing. Which calls are refused is only tested.
 
 ## What's only tested
-Packing, priorities and arrivals have examples. Crowds are also sent through random junctions from Rust, to see that riders of different paths don't collide and that everyone gets through. Arithmetic and indexes are checked at run time, and so are the ranges of the numbers that you pass in.
+Packing, priorities and arrivals have examples. Crowds are also sent from Rust through 240 random junctions, whose paths are straight, wind, or turn corners and cross at any angle. On all of them, everyone has to get through, and bikes of different paths mustn't overlap by 4 cm where both are over their outlines. On the straight ones, red lights, missed greens, single file and overtaking are judged too, from the frames alone.
+
+Arithmetic and indexes are checked at run time, and so are the ranges of the numbers that you pass in. The proofs are about the calls that pass those checks.
