@@ -2,11 +2,11 @@
 
 ## Open questions about the spec
 Each has the answer that the library takes today.
-- **Who is "a waiting rider"?** One who has dropped below walking pace (1.2 m/s) within 15 m of their next stop line, or within 5 m behind someone who is waiting for it. They wait until their front wheel is over the line. That includes someone who joined the queue during the green, someone whom cross traffic holds up within those distances, and a queue that runs off the start of the outline.
+- **Who is "a waiting rider"?** One who has dropped below walking pace (1.2 m/s) within 15 m of their next stop line, or within 5 m behind someone who is waiting for it. They wait until their front wheel is over the line. That includes someone who joined the queue during the green, someone whom cross traffic holds up within those distances, and a queue that runs off the start of the outline. The first rider outside is taken to stand at the start, and once they're waiting, so is everyone behind them.
 - **Whose are the "current speeds" of a pass?** Everyone else's. The overtaker may speed up to their cruising speed, or a rider who had slowed behind another could never pass. The gap has to stay free both at their current speed and at any higher one.
 - **Does one wheel across a path block it?** Yes, all of it, since riders don't thread through a queue. Real ones do, so this overstates the delay to cross traffic.
 - **Do riders turn from one path onto another?** No. A turn is a path of its own, and wherever it overlaps another, the two take turns as at a crossing. Riders of two paths can't share a queue.
-- **What about the part of a bike that's off its outline?** It isn't kept clear of other paths. A bike sticks out by up to its length as it enters and leaves, and a little where it cuts a corner, and there it can be drawn over a rider of another path. So begin and end each path 3 m clear of the others. Ruling it out would make crossings of paths that only lie end to end, or side by side around a bend.
+- **What about the part of a bike that's off its outline?** It isn't kept clear of other paths. A bike sticks out by up to its length as it enters and leaves, and also where it cuts a corner. That part can be drawn over a rider of another path, by as much as 40 cm at the corners that were tried. So begin and end each path 3 m clear of the others. Ruling it out would make crossings of paths that only lie end to end, or side by side around a bend.
 - **Are the riders realistic?** Their sizes, speeds and habits are plausible guesses, and haven't been fitted to counts at a real junction.
 
 ## Rules that must always hold
