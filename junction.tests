@@ -363,6 +363,20 @@ test "at a slanted stop line on the edge of another path, all of a bike waits sh
   expect -0.2 < over_the_line < 0.01 and red.blockages.is_empty()
 }
 
+test "a rider who's held up just short of a slanted stop line misses the green, and waits for the next" {
+  outline = [0.0, 40.0, 42.4, 60.0].map(x => section(x + 0.5, 1.0, x - 0.5, 0.0))
+  var junction =
+    Junction.new([CyclePath { outline, signals: [signal_at(1, 0, 300), signal_at(2, 400, 100)] }])
+  for _ in 0..2 { _ = junction.add_rider(0, :ordinary, 5.0) }
+
+  // The first waits at the second light, which leaves the other's wheel 25 cm short of the line.
+  frame = junction.advance(300)
+  held = frame.positions[1]
+  expect 0.2 < (39.5 + held.y) - (held.x + 0.95) < 0.3
+  expect frame.missed_greens == [MissedGreen { rider: 1, path: 0, signal: 0, time: 300 }]
+  expect junction.advance(299).positions.map(seen => (seen.rider, seen.speed)) == [(1, 0.0)]
+}
+
 test "a rider gets past two slanted stop lines at the very start of a path" {
   outline = [0.0, 0.4, 20.0].map(x => section(x + 2.0, 2.0, x, 0.0))
   var junction =
