@@ -136,6 +136,13 @@ fn build_route(index: Size, path: CyclePath) -> Route fails Problem {
 
   claim if succeeds { result.lights.map(light => light.signal) == path.signals }
 
+  // Red lights and missed greens are judged at the very sections that the caller named.
+  claim if succeeds {
+    every light in result.lights {
+      result.traffic.course.distance_to(light.signal.stop_line) == light.line
+    }
+  }
+
   course = Course.new(path.outline) catch e { fail :bad_outline(index, e.section) }
   var lights = List<Light>()
   for at, signal in path.signals {
