@@ -146,16 +146,16 @@ fn build_route(index: Size, path: CyclePath) -> Route fails Problem {
   course = Course.new(path.outline) catch e { fail :bad_outline(index, e.section) }
   var lights = List<Light>()
   for at, signal in path.signals {
-    painted = course.distance_to(signal.stop_line) else fail :bad_stop_line(index, at)
-    var line = pose.short_of(painted, course)
+    line = course.distance_to(signal.stop_line) else fail :bad_stop_line(index, at)
+    var halt = pose.short_of(line, course)
     if lights.last() is some(previous) {
       if previous.signal.stop_line >= signal.stop_line { fail :bad_stop_line(index, at) }
 
       // Riders need somewhere to wait between two lights.
-      line = max(line, (previous.line + painted).ceil_div(2))
+      halt = max(halt, (previous.line + line).ceil_div(2))
     }
 
-    lights.push(Light { line, signal })
+    lights.push(Light { line, halt, signal })
   }
 
   route = Route.new(index, course, lights)

@@ -3,7 +3,7 @@ import ./signal { Green, Signal }
 
 fn queue_with(greens: [Green], previous_line: Millimeters? = none) -> Queue {
   Queue.new(
-    Light { line: 30_000, signal: Signal { stop_line: 0, cycle: 10, greens } },
+    Light { line: 30_000, halt: 30_000, signal: Signal { stop_line: 0, cycle: 10, greens } },
     previous_line,
   )
 }

@@ -171,7 +171,8 @@ fn Route.ride(edit self, gates: [Gate], taken: [Stretch], now: Tenths) {
   })
 
   red = @lights.filter(light => not light.signal.is_green(now))
-  @traffic.roll_all(speeds, red.map(light => light.line) + taken.map(stretch => stretch.entry))
+  at_lights = red.map(light => light.halt) + red.map(light => light.line)
+  @traffic.roll_all(speeds, at_lights + taken.map(stretch => stretch.entry))
 }
 
 fn Route.update_queues(edit self, now: Tenths) -> List<MissedGreen> {

@@ -24,7 +24,7 @@ fn watch_busy_path(layout: Layout, seed: Int, judge: fn(Traffic)) {
   ])
   timing = Signal { stop_line: 0, cycle: 300, greens: [Green { start: 0, duration: 200 }] }
   lights: List<Light> = if layout.stop_line is some(line) {
-    [Light { line, signal: timing }]
+    [Light { line, halt: line, signal: timing }]
   } else {
     []
   }

@@ -37,13 +37,19 @@ pub fn Signal.is_green(self, time: Int) -> Bool {
   @greens.any(green => (time - green.start).floor_mod(@cycle) < green.duration)
 }
 
-// A signal, and how far along the path its stop line is.
-pub data Light { line: Millimeters, signal: Signal }
+// A signal, and where it is on the straightened path.
+pub data Light {
+  // The stop line. A rider is through once their front wheel is over it.
+  line: Millimeters,
+  // Where riders aim to stop, so that no corner of a bike is over a line that's askew.
+  halt: Millimeters,
+  signal: Signal,
+}
 
-// Returns the nearest stop line that the rider means to stop at. The lights are in the path's
-// order.
+// Returns where the rider next means to stop for a light. The lights are in the path's order.
 pub fn next_stop(lights: [Light], rider: Rider, now: Tenths) -> Millimeters? {
-  lights.first_where(light => rider.front <= light.line and light.stops(rider, now))?.line
+  next = try lights.first_where(light => rider.front <= light.line and light.stops(rider, now))
+  max(next.halt, rider.front)
 }
 
 // Riders want to reach the line with this much green to spare, in case they're slowed.
@@ -53,6 +59,13 @@ const spare_green = 5
 // over when they get there.
 fn Light.stops(self, rider: Rider, now: Tenths) -> Bool {
   if not @signal.is_green(now) { return true }
-  if not rider.is_rolling() or not following.can_stop_by(rider, @line) { return false }
-  not @signal.is_green(now + (@line - rider.front) / rider.speed + spare_green)
+  if not following.can_stop_by(rider, @halt) { return false }
+  if rider.is_rolling() {
+    return not @signal.is_green(now + (@line - rider.front) / rider.speed + spare_green)
+  }
+
+  // A queue sets off for any green, but leaves the last of it if that wouldn't get them from the
+  // halt to the line.
+  needed = (2 * (@line - @halt) / rider.bike.acceleration).isqrt()
+  @signal.is_green(now - needed) and not @signal.is_green(now + needed)
 }
