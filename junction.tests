@@ -151,6 +151,11 @@ test "a bay on either side fills up, though the path is narrow again right after
   expect standing.size == 12 and standing.all(seen => seen.x > 33.0)
 }
 
+test "a waiting area holds as many if the path is drawn 3 cm to one side just after the line" {
+  outline = eastward([(0.0, 0.0, 4.5), (40.0, 0.0, 4.5), (40.01, -0.03, 4.47), (60.0, -0.03, 4.47)])
+  expect queue_on(CyclePath { ..signaled(4.5, 100), outline }).count(seen => seen.x > 39.0) == 6
+}
+
 // Whether two companions are level, when they have been on a path for a second.
 fn enter_abreast(width: F64) -> Bool {
   var junction = Junction.new([CyclePath { outline: straight(50.0, width) }])
