@@ -78,6 +78,25 @@ test "the room is what measuring every 10 cm finds" (halves: [u8; 5], a: u8, b: 
     == Span { right: -least, left: least }
 }
 
+// Each section draws how far on it is, how deep a bay it has, and the error in each of its edges.
+test "errors of up to 3 cm in the edges cost a path no more than 10 cm of its width" (
+  drawn: [(u8, u8, u8, u8); 8],
+) {
+  var rows = List<(F64, F64, F64)>(), x = 0.0
+  for (gap, bay, right_error, left_error) in drawn {
+    x += [0.01, 0.01, 0.1, 0.5, 10.0][gap % 5]
+    left = [2.0, 2.0, 3.0, 5.0][bay % 4]
+    rows.push((x, 0.01 * F64(right_error % 4), left + 0.01 * F64(left_error % 4)))
+  }
+
+  course = Course.new(eastward(rows))
+  expect course.clearance(3000) >= 1900
+  for index, (_, right, left) in rows {
+    along = course.distance_to(index) else panic("each row is a section")
+    expect -1 <= to_millimeters(left - right) - course.room(along, along).width() <= 100
+  }
+}
+
 test "any outline is either refused, or gives finite places" (outline: List<Section>, along: i16) {
   course = Course.new(outline) catch e {
     expect e.section == 0 or e.section < outline.size - 1
