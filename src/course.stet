@@ -2,6 +2,7 @@
 // position, and maps such places back onto the caller's plan.
 
 import vectors { Vec2, vec2 }
+import ./lean { Lean }
 import ./span { Span }
 import ./units { Millimeters, to_meters, to_millimeters }
 
@@ -33,13 +34,7 @@ fn Section.across(self) -> Vector { @left.vector() - @right.vector() }
 pub fn Course.new(outline: [Section]) -> Course fails BadOutline {
   if outline.size < 2 { fail BadOutline { section: 0 } }
 
-  var directions = List<Vector>()
-  for index in 0..outline.size - 1 {
-    direction = travel_direction(outline[index], outline[index + 1])
-      else fail BadOutline { section: index }
-    directions.push(direction)
-  }
-
+  directions = travel_directions(outline)
   var stations = List<Station>(), distance = 0.0, middle = 0.0
   for index, section in outline {
     arriving = directions[max(index - 1, 0)]
@@ -65,21 +60,52 @@ pub fn Course.new(outline: [Section]) -> Course fails BadOutline {
   Course { stations }
 }
 
-// Returns the direction of travel from one section to the next, or none if that isn't forward.
-// Riders go square to the sections unless both edges lean the same way, so a bay on one side
-// doesn't pull them toward it.
-fn travel_direction(from: Section, to: Section) -> Vector? {
-  left = try (to.left.vector() - from.left.vector()).normalize()
-  right = try (to.right.vector() - from.right.vector()).normalize()
+// Returns the direction of travel from each section to the next. Riders go square to the sections
+// unless both edges lean the same way, so a bay on one side doesn't pull them toward it.
+fn travel_directions(outline: [Section]) -> List<Vector> fails BadOutline {
+  var squares = List<Vector>(), leans = List<Lean>()
+  for index in 0..outline.size - 1 {
+    (square, found) = square_and_lean(outline[index], outline[index + 1])
+      else fail BadOutline { section: index }
+    squares.push(square)
+    leans.push(found)
+  }
+
+  List.filled_by(squares.size, index => {
+    angle = lean.followed(leans, index)
+    squares[index].rotate(vec2(angle.cos(), angle.sin()))
+  })
+}
+
+// Returns the direction that's square to two sections and how the edges lean from it, or none if
+// they don't lead forward.
+fn square_and_lean(from: Section, to: Section) -> (Vector, Lean)? {
+  left = to.left.vector() - from.left.vector()
+  right = to.right.vector() - from.right.vector()
   for edge in [left, right] {
     if edge.cross(from.across()) <= 0.0 or edge.cross(to.across()) <= 0.0 { return none }
   }
 
   across = try (from.across() + to.across()).normalize()
   square = vec2(across.y, -across.x)
-  if square.cross(left) * square.cross(right) <= 0.0 { return square }
-  if square.dot(left) > square.dot(right) { left } else { right }
+  (left_angle, right_angle) = (angle_from(square, left), angle_from(square, right))
+  (angle, edge) = if left_angle.abs() < right_angle.abs() {
+    (left_angle, left)
+  } else {
+    (right_angle, right)
+  }
+
+  (
+    square,
+    Lean {
+      angle: if left_angle * right_angle > 0.0 { angle } else { 0.0 },
+      length: edge.length(),
+      width: min(from.across().length(), to.across().length()),
+    },
+  )
 }
+
+fn angle_from(a: Vector, b: Vector) -> F64 { a.cross(b).atan2(a.dot(b)) }
 
 pub fn Course.length(self) -> Millimeters { @stations[@stations.size - 1].along }
 

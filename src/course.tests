@@ -60,6 +60,17 @@ test "a path that jogs sideways and then flares at once is accepted" {
   expect is_near(course.direction_at(course.length()), 1.0, 0.0)
 }
 
+test "riders follow a slanted stretch, however finely it's drawn" {
+  pieces = each(1, 5, 500)
+  slant = List.filled_by(pieces + 1, index => {
+    aside = 5.0 * F64(index) / F64(pieces)
+    (20.0 + aside, aside, aside + 2.0)
+  })
+
+  course = Course.new(eastward([(0.0, 0.0, 2.0)] + slant + [(40.0, 5.0, 7.0)]))
+  expect course.clearance(3000) == 1414
+}
+
 // The path has a section every meter, and each of `halves` sets half of its width, in centimeters.
 test "the room is what measuring every 10 cm finds" (halves: [u8; 5], a: u8, b: u8) {
   rows = List.filled_by(
