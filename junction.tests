@@ -170,6 +170,13 @@ test enter_abreast {
   1.85 => true
 }
 
+test "companions stay abreast on a long straight that has a slant at its far end" {
+  outline = eastward([(0.0, 0.0, 2.0), (200.0, 0.0, 2.0), (205.0, 5.0, 7.0)])
+  var junction = Junction.new([CyclePath { outline }])
+  _ = junction.add_companions(0, :ordinary, :ordinary, 5.0)
+  expect junction.advance(300).positions.map(seen => is_near(seen.x, 149.05)) == [true, true]
+}
+
 test "companions who come onto a narrow path behind slower riders stay in single file" {
   var junction = Junction.new([CyclePath { outline: straight(150.0, 2.0) }])
   for speed in [3.0, 6.0] {
