@@ -108,6 +108,23 @@ test "errors of up to 3 cm in the edges cost a path no more than 10 cm of its wi
   }
 }
 
+// Each piece draws its length, and how far it slants to one side.
+test "3 m from its corners, each piece is as wide as its edges are apart" (pieces: [(u8, i8); 4]) {
+  steps = pieces.map(((length, slant)) => vec2<F64>(10.0 + F64(length), 0.2 * F64(slant)))
+  var rows: List<(F64, F64, F64)> = [(0.0, 0.0, 3.0)], corner = vec2<F64>(0.0, 0.0)
+  for step in steps {
+    corner += step
+    rows.push((corner.x, corner.y, corner.y + 3.0))
+  }
+
+  course = Course.new(eastward(rows))
+  for index, step in steps {
+    from = course.distance_to(index) else panic("each row is a section")
+    room = course.room(from + 3001, from + to_millimeters(step.length()) - 3001)
+    expect (room.width() - to_millimeters(3.0 * step.x / step.length())).abs() <= 5
+  }
+}
+
 test "any outline is either refused, or gives finite places" (outline: List<Section>, along: i16) {
   course = Course.new(outline) catch e {
     expect e.section == 0 or e.section < outline.size - 1
