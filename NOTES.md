@@ -30,7 +30,7 @@ Each has the answer that the library takes today.
 - A queue that blocks a crossing gives up its priority until those it held up are moving. A stream that keeps rolling doesn't, however long the others wait.
 - Any rider holds back from a crossing if taking it could lock queues in a ring.
 - Every overlap of two outlines is a level crossing, though up to 4 cm is ignored. On each path it takes in the full width, even if it's slanted. A path isn't checked against itself.
-- A path's width is measured square to the riders, so sections should be square to it, or mitered at a corner. Distances are those along its middle, so bikes can be drawn overlapping on the inside of a tight bend.
+- A path's width is measured square to the riders, so sections should be square to it, or mitered at a corner. A corner that isn't mitered is as narrow as the narrower of its two pieces, and pinches the other for up to 3 m. Riders go straight through a sideways step in the edges if that costs them less width than turning would. Distances are those along its middle, so bikes can be drawn overlapping on the inside of a tight bend.
 - Where a path bends or a section is askew, riders keep back from stop lines and crossings far enough that no corner of any kind of bike would be over them. That's half a meter for a line at 45 degrees, and standing in that margin of a crossing blocks it. A rider who's caught in the margin of a stop line hasn't passed it, and waits there for the next green.
 - A queue that runs off the start of its outline has no positions there and blocks nothing, so draw the approaches long enough.
 - A path is refused for a kind of bike that couldn't get through it.

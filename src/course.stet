@@ -20,10 +20,18 @@ pub data BadOutline { section: Size }
 
 pub type Vector = Vec2<F64>
 
-// A section, both on the plan and on the straightened path.
+// A corner is as narrow as the narrower of its two pieces, and pinches the other for this far.
+const corner_reach = 3000
+
+// A line across the path, both on the plan and on the straightened path.
 type Station { left: Vector, right: Vector, direction: Vector, along: Millimeters, span: Span }
 
-pub type Course { stations: List<Station> } where stations.size >= 2
+pub type Course {
+  // There's one at each of the caller's sections, and one where each corner's pinch ends.
+  stations: List<Station>,
+  // How far along the path the caller's sections are.
+  sections: List<Millimeters>,
+} where stations.size >= 2
 
 fn Point.vector(self) -> Vector { vec2<F64>(@x, @y) }
 
@@ -57,7 +65,34 @@ pub fn Course.new(outline: [Section]) -> Course fails BadOutline {
     stations.push(Station { left, right, direction: leaving, along, span })
   }
 
-  Course { stations }
+  Course { stations: with_pinch_ends(stations), sections: stations.map(station => station.along) }
+}
+
+// Without these, a piece would taper toward a narrow corner over the whole of its length.
+fn with_pinch_ends(stations: [Station]) -> List<Station> {
+  var all: List<Station> = [stations[0]]
+  for index in 1..stations.size {
+    (from, to) = (stations[index - 1], stations[index])
+    if to.along - from.along > corner_reach {
+      reach = min(corner_reach, (to.along - from.along) / 3)
+      all.append([from.along + reach, to.along - reach].filter_map(at => unpinched(from, to, at)))
+    }
+
+    all.push(to)
+  }
+
+  all
+}
+
+// Returns a station that has the path's full width, if the taper between two others would lose
+// more of it than rounding does.
+fn unpinched(from: Station, to: Station, along: Millimeters) -> Station? {
+  part = F64(along - from.along) / F64(to.along - from.along)
+  (left, right) = (from.left.mix(to.left, part), from.right.mix(to.right, part))
+  tapered = span_between(from, to, along)
+  lost = to_millimeters(from.direction.cross(left - right)) - tapered.width()
+  if lost <= 2 { return none }
+  Station { left, right, direction: from.direction, along, span: tapered.widened(lost.ceil_div(2)) }
 }
 
 // Returns the direction of travel from each section to the next. Riders go square to the sections
@@ -110,7 +145,7 @@ fn angle_from(a: Vector, b: Vector) -> F64 { a.cross(b).atan2(a.dot(b)) }
 pub fn Course.length(self) -> Millimeters { @stations[@stations.size - 1].along }
 
 // Returns how far along the path one of the outline's sections is.
-pub fn Course.distance_to(self, section: Size) -> Millimeters? { @stations.get(section)?.along }
+pub fn Course.distance_to(self, section: Size) -> Millimeters? { @sections.get(section) }
 
 // Returns the station that begins the piece of the path that's nearest to a distance along it.
 fn Course.piece_at(self, along: Millimeters) -> Size {
@@ -120,7 +155,10 @@ fn Course.piece_at(self, along: Millimeters) -> Size {
 // Beyond its ends, a path keeps the width that it has there.
 fn Course.span_at(self, along: Millimeters) -> Span {
   piece = @piece_at(along)
-  (from, to) = (@stations[piece], @stations[piece + 1])
+  span_between(@stations[piece], @stations[piece + 1], along)
+}
+
+fn span_between(from: Station, to: Station, along: Millimeters) -> Span {
   length = to.along - from.along
   part = F64((along - from.along).clamp(0, length)) / F64(length)
   Span {
