@@ -355,7 +355,7 @@ test "a rider gets past two lights that are close together and never green at on
 }
 
 test "a rider at a stop line on the very edge of another path doesn't block it" {
-  x = each(40.99, 41.0, 41.01)
+  x = each(40.96, 40.97, 40.98, 40.99, 41.0, 41.01)
   var junction = Junction.new([signaled(2.0, 100), path_between((x, -20.0), (x, 20.0))])
   _ = junction.add_rider(0, :ordinary, 5.0)
   expect junction.advance(600).blockages.is_empty()
