@@ -24,6 +24,23 @@ test "paths that lie side by side or end to end don't cross, even if they're dra
   expect crossings_of(straight(40.0, 2.0), between((40.0 - slip, 1.0), (80.0, 1.0))) == []
 }
 
+// The first path has a section at x = 20, as it would for a stop line. The second runs across it
+// there, or begins there and goes along with it.
+test "a piece is part of a crossing exactly if it's more than 4 cm into the other path" {
+  depth = each(0..60)
+  edge = 20.0 - F64(depth) / 1000.0
+  east = between((0.0, 0.0), (40.0, 0.0), 2.0, 2)
+  other = each(
+    between((edge + 1.0, -10.0), (edge + 1.0, 10.0)),
+    between((edge + 1.0, 10.0), (edge + 1.0, -10.0), 2.0, 7),
+    between((edge, 0.0), (60.0, 0.0)),
+  )
+
+  entry = if depth <= 40 { 20_000 } else { 20_000 - depth }
+  expect crossings_of(east, other).map(found => found.0) == [entry]
+  expect crossings_of(other, east).map(found => found.2) == [entry]
+}
+
 test "paths that cross twice have two crossings" {
   zigzag = eastward([(0.0, -10.0, -7.0), (20.0, 10.0, 13.0), (40.0, -10.0, -7.0)])
   found = crossings_of(straight(40.0, 2.0), zigzag)
