@@ -220,7 +220,14 @@ pub fn Course.locate(self, along: Millimeters, sideways: Millimeters) -> Vector 
 }
 
 // The convex part of an outline between two sections, and a circle that it lies in.
-pub type Piece { from: Station, to: Station, pub readonly middle: Vector, pub readonly radius: F64 }
+pub type Piece {
+  from: Station,
+  to: Station,
+  is_first: Bool,
+  is_last: Bool,
+  pub readonly middle: Vector,
+  pub readonly radius: F64,
+}
 
 pub fn Course.pieces(self) -> List<Piece> {
   List.filled_by(@stations.size - 1, index => {
@@ -231,7 +238,7 @@ pub fn Course.pieces(self) -> List<Piece> {
       radius = max(radius, (corner - middle).length())
     }
 
-    Piece { from, to, middle, radius }
+    Piece { from, to, is_first: index == 0, is_last: index == @stations.size - 2, middle, radius }
   })
 }
 
@@ -239,16 +246,21 @@ pub fn Piece.start(self) -> Millimeters { @from.along }
 
 pub fn Piece.end(self) -> Millimeters { @to.along }
 
-// Returns the corners counterclockwise, with the edges of the path drawn in by `inset`.
-pub fn Piece.corners(self, inset: Millimeters) -> [Vector; 4] {
-  (from_right, from_left) = @from.ends(inset)
-  (to_right, to_left) = @to.ends(inset)
-  [from_right, to_right, to_left, from_left]
+// Returns the corners counterclockwise.
+pub fn Piece.corners(self) -> [Vector; 4] { [@from.right, @to.right, @to.left, @from.left] }
+
+// Whether a part of this piece lies all within some depth of a side or an end of the path.
+pub fn Piece.has_on_rim(self, polygon: [Vector], depth: Millimeters) -> Bool {
+  lies_along(polygon, @from.right, @to.right, depth)
+    or lies_along(polygon, @to.left, @from.left, depth)
+    or (@is_first and lies_along(polygon, @from.left, @from.right, depth))
+    or (@is_last and lies_along(polygon, @to.right, @to.left, depth))
 }
 
-fn Station.ends(self, inset: Millimeters) -> (Vector, Vector) {
-  part = min(F64(inset) / F64(@span.width()), 0.25)
-  (@right.mix(@left, part), @left.mix(@right, part))
+// The depth is to the left of the edge, and is judged to the nearest millimeter.
+fn lies_along(polygon: [Vector], start: Vector, end: Vector, depth: Millimeters) -> Bool {
+  edge = end - start
+  polygon.all(corner => edge.cross(corner - start) < (to_meters(depth) + 0.0005) * edge.length())
 }
 
 // Returns how far along the path a place in this piece is, to the nearest millimeter.

@@ -32,12 +32,9 @@ fn find_between(first: Size, second: Size, pieces: [List<Piece>]) -> List<Crossi
   var crossings = List<Crossing>()
   for a in pieces[first] {
     for b in pieces[second] {
-      if not may_overlap(a, b)
-          or clip(a.corners(tolerance / 2), b.corners(tolerance / 2)).is_empty() {
-        continue
-      }
-
-      overlap = clip(a.corners(0), b.corners(0))
+      if not may_overlap(a, b) { continue }
+      overlap = clip(a.corners(), b.corners())
+      if a.has_on_rim(overlap, tolerance) or b.has_on_rim(overlap, tolerance) { continue }
       absorb(edit crossings, Crossing {
         first: stretch_of(first, a, overlap),
         second: stretch_of(second, b, overlap),
