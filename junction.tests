@@ -247,12 +247,8 @@ fn path_between(from: (F64, F64), to: (F64, F64), priority: Int = 0) -> CyclePat
 }
 
 // Two riders would reach a crossing together. Returns the paths of those who have to slow down.
-fn who_gives_way(eastward_priority: Int, northward_priority: Int) -> List<Size> {
-  var junction = Junction.new([
-    path_between((-40.0, 0.0), (20.0, 0.0), eastward_priority),
-    path_between((0.0, -40.0), (0.0, 20.0), northward_priority),
-  ])
-
+fn who_slows(paths: [CyclePath]) -> List<Size> {
+  var junction = Junction.new(paths)
   for path in 0..2 { _ = junction.add_rider(path, :ordinary, 5.0) }
   var slowed = List<Size>()
   for _ in 0..200 {
@@ -265,10 +261,26 @@ fn who_gives_way(eastward_priority: Int, northward_priority: Int) -> List<Size> 
   slowed
 }
 
+fn who_gives_way(eastward_priority: Int, northward_priority: Int) -> List<Size> {
+  who_slows([
+    path_between((-40.0, 0.0), (20.0, 0.0), eastward_priority),
+    path_between((0.0, -40.0), (0.0, 20.0), northward_priority),
+  ])
+}
+
 test who_gives_way {
   1, 0 => [1]
   0, 1 => [0]
   0, 0 => [0]
+}
+
+test "a rider gives way to an equal who joins their path from the right" {
+  outline = [
+    section(-1.0, -40.0, 1.0, -40.0),
+    section(-1.0, 1.0, 1.0, -1.0),
+    section(20.0, 1.0, 20.0, -1.0),
+  ]
+  expect who_slows([path_between((-40.0, 0.0), (20.0, 0.0)), CyclePath { outline }]) == [0]
 }
 
 test "four crowds who each give way to the next all get through" {
