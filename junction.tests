@@ -251,7 +251,7 @@ fn who_slows(paths: [CyclePath]) -> List<Size> {
   var junction = Junction.new(paths)
   for path in 0..2 { _ = junction.add_rider(path, :ordinary, 5.0) }
   var slowed = List<Size>()
-  for _ in 0..200 {
+  for _ in 0..300 {
     for seen in junction.advance(1).positions {
       if seen.speed < 5.0 { slowed.push_unique(seen.path) }
     }
@@ -281,6 +281,47 @@ test "a rider gives way to an equal who joins their path from the right" {
     section(20.0, 1.0, 20.0, -1.0),
   ]
   expect who_slows([path_between((-40.0, 0.0), (20.0, 0.0)), CyclePath { outline }]) == [0]
+}
+
+// A path that's 2 m wide, with a mitered corner at the origin. Its headings are in degrees.
+fn path_through_origin(arriving: Int, leaving: Int) -> CyclePath {
+  (before, after) = (F64(arriving).to_radians(), F64(leaving).to_radians())
+  miter = (0.0, (before + after) / 2.0, 1.0 / ((after - before) / 2.0).cos())
+  outline = [(-50.0, before, 1.0), miter, (15.0, after, 1.0)].map(((along, heading, half)) => {
+    (x, y) = (along * heading.cos(), along * heading.sin())
+    (dx, dy) = (-half * heading.sin(), half * heading.cos())
+    section(x + dx, y + dy, x - dx, y - dy)
+  })
+
+  CyclePath { outline }
+}
+
+test "equals give way to the right, at any angle and whether they cross or join" (
+  bearing: u16,
+  between_them: u8,
+  is_listed_first: Bool,
+) {
+  left = Int(bearing) % 360
+  right = left + 10 + Int(between_them) % 141
+  (left_leaving, right_leaving) = each((left, right), (left, left), (right, right))
+  from_left = path_through_origin(left, left_leaving)
+  from_right = path_through_origin(right, right_leaving)
+  if is_listed_first {
+    expect who_slows([from_left, from_right]) == [0]
+  } else {
+    expect who_slows([from_right, from_left]) == [1]
+  }
+}
+
+test "a rider who turns left gives way to the oncoming half of their track" {
+  oncoming = path_between((-40.0, 0.0), (20.0, 0.0))
+  outline = [
+    section(38.0, 1.0, 38.0, 3.0),
+    section(1.0, 1.0, -1.0, 3.0),
+    section(1.0, -20.0, -1.0, -20.0),
+  ]
+  expect who_slows([oncoming, CyclePath { outline }]) == [1]
+  expect who_slows([CyclePath { outline }, oncoming]) == [0]
 }
 
 test "four crowds who each give way to the next all get through" {
