@@ -25,6 +25,7 @@ Each has the answer that the library takes today.
 - Companions come in twos, at the slower one's speed. They ride abreast where the path is 40 cm wider than both bikes, but may queue side by side in less, and then one stays below walking pace until the other is clear. One who gets through a light doesn't wait for the other.
 - Stopping riders fill an area from the front and the sides, 5 cm apart. They keep a bike's length of paving ahead to ride out on, so the last 2 m of a bay that ends abruptly stay empty.
 - There's no amber, so give its usable part as green. Riders stop for a green that they can't make, and one who misjudges it, or is cut off, stops dead.
+- Between equals, who comes from the right is judged where they enter the crossing. If neither does, as when two paths begin together, the one that's listed first goes first.
 - Riders enter a crossing even if the queue beyond has no room for them.
 - A blockage begins when a rider stands still on the crossing, and ends when nobody on it is below walking pace.
 - A queue that blocks a crossing gives up its priority until those it held up are moving. A stream that keeps rolling doesn't, however long the others wait.

@@ -203,10 +203,6 @@ pub fn Course.clearance(self, length: Millimeters) -> Millimeters {
   least
 }
 
-pub fn Course.direction_at(self, along: Millimeters) -> Vector {
-  @stations[@piece_at(along)].direction
-}
-
 // Returns where a place is on the plan. Beyond its ends, a path goes straight on.
 pub fn Course.locate(self, along: Millimeters, sideways: Millimeters) -> Vector {
   piece = @piece_at(along)

@@ -57,7 +57,8 @@ test "an outline that's too short, mirrored or folded back is refused" {
 
 test "a path that jogs sideways and then flares at once is accepted" {
   course = Course.new(eastward([(0.0, 0.0, 3.0), (0.5, 1.7, 4.7), (1.0, -0.3, 6.4)]))
-  expect is_near(course.direction_at(course.length()), 1.0, 0.0)
+  end = course.length()
+  expect is_near(course.locate(end + 1000, 0) - course.locate(end, 0), 1.0, 0.0)
 }
 
 test "riders follow a slanted stretch, however finely it's drawn" {

@@ -2,13 +2,18 @@
 
 import ./crossing { Crossing, Stretch }
 import ./gate { Access, Gate }
-import ./rider { Rider }
+import ./pose { Pose }
+import ./rider { Bike, Rider }
 import ./route { Route }
 import ./signal
 import ./units { Tenths }
 
 // Riders who stand this near a crossing are waiting to get over it.
 const near_crossing = 10_000
+
+// If two paths meet at less than this, in radians, neither comes from the right. The first of them
+// then goes first, and rounding doesn't decide it.
+const least_angle = 0.01
 
 // One path's side of a crossing.
 type Approach { crossing: Size, own: Stretch, other: Stretch, gives_way: Bool }
@@ -46,8 +51,16 @@ fn first_gives_way(found: Crossing, routes: [Route], priorities: [Int]) -> Bool 
     return priorities[first.path] < priorities[second.path]
   }
 
-  direction = routes[first.path].traffic.course.direction_at(first.middle())
-  direction.cross(routes[second.path].traffic.course.direction_at(second.middle())) > 0.0
+  (heading_onto(second, routes) - heading_onto(first, routes)).sin() > least_angle
+}
+
+// Returns the heading of a bike that has just come onto a crossing. Farther on, paths that join
+// would be parallel.
+fn heading_onto(stretch: Stretch, routes: [Route]) -> F64 {
+  course = routes[stretch.path].traffic.course
+  bike = Bike.cargo
+  right = course.room(stretch.entry, stretch.entry).middle() - bike.width / 2
+  Pose.new(bike, stretch.entry + bike.length, right, course).heading
 }
 
 // A queue that stands across another path gives up its priority until those it held up are moving.
