@@ -225,6 +225,21 @@ test "a viewer sees a rider overtake from before they pull out until they're pas
   expect (last[1].x > last[0].x) == has_room
 }
 
+fn widening(narrow: F64, wide: F64) -> Junction {
+  outline =
+    eastward([(0.0, 0.0, narrow), (50.0, 0.0, narrow), (51.0, 0.0, wide), (2000.0, 0.0, wide)])
+  Junction.new([CyclePath { outline }])
+}
+
+test "a rider who has followed a bike and a cargo bike overtakes them where the path widens" {
+  var junction = widening(2.2, 6.0)
+  _ = junction.add_companions(0, :ordinary, :cargo, 3.0)
+  _ = junction.advance(30)
+  _ = junction.add_rider(0, :ordinary, 6.0)
+  positions = junction.advance(600).positions
+  expect positions[2].x > positions[0].x
+}
+
 test "filtering past a queue isn't shown as overtaking" {
   var junction = Junction.new([signaled(2.0, 100)])
   _ = junction.add_rider(0, :ordinary, 5.0)
