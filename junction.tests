@@ -240,6 +240,31 @@ test "a rider who has followed a bike and a cargo bike overtakes them where the 
   expect positions[2].x > positions[0].x
 }
 
+fn add_party(edit junction: Junction, party: (Bike, Bike?), speed: F64) {
+  match party.1 {
+    some(second) => _ = junction.add_companions(0, party.0, second, speed)
+    none => _ = junction.add_rider(0, party.0, speed)
+  }
+}
+
+test "where there's room to pass, a faster rider gets by whoever they've been following" (
+  slower: (Bike, Bike?),
+  faster: Bike,
+  drawn: [u8; 4],
+) {
+  set_time_limit(120s)
+  var junction = widening([1.2, 2.2, 3.0][drawn[0] % 3], [3.6, 4.0, 6.0][drawn[1] % 3])
+  slow = 2.0 + F64(drawn[2] % 5)
+  fast = slow + 1.0 + F64(drawn[3] % 3)
+  add_party(edit junction, slower, slow)
+  _ = junction.advance(30)
+  add_party(edit junction, (faster, none), fast)
+
+  positions = junction.advance(1200).positions
+  count = if slower.1 is none { 1 } else { 2 }
+  expect positions[count].x > positions[0].x and positions[count].speed == fast
+}
+
 test "filtering past a queue isn't shown as overtaking" {
   var junction = Junction.new([signaled(2.0, 100)])
   _ = junction.add_rider(0, :ordinary, 5.0)
