@@ -174,7 +174,14 @@ pub fn begin(rider: Rider, riders: [Rider], stop: Millimeters?, course: Course) 
   leader = try slower.min_by(other => other.front)
 
   room = course.room(rider.rear(), rider.front)
-  band = Span { right: rider.right, left: steering.free_band(rider, riders, room, elbow_room).left }
+
+  // A rider can cross behind anyone that they aren't gaining on, and ease off as they do.
+  in_the_way = riders.filter(other => other.rear() <= rider.front or other.speed < rider.speed)
+  band = Span {
+    right: rider.right,
+    left: steering.free_band(rider, in_the_way, room, elbow_room).left,
+  }
+
   var lines: List<Millimeters> = [rider.right]
   for other in riders {
     line = other.strip().left + elbow_room
