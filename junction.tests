@@ -240,6 +240,17 @@ test "a rider who has followed a bike and a cargo bike overtakes them where the 
   expect positions[2].x > positions[0].x
 }
 
+test "companions get past a slower pair one at a time, and come together again" {
+  var junction = widening(2.2, 3.0)
+  for speed in [4.0, 5.0] {
+    _ = junction.add_companions(0, :ordinary, :ordinary, speed)
+    _ = junction.advance(30)
+  }
+
+  [slow, _, first, second] = junction.advance(1200).positions else panic("all are on the path")
+  expect first.x > slow.x + 10.0 and (first.x - second.x).abs() < 0.5
+}
+
 fn add_party(edit junction: Junction, party: (Bike, Bike?), speed: F64) {
   match party.1 {
     some(second) => _ = junction.add_companions(0, party.0, second, speed)
