@@ -258,9 +258,9 @@ fn add_party(edit junction: Junction, party: (Bike, Bike?), speed: F64) {
   }
 }
 
-test "where there's room to pass, a faster rider gets by whoever they've been following" (
+test "where there's room to pass, the faster get by, and companions end up together" (
   slower: (Bike, Bike?),
-  faster: Bike,
+  faster: (Bike, Bike?),
   drawn: [u8; 4],
 ) {
   set_time_limit(120s)
@@ -269,11 +269,15 @@ test "where there's room to pass, a faster rider gets by whoever they've been fo
   fast = slow + 1.0 + F64(drawn[3] % 3)
   add_party(edit junction, slower, slow)
   _ = junction.advance(30)
-  add_party(edit junction, (faster, none), fast)
+  add_party(edit junction, faster, fast)
 
   positions = junction.advance(1200).positions
   count = if slower.1 is none { 1 } else { 2 }
-  expect positions[count].x > positions[0].x and positions[count].speed == fast
+  expect positions[count].x > positions[0].x
+  for index, seen in positions {
+    (first, speed) = if index < count { (positions[0], slow) } else { (positions[count], fast) }
+    expect seen.speed == speed and (seen.x - first.x).abs() < 0.5
+  }
 }
 
 test "filtering past a queue isn't shown as overtaking" {
