@@ -86,7 +86,20 @@ pub fn pace_with(rider: Rider, mate: Rider, others: [Rider], course: Course) -> 
 
   usual_lead = if is_single_file { rider.bike.length + 10 * rider.cruising } else { 0 }
   excess = max(rider.front - mate.front - usual_lead, 0)
-  max(rider.cruising - excess / 20, rider.cruising * easiest_percent / 100)
+  max(rider.cruising - excess / 20, easiest_pace(rider, mate, others))
+}
+
+// A rider who has passed a slower stranger doesn't then hold them up. They would pull out to
+// overtake in their turn, and take the gap that the companion needs.
+fn easiest_pace(rider: Rider, mate: Rider, others: [Rider]) -> Speed {
+  var pace: Speed = rider.cruising * easiest_percent / 100
+  for other in others {
+    if mate.is_behind(other) and other.is_behind(rider) and other.cruising < rider.cruising {
+      pace = max(pace, (other.cruising + rider.cruising) / 2)
+    }
+  }
+
+  pace
 }
 
 // Returns the highest speed for the second of two in single file, who may still draw up beside the
