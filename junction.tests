@@ -251,6 +251,15 @@ test "companions get past a slower pair one at a time, and come together again" 
   expect first.x > slow.x + 10.0 and (first.x - second.x).abs() < 0.5
 }
 
+test "companions who have got far apart come together again" {
+  var junction = widening(2.2, 4.0)
+  _ = junction.add_companions(0, :cargo, :cargo, 2.0)
+  _ = junction.advance(30)
+  _ = junction.add_companions(0, :cargo, :ordinary, 5.0)
+  [_, _, first, second] = junction.advance(1200).positions else panic("all are on the path")
+  expect (first.x - second.x).abs() < 0.5
+}
+
 fn add_party(edit junction: Junction, party: (Bike, Bike?), speed: F64) {
   match party.1 {
     some(second) => _ = junction.add_companions(0, party.0, second, speed)
