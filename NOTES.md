@@ -22,7 +22,7 @@ Each has the answer that the library takes today.
 - Bikes measure 1.9 by 0.7 m (ordinary), 1.9 by 0.75 m (electric) and 2.6 by 1 m (cargo). Those from a mix cruise within 30% of 4.8, 6.2 and 4.3 m/s.
 - Riders come onto a path no faster than lets them stay behind everyone who is riding on it.
 - Riders keep right, and pull out to the left to overtake, with 20 cm to spare. A pass covers the rider it's for, and anyone no farther ahead. Filtering past those who are below walking pace isn't overtaking. If they set off, the rider brakes, but may be too near to stay behind.
-- Companions come in twos, at the slower one's speed. They ride abreast where the path is 40 cm wider than both bikes, but may queue side by side in less, and then one stays below walking pace until the other is clear. One who gets through a light doesn't wait for the other.
+- Companions come in twos, at the slower one's speed. They ride abreast where the path is 40 cm wider than both bikes, but may queue side by side in less, and then one stays below walking pace until the other is clear. One who gets through a light doesn't stop for the other. While both are riding, the one ahead eases off by up to 30%, but stays faster than any slower stranger between them.
 - Stopping riders fill an area from the front and the sides, 5 cm apart. They keep a bike's length of paving ahead to ride out on, so the last 2 m of a bay that ends abruptly stay empty.
 - There's no amber, so give its usable part as green. Riders stop for a green that they can't make, and one who misjudges it, or is cut off, stops dead.
 - Between equals, who comes from the right is judged where they enter the crossing. If neither does, as when two paths begin together, the one that's listed first goes first.

@@ -11,7 +11,7 @@ import ./steering
 import ./traffic { Traffic }
 import ./units { Millimeters, Speed, nearer }
 
-// Riders ignore those who are farther off than this, which is more than the fastest needs to stop.
+// Riders ignore strangers who are farther off than this, which is more than anyone needs to stop.
 const awareness = 70_000
 
 // Whether a rider has only moved sideways, and only toward their line.
@@ -126,7 +126,10 @@ fn neighbors(rider: Rider, riders: [Rider]) -> List<Rider> {
     }
   }
 
-  riders.filter(other => other.id != rider.id and (other.front - rider.front).abs() < awareness)
+  riders.filter(
+    other => other.id != rider.id
+      and ((other.front - rider.front).abs() < awareness or rider.is_with(other))
+  )
 }
 
 spec fn is_allowed(intent: Intent, rider: Rider, riders: [Rider], course: Course) -> Bool {
