@@ -1,21 +1,41 @@
 //! Runs the built caller.
 
+#[path = "../src/scene.rs"]
+mod scene;
+
 use std::process::{Command, Output};
+use stet_junction::Junction;
 
 fn run(arguments: &[&str]) -> Output {
     Command::new(env!("CARGO_BIN_EXE_waiting_area")).args(arguments).output().unwrap()
 }
 
-#[test]
-fn a_wider_waiting_area_serves_the_same_riders_better() {
+fn table_rows() -> Vec<Vec<f64>> {
     let table = String::from_utf8(run(&[]).stdout).unwrap();
     let numbers = |line: &str| line.split(' ').filter_map(|word| word.parse().ok()).collect();
-    let rows: Vec<Vec<f64>> = table.lines().skip(1).map(numbers).collect();
+    table.lines().skip(1).map(numbers).collect()
+}
+
+#[test]
+fn a_wider_waiting_area_serves_the_same_riders_better() {
+    let rows = table_rows();
     let (narrow, wide) = (&rows[0], &rows[3]);
     assert_eq!((narrow[0], wide[0]), (2.0, 5.0));
     assert_eq!(narrow[1], wide[1], "riders");
-    assert!(narrow[2] > 10.0 * wide[2], "missed greens:\n{table}");
-    assert!(narrow[3] > 10.0 * wide[3], "time blocked:\n{table}");
+    assert!(narrow[2] > 10.0 * wide[2], "missed greens: {rows:?}");
+    assert!(narrow[3] > 10.0 * wide[3], "time blocked: {rows:?}");
+}
+
+#[test]
+fn the_time_blocked_is_as_long_as_a_viewer_sees_the_queue_on_the_track() {
+    for row in table_rows() {
+        let mut junction = Junction::new(&scene::paths(row[0]), 1).unwrap();
+        let frames = (0..36_000).map(|_| junction.advance(1).unwrap());
+        let blocked = frames.filter(|frame| {
+            frame.blockages.iter().any(|spell| spell.queuing_path == 0 && spell.until.is_none())
+        });
+        assert_eq!(row[3], (blocked.count() / 10) as f64, "at {} m", row[0]);
+    }
 }
 
 #[test]
