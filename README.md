@@ -11,11 +11,11 @@ Build the crate, and run the small caller in hosts/rust:
 It sends the same rush hour through waiting areas of five widths, each between a two-way track and a red light:
 
     width  riders  missed greens  track blocked
-    2.0 m     804           3252         1916 s
-    3.0 m     804            390          951 s
-    4.0 m     804             91          233 s
-    5.0 m     804             36           23 s
-    6.0 m     804             36           10 s
+    2.0 m     804           3252         2176 s
+    3.0 m     804            361         1112 s
+    4.0 m     804             91          274 s
+    5.0 m     804             36           42 s
+    6.0 m     804             36           36 s
 
 Given a width and a time in seconds, it draws that moment:
 

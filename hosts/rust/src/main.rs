@@ -3,21 +3,27 @@
 mod picture;
 mod scene;
 
-use std::{env, error::Error, process::ExitCode};
-use stet_junction::Junction;
+use std::{collections::HashSet, env, error::Error, process::ExitCode};
+use stet_junction::{Frame, Junction};
 
 const SEED: i64 = 1;
 const TENTHS_PER_HOUR: usize = 36_000;
+
+/// How long the queue stood across either half of the track. It's often across both at once.
+fn tenths_blocked(frame: &Frame) -> usize {
+    let spells = frame.blockages.iter().filter(|spell| spell.queuing_path == 0);
+    let times = spells.flat_map(|spell| spell.since..spell.until.unwrap_or(frame.time + 1));
+    times.collect::<HashSet<_>>().len()
+}
 
 fn compare() -> Result<(), Box<dyn Error>> {
     println!("width  riders  missed greens  track blocked");
     for width in [2.0, 3.0, 4.0, 5.0, 6.0] {
         let mut junction = Junction::new(&scene::paths(width), SEED)?;
-        junction.advance(TENTHS_PER_HOUR)?;
+        let frame = junction.advance(TENTHS_PER_HOUR)?;
         let totals = &junction.path_totals()?[0];
         let riders = totals.outside + totals.riding + totals.finished;
-        // The first crossing is with the half of the track that's next to the waiting area.
-        let blocked = junction.crossing_totals()?[0].blocked_time / 10;
+        let blocked = tenths_blocked(&frame) / 10;
         println!("{width:3.1} m  {riders:6}  {:13}  {blocked:11} s", totals.missed_greens);
     }
     Ok(())
