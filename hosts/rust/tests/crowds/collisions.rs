@@ -10,8 +10,22 @@ type Polygon = Vec<Place>;
 /// Counts only the parts of the bikes that are over their own outlines. A bike sticks out of its
 /// outline at either end, and where it cuts a corner.
 pub fn overlap(a: &Position, b: &Position, paths: &[CyclePath]) -> f64 {
-    let mut parts = vec![intersection(&footprint(a), &footprint(b))];
-    for path in [&paths[a.path], &paths[b.path]] {
+    thickness_over(intersection(&footprint(a), &footprint(b)), [&paths[a.path], &paths[b.path]])
+}
+
+/// How far a bike is into another path, where it's over its own too.
+pub fn depth_in(rider: &Position, other: usize, paths: &[CyclePath]) -> f64 {
+    thickness_over(footprint(rider), [&paths[other], &paths[rider.path]])
+}
+
+/// The corners of the places where two outlines overlap.
+pub fn shared_corners(a: &CyclePath, b: &CyclePath) -> Vec<Place> {
+    pieces(a).flat_map(|own| pieces(b).flat_map(move |other| intersection(&own, &other))).collect()
+}
+
+fn thickness_over(shape: Polygon, paths: [&CyclePath; 2]) -> f64 {
+    let mut parts = vec![shape];
+    for path in paths {
         parts.retain(|part| !part.is_empty());
         parts = parts
             .iter()

@@ -1,5 +1,6 @@
 //! Sends crowds through random junctions, and judges them only by what a viewer would see.
 
+mod blockages;
 mod collisions;
 mod manners;
 
@@ -222,6 +223,7 @@ fn run_crowd(seed: u64, shape: Shape) {
     let mut junction = Junction::new(&paths, 0).unwrap();
     let mut observer = Observer::default();
     let mut manners = manners::Manners::default();
+    let mut tally = blockages::Tally::new(&junction.crossing_totals().unwrap());
     let mut before = junction.advance(0).unwrap();
     let (mut added, mut last_movement) = (0, 0);
     while before.time < 400 || !before.positions.is_empty() {
@@ -239,12 +241,14 @@ fn run_crowd(seed: u64, shape: Shape) {
         }
         let frame = junction.advance(1).unwrap();
         check_no_collisions_between_paths(&paths, &frame);
+        tally.check(&paths, &frame);
         // These checks take every bike to be parallel to an axis.
         if shape == Shape::Straight {
             check_no_collisions(&frame);
             observer.note_those_kept_outside(first_new..added, &frame);
             observer.check_lights(&paths, &before, &frame);
             manners.check(&paths, &frame);
+            blockages::check_causes(&paths, &frame);
         }
 
         if frame.positions.iter().any(|rider| rider.speed > 0.0) {
@@ -257,6 +261,7 @@ fn run_crowd(seed: u64, shape: Shape) {
     let finished: usize =
         junction.path_totals().unwrap().iter().map(|totals| totals.finished).sum();
     assert_eq!(finished, added);
+    tally.check_totals(&junction.crossing_totals().unwrap());
 }
 
 #[test]

@@ -5,7 +5,7 @@ use std::collections::HashSet;
 use std::mem::take;
 use stet_junction::{bike_size, CyclePath, Frame, Position};
 
-const WALKING_PACE: f64 = 1.2;
+pub const WALKING_PACE: f64 = 1.2;
 
 #[derive(Default)]
 pub struct Manners {
@@ -56,7 +56,7 @@ fn braking_distance(speed: f64) -> f64 {
 }
 
 /// How far along the path the rear wheel is, and the front one.
-fn wheels(rider: &Position) -> (f64, f64) {
+pub fn wheels(rider: &Position) -> (f64, f64) {
     let (middle, length) = (along(rider.path, rider.x, rider.y), bike_size(rider.bike).unwrap().0);
     (middle - length / 2.0, middle + length / 2.0)
 }
