@@ -57,10 +57,10 @@ fn main() -> Result<(), Box<dyn std::error::Error>> {
 
 junction.stet has these calls, and src/riding.stet is the place to start on how riders behave. Read NOTES.md before you quote a result, since it lists what the model assumes.
 
-An hour of the demo takes a few seconds. An hour of eight jammed paths, with some 500 riders on them, takes about half a minute.
+An hour of the demo takes a few seconds. An hour of eight jammed paths, with some 500 riders on them, takes about half a minute. With as many jammed on one very wide path, it takes several minutes.
 
 ## What's proved
-These are about paths that have been straightened. Straightening one, measuring its width, placing its stop lines and mapping riders back onto your plan are only tested. Here "riding" is going at walking pace or more.
+These are about paths that have been straightened. Straightening one, measuring its width and mapping riders back onto your plan are only tested. Red lights and missed greens are proved to be judged at the sections that you named as stop lines, by the front wheel. Here "riding" is going at walking pace or more.
 - **Overtaking.** A rider only begins a pass if the gap is paved for all of it, and stays clear of everyone who keeps their current speed and line until the rider can be past. From then on they steer only toward that gap, and the pass ends when its time is up, if not before. A rider who is beside a riding stranger and a little behind, with no pass that covers them, goes no faster than the stranger was going or else brakes hard. A frame's `is_overtaking` is true of exactly those who hold a pass. That this keeps others from getting ahead, and that riders do overtake and reach their gap, is only tested.
 - **Companions.** They never ride side by side at a place that isn't 40 cm wider than both bikes. Each move is checked as it's made, and held to a walk if need be. They choose single file exactly where the path in sight is that narrow, and the one behind, or the later of two who are level, then aims for a lower speed than a companion who's riding beside them. Pairing them as they arrive, and that they come together again, are only tested.
 - **Missed greens.** A rider is waiting exactly when NOTES.md says so, however far back the queue goes, and off the start of the outline too. As a green ends, each rider who is waiting for it is counted once, and nobody else is, nor anyone at any other time. The frames of a run have each of those counts once, and each path's total is the number of them.
@@ -70,6 +70,6 @@ These are about paths that have been straightened. Straightening one, measuring 
 - A refused `add_rider` or `add_companions` changes nothing. Which calls are refused is only tested.
 
 ## What's only tested
-Packing, priorities and arrivals have examples. Crowds are also sent from Rust through 240 random junctions, whose paths are straight, wind, or turn corners and cross at any angle. On all of them, everyone has to get through, and bikes of different paths mustn't overlap by 4 cm where both are over their outlines. On the straight ones, red lights, missed greens, single file and overtaking are judged too, from the frames alone.
+Packing, priorities and arrivals have examples. Crowds are also sent from Rust through 240 random junctions, whose paths are straight, wind, or turn corners and cross at any angle. On all of them, everyone has to get through, bikes of different paths mustn't overlap by 4 cm where both are over their outlines, and anyone who stands on another path has to show up in the blockages and their totals. On the straight ones, red lights, missed greens, single file, overtaking and the cause of each blockage are judged too, from the frames alone.
 
 Arithmetic and indexes are checked at run time, and so are the ranges of the numbers that you pass in. The proofs are about the calls that pass those checks.
