@@ -151,6 +151,31 @@ test "a bay on either side fills up, though the path is narrow again right after
   expect standing.size == 12 and standing.all(seen => seen.x > 33.0)
 }
 
+// A 2 m path with a bay before its stop line at x = 0. It's back to 2 m at `end`.
+fn path_with_bay(width: F64, end: F64, cycle: Tenths, green_start: Tenths) -> CyclePath {
+  widths = [(-80.0, 2.0), (-7.0, 2.0), (-6.5, width), (0.0, width), (end, 2.0), (50.0, 2.0)]
+  CyclePath {
+    outline: eastward(widths.map(((x, across)) => (x, -across / 2.0, across / 2.0))),
+    signals: [
+      Signal { stop_line: 3, cycle, greens: [Green { start: green_start, duration: 150 }] },
+    ],
+  }
+}
+
+test "a bay fills up at red, and lets nearly as many through a green as the plain path" {
+  (width, end, least_in_bay, least_through) =
+    each((2.0, 0.5, 6, 24), (6.0, 0.5, 15, 20), (6.0, 3.0, 15, 20), (6.0, 8.0, 15, 20))
+  var junction = Junction.new([path_with_bay(width, end, 1800, 900)])
+  for _ in 0..40 { _ = junction.add_rider(0, :ordinary, 5.0) }
+  red = junction.advance(899).positions
+  expect red.count(seen => seen.speed == 0.0 and seen.x - 0.95 >= -6.5) >= least_in_bay
+
+  green = junction.advance(151)
+  left_behind = green.positions.filter(seen => seen.x + 0.95 < 0.0005).map(seen => seen.rider)
+  expect 40 - left_behind.size >= least_through
+  expect green.missed_greens.map(missed => missed.rider) == left_behind
+}
+
 test "a waiting area holds as many if the path is drawn 3 cm to one side just after the line" {
   outline = eastward([(0.0, 0.0, 4.5), (40.0, 0.0, 4.5), (40.01, -0.03, 4.47), (60.0, -0.03, 4.47)])
   expect queue_on(CyclePath { ..signaled(4.5, 100), outline }).count(seen => seen.x > 39.0) == 6

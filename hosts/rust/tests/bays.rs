@@ -1,0 +1,73 @@
+//! Compares how many riders a path gets through from a long queue, with and without a bay.
+
+use stet_junction::*;
+
+/// A path that runs east. Each row has an x, and the y of the right edge and of the left edge.
+fn eastward(rows: &[(f64, f64, f64)]) -> Vec<Section> {
+    let section = |&(x, right, left): &(f64, f64, f64)| Section {
+        left: Point { x, y: left },
+        right: Point { x, y: right },
+    };
+    rows.iter().map(section).collect()
+}
+
+/// A path with a stop line at x = 0. The bay reaches back from there for its length, and is gone at
+/// `end`.
+#[derive(Clone, Copy, Debug)]
+struct Layout {
+    path_width: f64,
+    bay_width: f64,
+    /// How much of the extra width is on the left, from 0 to 1.
+    leftward: f64,
+    length: f64,
+    end: f64,
+    /// Tenths of a second, after 45 s of red.
+    green: usize,
+    mix: Mix,
+}
+
+impl Layout {
+    fn path(self) -> CyclePath {
+        let (half, extra) = (self.path_width / 2.0, self.bay_width - self.path_width);
+        let narrow = |x| (x, -half, half);
+        let wide = |x| (x, -half - extra * (1.0 - self.leftward), half + extra * self.leftward);
+        let outline = eastward(&[
+            narrow(-80.0),
+            narrow(-self.length - 0.5),
+            wide(-self.length),
+            wide(0.0),
+            narrow(self.end),
+            narrow(50.0),
+        ]);
+        let greens = vec![Green { start: 450, duration: self.green }];
+        let signals = vec![Signal { stop_line: 3, cycle: 450 + self.green, greens }];
+        CyclePath { outline, signals, priority: 0, mix: self.mix }
+    }
+
+    fn finished_after_ten_greens(self, seed: i64) -> usize {
+        let mut junction = Junction::new(&[self.path()], seed).unwrap();
+        junction.advance(10 * (450 + self.green) + 300).unwrap();
+        junction.path_totals().unwrap()[0].finished
+    }
+
+    fn check_cost(self, seed: i64) {
+        let with = self.finished_after_ten_greens(seed);
+        let without = Layout { bay_width: self.path_width, ..self }.finished_after_ten_greens(seed);
+        assert!(5 * with >= 4 * without, "{with} against {without}, for seed {seed} of {self:?}");
+    }
+}
+
+const ABRUPT_BAY: Layout = Layout {
+    path_width: 2.0,
+    bay_width: 6.0,
+    leftward: 0.5,
+    length: 6.5,
+    end: 0.5,
+    green: 150,
+    mix: Mix { ordinary: 1950.0, electric: 900.0, cargo: 150.0, in_pairs: 0.2 },
+};
+
+#[test]
+fn a_bay_that_ends_just_after_the_line_costs_at_most_a_fifth_of_the_riders() {
+    (1..=4).for_each(|seed| ABRUPT_BAY.check_cost(seed));
+}
