@@ -1,5 +1,8 @@
 //! Compares how many riders a path gets through from a long queue, with and without a bay.
 
+mod dice;
+
+use dice::Dice;
 use stet_junction::*;
 
 /// A path that runs east. Each row has an x, and the y of the right edge and of the left edge.
@@ -11,14 +14,15 @@ fn eastward(rows: &[(f64, f64, f64)]) -> Vec<Section> {
     rows.iter().map(section).collect()
 }
 
-/// A path with a stop line at x = 0. The bay reaches back from there for its length, and is gone at
-/// `end`.
+/// A path that begins at `start`, and has a stop line at x = 0. The bay reaches back from there for
+/// its length, and is gone at `end`.
 #[derive(Clone, Copy, Debug)]
 struct Layout {
     path_width: f64,
     bay_width: f64,
     /// How much of the extra width is on the left, from 0 to 1.
     leftward: f64,
+    start: f64,
     length: f64,
     end: f64,
     /// Tenths of a second, after 45 s of red.
@@ -32,7 +36,7 @@ impl Layout {
         let narrow = |x| (x, -half, half);
         let wide = |x| (x, -half - extra * (1.0 - self.leftward), half + extra * self.leftward);
         let outline = eastward(&[
-            narrow(-80.0),
+            narrow(self.start),
             narrow(-self.length - 0.5),
             wide(-self.length),
             wide(0.0),
@@ -61,6 +65,7 @@ const ABRUPT_BAY: Layout = Layout {
     path_width: 2.0,
     bay_width: 6.0,
     leftward: 0.5,
+    start: -80.0,
     length: 6.5,
     end: 0.5,
     green: 150,
@@ -70,4 +75,28 @@ const ABRUPT_BAY: Layout = Layout {
 #[test]
 fn a_bay_that_ends_just_after_the_line_costs_at_most_a_fifth_of_the_riders() {
     (1..=4).for_each(|seed| ABRUPT_BAY.check_cost(seed));
+}
+
+#[test]
+fn no_bay_of_up_to_six_meters_costs_more_than_a_fifth_of_the_riders() {
+    let mixes = [
+        ABRUPT_BAY.mix,
+        Mix { ordinary: 3000.0, electric: 0.0, cargo: 0.0, in_pairs: 0.0 },
+        Mix { ordinary: 1200.0, electric: 1000.0, cargo: 800.0, in_pairs: 0.5 },
+    ];
+    for seed in 0..24 {
+        let mut dice = Dice(seed);
+        let path_width = dice.pick(&[1.0, 1.2, 1.5, 2.0, 2.0, 2.3, 2.5, 3.0, 4.0]);
+        let layout = Layout {
+            path_width,
+            bay_width: dice.pick(&[path_width + 0.5, path_width + 1.0, 5.0, 6.0, 6.0]),
+            leftward: dice.pick(&[0.0, 0.5, 0.5, 1.0]),
+            start: -45.0,
+            length: dice.pick(&[3.0, 6.5, 12.0, 25.0]),
+            end: dice.pick(&[0.01, 0.5, 3.0, 8.0, 16.0]),
+            green: dice.pick(&[60, 150, 300]),
+            mix: dice.pick(&mixes),
+        };
+        layout.check_cost(seed as i64);
+    }
 }

@@ -2,24 +2,14 @@
 
 mod blockages;
 mod collisions;
+#[path = "../dice/mod.rs"]
+mod dice;
 mod manners;
 
+use dice::Dice;
 use std::collections::{HashMap, HashSet};
 use std::ops::Range;
 use stet_junction::*;
-
-struct Dice(u64);
-
-impl Dice {
-    fn below(&mut self, limit: usize) -> usize {
-        self.0 = self.0.wrapping_mul(6364136223846793005).wrapping_add(1442695040888963407);
-        (self.0 >> 33) as usize % limit
-    }
-
-    fn pick<T: Copy>(&mut self, choices: &[T]) -> T {
-        choices[self.below(choices.len())]
-    }
-}
 
 #[derive(Clone, Copy, PartialEq)]
 enum Shape {
