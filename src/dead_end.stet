@@ -23,7 +23,12 @@ pub fn keep_clear(rider: Rider, others: [Rider], course: Course) -> Millimeters?
   line = (try end_of_line(rider, course)) - reserve(rider)
   beside = others.filter(other => other.is_alongside(rider))
   is_stalled = rider.speed == 0 and beside.all(other => other.speed == 0)
-  would_wait = rider.intent.halt is not none or not (beside.is_empty() or is_stalled)
+  would_wait = if rider.intent.merge is none {
+    rider.intent.halt is not none or not (beside.is_empty() or is_stalled)
+  } else {
+    rider.is_giving_way()
+  }
+
   if would_wait and following.can_stop_by(rider, line) { none } else { line }
 }
 
@@ -34,13 +39,19 @@ pub fn farthest(rider: Rider, others: [Rider], course: Course) -> Millimeters? {
   var limit = if rider.intent.keep_clear is none { last_place } else { end }
   for other in others {
     if not rider.is_behind(other) { continue }
-    limit = nearer(limit, other.intent.keep_clear)
+    if is_held_by(other, rider) { limit = nearer(limit, other.intent.keep_clear) }
 
     // Whoever gets ahead of someone has to be able to pull clear of them too.
     if last_place is some(at) { limit = nearer(limit, max(at, other.front - 1)) }
   }
 
   limit
+}
+
+// Someone who's leaving a bay only holds back those who could still get in their way.
+fn is_held_by(other: Rider, rider: Rider) -> Bool {
+  line = other.intent.keep_clear else return false
+  other.intent.merge is none or (other.strip().overlaps(rider.strip()) and rider.front <= line)
 }
 
 // Returns the part of the width that a rider can shift in, and still stop in time and pull clear of

@@ -11,6 +11,9 @@ pub const hard_braking = 40
 pub const standing_gap = 250
 const headway = 7
 
+// A crowd that's leaving a bay keeps closer than that.
+const merging_headway = 3
+
 // How much slower a rider goes than a neighbor, to fall in behind them.
 const drop_back = 100
 
@@ -35,8 +38,12 @@ pub fn can_stop_by(rider: Rider, line: Millimeters) -> Bool {
 // Returns the highest speed at which a rider stays behind a leader, or gets behind them.
 pub fn speed_behind(rider: Rider, leader: Rider) -> Int {
   gap = leader.rear() - rider.front
-  if gap < 0 { return max(leader.speed - drop_back, 0) }
-  speed_to_stop_within(gap - standing_gap + braking_distance(leader.speed), headway)
+  if gap < 0 {
+    return max(leader.speed - if rider.intent.has_run_up { drop_back / 2 } else { drop_back }, 0)
+  }
+
+  delay = if rider.intent.merge is none { headway } else { merging_headway }
+  speed_to_stop_within(gap - standing_gap + braking_distance(leader.speed), delay)
 }
 
 // Returns the highest speed at which a rider doesn't draw level with a leader in another line, or
@@ -54,9 +61,12 @@ pub fn can_share_line(a: Rider, b: Rider) -> Bool {
 // Returns the highest speed that keeps a rider clear of those ahead, and lets them merge.
 pub fn speed_in_traffic(rider: Rider, others: [Rider]) -> Speed {
   // In a queue, a rider who's in a neighbor's way goes first. If they waited to let someone else
-  // in, all three could end up waiting for each other.
-  is_in_the_way =
-    others.any(other => other.is_alongside(rider) and other.strip().overlaps(rider.body()))
+  // in, all three could end up waiting for each other. Those leaving a bay have their own order.
+  is_in_the_way = others.any(
+    other => other.intent.merge is none
+      and other.is_alongside(rider)
+      and other.strip().overlaps(rider.body())
+  )
 
   var speed: Int = rider.cruising
   for other in others {

@@ -5,11 +5,8 @@ import ./dead_end
 import ./following
 import ./rider { Intent, Rider }
 import ./span { Span }
-import ./steering
+import ./steering { side_gap }
 import ./units { Millimeters }
-
-// The space between riders who stand side by side.
-const side_gap = 50
 
 // The narrowest place within this distance behind a rider is taken as the way in to where they are.
 const approach_length = 15_000

@@ -20,6 +20,13 @@ pub const fastest_walk = walking_pace - 1
 // Leave to overtake a rider, for as long as the gap was found to last.
 pub data Pass { leader: RiderId, time_left: Tenths }
 
+// How far a rider has got with leaving a bay.
+pub type Merge =
+  | holding_back(Tenths)  // They let the stream go by, for at most this long.
+  | waiting               // They let a neighbor who's nearer the way out go first.
+  | going                 // Those behind have to let them in.
+  | in_line
+
 // What a rider means to do, which those nearby can see.
 pub data Intent {
   // Where the rider is steering the right side of their bike.
@@ -29,6 +36,9 @@ pub data Intent {
   pass: Pass? = none,
   // A line that those behind mustn't pass, because the rider needs the room beyond it to merge.
   keep_clear: Millimeters? = none,
+  merge: Merge? = none,
+  // Whether a merging rider has so far to go that they can fall in behind a neighbor gradually.
+  has_run_up: Bool = false,
 }
 
 // On the straightened path, a rider is a rectangle that stays parallel to the direction of travel.
@@ -71,6 +81,8 @@ pub fn Rider.is_behind(self, other: Rider) -> Bool {
 }
 
 pub fn Rider.is_rolling(self) -> Bool { @speed >= walking_pace }
+
+pub fn Rider.is_giving_way(self) -> Bool { @intent.merge is some(:holding_back(_) | :waiting) }
 
 pub fn Rider.is_with(self, other: Rider) -> Bool { @companion == other.id }
 

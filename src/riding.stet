@@ -4,6 +4,7 @@ import ./companions
 import ./course { Course }
 import ./dead_end
 import ./following
+import ./merging
 import ./overtaking
 import ./packing
 import ./rider { Intent, Rider }
@@ -143,6 +144,7 @@ fn choose_intent(rider: Rider, others: [Rider], stop: Millimeters?, traffic: Tra
   claim is_allowed(result, rider, traffic.riders, traffic.course)
 
   packing.choose_slot(rider, others, stop, traffic.course)
+    else merging.choose_line(rider, others, stop, traffic.course)
     else overtaking.begin(rider, traffic.riders, stop, traffic.course)
     else overtaking.carry_on(rider, others)
     else Intent { line: cruising_line(rider, others, traffic.course) }
@@ -159,7 +161,12 @@ fn choose_speed(rider: Rider, others: [Rider], stop: Millimeters?, course: Cours
   claim overtaking.passes_only_with_leave(rider, rider.intent.pass, result, others)
 
   farthest = dead_end.farthest(rider, others, course)
-  var limit = following.speed_before(rider, nearer(farthest, rider.intent.halt else stop))
+
+  // A rider who's being let in expects to be off their line in time, and so brakes late for its
+  // end.
+  is_let_in = rider.intent.merge == :going and rider.intent.keep_clear is not none
+  braking_for = if is_let_in { farthest.map(end => 2 * end - rider.front) } else { farthest }
+  var limit = following.speed_before(rider, nearer(braking_for, rider.intent.halt else stop))
   limit = min(limit, following.speed_in_traffic(rider, others))
   limit = min(limit, overtaking.speed_without_passing(rider, others))
   if others.first_where(other => rider.is_with(other)) is some(mate) {

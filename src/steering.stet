@@ -10,6 +10,9 @@ import ./units { Millimeters }
 pub const elbow_room = 200
 pub const edge_room = 100
 
+// The space between riders who stand side by side.
+pub const side_gap = 50
+
 // A bike has to fit a path with this much length to spare, or it couldn't find its way through.
 pub const least_sight = 500
 
@@ -21,8 +24,8 @@ pub fn sight(rider: Rider) -> Millimeters {
 
 // Returns the part of the width that's open for as far as the rider looks. Where the path winds too
 // much for any one line to last that long, the rider looks less far.
-pub fn room_ahead(rider: Rider, course: Course) -> Span {
-  var distance = sight(rider)
+pub fn room_ahead(rider: Rider, course: Course, at_least: Millimeters = 0) -> Span {
+  var distance = max(sight(rider), at_least)
   loop {
     room = course.room(rider.rear(), rider.front + distance)
     if room.width() >= rider.bike.width or distance <= least_sight { return room }
@@ -73,18 +76,41 @@ pub fn line_alone(rider: Rider, others: [Rider], course: Course) -> Millimeters 
   line_toward(rider, keep_right(rider, room), others, room)
 }
 
+// Returns how far toward a line a rider can move without crossing any of some spans beside them.
+pub fn line_short_of(rider: Rider, wanted: Millimeters, taken: [Span]) -> Millimeters {
+  claim min(rider.right, wanted) <= result <= max(rider.right, wanted)
+
+  width = rider.bike.width
+  var line = wanted
+  for span in taken {
+    if line < rider.right and span.overlaps(Span { right: line, left: rider.right }) {
+      line = min(span.left + side_gap, rider.right)
+    } else if line > rider.right
+        and span.overlaps(Span { right: rider.left(), left: line + width }) {
+      line = max(span.right - side_gap - width, rider.right)
+    }
+  }
+
+  line
+}
+
 // Returns the rider's sideways position after one step toward their line. They wait until the whole
-// way there is clear, so as not to crowd a neighbor.
+// way there is clear, so as not to crowd a neighbor. But a row that's leaving a bay closes up
+// briskly, though not into the way of those ahead.
 pub fn next_right(rider: Rider, others: [Rider], room: Span) -> Millimeters {
   claim if room.right <= rider.right and rider.right + rider.bike.width <= room.left {
     min(rider.right, rider.intent.line) <= result <= max(rider.right, rider.intent.line)
   }
 
-  if others.any(other => other.is_alongside(rider) and other.body().overlaps(rider.strip())) {
+  beside = others.filter(other => other.is_alongside(rider))
+  var line = rider.intent.line, most = 70 + rider.speed / 20  // A rider who's standing can shuffle.
+  if rider.intent.merge is not none {
+    taken = beside.map(other => if rider.is_behind(other) { other.strip() } else { other.body() })
+    (line, most) = (line_short_of(rider, line, taken), most + 50)
+  } else if beside.any(other => other.body().overlaps(rider.strip())) {
     return rider.right
   }
 
-  most = 70 + rider.speed / 20  // A rider who's standing can still shuffle.
-  wanted = rider.right + (rider.intent.line - rider.right).clamp(-most, most)
+  wanted = rider.right + (line - rider.right).clamp(-most, most)
   nearest_line(rider, wanted, room)
 }

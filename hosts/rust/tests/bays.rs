@@ -3,6 +3,7 @@
 mod dice;
 
 use dice::Dice;
+use std::thread;
 use stet_junction::*;
 
 /// A path that runs east. Each row has an x, and the y of the right edge and of the left edge.
@@ -84,7 +85,7 @@ fn no_bay_of_up_to_six_meters_costs_more_than_a_fifth_of_the_riders() {
         Mix { ordinary: 3000.0, electric: 0.0, cargo: 0.0, in_pairs: 0.0 },
         Mix { ordinary: 1200.0, electric: 1000.0, cargo: 800.0, in_pairs: 0.5 },
     ];
-    for seed in 0..24 {
+    let check = |seed| {
         let mut dice = Dice(seed);
         let path_width = dice.pick(&[1.0, 1.2, 1.5, 2.0, 2.0, 2.3, 2.5, 3.0, 4.0]);
         let layout = Layout {
@@ -98,5 +99,24 @@ fn no_bay_of_up_to_six_meters_costs_more_than_a_fifth_of_the_riders() {
             mix: dice.pick(&mixes),
         };
         layout.check_cost(seed as i64);
+    };
+    thread::scope(|scope| (0..24).for_each(|seed| _ = scope.spawn(move || check(seed))));
+}
+
+#[test]
+fn an_endless_queue_leaves_nobody_behind_in_a_bay() {
+    for (path_width, end, green) in [(2.0, 0.5, 150), (2.0, 8.0, 60), (3.5, 8.0, 60)] {
+        for leftward in [0.5, 1.0] {
+            let layout = Layout { path_width, end, green, leftward, start: -30.0, ..ABRUPT_BAY };
+            let mut junction = Junction::new(&[layout.path()], 1).unwrap();
+            let queued = junction.advance(2 * (450 + green) + 449).unwrap().positions;
+
+            // That's a minute of green, which is some three times what the bay takes to empty.
+            let later = junction.advance(600 / green * (450 + green)).unwrap().positions;
+            for rider in queued.iter().filter(|rider| rider.x > -layout.length) {
+                let is_left = later.iter().any(|seen| seen.rider == rider.rider);
+                assert!(!is_left, "{rider:?} is left behind in {layout:?}");
+            }
+        }
     }
 }
