@@ -455,6 +455,83 @@ test "nobody gives way to a rider who is stopping for a red light" {
   for _ in 0..100 { expect junction.advance(1).positions[1].speed == 5.0 }
 }
 
+// Half of a bike's extent in some direction.
+fn half_extent(seen: Position, direction: F64) -> F64 {
+  (length, width) = bike_size(seen.bike)
+  angle = seen.heading - direction
+  (length * angle.cos().abs() + width * angle.sin().abs()) / 2.0
+}
+
+// How far two bikes are into each other, which is negative if they're apart.
+fn overlap(a: Position, b: Position) -> F64 {
+  var least = F64.infinity()
+  for direction in [a.heading, a.heading + pi / 2.0, b.heading, b.heading + pi / 2.0] {
+    apart = (a.x - b.x) * direction.cos() + (a.y - b.y) * direction.sin()
+    least = min(least, half_extent(a, direction) + half_extent(b, direction) - apart.abs())
+  }
+
+  least
+}
+
+// Runs until everyone has finished, and returns the paths of those who had to slow down.
+fn ride_out(edit junction: Junction, most_overlap: F64 = 0.0) -> List<Size> {
+  var slowed = List<Size>()
+  while junction.path_totals().any(totals => totals.outside + totals.riding > 0) {
+    frame = junction.advance(1)
+    expect frame.time < 2400
+    for index, seen in frame.positions {
+      if seen.speed < 5.0 { slowed.push_unique(seen.path) }
+      for other in frame.positions[..index] { expect overlap(seen, other) <= most_overlap }
+    }
+  }
+
+  slowed
+}
+
+fn main_path() -> CyclePath {
+  CyclePath { outline: between((-20.0, 1.0), (20.0, 1.0)), priority: 1 }
+}
+
+test "a rider whose side path ends at or near the main path gives way there" {
+  end = each(0.0, -1.0)
+  var junction = Junction.new([main_path(), path_between((0.0, -20.0), (0.0, end))])
+  expect junction.crossing_totals().size == 1
+  for path in 0..2 { _ = junction.add_rider(path, :ordinary, 5.0) }
+  expect ride_out(edit junction) == [1]
+}
+
+test "a rider whose side path begins at the main path stays outside until it's clear" {
+  var junction = Junction.new([main_path(), path_between((0.0, 0.0), (0.0, -20.0))])
+  expect junction.crossing_totals().size == 1
+  _ = junction.add_rider(0, :ordinary, 5.0)
+  _ = junction.advance(40)
+  _ = junction.add_rider(1, :ordinary, 5.0)
+  while junction.advance(1).positions is [passing] {
+    expect passing.x - 0.95 < 1.001 and junction.path_totals()[1].outside == 1
+  }
+
+  expect junction.advance(0).positions[0].x - 0.95 > 0.999
+  expect ride_out(edit junction) == []
+}
+
+test "a rider who stands across the mouth of a side path blocks it" {
+  outline = eastward([(-20.0, 0.0, 2.0), (1.5, 0.0, 2.0), (20.0, 0.0, 2.0)])
+  signal = Signal { stop_line: 1, cycle: 900, greens: [Green { start: 600, duration: 300 }] }
+  var junction = Junction.new([
+    CyclePath { outline, signals: [signal], priority: 1 },
+    path_between((0.0, -20.0), (0.0, 0.0)),
+  ])
+
+  _ = junction.add_rider(0, :ordinary, 5.0)
+  expect junction.advance(900).blockages is [Blockage { queuing_path: 0, blocked_path: 1, .. }]
+  expect junction.crossing_totals()[0].blockages == 1
+}
+
+test "a path that ends 3 m short of another, or lies beside it, doesn't cross it" {
+  other = each(path_between((0.0, -20.0), (0.0, -3.0)), path_between((20.0, 3.0), (-20.0, 3.0)))
+  expect Junction.new([main_path(), other]).crossing_totals() == []
+}
+
 // Has riders queue in single file at a light, with another path 5 m before the stop line.
 fn junction_with_queue(riders: Size) -> Junction {
   var junction = Junction.new([path_between((34.0, -20.0), (34.0, 20.0), 1), signaled(1.0, 200)])
@@ -571,8 +648,8 @@ test "however the time is cut up, the same missed greens and blockages are each 
 }
 
 test "a queue that never ends lets others across, even though it has priority" {
-  main_path = CyclePath { ..signaled(2.0, 50), priority: 1, mix: Mix { ordinary: 2000.0 } }
-  var junction = Junction.new([main_path, path_between((34.0, -20.0), (34.0, 20.0))])
+  endless = CyclePath { ..signaled(2.0, 50), priority: 1, mix: Mix { ordinary: 2000.0 } }
+  var junction = Junction.new([endless, path_between((34.0, -20.0), (34.0, 20.0))])
   expect not junction.advance(600).blockages.is_empty()
   for _ in 0..2 { _ = junction.add_rider(1, :ordinary, 5.0) }
   _ = junction.advance(600)
