@@ -13,6 +13,16 @@ pub fn overlap(a: &Position, b: &Position, paths: &[CyclePath]) -> f64 {
     thickness_over(intersection(&footprint(a), &footprint(b)), [&paths[a.path], &paths[b.path]])
 }
 
+/// How far one bike would have to move to be clear of another. It's negative if they're apart.
+pub fn depth_of_overlap(a: &Position, b: &Position) -> f64 {
+    let reach = |own: &Polygon, other: &Polygon| {
+        let deepest = |edge| other.iter().map(|&at| depth(at, edge)).fold(f64::MIN, f64::max);
+        edges(own).map(deepest).fold(f64::MAX, f64::min)
+    };
+    let (a, b) = (footprint(a), footprint(b));
+    reach(&a, &b).min(reach(&b, &a))
+}
+
 /// How far a bike is into another path, where it's over its own too.
 pub fn depth_in(rider: &Position, other: usize, paths: &[CyclePath]) -> f64 {
     thickness_over(footprint(rider), [&paths[other], &paths[rider.path]])

@@ -16,6 +16,7 @@ enum Shape {
     Straight,
     Winding,
     Turning,
+    Meeting,
 }
 
 /// Each path is a quarter turn from the one before, so four of them cross in a ring.
@@ -85,6 +86,30 @@ fn turning_path(dice: &mut Dice) -> CyclePath {
     path
 }
 
+/// A straight path that begins or ends around the middle of the plan, or runs through it. Its
+/// sections may be slanted, and it may have a light at either end.
+fn meeting_path(dice: &mut Dice) -> CyclePath {
+    let bearing = dice.pick(&[15, 90, 90]) * dice.below(24);
+    let (sin, cos) = (bearing as f64).to_radians().sin_cos();
+    let (half, aside) = (dice.pick(&[0.5, 1.0, 1.5]), dice.pick(&[0.0, 0.0, -2.0, 1.0]));
+    let slant = dice.pick(&[0.0, 0.0, -1.0, 0.5]);
+    let near = dice.pick(&[-4.0, -3.0, -2.0, -1.0, 0.0, 1.0]);
+    let (from, to) = dice.pick(&[(-20.0, near), (-near, 20.0), (-20.0, 20.0)]);
+    let point = |ahead: f64, left: f64| {
+        let (ahead, left) = (ahead + slant * left, aside + left);
+        Point { x: ahead * cos - left * sin, y: ahead * sin + left * cos }
+    };
+    let outline = [from, from + 2.0, to - 2.0, to]
+        .map(|ahead| Section { left: point(ahead, half), right: point(ahead, -half) });
+    let mut path =
+        CyclePath { priority: dice.pick(&[0, 1]), ..CyclePath::with_defaults(outline.into()) };
+    if dice.below(2) == 0 {
+        let greens = vec![Green { start: dice.below(300), duration: 150 }];
+        path.signals.push(Signal { stop_line: dice.below(4), cycle: 300, greens });
+    }
+    path
+}
+
 /// Returns how many riders it added.
 fn add_party(
     junction: &mut Junction,
@@ -128,6 +153,17 @@ fn check_no_collisions_between_paths(paths: &[CyclePath], frame: &Frame) {
         for b in near {
             let overlap = collisions::overlap(a, b, paths);
             assert!(overlap < IGNORED_OVERLAP, "at {}, {a:?} hit {b:?}", frame.time);
+        }
+    }
+}
+
+/// Takes the whole of each bike, on its outline or off it.
+fn check_overlaps(frame: &Frame, within_path: f64, between_paths: f64) {
+    for (index, a) in frame.positions.iter().enumerate() {
+        for b in frame.positions[..index].iter().filter(|b| (a.x - b.x).hypot(a.y - b.y) < 3.0) {
+            let overlap = collisions::depth_of_overlap(a, b);
+            let allowed = if a.path == b.path { within_path } else { between_paths };
+            assert!(overlap <= allowed, "at {}, {a:?} was {overlap} m into {b:?}", frame.time);
         }
     }
 }
@@ -200,6 +236,10 @@ impl Observer {
     }
 }
 
+fn has_riders_outside(junction: &Junction) -> bool {
+    junction.path_totals().unwrap().iter().any(|totals| totals.outside > 0)
+}
+
 fn run_crowd(seed: u64, shape: Shape) {
     println!("seed {seed}");
     let mut dice = Dice(seed);
@@ -208,6 +248,7 @@ fn run_crowd(seed: u64, shape: Shape) {
             Shape::Straight => random_path(index, false, &mut dice),
             Shape::Winding => random_path(index, true, &mut dice),
             Shape::Turning => turning_path(&mut dice),
+            Shape::Meeting => meeting_path(&mut dice),
         })
         .collect();
     let mut junction = Junction::new(&paths, 0).unwrap();
@@ -216,7 +257,7 @@ fn run_crowd(seed: u64, shape: Shape) {
     let mut tally = blockages::Tally::new(&junction.crossing_totals().unwrap());
     let mut before = junction.advance(0).unwrap();
     let (mut added, mut last_movement) = (0, 0);
-    while before.time < 400 || !before.positions.is_empty() {
+    while before.time < 400 || !before.positions.is_empty() || has_riders_outside(&junction) {
         let first_new = added;
         if before.time < 400 && dice.below(8) == 0 {
             match add_party(&mut junction, dice.below(paths.len()), &mut dice) {
@@ -232,6 +273,9 @@ fn run_crowd(seed: u64, shape: Shape) {
         let frame = junction.advance(1).unwrap();
         check_no_collisions_between_paths(&paths, &frame);
         tally.check(&paths, &frame);
+        if shape == Shape::Meeting {
+            check_overlaps(&frame, f64::INFINITY, IGNORED_OVERLAP + 2.0 * ROUNDING);
+        }
         // These checks take every bike to be parallel to an axis.
         if shape == Shape::Straight {
             check_no_collisions(&frame);
@@ -267,4 +311,9 @@ fn on_winding_paths_everyone_gets_through_unharmed() {
 #[test]
 fn on_paths_that_turn_and_cross_at_any_angle_everyone_gets_through_unharmed() {
     (0..120).for_each(|seed| run_crowd(seed, Shape::Turning));
+}
+
+#[test]
+fn on_paths_that_begin_or_end_at_each_other_everyone_gets_through_unharmed() {
+    (0..300).for_each(|seed| run_crowd(seed, Shape::Meeting));
 }
