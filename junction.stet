@@ -74,14 +74,16 @@ pub data Frame {
 
 // What has happened on one path since the start.
 pub data PathTotals {
-  // Riders who have arrived, and are waiting for room at the start of the outline.
+  // Riders who have arrived, and are waiting for room or for a crossing at the start of the
+  // outline.
   outside: Size,
   riding: Size,
   finished: Size,
   missed_greens: Size,
 }
 
-// A place where two outlines overlap, and what has happened there since the start.
+// A place where two paths overlap, and what has happened there since the start. A path takes in the
+// ground that a bike covers as it comes onto the outline, and as it rides off.
 pub data CrossingTotals {
   paths: (Size, Size),
   // The middle of the first path where it crosses, on the caller's plan.
@@ -147,7 +149,7 @@ fn build_route(index: Size, path: CyclePath) -> Route fails Problem {
   var lights = List<Light>()
   for at, signal in path.signals {
     line = course.distance_to(signal.stop_line) else fail :bad_stop_line(index, at)
-    var halt = pose.short_of(line, course)
+    var halt = max(pose.short_of(line, course), 0)
     if lights.last() is some(previous) {
       if previous.signal.stop_line >= signal.stop_line { fail :bad_stop_line(index, at) }
 

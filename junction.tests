@@ -527,6 +527,30 @@ test "a rider who stands across the mouth of a side path blocks it" {
   expect junction.crossing_totals()[0].blockages == 1
 }
 
+test "riders who are outside keep their priority, over both halves of a busy track" {
+  mix = Mix { ordinary: 3000.0 }
+  var junction = Junction.new([
+    CyclePath { outline: between((-20.0, 0.6), (20.0, 0.6), 1.2), mix },
+    CyclePath { outline: between((20.0, 1.8), (-20.0, 1.8), 1.2), mix },
+    path_between((0.0, 0.0), (0.0, -20.0), 1),
+  ])
+
+  _ = junction.advance(each(200, 215, 230))
+  _ = junction.add_rider(2, each(Bike.all), 5.0)
+  _ = junction.advance(40)
+  expect junction.path_totals()[2].outside == 0
+}
+
+test "a queue that never ends lets on those it kept outside, and then has its priority back" {
+  endless = CyclePath { ..signaled(2.0, 200), priority: 1, mix: Mix { ordinary: 3000.0 } }
+  var junction = Junction.new([endless, path_between((34.0, 0.0), (34.0, -20.0))])
+  _ = junction.advance(290)
+  for _ in 0..40 { _ = junction.add_rider(1, :ordinary, 5.0) }
+  _ = junction.advance(310)
+  totals = junction.path_totals()
+  expect 5 <= totals[1].finished <= 10 and totals[0].finished >= 15
+}
+
 test "a path that ends 3 m short of another, or lies beside it, doesn't cross it" {
   other = each(path_between((0.0, -20.0), (0.0, -3.0)), path_between((20.0, 3.0), (-20.0, 3.0)))
   expect Junction.new([main_path(), other]).crossing_totals() == []

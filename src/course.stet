@@ -3,6 +3,7 @@
 
 import vectors { Vec2, vec2 }
 import ./lean { Lean }
+import ./rider { Bike }
 import ./span { Span }
 import ./units { Millimeters, to_meters, to_millimeters }
 
@@ -215,42 +216,84 @@ pub fn Course.locate(self, along: Millimeters, sideways: Millimeters) -> Vector 
   place + from.direction * to_meters(along - inside)
 }
 
-// The convex part of an outline between two sections, and a circle that it lies in.
+// A convex part of the ground that a path's bikes can cover, and a circle that it lies in.
 pub type Piece {
   from: Station,
   to: Station,
-  is_first: Bool,
-  is_last: Bool,
+  // These go counterclockwise, and so do the edges that aren't shared with another piece.
+  pub readonly corners: List<Vector>,
+  rim: List<(Vector, Vector)>,
   pub readonly middle: Vector,
   pub readonly radius: F64,
 }
 
-pub fn Course.pieces(self) -> List<Piece> {
-  List.filled_by(@stations.size - 1, index => {
-    (from, to) = (@stations[index], @stations[index + 1])
-    middle = (from.left + from.right + to.left + to.right) / 4.0
-    var radius = 0.0
-    for corner in [from.left, from.right, to.left, to.right] {
-      radius = max(radius, (corner - middle).length())
-    }
+fn Piece.new(
+  from: Station,
+  to: Station,
+  take corners: List<Vector>,
+  take rim: List<(Vector, Vector)>,
+) -> Piece {
+  middle = (from.left + from.right + to.left + to.right) / 4.0
+  var radius = 0.0
+  for corner in corners { radius = max(radius, (corner - middle).length()) }
+  Piece { from, to, corners, rim, middle, radius }
+}
 
-    Piece { from, to, is_first: index == 0, is_last: index == @stations.size - 2, middle, radius }
-  })
+// Returns the pieces of the outline, and the ground that a bike covers as it comes on and rides
+// off.
+pub fn Course.pieces(self, bike: Bike) -> List<Piece> {
+  var pieces: List<Piece> = [ground_beyond(@stations[0], -1, bike)]
+  for index in 1..@stations.size {
+    (from, to) = (@stations[index - 1], @stations[index])
+    sides: List<(Vector, Vector)> = [(from.right, to.right), (to.left, from.left)]
+    pieces.push(Piece.new(from, to, [from.right, to.right, to.left, from.left], sides))
+  }
+
+  pieces.push(ground_beyond(@stations[@stations.size - 1], 1, bike))
+  pieces
+}
+
+// The sign is that of the way along the path. A bike is gone once the middle of its tail is over
+// the line, so at a slanted line one corner of its nose gets farther than its length, and one less
+// far.
+fn ground_beyond(end: Station, sign: Int, bike: Bike) -> Piece {
+  outward = end.direction * F64(sign)
+  (right, left) = if sign > 0 { (end.right, end.left) } else { (end.left, end.right) }
+  slope = outward.dot(left - right) / outward.cross(left - right)
+  (length, width) =
+    (to_meters(bike.length), min(to_meters(bike.width), outward.cross(left - right)))
+  (long, short) = (length + slope.abs() * width / 2.0, max(length - slope.abs() * width / 2.0, 0.0))
+  across = vec2(-outward.y, outward.x) * width
+  far_side = if slope > 0.0 {
+    [right + outward * long, left + outward * short - across, left + outward * short]
+  } else {
+    [right + outward * short, right + outward * short + across, left + outward * long]
+  }
+
+  // An edge that only rounding gives a length could point any way.
+  var corners: List<Vector> = [right]
+  for corner in [far_side[0], far_side[1], far_side[2], left] {
+    if (corner - corners[corners.size - 1]).length() > 0.0001 { corners.push(corner) }
+  }
+
+  rim = List.filled_by(corners.size - 1, index => (corners[index], corners[index + 1]))
+  far = Station {
+    ..end,
+    left: end.left + outward * long,
+    right: end.right + outward * long,
+    along: end.along + sign * to_millimeters(long),
+  }
+
+  if sign > 0 { Piece.new(end, far, corners, rim) } else { Piece.new(far, end, corners, rim) }
 }
 
 pub fn Piece.start(self) -> Millimeters { @from.along }
 
 pub fn Piece.end(self) -> Millimeters { @to.along }
 
-// Returns the corners counterclockwise.
-pub fn Piece.corners(self) -> [Vector; 4] { [@from.right, @to.right, @to.left, @from.left] }
-
-// Whether a part of this piece lies all within some depth of a side or an end of the path.
+// Whether a part of this piece lies all within some depth of a side or an end of the path's ground.
 pub fn Piece.has_on_rim(self, polygon: [Vector], depth: Millimeters) -> Bool {
-  lies_along(polygon, @from.right, @to.right, depth)
-    or lies_along(polygon, @to.left, @from.left, depth)
-    or (@is_first and lies_along(polygon, @from.left, @from.right, depth))
-    or (@is_last and lies_along(polygon, @to.right, @to.left, depth))
+  @rim.any(((start, end)) => lies_along(polygon, start, end, depth))
 }
 
 // The depth is to the left of the edge, and is judged to the nearest millimeter.

@@ -1,22 +1,24 @@
-// Finds the places where the outlines of two paths overlap.
+// Finds the places where two paths overlap. A path takes in the ground that its bikes cover as they
+// come onto its outline and ride off it.
 
 import ./course { Course, Piece, Vector }
 import ./pose
-import ./rider { Rider }
+import ./rider { Bike, Rider }
+import ./steering
 import ./units { Millimeters }
 
-// Paths that are drawn edge to edge or end to end seldom meet exactly, so this much overlap isn't
-// taken for a crossing.
+// Paths that are drawn edge to edge seldom meet exactly, so this much overlap isn't taken for a
+// crossing.
 const tolerance = 40
 
-// The part of a path's length that lies on a crossing.
-pub data Stretch { path: Size, entry: Millimeters, exit: Millimeters } where entry >= 0
+// The part of a path's length that lies on a crossing. It may reach beyond either end.
+pub data Stretch { path: Size, entry: Millimeters, exit: Millimeters }
 
 pub data Crossing { first: Stretch, second: Stretch } where first.path != second.path
 
 // Returns the crossings, ordered by their paths. The first path of each has the lower number.
 pub fn find_all(courses: [Course]) -> List<Crossing> {
-  pieces = courses.map(course => course.pieces())
+  pieces = courses.map(course => course.pieces(largest_bike(course)))
   var crossings = List<Crossing>()
   for first in 0..courses.size {
     for second in first + 1..courses.size { crossings.append(find_between(first, second, pieces)) }
@@ -28,12 +30,17 @@ pub fn find_all(courses: [Course]) -> List<Crossing> {
   })
 }
 
+fn largest_bike(course: Course) -> Bike {
+  fitting = Bike.all.filter(bike => steering.can_get_through(bike, course))
+  fitting.max_by(bike => (bike.length, bike.width)) else :ordinary
+}
+
 fn find_between(first: Size, second: Size, pieces: [List<Piece>]) -> List<Crossing> {
   var crossings = List<Crossing>()
   for a in pieces[first] {
     for b in pieces[second] {
       if not may_overlap(a, b) { continue }
-      overlap = clip(a.corners(), b.corners())
+      overlap = clip(a.corners, b.corners)
       if a.has_on_rim(overlap, tolerance) or b.has_on_rim(overlap, tolerance) { continue }
       absorb(edit crossings, Crossing {
         first: stretch_of(first, a, overlap),
@@ -108,6 +115,9 @@ pub fn Stretch.is_used_by(self, riders: [Rider]) -> Bool {
 pub spec fn Stretch.has(self, rider: Rider) -> Bool {
   rider.front > @entry and rider.front - rider.bike.length < @exit
 }
+
+// Whether a bike is on this stretch as it comes onto the path.
+pub fn Stretch.takes_in_start(self, bike: Bike) -> Bool { @entry < 0 and -bike.length < @exit }
 
 pub fn Stretch.middle(self) -> Millimeters { @entry + @length() / 2 }
 

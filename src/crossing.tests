@@ -1,5 +1,5 @@
 import ./course { Section }
-import ./samples { between, eastward, straight }
+import ./samples { between, eastward, section, straight }
 
 // Each crossing's entry and exit on the first path, and then on the second.
 fn crossings_of(first: [Section], second: [Section]) -> List<(Int, Int, Int, Int)> {
@@ -18,14 +18,41 @@ test "a slanted crossing is longer" {
   expect crossings_of(between((0.0, 0.0), (40.0, 0.0)), slanted) == [(17_000, 23_000, 7000, 13_000)]
 }
 
-test "paths that lie side by side or end to end don't cross, even if they're drawn a little off" {
+test "paths that lie side by side don't cross, even if they're drawn a little off" {
   slip = each(-0.03, 0.0, 0.03)
   expect crossings_of(straight(40.0, 2.0), between((40.0, 3.0 - slip), (0.0, 3.0 - slip))) == []
-  expect crossings_of(straight(40.0, 2.0), between((40.0 - slip, 1.0), (80.0, 1.0))) == []
+}
+
+test "paths that lie end to end cross, for as far as a cargo bike reaches from each" {
+  gap = each(-30, 0, 30, 3000, 5159)
+  found = crossings_of(straight(40.0, 2.0), between((40.0 + F64(gap) / 1000.0, 1.0), (80.0, 1.0)))
+  expect found == [(37_400 + gap, 42_600, -2600, 2600 - gap)]
+  expect crossings_of(straight(40.0, 2.0), between((45.16, 1.0), (80.0, 1.0))) == []
+}
+
+// Whether a path crosses another that's square to it, and this far beyond its farthest corner.
+fn reaches(width: F64, slant: F64, gap: F64) -> Bool {
+  east = [section(-slant, width, 0.0, 0.0), section(40.0 - slant, width, 40.0, 0.0)]
+  (start, end) = (min(-slant, 0.0) - gap - 1.0, max(-slant, 0.0) + 41.0 + gap)
+  [at_start, at_end] = [start, end].map(x => crossings_of(east, between((x, -9.0), (x, 9.0))).size)
+    else panic("there are two")
+  expect at_start == at_end
+  at_end == 1
+}
+
+test reaches {
+  2.0, 0.0, 2.559  => true
+  2.0, 0.0, 2.56   => false
+  0.9, 0.0, 1.859  => true  // It's too narrow for a cargo bike.
+  0.9, 0.0, 1.86   => false
+  2.0, 2.0, 2.059  => true  // A cargo bike's middle is half a meter short of the corner.
+  2.0, 2.0, 2.061  => false
+  2.0, -2.0, 2.059 => true
+  2.0, -2.0, 2.061 => false
 }
 
 // The first path has a section at x = 20, as it would for a stop line. The second runs across it
-// there, or begins there and goes along with it.
+// there, or has its bikes come on there and goes along with it.
 test "a piece is part of a crossing exactly if it's more than 4 cm into the other path" {
   depth = each(0..60)
   edge = 20.0 - F64(depth) / 1000.0
@@ -33,7 +60,7 @@ test "a piece is part of a crossing exactly if it's more than 4 cm into the othe
   other = each(
     between((edge + 1.0, -10.0), (edge + 1.0, 10.0)),
     between((edge + 1.0, 10.0), (edge + 1.0, -10.0), 2.0, 7),
-    between((edge, 0.0), (60.0, 0.0)),
+    between((edge + 2.6, 0.0), (60.0, 0.0)),
   )
 
   entry = if depth <= 40 { 20_000 } else { 20_000 - depth }

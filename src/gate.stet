@@ -31,6 +31,16 @@ pub fn next_stop(gates: [Gate], rider: Rider) -> Millimeters? {
   none
 }
 
+// Whether a rider who's outside may enter each crossing that they would come on in.
+pub fn lets_on(gates: [Gate], rider: Rider) -> Bool {
+  for index, gate in gates {
+    is_entered = gate.stretch.takes_in_start(rider.bike)
+    if is_entered and not can_cross(rider, gate, gates[index + 1..]) { return false }
+  }
+
+  true
+}
+
 // A rider doesn't enter a crossing only to stand on it while giving way at the next.
 fn can_cross(rider: Rider, gate: Gate, later: [Gate]) -> Bool {
   var exit = gate.stretch.exit

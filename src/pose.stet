@@ -28,7 +28,7 @@ pub fn Pose.new(bike: Bike, front: Millimeters, right: Millimeters, course: Cour
 
 // Returns how far a front wheel can go with all of the bike short of a line.
 pub fn short_of(line: Millimeters, course: Course) -> Millimeters {
-  max(line - overhang(:front, line, course), 0)
+  line - overhang(:front, line, course)
 }
 
 // Returns how far a rear wheel has to go for all of the bike to be past a line.

@@ -10,5 +10,5 @@ test "on a straight path, with or without a bay, a wheel can go right up to a li
 test "at a line that's at 45 degrees, a wheel keeps back by half the width of a cargo bike" {
   course = Course.new([section(2.0, 2.0, 0.0, 0.0), section(22.0, 2.0, 20.0, 0.0)])
   expect short_of(10_000, course) == 9507 and clear_of(10_000, course) == 10_493
-  expect short_of(0, course) == 0
+  expect short_of(0, course) == -493
 }

@@ -3,13 +3,16 @@
 import ./crossing { Crossing, Stretch }
 import ./gate { Access, Gate }
 import ./pose { Pose }
-import ./rider { Bike, Rider }
+import ./rider { Bike, Rider, RiderId }
 import ./route { Route }
 import ./signal
 import ./units { Tenths }
 
 // Riders who stand this near a crossing are waiting to get over it.
 const near_crossing = 10_000
+
+// About this many of those who are outside a path would fit in that distance.
+const near_outside = 5
 
 // If two paths meet at less than this, in radians, neither comes from the right. The first of them
 // then goes first, and rounding doesn't decide it.
@@ -24,6 +27,8 @@ pub type RightOfWay {
   approaches: List<List<Approach>>,
   // For each crossing, whether the path that has priority is letting the other through.
   is_waived: List<Bool>,
+  // For each crossing, the last of the riders outside whom that is for.
+  last_let_on: List<RiderId>,
 }
 
 pub fn RightOfWay.new(crossings: [Crossing], routes: [Route], priorities: [Int]) -> RightOfWay {
@@ -41,7 +46,12 @@ pub fn RightOfWay.new(crossings: [Crossing], routes: [Route], priorities: [Int])
   }
 
   for edit list in approaches { list.sort_by(approach => approach.own.entry) }
-  RightOfWay { crossings, approaches, is_waived: List.filled(crossings.size, false) }
+  RightOfWay {
+    crossings,
+    approaches,
+    is_waived: List.filled(crossings.size, false),
+    last_let_on: List.filled(crossings.size, 0),
+  }
 }
 
 // Between equals, the Dutch rule applies: those who come from the right go first.
@@ -70,12 +80,19 @@ pub fn RightOfWay.update_waivers(edit self, routes: [Route]) {
     for approach in approaches {
       if not approach.gives_way { continue }
       (own, other) = (approach.own, approach.other)
-      is_held_up = routes[own.path].traffic.riders.any(
+      var is_held_up = routes[own.path].traffic.riders.any(
         rider => not rider.is_rolling() and 0 <= own.entry - rider.front < near_crossing
       )
       is_blocked = routes[other.path].traffic.riders.any(
         rider => rider.speed == 0 and gate.holds(rider, other)
       )
+      if routes[own.path].has_rider_outside(own) {
+        outside = routes[own.path].backlog
+        edit last = @last_let_on[approach.crossing]
+        if is_blocked { last = outside[min(outside.size, near_outside) - 1].id }
+        is_held_up = is_held_up or outside[0].id <= last
+      }
+
       @is_waived[approach.crossing] = is_held_up and (is_blocked or @is_waived[approach.crossing])
     }
   }
@@ -99,18 +116,35 @@ pub fn RightOfWay.gates(self, path: Size, routes: [Route], now: Tenths) -> List<
     if not is_available { holders[approach.crossing] = held_by }
 
     gives_way = approach.gives_way != @is_waived[approach.crossing]
+    other = approach.other
     access: Access = if not is_available {
       :closed
-    } else if gives_way {
-      gap_in(routes[approach.other.path], approach.other, held_by == path, now)
-    } else {
+    } else if not gives_way {
       :open
+    } else if routes[other.path].has_rider_outside(other)
+        and (held_by == path or @is_start_being_cleared(other.path, routes)) {
+      :closed
+    } else {
+      gap_in(routes[other.path], other, held_by == path, now)
     }
 
     gates.push(Gate { stretch: approach.own, gives_way, access })
   }
 
   gates.reversed()
+}
+
+// Whether a rider who's outside is waiting for someone to ride off a crossing that they have
+// priority at. They need all of those at their start at once, so the others are kept free
+// meanwhile.
+fn RightOfWay.is_start_being_cleared(self, path: Size, routes: [Route]) -> Bool {
+  @approaches[path].any(approach => {
+    approach.gives_way == @is_waived[approach.crossing]
+      and routes[path].has_rider_outside(approach.own)
+      and routes[approach.other.path].traffic.riders.any(
+        rider => rider.speed > 0 and gate.holds(rider, approach.other)
+      )
+  })
 }
 
 // Whether the riders of a crossing's two paths are on it together.

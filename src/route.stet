@@ -63,8 +63,11 @@ pub fn Route.new(path: Size, take course: Course, take lights: List<Light>) -> R
   Route { path, traffic: Traffic.new(course), lights, queues }
 }
 
-pub fn Route.fits(self, bike: Bike) -> Bool {
-  @traffic.course.clearance(bike.length + steering.least_sight) >= bike.width
+pub fn Route.fits(self, bike: Bike) -> Bool { steering.can_get_through(bike, @traffic.course) }
+
+// Whether the next rider to come on would be on a stretch at once.
+pub fn Route.has_rider_outside(self, stretch: Stretch) -> Bool {
+  @backlog.first() is some(rider) and stretch.takes_in_start(rider.bike)
 }
 
 pub fn Route.add(edit self, rider: Rider) {
@@ -110,7 +113,7 @@ pub fn Route.step(edit self, gates: [Gate], taken: [Stretch], now: Tenths) -> Li
 
   claim @missed_greens == old @missed_greens + result.size
 
-  @admit(gates, now)
+  @admit(gates, taken, now)
   @ride(gates, taken, now)
   missed = @update_queues(now)
   @missed_greens += missed.size
@@ -126,10 +129,14 @@ pub fn Route.step(edit self, gates: [Gate], taken: [Stretch], now: Tenths) -> Li
   missed
 }
 
-fn Route.admit(edit self, gates: [Gate], now: Tenths) {
-  claim every rider in @traffic.riders { (old @traffic.riders).has(rider) or rider.front == 0 }
+// A bike that comes on lies just short of the outline, and that may be on a crossing.
+fn Route.admit(edit self, gates: [Gate], taken: [Stretch], now: Tenths) {
+  claim every stretch in taken { (old self).is_on(stretch) or not @is_on(stretch) }
 
   while @backlog.first() is some(rider) {
+    if taken.any(stretch => stretch.takes_in_start(rider.bike)) { return }
+    if not gate.lets_on(gates, rider) { return }
+
     light = signal.next_stop(@lights, Rider { ..rider, speed: rider.cruising }, now)
     stop = nearer(light, gate.next_stop(gates, rider))
     if not arrivals.enter(edit @traffic, rider, stop) { return }

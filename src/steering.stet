@@ -2,7 +2,7 @@
 
 import ./course { Course }
 import ./following
-import ./rider { Rider }
+import ./rider { Bike, Rider }
 import ./span { Span }
 import ./units { Millimeters }
 
@@ -14,7 +14,11 @@ pub const edge_room = 100
 pub const side_gap = 50
 
 // A bike has to fit a path with this much length to spare, or it couldn't find its way through.
-pub const least_sight = 500
+const least_sight = 500
+
+pub fn can_get_through(bike: Bike, course: Course) -> Bool {
+  course.clearance(bike.length + least_sight) >= bike.width
+}
 
 // Returns how far ahead a rider looks for a narrowing. Even from a standstill, that leaves the
 // longest bike room to pull clear of a neighbor before it has to merge.
