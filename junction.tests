@@ -556,6 +556,26 @@ test "a path that ends 3 m short of another, or lies beside it, doesn't cross it
   expect Junction.new([main_path(), other]).crossing_totals() == []
 }
 
+// A path that runs 50 m east, turns a quarter left in six pieces, and runs 40 m north.
+fn around_bend(radius: F64, width: F64) -> List<Section> {
+  (inner, outer) = (radius - width / 2.0, radius + width / 2.0)
+  bend = List.filled_by(7, index => {
+    angle = F64(15 * index).to_radians()
+    section(inner * angle.sin(), -inner * angle.cos(), outer * angle.sin(), -outer * angle.cos())
+  })
+
+  [section(-50.0, -inner, -50.0, -outer)] + bend + [section(inner, 40.0, outer, 40.0)]
+}
+
+test "bikes in a queue on a bend don't stand on top of each other" {
+  signal = Signal { stop_line: 7, cycle: 1200, greens: [Green { start: 900, duration: 300 }] }
+  outline = around_bend(each(3.0, 5.0), 2.5)
+  var junction = Junction.new([CyclePath { outline, signals: [signal] }])
+  for _ in 0..20 { _ = junction.add_rider(0, :ordinary, 5.0) }
+  _ = ride_out(edit junction, most_overlap: 0.1)
+  expect junction.path_totals()[0].finished == 20
+}
+
 // Has riders queue in single file at a light, with another path 5 m before the stop line.
 fn junction_with_queue(riders: Size) -> Junction {
   var junction = Junction.new([path_between((34.0, -20.0), (34.0, 20.0), 1), signaled(1.0, 200)])
