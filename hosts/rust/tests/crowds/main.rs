@@ -17,6 +17,7 @@ enum Shape {
     Winding,
     Turning,
     Meeting,
+    Bending,
 }
 
 /// Each path is a quarter turn from the one before, so four of them cross in a ring.
@@ -27,6 +28,9 @@ const ROUNDING: f64 = 0.0005;
 
 /// Outlines may overlap by this much without it being part of a crossing.
 const IGNORED_OVERLAP: f64 = 0.04;
+
+/// Bikes may be drawn this far into each other, around a bend or at a slanted section.
+const MOST_OVERLAP: f64 = 0.1;
 
 fn along(path: usize, x: f64, y: f64) -> f64 {
     x * DIRECTIONS[path].0 + y * DIRECTIONS[path].1
@@ -108,6 +112,53 @@ fn meeting_path(dice: &mut Dice) -> CyclePath {
         path.signals.push(Signal { stop_line: dice.below(4), cycle: 300, greens });
     }
     path
+}
+
+/// A path that bends both ways, down to an inside edge of 1.5 m radius in pieces of 15 degrees. It
+/// has some lights and changes of width, and may have an oncoming path all along its left edge.
+fn bending_paths(dice: &mut Dice) -> Vec<CyclePath> {
+    let oncoming_width = dice.pick(&[0.0, 0.0, 1.5, 2.0]);
+    let mut width = dice.pick(&[1.0, 1.5, 2.0, 2.5, 4.0, 6.0_f64]).max(oncoming_width);
+    let (mut x, mut y, mut heading) = (0.0, 0.0, 0.0_f64);
+    let mut outlines = [vec![], vec![]];
+    // The place is on the left edge.
+    let mut add_section = |x: f64, y: f64, heading: f64, width: f64| {
+        let point = |left: f64| Point { x: x - left * heading.sin(), y: y + left * heading.cos() };
+        outlines[0].push(Section { left: point(0.0), right: point(-width) });
+        outlines[1].insert(0, Section { left: point(0.0), right: point(oncoming_width) });
+    };
+
+    add_section(-20.0, 0.0, 0.0, width);
+    add_section(x, y, heading, width);
+    for _ in 0..3 {
+        // It never heads back west, so it can't cross itself.
+        let side = if heading == 0.0 { dice.pick(&[-1.0, 1.0]) } else { -heading.signum() };
+        let turn = side * dice.pick(&[15.0, 15.0, 7.5_f64]).to_radians();
+        let inside = dice.pick(&[1.5, 1.5, 2.0, 4.0, 12.0, 40.0]);
+        let mut next_width = dice.pick(&[width, width, 1.5, 2.5, 4.0]);
+        let radius = inside + if side > 0.0 { oncoming_width } else { width.max(next_width) };
+        for _ in 0..dice.pick(&[1, 2, 4, 6]) {
+            let chord = 2.0 * radius * (turn.abs() / 2.0).sin();
+            let (sin, cos) = (heading + turn / 2.0).sin_cos();
+            (x, y, heading) = (x + chord * cos, y + chord * sin, heading + turn);
+            width += (next_width - width).clamp(-chord / 3.0, chord / 3.0);
+            add_section(x, y, heading, width);
+        }
+
+        let length = dice.pick(&[0.5, 3.0, 10.0]);
+        next_width = dice.pick(&[width, next_width]);
+        (x, y, width) = (x + length * heading.cos(), y + length * heading.sin(), next_width);
+        add_section(x, y, heading, width);
+    }
+    add_section(x + 10.0 * heading.cos(), y + 10.0 * heading.sin(), heading, width);
+
+    let count = if oncoming_width > 0.0 { 2 } else { 1 };
+    let with_light = |outline: Vec<Section>| {
+        let greens = vec![Green { start: dice.below(300), duration: dice.pick(&[60, 150]) }];
+        let signal = Signal { stop_line: dice.below(outline.len()), cycle: 300, greens };
+        CyclePath { signals: vec![signal], ..CyclePath::with_defaults(outline) }
+    };
+    outlines.into_iter().take(count).map(with_light).collect()
 }
 
 /// Returns how many riders it added.
@@ -236,6 +287,17 @@ impl Observer {
     }
 }
 
+fn draw_paths(shape: Shape, dice: &mut Dice) -> Vec<CyclePath> {
+    let indexes = 0..dice.pick(&[1, 2, 4]);
+    match shape {
+        Shape::Straight => indexes.map(|index| random_path(index, false, dice)).collect(),
+        Shape::Winding => indexes.map(|index| random_path(index, true, dice)).collect(),
+        Shape::Turning => indexes.map(|_| turning_path(dice)).collect(),
+        Shape::Meeting => indexes.map(|_| meeting_path(dice)).collect(),
+        Shape::Bending => bending_paths(dice),
+    }
+}
+
 fn has_riders_outside(junction: &Junction) -> bool {
     junction.path_totals().unwrap().iter().any(|totals| totals.outside > 0)
 }
@@ -243,14 +305,7 @@ fn has_riders_outside(junction: &Junction) -> bool {
 fn run_crowd(seed: u64, shape: Shape) {
     println!("seed {seed}");
     let mut dice = Dice(seed);
-    let paths: Vec<_> = (0..dice.pick(&[1, 2, 4]))
-        .map(|index| match shape {
-            Shape::Straight => random_path(index, false, &mut dice),
-            Shape::Winding => random_path(index, true, &mut dice),
-            Shape::Turning => turning_path(&mut dice),
-            Shape::Meeting => meeting_path(&mut dice),
-        })
-        .collect();
+    let paths = draw_paths(shape, &mut dice);
     let mut junction = Junction::new(&paths, 0).unwrap();
     let mut observer = Observer::default();
     let mut manners = manners::Manners::default();
@@ -263,7 +318,8 @@ fn run_crowd(seed: u64, shape: Shape) {
             match add_party(&mut junction, dice.below(paths.len()), &mut dice) {
                 Ok(count) => added += count,
                 // A path that's just wide enough for a bike is narrower where it runs aslant.
-                Err(stet::Error::Failed(Problem::TooNarrow { .. })) if shape == Shape::Winding => {}
+                Err(stet::Error::Failed(Problem::TooNarrow { .. }))
+                    if matches!(shape, Shape::Winding | Shape::Bending) => {}
                 Err(error) => panic!("{error}"),
             }
         }
@@ -274,7 +330,10 @@ fn run_crowd(seed: u64, shape: Shape) {
         check_no_collisions_between_paths(&paths, &frame);
         tally.check(&paths, &frame);
         if shape == Shape::Meeting {
-            check_overlaps(&frame, f64::INFINITY, IGNORED_OVERLAP + 2.0 * ROUNDING);
+            check_overlaps(&frame, MOST_OVERLAP, IGNORED_OVERLAP + 2.0 * ROUNDING);
+        }
+        if shape == Shape::Bending {
+            check_overlaps(&frame, MOST_OVERLAP, MOST_OVERLAP);
         }
         // These checks take every bike to be parallel to an axis.
         if shape == Shape::Straight {
@@ -316,4 +375,9 @@ fn on_paths_that_turn_and_cross_at_any_angle_everyone_gets_through_unharmed() {
 #[test]
 fn on_paths_that_begin_or_end_at_each_other_everyone_gets_through_unharmed() {
     (0..300).for_each(|seed| run_crowd(seed, Shape::Meeting));
+}
+
+#[test]
+fn on_bends_down_to_the_limit_everyone_gets_through_unharmed() {
+    (0..100).for_each(|seed| run_crowd(seed, Shape::Bending));
 }
