@@ -350,7 +350,7 @@ fn Junction.positions(self) -> List<Position> {
 fn position(rider: Rider, path: Size, course: Course) -> Position {
   claim shows(result, rider, path)
 
-  Pose { middle, heading } = Pose.new(rider.bike, rider.front, rider.right, course)
+  Pose { middle, heading, .. } = Pose.new(rider.bike, rider.front, rider.right, course)
   Position {
     rider: rider.id,
     path,

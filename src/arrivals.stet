@@ -1,5 +1,6 @@
 // Brings riders onto the start of a path.
 
+import ./bend
 import ./companions
 import ./dead_end
 import ./following
@@ -39,8 +40,10 @@ pub fn enter(edit traffic: Traffic, arrival: Rider, stop: Millimeters?) -> Bool 
     placed.intent.keep_clear = dead_end.keep_clear(placed, traffic.riders, traffic.course)
     farthest = dead_end.farthest(placed, traffic.riders, traffic.course)
     if farthest is some(end) and end < placed.front { return false }
+    if not bend.has_room(placed, traffic.riders, traffic.course) { continue }
     if at_safe_speed(placed, traffic.riders, nearer(stop, farthest)) is some(rider) {
-      return traffic.admit(rider)
+      speed = min(rider.speed, bend.speed(rider, traffic.riders, stop, traffic.course))
+      return traffic.admit(Rider { ..rider, speed })
     }
   }
 

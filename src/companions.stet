@@ -51,7 +51,14 @@ pub fn line_with(rider: Rider, mate: Rider, others: [Rider], course: Course) -> 
   }
 
   match formation(rider, mate, course) {
-    :abreast => steering.line_toward(rider, mate.destination().left + elbow_room, others, room)
+    :abreast => {
+      gap = steering.gap_abreast(
+        rider,
+        mate,
+        course.berth(rider.front, rider.front + steering.sight(rider)),
+      )
+      steering.line_toward(rider, mate.destination().left + gap, others, room)
+    }
     :single_file => steering.nearest_line(rider, mate.intent.line, room)
   }
 }

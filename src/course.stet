@@ -2,6 +2,7 @@
 // position, and maps such places back onto the caller's plan.
 
 import vectors { Vec2, vec2 }
+import ./berth { Berth, Berths }
 import ./lean { Lean }
 import ./rider { Bike }
 import ./span { Span }
@@ -32,6 +33,7 @@ pub type Course {
   stations: List<Station>,
   // How far along the path the caller's sections are.
   sections: List<Millimeters>,
+  berths: Berths = Berths.empty(),
 } where stations.size >= 2
 
 fn Point.vector(self) -> Vector { vec2<F64>(@x, @y) }
@@ -66,7 +68,10 @@ pub fn Course.new(outline: [Section]) -> Course fails BadOutline {
     stations.push(Station { left, right, direction: leaving, along, span })
   }
 
-  Course { stations: with_pinch_ends(stations), sections: stations.map(station => station.along) }
+  sections = stations.map(station => station.along)
+  course = Course { stations: with_pinch_ends(stations), sections }
+  berths = Berths.survey(course)
+  Course { ..course, berths }
 }
 
 // Without these, a piece would taper toward a narrow corner over the whole of its length.
@@ -202,6 +207,43 @@ pub fn Course.clearance(self, length: Millimeters) -> Millimeters {
   }
 
   least
+}
+
+// Returns the places where the path turns, or has a section that isn't square to the riders.
+pub fn Course.twists(self) -> List<Millimeters> {
+  var places = List<Millimeters>()
+  for index, station in @stations {
+    across = station.left - station.right
+    directions = [@stations[max(index - 1, 0)].direction, station.direction]
+    if directions.any(direction => direction.dot(across).abs() > 0.001 * across.length()) {
+      places.push(station.along)
+    }
+  }
+
+  places
+}
+
+// Returns the most extra space that two bikes need, anywhere from one distance to another.
+pub fn Course.berth(self, from: Millimeters, to: Millimeters) -> Berth { @berths.between(from, to) }
+
+// Returns how near the corners of the right edge and of the left edge come to a line on the plan,
+// between two distances along the path. They're infinitely far if there are none.
+pub fn Course.corners_beside(
+  self,
+  place: Vector,
+  forward: Vector,
+  from: Millimeters,
+  to: Millimeters,
+) -> (F64, F64) {
+  var right = F64.infinity(), left = F64.infinity()
+  for station in @stations[@piece_at(from)..] {
+    if station.along >= to { break }
+    if station.along <= from { continue }
+    right = min(right, forward.cross(place - station.right))
+    left = min(left, forward.cross(station.left - place))
+  }
+
+  (right, left)
 }
 
 // Returns where a place is on the plan. Beyond its ends, a path goes straight on.

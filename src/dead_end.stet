@@ -2,6 +2,7 @@
 // reverse. The rule is that a rider's line always goes on far enough to pull clear of everyone who
 // is behind them. The foremost rider can then always get out, and after them the next.
 
+import ./berth
 import ./course { Course }
 import ./following
 import ./rider { Rider }
@@ -9,18 +10,32 @@ import ./span { Span }
 import ./steering
 import ./units { Millimeters, nearer }
 
-// How far a rider has to go to pull clear of someone who's level with them.
-pub fn reserve(rider: Rider) -> Millimeters { rider.bike.length + 100 }
+// How far a rider has to go to pull clear of someone who's level with them, if the path is
+// straight.
+fn straight_reserve(rider: Rider) -> Millimeters { rider.bike.length + 100 }
+
+// Returns how far a rider has to get, to be clear of someone whose front wheel is at some place.
+pub fn clear_of(place: Millimeters, rider: Rider, course: Course) -> Millimeters {
+  least = place + straight_reserve(rider)
+  least + course.berth(least, least + course.berth(least, least + berth.longest).behind).behind
+}
+
+// Returns the last place from which a rider can pull clear, before their line ends.
+fn last_place(end: Millimeters, rider: Rider, course: Course) -> Millimeters {
+  end - straight_reserve(rider) - course.berth(end - 500, end).behind
+}
 
 // Returns where the rider's present line runs off the path, if they can see that.
 fn end_of_line(rider: Rider, course: Course) -> Millimeters? {
-  course.end_of(rider.body(), rider.front, rider.front + steering.sight(rider))
+  horizon = rider.front + steering.sight(rider)
+  extra = course.berth(rider.front, horizon + berth.longest).behind
+  course.end_of(rider.body(), rider.front, horizon + extra)
 }
 
 // Returns the line that those behind a rider mustn't pass. A rider who stops with their reserve in
 // hand needs none, and so holds nobody up. They do that in a queue, and while neighbors ride by.
 pub fn keep_clear(rider: Rider, others: [Rider], course: Course) -> Millimeters? {
-  line = (try end_of_line(rider, course)) - reserve(rider)
+  line = last_place(try end_of_line(rider, course), rider, course)
   beside = others.filter(other => other.is_alongside(rider))
   is_stalled = rider.speed == 0 and beside.all(other => other.speed == 0)
   would_wait = if rider.intent.merge is none {
@@ -35,23 +50,25 @@ pub fn keep_clear(rider: Rider, others: [Rider], course: Course) -> Millimeters?
 // Returns how far a rider may go, if the rule limits that.
 pub fn farthest(rider: Rider, others: [Rider], course: Course) -> Millimeters? {
   end = end_of_line(rider, course)
-  last_place = end.map(at => at - reserve(rider))
-  var limit = if rider.intent.keep_clear is none { last_place } else { end }
+  last = end.map(at => last_place(at, rider, course))
+  var limit = if rider.intent.keep_clear is none { last } else { end }
   for other in others {
     if not rider.is_behind(other) { continue }
-    if is_held_by(other, rider) { limit = nearer(limit, other.intent.keep_clear) }
+    if is_held_by(other, rider, course) { limit = nearer(limit, other.intent.keep_clear) }
 
     // Whoever gets ahead of someone has to be able to pull clear of them too.
-    if last_place is some(at) { limit = nearer(limit, max(at, other.front - 1)) }
+    if last is some(at) { limit = nearer(limit, max(at, other.front - 1)) }
   }
 
   limit
 }
 
 // Someone who's leaving a bay only holds back those who could still get in their way.
-fn is_held_by(other: Rider, rider: Rider) -> Bool {
+fn is_held_by(other: Rider, rider: Rider, course: Course) -> Bool {
   line = other.intent.keep_clear else return false
-  other.intent.merge is none or (other.strip().overlaps(rider.strip()) and rider.front <= line)
+  if other.intent.merge is none { return true }
+  gap = course.berth(line, clear_of(line, other, course)).beside(rider.bike, other.bike)
+  rider.front <= line and other.strip().widened(gap).overlaps(rider.strip())
 }
 
 // Returns the part of the width that a rider can shift in, and still stop in time and pull clear of
@@ -60,9 +77,9 @@ pub fn room_to_shift(rider: Rider, others: [Rider], course: Course) -> Span {
   claim result.right <= rider.right and rider.right + rider.bike.width <= result.left
 
   var needed = rider.front + rider.speed + following.braking_distance(rider.speed)
-  if rider.intent.halt is not none { needed += reserve(rider) }
-  for other in others {
-    if other.is_behind(rider) { needed = max(needed, other.front + reserve(rider)) }
+  if rider.intent.halt is not none { needed = clear_of(needed, rider, course) }
+  if others.filter(other => other.is_behind(rider)).max_by(other => other.front) is some(next) {
+    needed = max(needed, clear_of(next.front, rider, course))
   }
 
   course.room(rider.rear(), needed).hull(rider.body())

@@ -98,7 +98,7 @@ fn way_to(exit: Span, rider: Rider) -> Span {
 
 // Whether a rider's line ends within some distance past the reserve that they need.
 fn is_near_end(rider: Rider, distance: Millimeters, course: Course) -> Bool {
-  end = rider.front + dead_end.reserve(rider) + distance
+  end = dead_end.clear_of(rider.front, rider, course) + distance
   course.end_of(rider.body(), rider.front, end) is not none
 }
 
@@ -161,7 +161,7 @@ fn line_toward_exit(rider: Rider, others: [Rider], exit: Span, course: Course) -
     )
   if is_stalled { return goal }
 
-  is_cornered = is_near_end(rider, dead_end.reserve(rider), course)
+  is_cornered = is_near_end(rider, rider.bike.length + 100, course)
     or in_the_way.any(
       other => rider.is_behind(other)
         and other.is_giving_way()

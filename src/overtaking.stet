@@ -127,8 +127,9 @@ fn try_gap(
     return none
   }
 
-  gap = body.widened(elbow_room)
+  berth = course.berth(rider.front, rider.front + rider.cruising * time)
   for other in riders {
+    gap = body.widened(steering.gap_abreast(rider, other, berth))
     if other.id == rider.id or not other.strip().overlaps(gap) { continue }
     if not stays_behind(rider, rider.cruising, other, time)
         and not stays_behind(other, other.speed, rider, time) {
@@ -182,9 +183,10 @@ pub fn begin(rider: Rider, riders: [Rider], stop: Millimeters?, course: Course) 
     left: steering.free_band(rider, in_the_way, room, elbow_room).left,
   }
 
+  berth = course.berth(rider.front, rider.front + rider.cruising * try time_to_pass(rider, leader))
   var lines: List<Millimeters> = [rider.right]
   for other in riders {
-    line = other.strip().left + elbow_room
+    line = other.strip().left + steering.gap_abreast(rider, other, berth)
     if band.contains(rider.body_at(line)) { lines.push_unique(line) }
   }
 

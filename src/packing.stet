@@ -1,5 +1,6 @@
 // Finds a gap in the queue for a rider who has to stop.
 
+import ./berth { Berth }
 import ./course { Course }
 import ./dead_end
 import ./following
@@ -24,19 +25,21 @@ pub fn choose_slot(rider: Rider, others: [Rider], stop: Millimeters?, course: Co
 
   horizon = rider.front + steering.sight(rider)
   limit = min(stop else horizon, horizon)
-  straight_on = farthest_front(rider, rider.destination(), others, limit)
+  berth = course.berth(rider.front, limit)
+  straight_on = farthest_front(rider, rider.destination(), others, limit, berth)
   if straight_on == horizon { return none }
 
   room = course.room(rider.rear(), rider.front)
     .hull(course.room(straight_on - rider.bike.length, straight_on))
   band = steering.free_band(rider, others, room, side_gap).hull(rider.body())
-  exit = course.room(limit - rider.bike.length, limit + way_out(rider))
+  lead = way_out(rider, limit, course)
+  exit = course.room(limit - rider.bike.length, limit + lead)
 
   // The first rider goes right up to the stop. From a bay short of it, they might never get past a
   // green light that's followed closely by a red one.
   is_first = not others.any(other => rider.is_behind(other) and other.front <= limit)
-  slots = lines_to_try(rider, others, band, exit)
-    .filter_map(line => slot_on(rider, line, others, limit, course))
+  slots = lines_to_try(rider, others, band, exit, berth)
+    .filter_map(line => slot_on(rider, line, others, limit, lead, berth, course))
     .filter(slot => not is_first or slot.front == limit)
 
   approach = course.room(rider.front - approach_length, rider.front)
@@ -47,10 +50,18 @@ pub fn choose_slot(rider: Rider, others: [Rider], stop: Millimeters?, course: Co
 
 // How far the line of a slot has to go on. With no slack, a rider who set off from it would be
 // using their reserve at once, and the whole row would have to wait for them.
-fn way_out(rider: Rider) -> Millimeters { dead_end.reserve(rider) + 100 }
+fn way_out(rider: Rider, limit: Millimeters, course: Course) -> Millimeters {
+  dead_end.clear_of(limit, rider, course) - limit + 100
+}
 
 // The lines that waste no width: hard against another rider, or an edge of the band or of the exit.
-fn lines_to_try(rider: Rider, others: [Rider], band: Span, exit: Span) -> List<Millimeters> {
+fn lines_to_try(
+  rider: Rider,
+  others: [Rider],
+  band: Span,
+  exit: Span,
+  berth: Berth,
+) -> List<Millimeters> {
   width = rider.bike.width
   var lines: List<Millimeters> = [
     rider.right,
@@ -60,7 +71,7 @@ fn lines_to_try(rider: Rider, others: [Rider], band: Span, exit: Span) -> List<M
     exit.left - width,
   ]
   for other in others {
-    taken = other.destination().widened(side_gap)
+    taken = other.destination().widened(side_gap + berth.beside(rider.bike, other.bike))
     lines.extend([taken.left, taken.right - width])
   }
 
@@ -71,10 +82,17 @@ fn lines_to_try(rider: Rider, others: [Rider], band: Span, exit: Span) -> List<M
 }
 
 // Returns how far a rider could get within a span, once those ahead have stopped.
-fn farthest_front(rider: Rider, span: Span, others: [Rider], limit: Millimeters) -> Millimeters {
+fn farthest_front(
+  rider: Rider,
+  span: Span,
+  others: [Rider],
+  limit: Millimeters,
+  berth: Berth,
+) -> Millimeters {
   var front = limit
   for other in others {
-    if not rider.is_behind(other) or not other.destination().overlaps(span) { continue }
+    taken = other.destination().widened(berth.beside(rider.bike, other.bike))
+    if not rider.is_behind(other) or not taken.overlaps(span) { continue }
 
     if other.intent.halt is none and other.is_rolling() { continue }
     front =
@@ -90,20 +108,21 @@ fn slot_on(
   line: Millimeters,
   others: [Rider],
   limit: Millimeters,
+  lead: Millimeters,
+  berth: Berth,
   course: Course,
 ) -> Slot? {
   body = rider.body_at(line)
-  lead = way_out(rider)
 
   // For a bay that's still ahead, they ride on, and turn in behind anyone who's in the way.
   is_bay_ahead = not course.room(rider.rear(), rider.front).contains(body)
   turn = if is_bay_ahead {
-    farthest_front(rider, body.hull(rider.body()), others, limit)
+    farthest_front(rider, body.hull(rider.body()), others, limit, berth)
   } else {
     rider.front
   }
 
-  needed = farthest_front(rider, body, others, limit) + lead
+  needed = farthest_front(rider, body, others, limit, berth) + lead
   front = (course.end_of(body, turn, needed) else needed) - lead
 
   turned = min(turn, front)

@@ -12,8 +12,8 @@ const most_overhang = 1500
 // A corner that's over a line by no more than these meters is taken to be on it.
 const slack = 0.005
 
-// The heading is in radians, counterclockwise from east.
-pub data Pose { middle: Vector, heading: F64 }
+// The heading is in radians, counterclockwise from east, and `forward` is a meter that way.
+pub data Pose { bike: Bike, middle: Vector, heading: F64, forward: Vector }
 
 table End | sign: Int {
   front   | 1
@@ -21,9 +21,61 @@ table End | sign: Int {
 }
 
 pub fn Pose.new(bike: Bike, front: Millimeters, right: Millimeters, course: Course) -> Pose {
-  sideways = right + bike.width / 2
-  (ahead, behind) = (course.locate(front, sideways), course.locate(front - bike.length, sideways))
-  Pose { middle: ahead.mix(behind, 0.5), heading: (ahead.y - behind.y).atan2(ahead.x - behind.x) }
+  (rear, sideways) = (front - bike.length, right + bike.width / 2)
+  (ahead, behind) = (course.locate(front, sideways), course.locate(rear, sideways))
+  heading = (ahead.y - behind.y).atan2(ahead.x - behind.x)
+  var pose = Pose {
+    bike,
+    middle: ahead.mix(behind, 0.5),
+    heading,
+    forward: vec2(heading.cos(), heading.sin()),
+  }
+
+  // With both wheels on its line, a bike would cut the inside of a bend, where there may be another
+  // path. So it goes wider, or if there's no room for that, sticks out equally on both sides.
+  (to_right, to_left) = course.corners_beside(pose.middle, pose.forward, rear, front)
+  cut = to_meters(bike.width) / 2.0 - min(to_right, to_left) - slack
+  if cut > 0.0 {
+    room = course.room(rear, front)
+    (side, spare) = if to_right < to_left {
+      (1.0, room.left - right - bike.width)
+    } else {
+      (-1.0, right - room.right)
+    }
+
+    pose.middle += pose.leftward() * (side * min(cut, (cut + to_meters(max(spare, 0))) / 2.0))
+  }
+
+  pose
+}
+
+fn Pose.leftward(self) -> Vector { vec2(-@forward.y, @forward.x) }
+
+// Returns how many meters two bikes have in common, along a direction.
+fn Pose.depth_along(self, other: Pose, direction: Vector) -> F64 {
+  @reach(direction) + other.reach(direction) - (other.middle - @middle).dot(direction)
+}
+
+fn Pose.reach(self, direction: Vector) -> F64 {
+  lengthwise = to_meters(@bike.length) * @forward.dot(direction).abs()
+  (lengthwise + to_meters(@bike.width) * @forward.cross(direction).abs()) / 2.0
+}
+
+// Returns how many meters a bike would have to go back, to be wholly behind one that's ahead.
+pub fn Pose.depth_behind(self, ahead: Pose) -> F64 {
+  apart = (ahead.middle - @middle).length()
+  if apart > to_meters(2 * most_overhang) { return 0.0 }
+  @depth_along(ahead, (@forward + ahead.forward).normalize() else @forward)
+}
+
+// Returns how many meters a bike would have to go sideways, to be wholly beside another.
+pub fn Pose.depth_beside(self, other: Pose) -> F64 {
+  var least = F64.infinity()
+  for side in [@leftward(), other.leftward()] {
+    least = min(least, min(@depth_along(other, side), @depth_along(other, -side)))
+  }
+
+  least
 }
 
 // Returns how far a front wheel can go with all of the bike short of a line.
@@ -59,7 +111,7 @@ fn could_be_over(end: End, wheel: Millimeters, line: Millimeters, course: Course
     front = if end is :front { wheel } else { wheel + bike.length }
     room = course.room(front - bike.length, front)
     room.width() >= bike.width and [room.right, room.left - bike.width].any(right => {
-      corners = Pose.new(bike, front, right, course).corners(bike, end)
+      corners = Pose.new(bike, front, right, course).corners(end)
       corners.any(
         corner => F64(end.sign) * (corner - origin).cross(across) > slack * across.length()
       )
@@ -67,9 +119,8 @@ fn could_be_over(end: End, wheel: Millimeters, line: Millimeters, course: Course
   })
 }
 
-fn Pose.corners(self, bike: Bike, end: End) -> [Vector; 2] {
-  forward = vec2<F64>(@heading.cos(), @heading.sin())
-  tip = @middle + forward * (to_meters(end.sign * bike.length) / 2.0)
-  aside = vec2(-forward.y, forward.x) * (to_meters(bike.width) / 2.0)
+fn Pose.corners(self, end: End) -> [Vector; 2] {
+  tip = @middle + @forward * (to_meters(end.sign * @bike.length) / 2.0)
+  aside = @leftward() * (to_meters(@bike.width) / 2.0)
   [tip + aside, tip - aside]
 }

@@ -1,5 +1,6 @@
 // Puts the habits of riders together, to choose each one's line and speed.
 
+import ./bend
 import ./companions
 import ./course { Course }
 import ./dead_end
@@ -168,6 +169,7 @@ fn choose_speed(rider: Rider, others: [Rider], stop: Millimeters?, course: Cours
   braking_for = if is_let_in { farthest.map(end => 2 * end - rider.front) } else { farthest }
   var limit = following.speed_before(rider, nearer(braking_for, rider.intent.halt else stop))
   limit = min(limit, following.speed_in_traffic(rider, others))
+  limit = min(limit, bend.speed(rider, others, rider.intent.halt else stop, course))
   limit = min(limit, overtaking.speed_without_passing(rider, others))
   if others.first_where(other => rider.is_with(other)) is some(mate) {
     limit = min(limit, companions.pace_with(rider, mate, others, course))

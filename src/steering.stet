@@ -1,5 +1,6 @@
 // Where a rider can go sideways. A line is a sideways position for the right side of a bike.
 
+import ./berth { Berth }
 import ./course { Course }
 import ./following
 import ./rider { Bike, Rider }
@@ -18,6 +19,11 @@ const least_sight = 500
 
 pub fn can_get_through(bike: Bike, course: Course) -> Bool {
   course.clearance(bike.length + least_sight) >= bike.width
+}
+
+// Returns the space that two riders leave between them, to ride side by side.
+pub fn gap_abreast(a: Rider, b: Rider, berth: Berth) -> Millimeters {
+  max(elbow_room, berth.beside(a.bike, b.bike))
 }
 
 // Returns how far ahead a rider looks for a narrowing. Even from a standstill, that leaves the

@@ -2,6 +2,7 @@
 // moves them, and it cuts short any move that would hit a bike or an edge, or have companions ride
 // abreast in a narrowing.
 
+import ./bend
 import ./companions
 import ./course { Course }
 import ./rider { Intent, Rider, fastest_walk }
@@ -61,7 +62,7 @@ pub fn Traffic.admit(edit self, rider: Rider) -> Bool {
   claim @riders == if result { old @riders + [rider] } else { old @riders }
 
   if not is_on_path(rider, @course) or @riders.any(other => collide(rider, other)) { return false }
-  if @is_squeezed(rider) { return false }
+  if @is_squeezed(rider) or not bend.has_room(rider, @riders, @course) { return false }
   @riders.push(rider)
   true
 }
@@ -82,7 +83,8 @@ pub fn Traffic.shift(edit self, index: Size, right: Millimeters) {
     or @riders == (old @riders).with_item_at(index, Rider { ..(old @riders)[index], right })
 
   shifted = Rider { ..@riders[index], right }
-  if not is_on_path(shifted, @course) { return }
+  if right == @riders[index].right or not is_on_path(shifted, @course) { return }
+  if not bend.can_shift(@riders[index], right, @riders, @course) { return }
   for at, other in @riders {
     if at != index and collide(shifted, other) { return }
   }
@@ -143,6 +145,10 @@ fn Traffic.roll(edit self, index: Size, wanted: Speed) {
 
   rider = @riders[index]
   var speed = wanted
+  if bend.farthest(rider, @riders, speed, @course) is some(end) {
+    speed = (end - rider.front).clamp(0, speed)
+  }
+
   for at, other in @riders {
     invariant every seen in @riders[..at] {
       if seen.rear() >= rider.front and seen.body().overlaps(rider.body()) {
