@@ -18,6 +18,7 @@ pub fn enter(edit traffic: Traffic, arrival: Rider, stop: Millimeters?) -> Bool 
     traffic.riders.last() is some(rider)
       and traffic.riders == before + [rider]
       and rider.id == arrival.id
+      and rider.bike == arrival.bike
       and rider.front == 0
       and rider.intent.pass is none
   } else {

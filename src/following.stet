@@ -71,7 +71,13 @@ pub fn speed_in_traffic(rider: Rider, others: [Rider]) -> Speed {
   var speed: Int = rider.cruising
   for other in others {
     if not rider.is_behind(other) or not rider.strip().overlaps(other.strip()) { continue }
-    if rider.strip().overlaps(other.body()) or other.is_rolling() or not is_in_the_way {
+
+    // So does one who's already too far on for a neighbor to pull clear of them.
+    goes_first = is_in_the_way
+      or (other.intent.merge is not none
+        and other.intent.keep_clear is some(line)
+        and rider.front > line)
+    if rider.strip().overlaps(other.body()) or other.is_rolling() or not goes_first {
       speed = min(speed, speed_behind(rider, other))
     }
   }

@@ -381,3 +381,9 @@ fn on_paths_that_begin_or_end_at_each_other_everyone_gets_through_unharmed() {
 fn on_bends_down_to_the_limit_everyone_gets_through_unharmed() {
     (0..100).for_each(|seed| run_crowd(seed, Shape::Bending));
 }
+
+#[test]
+fn nobody_is_wedged_in_by_a_rider_who_got_alongside_them_as_they_merged() {
+    run_crowd(247, Shape::Straight);
+    run_crowd(298, Shape::Winding);
+}
