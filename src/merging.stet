@@ -19,6 +19,15 @@ const slight_overlap = 1000
 // This much of a bay ahead is enough to merge in on the move.
 const run_up = 6000
 
+// A crowd stays close until it's doing 4 m/s. If it opened up sooner, that would slow those behind.
+const under_way = 400
+
+// Someone who's slower than this is still in the queue for their line.
+const slow = 250
+
+// The width that one file of riders takes up.
+const file = Bike.ordinary.width + side_gap
+
 // How far ahead someone can be, and still be the reason that a rider isn't moving.
 const near_ahead = 5000
 
@@ -26,7 +35,7 @@ const near_ahead = 5000
 pub fn choose_line(rider: Rider, others: [Rider], stop: Millimeters?, course: Course) -> Intent? {
   claim result?.pass is none
 
-  if rider.is_rolling() and rider.intent.merge is none { return none }
+  if rider.intent.merge is none and not is_setting_off(rider, others) { return none }
 
   // They look as far as they would at speed, or they would only creep up to the end of the bay.
   horizon = rider.front + sight_at_speed(rider)
@@ -37,7 +46,7 @@ pub fn choose_line(rider: Rider, others: [Rider], stop: Millimeters?, course: Co
     and not exit.contains(course.room(rider.front, rider.front + run_up))
   if exit.contains(rider.body()) {
     is_over = others.all(other => other.intent.merge is none or exit.contains(other.body()))
-    if is_over and rider.is_rolling() { return none }
+    if is_over and rider.speed >= min(under_way, rider.cruising) { return none }
     return Intent { line: quickest_line(rider, others, exit), merge: :in_line, has_run_up }
   }
 
@@ -54,7 +63,15 @@ pub fn choose_line(rider: Rider, others: [Rider], stop: Millimeters?, course: Co
   Intent { line, merge: if line == goal { :going } else { :waiting } }
 }
 
-fn sight_at_speed(rider: Rider) -> Millimeters {
+// A rider who has only slowed, to drop in behind someone, isn't part of a queue.
+fn is_setting_off(rider: Rider, others: [Rider]) -> Bool {
+  if rider.is_rolling() { return false }
+  rider.speed == 0
+    or rider.intent.halt is not none
+    or others.any(other => other.intent.merge is not none)
+}
+
+pub fn sight_at_speed(rider: Rider) -> Millimeters {
   steering.sight(Rider { ..rider, speed: rider.cruising })
 }
 
@@ -63,11 +80,13 @@ fn sight_at_speed(rider: Rider) -> Millimeters {
 fn quickest_line(rider: Rider, others: [Rider], exit: Span) -> Millimeters {
   width = rider.bike.width
   queued = others
-    .filter(other => rider.is_behind(other) and not other.is_rolling())
+    .filter(
+      other => rider.is_behind(other) and other.intent.merge is not none and other.speed < slow
+    )
     .map(other => other.strip())
 
   band = steering.free_band(rider, others, exit, side_gap).hull(rider.body())
-  var lines: List<Millimeters> = [rider.right, band.right, band.left - width]
+  var lines = files(rider, exit) + [rider.right, band.right, band.left - width]
   for strip in queued {
     lines.extend([strip.left + side_gap, strip.right - side_gap - width])
   }
@@ -85,8 +104,22 @@ fn quickest_line(rider: Rider, others: [Rider], exit: Span) -> Millimeters {
   best else panic("the rider's own line is one of them")
 }
 
+// Returns the lines that leave room for whole files, on one side or the other.
+pub fn files(rider: Rider, exit: Span) -> List<Millimeters> {
+  var lines = List<Millimeters>()
+  for index in 0..exit.width() / file {
+    lines.extend([exit.right + index * file, exit.left - rider.bike.width - index * file])
+  }
+
+  lines
+}
+
+// Whether a bike would leave room for fewer files than it could.
+pub fn is_astride(body: Span, exit: Span) -> Bool {
+  exit.contains(body) and files_beside(body, exit) < (exit.width() - body.width()) / file
+}
+
 fn files_beside(body: Span, exit: Span) -> Int {
-  file = Bike.ordinary.width + side_gap
   (body.right - exit.right) / file + (exit.left - body.left) / file
 }
 

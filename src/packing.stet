@@ -4,6 +4,7 @@ import ./berth { Berth }
 import ./course { Course }
 import ./dead_end
 import ./following
+import ./merging
 import ./rider { Intent, Rider }
 import ./span { Span }
 import ./steering { side_gap }
@@ -38,13 +39,15 @@ pub fn choose_slot(rider: Rider, others: [Rider], stop: Millimeters?, course: Co
   // The first rider goes right up to the stop. From a bay short of it, they might never get past a
   // green light that's followed closely by a red one.
   is_first = not others.any(other => rider.is_behind(other) and other.front <= limit)
-  slots = lines_to_try(rider, others, band, exit, berth)
+  beyond = course.room(limit, limit + merging.sight_at_speed(rider))
+  narrowing = if beyond.contains(room) { none } else { some(beyond) }
+  slots = lines_to_try(rider, others, band, exit, narrowing, berth)
     .filter_map(line => slot_on(rider, line, others, limit, lead, berth, course))
     .filter(slot => not is_first or slot.front == limit)
 
   approach = course.room(rider.front - approach_length, rider.front)
   mate = others.first_where(other => rider.is_with(other))
-  best = try slots.max_by(slot => merit(rider, slot, approach, mate))
+  best = try slots.max_by(slot => merit(rider, slot, approach, narrowing, mate))
   Intent { line: best.line, halt: best.front }
 }
 
@@ -54,12 +57,14 @@ fn way_out(rider: Rider, limit: Millimeters, course: Course) -> Millimeters {
   dead_end.clear_of(limit, rider, course) - limit + 100
 }
 
-// The lines that waste no width: hard against another rider, or an edge of the band or of the exit.
+// The lines that waste no width: hard against another rider, or an edge of the band or of the exit,
+// or in line with a file of a narrowing ahead.
 fn lines_to_try(
   rider: Rider,
   others: [Rider],
   band: Span,
   exit: Span,
+  narrowing: Span?,
   berth: Berth,
 ) -> List<Millimeters> {
   width = rider.bike.width
@@ -75,6 +80,7 @@ fn lines_to_try(
     lines.extend([taken.left, taken.right - width])
   }
 
+  if narrowing is some(way) { lines.append(merging.files(rider, way)) }
   lines.retain(line => band.contains(rider.body_at(line)))
   lines.sort()
   lines.dedup()
@@ -136,11 +142,13 @@ fn slot_on(
 
 // Riders want to be far forward, but give up a row to be beside a companion. Where that makes
 // little difference, they fill the area from the sides, which leaves the way in open for others.
-fn merit(rider: Rider, slot: Slot, approach: Span, mate: Rider?) -> Int {
+// They'd rather not stand astride two files of a narrowing ahead.
+fn merit(rider: Rider, slot: Slot, approach: Span, narrowing: Span?, mate: Rider?) -> Int {
   company = if mate is some(other) and is_beside(rider, slot, other) { 3000 } else { 0 }
   aside = (rider.body_at(slot.line).middle() - approach.middle()).abs()
   effort = (slot.line - rider.right).abs()
-  8 * (slot.front + company) + 2 * aside - effort
+  is_astride = narrowing is some(way) and merging.is_astride(rider.body_at(slot.line), way)
+  8 * (slot.front + company - if is_astride { 500 } else { 0 }) + 2 * aside - effort
 }
 
 fn is_beside(rider: Rider, slot: Slot, other: Rider) -> Bool {
