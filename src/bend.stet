@@ -69,7 +69,7 @@ pub fn can_shift(rider: Rider, right: Millimeters, others: [Rider], course: Cour
   })
 }
 
-fn is_near_bend(rider: Rider, course: Course) -> Bool {
+pub fn is_near_bend(rider: Rider, course: Course) -> Bool {
   sight = steering.sight(rider)
   course.berth(rider.front - sight, rider.front + sight + longest) != (Berth {})
 }

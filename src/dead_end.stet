@@ -2,6 +2,7 @@
 // reverse. The rule is that a rider's line always goes on far enough to pull clear of everyone who
 // is behind them. The foremost rider can then always get out, and after them the next.
 
+import ./bend
 import ./berth
 import ./course { Course }
 import ./following
@@ -38,8 +39,14 @@ pub fn keep_clear(rider: Rider, others: [Rider], course: Course) -> Millimeters?
   line = last_place(try end_of_line(rider, course), rider, course)
   beside = others.filter(other => other.is_alongside(rider))
   is_stalled = rider.speed == 0 and beside.all(other => other.speed == 0)
+
+  // On a bend, a neighbor's berth can keep a rider from their place in the queue until they pull
+  // clear.
+  is_kept_from_line =
+    is_stalled and rider.right != rider.intent.line and bend.is_near_bend(rider, course)
   would_wait = if rider.intent.merge is none {
-    rider.intent.halt is not none or not (beside.is_empty() or is_stalled)
+    (rider.intent.halt is not none and not is_kept_from_line)
+      or not (beside.is_empty() or is_stalled)
   } else {
     rider.is_giving_way()
   }

@@ -387,3 +387,8 @@ fn nobody_is_wedged_in_by_a_rider_who_got_alongside_them_as_they_merged() {
     run_crowd(247, Shape::Straight);
     run_crowd(298, Shape::Winding);
 }
+
+#[test]
+fn the_first_in_a_queue_gets_to_the_line_though_a_neighbor_on_a_bend_is_in_the_way() {
+    run_crowd(816, Shape::Winding);
+}
