@@ -9,6 +9,9 @@ import ./rider { Rider }
 import ./steering
 import ./units { Millimeters, Speed, nearer }
 
+// How far a rider who's beside another has to go to be ahead of them.
+pub const passing = 3000
+
 // Returns how far a front wheel can go, on some line, with all of the bike behind another's.
 fn place_behind(other: Rider, rider: Rider, course: Course) -> Millimeters {
   most = course.berth(other.front, other.front).behind
@@ -55,11 +58,12 @@ pub fn has_room(rider: Rider, others: [Rider], course: Course) -> Bool {
   not is_near_bend(rider, course) or not others.any(other => would_crowd(rider, other, 0, course))
 }
 
-// Whether a rider can move to a line, without being too near a neighbor before either could stop.
+// Whether a rider can move to a line, without being too near a neighbor before either could stop,
+// or get ahead.
 pub fn can_shift(rider: Rider, right: Millimeters, others: [Rider], course: Course) -> Bool {
   shifted = Rider { ..rider, right }
   not is_near_bend(rider, course) or not others.any(other => {
-    distance = following.braking_distance(max(rider.speed, other.speed))
+    distance = max(following.braking_distance(max(rider.speed, other.speed)), passing)
     would_crowd(
       shifted,
       other,

@@ -70,15 +70,13 @@ pub fn farthest(rider: Rider, others: [Rider], course: Course) -> Millimeters? {
   limit
 }
 
-// Someone who's leaving a bay only holds back those who could still get in their way. On a bend,
-// that may be anyone.
+// Someone who's leaving a bay only holds back those who could still get in their way.
 fn is_held_by(other: Rider, rider: Rider, course: Course) -> Bool {
   line = other.intent.keep_clear else return false
-  on_bend =
-    course.berth(line, clear_of(other.front, other, course) + other.bike.length).beside_long > 0
-  other.intent.merge is none
-    or on_bend
-    or (rider.front <= line and other.strip().overlaps(rider.strip()))
+  if other.intent.merge is none { return true }
+  needed = course.berth(line, clear_of(other.front, other, course) + bend.passing)
+  way = other.strip().widened(needed.beside(rider.bike, other.bike))
+  rider.front <= line and way.overlaps(rider.strip())
 }
 
 // Returns the part of the width that a rider can shift in, and still stop in time and pull clear of

@@ -35,17 +35,15 @@ pub fn Pose.new(bike: Bike, front: Millimeters, right: Millimeters, course: Cour
   // path. So it goes wider, or if there's no room for that, sticks out equally on both sides.
   (to_right, to_left) = course.corners_beside(pose.middle, pose.forward, rear, front)
   cut = to_meters(bike.width) / 2.0 - min(to_right, to_left) - slack
-  if cut > 0.0 {
-    room = course.room(rear, front)
-    (side, spare) = if to_right < to_left {
-      (1.0, room.left - right - bike.width)
-    } else {
-      (-1.0, right - room.right)
-    }
+  if cut <= 0.0 { return pose }
 
-    pose.middle += pose.leftward() * (side * min(cut, (cut + to_meters(max(spare, 0))) / 2.0))
-  }
+  // A bike that's only being tried in a place may be off the paving, and is then left there.
+  room = course.room(rear, front)
+  (on_right, on_left) = (right - room.right, room.left - right - bike.width)
+  if min(on_right, on_left) < 0 { return pose }
 
+  (side, spare) = if to_right < to_left { (1.0, on_left) } else { (-1.0, on_right) }
+  pose.middle += pose.leftward() * (side * min(cut, (cut + to_meters(spare)) / 2.0))
   pose
 }
 
