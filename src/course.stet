@@ -112,17 +112,49 @@ fn travel_directions(outline: [Section]) -> List<Vector> fails BadOutline {
     leans.push(found)
   }
 
-  List.filled_by(squares.size, index => {
+  directions = List.filled_by(squares.size, index => {
     angle = lean.followed(leans, index)
     squares[index].rotate(vec2(angle.cos(), angle.sin()))
   })
+
+  straight_through_flares(directions, outline)
+}
+
+// Where a straight path only widens or narrows, riders keep their direction, however the sections
+// there are slanted.
+fn straight_through_flares(take directions: List<Vector>, outline: [Section]) -> List<Vector> {
+  var before: Size? = none
+  for index in 0..directions.size {
+    (left, right) = edges(outline[index], outline[index + 1])
+    if angle_from(left, right).abs() > 0.01 { continue }
+
+    direction = directions[index]
+    if before is some(start) and angle_from(directions[start], direction).abs() < 0.001 {
+      for flare in start + 1..index {
+        (flare_left, flare_right) = edges(outline[flare], outline[flare + 1])
+        is_between = direction.cross(flare_left) * direction.cross(flare_right) <= 1e-6
+        across = [outline[flare].across(), outline[flare + 1].across()]
+        leads_on = direction.dot(flare_left + flare_right) > 0.01
+          and across.all(line => direction.cross(line) > 0.0)
+        if is_between and leads_on { directions[flare] = direction }
+      }
+    }
+
+    before = index
+  }
+
+  directions
+}
+
+// Returns the left edge and the right edge from one section to the next.
+fn edges(from: Section, to: Section) -> (Vector, Vector) {
+  (to.left.vector() - from.left.vector(), to.right.vector() - from.right.vector())
 }
 
 // Returns the direction that's square to two sections and how the edges lean from it, or none if
 // they don't lead forward.
 fn square_and_lean(from: Section, to: Section) -> (Vector, Lean)? {
-  left = to.left.vector() - from.left.vector()
-  right = to.right.vector() - from.right.vector()
+  (left, right) = edges(from, to)
   for edge in [left, right] {
     if edge.cross(from.across()) <= 0.0 or edge.cross(to.across()) <= 0.0 { return none }
   }

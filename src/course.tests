@@ -61,6 +61,14 @@ test "a path that jogs sideways and then flares at once is accepted" {
   expect is_near(course.locate(end + 1000, 0) - course.locate(end, 0), 1.0, 0.0)
 }
 
+test "a bay whose sections are all slanted doesn't turn the riders, or narrow the path" {
+  slope = each(0.5, -1.0)
+  rows = [(0.0, 1.0), (20.0, 1.0), (23.0, 3.0), (30.0, 3.0), (33.0, 1.0), (50.0, 1.0)]
+  course =
+    Course.new(rows.map(((x, half)) => section(x + slope * half, half, x - slope * half, -half)))
+  expect course.length() == 50_000 and course.clearance(3000) == 2000
+}
+
 test "riders follow a slanted stretch, however finely it's drawn" {
   pieces = each(1, 5, 500)
   slant = List.filled_by(pieces + 1, index => {

@@ -6,19 +6,44 @@ use dice::Dice;
 use std::thread;
 use stet_junction::*;
 
-/// A path that runs east. Each row has an x, and the y of the right edge and of the left edge.
-fn eastward(rows: &[(f64, f64, f64)]) -> Vec<Section> {
-    let section = |&(x, right, left): &(f64, f64, f64)| Section {
-        left: Point { x, y: left },
-        right: Point { x, y: right },
-    };
-    rows.iter().map(section).collect()
+/// How a path that runs east is put on the plan.
+#[derive(Clone, Copy, Debug)]
+enum Plan {
+    Straight,
+    /// Every section leans by this many meters for each one across.
+    Slanted(f64),
+    /// The path turns left from x = -7 to x = 3, with its middle at this radius.
+    Bent(f64),
+}
+
+impl Plan {
+    fn point(self, x: f64, y: f64) -> Point {
+        match self {
+            Plan::Slanted(slope) => Point { x: x + slope * y, y },
+            Plan::Bent(radius) if x > -7.0 => {
+                let (sin, cos) = ((x.min(3.0) + 7.0) / radius).sin_cos();
+                let (arm, beyond) = (radius - y, (x - 3.0).max(0.0));
+                Point { x: -7.0 + arm * sin + beyond * cos, y: radius - arm * cos + beyond * sin }
+            }
+            _ => Point { x, y },
+        }
+    }
+
+    /// Each row has an x, and the y of the right edge and of the left edge.
+    fn outline(self, rows: &[(f64, f64, f64)]) -> Vec<Section> {
+        let section = |&(x, right, left): &(f64, f64, f64)| Section {
+            left: self.point(x, left),
+            right: self.point(x, right),
+        };
+        rows.iter().map(section).collect()
+    }
 }
 
 /// A path that begins at `start`, and has a stop line at x = 0. The bay reaches back from there for
 /// its length, and is gone at `end`.
 #[derive(Clone, Copy, Debug)]
 struct Layout {
+    plan: Plan,
     path_width: f64,
     bay_width: f64,
     /// How much of the extra width is on the left, from 0 to 1.
@@ -36,7 +61,7 @@ impl Layout {
         let (half, extra) = (self.path_width / 2.0, self.bay_width - self.path_width);
         let narrow = |x| (x, -half, half);
         let wide = |x| (x, -half - extra * (1.0 - self.leftward), half + extra * self.leftward);
-        let outline = eastward(&[
+        let outline = self.plan.outline(&[
             narrow(self.start),
             narrow(-self.length - 0.5),
             wide(-self.length),
@@ -63,6 +88,7 @@ impl Layout {
 }
 
 const ABRUPT_BAY: Layout = Layout {
+    plan: Plan::Straight,
     path_width: 2.0,
     bay_width: 6.0,
     leftward: 0.5,
@@ -79,6 +105,13 @@ fn a_bay_that_ends_just_after_the_line_costs_at_most_a_fifth_of_the_riders() {
 }
 
 #[test]
+fn so_does_one_with_a_slanted_line_or_on_a_bend() {
+    for plan in [Plan::Slanted(0.5), Plan::Slanted(-0.3), Plan::Bent(30.0)] {
+        Layout { plan, start: -30.0, end: 3.0, ..ABRUPT_BAY }.check_cost(1);
+    }
+}
+
+#[test]
 fn no_bay_of_up_to_six_meters_costs_more_than_a_fifth_of_the_riders() {
     let mixes = [
         ABRUPT_BAY.mix,
@@ -89,6 +122,7 @@ fn no_bay_of_up_to_six_meters_costs_more_than_a_fifth_of_the_riders() {
         let mut dice = Dice(seed);
         let path_width = dice.pick(&[1.0, 1.2, 1.5, 2.0, 2.0, 2.3, 2.5, 3.0, 4.0]);
         let layout = Layout {
+            plan: Plan::Straight,
             path_width,
             bay_width: dice.pick(&[path_width + 0.5, path_width + 1.0, 5.0, 6.0, 6.0]),
             leftward: dice.pick(&[0.0, 0.5, 0.5, 1.0]),
