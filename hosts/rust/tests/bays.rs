@@ -3,7 +3,7 @@
 mod dice;
 
 use dice::Dice;
-use std::thread;
+use std::{ops::Range, thread};
 use stet_junction::*;
 
 /// How a path that runs east is put on the plan.
@@ -111,8 +111,7 @@ fn so_does_one_with_a_slanted_line_or_on_a_bend() {
     }
 }
 
-#[test]
-fn no_bay_of_up_to_six_meters_costs_more_than_a_fifth_of_the_riders() {
+fn check_drawn_bays(seeds: Range<u64>) {
     let mixes = [
         ABRUPT_BAY.mix,
         Mix { ordinary: 3000.0, electric: 0.0, cargo: 0.0, in_pairs: 0.0 },
@@ -134,7 +133,18 @@ fn no_bay_of_up_to_six_meters_costs_more_than_a_fifth_of_the_riders() {
         };
         layout.check_cost(seed as i64);
     };
-    thread::scope(|scope| (0..24).for_each(|seed| _ = scope.spawn(move || check(seed))));
+    thread::scope(|scope| seeds.for_each(|seed| _ = scope.spawn(move || check(seed))));
+}
+
+#[test]
+fn no_bay_of_up_to_six_meters_costs_more_than_a_fifth_of_the_riders() {
+    check_drawn_bays(0..5);
+}
+
+#[test]
+#[ignore = "slow/hosts.sh runs this"]
+fn nor_do_many_more() {
+    check_drawn_bays(5..48);
 }
 
 #[test]

@@ -379,7 +379,13 @@ fn on_paths_that_begin_or_end_at_each_other_everyone_gets_through_unharmed() {
 
 #[test]
 fn on_bends_down_to_the_limit_everyone_gets_through_unharmed() {
-    (0..100).for_each(|seed| run_crowd(seed, Shape::Bending));
+    (0..30).for_each(|seed| run_crowd(seed, Shape::Bending));
+}
+
+#[test]
+#[ignore = "slow/hosts.sh runs this"]
+fn on_many_more_bends_too() {
+    (30..200).for_each(|seed| run_crowd(seed, Shape::Bending));
 }
 
 #[test]

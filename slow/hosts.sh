@@ -1,0 +1,6 @@
+#!/bin/sh
+set -e
+
+# Runs the Rust caller's longer searches, which take some minutes. Start it from the project's top.
+stet build --lib rust junction.stet -o dist/rust
+cargo test --offline --quiet --manifest-path hosts/rust/Cargo.toml -- --ignored
