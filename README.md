@@ -12,10 +12,10 @@ It sends the same rush hour through waiting areas of five widths, each between a
 
     width  riders  missed greens  track blocked
     2.0 m     804           3252         2176 s
-    3.0 m     804            361         1112 s
-    4.0 m     804             91          274 s
-    5.0 m     804             36           42 s
-    6.0 m     804             36           36 s
+    3.0 m     804            188          689 s
+    4.0 m     804            123          284 s
+    5.0 m     804             38           59 s
+    6.0 m     804             40           59 s
 
 Given a width and a time in seconds, it draws that moment:
 
@@ -59,17 +59,22 @@ junction.stet has these calls, and src/riding.stet is the place to start on how 
 
 An hour of the demo takes a few seconds. An hour of eight jammed paths, with some 500 riders on them, takes about half a minute. With as many jammed on one very wide path, it takes several minutes.
 
+## Bays, ends and bends
+- **A bay that ends abruptly** costs a path some of the riders that it gets through from a long queue, since they have to merge. A 6 m bay that's back to 2 m half a meter after the line costs about 2%. Other layouts cost up to a fifth, most of all where the path only just fits its files of riders. This is an assumption, and not a measurement of real riders: they were made to merge briskly enough to stay within that fifth.
+- **A path reaches 2.6 m beyond each end of its outline,** since bikes cover that ground as they come on and ride off. So a side path that ends at or near another has a crossing with it.
+- **Bikes overlap by no more than 10 cm** where a path is straight, or bends with an inside edge of 1.5 m radius or more, drawn in pieces of at most 15 degrees. Sharper corners, and a path that crosses itself, are accepted with no such promise. Nor does it cover cargo bikes on two paths narrower than 1.2 m that round a tight bend side by side (see NOTES.md).
+
 ## What's proved
 These are about paths that have been straightened. Straightening one, measuring its width and mapping riders back onto your plan are only tested. Red lights and missed greens are proved to be judged at the sections that you named as stop lines, by the front wheel. Here "riding" is going at walking pace or more.
 - **Overtaking.** A rider only begins a pass if the gap is paved for all of it, and stays clear of everyone who keeps their current speed and line until the rider can be past. From then on they steer only toward that gap, and the pass ends when its time is up, if not before. A rider who is beside a riding stranger and a little behind, with no pass that covers them, goes no faster than the stranger was going or else brakes hard. A frame's `is_overtaking` is true of exactly those who hold a pass. That this keeps others from getting ahead, and that riders do overtake and reach their gap, is only tested.
 - **Companions.** They never ride side by side at a place that isn't 40 cm wider than both bikes. Each move is checked as it's made, and held to a walk if need be. They choose single file exactly where the path in sight is that narrow, and the one behind, or the later of two who are level, then aims for a lower speed than a companion who's riding beside them. Pairing them as they arrive, and that they come together again, are only tested.
 - **Missed greens.** A rider is waiting exactly when NOTES.md says so, however far back the queue goes, and off the start of the outline too. As a green ends, each rider who is waiting for it is counted once, and nobody else is, nor anyone at any other time. The frames of a run have each of those counts once, and each path's total is the number of them.
-- **Collisions and red lights.** No move puts a bike over another on its path, off the path, past a red light, or on a crossing that another path's rider is on. Each move is checked as it's made, and cut short if need be. Finding the crossings, and that they're long enough to keep bikes apart on your plan, are only tested. The part of a bike that's off its own outline isn't kept clear of other paths (see NOTES.md).
+- **Collisions and red lights.** No move puts a bike over another on its path, off the path, past a red light, or on a crossing that another path's rider is on. Nor does a rider come on in such a crossing. Each move is checked as it's made, and cut short if need be. Finding the crossings, that they're long enough to keep bikes apart on your plan, and the 10 cm on bends are only tested.
 - **Nobody vanishes.** Each rider who has arrived is outside their path, on it, or has ridden off its end. The totals add up to all of them, and a frame has one position for each who is on a path. That they all get to the end is only tested.
 - **Blockages.** One begins exactly when a rider stands on a crossing, and lasts while anyone on it is below walking pace. That each crossing is watched at every step, and that the result reaches the frames and totals, is only tested.
 - A refused `add_rider` or `add_companions` changes nothing. Which calls are refused is only tested.
 
 ## What's only tested
-Packing, priorities and arrivals have examples. Crowds are also sent from Rust through 240 random junctions, whose paths are straight, wind, or turn corners and cross at any angle. On all of them, everyone has to get through, bikes of different paths mustn't overlap by 4 cm where both are over their outlines, and anyone who stands on another path has to show up in the blockages and their totals. On the straight ones, red lights, missed greens, single file, overtaking and the cause of each blockage are judged too, from the frames alone.
+Packing, priorities and arrivals have examples. What a bay costs is compared with the plain path on drawn layouts, over ten greens each. Crowds are also sent from Rust through 570 random junctions, whose paths are straight, wind, turn corners and cross at any angle, begin or end at each other, or bend down to the limit. On all of them, everyone has to get through, bikes of different paths mustn't overlap by 4 cm where both are over their outlines, and anyone who stands on another path has to show up in the blockages and their totals. On the last two kinds, whole bikes are compared in every frame, on their outlines or off them. On the straight ones, red lights, missed greens, single file, overtaking and the cause of each blockage are judged too, from the frames alone. slow/hosts.sh tries more bays and bends.
 
 Arithmetic and indexes are checked at run time, and so are the ranges of the numbers that you pass in. The proofs are about the calls that pass those checks.
