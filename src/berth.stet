@@ -128,23 +128,30 @@ fn most_behind(front: Millimeters, course: Course) -> Millimeters {
 }
 
 // Has another bike touch the side of one, at each place from level with it until it's clear ahead.
+// Either of them may be the one who's hard against an edge.
 fn most_beside(bike: Bike, other: Bike, front: Millimeters, course: Course) -> Millimeters {
-  both = bike.width + other.width
-  room = course.room(front - bike.length, front).hull(course.room(front, front + other.length))
-  if room.width() < both { return 0 }
+  own = course.room(front - bike.length, front)
+  var most = 0.0, other_front = front, is_alongside = true
+  while is_alongside {
+    theirs = course.room(other_front - other.length, other_front)
+    is_alongside = other_front < front + other.length
+    lines = [
+      (own.right, own.right + bike.width),
+      (own.left - bike.width, own.left - bike.width - other.width),
+      (theirs.right + other.width, theirs.right),
+      (theirs.left - other.width - bike.width, theirs.left - other.width),
+    ]
 
-  var most = 0.0
-  for right in [room.right, room.left - both] {
-    for (line, other_line) in [(right, right + bike.width), (right + other.width, right)] {
+    for (line, other_line) in lines {
+      if own.hull(theirs).width() < bike.width + other.width { break }
       pose = Pose.new(bike, front, line, course)
-      var other_front = front
-      loop {
-        ahead = Pose.new(other, other_front, other_line, course)
-        if pose.depth_behind(ahead) <= allowed { break }
-        most = max(most, pose.depth_beside(ahead) - allowed)
-        other_front += spacing
-      }
+      ahead = Pose.new(other, other_front, other_line, course)
+      if pose.depth_behind(ahead) <= allowed { continue }
+      most = max(most, pose.depth_beside(ahead) - allowed)
+      is_alongside = true
     }
+
+    other_front += spacing
   }
 
   to_millimeters(most)

@@ -398,3 +398,8 @@ fn nobody_is_wedged_in_by_a_rider_who_got_alongside_them_as_they_merged() {
 fn the_first_in_a_queue_gets_to_the_line_though_a_neighbor_on_a_bend_is_in_the_way() {
     run_crowd(816, Shape::Winding);
 }
+
+#[test]
+fn bikes_stay_apart_where_a_path_narrows_as_it_bends() {
+    [73, 125, 603].into_iter().for_each(|seed| run_crowd(seed, Shape::Bending));
+}
