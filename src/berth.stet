@@ -151,7 +151,8 @@ fn most_beside(bike: Bike, other: Bike, front: Millimeters, course: Course) -> M
       is_alongside = true
     }
 
-    other_front += spacing
+    // It's only still alongside, this far on, where the inside of a bend hardly moves.
+    other_front += spacing + max(other_front - front - other.length, 0) / 16
   }
 
   to_millimeters(most)

@@ -142,3 +142,8 @@ test "any outline is either refused, or gives finite places" (outline: List<Sect
 
   expect course.locate(along, 0).length().is_finite()
 }
+
+test "a path that's kilometers wide, and turns on the spot, doesn't take long to measure" {
+  course = Course.new([section(0.0, 0.0, 0.0, -9e6), section(0.001, 0.0, 9e6, -9e6)])
+  expect course.length() > 4_000_000_000
+}
