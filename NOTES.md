@@ -2,24 +2,31 @@
 
 ## Open questions about the spec
 Each has the answer that the library takes today.
-- **What if a cargo bike doesn't fit inside its own bend?** On a tight bend of a path narrower than 1.2 m, it sticks out on both sides. If another such path lies right alongside, their cargo bikes can be drawn up to 23 cm into each other. Keeping them apart would take a crossing, and paths that only lie side by side have none, so that rule wins.
-- **May later riders get out ahead of those in a bay?** Yes. That's how a bay keeps its cost down, and it shifts missed greens onto those at the sides. Under an endless queue, a bay 25 m long can keep someone for ten greens.
+- **Whom does a stop line on a shared section hold, if it's listed on the branch or on the joining path?** Everyone who rides over that section, even those who never get onto that path. Their missed greens count for the path that has the light. For a light that only holds those who turn, give their path a section of its own a little way from the shared one.
+- **What if two paths each have a light on the section that they share?** Riders need both to be green, so they never get through if the two are never green together. If both greens end at once, a rider misses one green, for the path that they're on.
 
 ## Rules that must always hold
 1. A rider begins overtaking only when the gap fits the bike's width, and lasts long enough at current speeds.
 2. Companions drop into single file where the path narrows, and ride together where there is room.
-3. Each green phase that a waiting rider fails to use is counted exactly once.
-4. Nobody rides through another bike, or off the path. That includes coming on, leaving and rounding a bend, within the limits in README.md.
+3. Each green phase that a waiting rider fails to use is counted exactly once, however many paths its queue runs back over.
+4. Nobody rides through another bike, or off the path. That includes coming on, leaving, rounding a bend and where paths part or join, within the limits in README.md.
 5. Nobody rides through a red light.
 6. A crossing is reported as blocked when a queue stands on it, and not when riders only pass over it.
 7. Nobody vanishes, and riders never lock each other in for good while the lights keep turning green.
 8. A bay of up to 6 m never costs a path more than a fifth of the riders that it gets through from a long queue.
+9. Every rider takes exactly the route that they were given, and from coming on until they finish is on exactly one path.
 
 ## Other rules that a user would notice
 - A rider is waiting once they've dropped below walking pace (1.2 m/s) within 15 m of their next stop line, or within 5 m behind someone who is waiting for it. They wait until their front wheel is over the line. That includes someone who joined the queue during the green, someone whom cross traffic holds up within those distances, and a queue that runs off the start of the outline. The first rider outside is taken to stand at the start, and once they're waiting, so is everyone behind them.
+- The next stop line is the next on the rider's own route, and distances are measured along that route. A missed green counts for the path that has the light. Someone who's stuck in the queue and bound elsewhere, on a path or outside, misses nothing there and doesn't break it.
 - The "current speeds" of a pass are everyone else's. The overtaker may speed up to their cruising speed, and the gap has to stay free both at their current speed and at any higher one.
 - One wheel across a path blocks all of it, since riders don't thread through a queue. Real ones do, so this overstates the delay to cross traffic.
-- Riders don't turn from one path onto another. A turn is a path of its own, and wherever it overlaps another, the two take turns as at a crossing. So two paths that are drawn over one approach report each other as blocked at nearly every red, and get far fewer riders through than one would.
+- A branch begins at a section of another path, and a joining path ends at one. The two sections have to match within 4 cm at both edges. A path has at most one link of each kind.
+- Each rider's whole route is drawn as they arrive, and companions share one. Routes depend on the seed and the shares, and not on widths, lights or priorities. The viewer may name a rider's branches instead, in any order, and whatever their shares.
+- A branch takes its share of all who reach its section, including those who have just joined there. The rest ride on, go along the path that theirs joins, or finish.
+- Up to a branch everyone is one crowd, and nobody gives up their turn because it's jammed. Where the two ways still overlap, nobody has priority, and riders who are going different ways follow one another. At a join, the usual priorities apply.
+- A rider changes path as their front wheel passes the shared section, and only finishes where their route ends.
+- Links are refused if they could bring a rider back to a section that they've passed, even by a share of 0. A mix or a rider is refused if the bike could be sent along a route that's too narrow for it. Nobody can start on a branch.
 - Riders who are boxed in don't drop back to get out. Companions and a stranger can stay apart or slow until the path or the traffic changes.
 - Riders' sizes, speeds and habits are plausible guesses, and haven't been fitted to counts at a real junction.
 - Bikes measure 1.9 by 0.7 m (ordinary), 1.9 by 0.75 m (electric) and 2.6 by 1 m (cargo). Those from a mix cruise within 30% of 4.8, 6.2 and 4.3 m/s.
@@ -28,6 +35,7 @@ Each has the answer that the library takes today.
 - Companions come in twos, at the slower one's speed. They ride abreast where the path is 40 cm wider than both bikes, but may queue side by side in less, and then one stays below walking pace until the other is clear. One who gets through a light doesn't stop for the other. While both are riding, the one ahead eases off by up to 30%, but stays faster than any slower stranger between them.
 - Stopping riders fill an area from the front and the sides, 5 cm apart. They keep a bike's length of paving ahead to ride out on, so the last 2 m of a bay that ends abruptly stay empty. They'd rather stand in line with a file of the narrowing ahead than astride two.
 - When a bay empties, those in line with the way out ride on, and its first row joins them from the inside out. Those behind that row wait for a gap of 6 m, for 30 s, or until they've moved up at the next red. The crowd follows at 0.3 s instead of 0.7 s, and steps sideways at 1.2 m/s instead of 0.7. Nobody in it begins to overtake, and companions don't seek each other's side, until it has merged or they're through.
+- Later riders may get out ahead of those in a bay, which shifts missed greens onto those at the sides. Under an endless queue, a bay 25 m long can keep someone for ten greens.
 - There's no amber, so give its usable part as green. Riders stop for a green that they can't make, and one who misjudges it, or is cut off, stops dead.
 - Between equals, who comes from the right is judged where they enter the crossing. If neither does, as when two paths begin together, the one that's listed first goes first.
 - Riders enter a crossing even if the queue beyond has no room for them.
@@ -38,6 +46,7 @@ Each has the answer that the library takes today.
 - Every overlap of two paths is a level crossing, even if they only lie end to end, though up to 4 cm is ignored. On each path it takes in the full width, even if it's slanted. A path isn't checked against itself.
 - A path's width is measured square to the riders, so sections should be square to it, or mitered at a corner. A corner that isn't mitered is as narrow as the narrower of its two pieces, and pinches the other for up to 3 m. Riders go straight through a sideways step in the edges if that costs them less width than turning would. They also go straight through a bay whose sections are slanted. Distances and speeds are those along its middle.
 - On a bend or near a slanted section, riders leave as much more room behind and beside each other as any line there needs, so fewer may fit abreast. The one behind gives way, and may have to stop dead. A bike is drawn wide of its line where it would cut the inside edge.
+- On a tight bend of a path narrower than 1.2 m, a cargo bike sticks out on both sides. If another such path lies right alongside, their cargo bikes can be drawn up to 23 cm into each other, since paths that only lie side by side have no crossing.
 - Where a path bends or a section is askew, riders keep back from stop lines and crossings far enough that no corner of any kind of bike would be over them. That's half a meter for a line at 45 degrees, and standing in that margin of a crossing blocks it. A rider who's caught in the margin of a stop line hasn't passed it, and waits there for the next green.
 - A queue that runs off the start of its outline has no positions there and blocks nothing, so draw the approaches long enough.
 - A path is refused for a kind of bike that couldn't get through it. One whose edges both zigzag by meters within a few meters is measured too narrow, and may be refused though the bike would fit.
