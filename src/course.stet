@@ -42,6 +42,12 @@ fn Section.middle(self) -> Vector { @left.vector().mix(@right.vector(), 0.5) }
 
 fn Section.across(self) -> Vector { @left.vector() - @right.vector() }
 
+// Whether two sections are the same to within 4 cm, judged to the nearest millimeter.
+pub fn Section.matches(self, other: Section) -> Bool {
+  offsets = [@left.vector() - other.left.vector(), @right.vector() - other.right.vector()]
+  offsets.all(offset => offset.length() < 0.0405)
+}
+
 pub fn Course.new(outline: [Section]) -> Course fails BadOutline {
   if outline.size < 2 { fail BadOutline { section: 0 } }
 

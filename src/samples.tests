@@ -55,3 +55,17 @@ pub fn between(
     section(x - dy * scale, y + dx * scale, x + dy * scale, y - dx * scale)
   })
 }
+
+// A quarter turn to the right about a place, in six pieces. The riders' heading before it is in
+// degrees, and the path is 2 m wide.
+pub fn right_turn(about: (F64, F64), radius: F64, heading: Int) -> List<Section> {
+  List.filled_by(7, index => {
+    angle = F64(heading + 90 - 15 * index).to_radians()
+    (dx, dy) = (angle.cos(), angle.sin())
+    (outer, inner) = (radius + 1.0, radius - 1.0)
+    section(about.0 + outer * dx, about.1 + outer * dy, about.0 + inner * dx, about.1 + inner * dy)
+  })
+}
+
+// A path that's 2 m wide and runs east along the x axis, with a section at each of these places.
+pub fn along_axis(xs: [F64]) -> List<Section> { xs.map(x => section(x, 1.0, x, -1.0)) }

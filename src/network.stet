@@ -1,0 +1,126 @@
+// The links between paths, and where they can take a rider.
+
+import ./course { Section }
+import ./demand { Share }
+
+// A path whose first section is also a section of the path that it branches off.
+pub data Branch {
+  path: Size,
+  off: Size,
+  section: Size,
+  // The part of the riders who reach that section who take the branch.
+  share: Share,
+}
+
+// A path whose last section is also a section of the path that its riders go on along.
+pub data Join { path: Size, onto: Size, section: Size }
+
+// Each names the path at fault.
+pub type BadLink =
+  | no_such_path(Size)
+  | bad_link(Size)
+  | linked_twice(Size)
+  | shares_over_one(Size)
+  | leads_back(Size)
+
+// Shares that were meant to add up to 1 may be off by this much, even if they were rounded to F32.
+const rounding = 1e-6
+
+// One of a path's sections.
+pub data Place { path: Size, section: Size }
+
+// A link as riders take it. It belongs to the branch or the joining path, and a join has no share.
+type Link { owner: Size, from: Place, to: Place, share: Share? }
+
+pub type Network {
+  // For each path, its last section.
+  ends: List<Size>,
+  links: List<Link> = [],
+}
+
+pub fn Network.new(outlines: [List<Section>], branches: [Branch], joins: [Join]) -> Network
+    fails BadLink {
+  var network = Network { ends: outlines.map(outline => outline.size - 1) }
+  for branch in branches {
+    if branch.path >= outlines.size { fail :no_such_path(branch.path) }
+    if network.is_branch(branch.path) { fail :linked_twice(branch.path) }
+    from = Place { path: branch.off, section: branch.section }
+    to = Place { path: branch.path, section: 0 }
+    network.add(Link { owner: branch.path, from, to, share: branch.share }, outlines)
+    if network.share_turning(from) > 1.0 + rounding { fail :shares_over_one(branch.path) }
+  }
+
+  for join in joins {
+    if join.path >= outlines.size { fail :no_such_path(join.path) }
+    if network.joined_by(join.path) is not none { fail :linked_twice(join.path) }
+    from = Place { path: join.path, section: network.ends[join.path] }
+    to = Place { path: join.onto, section: join.section }
+    network.add(Link { owner: join.path, from, to, share: none }, outlines)
+  }
+
+  ring = network.links.first_where(link => network.leads_to(link.to, link.from))
+    else network.links.first_where(link => network.comes_round_to(link))
+  if ring is some(link) { fail :leads_back(link.owner) }
+  network
+}
+
+fn Network.add(edit self, link: Link, outlines: [List<Section>]) fails BadLink {
+  from = outlines.get(link.from.path)?.get(link.from.section) else fail :bad_link(link.owner)
+  to = outlines.get(link.to.path)?.get(link.to.section) else fail :bad_link(link.owner)
+  if link.from.path == link.to.path or not from.matches(to) { fail :bad_link(link.owner) }
+  @links.push(link)
+}
+
+pub fn Network.is_branch(self, path: Size) -> Bool {
+  @links.any(link => link.owner == path and link.share is not none)
+}
+
+// Returns where a path joins another, if it does.
+pub fn Network.joined_by(self, path: Size) -> Place? {
+  @links.first_where(link => link.owner == path and link.share is none)?.to
+}
+
+fn Network.share_turning(self, place: Place) -> F64 {
+  var total = 0.0
+  for link in @links {
+    if link.from == place and link.share is some(share) { total += share }
+  }
+
+  total
+}
+
+// Returns every name that the links give a section, beginning with this one.
+pub fn Network.same_section(self, place: Place) -> List<Place> {
+  var places: List<Place> = [place]
+  while @links.first_where(link => places.has(link.from) != places.has(link.to)) is some(link) {
+    places.push(if places.has(link.from) { link.to } else { link.from })
+  }
+
+  places
+}
+
+// Whether a rider can get from one place to another. They can be sent along a branch whatever its
+// share.
+fn Network.leads_to(self, from: Place, to: Place) -> Bool {
+  // For each path, the first of its sections that can be reached.
+  var reached = @ends.map(end => end + 1), pending: List<Place> = [from]
+  while pending.pop() is some(place) {
+    for link in @links {
+      if link.from.path == place.path and place.section <= link.from.section < reached[place.path] {
+        pending.push(link.to)
+      }
+    }
+
+    reached[place.path] = min(reached[place.path], place.section)
+  }
+
+  reached[to.path] <= to.section
+}
+
+// Whether a rider can leave a link's section and come back to it, though by another of its names.
+fn Network.comes_round_to(self, link: Link) -> Bool {
+  @same_section(link.from).any(place => {
+    beyond = Place { ..place, section: place.section + 1 }
+    @leads_to(beyond, link.from) or @leads_to(beyond, link.to)
+  })
+}
