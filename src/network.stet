@@ -1,5 +1,6 @@
 // The links between paths, and where they can take a rider.
 
+import random
 import ./course { Section }
 import ./demand { Share }
 
@@ -32,15 +33,17 @@ pub data Place { path: Size, section: Size }
 // A link as riders take it. It belongs to the branch or the joining path, and a join has no share.
 type Link { owner: Size, from: Place, to: Place, share: Share? }
 
-pub type Network {
-  // For each path, its last section.
-  ends: List<Size>,
-  links: List<Link> = [],
-}
+// Named branches don't lie along one route. This is one that's left over.
+pub data OffRoute { branch: Size }
+
+// Somewhere that a rider can go next, and the share who do. Those who go nowhere have finished.
+pub data Choice { to: Place?, share: F64, is_branch: Bool = false }
+
+pub type Network { last_sections: List<Size>, links: List<Link> = [] }
 
 pub fn Network.new(outlines: [List<Section>], branches: [Branch], joins: [Join]) -> Network
     fails BadLink {
-  var network = Network { ends: outlines.map(outline => outline.size - 1) }
+  var network = Network { last_sections: outlines.map(outline => outline.size - 1) }
   for branch in branches {
     if branch.path >= outlines.size { fail :no_such_path(branch.path) }
     if network.is_branch(branch.path) { fail :linked_twice(branch.path) }
@@ -53,7 +56,7 @@ pub fn Network.new(outlines: [List<Section>], branches: [Branch], joins: [Join])
   for join in joins {
     if join.path >= outlines.size { fail :no_such_path(join.path) }
     if network.joined_by(join.path) is not none { fail :linked_twice(join.path) }
-    from = Place { path: join.path, section: network.ends[join.path] }
+    from = Place { path: join.path, section: network.last_sections[join.path] }
     to = Place { path: join.onto, section: join.section }
     network.add(Link { owner: join.path, from, to, share: none }, outlines)
   }
@@ -103,7 +106,7 @@ pub fn Network.same_section(self, place: Place) -> List<Place> {
 // share.
 fn Network.leads_to(self, from: Place, to: Place) -> Bool {
   // For each path, the first of its sections that can be reached.
-  var reached = @ends.map(end => end + 1), pending: List<Place> = [from]
+  var reached = @last_sections.map(last => last + 1), pending: List<Place> = [from]
   while pending.pop() is some(place) {
     for link in @links {
       if link.from.path == place.path and place.section <= link.from.section < reached[place.path] {
@@ -123,4 +126,58 @@ fn Network.comes_round_to(self, link: Link) -> Bool {
     beyond = Place { ..place, section: place.section + 1 }
     @leads_to(beyond, link.from) or @leads_to(beyond, link.to)
   })
+}
+
+// Returns the ways on from a section, each as far as the next place where there's a choice or a
+// link. The last is for those who take no branch.
+pub fn Network.choices(self, place: Place) -> List<Choice> {
+  var choices = List<Choice>(), next = @last_sections[place.path]
+  for link in @links {
+    if link.from == place and link.share is some(share) {
+      choices.push(Choice { to: link.to, share, is_branch: true })
+    } else if link.from.path == place.path and link.from.section > place.section {
+      next = min(next, link.from.section)
+    }
+  }
+
+  to = if next > place.section {
+    some(Place { ..place, section: next })
+  } else {
+    @joined_by(place.path)
+  }
+
+  rest = 1.0 - @share_turning(place)
+  choices.push(Choice { to, share: if rest > rounding { rest } else { 0.0 } })
+  choices
+}
+
+// Returns the places along a route from the start of a path, as the shares send a rider.
+pub fn Network.draw_route(self, path: Size, edit rng: random.Rng) -> List<Place> {
+  var places = List<Place>(), next: Place? = Place { path, section: 0 }
+  while next is some(place) {
+    places.push(place)
+    choices = @choices(place)
+    drawn = rng.weighted(choices.map(choice => choice.share)) else panic("the shares add up to 1")
+    next = choices[drawn].to
+  }
+
+  places
+}
+
+// Returns the places along the route from the start of a path that takes just these branches.
+pub fn Network.named_route(self, path: Size, branches: [Size]) -> List<Place> fails OffRoute {
+  var places = List<Place>(), next: Place? = Place { path, section: 0 }, unused = copy branches
+  while next is some(place) {
+    places.push(place)
+    for choice in @choices(place) {
+      next = choice.to
+      if choice.is_branch and choice.to is some(start) and unused.find(start.path) is some(at) {
+        _ = unused.remove(at)
+        break
+      }
+    }
+  }
+
+  if unused.first() is some(branch) { fail OffRoute { branch } }
+  places
 }

@@ -81,3 +81,49 @@ test "so are those that come back to it as the start of another branch" {
   join = Join { path: 3, onto: 1, section: 0 }
   expect Network.new(outlines(), [branch(1), branch(3)], [join]) fails :leads_back(_)
 }
+
+// Paths 1 and 2 branch off path 0 at one section, and path 1 joins it again where path 3 branches.
+fn with_choices(first: Share, second: Share) -> Network {
+  Network.new(
+    [outlines()[0], along_axis([10.0, 20.0]), along_axis([10.0, 11.0]), along_axis([20.0, 21.0])],
+    [branch(1, first), branch(2, second), Branch { path: 3, off: 0, section: 2, share: 0.5 }],
+    [Join { path: 1, onto: 0, section: 2 }],
+  )
+}
+
+fn paths_along(places: [Place]) -> List<Size> {
+  var paths = places.map(place => place.path)
+  paths.dedup()
+  paths
+}
+
+fn paths_by(branches: [Size]) -> List<Size> {
+  paths_along(with_choices(0.0, 1.0).named_route(0, branches))
+}
+
+test paths_by {
+  []     => [0]
+  [1]    => [0, 1, 0]
+  [2]    => [0, 2]
+  [1, 3] => [0, 1, 0, 3]
+  [3, 1] => [0, 1, 0, 3]
+}
+
+test "named branches have to lie along one route" {
+  expect paths_by([1, 2]) fails OffRoute { branch: 2 }
+  expect paths_by([2, 3]) fails OffRoute { branch: 3 }
+  expect paths_by([1, 1]) fails OffRoute { branch: 1 }
+  expect paths_by([0]) fails OffRoute { branch: 0 }
+  expect paths_by([9]) fails OffRoute { branch: 9 }
+}
+
+test "each branch gets its share of those who reach its section" {
+  (first, second) = each((0.2, 0.3), (0.0, 1.0), (1.0, 0.0), (0.0, 0.0))
+  network = with_choices(first, second)
+  var rng = random.new(1), routes = List<List<Size>>()
+  for _ in 0..2000 { routes.push(paths_along(network.draw_route(0, edit rng))) }
+  for (path, share) in [(1, first), (2, second), (3, (1.0 - second) / 2.0)] {
+    taken = F64(routes.count(route => route.has(path))) / 2000.0
+    expect (taken - share).abs() <= 0.2 * share * (1.0 - share)
+  }
+}
