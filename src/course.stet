@@ -25,6 +25,24 @@ pub type Vector = Vec2<F64>
 // A corner is as narrow as the narrower of its two pieces, and pinches the other for this far.
 const corner_reach = 3000
 
+// A linked section is taken from the path that goes on through it. The other path blends into that
+// over this distance, as the two needn't match exactly.
+const blend = 200
+
+// Which ends of a path are sections of another.
+pub data Ends { branches_off: Bool = false, joins: Bool = false }
+
+// The part of a route that's on one path. A place on the path is `offset` farther along the route,
+// and `aside` farther to the left.
+pub data Leg {
+  path: Size,
+  // These are distances along the route.
+  start: Millimeters,
+  end: Millimeters,
+  offset: Millimeters,
+  aside: Millimeters,
+}
+
 // A line across the path, both on the plan and on the straightened path.
 type Station { left: Vector, right: Vector, direction: Vector, along: Millimeters, span: Span }
 
@@ -75,9 +93,58 @@ pub fn Course.new(outline: [Section]) -> Course fails BadOutline {
   }
 
   sections = stations.map(station => station.along)
-  course = Course { stations: with_pinch_ends(stations), sections }
-  berths = Berths.survey(course)
-  Course { ..course, berths }
+  Course { stations: with_pinch_ends(stations), sections }.surveyed()
+}
+
+// Joins up the legs of a route, or returns none if they have no length. It has yet to be surveyed.
+pub fn Course.splice(legs: [Leg], courses: [Course], ends_of: fn(Size) -> Ends) -> Course? {
+  var stations = List<Station>()
+  for leg in legs {
+    for station in courses[leg.path].stations_within(ends_of(leg.path)) {
+      along = station.along + leg.offset
+      is_new = stations.last().map(last => last.along < along) else true
+      if leg.start <= along <= leg.end and is_new {
+        stations.push(Station { ..station, along, span: station.span.shifted(leg.aside) })
+      }
+    }
+  }
+
+  if stations.size < 2 { none } else { Course { stations, sections: [] } }
+}
+
+// Returns the stations, with those at linked ends moved in to leave room for the blend.
+fn Course.stations_within(self, ends: Ends) -> List<Station> {
+  var stations = copy @stations
+  last = stations.size - 1
+  if ends.branches_off { stations[0] = moved_toward(@stations[0], @stations[1]) }
+  if ends.joins {
+    stations[last] = moved_toward(@stations[last], @stations[last - 1])
+  }
+
+  stations
+}
+
+fn moved_toward(end: Station, next: Station) -> Station {
+  along = end.along + ((next.along - end.along) / 3).clamp(-blend, blend)
+  part = F64(along - end.along) / F64(next.along - end.along)
+  span = if end.along < next.along {
+    span_between(end, next, along)
+  } else {
+    span_between(next, end, along)
+  }
+
+  Station {
+    ..end,
+    left: end.left.mix(next.left, part),
+    right: end.right.mix(next.right, part),
+    along,
+    span,
+  }
+}
+
+pub fn Course.surveyed(take self) -> Course {
+  berths = Berths.survey(self)
+  Course { ..self, berths }
 }
 
 // Without these, a piece would taper toward a narrow corner over the whole of its length.
@@ -293,7 +360,7 @@ pub fn Course.locate(self, along: Millimeters, sideways: Millimeters) -> Vector 
   span = @span_at(inside)
   leftward = F64(sideways - span.right) / F64(span.width())
   place = from.right.mix(to.right, part).mix(from.left.mix(to.left, part), leftward)
-  place + from.direction * to_meters(along - inside)
+  place + (if along > inside { to } else { from }).direction * to_meters(along - inside)
 }
 
 // A convex part of the ground that a path's bikes can cover, and a circle that it lies in.

@@ -1,7 +1,7 @@
 // The links between paths, and where they can take a rider.
 
 import random
-import ./course { Section }
+import ./course { Ends, Section }
 import ./demand { Share }
 
 // A path whose first section is also a section of the path that it branches off.
@@ -74,12 +74,20 @@ fn Network.add(edit self, link: Link, outlines: [List<Section>]) fails BadLink {
   @links.push(link)
 }
 
+pub fn Network.is_linked(self, path: Size) -> Bool {
+  @links.any(link => link.from.path == path or link.to.path == path)
+}
+
+pub fn Network.ends(self, path: Size) -> Ends {
+  Ends { branches_off: @is_branch(path), joins: @joined_by(path) is not none }
+}
+
 pub fn Network.is_branch(self, path: Size) -> Bool {
   @links.any(link => link.owner == path and link.share is not none)
 }
 
 // Returns where a path joins another, if it does.
-pub fn Network.joined_by(self, path: Size) -> Place? {
+fn Network.joined_by(self, path: Size) -> Place? {
   @links.first_where(link => link.owner == path and link.share is none)?.to
 }
 

@@ -25,3 +25,7 @@ pub fn Span.hull(self, other: Span) -> Span {
 pub fn Span.widened(self, each_side: Millimeters) -> Span {
   Span { right: @right - each_side, left: @left + each_side }
 }
+
+pub fn Span.shifted(self, leftward: Millimeters) -> Span {
+  Span { right: @right + leftward, left: @left + leftward }
+}

@@ -15,7 +15,7 @@ pub const edge_room = 100
 pub const side_gap = 50
 
 // A bike has to fit a path with this much length to spare, or it couldn't find its way through.
-const least_sight = 500
+pub const least_sight = 500
 
 pub fn can_get_through(bike: Bike, course: Course) -> Bool {
   course.clearance(bike.length + least_sight) >= bike.width

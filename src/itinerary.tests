@@ -1,0 +1,74 @@
+import ./course { Section }
+import ./network { Branch, Join }
+import ./samples { along_axis, eastward, right_turn, section }
+
+fn layout_of(outlines: [List<Section>], branches: [Branch], joins: [Join] = []) -> Layout {
+  var courses = List<Course>()
+  for outline in outlines { courses.push(Course.new(outline)) }
+  Layout { courses, network: Network.new(outlines, branches, joins) }
+}
+
+test "a route's course follows each path in turn, with no step where their sections differ" {
+  slip = each(0.0, 0.04, -0.04)
+  turn = right_turn((2.0, slip - 5.0), 5.0, 0) + [section(8.0, -45.0, 6.0, -45.0)]
+  branch = Branch { path: 1, off: 0, section: 1, share: 0.5 }
+  layout = layout_of([along_axis([-80.0, 2.0, 50.0]), turn], [branch])
+  itinerary = Itinerary.new(layout.network.named_route(0, [1]), layout)
+  course = layout.course_along(itinerary)
+  expect [-1, 82_000, 82_001, 200_000].map(front => itinerary.leg_at(front)) == [0, 0, 1, 1]
+  expect course.length() == 82_000 + layout.courses[1].length()
+  expect course.locate(81_000, 500) == layout.courses[0].locate(81_000, 500)
+  expect (course.locate(85_000, 500) - layout.courses[1].locate(3000, 500)).length() < 0.001
+
+  // The outside of the bend is a fifth longer, and the width is rounded to the millimeter.
+  for along in 81_900..82_300 {
+    expect (course.locate(along + 1, 900) - course.locate(along, 900)).length() < 0.0022
+  }
+}
+
+test "a branch is lined up with a path that has drifted to one side" {
+  main = eastward([(0.0, 0.0, 2.0), (10.0, 0.0, 6.0), (20.0, 0.0, 6.0)])
+  side = eastward([(10.0, 0.0, 6.0), (30.0, 0.0, 6.0)])
+  layout = layout_of([main, side], [Branch { path: 1, off: 0, section: 1, share: 0.5 }])
+  course = layout.course_along(Itinerary.new(layout.network.named_route(0, [1]), layout))
+  expect course.room(10_000, 30_000) == layout.courses[0].room(10_000, 20_000)
+}
+
+// The path that's too narrow for a cargo bike, given the widths after a fork and the branch's
+// share.
+fn narrow_path(straight_on: F64, turning: F64, share: F64) -> Size? {
+  main = eastward([(0.0, 0.0, 2.0), (10.0, 0.0, 2.0), (11.0, 0.0, straight_on)])
+  side = eastward([(10.0, 0.0, 2.0), (11.0, 0.0, turning)])
+  layout_of([main, side], [Branch { path: 1, off: 0, section: 1, share }])
+    .too_narrow_from(0, :cargo)
+}
+
+test narrow_path {
+  1.0, 1.0, 0.5 => none
+  1.0, 0.9, 0.5 => 1
+  0.9, 1.0, 0.5 => 0
+  1.0, 0.9, 0.0 => none
+  0.9, 1.0, 1.0 => none
+}
+
+test "a route is too narrow where two paths that each fit a bike leave it no line between them" {
+  main = eastward([(0.0, 0.0, 1.2), (9.5, 0.0, 1.2), (10.0, 0.0, 2.0), (20.0, 0.0, 2.0)])
+  side = eastward([(10.0, 0.0, 2.0), (10.5, 0.8, 2.0), (20.0, 0.8, 2.0)])
+  layout = layout_of([main, side], [Branch { path: 1, off: 0, section: 2, share: 0.5 }])
+  expect layout.courses.all(course => steering.can_get_through(:ordinary, course))
+  expect layout.too_narrow_from(0, :ordinary) == 1
+  expect layout.too_narrow_along(layout.network.named_route(0, []), :ordinary) is none
+}
+
+test "the last of forty detours is found to be too narrow, without trying every route" {
+  var outlines: List<List<Section>> = [along_axis(List.filled_by(82, index => F64(10 * index)))]
+  var branches = List<Branch>(), joins = List<Join>()
+  for path in 1..=40 {
+    (x, half) = (F64(20 * path), if path == 40 { 0.45 } else { 1.0 })
+    outlines.push(eastward([(x, -1.0, 1.0), (x + 5.0, -half, half), (x + 10.0, -1.0, 1.0)]))
+    branches.push(Branch { path, off: 0, section: 2 * path, share: 0.5 })
+    joins.push(Join { path, onto: 0, section: 2 * path + 1 })
+  }
+
+  expect layout_of(outlines, branches, joins).too_narrow_from(0, :cargo) == 40
+}
