@@ -5,6 +5,7 @@ import ./src/blockage { Blockage, Watch }
 import ./src/course { Course, Section }
 import ./src/crossing
 import ./src/demand { Arrival, Demand, Mix }
+import ./src/network { Network }
 import ./src/pose { Pose }
 import ./src/rider { Bike, Rider, RiderId }
 import ./src/right_of_way { RightOfWay, is_shared }
@@ -126,7 +127,11 @@ export fn Junction.new(paths: [CyclePath], seed: Int = 0) -> Junction fails Prob
   var routes = List<Route>()
   for index, path in paths { routes.push(build_route(index, path)) }
   demands = List.filled_by(paths.size, index => Demand.new(paths[index].mix, seed, index))
-  crossings = crossing.find_all(routes.map(route => route.traffic.course))
+  network = Network.new(paths.map(path => path.outline), [], []) catch _ {
+    panic("there are no links")
+  }
+
+  crossings = crossing.find_all(routes.map(route => route.traffic.course), network)
   right_of_way = RightOfWay.new(crossings, routes, paths.map(path => path.priority))
   Junction { routes, demands, right_of_way, watches: blockage.watches(crossings) }
 }

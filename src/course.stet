@@ -387,16 +387,20 @@ fn Piece.new(
 }
 
 // Returns the pieces of the outline, and the ground that a bike covers as it comes on and rides
-// off.
-pub fn Course.pieces(self, bike: Bike) -> List<Piece> {
-  var pieces: List<Piece> = [ground_beyond(@stations[0], -1, bike)]
-  for index in 1..@stations.size {
+// off. There's none beyond an end where no bike does.
+pub fn Course.pieces(self, coming_on: Bike?, riding_off: Bike?) -> List<Piece> {
+  var pieces = List<Piece>()
+  last = @stations.size - 1
+  if coming_on is some(bike) { pieces.push(ground_beyond(@stations[0], -1, bike)) }
+  for index in 1..=last {
     (from, to) = (@stations[index - 1], @stations[index])
-    sides: List<(Vector, Vector)> = [(from.right, to.right), (to.left, from.left)]
-    pieces.push(Piece.new(from, to, [from.right, to.right, to.left, from.left], sides))
+    var rim: List<(Vector, Vector)> = [(from.right, to.right), (to.left, from.left)]
+    if index == 1 and coming_on is none { rim.push((from.left, from.right)) }
+    if index == last and riding_off is none { rim.push((to.right, to.left)) }
+    pieces.push(Piece.new(from, to, [from.right, to.right, to.left, from.left], rim))
   }
 
-  pieces.push(ground_beyond(@stations[@stations.size - 1], 1, bike))
+  if riding_off is some(bike) { pieces.push(ground_beyond(@stations[last], 1, bike)) }
   pieces
 }
 

@@ -1,7 +1,8 @@
 // Finds the places where two paths overlap. A path takes in the ground that its bikes cover as they
-// come onto its outline and ride off it.
+// come onto its outline and ride off it, except at an end that's linked to another path.
 
 import ./course { Course, Piece, Vector }
+import ./network { Network }
 import ./pose
 import ./rider { Bike, Rider }
 import ./steering
@@ -14,25 +15,48 @@ const tolerance = 40
 // The part of a path's length that lies on a crossing. It may reach beyond either end.
 pub data Stretch { path: Size, entry: Millimeters, exit: Millimeters }
 
-pub data Crossing { first: Stretch, second: Stretch } where first.path != second.path
+pub data Crossing {
+  first: Stretch,
+  second: Stretch,
+  // Where each piece of the first path overlaps one of the second, with no margin for a bike's
+  // corners. A route that turns within the crossing only goes over some of these.
+  parts: List<(Stretch, Stretch)>,
+} where first.path != second.path
 
 // Returns the crossings, ordered by their paths. The first path of each has the lower number.
-pub fn find_all(courses: [Course]) -> List<Crossing> {
-  pieces = courses.map(course => course.pieces(largest_bike(course)))
+pub fn find_all(courses: [Course], network: Network) -> List<Crossing> {
+  pieces = List.filled_by(courses.size, path => ground_of(path, courses[path], network))
   var crossings = List<Crossing>()
   for first in 0..courses.size {
     for second in first + 1..courses.size { crossings.append(find_between(first, second, pieces)) }
   }
 
   crossings.map(found => Crossing {
-    first: found.first.with_overhang(courses),
-    second: found.second.with_overhang(courses),
+    ..found,
+    first: found.first.with_overhang(courses[found.first.path]),
+    second: found.second.with_overhang(courses[found.second.path]),
   })
 }
 
-fn largest_bike(course: Course) -> Bike {
-  fitting = Bike.all.filter(bike => steering.can_get_through(bike, course))
-  fitting.max_by(bike => (bike.length, bike.width)) else :ordinary
+fn ground_of(path: Size, course: Course, network: Network) -> List<Piece> {
+  if not network.is_linked(path) {
+    bike = largest_bike(bike => steering.can_get_through(bike, course))
+    return course.pieces(bike, bike)
+  }
+
+  // A bike can use one end of this path, and never get to the other.
+  [at_start, at_end] = [0, course.length()].map(
+    end => largest_bike(bike => bike.width <= course.room(end, end).width())
+  ) else panic("there are two")
+  ends = network.ends(path)
+  course.pieces(
+    if ends.branches_off { none } else { at_start },
+    if ends.joins { none } else { at_end },
+  )
+}
+
+fn largest_bike(fits: fn(Bike) -> Bool) -> Bike {
+  Bike.all.filter(fits).max_by(bike => (bike.length, bike.width)) else :ordinary
 }
 
 fn find_between(first: Size, second: Size, pieces: [List<Piece>]) -> List<Crossing> {
@@ -42,10 +66,8 @@ fn find_between(first: Size, second: Size, pieces: [List<Piece>]) -> List<Crossi
       if not may_overlap(a, b) { continue }
       overlap = clip(a.corners, b.corners)
       if a.has_on_rim(overlap, tolerance) or b.has_on_rim(overlap, tolerance) { continue }
-      absorb(edit crossings, Crossing {
-        first: stretch_of(first, a, overlap),
-        second: stretch_of(second, b, overlap),
-      })
+      part = (stretch_of(first, a, overlap), stretch_of(second, b, overlap))
+      absorb(edit crossings, Crossing { first: part.0, second: part.1, parts: [part] })
     }
   }
 
@@ -99,6 +121,7 @@ fn absorb(edit crossings: List<Crossing>, found: Crossing) {
     joined = Crossing {
       first: joined.first.hull(other.first),
       second: joined.second.hull(other.second),
+      parts: take other.parts + joined.parts,
     }
   }
 
@@ -121,8 +144,7 @@ pub fn Stretch.takes_in_start(self, bike: Bike) -> Bool { @entry < 0 and -bike.l
 
 pub fn Stretch.middle(self) -> Millimeters { @entry + @length() / 2 }
 
-fn Stretch.with_overhang(self, courses: [Course]) -> Stretch {
-  course = courses[@path]
+pub fn Stretch.with_overhang(self, course: Course) -> Stretch {
   Stretch { path: @path, entry: pose.short_of(@entry, course), exit: pose.clear_of(@exit, course) }
 }
 
@@ -132,6 +154,6 @@ fn Stretch.touches(self, other: Stretch) -> Bool {
   @entry <= other.exit + tolerance and other.entry <= @exit + tolerance
 }
 
-fn Stretch.hull(self, other: Stretch) -> Stretch {
+pub fn Stretch.hull(self, other: Stretch) -> Stretch {
   Stretch { path: @path, entry: min(@entry, other.entry), exit: max(@exit, other.exit) }
 }

@@ -1,9 +1,16 @@
 import ./course { Section }
-import ./samples { between, eastward, section, straight }
+import ./network { Branch, Join }
+import ./samples { along_axis, right_turn, between, eastward, section, straight }
 
 // Each crossing's entry and exit on the first path, and then on the second.
-fn crossings_of(first: [Section], second: [Section]) -> List<(Int, Int, Int, Int)> {
-  found = find_all([Course.new(first), Course.new(second)])
+fn crossings_of(
+  first: [Section],
+  second: [Section],
+  branches: [Branch] = [],
+  joins: [Join] = [],
+) -> List<(Int, Int, Int, Int)> {
+  network = Network.new([copy first, copy second], branches, joins)
+  found = find_all([Course.new(first), Course.new(second)], network)
   found.map(each => (each.first.entry, each.first.exit, each.second.entry, each.second.exit))
 }
 
@@ -72,4 +79,18 @@ test "paths that cross twice have two crossings" {
   zigzag = eastward([(0.0, -10.0, -7.0), (20.0, 10.0, 13.0), (40.0, -10.0, -7.0)])
   found = crossings_of(straight(40.0, 2.0), zigzag)
   expect found.map(each => (each.0, each.1)) == [(7000, 12_000), (28_000, 33_000)]
+}
+
+test "a branch crosses its path from their shared section on, even if it's drawn a little early" {
+  turn = right_turn((2.0 - each(0.0, 0.04), -5.0), 5.0, 0)
+  branch = Branch { path: 1, off: 0, section: 1, share: 0.5 }
+  [found] = crossings_of(along_axis([-80.0, 2.0, 50.0]), turn, [branch]) else panic("there's one")
+  expect found.0 == 82_000 and 86_300 < found.1 < 86_500
+}
+
+test "a path that joins another crosses it as far as their shared section" {
+  turn = right_turn((0.0, -5.0), 5.0, 90)
+  join = Join { path: 1, onto: 0, section: 1 }
+  [found] = crossings_of(along_axis([-50.0, 0.0, 50.0]), turn, [], [join]) else panic("there's one")
+  expect 45_500 < found.0 < 45_700 and found.1 == 50_000
 }
