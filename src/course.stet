@@ -404,6 +404,19 @@ pub fn Course.pieces(self, coming_on: Bike?, riding_off: Bike?) -> List<Piece> {
   pieces
 }
 
+// Returns the ground from one distance to another that's a little farther on.
+pub fn Course.slice(self, start: Millimeters, end: Millimeters) -> Piece {
+  (from, to) = (@station_at(start), @station_at(end))
+  sides: List<(Vector, Vector)> = [(from.right, to.right), (to.left, from.left)]
+  Piece.new(from, to, [from.right, to.right, to.left, from.left], sides)
+}
+
+fn Course.station_at(self, along: Millimeters) -> Station {
+  span = @span_at(along)
+  (left, right) = (@locate(along, span.left), @locate(along, span.right))
+  Station { ..@stations[@piece_at(along)], left, right, along, span }
+}
+
 // The sign is that of the way along the path. A bike is gone once the middle of its tail is over
 // the line, so at a slanted line one corner of its nose gets farther than its length, and one less
 // far.

@@ -63,9 +63,7 @@ fn find_between(first: Size, second: Size, pieces: [List<Piece>]) -> List<Crossi
   var crossings = List<Crossing>()
   for a in pieces[first] {
     for b in pieces[second] {
-      if not may_overlap(a, b) { continue }
-      overlap = clip(a.corners, b.corners)
-      if a.has_on_rim(overlap, tolerance) or b.has_on_rim(overlap, tolerance) { continue }
+      overlap = overlap_of(a, b) else continue
       part = (stretch_of(first, a, overlap), stretch_of(second, b, overlap))
       absorb(edit crossings, Crossing { first: part.0, second: part.1, parts: [part] })
     }
@@ -73,6 +71,17 @@ fn find_between(first: Size, second: Size, pieces: [List<Piece>]) -> List<Crossi
 
   crossings.retain(found => min(found.first.length(), found.second.length()) > tolerance)
   crossings.sorted_by(found => found.first.entry)
+}
+
+fn overlap_of(a: Piece, b: Piece) -> List<Vector>? {
+  if not may_overlap(a, b) { return none }
+  overlap = clip(a.corners, b.corners)
+  if a.has_on_rim(overlap, tolerance) or b.has_on_rim(overlap, tolerance) { none } else { overlap }
+}
+
+// Returns how far along its path a piece first overlaps another, if it does.
+pub fn first_overlap(piece: Piece, other: Piece) -> Millimeters? {
+  (try overlap_of(piece, other)).map(corner => piece.distance_to(corner)).min()
 }
 
 // A quick test, which spares most pairs of pieces the exact one.
@@ -143,6 +152,10 @@ pub spec fn Stretch.has(self, rider: Rider) -> Bool {
 pub fn Stretch.takes_in_start(self, bike: Bike) -> Bool { @entry < 0 and -bike.length < @exit }
 
 pub fn Stretch.middle(self) -> Millimeters { @entry + @length() / 2 }
+
+pub fn Stretch.shifted(self, offset: Millimeters) -> Stretch {
+  Stretch { path: @path, entry: @entry + offset, exit: @exit + offset }
+}
 
 pub fn Stretch.with_overhang(self, course: Course) -> Stretch {
   Stretch { path: @path, entry: pose.short_of(@entry, course), exit: pose.clear_of(@exit, course) }

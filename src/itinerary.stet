@@ -2,6 +2,7 @@
 // and one distance along it.
 
 import ./course { Course, Leg }
+import ./crossing { Crossing, Stretch }
 import ./network { Network, Place }
 import ./rider { Bike }
 import ./steering
@@ -11,17 +12,61 @@ import ./units { Millimeters }
 // bikes cover the ground beyond its ends.
 const endless = 1 << 60
 
-// The paths, and the links between them.
-pub data Layout { courses: List<Course>, network: Network }
+// The paths, the links between them and the places where they overlap.
+pub type Layout {
+  pub readonly courses: List<Course>,
+  pub readonly network: Network,
+  pub readonly crossings: List<Crossing>,
+}
 
-pub type Itinerary { pub readonly places: List<Place>, pub readonly legs: List<Leg> }
-  where legs.size >= 1
+pub fn Layout.new(take courses: List<Course>, take network: Network) -> Layout {
+  crossings = crossing.find_all(courses, network)
+  Layout { courses, network, crossings }
+}
+
+// Where a route goes over a crossing. The stretch names the path that the route is on there, but
+// like every distance here, it's measured along the route.
+pub data Passage { crossing: Size, leg: Leg, stretch: Stretch }
+
+pub type Itinerary {
+  pub readonly places: List<Place>,
+  pub readonly legs: List<Leg>,
+  pub readonly course: Course,
+  // In the order that riders come to them.
+  pub readonly passages: List<Passage>,
+} where legs.size >= 1
 
 pub fn Itinerary.new(places: [Place], layout: Layout) -> Itinerary {
-  var legs = layout.legs(places)
+  var legs = layout.legs(places), passages = List<Passage>()
   legs[0].start = -endless
   legs[legs.size - 1].end = endless
-  Itinerary { places, legs }
+  course = layout.course_along(legs)
+  for index, found in layout.crossings {
+    for leg in legs {
+      stretch = stretch_on(leg, found) else continue
+      passages.push(Passage { crossing: index, leg, stretch: stretch.with_overhang(course) })
+    }
+  }
+
+  passages.sort_by(passage => passage.stretch.entry)
+  Itinerary { places, legs, course, passages }
+}
+
+fn stretch_on(leg: Leg, found: Crossing) -> Stretch? {
+  var whole: Stretch? = none
+  for part in found.parts {
+    stretch = part_on(leg, part) else continue
+    whole = (whole else stretch).hull(stretch)
+  }
+
+  whole
+}
+
+// Returns where a leg goes over a part of a crossing, if it does.
+pub fn part_on(leg: Leg, part: (Stretch, Stretch)) -> Stretch? {
+  stretch = (if part.0.path == leg.path { part.0 } else { part.1 }).shifted(leg.offset)
+  is_on = stretch.path == leg.path and leg.start < stretch.exit and stretch.entry < leg.end
+  if is_on { stretch } else { none }
 }
 
 // Returns the leg that a front wheel is on. It's on the next as soon as it's over their section.
@@ -64,11 +109,9 @@ fn Layout.splice(self, legs: [Leg]) -> Course? {
   Course.splice(legs, @courses, path => @network.ends(path))
 }
 
-// Returns the course that a route's riders ride.
-pub fn Layout.course_along(self, itinerary: Itinerary) -> Course {
-  path = itinerary.legs[0].path
-  if not @network.is_linked(path) { return @courses[path] }
-  (@splice(itinerary.legs) else panic("a route has some length")).surveyed()
+fn Layout.course_along(self, legs: [Leg]) -> Course {
+  if not @network.is_linked(legs[0].path) { return @courses[legs[0].path] }
+  (@splice(legs) else panic("a route has some length")).surveyed()
 }
 
 // Returns the first path that keeps a bike from getting along some places, if one does.

@@ -1,12 +1,6 @@
 import ./course { Section }
 import ./network { Branch, Join }
-import ./samples { along_axis, eastward, right_turn, section }
-
-fn layout_of(outlines: [List<Section>], branches: [Branch], joins: [Join] = []) -> Layout {
-  var courses = List<Course>()
-  for outline in outlines { courses.push(Course.new(outline)) }
-  Layout { courses, network: Network.new(outlines, branches, joins) }
-}
+import ./samples { along_axis, eastward, layout_of, right_turn, section }
 
 test "a route's course follows each path in turn, with no step where their sections differ" {
   slip = each(0.0, 0.04, -0.04)
@@ -14,7 +8,7 @@ test "a route's course follows each path in turn, with no step where their secti
   branch = Branch { path: 1, off: 0, section: 1, share: 0.5 }
   layout = layout_of([along_axis([-80.0, 2.0, 50.0]), turn], [branch])
   itinerary = Itinerary.new(layout.network.named_route(0, [1]), layout)
-  course = layout.course_along(itinerary)
+  course = itinerary.course
   expect [-1, 82_000, 82_001, 200_000].map(front => itinerary.leg_at(front)) == [0, 0, 1, 1]
   expect course.length() == 82_000 + layout.courses[1].length()
   expect course.locate(81_000, 500) == layout.courses[0].locate(81_000, 500)
@@ -30,7 +24,7 @@ test "a branch is lined up with a path that has drifted to one side" {
   main = eastward([(0.0, 0.0, 2.0), (10.0, 0.0, 6.0), (20.0, 0.0, 6.0)])
   side = eastward([(10.0, 0.0, 6.0), (30.0, 0.0, 6.0)])
   layout = layout_of([main, side], [Branch { path: 1, off: 0, section: 1, share: 0.5 }])
-  course = layout.course_along(Itinerary.new(layout.network.named_route(0, [1]), layout))
+  course = Itinerary.new(layout.network.named_route(0, [1]), layout).course
   expect course.room(10_000, 30_000) == layout.courses[0].room(10_000, 20_000)
 }
 

@@ -1,6 +1,8 @@
 // Outlines and riders for the other tests to use.
 
 import ./course { Course, Point, Section }
+import ./itinerary { Layout }
+import ./network { Branch, Join, Network }
 import ./rider { Bike, Intent, Rider, RiderId }
 import ./traffic { Traffic }
 import ./units { Millimeters, Speed }
@@ -69,3 +71,9 @@ pub fn right_turn(about: (F64, F64), radius: F64, heading: Int) -> List<Section>
 
 // A path that's 2 m wide and runs east along the x axis, with a section at each of these places.
 pub fn along_axis(xs: [F64]) -> List<Section> { xs.map(x => section(x, 1.0, x, -1.0)) }
+
+pub fn layout_of(outlines: [List<Section>], branches: [Branch], joins: [Join] = []) -> Layout {
+  var courses = List<Course>()
+  for outline in outlines { courses.push(Course.new(outline)) }
+  Layout.new(courses, Network.new(outlines, branches, joins))
+}

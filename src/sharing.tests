@@ -1,0 +1,71 @@
+import ./itinerary { Layout }
+import ./network { Branch, Join }
+import ./samples { along_axis, between, eastward, layout_of, right_turn, section }
+
+fn way(layout: Layout, path: Size, branches: [Size] = []) -> Itinerary {
+  Itinerary.new(layout.network.named_route(path, branches), layout)
+}
+
+// Path 2 turns off path 1, which runs north, and onto path 0, which runs east.
+fn turn() -> Layout {
+  layout_of(
+    [
+      along_axis([-80.0, 5.0, 60.0]),
+      [-60.0, -4.0, 60.0].map(y => section(0.0, y, 2.0, y)),
+      right_turn((5.0, -4.0), 4.0, 90),
+    ],
+    [Branch { path: 2, off: 1, section: 1, share: 0.5 }],
+    [Join { path: 2, onto: 0, section: 1 }],
+  )
+}
+
+test "riders who part follow one another until their paths are clear, and never take turns" {
+  layout = turn()
+  (straight_on, turning) = (way(layout, 1), way(layout, 1, [2]))
+  [run] = runs(straight_on, turning, layout.crossings) else panic("there's one")
+  fork = run.fork else panic("they part")
+  expect run.start < 0 and run.end == 56_000 and run.offset == 0 and fork.at == 56_000
+  expect 59_900 < fork.own_exit < 60_100 and 59_700 < fork.other_exit < 60_100
+  expect 300 < fork.lag < 800
+  expect conflicts(straight_on, turning, layout.crossings) == []
+}
+
+test "riders who join take turns until they have" {
+  layout = turn()
+  (main, turning) = (way(layout, 0), way(layout, 1, [2]))
+  [run] = runs(main, turning, layout.crossings) else panic("there's one")
+  expect run.start == 85_000 and run.fork is none
+  expect turning.course.length() + run.offset == main.course.length()
+  [(own, other)] = conflicts(main, turning, layout.crossings) else panic("there's one")
+  expect main.passages[own].stretch.exit == 85_000 and turning.passages[other].stretch.path == 2
+}
+
+test "a rider who changes paths inside a crossing doesn't take turns with those behind them" {
+  layout = layout_of(
+    [
+      along_axis([-30.0, -2.0, 30.0]),
+      eastward([(-30.0, -7.0, -5.0), (2.0, -0.6, 1.4), (30.0, 5.0, 7.0)]),
+      eastward([(-2.0, -1.0, 1.0), (2.0, -0.6, 1.4)]),
+    ],
+    [Branch { path: 2, off: 0, section: 1, share: 0.5 }],
+    [Join { path: 2, onto: 1, section: 1 }],
+  )
+  changing = way(layout, 0, [2])
+  expect conflicts(changing, changing, layout.crossings) == []
+  expect conflicts(changing, way(layout, 0), layout.crossings) == []
+  expect conflicts(changing, way(layout, 1), layout.crossings).size > 0
+}
+
+test "a route that comes round and crosses its first path takes turns with itself" {
+  round = right_turn((0.0, -5.0), 5.0, 0)
+    + right_turn((0.0, -5.0), 5.0, -90)[1..]
+    + right_turn((-10.0, -5.0), 5.0, 180)
+    + between((-15.0, 10.0), (-15.0, 20.0))
+  layout = layout_of(
+    [along_axis([-40.0, 0.0, 40.0]), round],
+    [Branch { path: 1, off: 0, section: 1, share: 0.5 }],
+  )
+  looping = way(layout, 0, [1])
+  expect conflicts(looping, looping, layout.crossings).sorted() == [(0, 2), (2, 0)]
+  expect conflicts(way(layout, 0), looping, layout.crossings) == [(0, 2)]
+}
