@@ -2,6 +2,7 @@
 // the time, and draws what comes back.
 
 import ./src/blockage { Blockage, Watch }
+import ./src/company { Company }
 import ./src/course { Course, Section }
 import ./src/crossing
 import ./src/demand { Arrival, Demand, Mix }
@@ -314,7 +315,7 @@ fn step_routes(
     }
 
     gates = right_of_way.gates(path, routes, now)
-    missed_here = routes[path].step(gates, right_of_way.taken_from(path, routes), now)
+    missed_here = routes[path].step(gates, right_of_way.taken_from(path, routes), Company {}, now)
     prove every green in missed_here { missed_here.count_of(green) > 0 and green.path == path }
 
     missed.append(missed_here)

@@ -2,8 +2,10 @@
 
 import ./bend
 import ./companions
+import ./company { Company }
 import ./dead_end
 import ./following
+import ./parting
 import ./rider { Intent, Rider }
 import ./steering
 import ./traffic { Traffic }
@@ -11,7 +13,7 @@ import ./units { Millimeters, nearer }
 
 // Puts a rider at the start of the path, as far right as there's a safe gap. Returns false if there
 // is none.
-pub fn enter(edit traffic: Traffic, arrival: Rider, stop: Millimeters?) -> Bool {
+pub fn enter(edit traffic: Traffic, arrival: Rider, stop: Millimeters?, company: Company) -> Bool {
   spec before = old traffic.riders
 
   claim if result {
@@ -31,20 +33,24 @@ pub fn enter(edit traffic: Traffic, arrival: Rider, stop: Millimeters?) -> Bool 
     if is_narrow and mate.is_alongside(arrival) { return false }
   }
 
-  var lines = traffic.riders.map(other => other.strip().left + steering.elbow_room)
+  others = traffic.riders + company.seen.guests
+  var lines = others.map(other => other.strip().left + steering.elbow_room)
   lines.push(steering.keep_right(arrival, room))
   lines.retain(line => room.contains(arrival.body_at(line)))
   lines.sort()
   lines.dedup()
   for line in lines {
     var placed = Rider { ..arrival, front: 0, right: line, intent: Intent { line } }
-    placed.intent.keep_clear = dead_end.keep_clear(placed, traffic.riders, traffic.course)
-    farthest = dead_end.farthest(placed, traffic.riders, traffic.course)
+    placed.intent.keep_clear = dead_end.keep_clear(placed, others, traffic.course)
+    farthest = dead_end.farthest(placed, others, traffic.course)
     if farthest is some(end) and end < placed.front { return false }
-    if not bend.has_room(placed, traffic.riders, traffic.course) { continue }
-    if at_safe_speed(placed, traffic.riders, nearer(stop, farthest)) is some(rider) {
-      speed = min(rider.speed, bend.speed(rider, traffic.riders, stop, traffic.course))
-      return traffic.admit(Rider { ..rider, speed })
+    if not bend.has_room(placed, others, traffic.course) { continue }
+    if at_safe_speed(placed, others, nearer(stop, farthest)) is some(rider) {
+      speed = min(
+        min(rider.speed, bend.speed(rider, others, stop, traffic.course)),
+        parting.speed(rider, company.seen.leavers),
+      )
+      return traffic.admit(Rider { ..rider, speed }, company.now.guests)
     }
   }
 

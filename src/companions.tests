@@ -1,3 +1,4 @@
+import ./company { Company }
 import ./rider { Bike }
 import ./riding
 import ./samples { cruiser, eastward, standing, straight, traffic_on }
@@ -19,7 +20,7 @@ fn pair(a: Rider, b: Rider) -> List<Rider> {
 }
 
 fn step(edit traffic: Traffic, stop: Millimeters? = none) {
-  speeds = riding.steer_all(edit traffic, _ => stop)
+  speeds = riding.steer_all(edit traffic, Company {}, _ => stop)
   traffic.roll_all(speeds, [])
 }
 

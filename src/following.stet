@@ -43,7 +43,12 @@ pub fn speed_behind(rider: Rider, leader: Rider) -> Int {
   }
 
   delay = if rider.intent.merge is none { headway } else { merging_headway }
-  speed_to_stop_within(gap - standing_gap + braking_distance(leader.speed), delay)
+  speed_to_follow(gap - standing_gap, leader.speed, delay)
+}
+
+// Returns the highest speed at which a rider doesn't use up a gap, even if their leader stops.
+pub fn speed_to_follow(gap: Millimeters, leader_speed: Speed, delay: Tenths) -> Int {
+  speed_to_stop_within(gap + braking_distance(leader_speed), delay)
 }
 
 // Returns the highest speed at which a rider doesn't draw level with a leader in another line, or

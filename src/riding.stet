@@ -2,12 +2,14 @@
 
 import ./bend
 import ./companions
+import ./company { Company }
 import ./course { Course }
 import ./dead_end
 import ./following
 import ./merging
 import ./overtaking
 import ./packing
+import ./parting { Leaver }
 import ./rider { Intent, Rider }
 import ./steering
 import ./traffic { Traffic }
@@ -28,33 +30,51 @@ pub spec fn has_kept_to_line(before: Rider, after: Rider) -> Bool {
 
 // Whether any pass that a rider holds after a step was under way before it, or has a gap that fits
 // and lasts. Riders steer in turn, so each of the others is seen either before or after they did.
-pub spec fn has_earned_pass(index: Int, before: [Rider], after: [Rider], course: Course) -> Bool {
+pub spec fn has_earned_pass(
+  index: Int,
+  before: [Rider],
+  after: [Rider],
+  guests: [Rider],
+  course: Course,
+) -> Bool {
   require 0 <= index < before.size and before.size == after.size
 
   (rider, intent) = (before[index], after[index].intent)
   pass = intent.pass else return true
   overtaking.continues(rider.intent, intent)
-    or (overtaking.fits(rider, intent.line, pass, before, course) and every at in 0..before.size {
-      overtaking.stays_free(rider, intent.line, pass.time_left, before[at])
-        or overtaking.stays_free(rider, intent.line, pass.time_left, Rider {
-          ..before[at],
-          right: after[at].right,
-          intent: after[at].intent,
-        })
-    })
+    or (overtaking.fits(rider, intent.line, pass, before + guests, course)
+      and overtaking.gap_lasts(rider, intent.line, pass.time_left, guests)
+      and every at in 0..before.size {
+        overtaking.stays_free(rider, intent.line, pass.time_left, before[at])
+          or overtaking.stays_free(rider, intent.line, pass.time_left, Rider {
+            ..before[at],
+            right: after[at].right,
+            intent: after[at].intent,
+          })
+      })
 }
 
 // Moves everyone sideways, and returns the speeds that they choose. `stop_for` gives the line that
 // a rider has to stop at, if any.
-pub fn steer_all(edit traffic: Traffic, stop_for: fn(Rider) -> Millimeters?) -> List<Speed> {
+pub fn steer_all(
+  edit traffic: Traffic,
+  company: Company,
+  stop_for: fn(Rider) -> Millimeters?,
+) -> List<Speed> {
   spec before = old traffic.riders
   spec course = old traffic.course
+  spec guests = company.seen.guests
 
   claim result.size == traffic.riders.size == before.size
   claim every i in 0..before.size { has_only_steered(before[i], traffic.riders[i]) }
-  claim every i in 0..before.size { has_earned_pass(i, before, traffic.riders, course) }
+  claim every i in 0..before.size { has_earned_pass(i, before, traffic.riders, guests, course) }
   claim every i in 0..before.size {
-    overtaking.passes_only_with_leave(before[i], traffic.riders[i].intent.pass, result[i], before)
+    overtaking.passes_only_with_leave(
+      before[i],
+      traffic.riders[i].intent.pass,
+      result[i],
+      before + guests,
+    )
   }
 
   var speeds = List.filled<Speed>(traffic.riders.size, 0)
@@ -67,13 +87,16 @@ pub fn steer_all(edit traffic: Traffic, stop_for: fn(Rider) -> Millimeters?) -> 
       traffic.riders[order[later]] == before[order[later]]
     }
 
-    invariant every done in 0..turn { has_earned_pass(order[done], before, traffic.riders, course) }
+    invariant every done in 0..turn {
+      has_earned_pass(order[done], before, traffic.riders, guests, course)
+    }
+
     invariant every done in 0..turn {
       overtaking.passes_only_with_leave(
         before[order[done]],
         traffic.riders[order[done]].intent.pass,
         speeds[order[done]],
-        before,
+        before + guests,
       )
     }
 
@@ -83,41 +106,49 @@ pub fn steer_all(edit traffic: Traffic, stop_for: fn(Rider) -> Millimeters?) -> 
       seen[at] == before[at] or (any done in 0..turn { order[done] == at })
     }
 
-    speeds[index] = steer(edit traffic, index, stop_for(traffic.riders[index]))
-    prove has_earned_pass(index, before, traffic.riders, course)
-    prove every done in 0..turn { has_earned_pass(order[done], before, traffic.riders, course) }
+    speeds[index] = steer(edit traffic, index, stop_for(traffic.riders[index]), company)
+    prove has_earned_pass(index, before, traffic.riders, guests, course)
+    prove every done in 0..turn {
+      has_earned_pass(order[done], before, traffic.riders, guests, course)
+    }
   }
 
   speeds
 }
 
-fn steer(edit traffic: Traffic, index: Size, stop: Millimeters?) -> Speed {
+fn steer(edit traffic: Traffic, index: Size, stop: Millimeters?, company: Company) -> Speed {
   require index < traffic.riders.size
 
   spec before = old traffic.riders
+  spec everyone = before + company.seen.guests
 
   claim traffic.riders.size == before.size
   claim every i in 0..before.size { i == index or traffic.riders[i] == before[i] }
   claim has_only_steered(before[index], traffic.riders[index])
-  claim is_allowed(traffic.riders[index].intent, before[index], before, old traffic.course)
+  claim is_allowed(traffic.riders[index].intent, before[index], everyone, old traffic.course)
   claim overtaking.passes_only_with_leave(
     before[index],
     traffic.riders[index].intent.pass,
     result,
-    before,
+    everyone,
   )
 
   var rider = copy traffic.riders[index]
-  others = neighbors(rider, traffic.riders)
-  rider.intent = choose_intent(rider, others, stop, traffic)
+  (guests, leavers) = (company.seen.guests, company.seen.leavers)
+  others = neighbors(rider, traffic.riders) + neighbors(rider, guests)
+  rider.intent = if guests.is_empty() {
+    choose_intent(rider, others, traffic.riders, stop, leavers, traffic.course)
+  } else {
+    choose_intent(rider, others, traffic.riders + guests, stop, leavers, traffic.course)
+  }
 
   room = dead_end.room_to_shift(rider, others, traffic.course)
-  traffic.shift(index, steering.next_right(rider, others, room))
+  traffic.shift(index, steering.next_right(rider, others, room), company.now.guests)
   rider.right = traffic.riders[index].right
 
   rider.intent.keep_clear = dead_end.keep_clear(rider, others, traffic.course)
   traffic.set_intent(index, rider.intent)
-  choose_speed(rider, others, stop, traffic.course)
+  choose_speed(rider, others, stop, leavers, traffic.course)
 }
 
 fn neighbors(rider: Rider, riders: [Rider]) -> List<Rider> {
@@ -141,14 +172,21 @@ spec fn is_allowed(intent: Intent, rider: Rider, riders: [Rider], course: Course
       and overtaking.gap_lasts(rider, intent.line, pass.time_left, riders))
 }
 
-fn choose_intent(rider: Rider, others: [Rider], stop: Millimeters?, traffic: Traffic) -> Intent {
-  claim is_allowed(result, rider, traffic.riders, traffic.course)
+fn choose_intent(
+  rider: Rider,
+  others: [Rider],
+  everyone: [Rider],
+  stop: Millimeters?,
+  leavers: [Leaver],
+  course: Course,
+) -> Intent {
+  claim is_allowed(result, rider, everyone, course)
 
-  packing.choose_slot(rider, others, stop, traffic.course)
-    else merging.choose_line(rider, others, stop, traffic.course)
-    else overtaking.begin(rider, traffic.riders, stop, traffic.course)
+  packing.choose_slot(rider, others, stop, course)
+    else merging.choose_line(rider, others, stop, course)
+    else overtaking.begin(rider, everyone, nearer(stop, parting.next_fork(rider, leavers)), course)
     else overtaking.carry_on(rider, others)
-    else Intent { line: cruising_line(rider, others, traffic.course) }
+    else Intent { line: cruising_line(rider, others, course) }
 }
 
 fn cruising_line(rider: Rider, others: [Rider], course: Course) -> Millimeters {
@@ -158,7 +196,13 @@ fn cruising_line(rider: Rider, others: [Rider], course: Course) -> Millimeters {
   }
 }
 
-fn choose_speed(rider: Rider, others: [Rider], stop: Millimeters?, course: Course) -> Speed {
+fn choose_speed(
+  rider: Rider,
+  others: [Rider],
+  stop: Millimeters?,
+  leavers: [Leaver],
+  course: Course,
+) -> Speed {
   claim overtaking.passes_only_with_leave(rider, rider.intent.pass, result, others)
 
   farthest = dead_end.farthest(rider, others, course)
@@ -170,6 +214,7 @@ fn choose_speed(rider: Rider, others: [Rider], stop: Millimeters?, course: Cours
   var limit = following.speed_before(rider, nearer(braking_for, rider.intent.halt else stop))
   limit = min(limit, following.speed_in_traffic(rider, others))
   limit = min(limit, bend.speed(rider, others, rider.intent.halt else stop, course))
+  limit = min(limit, parting.speed(rider, leavers))
   limit = min(limit, overtaking.speed_without_passing(rider, others))
   if others.first_where(other => rider.is_with(other)) is some(mate) {
     limit = min(limit, companions.pace_with(rider, mate, others, course))

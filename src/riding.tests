@@ -1,11 +1,12 @@
 import ./rider { Bike }
+import ./sharing { Fork, Run }
 import ./samples { cruiser, eastward, straight, traffic_on }
 
 // Rides for some steps, in which nobody may lose speed faster than brakes allow.
 fn ride_for(edit traffic: Traffic, steps: Size, stop: Millimeters? = none) {
   for _ in 0..steps {
     speeds = traffic.riders.map(rider => rider.speed)
-    chosen = steer_all(edit traffic, _ => stop)
+    chosen = steer_all(edit traffic, Company {}, _ => stop)
     traffic.roll_all(chosen, [])
     for index, rider in traffic.riders {
       expect rider.speed >= speeds[index] - following.hard_braking
@@ -98,4 +99,38 @@ test "a slow crowd drains through a funnel, without two riders wedging each othe
   ride_for(edit traffic, 300, stop: 30_000)
   ride_for(edit traffic, 600)
   expect traffic.riders.all(rider => rider.rear() > 45_000)
+}
+
+// Has the riders of two routes take turns to move, as if both went along one straight path.
+fn ride_together(edit routes: List<Traffic>, run: Run) {
+  for index in 0..2 {
+    var company = Company {}
+    company.add(routes[1 - index].riders, run, has_moved: index == 1)
+    speeds = steer_all(edit routes[index], company, _ => none)
+    routes[index].roll_all(speeds, [], company.now)
+  }
+}
+
+test "a rider overtakes someone of another route just as they would one of their own" {
+  riders = [cruiser(0, 25_000, -900, 400), cruiser(1, 0, -900, 650)]
+  var together = traffic_on(straight(500.0, 2.0), riders)
+  var routes = riders.map(rider => traffic_on(straight(500.0, 2.0), [rider]))
+  for _ in 0..200 {
+    ride_for(edit together, 1)
+    ride_together(edit routes, Run { start: 0, end: 500_000, offset: 0, aside: 0 })
+    expect routes.map(route => route.riders[0]) == together.riders
+  }
+}
+
+test "of two riders who are level and going different ways, one drops back gently before the fork" {
+  first = each(0, 1)
+  riders = [cruiser(first, 0, -900, 500), cruiser(1 - first, 0, 0, 500)]
+  var routes = riders.map(rider => traffic_on(straight(500.0, 2.0), [rider]))
+  fork = Fork { at: 40_000, own_exit: 45_000, other_exit: 45_000, lag: 600 }
+  while routes[first].riders[0].rear() < 45_000 {
+    ride_together(edit routes, Run { start: 0, end: 40_000, offset: 0, aside: 0, fork })
+    (leader, follower) = (routes[first].riders[0], routes[1 - first].riders[0])
+    expect leader.speed == 500 and follower.speed >= 400
+    expect follower.front <= max(40_000, leader.rear() - 600)
+  }
 }

@@ -1,6 +1,7 @@
 // One path as it's being simulated: those who are on it, and those who have yet to get onto it.
 
 import ./arrivals
+import ./company { Company }
 import ./course { Course }
 import ./crossing { Stretch }
 import ./gate { Gate }
@@ -95,7 +96,13 @@ pub spec fn Route.is_on(self, stretch: Stretch) -> Bool {
 
 // Simulates the tenth of a second that begins at `now`. The gates tell riders when to slow for a
 // crossing. Whatever they choose, they're kept off those that another path has taken.
-pub fn Route.step(edit self, gates: [Gate], taken: [Stretch], now: Tenths) -> List<MissedGreen> {
+pub fn Route.step(
+  edit self,
+  gates: [Gate],
+  taken: [Stretch],
+  company: Company,
+  now: Tenths,
+) -> List<MissedGreen> {
   claim every stretch in taken { (old self).is_on(stretch) or not @is_on(stretch) }
 
   // Who is waiting is judged by where the step leaves everyone.
@@ -113,8 +120,8 @@ pub fn Route.step(edit self, gates: [Gate], taken: [Stretch], now: Tenths) -> Li
 
   claim @missed_greens == old @missed_greens + result.size
 
-  @admit(gates, taken, now)
-  @ride(gates, taken, now)
+  @admit(gates, taken, company, now)
+  @ride(gates, taken, company, now)
   missed = @update_queues(now)
   @missed_greens += missed.size
   spec moved = @traffic.riders
@@ -130,22 +137,23 @@ pub fn Route.step(edit self, gates: [Gate], taken: [Stretch], now: Tenths) -> Li
 }
 
 // A bike that comes on lies just short of the outline, and that may be on a crossing.
-fn Route.admit(edit self, gates: [Gate], taken: [Stretch], now: Tenths) {
+fn Route.admit(edit self, gates: [Gate], taken: [Stretch], company: Company, now: Tenths) {
   claim every stretch in taken { (old self).is_on(stretch) or not @is_on(stretch) }
 
   while @backlog.first() is some(rider) {
+    if company.first_outside is some(first) and first < rider.id { return }
     if taken.any(stretch => stretch.takes_in_start(rider.bike)) { return }
     if not gate.lets_on(gates, rider) { return }
 
     light = signal.next_stop(@lights, Rider { ..rider, speed: rider.cruising }, now)
     stop = nearer(light, gate.next_stop(gates, rider))
-    if not arrivals.enter(edit @traffic, rider, stop) { return }
+    if not arrivals.enter(edit @traffic, rider, stop, company) { return }
     _ = @backlog.pop_front()
   }
 }
 
 // Moves everyone who's on the path.
-fn Route.ride(edit self, gates: [Gate], taken: [Stretch], now: Tenths) {
+fn Route.ride(edit self, gates: [Gate], taken: [Stretch], company: Company, now: Tenths) {
   spec before = old @traffic.riders
 
   claim @traffic.riders.size == before.size
@@ -153,7 +161,7 @@ fn Route.ride(edit self, gates: [Gate], taken: [Stretch], now: Tenths) {
   // A rider only begins to overtake through a gap that fits and lasts. They steer for that gap, and
   // gain on nobody beside them whom their pass doesn't cover.
   claim every i in 0..before.size {
-    riding.has_earned_pass(i, before, @traffic.riders, old @traffic.course)
+    riding.has_earned_pass(i, before, @traffic.riders, company.seen.guests, old @traffic.course)
   }
 
   claim every i, rider in @traffic.riders { riding.has_kept_to_line(before[i], rider) }
@@ -162,7 +170,7 @@ fn Route.ride(edit self, gates: [Gate], taken: [Stretch], now: Tenths) {
       before[i],
       rider.intent.pass,
       rider.front - before[i].front,
-      before,
+      before + company.seen.guests,
     )
   }
 
@@ -173,13 +181,13 @@ fn Route.ride(edit self, gates: [Gate], taken: [Stretch], now: Tenths) {
 
   claim every stretch in taken { (old self).is_on(stretch) or not @is_on(stretch) }
 
-  speeds = riding.steer_all(edit @traffic, rider => {
+  speeds = riding.steer_all(edit @traffic, company, rider => {
     nearer(signal.next_stop(@lights, rider, now), gate.next_stop(gates, rider))
   })
 
   red = @lights.filter(light => not light.signal.is_green(now))
   at_lights = red.map(light => light.halt) + red.map(light => light.line)
-  @traffic.roll_all(speeds, at_lights + taken.map(stretch => stretch.entry))
+  @traffic.roll_all(speeds, at_lights + taken.map(stretch => stretch.entry), company.now)
 }
 
 fn Route.update_queues(edit self, now: Tenths) -> List<MissedGreen> {

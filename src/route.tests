@@ -43,7 +43,7 @@ fn watch_busy_path(layout: Layout, seed: Int, judge: fn(Traffic)) {
       id += 2
     }
 
-    _ = route.step([], [], now)
+    _ = route.step([], [], Company {}, now)
     judge(route.traffic)
   }
 }

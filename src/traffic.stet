@@ -1,10 +1,12 @@
-// The riders on one path. Other modules decide where riders would like to go, but only this one
+// The riders on one route. Other modules decide where riders would like to go, but only this one
 // moves them, and it cuts short any move that would hit a bike or an edge, or have companions ride
-// abreast in a narrowing.
+// abreast in a narrowing. Guests are riders of other routes who are on this one's ground.
 
 import ./bend
 import ./companions
+import ./company { Crowd }
 import ./course { Course }
+import ./parting
 import ./rider { Intent, Rider, fastest_walk }
 import ./units { Millimeters, Speed }
 
@@ -13,6 +15,12 @@ spec fn are_apart(a: Rider, b: Rider) -> Bool {
     or b.front <= a.front - a.bike.length
     or a.right + a.bike.width <= b.right
     or b.right + b.bike.width <= a.right
+}
+
+// Whether a move has put a rider over no guest. One who has just joined from another path may seem
+// to be over someone who's waiting to, so this doesn't ask that all were apart to begin with.
+pub spec fn has_hit_nobody(before: Rider, after: Rider, guests: [Rider]) -> Bool {
+  every guest in guests { are_apart(after, guest) or not are_apart(before, guest) }
 }
 
 spec fn have_room_to_ride(a: Rider, b: Rider, course: Course) -> Bool {
@@ -58,11 +66,16 @@ fn Traffic.is_squeezed(self, rider: Rider) -> Bool {
 pub fn Traffic.new(take course: Course) -> Traffic { Traffic { course } }
 
 // Adds a rider if their place is free, and returns whether it was.
-pub fn Traffic.admit(edit self, rider: Rider) -> Bool {
+pub fn Traffic.admit(edit self, rider: Rider, guests: [Rider] = []) -> Bool {
   claim @riders == if result { old @riders + [rider] } else { old @riders }
+  claim if result {
+    every guest in guests { are_apart(rider, guest) }
+  }
 
   if not is_on_path(rider, @course) or @riders.any(other => collide(rider, other)) { return false }
   if @is_squeezed(rider) or not bend.has_room(rider, @riders, @course) { return false }
+  if guests.any(guest => collide(rider, guest)) { return false }
+  if not bend.has_room(rider, guests, @course) { return false }
   @riders.push(rider)
   true
 }
@@ -76,15 +89,19 @@ pub fn Traffic.set_intent(edit self, index: Size, intent: Intent) {
 }
 
 // Moves a rider sideways, unless a bike or an edge is in the way.
-pub fn Traffic.shift(edit self, index: Size, right: Millimeters) {
+pub fn Traffic.shift(edit self, index: Size, right: Millimeters, guests: [Rider] = []) {
   require index < @riders.size
 
   claim @riders == old @riders
     or @riders == (old @riders).with_item_at(index, Rider { ..(old @riders)[index], right })
 
+  claim has_hit_nobody((old @riders)[index], @riders[index], guests)
+
   shifted = Rider { ..@riders[index], right }
   if right == @riders[index].right or not is_on_path(shifted, @course) { return }
   if not bend.can_shift(@riders[index], right, @riders, @course) { return }
+  if not bend.can_shift(@riders[index], right, guests, @course) { return }
+  if guests.any(guest => collide(shifted, guest)) { return }
   for at, other in @riders {
     if at != index and collide(shifted, other) { return }
   }
@@ -108,12 +125,18 @@ pub fn Traffic.front_to_back(self) -> List<Size> {
 
 // Moves everyone forward for one step, but nobody's front wheel over a closed line. They all choose
 // their speeds first, or the gap to a leader would seem a step longer than it is.
-pub fn Traffic.roll_all(edit self, speeds: [Speed], closed: [Millimeters]) {
+pub fn Traffic.roll_all(
+  edit self,
+  speeds: [Speed],
+  closed: [Millimeters],
+  crowd: Crowd = Crowd {},
+) {
   require speeds.size == @riders.size
 
   claim every line in closed { nobody_passed(line, old @riders, @riders) }
   claim @riders.size == speeds.size
   claim every i in 0..speeds.size { has_only_rolled((old @riders)[i], @riders[i], speeds[i]) }
+  claim every i in 0..speeds.size { has_hit_nobody((old @riders)[i], @riders[i], crowd.guests) }
 
   order = @front_to_back()
   for turn, index in order {
@@ -125,32 +148,57 @@ pub fn Traffic.roll_all(edit self, speeds: [Speed], closed: [Millimeters]) {
       has_only_rolled((old @riders)[order[done]], @riders[order[done]], speeds[order[done]])
     }
 
+    invariant every done in 0..turn {
+      has_hit_nobody((old @riders)[order[done]], @riders[order[done]], crowd.guests)
+    }
+
     front = @riders[index].front
     var speed = speeds[index]
     for line in closed {
       if front <= line { speed = min(speed, line - front) }
     }
 
-    @roll(index, speed)
+    if parting.farthest(@riders[index], crowd.leavers) is some(end) {
+      speed = (end - front).clamp(0, speed)
+    }
+
+    @roll(index, speed, crowd.guests)
   }
 }
 
 // Moves a rider forward for one step, at this speed or as near to it as there's room for.
-fn Traffic.roll(edit self, index: Size, wanted: Speed) {
+fn Traffic.roll(edit self, index: Size, wanted: Speed, guests: [Rider] = []) {
   require index < @riders.size
 
   claim @riders.size == (old @riders).size
   claim every i in 0..@riders.size { i == index or @riders[i] == (old @riders)[i] }
   claim has_only_rolled((old @riders)[index], @riders[index], wanted)
+  claim has_hit_nobody((old @riders)[index], @riders[index], guests)
 
   rider = @riders[index]
+  var speed = speed_among(rider, @riders, wanted, @course)
+  if not guests.is_empty() { speed = speed_among(rider, guests, speed, @course) }
+  if @is_squeezed(after_step(rider, speed)) { speed = min(speed, fastest_walk) }
+  rolled = after_step(rider, speed)
+  @riders[index] = if is_on_path(rolled, @course) { rolled } else { Rider { ..rider, speed: 0 } }
+}
+
+// Returns as much of a speed as those ahead leave room for.
+fn speed_among(rider: Rider, others: [Rider], wanted: Speed, course: Course) -> Speed {
+  claim result <= wanted
+  claim every other in others {
+    if other.front - other.bike.length >= rider.front and other.body().overlaps(rider.body()) {
+      rider.front + result <= other.front - other.bike.length
+    }
+  }
+
   var speed = wanted
-  if bend.farthest(rider, @riders, speed, @course) is some(end) {
+  if bend.farthest(rider, others, speed, course) is some(end) {
     speed = (end - rider.front).clamp(0, speed)
   }
 
-  for at, other in @riders {
-    invariant every seen in @riders[..at] {
+  for at, other in others {
+    invariant every seen in others[..at] {
       if seen.rear() >= rider.front and seen.body().overlaps(rider.body()) {
         rider.front + speed <= seen.rear()
       }
@@ -161,9 +209,7 @@ fn Traffic.roll(edit self, index: Size, wanted: Speed) {
     }
   }
 
-  if @is_squeezed(after_step(rider, speed)) { speed = min(speed, fastest_walk) }
-  rolled = after_step(rider, speed)
-  @riders[index] = if is_on_path(rolled, @course) { rolled } else { Rider { ..rider, speed: 0 } }
+  speed
 }
 
 fn after_step(rider: Rider, speed: Speed) -> Rider {

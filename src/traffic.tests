@@ -61,3 +61,13 @@ test "of two companions who ask to ride abreast where it's narrow, one is held t
   traffic.roll_all([500, 500], [])
   expect traffic.riders.map(rider => Int(rider.speed)) == speeds
 }
+
+test "nobody comes on, shifts or rolls into a rider of another route" {
+  guests = [rider_at(2200, -1000), rider_at(0, 0)]
+  var traffic = traffic_of([])
+  expect not traffic.admit(rider_at(0, -699), guests)
+  expect traffic.admit(rider_at(0, -1000), guests)
+  traffic.shift(0, -699, guests)
+  traffic.roll(0, 500, guests)
+  expect (traffic.riders[0].front, traffic.riders[0].right) == (300, -1000)
+}
