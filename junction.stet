@@ -4,14 +4,16 @@
 import ./src/blockage { Blockage, Watch }
 import ./src/company { Company }
 import ./src/course { Course, Section }
-import ./src/crossing
 import ./src/demand { Arrival, Demand, Mix }
-import ./src/network { Network }
+import ./src/itinerary { Itinerary, Layout }
+import ./src/network { Network, Place }
 import ./src/pose { Pose }
 import ./src/rider { Bike, Rider, RiderId }
-import ./src/right_of_way { RightOfWay, is_shared }
+import ./src/right_of_way { RightOfWay, Side, is_shared }
 import ./src/route { MissedGreen, Route }
-import ./src/signal { Light, Signal }
+import ./src/sharing
+import ./src/signal { Signal }
+import ./src/steering
 import ./src/units { Tenths }
 
 // A one-way path. A two-way track is two of these, side by side.
@@ -96,8 +98,12 @@ pub data CrossingTotals {
 }
 
 pub type Junction {
-  routes: List<Route>,
+  layout: Layout,
+  // These have an entry for each path.
+  signals: List<List<Signal>>,
   demands: List<Demand>,
+  missed_greens: List<Size>,
+  routes: List<Route> = [],
   right_of_way: RightOfWay,
   watches: List<Watch>,
   now: Tenths = 0,
@@ -105,7 +111,7 @@ pub type Junction {
   // Every green that has been missed since the start.
   missed: ProofOnly<List<MissedGreen>> = proof_only([]),
 }
-  // Each rider has arrived at one path, which keeps track of them from then on.
+  // Each rider has been given one route, which keeps track of them from then on.
   claim every id in 0..@next_rider {
     any route in @routes { route.arrived.has(id) }
   }
@@ -113,65 +119,77 @@ pub type Junction {
     every id in route.arrived { id < @next_rider }
   }
   claim @routes.sum(route => route.arrived.size) == @next_rider
-  // Riders of two paths are never on the same crossing.
-  claim every found in @right_of_way.crossings { not is_shared(found, @routes) }
+  // Riders who have to take turns are never on the same crossing.
+  claim every found in @right_of_way.conflicts { not is_shared(found, @routes) }
   // No green is counted twice for the same rider, and each path's total has them all.
   claim every green: MissedGreen { @missed.count_of(green) <= 1 }
-  claim every green in @missed { green.time <= @now }
-  claim every path, route in @routes {
-    route.path == path and route.missed_greens == @missed.count(green => green.path == path)
-  }
+  claim every green in @missed { green.time <= @now and green.path < @missed_greens.size }
+  claim every path, total in @missed_greens { total == @missed.count(green => green.path == path) }
 
 // Begins with empty paths, at time 0. The same seed and mixes bring the same riders at the same
 // times, whatever the layout.
 export fn Junction.new(paths: [CyclePath], seed: Int = 0) -> Junction fails Problem {
-  var routes = List<Route>()
-  for index, path in paths { routes.push(build_route(index, path)) }
-  demands = List.filled_by(paths.size, index => Demand.new(paths[index].mix, seed, index))
+  var courses = List<Course>()
+  for index, path in paths {
+    course = course_of(index, path)
+    for bike in path.mix.bikes() {
+      if not steering.can_get_through(bike, course) { fail :too_narrow(index, bike) }
+    }
+
+    courses.push(course)
+  }
+
   network = Network.new(paths.map(path => path.outline), [], []) catch _ {
     panic("there are no links")
   }
 
-  crossings = crossing.find_all(routes.map(route => route.traffic.course), network)
-  right_of_way = RightOfWay.new(crossings, routes, paths.map(path => path.priority))
-  Junction { routes, demands, right_of_way, watches: blockage.watches(crossings) }
+  layout = Layout.new(courses, network)
+  var junction = Junction {
+    signals: paths.map(path => path.signals),
+    demands: List.filled_by(paths.size, index => Demand.new(paths[index].mix, seed, index)),
+    missed_greens: List.filled(paths.size, 0),
+    right_of_way: RightOfWay.new(layout, paths.map(path => path.priority)),
+    watches: blockage.watches(layout.crossings),
+    layout,
+  }
+
+  for path in 0..paths.size {
+    junction.open_route(junction.layout.network.named_route(path, []) catch _ {
+      panic("none are named")
+    })
+  }
+
+  junction
 }
 
-fn build_route(index: Size, path: CyclePath) -> Route fails Problem {
-  claim if succeeds {
-    result.path == index and result.arrived.size == 0 and result.missed_greens == 0
-  }
-
-  claim if succeeds { result.lights.map(light => light.signal) == path.signals }
-
-  // Red lights and missed greens are judged at the very sections that the caller named.
-  claim if succeeds {
-    every light in result.lights {
-      result.traffic.course.distance_to(light.signal.stop_line) == light.line
-    }
-  }
-
+fn course_of(index: Size, path: CyclePath) -> Course fails Problem {
   course = Course.new(path.outline) catch e { fail :bad_outline(index, e.section) }
-  var lights = List<Light>()
   for at, signal in path.signals {
-    line = course.distance_to(signal.stop_line) else fail :bad_stop_line(index, at)
-    var halt = max(pose.short_of(line, course), 0)
-    if lights.last() is some(previous) {
-      if previous.signal.stop_line >= signal.stop_line { fail :bad_stop_line(index, at) }
+    is_in_order = at == 0 or path.signals[at - 1].stop_line < signal.stop_line
+    if signal.stop_line >= path.outline.size or not is_in_order { fail :bad_stop_line(index, at) }
+  }
 
-      // Riders need somewhere to wait between two lights.
-      halt = max(halt, (previous.line + line).ceil_div(2))
+  course
+}
+
+fn Junction.open_route(edit self, places: [Place]) {
+  itinerary = Itinerary.new(places, @layout)
+  @right_of_way.add_route(itinerary)
+  lights = itinerary.lights(@signals, @layout)
+  route = @routes.size
+  @routes.push(Route.new(itinerary, lights))
+  for other in 0..route {
+    for (own, theirs) in sharing.conflicts(
+      @routes[route].itinerary,
+      @routes[other].itinerary,
+      @layout.crossings,
+    ) {
+      @right_of_way.add_conflict(
+        Side { route, passage: own },
+        Side { route: other, passage: theirs },
+      )
     }
-
-    lights.push(Light { line, halt, signal })
   }
-
-  route = Route.new(index, course, lights)
-  for bike in Bike.all {
-    if path.mix.per_hour(bike) > 0.0 and not route.fits(bike) { fail :too_narrow(index, bike) }
-  }
-
-  route
 }
 
 // Has one rider arrive at the start of a path now.
@@ -228,8 +246,8 @@ fn Junction.receive(
 }
 
 fn Junction.check_fit(self, path: Size, bike: Bike) fails Problem {
-  route = @routes.get(path) else fail :no_such_path(path)
-  if not route.fits(bike) { fail :too_narrow(path, bike) }
+  if path >= @signals.size { fail :no_such_path(path) }
+  if @layout.too_narrow_from(path, bike) is some(narrow) { fail :too_narrow(narrow, bike) }
 }
 
 // Simulates some tenths of a second. One long call does just the same as many short ones.
@@ -243,7 +261,7 @@ export fn Junction.advance(edit self, tenths: Tenths) -> Frame {
   var missed_greens = List<MissedGreen>(), blockages = List<Blockage>()
   for _ in 0..tenths { missed_greens.append(@step(edit blockages)) }
   blockages.append(@watches.filter_map(watch => watch.current))
-  is_green = @routes.map(route => route.lights.map(light => light.signal.is_green(@now)))
+  is_green = @signals.map(own => own.map(signal => signal.is_green(@now)))
   Frame { time: @now, positions: @positions(), is_green, missed_greens, blockages }
 }
 
@@ -258,11 +276,13 @@ fn Junction.step(edit self, edit blockages: List<Blockage>) -> List<MissedGreen>
 
   @receive_from_mixes()
   @right_of_way.update_waivers(@routes)
-  missed = step_routes(edit @routes, @right_of_way, @now)
+  step_routes(edit @routes, @right_of_way, @now)
+  missed = missed_on(@routes, @now)
+  for green in missed { @missed_greens[green.path] += 1 }
   @missed = proof_only(@missed + missed)
   @now += 1
   for edit watch in @watches {
-    riders = @routes[watch.stretch.path].traffic.riders
+    riders = @routes.flat_map(route => route.slow_riders_on(watch.stretch, watch.blocked_path))
     if watch.update(riders, @now) is some(ended) { blockages.push(ended) }
   }
 
@@ -280,55 +300,39 @@ fn Junction.receive_from_mixes(edit self) {
 }
 
 spec fn is_missed(green: MissedGreen, routes: [Route], now: Tenths) -> Bool {
-  green.path < routes.size and routes[green.path].is_missed(green, now)
+  any route in routes { route.is_missed(green, now) }
 }
 
-// The paths take turns, so that each sees which crossings the others have just taken.
-fn step_routes(
-  edit routes: List<Route>,
-  right_of_way: RightOfWay,
-  now: Tenths,
-) -> List<MissedGreen> {
-  proved require every path, route in routes { route.path == path }
-
-  claim routes.size == (old routes).size
-  claim every found in right_of_way.crossings {
-    is_shared(found, old routes) or not is_shared(found, routes)
-  }
-
+fn missed_on(routes: [Route], now: Tenths) -> List<MissedGreen> {
   claim every green: MissedGreen {
     result.count_of(green) == if is_missed(green, routes, now) { 1 } else { 0 }
   }
 
-  claim every path, route in routes {
-    route.path == path
-      and route.arrived == (old routes)[path].arrived
-      and route.missed_greens
-        == (old routes)[path].missed_greens + result.count(green => green.path == path)
+  missed = Set.of(routes.flat_map(route => route.missed_greens(now)))
+  missed.keys().sorted_by(green => (green.path, green.signal, green.rider))
+}
+
+// The routes take turns, so that each sees which crossings the others have just taken.
+fn step_routes(edit routes: List<Route>, right_of_way: RightOfWay, now: Tenths) {
+  claim routes.size == (old routes).size
+  claim every found in right_of_way.conflicts {
+    is_shared(found, old routes) or not is_shared(found, routes)
   }
 
-  var missed = List<MissedGreen>()
-  for path in 0..routes.size {
-    invariant every green: MissedGreen {
-      missed.count_of(green)
-        == if green.path < path and is_missed(green, routes, now) { 1 } else { 0 }
-    }
+  claim every index, route in routes { route.arrived == (old routes)[index].arrived }
 
-    gates = right_of_way.gates(path, routes, now)
-    missed_here = routes[path].step(gates, right_of_way.taken_from(path, routes), Company {}, now)
-    prove every green in missed_here { missed_here.count_of(green) > 0 and green.path == path }
-
-    missed.append(missed_here)
+  for route in 0..routes.size {
+    if routes[route].is_idle() { continue }
+    gates = right_of_way.gates(route, routes, now)
+    routes[route].step(gates, right_of_way.taken_from(route, routes), Company {}, now)
   }
-
-  missed
 }
 
 // Whether there's one position for each rider who's on a path.
 spec fn shows_everyone(positions: [Position], routes: [Route]) -> Bool {
-  positions.size == routes.sum(route => route.traffic.riders.size) and every path, route in routes {
+  positions.size == routes.sum(route => route.traffic.riders.size) and every route in routes {
     every rider in route.traffic.riders {
-      any seen in positions { shows(seen, rider, path) }
+      any seen in positions { shows(seen, rider, route.path_of(rider)) }
     }
   }
 }
@@ -344,9 +348,9 @@ fn Junction.positions(self) -> List<Position> {
   claim shows_everyone(result, @routes)
 
   var positions = List<Position>()
-  for path, route in @routes {
+  for route in @routes {
     for rider in route.traffic.riders {
-      positions.push(position(rider, path, route.traffic.course))
+      positions.push(position(rider, route.path_of(rider), route.traffic.course))
     }
   }
 
@@ -372,24 +376,33 @@ fn position(rider: Rider, path: Size, course: Course) -> Position {
 // Returns the totals for each path, in the order that the paths were given.
 export fn Junction.path_totals(self) -> List<PathTotals> {
   claim result.sum(totals => totals.outside + totals.riding + totals.finished) == @next_rider
-  claim result.size == @routes.size
+  claim result.size == @missed_greens.size
   claim every path, totals in result {
     totals.missed_greens == @missed.count(green => green.path == path)
   }
 
-  @routes.map(route => PathTotals {
-    outside: route.backlog.size,
-    riding: route.traffic.riders.size,
-    finished: route.finished,
-    missed_greens: route.missed_greens,
+  var totals = @missed_greens.map(missed_greens => PathTotals {
+    outside: 0,
+    riding: 0,
+    finished: 0,
+    missed_greens,
   })
+
+  for route in @routes {
+    legs = route.itinerary.legs
+    totals[legs[0].path].outside += route.backlog.size
+    for rider in route.traffic.riders { totals[route.path_of(rider)].riding += 1 }
+    totals[legs[legs.size - 1].path].finished += route.finished
+  }
+
+  totals
 }
 
 // Returns the crossings. A blockage names one by its position in this list.
 export fn Junction.crossing_totals(self) -> List<CrossingTotals> {
   var totals = List<CrossingTotals>()
-  for index, found in @right_of_way.crossings {
-    course = @routes[found.first.path].traffic.course
+  for index, found in @layout.crossings {
+    course = @layout.courses[found.first.path]
     along = found.first.middle()
     place = course.locate(along, course.room(along, along).middle())
     watches = @watches.filter(watch => watch.crossing == index)

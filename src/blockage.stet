@@ -18,7 +18,7 @@ pub data Blockage {
 pub type Watch {
   pub readonly crossing: Size,
   pub readonly stretch: Stretch,
-  blocked_path: Size,
+  pub readonly blocked_path: Size,
   pub readonly current: Blockage? = none,
   pub readonly blockages: Size = 0,
   pub readonly blocked_time: Tenths = 0,

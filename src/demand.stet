@@ -28,6 +28,8 @@ pub fn Mix.per_hour(self, bike: Bike) -> F64 {
   }
 }
 
+pub fn Mix.bikes(self) -> List<Bike> { Bike.all.filter(bike => @per_hour(bike) > 0.0) }
+
 pub data Arrival { bike: Bike, cruising: Speed }
 
 pub type Party = alone(Arrival) | pair(Arrival, Arrival)

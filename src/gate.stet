@@ -1,4 +1,4 @@
-// A crossing as the riders of one path see it, and when they stop for it.
+// A crossing as the riders of one route see it, and when they stop for it.
 
 import ./crossing { Stretch }
 import ./following
@@ -6,6 +6,15 @@ import ./rider { Rider }
 import ./units { Millimeters, Tenths }
 
 pub type Access = open | free_for(Tenths) | closed
+
+// Returns the access that's left by two streams.
+pub fn Access.and_also(self, other: Access) -> Access {
+  match (self, other) {
+    (:closed, _) | (_, :open) => self
+    (:open, _) | (_, :closed) => other
+    (:free_for(first), :free_for(second)) => :free_for(min(first, second))
+  }
+}
 
 pub data Gate { stretch: Stretch, gives_way: Bool, access: Access }
 
@@ -17,7 +26,7 @@ pub fn holds(rider: Rider, stretch: Stretch) -> Bool {
   reach(rider) > stretch.entry and rider.rear() < stretch.exit
 }
 
-// Returns the nearest crossing's entry that the rider has to stop at. The gates are in the path's
+// Returns the nearest crossing's entry that the rider has to stop at. The gates are in the route's
 // order. Nobody checks that the queue beyond has room for them, which is how crossings get blocked.
 pub fn next_stop(gates: [Gate], rider: Rider) -> Millimeters? {
   horizon = rider.front + following.braking_distance(rider.cruising) + 10 * rider.cruising

@@ -4,7 +4,9 @@
 import ./course { Course, Leg }
 import ./crossing { Crossing, Stretch }
 import ./network { Network, Place }
+import ./pose
 import ./rider { Bike }
+import ./signal { Light, Signal, line_before }
 import ./steering
 import ./units { Millimeters }
 
@@ -72,6 +74,67 @@ pub fn part_on(leg: Leg, part: (Stretch, Stretch)) -> Stretch? {
 // Returns the leg that a front wheel is on. It's on the next as soon as it's over their section.
 pub fn Itinerary.leg_at(self, front: Millimeters) -> Size {
   @legs.find_where(leg => front <= leg.end) else (@legs.size - 1)
+}
+
+// Returns how far along a route a section is, if the route goes over it by any of its names.
+pub fn Itinerary.distance_to(self, place: Place, layout: Layout) -> Millimeters? {
+  // On a path that the route takes, it's where that path has the section.
+  claim if @along_own_path(place, layout) is some(along) { result == along }
+
+  @along_own_path(place, layout)
+    else layout.network.same_section(place)
+      .filter_map(name => @along_own_path(name, layout))
+      .first()
+}
+
+fn Itinerary.along_own_path(self, place: Place, layout: Layout) -> Millimeters? {
+  claim if result is some(along) {
+    any leg in @legs {
+      leg.path == place.path
+        and layout.courses[place.path].distance_to(place.section) == along - leg.offset
+    }
+  }
+
+  along = layout.distance_to(place)
+  leg = try @legs.first_where(
+    leg => leg.path == place.path and leg.start <= along + leg.offset <= leg.end
+  )
+  along + leg.offset
+}
+
+// Returns the lights that a route's riders come to, in order, given the signals of each path. Of
+// two at one line, the first is that of the path that they arrive on.
+pub fn Itinerary.lights(self, signals: [List<Signal>], layout: Layout) -> List<Light> {
+  // Red lights and missed greens are judged at the very sections that the caller named.
+  claim every light in result {
+    signals.get(light.path)?.get(light.index) == light.signal
+      and @distance_to(Place { path: light.path, section: light.signal.stop_line }, layout)
+        == light.line
+  }
+
+  // None is left out.
+  claim every path, own in signals {
+    every index, signal in own {
+      @distance_to(Place { path, section: signal.stop_line }, layout) is none
+        or any light in result { light.path == path and light.index == index }
+    }
+  }
+
+  var lights = List<Light>()
+  for path, own in signals {
+    for index, signal in own {
+      line = @distance_to(Place { path, section: signal.stop_line }, layout) else continue
+      lights.push(Light { line, halt: max(pose.short_of(line, @course), 0), signal, path, index })
+    }
+  }
+
+  lights.sort_by(light => (light.line, light.path != @legs[@leg_at(light.line)].path))
+
+  // Riders need somewhere to wait between two lights.
+  lights.map(light => {
+    previous = line_before(light, lights) else return light
+    Light { ..light, halt: max(light.halt, (previous + light.line).ceil_div(2)) }
+  })
 }
 
 pub fn Layout.distance_to(self, place: Place) -> Millimeters {

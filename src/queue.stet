@@ -81,22 +81,8 @@ pub proof fn follows_in_any_order(
   claim later.follows(earlier, b, outside)
 }
 
-// Takes in where everyone is after the step that began at `now`. If that was the last step of a
-// green phase, returns those who missed it. `outside` has those who have yet to get onto the path.
-pub fn Queue.update(
-  edit self,
-  riders: [Rider],
-  outside: Deque<Rider>,
-  now: Tenths,
-) -> List<RiderId> {
-  spec timing = (old @light).signal
-  spec is_end_of_green = timing.is_green(now) and not timing.is_green(now + 1)
-
-  // Each waiting rider is counted once as a green phase ends, and nobody at any other time.
-  claim every id: RiderId {
-    result.count_of(id) == if is_end_of_green and @waiting.has(id) { 1 } else { 0 }
-  }
-
+// Takes in where everyone is after a step. `outside` has those who have yet to get onto the path.
+pub fn Queue.update(edit self, riders: [Rider], outside: Deque<Rider>) {
   // Anyone who has slowed to a walk in the last 15 m before the line is waiting.
   claim every rider in riders {
     if rider.speed < 120
@@ -135,12 +121,19 @@ pub fn Queue.update(
       @is_held_up(rider, riders) == joined.is_held_up(rider, riders)
     }
   }
+}
 
-  if @light.signal.is_green(now) and not @light.signal.is_green(now + 1) {
-    @waiting.keys()
-  } else {
-    []
+// Returns those who missed a green phase, if the step that began at `now` was the last of one.
+pub fn Queue.left_behind(self, now: Tenths) -> List<RiderId> {
+  spec timing = @light.signal
+  spec is_end_of_green = timing.is_green(now) and not timing.is_green(now + 1)
+
+  // Each waiting rider is counted once as a green phase ends, and nobody at any other time.
+  claim every id: RiderId {
+    result.count_of(id) == if is_end_of_green and @waiting.has(id) { 1 } else { 0 }
   }
+
+  if @light.turns_red(now) { @waiting.keys() } else { [] }
 }
 
 // Each rider who joins may bring the queue within reach of others, who can be anywhere in the list.

@@ -1,7 +1,10 @@
-// Decides who may enter each crossing. Only the riders of one path hold a crossing at a time.
+// Decides who may enter each crossing. Only the riders of one of its paths hold it at a time,
+// unless they're following one another through a fork.
 
+import ./course { Course }
 import ./crossing { Crossing, Stretch }
 import ./gate { Access, Gate }
+import ./itinerary { Itinerary, Layout }
 import ./pose { Pose }
 import ./rider { Bike, Rider, RiderId }
 import ./route { Route }
@@ -18,114 +21,138 @@ const near_outside = 5
 // then goes first, and rounding doesn't decide it.
 const least_angle = 0.01
 
-// One path's side of a crossing.
-type Approach { crossing: Size, own: Stretch, other: Stretch, gives_way: Bool }
+// One of a route's passages over a crossing.
+pub data Side { route: Size, passage: Size }
+
+// A passage, and those of the riders whom its own have to take turns with.
+type Approach { crossing: Size, own: Stretch, gives_way: Bool, rivals: List<Side> = [] }
+
+// Two routes, and the stretches of them that their riders mustn't be on together.
+pub data Conflict { routes: (Size, Size), first: Stretch, second: Stretch }
 
 pub type RightOfWay {
-  pub readonly crossings: List<Crossing>,
-  // For each path, in the order that its riders come to them.
-  approaches: List<List<Approach>>,
+  pub readonly conflicts: List<Conflict> = [],
+  // For each route, in the order that its riders come to them.
+  approaches: List<List<Approach>> = [],
+  // For each crossing, the path that gives way.
+  yielding: List<Size>,
   // For each crossing, whether the path that has priority is letting the other through.
   is_waived: List<Bool>,
   // For each crossing, the last of the riders outside whom that is for.
   last_let_on: List<RiderId>,
 }
 
-pub fn RightOfWay.new(crossings: [Crossing], routes: [Route], priorities: [Int]) -> RightOfWay {
-  var approaches = List.filled(routes.size, List<Approach>())
-  for index, found in crossings {
-    (first, second) = (found.first, found.second)
-    gives_way = first_gives_way(found, routes, priorities)
-    approaches[first.path].push(Approach { crossing: index, own: first, other: second, gives_way })
-    approaches[second.path].push(Approach {
-      crossing: index,
-      own: second,
-      other: first,
-      gives_way: not gives_way,
-    })
-  }
-
-  for edit list in approaches { list.sort_by(approach => approach.own.entry) }
+pub fn RightOfWay.new(layout: Layout, priorities: [Int]) -> RightOfWay {
   RightOfWay {
-    crossings,
-    approaches,
-    is_waived: List.filled(crossings.size, false),
-    last_let_on: List.filled(crossings.size, 0),
+    yielding: layout.crossings.map(found => {
+      if first_gives_way(found, layout.courses, priorities) {
+        found.first.path
+      } else {
+        found.second.path
+      }
+    }),
+    is_waived: List.filled(layout.crossings.size, false),
+    last_let_on: List.filled(layout.crossings.size, 0),
   }
 }
 
 // Between equals, the Dutch rule applies: those who come from the right go first.
-fn first_gives_way(found: Crossing, routes: [Route], priorities: [Int]) -> Bool {
+fn first_gives_way(found: Crossing, courses: [Course], priorities: [Int]) -> Bool {
   (first, second) = (found.first, found.second)
   if priorities[first.path] != priorities[second.path] {
     return priorities[first.path] < priorities[second.path]
   }
 
-  (heading_onto(second, routes) - heading_onto(first, routes)).sin() > least_angle
+  (heading_onto(second, courses) - heading_onto(first, courses)).sin() > least_angle
 }
 
 // Returns the heading of a bike that has just come onto a crossing. Farther on, paths that join
 // would be parallel.
-fn heading_onto(stretch: Stretch, routes: [Route]) -> F64 {
-  course = routes[stretch.path].traffic.course
+fn heading_onto(stretch: Stretch, courses: [Course]) -> F64 {
+  course = courses[stretch.path]
   bike = Bike.cargo
   right = course.room(stretch.entry, stretch.entry).middle() - bike.width / 2
   Pose.new(bike, stretch.entry + bike.length, right, course).heading
 }
 
+pub fn RightOfWay.add_route(edit self, itinerary: Itinerary) {
+  @approaches.push(itinerary.passages.map(passage => Approach {
+    crossing: passage.crossing,
+    own: passage.stretch,
+    gives_way: @yielding[passage.crossing] == passage.stretch.path,
+  }))
+}
+
+// Has the riders of two passages take turns from now on.
+pub fn RightOfWay.add_conflict(edit self, a: Side, b: Side) {
+  @approaches[a.route][a.passage].rivals.push(b)
+  @approaches[b.route][b.passage].rivals.push(a)
+  @conflicts.push(Conflict { routes: (a.route, b.route), first: @at(a).own, second: @at(b).own })
+}
+
+fn RightOfWay.at(self, side: Side) -> read Approach { @approaches[side.route][side.passage] }
+
+// Whether anyone who holds a passage is of some kind.
+fn RightOfWay.is_held_by(self, side: Side, routes: [Route], kind: fn(Rider) -> Bool) -> Bool {
+  stretch = @at(side).own
+  routes[side.route].traffic.riders.any(rider => kind(rider) and gate.holds(rider, stretch))
+}
+
 // A queue that stands across another path gives up its priority until those it held up are moving.
 // Otherwise, one that never cleared would shut that path for good.
 pub fn RightOfWay.update_waivers(edit self, routes: [Route]) {
-  for approaches in @approaches {
-    for approach in approaches {
-      if not approach.gives_way { continue }
-      (own, other) = (approach.own, approach.other)
-      var is_held_up = routes[own.path].traffic.riders.any(
+  var is_held_up = List.filled(@is_waived.size, false)
+  for index, route in routes {
+    for approach in @approaches[index] {
+      if not approach.gives_way or route.is_idle() or approach.rivals.is_empty() { continue }
+      (crossing, own) = (approach.crossing, approach.own)
+      is_blocked =
+        approach.rivals.any(rival => @is_held_by(rival, routes, rider => rider.speed == 0))
+      if is_blocked { @is_waived[crossing] = true }
+      if route.traffic.riders.any(
         rider => not rider.is_rolling() and 0 <= own.entry - rider.front < near_crossing
-      )
-      is_blocked = routes[other.path].traffic.riders.any(
-        rider => rider.speed == 0 and gate.holds(rider, other)
-      )
-      if routes[own.path].has_rider_outside(own) {
-        outside = routes[own.path].backlog
-        edit last = @last_let_on[approach.crossing]
-        if is_blocked { last = outside[min(outside.size, near_outside) - 1].id }
-        is_held_up = is_held_up or outside[0].id <= last
+      ) {
+        is_held_up[crossing] = true
       }
 
-      @is_waived[approach.crossing] = is_held_up and (is_blocked or @is_waived[approach.crossing])
+      if route.has_rider_outside(own) {
+        outside = route.backlog
+        edit last = @last_let_on[crossing]
+        if is_blocked {
+          last = max(last, outside[min(outside.size, near_outside) - 1].id)
+        }
+
+        if outside[0].id <= last { is_held_up[crossing] = true }
+      }
     }
+  }
+
+  for crossing, has_reason in is_held_up {
+    if not has_reason { @is_waived[crossing] = false }
   }
 }
 
-// Returns a path's gates. They stay true until the riders of another path move.
-pub fn RightOfWay.gates(self, path: Size, routes: [Route], now: Tenths) -> List<Gate> {
-  var holders = @crossings.map(found => holder(found, routes)), gates = List<Gate>()
+// Returns a route's gates. They stay true until the riders of another route move.
+pub fn RightOfWay.gates(self, route: Size, routes: [Route], now: Tenths) -> List<Gate> {
+  held = @held_sides(routes)
+  var claimed = copy held, gates = List<Gate>()
 
   // Every gate that opens may be entered in this step, so each is judged as if those beyond it
   // were.
-  for _, approach in reverse @approaches[path] {
-    held_by = holders[approach.crossing]
-    holders[approach.crossing] = held_by else path
-    is_available = if held_by is none {
-      not @could_gridlock(path, holders)
-    } else {
-      held_by == path
-    }
-
-    if not is_available { holders[approach.crossing] = held_by }
+  for passage, approach in reverse @approaches[route] {
+    if approach.rivals.is_empty() { continue }
+    side = Side { route, passage }
+    claimed.add(side)
+    is_available = held.has(side)
+      or not (approach.rivals.any(rival => claimed.has(rival)) or @could_gridlock(route, claimed))
+    if not is_available { _ = claimed.swap_remove(side) }
 
     gives_way = approach.gives_way != @is_waived[approach.crossing]
-    other = approach.other
-    access: Access = if not is_available {
-      :closed
-    } else if not gives_way {
-      :open
-    } else if routes[other.path].has_rider_outside(other)
-        and (held_by == path or @is_start_being_cleared(other.path, routes)) {
-      :closed
-    } else {
-      gap_in(routes[other.path], other, held_by == path, now)
+    var access: Access = if is_available { :open } else { :closed }
+    if is_available and gives_way {
+      for rival in approach.rivals {
+        access = access.and_also(@access_past(rival, held, routes, now))
+      }
     }
 
     gates.push(Gate { stretch: approach.own, gives_way, access })
@@ -134,77 +161,108 @@ pub fn RightOfWay.gates(self, path: Size, routes: [Route], now: Tenths) -> List<
   gates.reversed()
 }
 
+// Returns what the riders of a passage that has priority leave to those who give way.
+fn RightOfWay.access_past(
+  self,
+  side: Side,
+  held: Set<Side>,
+  routes: [Route],
+  now: Tenths,
+) -> Access {
+  (route, approach) = (routes[side.route], @at(side))
+  is_kept_from_them = approach.rivals.any(rival => held.has(rival))
+  if route.has_rider_outside(approach.own)
+      and (is_kept_from_them or @is_start_being_cleared(side.route, routes)) {
+    return :closed
+  }
+
+  gap_in(route, approach.own, is_kept_from_them, now)
+}
+
 // Whether a rider who's outside is waiting for someone to ride off a crossing that they have
 // priority at. They need all of those at their start at once, so the others are kept free
 // meanwhile.
-fn RightOfWay.is_start_being_cleared(self, path: Size, routes: [Route]) -> Bool {
-  @approaches[path].any(approach => {
+fn RightOfWay.is_start_being_cleared(self, route: Size, routes: [Route]) -> Bool {
+  @approaches[route].any(approach => {
     approach.gives_way == @is_waived[approach.crossing]
-      and routes[path].has_rider_outside(approach.own)
-      and routes[approach.other.path].traffic.riders.any(
-        rider => rider.speed > 0 and gate.holds(rider, approach.other)
+      and routes[route].has_rider_outside(approach.own)
+      and approach.rivals.any(rival => @is_held_by(rival, routes, rider => rider.speed > 0))
+  })
+}
+
+// Whether riders of two routes that have to take turns are on their crossing together.
+pub spec fn is_shared(conflict: Conflict, routes: [Route]) -> Bool {
+  conflict.routes.0 != conflict.routes.1
+    and is_in_use(conflict.routes.0, conflict.first, routes)
+    and is_in_use(conflict.routes.1, conflict.second, routes)
+}
+
+spec fn is_in_use(route: Size, stretch: Stretch, routes: [Route]) -> Bool {
+  route < routes.size and routes[route].is_on(stretch)
+}
+
+// Returns the parts of a route that others are crossing.
+pub fn RightOfWay.taken_from(self, route: Size, routes: [Route]) -> List<Stretch> {
+  claim every found in @conflicts {
+    if found.routes.0 == route and is_in_use(found.routes.1, found.second, routes) {
+      result.has(found.first)
+    }
+  }
+
+  claim every found in @conflicts {
+    if found.routes.1 == route and is_in_use(found.routes.0, found.first, routes) {
+      result.has(found.second)
+    }
+  }
+
+  var taken = List<Stretch>()
+  for found in @conflicts {
+    (first, second) = found.routes
+    if first == route and found.second.is_used_by(routes[second].traffic.riders) {
+      taken.push(found.first)
+    }
+
+    if second == route and found.first.is_used_by(routes[first].traffic.riders) {
+      taken.push(found.second)
+    }
+  }
+
+  taken
+}
+
+// If the riders of both paths are too near a crossing to stop, it goes to the one that's listed
+// first.
+fn RightOfWay.held_sides(self, routes: [Route]) -> Set<Side> {
+  var held = Set<Side>()
+  for route, approaches in @approaches {
+    if routes[route].is_idle() { continue }
+    for passage, approach in approaches {
+      side = Side { route, passage }
+      if approach.rivals.is_empty() or not @is_held_by(side, routes, _ => true) { continue }
+      is_lost = approach.rivals.any(
+        rival => @at(rival).own.path < approach.own.path and @is_held_by(rival, routes, _ => true)
       )
-  })
-}
-
-// Whether the riders of a crossing's two paths are on it together.
-pub spec fn is_shared(found: Crossing, routes: [Route]) -> Bool {
-  is_in_use(found.first, routes) and is_in_use(found.second, routes)
-}
-
-spec fn is_in_use(stretch: Stretch, routes: [Route]) -> Bool {
-  stretch.path < routes.size and routes[stretch.path].is_on(stretch)
-}
-
-// Returns the parts of a path that other paths' riders are crossing.
-pub fn RightOfWay.taken_from(self, path: Size, routes: [Route]) -> List<Stretch> {
-  claim every found in @crossings {
-    if found.first.path == path and is_in_use(found.second, routes) { result.has(found.first) }
-  }
-
-  claim every found in @crossings {
-    if found.second.path == path and is_in_use(found.first, routes) { result.has(found.second) }
-  }
-
-  @crossings.filter_map(found => {
-    (own, other) = if found.first.path == path {
-      (found.first, found.second)
-    } else {
-      (found.second, found.first)
-    }
-
-    if own.path == path and other.is_used_by(routes[other.path].traffic.riders) {
-      own
-    } else {
-      none
-    }
-  })
-}
-
-fn holder(found: Crossing, routes: [Route]) -> Size? {
-  for stretch in [found.first, found.second] {
-    if routes[stretch.path].traffic.riders.any(rider => gate.holds(rider, stretch)) {
-      return stretch.path
+      if not is_lost { held.add(side) }
     }
   }
 
-  none
+  held
 }
 
-// A path that holds a crossing may be unable to clear it until it gets each one beyond. If that
-// leads in a ring back to the same path, the queues could lock for good.
-fn RightOfWay.could_gridlock(self, path: Size, holders: [Size?]) -> Bool {
-  var seen = Set<Size>(), pending: List<Size> = [path]
+// A route that holds a crossing may be unable to clear it until it gets each one beyond. If that
+// leads in a ring back to the same route, the queues could lock for good.
+fn RightOfWay.could_gridlock(self, route: Size, held: Set<Side>) -> Bool {
+  var seen = Set<Size>(), pending: List<Size> = [route]
   while pending.pop() is some(waiter) {
-    approaches = @approaches[waiter]
-    first_held =
-      approaches.find_where(approach => holders[approach.crossing] == waiter) else continue
-    for approach in approaches[first_held..] {
-      awaited = holders[approach.crossing] else continue
-      if awaited == waiter or seen.has(awaited) { continue }
-      if awaited == path { return true }
-      seen.add(awaited)
-      pending.push(awaited)
+    var is_holding = false
+    for passage, approach in @approaches[waiter] {
+      is_holding = is_holding or held.has(Side { route: waiter, passage })
+      for rival in approach.rivals {
+        if not is_holding or not held.has(rival) or seen.has(rival.route) { continue }
+        if rival.route == route { return true }
+        seen.add(rival.route)
+        pending.push(rival.route)
+      }
     }
   }
 

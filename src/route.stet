@@ -1,22 +1,23 @@
-// One path as it's being simulated: those who are on it, and those who have yet to get onto it.
+// One route as it's being simulated: those who are on it, and those who have yet to get onto it.
+// A rider stays with their route from when they arrive, whichever of its paths they're on.
 
 import ./arrivals
 import ./company { Company }
-import ./course { Course }
 import ./crossing { Stretch }
 import ./gate { Gate }
+import ./itinerary { Itinerary }
 import ./overtaking
 import ./queue { Queue }
-import ./rider { Bike, Rider, RiderId, are_in_order, has_id }
+import ./rider { Rider, RiderId, are_in_order, has_id }
 import ./riding
-import ./signal { Light }
-import ./steering
+import ./signal { Light, line_before }
 import ./traffic { Traffic }
 import ./units { Millimeters, Speed, Tenths, nearer }
 
 // A green phase that ended while a rider was waiting for it.
 pub data MissedGreen {
   rider: RiderId,
+  // The path that has the light, which the rider may not be on yet.
   path: Size,
   signal: Size,
   // When the phase ended.
@@ -24,14 +25,13 @@ pub data MissedGreen {
 }
 
 pub type Route {
-  pub readonly path: Size,
+  pub readonly itinerary: Itinerary,
   pub readonly traffic: Traffic,
   pub readonly lights: List<Light>,
   queues: List<Queue>,
   // Those who have arrived and found no room at the start, the earliest first.
   pub readonly backlog: Deque<Rider> = Deque(),
   pub readonly finished: Size = 0,
-  pub readonly missed_greens: Size = 0,
   pub readonly arrived: ProofOnly<List<RiderId>> = proof_only([]),
   // Each is where they were last seen.
   departed: ProofOnly<List<Rider>> = proof_only([]),
@@ -49,22 +49,26 @@ pub type Route {
   claim are_in_order(@traffic.riders, @backlog.items())
   // Each light has a queue, for those who are past the light before it.
   claim @queues.size == @lights.size and every index, each in @queues {
-    each.light == @lights[index] and each.previous_line == @lights.get(index - 1)?.line
+    each.light == @lights[index] and each.previous_line == line_before(each.light, @lights)
   }
   claim every each in @queues { each.is_unbroken(@backlog.items()) }
   claim every each in @queues {
     every id in each.waiting { @arrived.has(id) }
   }
 
-pub fn Route.new(path: Size, take course: Course, take lights: List<Light>) -> Route {
-  claim result.path == path and result.arrived.size == 0 and result.missed_greens == 0
+pub fn Route.new(take itinerary: Itinerary, take lights: List<Light>) -> Route {
+  claim result.arrived.size == 0 and result.traffic.riders.size == 0
 
-  queues =
-    List.filled_by(lights.size, index => Queue.new(lights[index], lights.get(index - 1)?.line))
-  Route { path, traffic: Traffic.new(course), lights, queues }
+  queues = lights.map(light => Queue.new(light, line_before(light, lights)))
+  Route { traffic: Traffic.new(itinerary.course), itinerary, lights, queues }
 }
 
-pub fn Route.fits(self, bike: Bike) -> Bool { steering.can_get_through(bike, @traffic.course) }
+pub fn Route.is_idle(self) -> Bool { @traffic.riders.is_empty() and @backlog.is_empty() }
+
+// Returns the path that a rider is on.
+pub fn Route.path_of(self, rider: Rider) -> Size {
+  @itinerary.legs[@itinerary.leg_at(rider.front)].path
+}
 
 // Whether the next rider to come on would be on a stretch at once.
 pub fn Route.has_rider_outside(self, stretch: Stretch) -> Bool {
@@ -83,11 +87,38 @@ pub fn Route.add(edit self, rider: Rider) {
 // Whether this names a green phase whose last step began at `now`, and a rider who is still waiting
 // for it.
 pub spec fn Route.is_missed(self, green: MissedGreen, now: Tenths) -> Bool {
-  if green.path != @path or green.time != now + 1 or green.signal >= @lights.size { return false }
-  timing = @lights[green.signal].signal
-  timing.is_green(now)
-    and not timing.is_green(now + 1)
-    and @queues[green.signal].waiting.has(green.rider)
+  green.time == now + 1 and any index, light in @lights {
+    (light.path, light.index) == (green.path, green.signal)
+      and @counts_at(index, now)
+      and @queues[index].waiting.has(green.rider)
+  }
+}
+
+// Whether a light's green ends with this step. Two at one stop line that end together are one.
+spec fn Route.counts_at(self, index: Size, now: Tenths) -> Bool {
+  require index < @lights.size
+
+  light = @lights[index]
+  light.signal.is_green(now)
+    and not light.signal.is_green(now + 1)
+    and not any other in @lights[..index] {
+      other.line == light.line and other.signal.is_green(now) and not other.signal.is_green(now + 1)
+    }
+}
+
+// Returns the greens that were missed as the step that began at `now` ended.
+pub fn Route.missed_greens(self, now: Tenths) -> List<MissedGreen> {
+  claim every green: MissedGreen { result.has(green) == @is_missed(green, now) }
+
+  var missed = List<MissedGreen>()
+  for index, light in @lights {
+    if @lights[..index].any(other => other.line == light.line and other.turns_red(now)) { continue }
+    for id in @queues[index].left_behind(now) {
+      missed.push(MissedGreen { rider: id, path: light.path, signal: light.index, time: now + 1 })
+    }
+  }
+
+  missed
 }
 
 pub spec fn Route.is_on(self, stretch: Stretch) -> Bool {
@@ -95,14 +126,8 @@ pub spec fn Route.is_on(self, stretch: Stretch) -> Bool {
 }
 
 // Simulates the tenth of a second that begins at `now`. The gates tell riders when to slow for a
-// crossing. Whatever they choose, they're kept off those that another path has taken.
-pub fn Route.step(
-  edit self,
-  gates: [Gate],
-  taken: [Stretch],
-  company: Company,
-  now: Tenths,
-) -> List<MissedGreen> {
+// crossing. Whatever they choose, they're kept off those that others have taken.
+pub fn Route.step(edit self, gates: [Gate], taken: [Stretch], company: Company, now: Tenths) {
   claim every stretch in taken { (old self).is_on(stretch) or not @is_on(stretch) }
 
   // Who is waiting is judged by where the step leaves everyone.
@@ -114,16 +139,9 @@ pub fn Route.step(
     )
   }
 
-  claim every green: MissedGreen {
-    result.count_of(green) == if @is_missed(green, now) { 1 } else { 0 }
-  }
-
-  claim @missed_greens == old @missed_greens + result.size
-
   @admit(gates, taken, company, now)
   @ride(gates, taken, company, now)
-  missed = @update_queues(now)
-  @missed_greens += missed.size
+  @update_queues()
   spec moved = @traffic.riders
   @release()
   spec everyone = @traffic.riders + @departed[old @finished..]
@@ -132,8 +150,6 @@ pub fn Route.step(
   } by {
     queue.follows_in_any_order(each, (old @queues)[index], moved, everyone, @backlog.items())
   }
-
-  missed
 }
 
 // A bike that comes on lies just short of the outline, and that may be on a crossing.
@@ -190,46 +206,13 @@ fn Route.ride(edit self, gates: [Gate], taken: [Stretch], company: Company, now:
   @traffic.roll_all(speeds, at_lights + taken.map(stretch => stretch.entry), company.now)
 }
 
-fn Route.update_queues(edit self, now: Tenths) -> List<MissedGreen> {
+fn Route.update_queues(edit self) {
   claim @queues.size == (old @queues).size
   claim every index, each in @queues {
     each.follows((old @queues)[index], @traffic.riders, @backlog.items())
   }
 
-  claim every green: MissedGreen {
-    result.count_of(green) == if @is_missed(green, now) { 1 } else { 0 }
-  }
-
-  var missed = List<MissedGreen>()
-  for index in 0..@queues.size {
-    invariant every green: MissedGreen {
-      missed.count_of(green) == if green.signal < index and @is_missed(green, now) { 1 } else { 0 }
-    }
-
-    ids = @queues[index].update(@traffic.riders, @backlog, now)
-    missed_here = missed_by(ids, @path, index, now + 1)
-    prove every green: MissedGreen {
-      missed_here.count_of(green)
-        == if green.signal == index and @is_missed(green, now) { 1 } else { 0 }
-    }
-
-    missed.append(missed_here)
-  }
-
-  missed
-}
-
-fn missed_by(ids: [RiderId], path: Size, index: Size, time: Tenths) -> List<MissedGreen> {
-  claim every green: MissedGreen {
-    result.count_of(green)
-      == if (green.path, green.signal, green.time) == (path, index, time) {
-        ids.count_of(green.rider)
-      } else {
-        0
-      }
-  }
-
-  ids.sorted().map(id => MissedGreen { rider: id, path, signal: index, time })
+  for index in 0..@queues.size { @queues[index].update(@traffic.riders, @backlog) }
 }
 
 fn Route.release(edit self) {
@@ -242,4 +225,23 @@ fn Route.release(edit self) {
     @departed + @traffic.riders.filter(rider => traffic.has_finished(rider, @traffic.course))
   )
   @finished += @traffic.release()
+}
+
+// Returns those who are below walking pace on a path's side of a crossing, measured along that
+// path. That includes a rider who has left the path and still has their tail on it, unless they're
+// now on the path that it crosses. They're then standing on the other side.
+pub fn Route.slow_riders_on(self, stretch: Stretch, crossed: Size) -> List<Rider> {
+  var slow = List<Rider>()
+  for index, leg in @itinerary.legs {
+    if leg.path != stretch.path or stretch.entry + leg.offset >= leg.end { continue }
+    for rider in @traffic.riders {
+      if rider.is_rolling() or not stretch.shifted(leg.offset).is_used_by([rider]) { continue }
+      is_trailing = rider.rear() < leg.end < rider.front and @path_of(rider) != crossed
+      if is_trailing or @itinerary.leg_at(rider.front) == index {
+        slow.push(Rider { ..rider, front: rider.front - leg.offset })
+      }
+    }
+  }
+
+  slow
 }

@@ -1,5 +1,6 @@
 import random
-import ./samples { eastward }
+import ./rider { Bike }
+import ./samples { eastward, layout_of }
 import ./signal { Green, Signal }
 
 // Each path is 1.7 m wide from 60 m to 90 m, which is too narrow for any two to ride abreast. These
@@ -29,7 +30,10 @@ fn watch_busy_path(layout: Layout, seed: Int, judge: fn(Traffic)) {
     []
   }
 
-  var route = Route.new(0, Course.new(outline), lights), rng = random.new(seed), id = 0
+  plan = layout_of([outline], [])
+  var route = Route.new(Itinerary.new(plan.network.named_route(0, []), plan), lights)
+  var rng = random.new(seed)
+  var id = 0
   for now in 0..900 {
     if rng.below(25) == 0 {
       rider = Rider { id, bike: Bike.all[rng.below(3)], cruising: 350 + rng.below(400) }
@@ -43,7 +47,7 @@ fn watch_busy_path(layout: Layout, seed: Int, judge: fn(Traffic)) {
       id += 2
     }
 
-    _ = route.step([], [], Company {}, now)
+    route.step([], [], Company {}, now)
     judge(route.traffic)
   }
 }

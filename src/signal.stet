@@ -37,16 +37,30 @@ pub fn Signal.is_green(self, time: Int) -> Bool {
   @greens.any(green => (time - green.start).floor_mod(@cycle) < green.duration)
 }
 
-// A signal, and where it is on the straightened path.
+// A signal, and where it is along a route.
 pub data Light {
   // The stop line. A rider is through once their front wheel is over it.
   line: Millimeters,
   // Where riders aim to stop, so that no corner of a bike is over a line that's askew.
   halt: Millimeters,
   signal: Signal,
+  // The path that has the signal, and which of its signals it is.
+  path: Size = 0,
+  index: Size = 0,
 }
 
-// Returns where the rider next means to stop for a light. The lights are in the path's order.
+// Whether the step that begins at this time is the last of a green phase.
+pub fn Light.turns_red(self, now: Tenths) -> Bool {
+  @signal.is_green(now) and not @signal.is_green(now + 1)
+}
+
+// Returns the stop line before a light's. Two linked paths may each have a light at the section
+// that they share.
+pub fn line_before(light: Light, lights: [Light]) -> Millimeters? {
+  lights.last_where(other => other.line < light.line)?.line
+}
+
+// Returns where the rider next means to stop for a light. The lights are in the route's order.
 pub fn next_stop(lights: [Light], rider: Rider, now: Tenths) -> Millimeters? {
   next = try lights.first_where(light => rider.front <= light.line and light.stops(rider, now))
   max(next.halt, rider.front)
