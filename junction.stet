@@ -1,12 +1,13 @@
 // Simulates cyclists at a junction, without fixed lanes. The caller describes the paths, advances
 // the time, and draws what comes back.
 
+import random
 import ./src/blockage { Blockage, Watch }
-import ./src/company { Company }
 import ./src/course { Course, Section }
 import ./src/demand { Arrival, Demand, Mix }
 import ./src/itinerary { Itinerary, Layout }
-import ./src/network { Network, Place }
+import ./src/neighbors { Neighbors }
+import ./src/network { Branch, Join, Network, Place }
 import ./src/pose { Pose }
 import ./src/rider { Bike, Rider, RiderId }
 import ./src/right_of_way { RightOfWay, Side, is_shared }
@@ -36,6 +37,12 @@ pub type Problem =
   | bad_stop_line(path: Size, signal: Size)
   | too_narrow(path: Size, bike: Bike)
   | no_such_path(Size)
+  | bad_link(Size)
+  | linked_twice(Size)
+  | shares_over_one(Size)
+  | leads_back(Size)
+  | starts_on_branch(Size)
+  | off_route(Size)
 
 Problem is Shown {
   fn text(self) -> Text {
@@ -46,6 +53,14 @@ Problem is Shown {
         "signal {index} of path {path} has to be at one of its sections, after earlier signals"
       :too_narrow(path, bike) => "path {path} is too narrow for {bike.name} bikes"
       :no_such_path(path) => "there's no path {path}"
+      :bad_link(path) =>
+        "path {path} has to be linked to a section of another path, within 4 cm of its own"
+      :linked_twice(path) => "path {path} can only branch off one path, and only join one"
+      :shares_over_one(path) =>
+        "the share of path {path} brings those at its section to more than 1"
+      :leads_back(path) => "path {path} could bring a rider back to a section that they've passed"
+      :starts_on_branch(path) => "path {path} is a branch, so nobody can start on it"
+      :off_route(path) => "path {path} isn't a branch along the rider's route"
     }
   }
 }
@@ -82,8 +97,13 @@ pub data PathTotals {
   // outline.
   outside: Size,
   riding: Size,
+  // Those whose route ended on this path.
   finished: Size,
+  // Those at this path's lights, wherever the riders were waiting.
   missed_greens: Size,
+  // Riders who came onto this path from another, and who left it for another.
+  turned_on: Size = 0,
+  turned_off: Size = 0,
 }
 
 // A place where two paths overlap, and what has happened there since the start. A path takes in the
@@ -103,7 +123,14 @@ pub type Junction {
   signals: List<List<Signal>>,
   demands: List<Demand>,
   missed_greens: List<Size>,
+  // Routes have their own random numbers, so that links don't change who arrives. Each mix has its
+  // own too, so that adding a rider changes nobody else's route.
+  mix_routes: List<random.Rng>,
+  added_routes: random.Rng,
+  // The links may allow millions of routes, so one with a branch is only opened for its first
+  // rider.
   routes: List<Route> = [],
+  neighbors: Neighbors = Neighbors.new(),
   right_of_way: RightOfWay,
   watches: List<Watch>,
   now: Tenths = 0,
@@ -129,37 +156,69 @@ pub type Junction {
 // Begins with empty paths, at time 0. The same seed and mixes bring the same riders at the same
 // times, whatever the layout.
 export fn Junction.new(paths: [CyclePath], seed: Int = 0) -> Junction fails Problem {
-  var courses = List<Course>()
-  for index, path in paths {
-    course = course_of(index, path)
-    for bike in path.mix.bikes() {
-      if not steering.can_get_through(bike, course) { fail :too_narrow(index, bike) }
-    }
+  Junction.with_links(paths, [], [], seed)
+}
 
-    courses.push(course)
-  }
-
-  network = Network.new(paths.map(path => path.outline), [], []) catch _ {
-    panic("there are no links")
-  }
-
-  layout = Layout.new(courses, network)
+// The same, for paths that branch off and join each other. The same seed and shares give each rider
+// the same route, whatever the widths, lights and priorities.
+export fn Junction.with_links(
+  paths: [CyclePath],
+  branches: [Branch],
+  joins: [Join],
+  seed: Int = 0,
+) -> Junction fails Problem {
+  layout = layout_of(paths, branches, joins)
   var junction = Junction {
     signals: paths.map(path => path.signals),
     demands: List.filled_by(paths.size, index => Demand.new(paths[index].mix, seed, index)),
     missed_greens: List.filled(paths.size, 0),
+    mix_routes: List.filled_by(paths.size, index => random.stream(seed, -2 - index)),
+    added_routes: random.stream(seed, -1),
     right_of_way: RightOfWay.new(layout, paths.map(path => path.priority)),
     watches: blockage.watches(layout.crossings),
     layout,
   }
 
   for path in 0..paths.size {
-    junction.open_route(junction.layout.network.named_route(path, []) catch _ {
-      panic("none are named")
-    })
+    if junction.layout.network.is_branch(path) { continue }
+    route = junction.open_route(junction.named_route(path, []))
+    for other in 0..=route { junction.introduce(route, other) }
   }
 
   junction
+}
+
+fn layout_of(paths: [CyclePath], branches: [Branch], joins: [Join]) -> Layout fails Problem {
+  var courses = List<Course>()
+  for index, path in paths {
+    course = course_of(index, path)
+
+    // With no links, the path that's named is the first to have any fault.
+    if branches.is_empty() and joins.is_empty() {
+      for bike in path.mix.bikes() {
+        if not steering.can_get_through(bike, course) { fail :too_narrow(index, bike) }
+      }
+    }
+
+    courses.push(course)
+  }
+
+  network = Network.new(paths.map(path => path.outline), branches, joins) catch e {
+    fail match e {
+      :no_such_path(path) => Problem.no_such_path(path)
+      :bad_link(path) => Problem.bad_link(path)
+      :linked_twice(path) => Problem.linked_twice(path)
+      :shares_over_one(path) => Problem.shares_over_one(path)
+      :leads_back(path) => Problem.leads_back(path)
+    }
+  }
+
+  layout = Layout.new(courses, network)
+  for index, path in paths {
+    for bike in path.mix.bikes() { check_drawn(index, bike, layout) }
+  }
+
+  layout
 }
 
 fn course_of(index: Size, path: CyclePath) -> Course fails Problem {
@@ -172,37 +231,61 @@ fn course_of(index: Size, path: CyclePath) -> Course fails Problem {
   course
 }
 
-fn Junction.open_route(edit self, places: [Place]) {
-  itinerary = Itinerary.new(places, @layout)
-  @right_of_way.add_route(itinerary)
-  lights = itinerary.lights(@signals, @layout)
-  route = @routes.size
-  @routes.push(Route.new(itinerary, lights))
-  for other in 0..route {
-    for (own, theirs) in sharing.conflicts(
-      @routes[route].itinerary,
-      @routes[other].itinerary,
-      @layout.crossings,
-    ) {
-      @right_of_way.add_conflict(
-        Side { route, passage: own },
-        Side { route: other, passage: theirs },
-      )
-    }
-  }
+fn check_start(path: Size, layout: Layout) fails Problem {
+  if path >= layout.courses.size { fail :no_such_path(path) }
+  if layout.network.is_branch(path) { fail :starts_on_branch(path) }
 }
 
-// Has one rider arrive at the start of a path now.
+// Checks that a bike can start on a path, and go wherever the shares send it.
+fn check_drawn(path: Size, bike: Bike, layout: Layout) fails Problem {
+  check_start(path, layout)
+  if layout.too_narrow_from(path, bike) is some(narrow) { fail :too_narrow(narrow, bike) }
+}
+
+fn Junction.named_route(self, path: Size, branches: [Size], bikes: [Bike] = []) -> List<Place>
+    fails Problem {
+  check_start(path, @layout)
+  places = @layout.network.named_route(path, branches) catch e { fail :off_route(e.branch) }
+  for bike in bikes {
+    if @layout.too_narrow_along(places, bike) is some(narrow) { fail :too_narrow(narrow, bike) }
+  }
+
+  places
+}
+
+fn Junction.drawn_route(edit self, path: Size, bikes: [Bike]) -> List<Place> fails Problem {
+  claim if fails { identical(self, old self) }
+
+  for bike in bikes { check_drawn(path, bike, @layout) }
+  @layout.network.draw_route(path, edit @added_routes)
+}
+
+// Has one rider arrive at the start of a path now. Their route is left to the shares.
 export fn Junction.add_rider(edit self, path: Size, bike: Bike, speed: CruisingSpeed) -> RiderId
     fails Problem {
   claim if fails { identical(self, old self) }
-  claim if succeeds { @routes[path].arrived.has(result) }
+  claim if succeeds { @is_sent(result, path) }
 
-  @check_fit(path, bike)
-  @receive(path, Arrival { bike, cruising: units.to_speed(speed) })
+  places = @drawn_route(path, [bike])
+  @receive(@route_along(places), Arrival { bike, cruising: units.to_speed(speed) })
 }
 
-// Has two companions arrive at the start of a path now.
+// The same, for a rider who takes just these branches, which are paths.
+export fn Junction.add_rider_via(
+  edit self,
+  path: Size,
+  branches: [Size],
+  bike: Bike,
+  speed: CruisingSpeed,
+) -> RiderId fails Problem {
+  claim if fails { identical(self, old self) }
+  claim if succeeds { @is_sent(result, path) }
+
+  places = @named_route(path, branches, [bike])
+  @receive(@route_along(places), Arrival { bike, cruising: units.to_speed(speed) })
+}
+
+// Has two companions arrive at the start of a path now. The shares give them one route.
 export fn Junction.add_companions(
   edit self,
   path: Size,
@@ -211,43 +294,105 @@ export fn Junction.add_companions(
   speed: CruisingSpeed,
 ) -> (RiderId, RiderId) fails Problem {
   claim if fails { identical(self, old self) }
-  claim if succeeds {
-    @routes[path].arrived.has(result.0) and @routes[path].arrived.has(result.1)
+  claim if succeeds { @is_sent(result.0, path) and @is_sent(result.1, path) }
+
+  places = @drawn_route(path, [first, second])
+  cruising = units.to_speed(speed)
+  @receive_pair(
+    @route_along(places),
+    Arrival { bike: first, cruising },
+    Arrival { bike: second, cruising },
+  )
+}
+
+// The same, for companions who take just these branches.
+export fn Junction.add_companions_via(
+  edit self,
+  path: Size,
+  branches: [Size],
+  first: Bike,
+  second: Bike,
+  speed: CruisingSpeed,
+) -> (RiderId, RiderId) fails Problem {
+  claim if fails { identical(self, old self) }
+  claim if succeeds { @is_sent(result.0, path) and @is_sent(result.1, path) }
+
+  places = @named_route(path, branches, [first, second])
+  cruising = units.to_speed(speed)
+  @receive_pair(
+    @route_along(places),
+    Arrival { bike: first, cruising },
+    Arrival { bike: second, cruising },
+  )
+}
+
+// Whether a rider has been given a route that begins on this path.
+spec fn Junction.is_sent(self, id: RiderId, path: Size) -> Bool {
+  any route in @routes {
+    route.arrived.has(id) and route.itinerary.places.first()?.path == path
+  }
+}
+
+// Returns the route that goes by some places, ready for a rider.
+fn Junction.route_along(edit self, places: [Place]) -> Size {
+  route = @routes.find_where(each => each.itinerary.places == places) else @open_route(places)
+  if @routes[route].is_idle() {
+    for other in 0..@routes.size {
+      if other == route or not @routes[other].is_idle() { @introduce(route, other) }
+    }
   }
 
-  @check_fit(path, first)
-  @check_fit(path, second)
-  cruising = units.to_speed(speed)
-  @receive_pair(path, Arrival { bike: first, cruising }, Arrival { bike: second, cruising })
+  route
+}
+
+fn Junction.open_route(edit self, places: [Place]) -> Size {
+  itinerary = Itinerary.new(places, @layout)
+  @right_of_way.add_route(itinerary)
+  @neighbors.add_route()
+  lights = itinerary.lights(@signals, @layout)
+  @routes.push(Route.new(itinerary, lights))
+  @routes.size - 1
+}
+
+// Has the riders of a route that's still empty heed those of another, and the other way round.
+fn Junction.introduce(edit self, route: Size, other: Size) {
+  proved require route < @routes.size and @routes[route].traffic.riders.size == 0
+
+  if not @neighbors.introduce(route, other, @routes, @layout.crossings) { return }
+  passages =
+    sharing.conflicts(@routes[route].itinerary, @routes[other].itinerary, @layout.crossings)
+  for (own, theirs) in passages {
+    if other != route or own < theirs {
+      @right_of_way.add_conflict(
+        Side { route, passage: own },
+        Side { route: other, passage: theirs },
+      )
+    }
+  }
 }
 
 // Companions ride at the speed of the slower one.
 fn Junction.receive_pair(
   edit self,
-  path: Size,
+  route: Size,
   first: Arrival,
   second: Arrival,
 ) -> (RiderId, RiderId) {
   cruising = min(first.cruising, second.cruising)
-  id = @receive(path, Arrival { ..first, cruising }, companion: @next_rider + 1)
-  (id, @receive(path, Arrival { ..second, cruising }, companion: id))
+  id = @receive(route, Arrival { ..first, cruising }, companion: @next_rider + 1)
+  (id, @receive(route, Arrival { ..second, cruising }, companion: id))
 }
 
 fn Junction.receive(
   edit self,
-  path: Size,
+  route: Size,
   arrival: Arrival,
   companion: RiderId? = none,
 ) -> RiderId {
   id = @next_rider
-  @routes[path].add(Rider { id, bike: arrival.bike, cruising: arrival.cruising, companion })
+  @routes[route].add(Rider { id, bike: arrival.bike, cruising: arrival.cruising, companion })
   @next_rider += 1
   id
-}
-
-fn Junction.check_fit(self, path: Size, bike: Bike) fails Problem {
-  if path >= @signals.size { fail :no_such_path(path) }
-  if @layout.too_narrow_from(path, bike) is some(narrow) { fail :too_narrow(narrow, bike) }
 }
 
 // Simulates some tenths of a second. One long call does just the same as many short ones.
@@ -276,7 +421,7 @@ fn Junction.step(edit self, edit blockages: List<Blockage>) -> List<MissedGreen>
 
   @receive_from_mixes()
   @right_of_way.update_waivers(@routes)
-  step_routes(edit @routes, @right_of_way, @now)
+  step_routes(edit @routes, @right_of_way, @neighbors, @now)
   missed = missed_on(@routes, @now)
   for green in missed { @missed_greens[green.path] += 1 }
   @missed = proof_only(@missed + missed)
@@ -290,11 +435,13 @@ fn Junction.step(edit self, edit blockages: List<Blockage>) -> List<MissedGreen>
 }
 
 fn Junction.receive_from_mixes(edit self) {
-  for path in 0..@routes.size {
-    match @demands[path].draw() {
-      some(:alone(arrival)) => _ = @receive(path, arrival)
-      some(:pair(first, second)) => _ = @receive_pair(path, first, second)
-      none => {}
+  for path in 0..@demands.size {
+    party = @demands[path].draw() else continue
+    places = @layout.network.draw_route(path, edit @mix_routes[path])
+    route = @route_along(places)
+    match party {
+      :alone(arrival) => _ = @receive(route, arrival)
+      :pair(first, second) => _ = @receive_pair(route, first, second)
     }
   }
 }
@@ -313,7 +460,12 @@ fn missed_on(routes: [Route], now: Tenths) -> List<MissedGreen> {
 }
 
 // The routes take turns, so that each sees which crossings the others have just taken.
-fn step_routes(edit routes: List<Route>, right_of_way: RightOfWay, now: Tenths) {
+fn step_routes(
+  edit routes: List<Route>,
+  right_of_way: RightOfWay,
+  neighbors: Neighbors,
+  now: Tenths,
+) {
   claim routes.size == (old routes).size
   claim every found in right_of_way.conflicts {
     is_shared(found, old routes) or not is_shared(found, routes)
@@ -324,7 +476,8 @@ fn step_routes(edit routes: List<Route>, right_of_way: RightOfWay, now: Tenths) 
   for route in 0..routes.size {
     if routes[route].is_idle() { continue }
     gates = right_of_way.gates(route, routes, now)
-    routes[route].step(gates, right_of_way.taken_from(route, routes), Company {}, now)
+    company = neighbors.company(route, routes)
+    routes[route].step(gates, right_of_way.taken_from(route, routes), company, now)
   }
 }
 
@@ -354,6 +507,7 @@ fn Junction.positions(self) -> List<Position> {
     }
   }
 
+  positions.sort_by(seen => (seen.path, seen.rider))
   positions
 }
 
@@ -393,6 +547,11 @@ export fn Junction.path_totals(self) -> List<PathTotals> {
     totals[legs[0].path].outside += route.backlog.size
     for rider in route.traffic.riders { totals[route.path_of(rider)].riding += 1 }
     totals[legs[legs.size - 1].path].finished += route.finished
+    for index in 1..legs.size {
+      turned = route.finished + route.traffic.riders.count(rider => rider.front > legs[index].start)
+      totals[legs[index - 1].path].turned_off += turned
+      totals[legs[index].path].turned_on += turned
+    }
   }
 
   totals

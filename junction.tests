@@ -1,5 +1,5 @@
 import math { pi }
-import ./src/samples { between, eastward, section, straight }
+import ./src/samples { along_axis, between, eastward, right_turn, section, straight }
 import ./src/signal { Green }
 
 fn is_near(a: F64, b: F64) -> Bool { (a - b).abs() < 0.002 }
@@ -698,4 +698,214 @@ test "a queue that never ends lets others across, even though it has priority" {
   for _ in 0..2 { _ = junction.add_rider(1, :ordinary, 5.0) }
   _ = junction.advance(600)
   expect junction.path_totals()[1].finished == 2
+}
+
+// Path 0 runs east, and path 1 turns south off it at x = 2. This is how wide path 1 ends.
+fn fork_paths(width: F64 = 2.0) -> List<CyclePath> {
+  end = section(7.0 + width / 2.0, -45.0, 7.0 - width / 2.0, -45.0)
+  [
+    CyclePath { outline: along_axis([-80.0, 0.0, 2.0, 50.0]) },
+    CyclePath { outline: right_turn((2.0, -5.0), 5.0, 0) + [end] },
+  ]
+}
+
+fn fork_branch(share: F64 = 0.5) -> Branch { Branch { path: 1, off: 0, section: 2, share } }
+
+fn fork(paths: [CyclePath], share: F64 = 0.5) -> Junction {
+  Junction.with_links(paths, [fork_branch(share)], [], 1)
+}
+
+fn with_light(
+  take paths: List<CyclePath>,
+  path: Size,
+  stop_line: Size,
+  start: Tenths,
+  end: Tenths,
+  cycle: Tenths,
+) -> List<CyclePath> {
+  paths[path].signals.push(Signal {
+    stop_line,
+    cycle,
+    greens: [Green { start, duration: end - start }],
+  })
+
+  paths
+}
+
+fn with_commuters(take paths: List<CyclePath>) -> List<CyclePath> {
+  paths[0].mix = Mix { ordinary: 585.0, electric: 270.0, cargo: 45.0, in_pairs: 0.2 }
+  paths
+}
+
+// For each path, how many turned onto it, turned off it and finished on it.
+fn turns(junction: Junction) -> List<(Size, Size, Size)> {
+  junction.path_totals().map(totals => (totals.turned_on, totals.turned_off, totals.finished))
+}
+
+test "a rider who takes a branch is shown on one path and then the other, and doesn't jump" {
+  var junction = fork(fork_paths()), shown = List<Position>()
+  _ = junction.add_rider_via(0, [1], :ordinary, 5.0)
+  for now in 0..600 {
+    if now == 100 { _ = junction.add_rider_via(0, [], :ordinary, 5.0) }
+    frame = junction.advance(1)
+    shown.append(frame.positions.filter(seen => seen.rider == 0))
+    expect frame.blockages == [] and (shown.size == now + 1 or turns(junction)[1].2 == 1)
+  }
+
+  // The shared section is 82 m along.
+  expect shown.find_where(seen => seen.path == 1) == 164
+    and shown[164..].all(seen => seen.path == 1)
+  for at in 1..shown.size {
+    expect (shown[at].x - shown[at - 1].x).hypot(shown[at].y - shown[at - 1].y) < 0.55
+  }
+
+  expect turns(junction) == [(0, 1, 1), (1, 0, 1)]
+  expect junction.crossing_totals() is [CrossingTotals { paths: (0, 1), blockages: 0, .. }]
+}
+
+test "a crowd that parts just after the line loses few of its green, and nobody overlaps" {
+  turner = each(0, 1)
+  var junction = fork(with_light(fork_paths(), 0, 1, 900, 1050, 1800)), missed = List<MissedGreen>()
+  for id in 0..40 {
+    _ = junction.add_rider_via(0, if id % 2 == turner { [1] } else { [] }, :ordinary, 5.0)
+  }
+
+  for _ in 0..1050 { missed.append(checked_step(edit junction).missed_greens) }
+
+  left_behind = junction.advance(0).positions.filter(seen => seen.x + 0.95 < 0.0005)
+  expect 40 - left_behind.size >= 18
+  expect missed
+    == left_behind.map(seen => MissedGreen { rider: seen.rider, path: 0, signal: 0, time: 1050 })
+  for _ in 0..3800 { _ = checked_step(edit junction) }
+  expect turns(junction) == [(0, 20, 20), (20, 0, 20)]
+}
+
+// Takes one step, in which no two bikes may overlap by more than 10 cm.
+fn checked_step(edit junction: Junction) -> Frame {
+  frame = junction.advance(1)
+  for index, seen in frame.positions {
+    for other in frame.positions[..index] {
+      if (seen.x - other.x).abs() < 3.0 { expect overlap(seen, other) <= 0.1 }
+    }
+  }
+
+  frame
+}
+
+fn who_slows_at_join(main_priority: Int, side_priority: Int) -> List<Size> {
+  side = [section(-6.0, -47.0, -4.0, -47.0)] + right_turn((0.0, -5.0), 5.0, 90)
+  paths = [
+    CyclePath { outline: along_axis([-50.0, 0.0, 50.0]), priority: main_priority },
+    CyclePath { outline: side, priority: side_priority },
+  ]
+  var junction = Junction.with_links(paths, [], [Join { path: 1, onto: 0, section: 1 }])
+  var slowed = List<RiderId>()
+  for path in 0..2 { _ = junction.add_rider(path, :ordinary, 5.0) }
+  for _ in 0..400 {
+    positions = junction.advance(1).positions
+    if positions is [first, second] { expect overlap(first, second) <= 0.0 }
+    for seen in positions {
+      if seen.speed < 5.0 { slowed.push_unique(seen.rider) }
+    }
+  }
+
+  expect turns(junction) == [(1, 0, 2), (0, 1, 0)]
+  slowed
+}
+
+test who_slows_at_join {
+  1, 0 => [1]
+  0, 1 => [0]
+  0, 0 => [0]
+}
+
+// Path 2 turns off a track that runs north, and into the waiting area of path 0.
+fn turn_into_waiting_area() -> Junction {
+  paths: List<CyclePath> = [
+    CyclePath { outline: along_axis([-80.0, 5.0, 12.0, 60.0]) },
+    CyclePath { outline: [-60.0, -4.0, 60.0].map(y => section(0.0, y, 2.0, y)), priority: 1 },
+    CyclePath { outline: right_turn((5.0, -4.0), 4.0, 90) },
+  ]
+  Junction.with_links(
+    with_light(paths, 0, 2, 450, 600, 600),
+    [Branch { path: 2, off: 1, section: 1, share: 0.5 }],
+    [Join { path: 2, onto: 0, section: 1 }],
+  )
+}
+
+test "companions turn off a track into a waiting area that others share" {
+  turner = each(0, 1)
+  var junction = turn_into_waiting_area()
+  for _ in 0..20 { _ = junction.add_rider_via(0, [], :ordinary, 5.0) }
+  for pair in 0..10 {
+    _ = junction.add_companions_via(
+      1,
+      if pair % 2 == turner { [2] } else { [] },
+      :ordinary,
+      :ordinary,
+      5.0,
+    )
+  }
+
+  for _ in 0..3000 {
+    expect checked_step(edit junction).missed_greens.all(missed => missed.path == 0)
+  }
+
+  expect turns(junction) == [(10, 0, 30), (0, 10, 10), (10, 10, 0)]
+}
+
+test "a fork is refused if its sections don't match, or the branch has a mix" {
+  var moved = fork_paths(), mixed = fork_paths()
+  moved[1].outline = right_turn((2.0, -5.1), 5.0, 0)
+  mixed[1].mix = Mix { electric: 1.0 }
+  expect fork(moved) fails :bad_link(1)
+  expect fork(mixed) fails :starts_on_branch(1)
+}
+
+test "a second branch may have the rest of the share, and no more" {
+  paths = fork_paths() + [CyclePath { outline: eastward([(2.0, -1.0, 1.0), (30.0, 9.0, 11.0)]) }]
+  second = Branch { ..fork_branch(), path: 2 }
+  expect Junction.with_links(paths, [fork_branch(), second], []) succeeds
+  expect Junction.with_links(
+    paths,
+    [fork_branch(), Branch { ..second, share: 0.6 }],
+    [],
+  ) fails :shares_over_one(2)
+}
+
+test "a branch that goes on round to the start of its path is refused" {
+  var paths = fork_paths()
+  paths[1].outline += right_turn((2.0, -50.0), 5.0, -90)
+    + right_turn((-80.0, -50.0), 5.0, 180)
+    + right_turn((-80.0, -5.0), 5.0, 90)
+  expect Junction.with_links(
+    paths,
+    [fork_branch()],
+    [Join { path: 1, onto: 0, section: 0 }],
+  ) fails :leads_back(1)
+}
+
+test "a mix is refused if a share could send one of its bikes where it doesn't fit" {
+  paths = with_commuters(fork_paths(0.9))
+  expect fork(paths) fails :too_narrow(1, :cargo)
+  expect fork(paths, 0.0) succeeds
+}
+
+test "a rider is refused on a branch, or on a route that's too narrow or isn't one, and nothing changes" {
+  var junction = fork(fork_paths(0.9)), untouched = fork(fork_paths(0.9))
+  expect junction.add_rider(1, :ordinary, 5.0) fails :starts_on_branch(1)
+  expect junction.add_companions_via(1, [], :ordinary, :ordinary, 5.0) fails :starts_on_branch(1)
+  expect junction.add_rider_via(0, [1], :cargo, 5.0) fails :too_narrow(1, :cargo)
+  expect junction.add_rider(0, :cargo, 5.0) fails :too_narrow(1, :cargo)
+  expect junction.add_companions(0, :ordinary, :cargo, 5.0) fails :too_narrow(1, :cargo)
+  for _ in 0..8 {
+    expect junction.add_rider(0, :ordinary, 5.0) == untouched.add_rider(0, :ordinary, 5.0)
+  }
+
+  expect junction.advance(250) == untouched.advance(250)
+  expect junction.add_rider_via(0, [], :cargo, 5.0) == 8
+
+  var turning = turn_into_waiting_area()
+  expect turning.add_rider_via(0, [2], :ordinary, 5.0) fails :off_route(2)
+  expect turning.add_rider_via(1, [2], :ordinary, 5.0) == 0
 }

@@ -48,7 +48,7 @@ pub fn enter(edit traffic: Traffic, arrival: Rider, stop: Millimeters?, company:
     if at_safe_speed(placed, others, nearer(stop, farthest)) is some(rider) {
       speed = min(
         min(rider.speed, bend.speed(rider, others, stop, traffic.course)),
-        parting.speed(rider, company.seen.leavers),
+        parting.speed(rider, others, company.seen.leavers),
       )
       return traffic.admit(Rider { ..rider, speed }, company.now.guests)
     }

@@ -3,6 +3,7 @@
 import ./parting { Leaver }
 import ./rider { Intent, Rider, RiderId }
 import ./sharing { Run }
+import ./units { Millimeters }
 
 pub data Crowd {
   // Those who are on this route's ground.
@@ -24,19 +25,17 @@ pub data Company {
 pub fn Company.add(edit self, riders: [Rider], run: Run, has_moved: Bool) {
   for rider in riders {
     guest = placed(rider, run)
-    @now.add(guest, run)
-    @seen.add(
-      if has_moved { Rider { ..guest, front: guest.front - guest.speed } } else { guest },
-      run,
-    )
+    before = if has_moved { Rider { ..guest, front: guest.front - guest.speed } } else { guest }
+    @now.add(guest, guest.rear(), run)
+    @seen.add(before, guest.rear(), run)
   }
 }
 
-fn Crowd.add(edit self, rider: Rider, run: Run) {
+fn Crowd.add(edit self, rider: Rider, rear_now: Millimeters, run: Run) {
   if rider.front < run.start { return }
   if rider.rear() <= run.end { @guests.push(rider) }
-  if run.fork is some(fork) and rider.rear() < fork.other_exit {
-    @leavers.push(Leaver { rider, fork })
+  if run.fork is some(fork) and rear_now < fork.other_exit {
+    @leavers.push(Leaver { rider, fork, place_behind: rear_now - fork.lag })
   }
 }
 

@@ -1,31 +1,42 @@
 // Gets riders who are going different ways through a fork. Up to it they may be side by side, but
 // whoever is behind only goes on once they're wholly behind, as their ways may cross.
 
+import ./course { Course }
 import ./following
-import ./rider { Rider }
+import ./merging
+import ./rider { Intent, Rider }
 import ./sharing { Fork }
 import ./steering
 import ./units { Millimeters, Speed, nearer }
 
 // The two are seldom in one line for long, so the one behind keeps much closer than usual.
-const headway = 2
+const headway = 1
+
+// Riders who are farther apart than this can change lines without slowing each other.
+const in_company = 10_000
 
 // Someone who's going another way at a fork.
-pub data Leaver { rider: Rider, fork: Fork }
+pub data Leaver {
+  rider: Rider,
+  fork: Fork,
+  // How far a front wheel can go in this step, and be clear of wherever this rider may yet be.
+  place_behind: Millimeters,
+}
 
 fn Leaver.leads(self, rider: Rider) -> Bool {
   rider.is_behind(@rider) and rider.rear() < @fork.own_exit
 }
 
-// How far a front wheel can go, and be clear of wherever this rider may yet be.
-fn Leaver.place_behind(self) -> Millimeters { @rider.rear() - @fork.lag }
+fn Leaver.is_near(self, rider: Rider) -> Bool {
+  @fork.at - rider.front < merging.sight_at_speed(rider)
+}
 
 // Returns how far a rider may go, if someone who is already in a fork limits that.
 pub fn farthest(rider: Rider, leavers: [Leaver]) -> Millimeters? {
   var limit: Millimeters? = none
   for leaver in leavers {
     if leaver.rider.front > leaver.fork.at and leaver.leads(rider) {
-      limit = nearer(limit, max(leaver.fork.at, leaver.place_behind()))
+      limit = nearer(limit, max(leaver.fork.at, leaver.place_behind))
     }
   }
 
@@ -37,31 +48,74 @@ pub fn next_fork(rider: Rider, leavers: [Leaver]) -> Millimeters? {
   leavers.filter_map(leaver => if leaver.leads(rider) { leaver.fork.at } else { none }).min()
 }
 
+// Returns the intent of a rider who has fallen in with those going another way. They stay in their
+// line, since they'd have to leave a longer gap in anyone else's.
+pub fn keep_line(rider: Rider, leavers: [Leaver], course: Course) -> Intent? {
+  claim result?.pass is none
+
+  is_parting = leavers.any(
+    leaver => leaver.is_near(rider)
+      and rider.rear() <= leaver.fork.at
+      and (leaver.rider.front - rider.front).abs() < in_company
+  )
+  if not is_parting or not steering.room_ahead(rider, course).contains(rider.body()) { return none }
+  Intent { line: rider.right }
+}
+
 // Returns the highest speed at which a rider is behind each leaver by the time that they part.
-pub fn speed(rider: Rider, leavers: [Leaver]) -> Speed {
+pub fn speed(rider: Rider, others: [Rider], leavers: [Leaver]) -> Speed {
   var limit: Int = rider.cruising
   for leaver in leavers {
-    if leaver.leads(rider) and leaver.fork.at - rider.front < steering.sight(rider) {
-      limit = min(limit, speed_behind(rider, leaver))
+    if leaver.leads(rider) and leaver.is_near(rider) {
+      limit = min(limit, speed_behind(rider, leaver, others))
     }
   }
 
   limit
 }
 
-fn speed_behind(rider: Rider, leaver: Leaver) -> Int {
-  (leader, fork, place) = (leaver.rider, leaver.fork.at, leaver.place_behind())
-  closely = following.speed_to_follow(place - rider.front, leader.speed, headway)
+fn speed_behind(rider: Rider, leaver: Leaver, others: [Rider]) -> Int {
+  (leader, fork, place) = (leaver.rider, leaver.fork.at, leaver.place_behind)
+  gap = max(place - rider.front, 0)
+  closely = min(following.speed_to_follow(gap, leader.speed, headway), gap)
   if rider.front >= fork { return closely }
 
-  // Anyone may draw up beside a rider who's stopping.
-  to_fork = following.speed_before(rider, fork)
-  if not leader.is_rolling() or leader.intent.halt is not none {
-    return if place > rider.front { max(closely, to_fork) } else { to_fork }
+  // Anyone may draw up beside a rider who's stopping, or who could be waiting for them to go first.
+  remaining = fork - place + headway * leader.speed
+  is_stream_moving = leader.speed > 0
+    or others.any(other => other.speed > 0 and rider.is_behind(other) and other.rear() < fork)
+  is_stopping = leader.intent.halt is not none or leader.is_giving_way() or not is_stream_moving
+  approach = if is_stopping or remaining <= 0 {
+    following.speed_before(rider, fork)
+  } else {
+    speed_to_arrive_in(rider, fork - rider.front, time_to_ride(leader, remaining))
   }
 
-  // Dropping back over the whole way there costs the crowd least.
-  trailing = place - headway * leader.speed
-  if trailing >= fork { return max(closely, to_fork) }
-  leader.speed * (fork - rider.front) / (fork - trailing)
+  max(closely, approach)
+}
+
+// Returns how long a rider takes over some distance, on a clear path.
+fn time_to_ride(rider: Rider, distance: Millimeters) -> F64 {
+  (speed, gain) = (F64(rider.speed), F64(rider.bike.acceleration))
+  top = min((speed * speed + 2.0 * gain * F64(distance)).sqrt(), F64(rider.cruising))
+  (F64(distance) + (top - speed).powi(2) / (2.0 * gain)) / top
+}
+
+// Returns the speed that brings a rider to a place no sooner than some time. One who's riding eases
+// off over the whole way. One who's standing waits until they can go through without slowing, since
+// a crowd that crept up to the fork would each have to start from a stand there.
+fn speed_to_arrive_in(rider: Rider, distance: Millimeters, time: F64) -> Int {
+  (cruising, gain, steady) =
+    (F64(rider.cruising), F64(rider.bike.acceleration), F64(distance) / time)
+  if steady >= cruising { return rider.cruising }
+
+  shortfall = (2.0 * gain * (cruising - steady) * time).sqrt()
+  setting_off = if shortfall <= gain * time {
+    cruising - shortfall
+  } else {
+    steady - gain * time / 2.0
+  }
+
+  max(setting_off, min(F64(rider.speed), steady)).to_int()
+    else panic("it's less than their cruising speed")
 }

@@ -186,6 +186,7 @@ fn choose_intent(
     else merging.choose_line(rider, others, stop, course)
     else overtaking.begin(rider, everyone, nearer(stop, parting.next_fork(rider, leavers)), course)
     else overtaking.carry_on(rider, others)
+    else parting.keep_line(rider, leavers, course)
     else Intent { line: cruising_line(rider, others, course) }
 }
 
@@ -214,7 +215,7 @@ fn choose_speed(
   var limit = following.speed_before(rider, nearer(braking_for, rider.intent.halt else stop))
   limit = min(limit, following.speed_in_traffic(rider, others))
   limit = min(limit, bend.speed(rider, others, rider.intent.halt else stop, course))
-  limit = min(limit, parting.speed(rider, leavers))
+  limit = min(limit, parting.speed(rider, others, leavers))
   limit = min(limit, overtaking.speed_without_passing(rider, others))
   if others.first_where(other => rider.is_with(other)) is some(mate) {
     limit = min(limit, companions.pace_with(rider, mate, others, course))

@@ -13,7 +13,7 @@ import ./units { Millimeters }
 const slack = 250
 
 // The ground where routes part is measured in slices of this length.
-const slice = 100
+const slice = 50
 
 // Nobody can take turns between two places that are this near along their way, since one bike could
 // be on both.
@@ -29,6 +29,9 @@ pub data Run {
   // This is none if the routes end together.
   fork: Fork? = none,
 }
+
+// Whether both routes begin with this run, so that their riders come on at the same place.
+pub fn Run.is_from_start(self) -> Bool { @start < 0 }
 
 // Where two routes part, as the riders of one see it. The other is measured as if it went the same
 // way.
@@ -143,7 +146,7 @@ fn fork_after(run: Run, own: Itinerary, other: Itinerary, found: [Overlap]) -> F
   for start in run.end - run.offset..other_exit - run.offset by slice {
     theirs = other.course.slice(start, start + slice)
     entry = ground.filter_map(piece => crossing.first_overlap(piece, theirs)).min() else continue
-    rear = pose.clear_of(start + slice, other.course) + run.offset
+    rear = pose.clear_of(start, other.course) + run.offset
     lag = max(lag, rear - pose.short_of(entry, own.course))
   }
 
