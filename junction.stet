@@ -15,6 +15,7 @@ import ./src/route { MissedGreen, Route }
 import ./src/sharing
 import ./src/signal { Signal }
 import ./src/steering
+import ./src/tailback { Tailbacks }
 import ./src/units { Tenths }
 
 // A one-way path. A two-way track is two of these, side by side.
@@ -131,6 +132,7 @@ pub type Junction {
   // rider.
   routes: List<Route> = [],
   neighbors: Neighbors = Neighbors.new(),
+  tailbacks: Tailbacks = Tailbacks.new(),
   right_of_way: RightOfWay,
   watches: List<Watch>,
   now: Tenths = 0,
@@ -422,6 +424,7 @@ fn Junction.step(edit self, edit blockages: List<Blockage>) -> List<MissedGreen>
   @receive_from_mixes()
   @right_of_way.update_waivers(@routes)
   step_routes(edit @routes, @right_of_way, @neighbors, @now)
+  @tailbacks.update(edit @routes, @neighbors)
   missed = missed_on(@routes, @now)
   for green in missed { @missed_greens[green.path] += 1 }
   @missed = proof_only(@missed + missed)

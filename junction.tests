@@ -909,3 +909,85 @@ test "a rider is refused on a branch, or on a route that's too narrow or isn't o
   expect turning.add_rider_via(0, [2], :ordinary, 5.0) fails :off_route(2)
   expect turning.add_rider_via(1, [2], :ordinary, 5.0) == 0
 }
+
+fn missed_by(riders: [RiderId], path: Size, time: Tenths) -> List<MissedGreen> {
+  riders.map(rider => MissedGreen { rider, path, signal: 0, time })
+}
+
+test "a queue on a branch runs back onto its path, and only those who are turning miss the green" {
+  var junction = fork(with_light(fork_paths(), 1, 6, 1200, 1250, 1800))
+  for _ in 0..30 { _ = junction.add_rider_via(0, [1], :ordinary, 5.0) }
+  _ = junction.add_rider_via(0, [], :ordinary, 5.0)
+
+  frame = junction.advance(1250)
+  left_behind = frame.positions.filter(seen => seen.rider < 30 and seen.y - 0.95 > -5.05)
+  expect left_behind.count(seen => seen.path == 0) > 15
+  expect frame.missed_greens == missed_by(left_behind.map(seen => seen.rider).sorted(), 1, 1250)
+  expect frame.blockages.any(spell => spell.queuing_path == 1 and spell.blocked_path == 0)
+
+  expect junction.advance(12_000).missed_greens.all(missed => missed.rider < 30)
+  expect junction.path_totals()[0].missed_greens == 0
+    and turns(junction) == [(0, 30, 1), (30, 0, 30)]
+}
+
+// A fork 20 m from the start, with a light 7 m along the branch that's green for too short a time
+// to use.
+fn short_fork() -> List<CyclePath> {
+  var paths = with_light(fork_paths(), 1, 6, 599, 600, 600)
+  paths[0].outline = along_axis([-18.0, 0.0, 2.0, 12.0, 50.0])
+  paths
+}
+
+test "riders who are bound elsewhere don't break a queue, on the path or outside it" {
+  (turners, between) = each((8, 8), (8, 30), (30, 3))
+  var junction = fork(short_fork()), waiting = List<RiderId>()
+  for _ in 0..2 {
+    for _ in 0..turners { waiting.push(junction.add_rider_via(0, [1], :ordinary, 5.0)) }
+    for _ in 0..between { _ = junction.add_rider_via(0, [], :ordinary, 5.0) }
+  }
+
+  expect junction.advance(600).missed_greens == missed_by(waiting, 1, 600)
+  expect junction.path_totals()[0].outside > 0
+}
+
+test "a rider behind the queue for another light isn't waiting for their own, once its queue has gone" {
+  var paths = with_light(short_fork(), 0, 3, 3000, 3100, 3100)
+  paths[1].signals[0].greens = [Green { start: 300, duration: 200 }]
+  var junction = fork(paths)
+  for _ in 0..6 { _ = junction.add_rider_via(0, [1], :ordinary, 5.0) }
+  for _ in 0..24 { _ = junction.add_rider_via(0, [], :ordinary, 5.0) }
+  expect junction.advance(600).missed_greens == []
+  _ = junction.add_rider_via(0, [1], :ordinary, 5.0)
+  expect junction.advance(1200).missed_greens == [] and turns(junction)[1] == (6, 0, 6)
+}
+
+test "a queue runs back along both of the paths that feed it" {
+  var junction = turn_into_waiting_area()
+  for _ in 0..40 {
+    _ = junction.add_rider_via(0, [], :ordinary, 5.0)
+    _ = junction.add_rider_via(1, [2], :ordinary, 5.0)
+  }
+
+  frame = junction.advance(600)
+  waiting = frame.positions.filter(seen => seen.x + 0.95 < 12.0005)
+  expect [0, 1].all(path => waiting.count(seen => seen.path == path) > 20)
+  expect frame.missed_greens == missed_by(waiting.map(seen => seen.rider).sorted(), 0, 600)
+}
+
+test "a stop line on the shared section holds everyone, and its green is missed once" {
+  owners: List<Size> = each([0], [1], [0, 1])
+  var paths = fork_paths()
+  for path in owners { paths = with_light(paths, path, 2 - 2 * path, 400, 420, 600) }
+  var junction = fork(paths)
+  for id in 0..10 {
+    _ = junction.add_rider_via(0, if id % 2 == 0 { [1] } else { [] }, :ordinary, 5.0)
+  }
+
+  red = junction.advance(400)
+  expect red.positions.all(seen => seen.path == 0 and seen.speed == 0.0 and seen.x + 0.95 < 2.0005)
+  expect red.positions.count(seen => seen.x > 0.9) == 2 and red.blockages == []
+
+  green = junction.advance(20)
+  left_behind = green.positions.filter(seen => seen.x + 0.95 < 2.0005).map(seen => seen.rider)
+  expect green.missed_greens == missed_by(left_behind, owners[0], 420)
+}

@@ -7,7 +7,7 @@ import ./units { Millimeters, Tenths }
 // A rider who slows to a walk begins waiting if they're this near the stop line, or this near the
 // rear wheel of someone who is waiting. Anyone else has stopped for some other reason.
 const near_line = 15_000
-const near_queue = 5000
+pub const near_queue = 5000
 
 pub type Queue {
   pub readonly light: Light,
@@ -123,6 +123,47 @@ pub fn Queue.update(edit self, riders: [Rider], outside: Deque<Rider>) {
   }
 }
 
+// Whether a rider has slowed to a walk on their way to this light, within 5 m behind one of some
+// others.
+spec fn Queue.is_held_up_by(self, rider: Rider, others: [Rider]) -> Bool {
+  if rider.speed >= 120 or rider.front > @light.line { return false }
+  if @previous_line is some(previous) and rider.front <= previous { return false }
+  any other in others {
+    (rider.front < other.front or (rider.front == other.front and rider.id > other.id))
+      and other.front - other.bike.length - rider.front <= 5000
+  }
+}
+
+// Takes in those who are held up behind someone of any route who's in this queue.
+pub fn Queue.lengthen(edit self, riders: [Rider], outside: Deque<Rider>, queued: [Rider]) {
+  spec reaches_outside = outside.size > 0 and (old self).is_held_up_by(outside.items()[0], queued)
+
+  claim every id in old @waiting { @waiting.has(id) }
+  claim every rider in riders { @waiting.has(rider.id) or not @is_held_up_by(rider, queued) }
+  claim every id in @waiting {
+    (old @waiting).has(id)
+      or (reaches_outside and has_id(outside.items(), id))
+      or any rider in riders { rider.id == id and @is_held_up_by(rider, queued) }
+  }
+
+  claim if are_in_order(riders, outside.items()) and (old self).is_unbroken(outside.items()) {
+    every rider in outside.items() {
+      @waiting.has(rider.id) == (reaches_outside or (old @waiting).has(rider.id))
+    }
+  }
+
+  if outside.first() is some(first) and @is_joined_behind(first, queued) { @add_all(outside) }
+  for rider in riders {
+    if @is_joined_behind(rider, queued) { @waiting.add(rider.id) }
+  }
+}
+
+fn Queue.is_joined_behind(self, rider: Rider, others: [Rider]) -> Bool {
+  claim result == @is_held_up_by(rider, others)
+
+  @is_slow_before_line(rider) and others.any(other => is_close_behind(rider, other))
+}
+
 // Returns those who missed a green phase, if the step that began at `now` was the last of one.
 pub fn Queue.left_behind(self, now: Tenths) -> List<RiderId> {
   spec timing = @light.signal
@@ -182,13 +223,16 @@ fn Queue.remove_passed(edit self, riders: [Rider]) {
 fn Queue.is_joined_by(self, rider: Rider, riders: [Rider]) -> Bool {
   claim result == @is_held_up(rider, riders)
 
-  if rider.is_rolling() or rider.front > @light.line { return false }
-  if @previous_line is some(previous) and rider.front <= previous { return false }
+  @is_slow_before_line(rider)
+    and (@light.line - rider.front <= near_line
+      or riders.any(other => is_close_behind(rider, other) and @waiting.has(other.id)))
+}
 
-  @light.line - rider.front <= near_line
-    or riders.any(
-      other => rider.is_behind(other)
-        and other.rear() - rider.front <= near_queue
-        and @waiting.has(other.id)
-    )
+fn Queue.is_slow_before_line(self, rider: Rider) -> Bool {
+  if @previous_line is some(previous) and rider.front <= previous { return false }
+  not rider.is_rolling() and rider.front <= @light.line
+}
+
+fn is_close_behind(rider: Rider, other: Rider) -> Bool {
+  rider.is_behind(other) and other.rear() - rider.front <= near_queue
 }

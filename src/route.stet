@@ -215,6 +215,23 @@ fn Route.update_queues(edit self) {
   for index in 0..@queues.size { @queues[index].update(@traffic.riders, @backlog) }
 }
 
+// Whether a rider is waiting for a light, which may be as another route has it.
+pub fn Route.is_waiting(self, id: RiderId, light: Light) -> Bool {
+  @queues.any(
+    each => each.light.path == light.path
+      and each.light.index == light.index
+      and each.waiting.has(id)
+  )
+}
+
+// Has those who are held up behind any of some riders wait for a light. Returns whether any are
+// new.
+pub fn Route.lengthen_queue(edit self, index: Size, queued: [Rider]) -> Bool {
+  before = @queues[index].waiting.size
+  @queues[index].lengthen(@traffic.riders, @backlog, queued)
+  @queues[index].waiting.size > before
+}
+
 fn Route.release(edit self) {
   claim @finished >= old @finished
   claim every rider: Rider {
