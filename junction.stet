@@ -478,7 +478,7 @@ fn step_routes(
 
   for route in 0..routes.size {
     if routes[route].is_idle() { continue }
-    gates = right_of_way.gates(route, routes, now)
+    gates = right_of_way.gates(route, routes, neighbors, now)
     company = neighbors.company(route, routes)
     routes[route].step(gates, right_of_way.taken_from(route, routes), company, now)
   }

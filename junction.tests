@@ -991,3 +991,25 @@ test "a stop line on the shared section holds everyone, and its green is missed 
   left_behind = green.positions.filter(seen => seen.x + 0.95 < 2.0005).map(seen => seen.rider)
   expect green.missed_greens == missed_by(left_behind, owners[0], 420)
 }
+
+test "a queue in a loop doesn't come round and stand in its own way" {
+  (priority, has_light) = each((0, false), (1, true))
+  round = right_turn((0.0, -5.0), 5.0, 0)
+    + right_turn((0.0, -5.0), 5.0, -90)[1..]
+    + right_turn((-10.0, -5.0), 5.0, 180)
+    + between((-15.0, 10.0), (-15.0, 20.0))
+  var paths: List<CyclePath> = [
+    CyclePath { outline: along_axis([-30.0, 0.0, 20.0]), priority },
+    CyclePath { outline: round },
+  ]
+  if has_light { paths = with_light(paths, 1, 19, 400, 600, 600) }
+  var junction =
+    Junction.with_links(paths, [Branch { path: 1, off: 0, section: 1, share: 0.5 }], [])
+  for id in 0..60 {
+    _ = junction.add_rider_via(0, if id % 6 == 5 { [] } else { [1] }, :ordinary, 5.0)
+  }
+
+  while junction.path_totals().sum(totals => totals.finished) < 60 {
+    expect checked_step(edit junction).time < 6000
+  }
+}

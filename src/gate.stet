@@ -26,12 +26,27 @@ pub fn holds(rider: Rider, stretch: Stretch) -> Bool {
   reach(rider) > stretch.entry and rider.rear() < stretch.exit
 }
 
+fn horizon(rider: Rider) -> Millimeters {
+  rider.front + following.braking_distance(rider.cruising) + 10 * rider.cruising
+}
+
+// Whether a rider is near enough to a crossing to heed its gate, and could still stop for it.
+pub fn is_in_sight(rider: Rider, stretch: Stretch) -> Bool {
+  reach(rider) <= stretch.entry <= horizon(rider)
+}
+
+// Whether a rider could come to hold a crossing in the next step.
+pub fn Gate.may_be_entered_by(self, rider: Rider) -> Bool {
+  speed = following.next_speed(rider, rider.cruising)
+  reach(rider) <= @stretch.entry < reach(Rider { ..rider, front: rider.front + speed, speed })
+    and @admits(rider)
+}
+
 // Returns the nearest crossing's entry that the rider has to stop at. The gates are in the route's
 // order. Nobody checks that the queue beyond has room for them, which is how crossings get blocked.
 pub fn next_stop(gates: [Gate], rider: Rider) -> Millimeters? {
-  horizon = rider.front + following.braking_distance(rider.cruising) + 10 * rider.cruising
   for index, gate in gates {
-    if gate.stretch.entry > horizon { break }
+    if gate.stretch.entry > horizon(rider) { break }
     if reach(rider) <= gate.stretch.entry and not can_cross(rider, gate, gates[index + 1..]) {
       return gate.stretch.entry
     }

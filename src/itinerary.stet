@@ -34,6 +34,8 @@ pub type Itinerary {
   pub readonly places: List<Place>,
   pub readonly legs: List<Leg>,
   pub readonly course: Course,
+  // Whether any of its paths has a link, even one that it doesn't take.
+  pub readonly is_linked: Bool,
   // In the order that riders come to them.
   pub readonly passages: List<Passage>,
 } where legs.size >= 1
@@ -51,7 +53,7 @@ pub fn Itinerary.new(places: [Place], layout: Layout) -> Itinerary {
   }
 
   passages.sort_by(passage => passage.stretch.entry)
-  Itinerary { places, legs, course, passages }
+  Itinerary { places, legs, course, is_linked: layout.network.is_linked(legs[0].path), passages }
 }
 
 fn stretch_on(leg: Leg, found: Crossing) -> Stretch? {

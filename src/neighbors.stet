@@ -1,9 +1,11 @@
 // Keeps track of which routes run together, so that their riders can see each other.
 
-import ./company { Company }
+import ./company { Company, placed }
 import ./crossing { Crossing }
+import ./rider { Bike, Rider }
 import ./route { Route }
 import ./sharing { Run }
+import ./units { Millimeters }
 
 pub data Neighbor { route: Size, run: Run }
 
@@ -51,4 +53,38 @@ pub fn Neighbors.company(self, route: Size, routes: [Route]) -> Company {
   }
 
   company
+}
+
+// Returns the riders of other routes whom those of this one may have to stay behind.
+pub fn Neighbors.in_the_way(self, route: Size, routes: [Route]) -> List<Rider> {
+  @lists[route].flat_map(neighbor => {
+    riders = routes[neighbor.route].traffic.riders.map(rider => placed(rider, neighbor.run))
+    riders.filter(rider => neighbor.run.is_used_by(rider))
+  })
+}
+
+// Returns each route whose riders could hold up someone at a place, through any number of others
+// in between, and from how far along it they could.
+pub fn Neighbors.ahead_of(
+  self,
+  route: Size,
+  along: Millimeters,
+  routes: [Route],
+) -> Map<Size, Millimeters> {
+  var found = Map<Size, Millimeters>(), pending: List<(Size, Millimeters)> = [(route, along)]
+  found[route] = along
+  while pending.pop() is some((behind, from)) {
+    for neighbor in @lists[behind] {
+      run = neighbor.run
+      end = run.fork.map(fork => min(fork.own_exit, fork.other_exit)) else run.end
+      if routes[neighbor.route].is_idle() or from - Bike.cargo.length >= end { continue }
+      theirs = max(from, run.start) - run.offset
+      if theirs < (found.get(neighbor.route) else Int.max_value()) {
+        found[neighbor.route] = theirs
+        pending.push((neighbor.route, theirs))
+      }
+    }
+  }
+
+  found
 }

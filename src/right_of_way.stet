@@ -1,15 +1,18 @@
 // Decides who may enter each crossing. Only the riders of one of its paths hold it at a time,
 // unless they're following one another through a fork.
 
+part gridlock
+
 import ./course { Course }
 import ./crossing { Crossing, Stretch }
 import ./gate { Access, Gate }
 import ./itinerary { Itinerary, Layout }
+import ./neighbors { Neighbors }
 import ./pose { Pose }
 import ./rider { Bike, Rider, RiderId }
 import ./route { Route }
 import ./signal
-import ./units { Tenths }
+import ./units { Millimeters, Tenths }
 
 // Riders who stand this near a crossing are waiting to get over it.
 const near_crossing = 10_000
@@ -133,8 +136,15 @@ pub fn RightOfWay.update_waivers(edit self, routes: [Route]) {
 }
 
 // Returns a route's gates. They stay true until the riders of another route move.
-pub fn RightOfWay.gates(self, route: Size, routes: [Route], now: Tenths) -> List<Gate> {
+pub fn RightOfWay.gates(
+  self,
+  route: Size,
+  routes: [Route],
+  neighbors: Neighbors,
+  now: Tenths,
+) -> List<Gate> {
   held = @held_sides(routes)
+  is_linked = routes[route].itinerary.is_linked
   var claimed = copy held, gates = List<Gate>()
 
   // Every gate that opens may be entered in this step, so each is judged as if those beyond it
@@ -143,9 +153,11 @@ pub fn RightOfWay.gates(self, route: Size, routes: [Route], now: Tenths) -> List
     if approach.rivals.is_empty() { continue }
     side = Side { route, passage }
     claimed.add(side)
-    is_available = held.has(side)
-      or not (approach.rivals.any(rival => claimed.has(rival)) or @could_gridlock(route, claimed))
-    if not is_available { _ = claimed.swap_remove(side) }
+    var is_available = held.has(side) or not approach.rivals.any(rival => claimed.has(rival))
+    if is_available and (not is_linked or routes[route].has_rider_in_sight_of(approach.own)) {
+      is_available = (held.has(side) or not @could_gridlock(side, claimed, routes, neighbors))
+        and not (is_linked and @is_loop_full(side, routes, neighbors))
+    }
 
     gives_way = approach.gives_way != @is_waived[approach.crossing]
     var access: Access = if is_available { :open } else { :closed }
@@ -155,7 +167,11 @@ pub fn RightOfWay.gates(self, route: Size, routes: [Route], now: Tenths) -> List
       }
     }
 
-    gates.push(Gate { stretch: approach.own, gives_way, access })
+    // A route with links may cross itself, so it only claims what someone is really about to take.
+    opening = Gate { stretch: approach.own, gives_way, access }
+    is_claimed = is_available and (not is_linked or routes[route].may_enter(opening))
+    if not is_claimed and not held.has(side) { _ = claimed.swap_remove(side) }
+    gates.push(opening)
   }
 
   gates.reversed()
@@ -247,26 +263,6 @@ fn RightOfWay.held_sides(self, routes: [Route]) -> Set<Side> {
   }
 
   held
-}
-
-// A route that holds a crossing may be unable to clear it until it gets each one beyond. If that
-// leads in a ring back to the same route, the queues could lock for good.
-fn RightOfWay.could_gridlock(self, route: Size, held: Set<Side>) -> Bool {
-  var seen = Set<Size>(), pending: List<Size> = [route]
-  while pending.pop() is some(waiter) {
-    var is_holding = false
-    for passage, approach in @approaches[waiter] {
-      is_holding = is_holding or held.has(Side { route: waiter, passage })
-      for rival in approach.rivals {
-        if not is_holding or not held.has(rival) or seen.has(rival.route) { continue }
-        if rival.route == route { return true }
-        seen.add(rival.route)
-        pending.push(rival.route)
-      }
-    }
-  }
-
-  false
 }
 
 // Returns how long the riders who have priority leave a crossing free.

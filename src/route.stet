@@ -14,6 +14,9 @@ import ./signal { Light, line_before }
 import ./traffic { Traffic }
 import ./units { Millimeters, Speed, Tenths, nearer }
 
+// Even the fastest rider needn't heed a crossing that's farther on than this, as they come on.
+const sight_from_start = 70_000
+
 // A green phase that ended while a rider was waiting for it.
 pub data MissedGreen {
   rider: RiderId,
@@ -73,6 +76,20 @@ pub fn Route.path_of(self, rider: Rider) -> Size {
 // Whether the next rider to come on would be on a stretch at once.
 pub fn Route.has_rider_outside(self, stretch: Stretch) -> Bool {
   @backlog.first() is some(rider) and stretch.takes_in_start(rider.bike)
+}
+
+// Whether anyone will heed the gate of a stretch in the next step.
+pub fn Route.has_rider_in_sight_of(self, stretch: Stretch) -> Bool {
+  @traffic.riders.any(rider => gate.is_in_sight(rider, stretch))
+    or (not @backlog.is_empty() and stretch.entry < sight_from_start)
+}
+
+// Whether anyone could come to hold a gate's crossing in the next step.
+pub fn Route.may_enter(self, opening: Gate) -> Bool {
+  @traffic.riders.any(rider => opening.may_be_entered_by(rider))
+    or (@backlog.first() is some(rider)
+      and opening.stretch.entry
+        < gate.reach(Rider { ..rider, speed: rider.cruising }) + rider.cruising)
 }
 
 pub fn Route.add(edit self, rider: Rider) {

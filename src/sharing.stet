@@ -5,7 +5,7 @@
 import ./crossing { Crossing, Stretch }
 import ./itinerary { Itinerary, part_on }
 import ./pose
-import ./rider { Bike }
+import ./rider { Bike, Rider }
 import ./units { Millimeters }
 
 // Overlaps that are this near each other are taken as one, as linked sections needn't match
@@ -32,6 +32,11 @@ pub data Run {
 
 // Whether both routes begin with this run, so that their riders come on at the same place.
 pub fn Run.is_from_start(self) -> Bool { @start < 0 }
+
+// Whether a rider of the other route is on this run, or has yet to get clear of its fork.
+pub fn Run.is_used_by(self, rider: Rider) -> Bool {
+  @start <= rider.front and rider.rear() <= (@fork?.other_exit else @end)
+}
 
 // Where two routes part, as the riders of one see it. The other is measured as if it went the same
 // way.

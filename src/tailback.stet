@@ -56,8 +56,7 @@ fn lined_up(light: Light, route: Route, neighbors: [Neighbor], routes: [Route]) 
     if run.is_from_start() and other.backlog.first() is some(first) { riders.push(first) }
     for theirs in riders {
       rider = company.placed(theirs, run)
-      if run.start <= rider.front <= light.line
-          and rider.rear() <= (run.fork?.other_exit else run.end) {
+      if run.is_used_by(rider) and rider.front <= light.line {
         found.push(Candidate { rider, is_waiting: other.is_waiting(rider.id, light) })
       }
     }
