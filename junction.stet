@@ -337,6 +337,8 @@ spec fn Junction.is_sent(self, id: RiderId, path: Size) -> Bool {
 
 // Returns the route that goes by some places, ready for a rider.
 fn Junction.route_along(edit self, places: [Place]) -> Size {
+  claim result < @routes.size and @routes[result].itinerary.places == places
+
   route = @routes.find_where(each => each.itinerary.places == places) else @open_route(places)
   if @routes[route].is_idle() {
     for other in 0..@routes.size {
@@ -422,11 +424,11 @@ fn Junction.step(edit self, edit blockages: List<Blockage>) -> List<MissedGreen>
   claim @now == old @now + 1
 
   @receive_from_mixes()
-  @right_of_way.update_waivers(@routes)
+  @right_of_way.update_waivers(@routes, @neighbors)
   step_routes(edit @routes, @right_of_way, @neighbors, @now)
   @tailbacks.update(edit @routes, @neighbors)
   missed = missed_on(@routes, @now)
-  for green in missed { @missed_greens[green.path] += 1 }
+  add_up(missed, edit @missed_greens)
   @missed = proof_only(@missed + missed)
   @now += 1
   for edit watch in @watches {
@@ -458,8 +460,26 @@ fn missed_on(routes: [Route], now: Tenths) -> List<MissedGreen> {
     result.count_of(green) == if is_missed(green, routes, now) { 1 } else { 0 }
   }
 
-  missed = Set.of(routes.flat_map(route => route.missed_greens(now)))
+  var missed = Set<MissedGreen>()
+  for index, route in routes {
+    invariant every green: MissedGreen {
+      missed.has(green) == any done in 0..index { routes[done].is_missed(green, now) }
+    }
+
+    missed.extend(route.missed_greens(now))
+  }
+
   missed.keys().sorted_by(green => (green.path, green.signal, green.rider))
+}
+
+fn add_up(missed: [MissedGreen], edit totals: List<Size>) {
+  claim totals.size == (old totals).size
+  claim every green in missed { green.path < totals.size }
+  claim every path, total in totals {
+    total == (old totals)[path] + missed.count(green => green.path == path)
+  }
+
+  for green in missed { totals[green.path] += 1 }
 }
 
 // The routes take turns, so that each sees which crossings the others have just taken.
@@ -504,14 +524,20 @@ fn Junction.positions(self) -> List<Position> {
   claim shows_everyone(result, @routes)
 
   var positions = List<Position>()
-  for route in @routes {
-    for rider in route.traffic.riders {
-      positions.push(position(rider, route.path_of(rider), route.traffic.course))
-    }
+  for index, route in @routes {
+    invariant shows_everyone(positions, @routes[..index])
+
+    positions.append(positions_on(route))
   }
 
-  positions.sort_by(seen => (seen.path, seen.rider))
-  positions
+  positions.sorted_by(seen => (seen.path, seen.rider))
+}
+
+fn positions_on(route: Route) -> List<Position> {
+  claim result.size == route.traffic.riders.size
+  claim every at, rider in route.traffic.riders { shows(result[at], rider, route.path_of(rider)) }
+
+  route.traffic.riders.map(rider => position(rider, route.path_of(rider), route.traffic.course))
 }
 
 fn position(rider: Rider, path: Size, course: Course) -> Position {
@@ -545,19 +571,41 @@ export fn Junction.path_totals(self) -> List<PathTotals> {
     missed_greens,
   })
 
-  for route in @routes {
-    legs = route.itinerary.legs
-    totals[legs[0].path].outside += route.backlog.size
-    for rider in route.traffic.riders { totals[route.path_of(rider)].riding += 1 }
-    totals[legs[legs.size - 1].path].finished += route.finished
-    for index in 1..legs.size {
-      turned = route.finished + route.traffic.riders.count(rider => rider.front > legs[index].start)
-      totals[legs[index - 1].path].turned_off += turned
-      totals[legs[index].path].turned_on += turned
-    }
+  for index, route in @routes {
+    invariant riders_in(totals) == @routes[..index].sum(each => each.arrived.size)
+
+    add_riders(route, edit totals)
   }
 
   totals
+}
+
+spec fn riders_in(totals: [PathTotals]) -> Int {
+  totals.sum(each => each.outside + each.riding + each.finished)
+}
+
+fn add_riders(route: Route, edit totals: List<PathTotals>) {
+  claim riders_in(totals) == riders_in(old totals) + route.arrived.size
+  claim totals.size == (old totals).size
+  claim every path, each in totals { each.missed_greens == (old totals)[path].missed_greens }
+
+  legs = route.itinerary.legs
+  for at, rider in route.traffic.riders {
+    invariant riders_in(totals) == riders_in(old totals) + at
+
+    totals[route.path_of(rider)].riding += 1
+  }
+
+  for index in 1..legs.size {
+    invariant riders_in(totals) == riders_in(old totals) + route.traffic.riders.size
+
+    turned = route.finished + route.traffic.riders.count(rider => rider.front > legs[index].start)
+    totals[legs[index - 1].path].turned_off += turned
+    totals[legs[index].path].turned_on += turned
+  }
+
+  totals[legs[0].path].outside += route.backlog.size
+  totals[legs[legs.size - 1].path].finished += route.finished
 }
 
 // Returns the crossings. A blockage names one by its position in this list.

@@ -17,7 +17,8 @@ fn place_behind(other: Rider, rider: Rider, course: Course) -> Millimeters {
   most = course.berth(other.front, other.front).behind
   if most == 0 { return other.rear() }
   ahead = Pose.new(other.bike, other.front, other.right, course)
-  other.rear() - min(berth.gap_behind(ahead, other.rear(), rider.bike, rider.right, course), most)
+  gap = min(berth.gap_behind(ahead, other.rear(), rider.bike, rider.right, course), most)
+  other.rear() - max(gap, course.berths.behind_at_fork(other.front))
 }
 
 // Returns how far a rider may go, if someone ahead limits that within this distance.

@@ -43,7 +43,11 @@ fn Berth.or_wider(self, other: Berth) -> Berth {
 type Zone { from: Millimeters, to: Millimeters, berth: Berth }
 
 // The parts of a path where bikes need a berth, in order.
-pub type Berths { zones: List<Zone> = [] }
+pub type Berths {
+  zones: List<Zone> = [],
+  // What's needed by bikes that turn off this course. These are all one length, and may overlap.
+  at_forks: List<Zone> = [],
+}
 
 pub fn Berths.empty() -> Berths { Berths {} }
 
@@ -66,9 +70,36 @@ pub fn Berths.survey(course: Course) -> Berths {
   Berths { zones }
 }
 
+// Adds what riders need beside and behind someone who turns onto another course. Both courses are
+// the same up to the fork, and nobody is beside such a bike beyond it.
+pub fn Berths.add_fork(edit self, fork: Millimeters, other: Course) {
+  reach = (Bike.cargo.length + spacing).round_up(spacing)
+  var at_from = measure(fork - reach, other)
+  for from in fork - reach..fork + reach by spacing {
+    at_to = measure(from + spacing, other)
+    needed = at_from.or_wider(at_to)
+    berth = if from < fork { needed } else { Berth { behind: needed.behind } }
+    if berth != (Berth {}) { @at_forks.push(Zone { from, to: from + spacing, berth }) }
+    at_from = at_to
+  }
+
+  @at_forks.sort_by(zone => zone.from)
+}
+
 pub fn Berths.between(self, from: Millimeters, to: Millimeters) -> Berth {
+  own = widest(@zones, from, to)
+  if @at_forks.is_empty() { own } else { own.or_wider(widest(@at_forks, from, to)) }
+}
+
+// Returns the gap to leave behind a bike whose front wheel is at some place, in case it's turning
+// off.
+pub fn Berths.behind_at_fork(self, front: Millimeters) -> Millimeters {
+  widest(@at_forks, front, front).behind
+}
+
+fn widest(zones: [Zone], from: Millimeters, to: Millimeters) -> Berth {
   var berth = Berth {}
-  for zone in @zones[@zones.partition_point(zone => zone.to < from)..] {
+  for zone in zones[zones.partition_point(zone => zone.to < from)..] {
     if zone.from > to { break }
     berth = berth.or_wider(zone.berth)
   }

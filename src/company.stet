@@ -33,7 +33,9 @@ pub fn Company.add(edit self, riders: [Rider], run: Run, has_moved: Bool) {
 
 fn Crowd.add(edit self, rider: Rider, rear_now: Millimeters, run: Run) {
   if rider.front < run.start { return }
-  if rider.rear() <= run.end { @guests.push(rider) }
+
+  // Someone who has only just turned off is still near those who are waiting at the fork.
+  if rider.rear() <= run.end + (run.fork?.lag else 0) { @guests.push(rider) }
   if run.fork is some(fork) and rear_now < fork.other_exit {
     @leavers.push(Leaver { rider, fork, place_behind: rear_now - fork.lag })
   }

@@ -51,7 +51,7 @@ pub type Course {
   stations: List<Station>,
   // How far along the path the caller's sections are.
   sections: List<Millimeters>,
-  berths: Berths = Berths.empty(),
+  pub readonly berths: Berths = Berths.empty(),
 } where stations.size >= 2
 
 fn Point.vector(self) -> Vector { vec2<F64>(@x, @y) }
@@ -145,6 +145,11 @@ fn moved_toward(end: Station, next: Station) -> Station {
 pub fn Course.surveyed(take self) -> Course {
   berths = Berths.survey(self)
   Course { ..self, berths }
+}
+
+// Has riders leave room for those who turn onto another course, which is the same up to a fork.
+pub fn Course.add_fork(edit self, fork: Millimeters, other: Course) {
+  @berths.add_fork(fork, other)
 }
 
 // Without these, a piece would taper toward a narrow corner over the whole of its length.

@@ -6,9 +6,8 @@ part of right_of_way
 // What a standing rider is taken to need of a loop's length, besides that of their bike.
 const spacing = 1000
 
-// A passage that someone could be waiting at, and how far back along its route they could be
-// keeping a rider from moving on.
-type Wait { side: Side, from: Millimeters }
+// A passage that someone could be waiting at, and how they could be keeping a rider from moving on.
+type Wait { side: Side, lead: Lead }
 
 // Whether taking a passage could close a ring. It's one of those that are held.
 fn RightOfWay.could_gridlock(
@@ -23,9 +22,15 @@ fn RightOfWay.could_gridlock(
   while pending.pop() is some(holder) {
     var waits = @waits_ahead(holder, routes, neighbors)
 
+    // Someone who's queuing behind this very passage would only be kept there by holding back.
+    if holder != start and waits.any(wait => wait.side == side) { continue }
+
     // Nobody enters a loop unless there's room in it, so they needn't wait for its end.
     if @is_in_loop(holder, waits) {
-      waits.retain(wait => not @ends_loop(wait.side, routes, neighbors))
+      waits.retain(wait => {
+        has_room = @room_before(wait, holder) >= Bike.cargo.length + spacing
+        not (@is_in_loop(holder, [wait]) or (has_room and @ends_loop(wait.side, routes, neighbors)))
+      })
     }
 
     for wait in waits {
@@ -54,16 +59,16 @@ fn anchor(side: Side, held: Set<Side>, routes: [Route]) -> Side {
 // Returns where a passage's riders could have to wait, themselves or behind someone else.
 fn RightOfWay.waits_ahead(self, side: Side, routes: [Route], neighbors: Neighbors) -> List<Wait> {
   var waits = List<Wait>()
-  for route, from in neighbors.ahead_of(side.route, @at(side).own.entry, routes) {
+  for route, lead in neighbors.ahead_of(side.route, @at(side).own.entry, routes) {
     for passage, approach in @approaches[route] {
       is_ahead = if route == side.route {
         passage >= side.passage
       } else {
-        approach.own.entry >= from
+        approach.own.entry >= lead.from
       }
 
       if is_ahead and not approach.rivals.is_empty() {
-        waits.push(Wait { side: Side { route, passage }, from })
+        waits.push(Wait { side: Side { route, passage }, lead })
       }
     }
   }
@@ -86,14 +91,19 @@ fn RightOfWay.ends_loop(self, side: Side, routes: [Route], neighbors: Neighbors)
 // would then be standing in its way. An empty loop always takes someone.
 fn RightOfWay.is_loop_full(self, side: Side, routes: [Route], neighbors: Neighbors) -> Bool {
   waits = @waits_ahead(side, routes, neighbors)
-  own = @at(side).own
   @is_in_loop(side, waits) and waits.any(wait => {
     if not @ends_loop(wait.side, routes, neighbors) { return false }
     (route, end) = (wait.side.route, @at(wait.side).own.entry)
     inside = (routes[route].traffic.riders + neighbors.in_the_way(route, routes)).filter(
-      rider => gate.reach(rider) > wait.from and rider.front <= end
+      rider => gate.reach(rider) > wait.lead.from and rider.front <= end
     )
     needed = inside.sum(rider => rider.bike.length + spacing) + Bike.cargo.length + spacing
-    not inside.is_empty() and needed > end - wait.from - (own.exit - own.entry)
+    not inside.is_empty() and needed > @room_before(wait, side)
   })
+}
+
+// Returns how far it is from the exit of a passage to a place where its riders could have to wait.
+fn RightOfWay.room_before(self, wait: Wait, side: Side) -> Millimeters {
+  own = @at(side).own
+  @at(wait.side).own.entry - wait.lead.behind - (own.exit - own.entry)
 }

@@ -41,10 +41,12 @@ pub type Itinerary {
 } where legs.size >= 1
 
 pub fn Itinerary.new(places: [Place], layout: Layout) -> Itinerary {
+  claim result.places == places
+
   var legs = layout.legs(places), passages = List<Passage>()
   legs[0].start = -endless
   legs[legs.size - 1].end = endless
-  course = layout.course_along(legs)
+  course = layout.course_along(places, legs)
   for index, found in layout.crossings {
     for leg in legs {
       stretch = stretch_on(leg, found) else continue
@@ -174,9 +176,22 @@ fn Layout.splice(self, legs: [Leg]) -> Course? {
   Course.splice(legs, @courses, path => @network.ends(path))
 }
 
-fn Layout.course_along(self, legs: [Leg]) -> Course {
+fn Layout.course_along(self, places: [Place], legs: [Leg]) -> Course {
   if not @network.is_linked(legs[0].path) { return @courses[legs[0].path] }
-  (@splice(legs) else panic("a route has some length")).surveyed()
+
+  var course = (@splice(legs) else panic("a route has some length")).surveyed()
+  for index, place in places {
+    if @network.choices(place).size == 1 { continue }
+    so_far = places[..index + 1]
+    fork = @legs(so_far).last()?.end else panic("there's a leg")
+    for way in @ways_on(so_far, 2 * Bike.cargo.length, by_shares: false) {
+      if way != places.first_items(way.size) and @splice(@legs(way)) is some(other) {
+        course.add_fork(fork, other)
+      }
+    }
+  }
+
+  course
 }
 
 // Returns the first path that keeps a bike from getting along some places, if one does.

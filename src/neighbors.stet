@@ -63,26 +63,37 @@ pub fn Neighbors.in_the_way(self, route: Size, routes: [Route]) -> List<Rider> {
   })
 }
 
+// How the riders of a route could hold up someone on another. Both are measured along the first.
+pub data Lead {
+  // Where the one who's held up is. It's short of `from` if their routes have yet to join.
+  behind: Millimeters,
+  from: Millimeters,
+}
+
 // Returns each route whose riders could hold up someone at a place, through any number of others
-// in between, and from how far along it they could.
+// in between.
 pub fn Neighbors.ahead_of(
   self,
   route: Size,
   along: Millimeters,
   routes: [Route],
-) -> Map<Size, Millimeters> {
-  var found = Map<Size, Millimeters>(), pending: List<(Size, Millimeters)> = [(route, along)]
-  found[route] = along
-  while pending.pop() is some((behind, from)) {
-    for neighbor in @lists[behind] {
+) -> Map<Size, Lead> {
+  var found = Map<Size, Lead>()
+  var pending: List<(Size, Lead)> = [(route, Lead { behind: along, from: along })]
+  while pending.pop() is some((next, lead)) {
+    // Where routes part and join again without getting clear, they differ a little in length.
+    if found.get(next) is some(known) and known.from <= lead.from + sharing.slack { continue }
+    found[next] = lead
+    for neighbor in @lists[next] {
       run = neighbor.run
       end = run.fork.map(fork => min(fork.own_exit, fork.other_exit)) else run.end
-      if routes[neighbor.route].is_idle() or from - Bike.cargo.length >= end { continue }
-      theirs = max(from, run.start) - run.offset
-      if theirs < (found.get(neighbor.route) else Int.max_value()) {
-        found[neighbor.route] = theirs
-        pending.push((neighbor.route, theirs))
+      if routes[neighbor.route].is_idle() or lead.from - Bike.cargo.length >= end { continue }
+      theirs = Lead {
+        behind: lead.behind - run.offset,
+        from: max(lead.from, run.start) - run.offset,
       }
+
+      pending.push((neighbor.route, theirs))
     }
   }
 

@@ -161,8 +161,12 @@ pub fn Network.choices(self, place: Place) -> List<Choice> {
 
 // Returns the places along a route from the start of a path, as the shares send a rider.
 pub fn Network.draw_route(self, path: Size, edit rng: random.Rng) -> List<Place> {
+  claim result.first()?.path == path
+
   var places = List<Place>(), next: Place? = Place { path, section: 0 }
   while next is some(place) {
+    invariant (places.first() else next)?.path == path
+
     places.push(place)
     choices = @choices(place)
     drawn = rng.weighted(choices.map(choice => choice.share)) else panic("the shares add up to 1")
@@ -174,8 +178,12 @@ pub fn Network.draw_route(self, path: Size, edit rng: random.Rng) -> List<Place>
 
 // Returns the places along the route from the start of a path that takes just these branches.
 pub fn Network.named_route(self, path: Size, branches: [Size]) -> List<Place> fails OffRoute {
+  claim if succeeds { result.first()?.path == path }
+
   var places = List<Place>(), next: Place? = Place { path, section: 0 }, unused = copy branches
   while next is some(place) {
+    invariant (places.first() else next)?.path == path
+
     places.push(place)
     for choice in @choices(place) {
       next = choice.to

@@ -136,6 +136,13 @@ fn steer(edit traffic: Traffic, index: Size, stop: Millimeters?, company: Compan
   var rider = copy traffic.riders[index]
   (guests, leavers) = (company.seen.guests, company.seen.leavers)
   others = neighbors(rider, traffic.riders) + neighbors(rider, guests)
+  prove every other in others { everyone.has(other) }
+  prove every other in everyone {
+    if other.id != rider.id and -awareness < other.front - rider.front < awareness {
+      others.has(other)
+    }
+  }
+
   rider.intent = if guests.is_empty() {
     choose_intent(rider, others, traffic.riders, stop, leavers, traffic.course)
   } else {

@@ -7,7 +7,7 @@ import ./course { Course }
 import ./crossing { Crossing, Stretch }
 import ./gate { Access, Gate }
 import ./itinerary { Itinerary, Layout }
-import ./neighbors { Neighbors }
+import ./neighbors { Lead, Neighbors }
 import ./pose { Pose }
 import ./rider { Bike, Rider, RiderId }
 import ./route { Route }
@@ -103,10 +103,10 @@ fn RightOfWay.is_held_by(self, side: Side, routes: [Route], kind: fn(Rider) -> B
 
 // A queue that stands across another path gives up its priority until those it held up are moving.
 // Otherwise, one that never cleared would shut that path for good.
-pub fn RightOfWay.update_waivers(edit self, routes: [Route]) {
-  var is_held_up = List.filled(@is_waived.size, false)
+pub fn RightOfWay.update_waivers(edit self, routes: [Route], neighbors: Neighbors) {
+  var is_held_up = List.filled(@is_waived.size, false), had_turn = List<Size>()
   for index, route in routes {
-    for approach in @approaches[index] {
+    for passage, approach in @approaches[index] {
       if not approach.gives_way or route.is_idle() or approach.rivals.is_empty() { continue }
       (crossing, own) = (approach.crossing, approach.own)
       is_blocked =
@@ -116,6 +116,13 @@ pub fn RightOfWay.update_waivers(edit self, routes: [Route]) {
         rider => not rider.is_rolling() and 0 <= own.entry - rider.front < near_crossing
       ) {
         is_held_up[crossing] = true
+      }
+
+      // Where two queues join, neither may ever get moving, so they take turns.
+      is_join = neighbors.of(index).any(neighbor => neighbor.run.begins_in(own))
+      if is_join
+          and @is_held_by(Side { route: index, passage }, routes, rider => rider.speed == 0) {
+        had_turn.push(crossing)
       }
 
       if route.has_rider_outside(own) {
@@ -131,7 +138,7 @@ pub fn RightOfWay.update_waivers(edit self, routes: [Route]) {
   }
 
   for crossing, has_reason in is_held_up {
-    if not has_reason { @is_waived[crossing] = false }
+    if not has_reason or had_turn.has(crossing) { @is_waived[crossing] = false }
   }
 }
 
@@ -163,7 +170,7 @@ pub fn RightOfWay.gates(
     var access: Access = if is_available { :open } else { :closed }
     if is_available and gives_way {
       for rival in approach.rivals {
-        access = access.and_also(@access_past(rival, held, routes, now))
+        access = access.and_also(@access_past(rival, side, held, routes, now))
       }
     }
 
@@ -177,16 +184,22 @@ pub fn RightOfWay.gates(
   gates.reversed()
 }
 
-// Returns what the riders of a passage that has priority leave to those who give way.
+// Returns what the riders of a passage that has priority leave to those of one that gives way.
 fn RightOfWay.access_past(
   self,
   side: Side,
+  yielder: Side,
   held: Set<Side>,
   routes: [Route],
   now: Tenths,
 ) -> Access {
   (route, approach) = (routes[side.route], @at(side))
-  is_kept_from_them = approach.rivals.any(rival => held.has(rival))
+
+  // Anyone else who's standing on the crossing may be unable to leave it until the yielder goes.
+  is_kept_from_them = approach.rivals.any(
+    rival => held.has(rival)
+      and (rival == yielder or @is_held_by(rival, routes, rider => rider.speed > 0))
+  )
   if route.has_rider_outside(approach.own)
       and (is_kept_from_them or @is_start_being_cleared(side.route, routes)) {
     return :closed

@@ -10,7 +10,7 @@ import ./overtaking
 import ./queue { Queue }
 import ./rider { Rider, RiderId, are_in_order, has_id }
 import ./riding
-import ./signal { Light, line_before }
+import ./signal { Light, ends_green, line_before }
 import ./traffic { Traffic }
 import ./units { Millimeters, Speed, Tenths, nearer }
 
@@ -104,22 +104,19 @@ pub fn Route.add(edit self, rider: Rider) {
 // Whether this names a green phase whose last step began at `now`, and a rider who is still waiting
 // for it.
 pub spec fn Route.is_missed(self, green: MissedGreen, now: Tenths) -> Bool {
-  green.time == now + 1 and any index, light in @lights {
-    (light.path, light.index) == (green.path, green.signal)
-      and @counts_at(index, now)
-      and @queues[index].waiting.has(green.rider)
-  }
+  any index in 0..@queues.size { @is_missed_at(index, green, now) }
 }
 
-// Whether a light's green ends with this step. Two at one stop line that end together are one.
-spec fn Route.counts_at(self, index: Size, now: Tenths) -> Bool {
-  require index < @lights.size
+// Two greens at one stop line that end together count as one, which is the first.
+spec fn Route.is_missed_at(self, index: Int, green: MissedGreen, now: Tenths) -> Bool {
+  require 0 <= index < @queues.size
 
-  light = @lights[index]
-  light.signal.is_green(now)
-    and not light.signal.is_green(now + 1)
-    and not any other in @lights[..index] {
-      other.line == light.line and other.signal.is_green(now) and not other.signal.is_green(now + 1)
+  light = @queues[index].light
+  (green.path, green.signal, green.time) == (light.path, light.index, now + 1)
+    and ends_green(light, now)
+    and @queues[index].waiting.has(green.rider)
+    and not any other in @queues[..index] {
+      other.light.line == light.line and ends_green(other.light, now)
     }
 }
 
@@ -128,14 +125,38 @@ pub fn Route.missed_greens(self, now: Tenths) -> List<MissedGreen> {
   claim every green: MissedGreen { result.has(green) == @is_missed(green, now) }
 
   var missed = List<MissedGreen>()
-  for index, light in @lights {
-    if @lights[..index].any(other => other.line == light.line and other.turns_red(now)) { continue }
-    for id in @queues[index].left_behind(now) {
-      missed.push(MissedGreen { rider: id, path: light.path, signal: light.index, time: now + 1 })
+  for index in 0..@queues.size {
+    invariant every green: MissedGreen {
+      missed.has(green) == any done in 0..index { @is_missed_at(done, green, now) }
     }
+
+    missed.append(@missed_at(index, now))
   }
 
   missed
+}
+
+fn Route.missed_at(self, index: Size, now: Tenths) -> List<MissedGreen> {
+  require index < @queues.size
+
+  claim every green: MissedGreen { result.has(green) == @is_missed_at(index, green, now) }
+
+  light = @queues[index].light
+  if @queues[..index].any(other => other.light.line == light.line and other.light.turns_red(now)) {
+    return []
+  }
+
+  missed_by(@queues[index].left_behind(now), light, now + 1)
+}
+
+fn missed_by(ids: [RiderId], light: Light, time: Tenths) -> List<MissedGreen> {
+  claim every green: MissedGreen {
+    result.has(green)
+      == ((green.path, green.signal, green.time) == (light.path, light.index, time)
+        and ids.count_of(green.rider) > 0)
+  }
+
+  ids.map(id => MissedGreen { rider: id, path: light.path, signal: light.index, time })
 }
 
 pub spec fn Route.is_on(self, stretch: Stretch) -> Bool {

@@ -10,7 +10,7 @@ import ./units { Millimeters }
 
 // Overlaps that are this near each other are taken as one, as linked sections needn't match
 // exactly.
-const slack = 250
+pub const slack = 250
 
 // The ground where routes part is measured in slices of this length.
 const slice = 50
@@ -32,6 +32,11 @@ pub data Run {
 
 // Whether both routes begin with this run, so that their riders come on at the same place.
 pub fn Run.is_from_start(self) -> Bool { @start < 0 }
+
+// Whether the routes join within a stretch, or at its end.
+pub fn Run.begins_in(self, stretch: Stretch) -> Bool {
+  stretch.entry < @start <= stretch.exit + slack
+}
 
 // Whether a rider of the other route is on this run, or has yet to get clear of its fork.
 pub fn Run.is_used_by(self, rider: Rider) -> Bool {

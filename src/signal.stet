@@ -50,7 +50,13 @@ pub data Light {
 }
 
 // Whether the step that begins at this time is the last of a green phase.
+pub spec fn ends_green(light: Light, now: Tenths) -> Bool {
+  light.signal.is_green(now) and not light.signal.is_green(now + 1)
+}
+
 pub fn Light.turns_red(self, now: Tenths) -> Bool {
+  claim result == ends_green(self, now)
+
   @signal.is_green(now) and not @signal.is_green(now + 1)
 }
 

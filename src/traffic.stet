@@ -6,7 +6,7 @@ import ./bend
 import ./companions
 import ./company { Crowd }
 import ./course { Course }
-import ./parting
+import ./parting { Leaver }
 import ./rider { Intent, Rider, fastest_walk }
 import ./units { Millimeters, Speed }
 
@@ -152,18 +152,23 @@ pub fn Traffic.roll_all(
       has_hit_nobody((old @riders)[order[done]], @riders[order[done]], crowd.guests)
     }
 
-    front = @riders[index].front
-    var speed = speeds[index]
-    for line in closed {
-      if front <= line { speed = min(speed, line - front) }
-    }
-
-    if parting.farthest(@riders[index], crowd.leavers) is some(end) {
-      speed = (end - front).clamp(0, speed)
-    }
-
+    speed = speed_within(@riders[index], speeds[index], closed, crowd.leavers)
     @roll(index, speed, crowd.guests)
   }
+}
+
+// Returns as much of a speed as takes a rider over no closed line, and into no fork too soon.
+fn speed_within(rider: Rider, wanted: Speed, closed: [Millimeters], leavers: [Leaver]) -> Speed {
+  claim result <= wanted
+  claim every line in closed { rider.front > line or rider.front + result <= line }
+
+  var speed = wanted
+  if parting.farthest(rider, leavers) is some(end) { speed = (end - rider.front).clamp(0, speed) }
+  for line in closed {
+    if rider.front <= line { speed = min(speed, line - rider.front) }
+  }
+
+  speed
 }
 
 // Moves a rider forward for one step, at this speed or as near to it as there's room for.

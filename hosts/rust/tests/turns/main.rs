@@ -1,0 +1,142 @@
+//! Sends crowds along paths that branch and join, and judges them only by what a viewer would see.
+
+#[allow(dead_code)]
+#[path = "../crowds/collisions.rs"]
+mod collisions;
+#[path = "../dice/mod.rs"]
+mod dice;
+mod networks;
+
+use dice::Dice;
+use networks::{Leg, Network};
+use std::collections::HashSet;
+use stet_junction::*;
+
+/// What has been seen of one rider.
+struct Trip {
+    legs: Vec<Leg>,
+    leg: usize,
+    last_seen: Option<(usize, Position)>,
+}
+
+impl Trip {
+    fn follow(&mut self, rider: &Position, time: usize) {
+        // A path can be so short, or be left so soon, that nobody is seen on it.
+        let skipped = self.legs[self.leg..].iter().position(|leg| leg.path == rider.path);
+        self.leg += skipped.unwrap_or_else(|| panic!("{rider:?} is off {:?}", self.legs));
+        if let Some((then, before)) = self.last_seen.replace((time, rider.clone())) {
+            assert_eq!(then + 1, time, "{rider:?} wasn't shown once in each frame");
+
+            // The outside of the tightest bend is half as long again as its middle.
+            let moved = (rider.x - before.x).hypot(rider.y - before.y);
+            assert!(moved < 0.3 + 0.17 * rider.speed, "{before:?} jumped to {rider:?}");
+        }
+    }
+
+    /// Whether the route goes over a section, whichever path it belongs to.
+    fn goes_over(&self, section: &Section, paths: &[CyclePath]) -> bool {
+        let mut own =
+            self.legs.iter().flat_map(|leg| &paths[leg.path].outline[leg.first..=leg.last]);
+        own.any(|own| (own.left.x - section.left.x).hypot(own.left.y - section.left.y) < 0.2)
+    }
+}
+
+fn check_overlaps(frame: &Frame) {
+    for (index, a) in frame.positions.iter().enumerate() {
+        for b in frame.positions[..index].iter().filter(|b| (a.x - b.x).hypot(a.y - b.y) < 3.0) {
+            let overlap = collisions::depth_of_overlap(a, b);
+            assert!(overlap <= 0.1, "at {}, {a:?} was {overlap} m into {b:?}", frame.time);
+        }
+    }
+}
+
+fn check_blockages(paths: &[CyclePath], frame: &Frame) {
+    for rider in frame.positions.iter().filter(|rider| rider.speed == 0.0) {
+        for other in (0..paths.len()).filter(|&other| other != rider.path) {
+            let is_reported = frame.blockages.iter().any(|spell| {
+                spell.until.is_none()
+                    && (spell.queuing_path, spell.blocked_path) == (rider.path, other)
+            });
+            assert!(
+                is_reported || collisions::depth_in(rider, other, paths) < 0.1,
+                "at {}, {rider:?} stood on path {other} unreported",
+                frame.time
+            );
+        }
+    }
+}
+
+fn check_missed_greens(paths: &[CyclePath], trips: &[Trip], before: &Frame, frame: &Frame) {
+    let mut counted = HashSet::new();
+    for missed in &frame.missed_greens {
+        let (path, signal) = (missed.path, missed.signal);
+        let line = &paths[path].outline[paths[path].signals[signal].stop_line];
+        assert!(before.is_green[path][signal] && !frame.is_green[path][signal], "{missed:?}");
+        assert!(trips[missed.rider].goes_over(line, paths), "{missed:?} is bound elsewhere");
+        assert!(counted.insert(missed.rider), "{missed:?} is counted twice");
+    }
+}
+
+fn check_totals(junction: &Junction, trips: &[Trip]) {
+    for (path, totals) in junction.path_totals().unwrap().iter().enumerate() {
+        let (mut on, mut off, mut finished) = (0, 0, 0);
+        for trip in trips {
+            for (index, _) in trip.legs.iter().enumerate().filter(|(_, leg)| leg.path == path) {
+                on += usize::from(index > 0);
+                *(if index + 1 < trip.legs.len() { &mut off } else { &mut finished }) += 1;
+            }
+        }
+        assert_eq!((totals.turned_on, totals.turned_off, totals.finished), (on, off, finished));
+    }
+}
+
+fn add_party(junction: &mut Junction, network: &Network, dice: &mut Dice) -> Vec<Trip> {
+    let bikes = [Bike::Ordinary, Bike::Ordinary, Bike::Electric, Bike::Cargo];
+    let speed = dice.pick(&[2.0, 4.0, 4.5, 5.0, 5.5, 7.0, 12.5]);
+    let (legs, branches) = network.draw_route(dice);
+    let (start, bike) = (legs[0].path, dice.pick(&bikes));
+    let added = if dice.below(4) == 0 {
+        junction.add_companions_via(start, &branches, bike, dice.pick(&bikes), speed).map(|_| 2)
+    } else {
+        junction.add_rider_via(start, &branches, bike, speed).map(|_| 1)
+    };
+    (0..added.unwrap()).map(|_| Trip { legs: legs.clone(), leg: 0, last_seen: None }).collect()
+}
+
+fn run_crowd(seed: u64) {
+    println!("seed {seed}");
+    let mut dice = Dice(seed);
+    let network = Network::draw(&mut dice);
+    let mut junction = network.build(0).unwrap();
+    let (mut trips, mut last_movement) = (Vec::<Trip>::new(), 0);
+    let mut before = junction.advance(0).unwrap();
+    let has_riders = |junction: &Junction| {
+        junction.path_totals().unwrap().iter().any(|totals| totals.outside + totals.riding > 0)
+    };
+    while before.time < 400 || has_riders(&junction) {
+        if before.time < 400 && dice.below(8) == 0 {
+            trips.extend(add_party(&mut junction, &network, &mut dice));
+        }
+        let frame = junction.advance(1).unwrap();
+        frame.positions.iter().for_each(|rider| trips[rider.rider].follow(rider, frame.time));
+        check_overlaps(&frame);
+        check_blockages(&network.paths, &frame);
+        check_missed_greens(&network.paths, &trips, &before, &frame);
+        if frame.positions.iter().any(|rider| rider.speed > 0.0) {
+            last_movement = frame.time;
+        }
+        assert!(frame.time - last_movement < 600, "stuck for two whole cycles: {frame:?}");
+        before = frame;
+    }
+
+    for trip in &trips {
+        let last_path = trip.last_seen.as_ref().map(|(_, rider)| rider.path);
+        assert_eq!(last_path, trip.legs.last().map(|leg| leg.path), "on {:?}", trip.legs);
+    }
+    check_totals(&junction, &trips);
+}
+
+#[test]
+fn on_paths_that_branch_and_join_everyone_rides_their_own_route_unharmed() {
+    (0..40).for_each(run_crowd);
+}
