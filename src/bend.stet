@@ -18,7 +18,8 @@ fn place_behind(other: Rider, rider: Rider, course: Course) -> Millimeters {
   if most == 0 { return other.rear() }
   ahead = Pose.new(other.bike, other.front, other.right, course)
   gap = min(berth.gap_behind(ahead, other.rear(), rider.bike, rider.right, course), most)
-  other.rear() - max(gap, course.berths.behind_at_fork(other.front))
+  other.rear()
+    - if other.is_guest { max(gap, course.berths.behind_at_fork(other.front)) } else { gap }
 }
 
 // Returns how far a rider may go, if someone ahead limits that within this distance.
@@ -92,9 +93,7 @@ pub fn speed(rider: Rider, others: [Rider], stop: Millimeters?, course: Course) 
   var limit: Int = rider.cruising
   for other in others {
     if not rider.is_behind(other) { continue }
-    if not rider.strip().widened(coming.beside(rider.bike, other.bike)).overlaps(other.body()) {
-      continue
-    }
+    if not rider.strip().widened(coming.beside(rider, other)).overlaps(other.body()) { continue }
 
     is_far = other.rear() - most.behind >= rider.front
     if is_far and speed_leaving(most.behind, rider, other) >= limit { continue }
@@ -128,7 +127,7 @@ fn last_place_beside(other: Rider, rider: Rider, end: Millimeters, course: Cours
 
 // Whether the two are too near each other's lines to be side by side.
 fn is_too_near(rider: Rider, other: Rider, needed: Berth) -> Bool {
-  rider.body().widened(needed.beside(rider.bike, other.bike)).overlaps(other.body())
+  rider.body().widened(needed.beside(rider, other)).overlaps(other.body())
 }
 
 fn speed_leaving(gap: Millimeters, rider: Rider, leader: Rider) -> Int {

@@ -4,7 +4,7 @@
 
 import ./course { Course }
 import ./pose { Pose }
-import ./rider { Bike }
+import ./rider { Bike, Rider }
 import ./units { Millimeters, to_millimeters }
 
 // Bikes may be this many meters into each other where they're measured, which leaves the rest of
@@ -26,10 +26,16 @@ pub data Berth {
   // Beside such a bike and one that's farther on, if neither is a cargo bike, and if either is.
   beside_short: Millimeters = 0,
   beside_long: Millimeters = 0,
+  // The same, if the other is on another route and may be turning off.
+  guest_short: Millimeters = 0,
+  guest_long: Millimeters = 0,
 }
 
-pub fn Berth.beside(self, a: Bike, b: Bike) -> Millimeters {
-  if a is :cargo or b is :cargo { @beside_long } else { @beside_short }
+pub fn Berth.beside(self, a: Rider, b: Rider) -> Millimeters {
+  is_long = a.bike is :cargo or b.bike is :cargo
+  own = if is_long { @beside_long } else { @beside_short }
+  if not a.is_guest and not b.is_guest { return own }
+  max(own, if is_long { @guest_long } else { @guest_short })
 }
 
 fn Berth.or_wider(self, other: Berth) -> Berth {
@@ -37,6 +43,8 @@ fn Berth.or_wider(self, other: Berth) -> Berth {
     behind: max(@behind, other.behind),
     beside_short: max(@beside_short, other.beside_short),
     beside_long: max(@beside_long, other.beside_long),
+    guest_short: max(@guest_short, other.guest_short),
+    guest_long: max(@guest_long, other.guest_long),
   }
 }
 
@@ -78,7 +86,11 @@ pub fn Berths.add_fork(edit self, fork: Millimeters, other: Course) {
   for from in fork - reach..fork + reach by spacing {
     at_to = measure(from + spacing, other)
     needed = at_from.or_wider(at_to)
-    berth = if from < fork { needed } else { Berth { behind: needed.behind } }
+    var berth = Berth { behind: needed.behind }
+    if from < fork {
+      (berth.guest_short, berth.guest_long) = (needed.beside_short, needed.beside_long)
+    }
+
     if berth != (Berth {}) { @at_forks.push(Zone { from, to: from + spacing, berth }) }
     at_from = at_to
   }
@@ -91,8 +103,8 @@ pub fn Berths.between(self, from: Millimeters, to: Millimeters) -> Berth {
   if @at_forks.is_empty() { own } else { own.or_wider(widest(@at_forks, from, to)) }
 }
 
-// Returns the gap to leave behind a bike whose front wheel is at some place, in case it's turning
-// off.
+// Returns the gap to leave behind a guest whose front wheel is at some place, in case they're
+// turning off.
 pub fn Berths.behind_at_fork(self, front: Millimeters) -> Millimeters {
   widest(@at_forks, front, front).behind
 }

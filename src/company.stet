@@ -47,6 +47,7 @@ pub fn placed(rider: Rider, run: Run) -> Rider {
     ..rider,
     front: rider.front + run.offset,
     right: rider.right + run.aside,
+    is_guest: true,
     intent: Intent {
       ..rider.intent,
       line: rider.intent.line + run.aside,

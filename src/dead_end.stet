@@ -75,7 +75,7 @@ fn is_held_by(other: Rider, rider: Rider, course: Course) -> Bool {
   line = other.intent.keep_clear else return false
   if other.intent.merge is none { return true }
   needed = course.berth(line, clear_of(other.front, other, course) + bend.passing)
-  way = other.strip().widened(needed.beside(rider.bike, other.bike))
+  way = other.strip().widened(needed.beside(rider, other))
   rider.front <= line and way.overlaps(rider.strip())
 }
 

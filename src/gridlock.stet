@@ -9,7 +9,7 @@ const spacing = 1000
 // A passage that someone could be waiting at, and how they could be keeping a rider from moving on.
 type Wait { side: Side, lead: Lead }
 
-// Whether taking a passage could close a ring. It's one of those that are held.
+// Whether taking a passage could close a ring.
 fn RightOfWay.could_gridlock(
   self,
   side: Side,
@@ -18,33 +18,61 @@ fn RightOfWay.could_gridlock(
   neighbors: Neighbors,
 ) -> Bool {
   start = anchor(side, held, routes)
-  var seen = Set<Side>(), pending: List<Side> = [start]
+  var seen = Set<Side>(), pending: List<Side> = [start], has_ring = false
   while pending.pop() is some(holder) {
-    var waits = @waits_ahead(holder, routes, neighbors)
+    waits = @blocking_waits(holder, routes, neighbors)
 
-    // Someone who's queuing behind this very passage would only be kept there by holding back.
-    if holder != start and waits.any(wait => wait.side == side) { continue }
-
-    // Nobody enters a loop unless there's room in it, so they needn't wait for its end.
-    if @is_in_loop(holder, waits) {
-      waits.retain(wait => {
-        has_room = @room_before(wait, holder) >= Bike.cargo.length + spacing
-        not (@is_in_loop(holder, [wait]) or (has_room and @ends_loop(wait.side, routes, neighbors)))
-      })
-    }
+    // If anyone in the ring is stuck behind this very passage, holding back would keep them there.
+    is_stuck_behind = holder != start
+      and waits.any(wait => wait.side == side and @is_stuck_behind(holder, wait, routes, neighbors))
+    if is_stuck_behind { return false }
 
     for wait in waits {
       for rival in @at(wait.side).rivals {
-        if not held.has(rival) { continue }
+        if not held.has(rival) and rival != side { continue }
         next = anchor(rival, held, routes)
-        if next == start { return true }
-        if not seen.has(next) { pending.push(next) }
-        seen.add(next)
+        if next == start {
+          has_ring = true
+        } else if not seen.has(next) {
+          seen.add(next)
+          pending.push(next)
+        }
       }
     }
   }
 
-  false
+  has_ring
+}
+
+// Whether someone is standing on a passage, with no room to leave it short of a wait.
+fn RightOfWay.is_stuck_behind(
+  self,
+  side: Side,
+  wait: Wait,
+  routes: [Route],
+  neighbors: Neighbors,
+) -> Bool {
+  entry = @at(side).own.entry
+  distance = @at(wait.side).own.entry - wait.lead.behind
+  @is_held_by(side, routes, rider => rider.speed == 0 and 0 < rider.front - entry <= distance)
+    and @queue_before(wait, routes, neighbors) + Bike.cargo.length + spacing
+      > @room_before(wait, side)
+}
+
+// Returns the waits that could keep someone on a passage. Nobody enters a loop unless there's room
+// in it, so they needn't wait for its end.
+fn RightOfWay.blocking_waits(
+  self,
+  side: Side,
+  routes: [Route],
+  neighbors: Neighbors,
+) -> List<Wait> {
+  waits = @waits_ahead(side, routes, neighbors)
+  if not @is_in_loop(side, waits) { return waits }
+  waits.filter(wait => {
+    has_room = @room_before(wait, side) >= Bike.cargo.length + spacing
+    not (@is_in_loop(side, [wait]) or (has_room and @ends_loop(wait.side, routes, neighbors)))
+  })
 }
 
 // A path without links counts as one queue, from the first crossing that it holds. With links that
@@ -59,7 +87,13 @@ fn anchor(side: Side, held: Set<Side>, routes: [Route]) -> Side {
 // Returns where a passage's riders could have to wait, themselves or behind someone else.
 fn RightOfWay.waits_ahead(self, side: Side, routes: [Route], neighbors: Neighbors) -> List<Wait> {
   var waits = List<Wait>()
-  for route, lead in neighbors.ahead_of(side.route, @at(side).own.entry, routes) {
+  own = @at(side).own
+  last = last_to_take(own, routes[side.route])
+  for route, lead in neighbors.ahead_of(
+    side.route,
+    Lead { behind: own.entry, from: own.entry, last },
+    routes,
+  ) {
     for passage, approach in @approaches[route] {
       is_ahead = if route == side.route {
         passage >= side.passage
@@ -76,6 +110,20 @@ fn RightOfWay.waits_ahead(self, side: Side, routes: [Route], neighbors: Neighbor
   waits
 }
 
+// Returns where the last rider is who holds a stretch, or will be next to.
+fn last_to_take(stretch: Stretch, route: Route) -> Millimeters {
+  var last = stretch.entry, next: Millimeters? = route.backlog.first()?.front
+  for rider in route.traffic.riders {
+    if gate.reach(rider) > stretch.entry {
+      last = min(last, rider.front)
+    } else {
+      next = max(next else rider.front, rider.front)
+    }
+  }
+
+  min(last, next else last)
+}
+
 // Whether those ahead of a passage's riders come round, and have to wait for them.
 fn RightOfWay.is_in_loop(self, side: Side, waits: [Wait]) -> Bool {
   waits.any(wait => @at(wait.side).rivals.has(side))
@@ -90,16 +138,31 @@ fn RightOfWay.ends_loop(self, side: Side, routes: [Route], neighbors: Neighbors)
 // Whether the queue in a loop could come back as far as a passage, if one more rider went in. They
 // would then be standing in its way. An empty loop always takes someone.
 fn RightOfWay.is_loop_full(self, side: Side, routes: [Route], neighbors: Neighbors) -> Bool {
+  // It's too late for someone who would have to wait on the loop's crossing before this one.
+  for passage, earlier in @approaches[side.route][..side.passage] {
+    before = Side { ..side, passage }
+    if earlier.own.exit + Bike.cargo.length > @at(side).own.entry
+        and @is_held_by(before, routes, _ => true)
+        and @is_in_loop(before, @waits_ahead(before, routes, neighbors)) {
+      return false
+    }
+  }
+
   waits = @waits_ahead(side, routes, neighbors)
   @is_in_loop(side, waits) and waits.any(wait => {
     if not @ends_loop(wait.side, routes, neighbors) { return false }
-    (route, end) = (wait.side.route, @at(wait.side).own.entry)
-    inside = (routes[route].traffic.riders + neighbors.in_the_way(route, routes)).filter(
-      rider => gate.reach(rider) > wait.lead.from and rider.front <= end
-    )
-    needed = inside.sum(rider => rider.bike.length + spacing) + Bike.cargo.length + spacing
-    not inside.is_empty() and needed > @room_before(wait, side)
+    queue = @queue_before(wait, routes, neighbors)
+    queue > 0 and queue + Bike.cargo.length + spacing > @room_before(wait, side)
   })
+}
+
+// Returns how long the queue at a wait would be in single file, if all who are on their way joined
+// it.
+fn RightOfWay.queue_before(self, wait: Wait, routes: [Route], neighbors: Neighbors) -> Millimeters {
+  (route, end) = (wait.side.route, @at(wait.side).own.entry)
+  (routes[route].traffic.riders + neighbors.in_the_way(route, routes))
+    .filter(rider => gate.reach(rider) > wait.lead.from and rider.front <= end)
+    .sum(rider => rider.bike.length + spacing)
 }
 
 // Returns how far it is from the exit of a passage to a place where its riders could have to wait.

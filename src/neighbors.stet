@@ -63,23 +63,19 @@ pub fn Neighbors.in_the_way(self, route: Size, routes: [Route]) -> List<Rider> {
   })
 }
 
-// How the riders of a route could hold up someone on another. Both are measured along the first.
+// How the riders of a route could hold up those at a crossing, measured along that route.
 pub data Lead {
-  // Where the one who's held up is. It's short of `from` if their routes have yet to join.
+  // Where the crossing begins. That's short of `from` if the routes have yet to join.
   behind: Millimeters,
   from: Millimeters,
+  // Where the last of those at the crossing is. Nobody who's behind them can hold them up.
+  last: Millimeters,
 }
 
-// Returns each route whose riders could hold up someone at a place, through any number of others
-// in between.
-pub fn Neighbors.ahead_of(
-  self,
-  route: Size,
-  along: Millimeters,
-  routes: [Route],
-) -> Map<Size, Lead> {
-  var found = Map<Size, Lead>()
-  var pending: List<(Size, Lead)> = [(route, Lead { behind: along, from: along })]
+// Returns each route whose riders could hold up some of those on a route, through any number of
+// others in between.
+pub fn Neighbors.ahead_of(self, route: Size, own: Lead, routes: [Route]) -> Map<Size, Lead> {
+  var found = Map<Size, Lead>(), pending: List<(Size, Lead)> = [(route, own)]
   while pending.pop() is some((next, lead)) {
     // Where routes part and join again without getting clear, they differ a little in length.
     if found.get(next) is some(known) and known.from <= lead.from + sharing.slack { continue }
@@ -87,13 +83,22 @@ pub fn Neighbors.ahead_of(
     for neighbor in @lists[next] {
       run = neighbor.run
       end = run.fork.map(fork => min(fork.own_exit, fork.other_exit)) else run.end
-      if routes[neighbor.route].is_idle() or lead.from - Bike.cargo.length >= end { continue }
+      if lead.from - Bike.cargo.length >= end { continue }
       theirs = Lead {
         behind: lead.behind - run.offset,
         from: max(lead.from, run.start) - run.offset,
+        last: lead.last - run.offset,
       }
 
-      pending.push((neighbor.route, theirs))
+      // Those who have yet to join may get in ahead, wherever they are now.
+      other = routes[neighbor.route]
+      is_ahead = if lead.last < run.start {
+        not other.is_idle()
+      } else {
+        other.traffic.riders.any(rider => rider.front >= theirs.last)
+      }
+
+      if is_ahead { pending.push((neighbor.route, theirs)) }
     }
   }
 

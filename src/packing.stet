@@ -76,7 +76,7 @@ fn lines_to_try(
     exit.left - width,
   ]
   for other in others {
-    taken = other.destination().widened(side_gap + berth.beside(rider.bike, other.bike))
+    taken = other.destination().widened(side_gap + berth.beside(rider, other))
     lines.extend([taken.left, taken.right - width])
   }
 
@@ -97,7 +97,7 @@ fn farthest_front(
 ) -> Millimeters {
   var front = limit
   for other in others {
-    taken = other.destination().widened(berth.beside(rider.bike, other.bike))
+    taken = other.destination().widened(berth.beside(rider, other))
     if not rider.is_behind(other) or not taken.overlaps(span) { continue }
 
     if other.intent.halt is none and other.is_rolling() { continue }

@@ -52,6 +52,8 @@ pub data Rider {
   right: Millimeters = 0,
   speed: Speed = 0,
   intent: Intent = Intent {},
+  // Whether this is someone of another route, measured along the one in question.
+  is_guest: Bool = false,
 }
 
 pub fn Rider.rear(self) -> Millimeters { @front - @bike.length }

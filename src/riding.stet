@@ -135,7 +135,8 @@ fn steer(edit traffic: Traffic, index: Size, stop: Millimeters?, company: Compan
 
   var rider = copy traffic.riders[index]
   (guests, leavers) = (company.seen.guests, company.seen.leavers)
-  others = neighbors(rider, traffic.riders) + neighbors(rider, guests)
+  var others = neighbors(rider, traffic.riders)
+  if not guests.is_empty() { others.append(neighbors(rider, guests)) }
   prove every other in others { everyone.has(other) }
   prove every other in everyone {
     if other.id != rider.id and -awareness < other.front - rider.front < awareness {

@@ -161,9 +161,21 @@ pub fn RightOfWay.gates(
     side = Side { route, passage }
     claimed.add(side)
     var is_available = held.has(side) or not approach.rivals.any(rival => claimed.has(rival))
-    if is_available and (not is_linked or routes[route].has_rider_in_sight_of(approach.own)) {
-      is_available = (held.has(side) or not @could_gridlock(side, claimed, routes, neighbors))
-        and not (is_linked and @is_loop_full(side, routes, neighbors))
+
+    // With links, each rider is judged afresh, as others may have got in since the one before them.
+    needs_judging = if is_linked {
+      routes[route].has_rider_in_sight_of(approach.own)
+    } else {
+      not held.has(side)
+    }
+
+    if is_available and needs_judging {
+      is_available = if is_linked {
+        not @could_gridlock(side, held, routes, neighbors)
+          and not @is_loop_full(side, routes, neighbors)
+      } else {
+        not @could_gridlock(side, claimed, routes, neighbors)
+      }
     }
 
     gives_way = approach.gives_way != @is_waived[approach.crossing]

@@ -23,7 +23,7 @@ pub fn can_get_through(bike: Bike, course: Course) -> Bool {
 
 // Returns the space that two riders leave between them, to ride side by side.
 pub fn gap_abreast(a: Rider, b: Rider, berth: Berth) -> Millimeters {
-  max(elbow_room, berth.beside(a.bike, b.bike))
+  max(elbow_room, berth.beside(a, b))
 }
 
 // Returns how far ahead a rider looks for a narrowing. Even from a standstill, that leaves the

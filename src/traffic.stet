@@ -100,7 +100,7 @@ pub fn Traffic.shift(edit self, index: Size, right: Millimeters, guests: [Rider]
   shifted = Rider { ..@riders[index], right }
   if right == @riders[index].right or not is_on_path(shifted, @course) { return }
   if not bend.can_shift(@riders[index], right, @riders, @course) { return }
-  if not bend.can_shift(@riders[index], right, guests, @course) { return }
+  if not guests.is_empty() and not bend.can_shift(@riders[index], right, guests, @course) { return }
   if guests.any(guest => collide(shifted, guest)) { return }
   for at, other in @riders {
     if at != index and collide(shifted, other) { return }

@@ -1,8 +1,10 @@
 //! Compares waiting areas of several widths over the same rush hour, or draws one of them.
+//! Given `turn` first, it does that for a junction where riders also turn into the waiting area.
 
 mod picture;
 mod scene;
 
+use scene::Scene;
 use std::{collections::HashSet, env, error::Error, process::ExitCode};
 use stet_junction::{Frame, Junction};
 
@@ -11,15 +13,21 @@ const TENTHS_PER_HOUR: usize = 36_000;
 
 /// How long the queue stood across either half of the track. It's often across both at once.
 fn tenths_blocked(frame: &Frame) -> usize {
-    let spells = frame.blockages.iter().filter(|spell| spell.queuing_path == 0);
+    let spells = frame.blockages.iter().filter(|spell| {
+        scene::is_track(spell.blocked_path) && !scene::is_track(spell.queuing_path)
+    });
     let times = spells.flat_map(|spell| spell.since..spell.until.unwrap_or(frame.time + 1));
     times.collect::<HashSet<_>>().len()
 }
 
-fn compare() -> Result<(), Box<dyn Error>> {
+fn start(scene: &Scene) -> Result<Junction, Box<dyn Error>> {
+    Ok(Junction::with_links(&scene.paths, &scene.branches, &scene.joins, SEED)?)
+}
+
+fn compare(scene_for: fn(f64) -> Scene) -> Result<(), Box<dyn Error>> {
     println!("width  riders  missed greens  track blocked");
     for width in [2.0, 3.0, 4.0, 5.0, 6.0] {
-        let mut junction = Junction::new(&scene::paths(width), SEED)?;
+        let mut junction = start(&scene_for(width))?;
         let frame = junction.advance(TENTHS_PER_HOUR)?;
         let totals = &junction.path_totals()?[0];
         let riders = totals.outside + totals.riding + totals.finished;
@@ -29,18 +37,21 @@ fn compare() -> Result<(), Box<dyn Error>> {
     Ok(())
 }
 
-fn draw(width: f64, seconds: u32) -> Result<(), Box<dyn Error>> {
-    let paths = scene::paths(width);
-    let frame = Junction::new(&paths, SEED)?.advance(usize::try_from(u64::from(seconds) * 10)?)?;
-    println!("{}", picture::draw(&paths, &frame)?);
+fn draw(scene: Scene, seconds: u32) -> Result<(), Box<dyn Error>> {
+    let frame = start(&scene)?.advance(usize::try_from(u64::from(seconds) * 10)?)?;
+    println!("{}", picture::draw(&scene.paths, &frame)?);
     Ok(())
 }
 
 fn run(arguments: &[String]) -> Result<(), Box<dyn Error>> {
-    match arguments {
-        [] => compare(),
-        [width, seconds] => draw(width.parse()?, seconds.parse()?),
-        _ => Err("usage: waiting_area [WIDTH SECONDS]".into()),
+    let (scene_for, rest): (fn(f64) -> Scene, _) = match arguments {
+        [first, rest @ ..] if first == "turn" => (scene::with_turn, rest),
+        _ => (scene::straight_on, arguments),
+    };
+    match rest {
+        [] => compare(scene_for),
+        [width, seconds] => draw(scene_for(width.parse()?), seconds.parse()?),
+        _ => Err("usage: waiting_area [turn] [WIDTH SECONDS]".into()),
     }
 }
 

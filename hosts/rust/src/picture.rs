@@ -1,5 +1,6 @@
 //! Draws one frame as an SVG, much as a viewer would on the screen.
 
+use crate::scene::is_track;
 use stet_junction::{bike_size, stet::CallError, Bike, CyclePath, Frame, Point, Position};
 
 pub fn draw(paths: &[CyclePath], frame: &Frame) -> Result<String, CallError> {
@@ -23,11 +24,13 @@ pub fn draw(paths: &[CyclePath], frame: &Frame) -> Result<String, CallError> {
         shapes.push(rider(position)?);
     }
 
-    let caption = if frame.blockages.iter().any(|blockage| blockage.until.is_none()) {
-        "blocked"
-    } else {
-        "clear"
-    };
+    let mut lasting = frame.blockages.iter().filter(|spell| spell.until.is_none());
+    let caption =
+        if lasting.any(|spell| is_track(spell.blocked_path) || is_track(spell.queuing_path)) {
+            "blocked"
+        } else {
+            "clear"
+        };
     Ok(format!(
         r##"<svg xmlns="http://www.w3.org/2000/svg" width="1200" height="560">
 <rect width="1200" height="560" fill="#eef0e6"/>

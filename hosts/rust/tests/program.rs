@@ -1,5 +1,6 @@
 //! Runs the built caller.
 
+#[allow(dead_code)]
 #[path = "../src/scene.rs"]
 mod scene;
 
@@ -10,15 +11,15 @@ fn run(arguments: &[&str]) -> Output {
     Command::new(env!("CARGO_BIN_EXE_waiting_area")).args(arguments).output().unwrap()
 }
 
-fn table_rows() -> Vec<Vec<f64>> {
-    let table = String::from_utf8(run(&[]).stdout).unwrap();
+fn table_rows(arguments: &[&str]) -> Vec<Vec<f64>> {
+    let table = String::from_utf8(run(arguments).stdout).unwrap();
     let numbers = |line: &str| line.split(' ').filter_map(|word| word.parse().ok()).collect();
     table.lines().skip(1).map(numbers).collect()
 }
 
 #[test]
 fn a_wider_waiting_area_serves_the_same_riders_better() {
-    let rows = table_rows();
+    let rows = table_rows(&[]);
     let (narrow, wide) = (&rows[0], &rows[3]);
     assert_eq!((narrow[0], wide[0]), (2.0, 5.0));
     assert_eq!(narrow[1], wide[1], "riders");
@@ -28,7 +29,7 @@ fn a_wider_waiting_area_serves_the_same_riders_better() {
 
 #[test]
 fn the_time_blocked_is_as_long_as_a_viewer_sees_the_queue_on_the_track() {
-    for row in table_rows() {
+    for row in table_rows(&[]) {
         let mut junction = Junction::new(&scene::paths(row[0]), 1).unwrap();
         let frames = (0..36_000).map(|_| junction.advance(1).unwrap());
         let blocked = frames.filter(|frame| {
@@ -44,6 +45,17 @@ fn the_picture_shows_whether_the_queue_spills_over() {
         let svg = String::from_utf8(run(&[width, "284"]).stdout).unwrap();
         assert!(svg.contains(caption) && svg.matches("<ellipse").count() > 10, "{svg}");
     }
+}
+
+#[test]
+fn it_does_so_too_where_riders_turn_into_the_waiting_area() {
+    let rows = table_rows(&["turn"]);
+    let (narrow, wide) = (&rows[0], &rows[4]);
+    assert!(wide[1] > 870.0, "some 100 turn in, besides the 804 from the west: {rows:?}");
+    assert!(narrow[2] > 10.0 * wide[2] && narrow[3] > 5.0 * wide[3], "{rows:?}");
+
+    let svg = String::from_utf8(run(&["turn", "2", "284"]).stdout).unwrap();
+    assert!(svg.contains("the track is blocked") && svg.matches("<polygon").count() == 4, "{svg}");
 }
 
 #[test]

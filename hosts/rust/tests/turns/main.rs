@@ -5,6 +5,7 @@
 mod collisions;
 #[path = "../dice/mod.rs"]
 mod dice;
+mod flows;
 mod networks;
 
 use dice::Dice;
@@ -41,11 +42,27 @@ impl Trip {
     }
 }
 
-fn check_overlaps(frame: &Frame) {
+/// Whether NOTES.md lets one bike stick out into another: it's a cargo bike by a section that it
+/// only just fits, and the other's route has no path in common with its own.
+fn may_stick_out(a: &Position, b: &Position, paths: &[CyclePath], trips: &[Trip]) -> bool {
+    let is_narrow_and_near = |Section { left, right }: &Section| {
+        (left.x - right.x).hypot(left.y - right.y) < 1.201
+            && (left.x - a.x).hypot(left.y - a.y) < 2.0
+    };
+    let takes = |path: usize| trips[b.rider].legs.iter().any(|leg| leg.path == path);
+    a.bike == Bike::Cargo
+        && paths[a.path].outline.iter().any(is_narrow_and_near)
+        && !trips[a.rider].legs.iter().any(|leg| takes(leg.path))
+}
+
+fn check_overlaps(paths: &[CyclePath], trips: &[Trip], frame: &Frame) {
     for (index, a) in frame.positions.iter().enumerate() {
         for b in frame.positions[..index].iter().filter(|b| (a.x - b.x).hypot(a.y - b.y) < 3.0) {
             let overlap = collisions::depth_of_overlap(a, b);
-            assert!(overlap <= 0.1, "at {}, {a:?} was {overlap} m into {b:?}", frame.time);
+            let sticks_out = |a, b| may_stick_out(a, b, paths, trips);
+            let is_allowed =
+                overlap <= 0.1 || overlap <= 0.23 && (sticks_out(a, b) || sticks_out(b, a));
+            assert!(is_allowed, "at {}, {a:?} was {overlap} m into {b:?}", frame.time);
         }
     }
 }
@@ -119,7 +136,7 @@ fn run_crowd(seed: u64) {
         }
         let frame = junction.advance(1).unwrap();
         frame.positions.iter().for_each(|rider| trips[rider.rider].follow(rider, frame.time));
-        check_overlaps(&frame);
+        check_overlaps(&network.paths, &trips, &frame);
         check_blockages(&network.paths, &frame);
         check_missed_greens(&network.paths, &trips, &before, &frame);
         if frame.positions.iter().any(|rider| rider.speed > 0.0) {
@@ -139,4 +156,25 @@ fn run_crowd(seed: u64) {
 #[test]
 fn on_paths_that_branch_and_join_everyone_rides_their_own_route_unharmed() {
     (0..40).for_each(run_crowd);
+}
+
+#[test]
+#[ignore = "slow/hosts.sh runs this"]
+fn on_many_more_too() {
+    (40..300).for_each(run_crowd);
+}
+
+#[test]
+fn bikes_stay_apart_just_behind_a_fork_on_a_bend() {
+    [25, 49, 60, 87, 484].into_iter().for_each(run_crowd);
+}
+
+#[test]
+fn nobody_gives_way_for_good_to_someone_who_is_waiting_for_them() {
+    [64, 129, 297].into_iter().for_each(run_crowd);
+}
+
+#[test]
+fn queues_do_not_lock_in_loops_or_in_forks_that_others_cross() {
+    [127, 142, 166, 237, 303, 513, 622, 646, 1016].into_iter().for_each(run_crowd);
 }
