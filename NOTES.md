@@ -18,13 +18,14 @@ Each has the answer that the library takes today.
 
 ## Other rules that a user would notice
 - A rider is waiting once they've dropped below walking pace (1.2 m/s) within 15 m of their next stop line, or within 5 m behind someone who is waiting for it. They wait until their front wheel is over the line. That includes someone who joined the queue during the green, someone whom cross traffic holds up within those distances, and a queue that runs off the start of the outline. The first rider outside is taken to stand at the start, and once they're waiting, so is everyone behind them.
-- The next stop line is the next on the rider's own route, and distances are measured along that route. A missed green counts for the path that has the light. Someone who's stuck in the queue and bound elsewhere, on a path or outside, misses nothing there and doesn't break it.
+- The next stop line is the next on the rider's own route, and distances are measured along that route. A missed green counts for the path that has the light. Someone who's stuck in the queue and bound elsewhere, on a path or outside, misses nothing there and doesn't break it. They stay part of it as it moves off.
 - The "current speeds" of a pass are everyone else's. The overtaker may speed up to their cruising speed, and the gap has to stay free both at their current speed and at any higher one.
 - One wheel across a path blocks all of it, since riders don't thread through a queue. Real ones do, so this overstates the delay to cross traffic.
 - A branch begins at a section of another path, and a joining path ends at one. The two sections have to match within 4 cm at both edges. A path has at most one link of each kind.
 - Each rider's whole route is drawn as they arrive, and companions share one. Routes depend on the seed and the shares, and not on widths, lights or priorities. The viewer may name a rider's branches instead, in any order, and whatever their shares.
 - A branch takes its share of all who reach its section, including those who have just joined there. The rest ride on, go along the path that theirs joins, or finish.
-- Up to a branch everyone is one crowd, and nobody gives up their turn because it's jammed. Where the two ways still overlap, nobody has priority, and riders who are going different ways follow one another. At a join, the usual priorities apply.
+- Up to a branch everyone is one crowd, and nobody gives up their turn because it's jammed. Where the two ways still overlap, nobody has priority, and riders who are going different ways follow one another. At a join, the usual priorities apply, and two standing queues take turns.
+- Near a fork, a rider keeps their line and begins no pass while someone close by is going another way. One who stands where the ways still overlap holds up those who are going the other way.
 - A rider changes path as their front wheel passes the shared section, and only finishes where their route ends.
 - Links are refused if they could bring a rider back to a section that they've passed, even by a share of 0. A mix or a rider is refused if the bike could be sent along a route that's too narrow for it. Nobody can start on a branch.
 - Riders who are boxed in don't drop back to get out. Companions and a stranger can stay apart or slow until the path or the traffic changes.
@@ -41,12 +42,12 @@ Each has the answer that the library takes today.
 - Riders enter a crossing even if the queue beyond has no room for them.
 - A blockage begins when a rider stands still on the crossing, and ends when nobody on it is below walking pace.
 - A queue that blocks a crossing gives up its priority until those it held up are moving, including the first five who were kept outside. A stream that keeps rolling doesn't, however long the others wait.
-- Any rider holds back from a crossing if taking it could lock queues in a ring.
-- A path takes in the ground that a bike covers as it comes on and rides off. That's 2.6 m beyond each end, or 1.9 m if no cargo bike fits the path. A rider who would come on in a crossing waits outside until it's theirs, and keeps any priority meanwhile.
+- Any rider holds back from a crossing if taking it could lock queues in a ring, or if a queue that runs round a loop could come back to it.
+- A path takes in the ground that a bike covers as it comes on and rides off. That's 2.6 m beyond each end, or 1.9 m if no cargo bike fits the path, and nothing at an end that's linked. On a path with links, it's the width of that end that counts. A rider who would come on in a crossing waits outside until it's theirs, and keeps any priority meanwhile.
 - Every overlap of two paths is a level crossing, even if they only lie end to end, though up to 4 cm is ignored. On each path it takes in the full width, even if it's slanted. A path isn't checked against itself.
 - A path's width is measured square to the riders, so sections should be square to it, or mitered at a corner. A corner that isn't mitered is as narrow as the narrower of its two pieces, and pinches the other for up to 3 m. Riders go straight through a sideways step in the edges if that costs them less width than turning would. They also go straight through a bay whose sections are slanted. Distances and speeds are those along its middle.
 - On a bend or near a slanted section, riders leave as much more room behind and beside each other as any line there needs, so fewer may fit abreast. The one behind gives way, and may have to stop dead. A bike is drawn wide of its line where it would cut the inside edge.
-- On a tight bend of a path narrower than 1.2 m, a cargo bike sticks out on both sides. If another such path lies right alongside, their cargo bikes can be drawn up to 23 cm into each other, since paths that only lie side by side have no crossing.
+- On a tight bend of a path no wider than 1.2 m, a cargo bike sticks out on both sides. If another path lies right alongside, it can be drawn up to 23 cm into a bike there, since paths that only lie side by side have no crossing.
 - Where a path bends or a section is askew, riders keep back from stop lines and crossings far enough that no corner of any kind of bike would be over them. That's half a meter for a line at 45 degrees, and standing in that margin of a crossing blocks it. A rider who's caught in the margin of a stop line hasn't passed it, and waits there for the next green.
 - A queue that runs off the start of its outline has no positions there and blocks nothing, so draw the approaches long enough.
 - A path is refused for a kind of bike that couldn't get through it. One whose edges both zigzag by meters within a few meters is measured too narrow, and may be refused though the bike would fit.

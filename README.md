@@ -1,6 +1,6 @@
 # Bicycles at the Junction
 
-A library, for a viewer written in Rust, that simulates cyclists at a junction without fixed lanes. You give it path outlines, signal times, priorities and a mix of bikes. Its riders ride abreast, overtake, give way and bunch at red lights, and it returns their positions, the greens that they miss and the crossings that their queues block.
+A library, for a viewer written in Rust, that simulates cyclists at a junction without fixed lanes. You give it path outlines, the links between them, signal times, priorities and a mix of bikes. Its riders ride abreast, overtake, turn, give way and bunch at red lights, and it returns their positions, the greens that they miss and the crossings that their queues block.
 
 ## Try it
 Build the crate, and run the small caller in hosts/rust:
@@ -20,6 +20,15 @@ It sends the same rush hour through waiting areas of five widths, each between a
 Given a width and a time in seconds, it draws that moment:
 
     cargo run --quiet --manifest-path hosts/rust/Cargo.toml -- 2 284 > dist/junction.svg
+
+Put `turn` first, as in `-- turn` or `-- turn 2 284`, for a junction with a turn. Its waiting area is 3 m farther from the track, and half of those who ride north turn right into it:
+
+    width  riders  missed greens  track blocked
+    2.0 m     889           2691         2213 s
+    3.0 m     889            364          934 s
+    4.0 m     889            131          316 s
+    5.0 m     889             71          112 s
+    6.0 m     889             68           34 s
 
 ## Call it
 Add `stet_junction = { path = "dist/rust" }` to your dependencies. Places are in meters, with x to the east and y to the north. Times are in tenths of a second.
@@ -50,31 +59,58 @@ fn main() -> Result<(), Box<dyn std::error::Error>> {
 | Call | What it does |
 |-|-|
 | `Junction::new` | Checks the paths, and finds where they cross. A seed brings the same riders to any layout. |
+| `Junction::with_links` | Does the same for paths that branch and join. |
 | `advance` | Simulates some time, and returns positions, lights, missed greens and blockages. |
-| `add_rider`, `add_companions` | Add riders of your own, such as those from a count. |
-| `path_totals`, `crossing_totals` | Sum up the run so far. |
+| `add_rider`, `add_companions` | Add riders of your own, such as those from a count. The shares give them a route. |
+| `add_rider_via`, `add_companions_via` | Do the same, and name the branches that they take, if any. |
+| `path_totals`, `crossing_totals` | Sum up the run so far, including how many turned onto and off each path. |
 | `bike_size` | Gives a bike's length and width, for drawing. |
 
 junction.stet has these calls, and src/riding.stet is the place to start on how riders behave. Read NOTES.md before you quote a result, since it lists what the model assumes.
 
 An hour of the demo takes a few seconds. An hour of eight jammed paths, with some 500 riders on them, takes about half a minute. With as many jammed on one very wide path, it takes several minutes.
 
+## Branches and joins
+A branch begins at a section of another path, and a joining path ends at one. Here path 2 is a turn, which takes half of those who reach section 1 of path 1 to section 1 of path 0:
+
+```rust
+let branch = Branch { path: 2, off: 1, section: 1, share: 0.5 };
+let join = Join { path: 2, onto: 0, section: 1 };
+let mut junction = Junction::with_links(&paths, &[branch], &[join], 1)?;
+junction.add_rider_via(1, &[2], Bike::Ordinary, 5.0)?;
+```
+
+A refusal is a `Problem` that names the path at fault. A position's `path` is the one that the rider's front wheel is on.
+
+**A branch costs flow,** since riders who are going different ways follow one another where the ways still overlap, and nobody picks their side beforehand. These many get through ten greens of 15 s from an endless queue, with a quarter turn to the right 2 m after the stop line:
+
+| Width | Nobody turns | A tenth turn | Half turn |
+|-|-|-|-|
+| 2 m | 211 | 200 | 186 |
+| 4 m | 482 | 336 | 194 |
+
+So an even split costs a 2 m path about an eighth, and a 4 m path three fifths, which leaves it hardly better than the narrow one. Where exactly every second rider turns off a 2 m path, 20 get through a green instead of 24. Real riders sort themselves by side, so this overstates the cost on a wide path.
+
+Each different route that riders have taken adds work to every step, so a chain of many forks runs slowly.
+
 ## Bays, ends and bends
 - **A bay that ends abruptly** costs a path some of the riders that it gets through from a long queue, since they have to merge. A 6 m bay that's back to 2 m half a meter after the line costs about 2%. Other layouts cost up to a fifth, most of all where the path only just fits its files of riders. This is an assumption, and not a measurement of real riders: they were made to merge briskly enough to stay within that fifth.
-- **A path reaches 2.6 m beyond each end of its outline,** since bikes cover that ground as they come on and ride off. So a side path that ends at or near another has a crossing with it.
-- **Bikes overlap by no more than 10 cm** where a path is straight, or bends with an inside edge of 1.5 m radius or more, drawn in pieces of at most 15 degrees. Sharper corners, and a path that crosses itself, are accepted with no such promise. Nor does it cover cargo bikes on two paths narrower than 1.2 m that round a tight bend side by side (see NOTES.md).
+- **A path reaches 2.6 m beyond each end of its outline,** since bikes cover that ground as they come on and ride off. So a side path that ends at or near another has a crossing with it. An end that's linked to another path reaches no farther than its section.
+- **Bikes overlap by no more than 10 cm** where a path is straight, or bends with an inside edge of 1.5 m radius or more, drawn in pieces of at most 15 degrees. That includes where paths part or join. Sharper corners, and a path or a route that crosses itself, are accepted with no such promise. Nor does it cover a cargo bike that sticks out of a tight bend, on a path no wider than 1.2 m, into a path alongside (see NOTES.md).
 
 ## What's proved
-These are about paths that have been straightened. Straightening one, measuring its width and mapping riders back onto your plan are only tested. Red lights and missed greens are proved to be judged at the sections that you named as stop lines, by the front wheel. Here "riding" is going at walking pace or more.
+These are about routes that have been straightened. Without links, a route is one path. Putting one together, straightening it, measuring its width and mapping riders back onto your plan are only tested. So is placing riders of other routes on it, where they share its ground. Red lights and missed greens are proved to be judged at the sections that you named as stop lines, by the front wheel, given how far along the route each path begins, which is only tested. Here "riding" is going at walking pace or more.
 - **Overtaking.** A rider only begins a pass if the gap is paved for all of it, and stays clear of everyone who keeps their current speed and line until the rider can be past. From then on they steer only toward that gap, and the pass ends when its time is up, if not before. A rider who is beside a riding stranger and a little behind, with no pass that covers them, goes no faster than the stranger was going or else brakes hard. A frame's `is_overtaking` is true of exactly those who hold a pass. That this keeps others from getting ahead, and that riders do overtake and reach their gap, is only tested.
 - **Companions.** They never ride side by side at a place that isn't 40 cm wider than both bikes. Each move is checked as it's made, and held to a walk if need be. They choose single file exactly where the path in sight is that narrow, and the one behind, or the later of two who are level, then aims for a lower speed than a companion who's riding beside them. Pairing them as they arrive, and that they come together again, are only tested.
-- **Missed greens.** A rider is waiting exactly when NOTES.md says so, however far back the queue goes, and off the start of the outline too. As a green ends, each rider who is waiting for it is counted once, and nobody else is, nor anyone at any other time. The frames of a run have each of those counts once, and each path's total is the number of them.
-- **Collisions and red lights.** No move puts a bike over another on its path, off the path, past a red light, or on a crossing that another path's rider is on. Nor does a rider come on in such a crossing. Each move is checked as it's made, and cut short if need be. Finding the crossings, that they're long enough to keep bikes apart on your plan, and the 10 cm on bends are only tested.
-- **Nobody vanishes.** Each rider who has arrived is outside their path, on it, or has ridden off its end. The totals add up to all of them, and a frame has one position for each who is on a path. That they all get to the end is only tested.
+- **Missed greens.** Among the riders of one route, a rider is waiting exactly when NOTES.md says so, however far back the queue goes, and off the start of the outline too. That a queue carries on through riders of other routes is only tested. As a green ends, each rider who is waiting for it is counted once, and nobody else is, nor anyone at any other time. The frames of a run have each of those counts once, and each path's total is the number of them at its lights.
+- **Collisions and red lights.** No move puts a bike over another of its route or one that's been placed on it, off the path, past a red light, or on a crossing that a rider with whom it has to take turns is on. Nor does a rider come on in such a crossing. Each move is checked as it's made, and cut short if need be. Finding the crossings and who takes turns at them, that they're long enough to keep bikes apart on your plan, and the 10 cm on bends and at forks and joins are only tested.
+- **Nobody vanishes.** Each rider who has arrived belongs to exactly one route, and is outside it, on it, or has ridden off its end. The totals add up to all of them, and a frame has one position, with one path, for each who is on their route. That it's the route that you named or that the shares drew, which path they're counted for, how many turned, and that they all get to the end are only tested.
 - **Blockages.** One begins exactly when a rider stands on a crossing, and lasts while anyone on it is below walking pace. That each crossing is watched at every step, and that the result reaches the frames and totals, is only tested.
-- A refused `add_rider` or `add_companions` changes nothing. Which calls are refused is only tested.
+- A refused call to add a rider or companions changes nothing. Which calls are refused is only tested.
 
 ## What's only tested
-Packing, priorities and arrivals have examples. What a bay costs is compared with the plain path on drawn layouts, over ten greens each. Crowds are also sent from Rust through 570 random junctions, whose paths are straight, wind, turn corners and cross at any angle, begin or end at each other, or bend down to the limit. On all of them, everyone has to get through, bikes of different paths mustn't overlap by 4 cm where both are over their outlines, and anyone who stands on another path has to show up in the blockages and their totals. On the last two kinds, whole bikes are compared in every frame, on their outlines or off them. On the straight ones, red lights, missed greens, single file, overtaking and the cause of each blockage are judged too, from the frames alone. slow/hosts.sh tries more bays and bends.
+Packing, priorities and arrivals have examples. What a bay costs is compared with the plain path on drawn layouts, over ten greens each. Crowds are also sent from Rust through 570 random junctions, whose paths are straight, wind, turn corners and cross at any angle, begin or end at each other, or bend down to the limit. On all of them, everyone has to get through, bikes of different paths mustn't overlap by 4 cm where both are over their outlines, and anyone who stands on another path has to show up in the blockages and their totals. On the last two kinds, whole bikes are compared in every frame, on their outlines or off them. On the straight ones, red lights, missed greens, single file, overtaking and the cause of each blockage are judged too, from the frames alone.
+
+Other crowds go through some 55 drawn networks of branches and joins, with lights anywhere. Judged from the frames alone, everyone has to ride exactly their own route to its end without a jump, keep within the limits on overlaps, and show up in the blockages and totals. Nobody may miss a green twice, or at a line that's off their route. Mixes are run through a fork and a join, to check the shares and that neither side of a join is starved. slow/hosts.sh tries more bays, bends and networks, and measures the table of what a branch costs.
 
 Arithmetic and indexes are checked at run time, and so are the ranges of the numbers that you pass in. The proofs are about the calls that pass those checks.
