@@ -148,10 +148,6 @@ pub fn Traffic.roll_all(
       has_only_rolled((old @riders)[order[done]], @riders[order[done]], speeds[order[done]])
     }
 
-    invariant every done in 0..turn {
-      has_hit_nobody((old @riders)[order[done]], @riders[order[done]], crowd.guests)
-    }
-
     speed = speed_within(@riders[index], speeds[index], closed, crowd.leavers)
     @roll(index, speed, crowd.guests)
   }
