@@ -7,6 +7,7 @@ mod collisions;
 mod dice;
 mod flows;
 mod networks;
+mod splits;
 
 use dice::Dice;
 use networks::{Leg, Network};

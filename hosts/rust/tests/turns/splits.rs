@@ -1,0 +1,209 @@
+//! Compares how many riders get through from a long queue, with and without a bay that some or all
+//! of them turn out of.
+
+use crate::{collisions, networks::Network};
+use std::thread;
+use stet_junction::*;
+
+/// A path that runs east to a stop line at x = 0, with a bay before the line and a turn to the
+/// south.
+#[derive(Clone, Copy, Debug)]
+struct Split {
+    path_width: f64,
+    bay_width: f64,
+    /// The x where the path begins, where its bay does, and where the bay is gone again.
+    start: f64,
+    bay_start: f64,
+    bay_end: f64,
+    /// The x where the turn leaves. It narrows to the path's width as it turns.
+    turn_at: f64,
+    /// The radius of its inside edge, and how many pieces of 15 degrees it has.
+    radius: f64,
+    pieces: u8,
+    /// The part of the riders who turn. If it's none, there's only one path, which takes the turn.
+    share: Option<f64>,
+    /// Whether all of it is mirrored in y = 0, so that the turn is to the left.
+    is_mirrored: bool,
+    /// Tenths of a second.
+    red: usize,
+    green: usize,
+    mix: Mix,
+    seed: i64,
+}
+
+const SPLIT: Split = Split {
+    path_width: 2.0,
+    bay_width: 2.0,
+    start: -80.0,
+    bay_start: -6.5,
+    bay_end: 16.0,
+    turn_at: 0.0,
+    radius: 3.0,
+    pieces: 6,
+    share: Some(0.5),
+    is_mirrored: false,
+    red: 450,
+    green: 150,
+    mix: Mix { ordinary: 1950.0, electric: 900.0, cargo: 150.0, in_pairs: 0.2 },
+    seed: 1,
+};
+
+const NOBODY: Mix = Mix { ordinary: 0.0, electric: 0.0, cargo: 0.0, in_pairs: 0.0 };
+
+impl Split {
+    fn section(self, left: (f64, f64), right: (f64, f64)) -> Section {
+        let (left, right, sign) =
+            if self.is_mirrored { (right, left, -1.0) } else { (left, right, 1.0) };
+        let point = |(x, y): (f64, f64)| Point { x, y: sign * y };
+        Section { left: point(left), right: point(right) }
+    }
+
+    /// Returns the y of the right edge and of the left edge.
+    fn edges_at(self, x: f64) -> (f64, f64) {
+        let part = if x < self.bay_start { 0.0 } else { 1.0 - (x / self.bay_end).clamp(0.0, 1.0) };
+        let half = (self.path_width + part * (self.bay_width - self.path_width)) / 2.0;
+        (-half, half)
+    }
+
+    fn turn(self) -> Vec<Section> {
+        let (right, left) = self.edges_at(self.turn_at);
+        let center = right - self.radius;
+        let section = |piece: u8, beyond: f64| {
+            let part = f64::from(piece) / f64::from(self.pieces);
+            let width = left - right + part * (self.path_width - (left - right));
+            let (sin, cos) = (15.0 * f64::from(piece)).to_radians().sin_cos();
+            let edge = |radius: f64| {
+                (self.turn_at + radius * sin + beyond * cos, center + radius * cos - beyond * sin)
+            };
+            self.section(edge(self.radius + width), edge(self.radius))
+        };
+        let bend = (0..=self.pieces).map(|piece| section(piece, 0.0));
+        bend.chain([section(self.pieces, 45.0 + center)]).collect()
+    }
+
+    fn network(self) -> Network {
+        let Split { start, bay_start, bay_end, turn_at, red, green, .. } = self;
+        let mut xs = vec![start, bay_start - 0.5, bay_start, 0.0, bay_end, turn_at, 60.0];
+        xs.sort_by(f64::total_cmp);
+        xs.dedup();
+        let [stop_line, section] = [0.0, turn_at].map(|at| xs.partition_point(|&x| x < at));
+        let across = |x: f64| self.section((x, self.edges_at(x).1), (x, self.edges_at(x).0));
+        let greens = vec![Green { start: red, duration: green }];
+        let mut main = CyclePath {
+            outline: xs.into_iter().map(across).collect(),
+            signals: vec![Signal { stop_line, cycle: red + green, greens }],
+            priority: 0,
+            mix: self.mix,
+        };
+
+        let Some(share) = self.share else {
+            main.outline.splice(section.., self.turn());
+            return Network { paths: vec![main], ..Network::default() };
+        };
+        Network {
+            paths: vec![main, CyclePath::with_defaults(self.turn())],
+            branches: vec![Branch { path: 1, off: 0, section, share }],
+            joins: vec![],
+        }
+    }
+
+    fn finished_after_ten_greens(self) -> usize {
+        let mut junction = self.network().build(self.seed).unwrap();
+        junction.advance(10 * (self.red + self.green) + 300).unwrap();
+        junction.path_totals().unwrap().iter().map(|totals| totals.finished).sum()
+    }
+
+    /// Checks that no bay of these widths costs more than a fifth, and returns the count with none.
+    fn check_cost(self, widths: &[f64]) -> usize {
+        thread::scope(|scope| {
+            let count = |bay_width| {
+                scope.spawn(move || Split { bay_width, ..self }.finished_after_ten_greens())
+            };
+            let with: Vec<_> = widths.iter().map(|&width| count(width)).collect();
+            let without = count(self.path_width).join().unwrap();
+            let with: Vec<_> = with.into_iter().map(|run| run.join().unwrap()).collect();
+            let holds = with.iter().all(|count| 5 * count >= 4 * without);
+            assert!(holds, "{with:?} against {without}, for bays of {widths:?} m in {self:?}");
+            without
+        })
+    }
+}
+
+const WIDTHS: [f64; 3] = [3.0, 4.0, 6.0];
+
+#[test]
+fn a_bay_with_a_branch_costs_at_most_a_fifth_of_the_riders() {
+    assert!(SPLIT.check_cost(&WIDTHS) >= 160);
+}
+
+#[test]
+fn so_does_a_bay_that_narrows_round_a_bend() {
+    assert!(Split { share: None, ..SPLIT }.check_cost(&WIDTHS) >= 160);
+}
+
+#[test]
+#[ignore = "slow/hosts.sh runs this"]
+fn so_does_the_branch_for_other_seeds_shares_sides_and_places() {
+    for seed in [2, 3] {
+        assert!(Split { seed, ..SPLIT }.check_cost(&WIDTHS) >= 160);
+    }
+    for share in [0.2, 1.0] {
+        Split { share: Some(share), ..SPLIT }.check_cost(&WIDTHS);
+    }
+    Split { is_mirrored: true, ..SPLIT }.check_cost(&WIDTHS);
+    for turn_at in [2.0, -3.0] {
+        Split { turn_at, ..SPLIT }.check_cost(&WIDTHS);
+    }
+}
+
+#[test]
+fn a_wider_bay_has_no_more_missed_greens_in_a_rush_hour() {
+    let mix = Mix { ordinary: 520.0, electric: 240.0, cargo: 40.0, in_pairs: 0.2 };
+    let missed = [2.0, 4.0, 6.0].map(|bay_width| {
+        let network = Split { bay_width, mix, share: Some(0.2), ..SPLIT }.network();
+        network.build(1).unwrap().advance(36_000).unwrap().missed_greens.len()
+    });
+    assert!(missed[1].max(missed[2]) <= missed[0], "{missed:?}");
+}
+
+/// Has forty riders queue, of whom every second turns. Returns how many stand in the bay at the end
+/// of the red, and how many get over the line in the green.
+fn fill_and_empty(bay_width: f64) -> (usize, usize) {
+    let mut network = Split { bay_width, mix: NOBODY, red: 900, ..SPLIT }.network();
+    network.paths[0].signals[0].cycle = 1800;
+    let mut junction = network.build(1).unwrap();
+    for id in 0..40 {
+        junction.add_rider_via(0, &[1][..id % 2], Bike::Ordinary, 5.0).unwrap();
+    }
+
+    let (mut standing, mut over) = (0, 0);
+    while junction.path_totals().unwrap().iter().any(|totals| totals.outside + totals.riding > 0) {
+        let Frame { time, positions, .. } = junction.advance(1).unwrap();
+        assert!(time < 18_000, "ten greens haven't been enough");
+        for (index, a) in positions.iter().enumerate() {
+            for b in positions[..index].iter().filter(|b| (a.x - b.x).hypot(a.y - b.y) < 3.0) {
+                assert!(collisions::depth_of_overlap(a, b) <= 0.1, "at {time}, {a:?} hit {b:?}");
+            }
+        }
+        if time == 899 {
+            standing = positions.iter().filter(|at| at.speed == 0.0 && at.x - 0.95 >= -6.5).count();
+        }
+        if time == 1050 {
+            over = 40 - positions.iter().filter(|at| at.path == 0 && at.x + 0.95 < 0.0005).count();
+        }
+    }
+
+    assert!(junction.path_totals().unwrap().iter().all(|totals| totals.finished == 20));
+    (standing, over)
+}
+
+#[test]
+fn a_bay_with_a_branch_fills_up_at_red_and_empties_at_green() {
+    let (_, without) = fill_and_empty(2.0);
+    assert!(without >= 16);
+    for (width, least) in [(4.0, 11), (6.0, 16)] {
+        let (standing, over) = fill_and_empty(width);
+        assert!(standing >= least, "{standing} stand in a bay of {width} m");
+        assert!(5 * over >= 4 * without, "{over} against {without}, in a bay of {width} m");
+    }
+}
