@@ -124,7 +124,10 @@ fn add_party(junction: &mut Junction, network: &Network, dice: &mut Dice) -> Vec
 fn run_crowd(seed: u64) {
     println!("seed {seed}");
     let mut dice = Dice(seed);
-    let network = Network::draw(&mut dice);
+    run_crowd_through(&Network::draw(&mut dice), &mut dice);
+}
+
+fn run_crowd_through(network: &Network, dice: &mut Dice) {
     let mut junction = network.build(0).unwrap();
     let (mut trips, mut last_movement) = (Vec::<Trip>::new(), 0);
     let mut before = junction.advance(0).unwrap();
@@ -133,7 +136,7 @@ fn run_crowd(seed: u64) {
     };
     while before.time < 400 || has_riders(&junction) {
         if before.time < 400 && dice.below(8) == 0 {
-            trips.extend(add_party(&mut junction, &network, &mut dice));
+            trips.extend(add_party(&mut junction, network, dice));
         }
         let frame = junction.advance(1).unwrap();
         frame.positions.iter().for_each(|rider| trips[rider.rider].follow(rider, frame.time));

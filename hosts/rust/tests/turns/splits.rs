@@ -1,7 +1,7 @@
 //! Compares how many riders get through from a long queue, with and without a bay that some or all
 //! of them turn out of.
 
-use crate::{collisions, networks::Network};
+use crate::{collisions, dice::Dice, networks::Network, run_crowd_through};
 use std::thread;
 use stet_junction::*;
 
@@ -11,6 +11,8 @@ use stet_junction::*;
 struct Split {
     path_width: f64,
     bay_width: f64,
+    /// How much of the extra width is on the side of the turn, from 0 to 1.
+    inward: f64,
     /// The x where the path begins, where its bay does, and where the bay is gone again.
     start: f64,
     bay_start: f64,
@@ -34,6 +36,7 @@ struct Split {
 const SPLIT: Split = Split {
     path_width: 2.0,
     bay_width: 2.0,
+    inward: 0.5,
     start: -80.0,
     bay_start: -6.5,
     bay_end: 16.0,
@@ -51,6 +54,34 @@ const SPLIT: Split = Split {
 const NOBODY: Mix = Mix { ordinary: 0.0, electric: 0.0, cargo: 0.0, in_pairs: 0.0 };
 
 impl Split {
+    fn draw(dice: &mut Dice) -> Split {
+        let path_width = dice.pick(&[1.2, 1.5, 2.0, 2.0, 2.0, 2.5, 3.0]);
+        let share = dice.pick(&[None, None, Some(0.1), Some(0.3), Some(0.5), Some(0.8)]);
+        let earliest = if share.is_some() { -3.0 } else { 0.0 };
+        Split {
+            path_width,
+            bay_width: dice.pick(&[path_width + 0.5, path_width + 1.0, 4.0, 5.0, 6.0, 6.0]),
+            inward: dice.pick(&[0.0, 0.5, 0.5, 1.0]),
+            start: -35.0,
+            bay_start: dice.pick(&[-4.0, -6.5, -6.5, -12.0]),
+            bay_end: dice.pick(&[3.0, 8.0, 16.0, 16.0]),
+            turn_at: dice.pick(&[earliest, 0.0, 0.0, 2.0, 5.0]),
+            radius: dice.pick(&[1.5, 3.0, 3.0, 6.0, 12.0]),
+            pieces: dice.pick(&[3, 6, 6]),
+            share,
+            is_mirrored: dice.below(2) == 0,
+            green: dice.pick(&[100, 150, 150, 300]),
+            mix: dice.pick(&[
+                SPLIT.mix,
+                SPLIT.mix,
+                Mix { ordinary: 3000.0, ..NOBODY },
+                Mix { ordinary: 1200.0, electric: 1000.0, cargo: 800.0, in_pairs: 0.5 },
+            ]),
+            seed: dice.below(1000) as i64,
+            ..SPLIT
+        }
+    }
+
     fn section(self, left: (f64, f64), right: (f64, f64)) -> Section {
         let (left, right, sign) =
             if self.is_mirrored { (right, left, -1.0) } else { (left, right, 1.0) };
@@ -61,8 +92,8 @@ impl Split {
     /// Returns the y of the right edge and of the left edge.
     fn edges_at(self, x: f64) -> (f64, f64) {
         let part = if x < self.bay_start { 0.0 } else { 1.0 - (x / self.bay_end).clamp(0.0, 1.0) };
-        let half = (self.path_width + part * (self.bay_width - self.path_width)) / 2.0;
-        (-half, half)
+        let (half, extra) = (self.path_width / 2.0, part * (self.bay_width - self.path_width));
+        (-half - extra * self.inward, half + extra * (1.0 - self.inward))
     }
 
     fn turn(self) -> Vec<Section> {
@@ -154,6 +185,40 @@ fn so_does_the_branch_for_other_seeds_shares_sides_and_places() {
     for turn_at in [2.0, -3.0] {
         Split { turn_at, ..SPLIT }.check_cost(&WIDTHS);
     }
+}
+
+fn check_drawn_split(seed: u64) {
+    let split = Split::draw(&mut Dice(seed));
+    split.check_cost(&[split.bay_width]);
+}
+
+#[test]
+fn no_bay_that_riders_turn_out_of_costs_more_than_a_fifth_of_them() {
+    (0..6).for_each(check_drawn_split);
+}
+
+#[test]
+#[ignore = "slow/hosts.sh runs this"]
+fn nor_do_many_more() {
+    (6..100).for_each(check_drawn_split);
+}
+
+fn run_crowd_through_split(seed: u64) {
+    println!("seed {seed}");
+    let mut dice = Dice(seed);
+    let split = Split { mix: NOBODY, red: 200, ..Split::draw(&mut dice) };
+    run_crowd_through(&split.network(), &mut dice);
+}
+
+#[test]
+fn everyone_gets_out_of_such_a_bay_unharmed_and_by_their_own_route() {
+    (0..20).for_each(run_crowd_through_split);
+}
+
+#[test]
+#[ignore = "slow/hosts.sh runs this"]
+fn and_out_of_many_more() {
+    (20..200).for_each(run_crowd_through_split);
 }
 
 #[test]
