@@ -29,6 +29,12 @@ const corner_reach = 3000
 // over this distance, as the two needn't match exactly.
 const blend = 200
 
+// The narrowest place within this distance before a bay narrows is taken as the way into it.
+const longest_bay = 30_000
+
+// Riders' lines cut across a bend by no more than this part of their length, or some 30 degrees.
+const steepest_percent = 60
+
 // Which ends of a path are sections of another.
 pub data Ends { branches_off: Bool = false, joins: Bool = false }
 
@@ -145,6 +151,60 @@ fn moved_toward(end: Station, next: Station) -> Station {
 pub fn Course.surveyed(take self) -> Course {
   berths = Berths.survey(self)
   Course { ..self, berths }
+}
+
+// Returns the part of the width that riders come in by, up to some distance along the path.
+pub fn Course.way_in(self, along: Millimeters) -> Span { @room(along - longest_bay, along) }
+
+// Where a bay narrows round a bend, has riders' lines lead from its way in to its way out. If they
+// kept their distance from the bend's center, the whole queue might have to change lines there.
+// The way in is given if the bay could have begun on another path.
+pub fn Course.lined_up(take self, way_in: Span?) -> Course {
+  drawn = @stations.filter(station => @sections.has(station.along))
+  var stations: List<Station> = [drawn[0]], shift = 0
+  for index in 1..drawn.size {
+    if is_in_bend(drawn, index - 1) {
+      next = Station { ..drawn[index], span: drawn[index].span.shifted(shift) }
+      shift += shift_toward(narrowest(stations, way_in), stations[index - 1], next)
+    }
+
+    stations.push(Station { ..drawn[index], span: drawn[index].span.shifted(shift) })
+  }
+
+  if stations == drawn { return self }
+  Course { stations: with_pinch_ends(stations), sections: @sections }.surveyed()
+}
+
+// Whether a path turns at both ends of a piece. Its own ends may lead on to a bend.
+fn is_in_bend(stations: [Station], piece: Size) -> Bool {
+  neighbors = [piece - 1, piece + 1].filter(other => 0 <= other < stations.size - 1)
+  not neighbors.is_empty()
+    and neighbors.all(
+      other => angle_from(stations[piece].direction, stations[other].direction).abs() > 0.001
+    )
+}
+
+// Returns the way in to the last of some stations, given that to the first.
+fn narrowest(stations: [Station], way_in: Span?) -> Span {
+  last = stations[stations.size - 1]
+  var way = if last.along < longest_bay { way_in else last.span } else { last.span }
+  for station in reverse stations {
+    if last.along - station.along > longest_bay { break }
+    way = way.intersection(station.span)
+  }
+
+  way
+}
+
+// Returns how far to shift the end of a piece, for a bay to lose the same part on each side of its
+// way in. Less than 5 cm of a bay is only rounding.
+fn shift_toward(way: Span, from: Station, to: Station) -> Millimeters {
+  (lost, spare) = (from.span.width() - to.span.width(), from.span.width() - way.width())
+  if lost <= 0 or spare <= 50 or way.width() <= 0 { return 0 }
+
+  wanted = from.span.right + lost * (way.right - from.span.right) / spare
+  most = (to.along - from.along) * steepest_percent / 100
+  ((wanted - to.span.right) * min(lost, spare) / lost).clamp(-most, most)
 }
 
 // Has riders leave room for those who turn onto another course, which is the same up to a fork.

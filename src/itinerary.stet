@@ -7,6 +7,7 @@ import ./network { Network, Place }
 import ./pose
 import ./rider { Bike }
 import ./signal { Light, Signal, line_before }
+import ./span { Span }
 import ./steering
 import ./units { Millimeters }
 
@@ -21,9 +22,21 @@ pub type Layout {
   pub readonly crossings: List<Crossing>,
 }
 
-pub fn Layout.new(take courses: List<Course>, take network: Network) -> Layout {
+pub fn Layout.new(drawn: [Course], take network: Network) -> Layout {
+  courses = List.filled_by(drawn.size, path => {
+    course = drawn[path]
+    course.lined_up(network.leading_into(path).map(place => way_in(place, drawn, course)))
+  })
+
   crossings = crossing.find_all(courses, network)
   Layout { courses, network, crossings }
+}
+
+// Returns the way in to a section, measured across a path that begins there.
+fn way_in(place: Place, courses: [Course], next: Course) -> Span {
+  course = courses[place.path]
+  along = course.distance_to(place.section) else panic("the section was checked")
+  course.way_in(along).shifted(next.room(0, 0).middle() - course.room(along, along).middle())
 }
 
 // Where a route goes over a crossing. The stretch names the path that the route is on there, but

@@ -1,6 +1,6 @@
 import ./course { Section }
 import ./network { Branch, Join }
-import ./samples { along_axis, eastward, layout_of, right_turn, section }
+import ./samples { along_axis, eastward, layout_of, narrowing_turn, right_turn, section, with_bay }
 
 test "a route's course follows each path in turn, with no step where their sections differ" {
   slip = each(0.0, 0.04, -0.04)
@@ -26,6 +26,24 @@ test "a branch is lined up with a path that has drifted to one side" {
   layout = layout_of([main, side], [Branch { path: 1, off: 0, section: 1, share: 0.5 }])
   course = Itinerary.new(layout.network.named_route(0, [1]), layout).course
   expect course.room(10_000, 30_000) == layout.courses[0].room(10_000, 20_000)
+}
+
+test "a line leads from the way into a bay to its way out round a bend, on one path or two" {
+  (right, left) = each((-1.5, 1.5), (-3.0, 3.0), (-3.0, 1.0), (-1.0, 5.0))
+  (main, turn) = (with_bay(right, left), narrowing_turn(right, left))
+  course = if each(false, true) {
+    layout = layout_of([main, turn], [Branch { path: 1, off: 0, section: 3, share: 0.5 }])
+    Itinerary.new(layout.network.named_route(0, [1]), layout).course
+  } else {
+    layout_of([main[..3] + turn], []).courses[0]
+  }
+
+  expect course.room(0, course.length()).width() > 1950
+}
+
+test "a bend that narrows with no bay before it keeps its lines" {
+  outline = eastward([(-40.0, -2.0, 2.0)]) + narrowing_turn(-2.0, 2.0)
+  expect layout_of([outline], []).courses[0] == Course.new(outline)
 }
 
 // The path that's too narrow for a cargo bike, given the widths after a fork and the branch's

@@ -91,6 +91,11 @@ fn Network.joined_by(self, path: Size) -> Place? {
   @links.first_where(link => link.owner == path and link.share is none)?.to
 }
 
+// Returns a section of another path that leads into the start of this one, if there is one.
+pub fn Network.leading_into(self, path: Size) -> Place? {
+  @links.first_where(link => link.to == Place { path, section: 0 })?.from
+}
+
 fn Network.share_turning(self, place: Place) -> F64 {
   var total = 0.0
   for link in @links {

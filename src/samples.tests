@@ -69,6 +69,28 @@ pub fn right_turn(about: (F64, F64), radius: F64, heading: Int) -> List<Section>
   })
 }
 
+// A quarter turn to the right from heading east at x = 0, with an inside edge of 3 m radius. It
+// narrows from between these two edges to 2 m, and then runs south.
+pub fn narrowing_turn(right: F64, left: F64) -> List<Section> {
+  center = right - 3.0
+  bend = List.filled_by(7, index => {
+    angle = F64(15 * index).to_radians()
+    outer = 5.0 + (left - right - 2.0) * F64(6 - index) / 6.0
+    (dx, dy) = (angle.sin(), angle.cos())
+    section(outer * dx, center + outer * dy, 3.0 * dx, center + 3.0 * dy)
+  })
+
+  bend + [section(5.0, -45.0, 3.0, -45.0)]
+}
+
+// A path that's 2 m wide and runs east along the x axis, with a bay between these two edges. Its
+// fourth section is at x = 0, where the bay begins to narrow, and is 40 m along.
+pub fn with_bay(right: F64, left: F64) -> List<Section> {
+  along_axis([-40.0, -7.0])
+    + eastward([(-6.5, right, left), (0.0, right, left)])
+    + along_axis([16.0, 60.0])
+}
+
 // A path that's 2 m wide and runs east along the x axis, with a section at each of these places.
 pub fn along_axis(xs: [F64]) -> List<Section> { xs.map(x => section(x, 1.0, x, -1.0)) }
 
