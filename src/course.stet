@@ -29,6 +29,9 @@ const corner_reach = 3000
 // over this distance, as the two needn't match exactly.
 const blend = 200
 
+// A bay is at least this much wider than its way in or out.
+pub const least_bay = 250
+
 // The narrowest place within this distance before a bay narrows is taken as the way into it.
 const longest_bay = 30_000
 

@@ -3,7 +3,8 @@
 
 import ./course { Course }
 import ./dead_end
-import ./rider { Bike, Intent, Merge, Rider }
+import ./outlet { Outlet }
+import ./rider { Intent, Merge, Rider }
 import ./span { Span }
 import ./steering { side_gap }
 import ./units { Millimeters }
@@ -25,9 +26,6 @@ const under_way = 400
 // Someone who's slower than this is still in the queue for their line.
 const slow = 250
 
-// The width that one file of riders takes up.
-const file = Bike.ordinary.width + side_gap
-
 // How far ahead someone can be, and still be the reason that a rider isn't moving.
 const near_ahead = 5000
 
@@ -40,14 +38,16 @@ pub fn choose_line(rider: Rider, others: [Rider], stop: Millimeters?, course: Co
   // They look as far as they would at speed, or they would only creep up to the end of the bay.
   horizon = rider.front + sight_at_speed(rider)
   exit = steering.room_ahead(rider, course, min(stop else horizon, horizon) - rider.front)
-  if exit.contains(course.room(rider.rear(), rider.front)) { return none }
+  bay = course.room(rider.rear(), rider.front)
+  if exit.contains(bay) { return none }
 
+  outlet = Outlet.new(exit, bay, course.berth(rider.front, horizon))
   has_run_up = rider.intent.keep_clear is none
     and not exit.contains(course.room(rider.front, rider.front + run_up))
   if exit.contains(rider.body()) {
     is_over = others.all(other => other.intent.merge is none or exit.contains(other.body()))
     if is_over and rider.speed >= min(under_way, rider.cruising) { return none }
-    return Intent { line: quickest_line(rider, others, exit), merge: :in_line, has_run_up }
+    return Intent { line: quickest_line(rider, others, outlet), merge: :in_line, has_run_up }
   }
 
   goal = steering.nearest_line(rider, rider.right, exit)
@@ -55,7 +55,8 @@ pub fn choose_line(rider: Rider, others: [Rider], stop: Millimeters?, course: Co
     return Intent { line: goal, merge: :going, has_run_up }
   }
 
-  if hold_back(rider, others, exit, course) is some(merge) {
+  // Before a turn, the stream is too slow for it to be worth waiting for a gap.
+  if not outlet.is_turn and hold_back(rider, others, exit, course) is some(merge) {
     return Intent { line: rider.right, halt: rider.front, merge }
   }
 
@@ -77,16 +78,17 @@ pub fn sight_at_speed(rider: Rider) -> Millimeters {
 
 // Returns the free line nearby that the fewest of those ahead are queuing for, and that leaves
 // room for the most files. A rider who stayed astride two would hold up both.
-fn quickest_line(rider: Rider, others: [Rider], exit: Span) -> Millimeters {
+fn quickest_line(rider: Rider, others: [Rider], outlet: Outlet) -> Millimeters {
   width = rider.bike.width
   queued = others
     .filter(
       other => rider.is_behind(other) and other.intent.merge is not none and other.speed < slow
     )
-    .map(other => other.strip())
+    .map(other => other.strip().widened(max(outlet.berth.beside(rider, other) - side_gap, 0)))
 
-  band = steering.free_band(rider, others, exit, side_gap).hull(rider.body())
-  var lines = files(rider, exit) + [rider.right, band.right, band.left - width]
+  files = outlet.files(rider)
+  band = steering.free_band(rider, others, outlet.span, side_gap).hull(rider.body())
+  var lines = files + [rider.right, band.right, band.left - width]
   for strip in queued {
     lines.extend([strip.left + side_gap, strip.right - side_gap - width])
   }
@@ -96,31 +98,13 @@ fn quickest_line(rider: Rider, others: [Rider], exit: Span) -> Millimeters {
     body = rider.body_at(line)
     (
       queued.count(strip => strip.overlaps(body)),
-      -files_beside(body, exit),
+      -outlet.files_beside(body),
+      outlet.is_turn and not files.has(line),
       (line - rider.right).abs(),
     )
   })
 
   best else panic("the rider's own line is one of them")
-}
-
-// Returns the lines that leave room for whole files, on one side or the other.
-pub fn files(rider: Rider, exit: Span) -> List<Millimeters> {
-  var lines = List<Millimeters>()
-  for index in 0..exit.width() / file {
-    lines.extend([exit.right + index * file, exit.left - rider.bike.width - index * file])
-  }
-
-  lines
-}
-
-// Whether a bike would leave room for fewer files than it could.
-pub fn is_astride(body: Span, exit: Span) -> Bool {
-  exit.contains(body) and files_beside(body, exit) < (exit.width() - body.width()) / file
-}
-
-fn files_beside(body: Span, exit: Span) -> Int {
-  (body.right - exit.right) / file + (exit.left - body.left) / file
 }
 
 // The part of the width that a rider covers on their way to the exit.

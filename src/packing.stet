@@ -5,6 +5,7 @@ import ./course { Course }
 import ./dead_end
 import ./following
 import ./merging
+import ./outlet { Outlet }
 import ./rider { Intent, Rider }
 import ./span { Span }
 import ./steering { side_gap }
@@ -12,6 +13,9 @@ import ./units { Millimeters }
 
 // The narrowest place within this distance behind a rider is taken as the way in to where they are.
 const approach_length = 15_000
+
+// Those who stand before a turn leave each other the berth that they'll need this far on.
+const into_turn = 5000
 
 // A place to stand.
 type Slot { line: Millimeters, front: Millimeters }
@@ -26,7 +30,8 @@ pub fn choose_slot(rider: Rider, others: [Rider], stop: Millimeters?, course: Co
 
   horizon = rider.front + steering.sight(rider)
   limit = min(stop else horizon, horizon)
-  berth = course.berth(rider.front, limit)
+  outlet = outlet_after(limit, rider, course)
+  berth = course.berth(rider.front, if outlet.is_turn { limit + into_turn } else { limit })
   straight_on = farthest_front(rider, rider.destination(), others, limit, berth)
   if straight_on == horizon { return none }
 
@@ -39,16 +44,30 @@ pub fn choose_slot(rider: Rider, others: [Rider], stop: Millimeters?, course: Co
   // The first rider goes right up to the stop. From a bay short of it, they might never get past a
   // green light that's followed closely by a red one.
   is_first = not others.any(other => rider.is_behind(other) and other.front <= limit)
-  beyond = course.room(limit, limit + merging.sight_at_speed(rider))
-  narrowing = if beyond.contains(room) { none } else { some(beyond) }
+  narrowing = if outlet.span.contains(room) { none } else { some(outlet) }
   slots = lines_to_try(rider, others, band, exit, narrowing, berth)
     .filter_map(line => slot_on(rider, line, others, limit, lead, berth, course))
+    .map(slot => if outlet.is_turn { staggered(slot, rider, outlet.span) } else { slot })
     .filter(slot => not is_first or slot.front == limit)
 
   approach = course.room(rider.front - approach_length, rider.front)
   mate = others.first_where(other => rider.is_with(other))
   best = try slots.max_by(slot => merit(rider, slot, approach, narrowing, mate))
   Intent { line: best.line, halt: best.front }
+}
+
+fn outlet_after(stop: Millimeters, rider: Rider, course: Course) -> Outlet {
+  end = stop + merging.sight_at_speed(rider)
+  bay = course.room(stop - rider.bike.length, stop)
+  Outlet.new(course.room(stop, end), bay, course.berth(stop, end))
+}
+
+// On a bend, whoever is behind gives way, by however little. So a row stands a few centimeters back
+// toward its sides, and sets off from the inside out.
+fn staggered(slot: Slot, rider: Rider, exit: Span) -> Slot {
+  body = rider.body_at(slot.line)
+  aside = max(max(exit.right - body.right, body.left - exit.left), 0)
+  Slot { ..slot, front: max(slot.front - aside / 20, rider.front) }
 }
 
 // How far the line of a slot has to go on. With no slack, a rider who set off from it would be
@@ -64,7 +83,7 @@ fn lines_to_try(
   others: [Rider],
   band: Span,
   exit: Span,
-  narrowing: Span?,
+  narrowing: Outlet?,
   berth: Berth,
 ) -> List<Millimeters> {
   width = rider.bike.width
@@ -80,7 +99,7 @@ fn lines_to_try(
     lines.extend([taken.left, taken.right - width])
   }
 
-  if narrowing is some(way) { lines.append(merging.files(rider, way)) }
+  if narrowing is some(way) { lines.append(way.files(rider)) }
   lines.retain(line => band.contains(rider.body_at(line)))
   lines.sort()
   lines.dedup()
@@ -142,13 +161,18 @@ fn slot_on(
 
 // Riders want to be far forward, but give up a row to be beside a companion. Where that makes
 // little difference, they fill the area from the sides, which leaves the way in open for others.
-// They'd rather not stand astride two files of a narrowing ahead.
-fn merit(rider: Rider, slot: Slot, approach: Span, narrowing: Span?, mate: Rider?) -> Int {
+// They'd rather not stand astride two files of a narrowing ahead, and give up a row to avoid that
+// before a turn.
+fn merit(rider: Rider, slot: Slot, approach: Span, narrowing: Outlet?, mate: Rider?) -> Int {
   company = if mate is some(other) and is_beside(rider, slot, other) { 3000 } else { 0 }
   aside = (rider.body_at(slot.line).middle() - approach.middle()).abs()
   effort = (slot.line - rider.right).abs()
-  is_astride = narrowing is some(way) and merging.is_astride(rider.body_at(slot.line), way)
-  8 * (slot.front + company - if is_astride { 500 } else { 0 }) + 2 * aside - effort
+  astride = match narrowing {
+    some(way) if way.is_astride(rider.body_at(slot.line)) => if way.is_turn { 2500 } else { 500 }
+    else => 0
+  }
+
+  8 * (slot.front + company - astride) + 2 * aside - effort
 }
 
 fn is_beside(rider: Rider, slot: Slot, other: Rider) -> Bool {
