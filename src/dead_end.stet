@@ -3,9 +3,10 @@
 // is behind them. The foremost rider can then always get out, and after them the next.
 
 import ./bend
-import ./berth
+import ./berth { Berth }
 import ./course { Course }
 import ./following
+import ./merging
 import ./rider { Rider }
 import ./span { Span }
 import ./steering
@@ -74,9 +75,15 @@ pub fn farthest(rider: Rider, others: [Rider], course: Course) -> Millimeters? {
 fn is_held_by(other: Rider, rider: Rider, course: Course) -> Bool {
   line = other.intent.keep_clear else return false
   if other.intent.merge is none { return true }
+  if rider.front > line { return false }
+
   needed = course.berth(line, clear_of(other.front, other, course) + bend.passing)
-  way = other.strip().widened(needed.beside(rider, other))
-  rider.front <= line and way.overlaps(rider.strip())
+  if needed == (Berth {}) { return other.strip().overlaps(rider.strip()) }
+
+  // On a bend, pulling clear can take them farther than they look while the light is red.
+  exit = course.room(other.rear(), other.front + merging.sight_at_speed(other))
+  way = other.strip().hull(other.way_to(exit)).widened(needed.beside(rider, other))
+  way.overlaps(rider.strip().hull(rider.way_to(exit)))
 }
 
 // Returns the part of the width that a rider can shift in, and still stop in time and pull clear of

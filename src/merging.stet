@@ -107,12 +107,6 @@ fn quickest_line(rider: Rider, others: [Rider], outlet: Outlet) -> Millimeters {
   best else panic("the rider's own line is one of them")
 }
 
-// The part of the width that a rider covers on their way to the exit.
-fn way_to(exit: Span, rider: Rider) -> Span {
-  width = rider.bike.width
-  Span { right: min(rider.right, exit.left - width), left: max(rider.left(), exit.right + width) }
-}
-
 // Whether a rider's line ends within some distance past the reserve that they need.
 fn is_near_end(rider: Rider, distance: Millimeters, course: Course) -> Bool {
   end = dead_end.clear_of(rider.front, rider, course) + distance
@@ -136,12 +130,12 @@ fn hold_back(rider: Rider, others: [Rider], exit: Span, course: Course) -> Merge
   ahead = others.filter(other => rider.is_behind(other))
   is_in_their_way = ahead.any(
     other => other.is_alongside(rider)
-      and way_to(exit, other).overlaps(rider.body())
+      and other.way_to(exit).overlaps(rider.body())
       and is_in_first_row(other, course)
   )
   if is_in_their_way { return none }
 
-  leaders = ahead.filter(other => other.body().overlaps(way_to(exit, rider)))
+  leaders = ahead.filter(other => other.body().overlaps(rider.way_to(exit)))
   if leaders.any(other => other.intent.merge is some(:holding_back(_))) {
     return :holding_back(time_left)
   }
@@ -166,7 +160,7 @@ fn hold_back(rider: Rider, others: [Rider], exit: Span, course: Course) -> Merge
 // lets the neighbors in their way go first, and so do those whom that rider is in the way of.
 fn line_toward_exit(rider: Rider, others: [Rider], exit: Span, course: Course) -> Millimeters {
   goal = steering.nearest_line(rider, rider.right, exit)
-  in_the_way = others.filter(other => other.strip().overlaps(way_to(exit, rider)))
+  in_the_way = others.filter(other => other.strip().overlaps(rider.way_to(exit)))
 
   // If none of them is moving, and none is ahead to make the first move, this rider has to.
   is_stalled = rider.intent.merge is not none
@@ -192,7 +186,7 @@ fn line_toward_exit(rider: Rider, others: [Rider], exit: Span, course: Course) -
       } else {
         is_cornered
           and other.front > rider.rear() + slight_overlap
-          and not other.strip().hull(way_to(exit, other)).overlaps(rider.body())
+          and not other.strip().hull(other.way_to(exit)).overlaps(rider.body())
       }
   })
 

@@ -77,6 +77,11 @@ pub fn Rider.destination(self) -> Span { @body_at(@intent.line) }
 // The part of the width that the rider covers on the way to their line.
 pub fn Rider.strip(self) -> Span { @body().hull(@destination()) }
 
+// The part of the width that the rider covers on their way into a narrowing.
+pub fn Rider.way_to(self, exit: Span) -> Span {
+  Span { right: min(@right, exit.left - @bike.width), left: max(@left(), exit.right + @bike.width) }
+}
+
 // Of two who are level, the one who arrived later counts as behind.
 pub fn Rider.is_behind(self, other: Rider) -> Bool {
   @front < other.front or (@front == other.front and @id > other.id)
