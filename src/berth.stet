@@ -142,6 +142,13 @@ pub fn gap_behind(
   enough
 }
 
+// Returns how much farther apart two bikes have to be sideways, or none if they're clear.
+pub fn depth_alongside(a: Pose, b: Pose) -> Millimeters? {
+  if a.depth_behind(b) <= allowed or b.depth_behind(a) <= allowed { return none }
+  depth = a.depth_beside(b) - allowed
+  if depth > 0.0 { to_millimeters(depth) } else { none }
+}
+
 // The worst places are at the edges, and an electric bike is as long as an ordinary one.
 fn measure(front: Millimeters, course: Course) -> Berth {
   beside_short = most_beside(:ordinary, :ordinary, front, course)

@@ -159,6 +159,15 @@ pub fn Course.surveyed(take self) -> Course {
 // Returns the part of the width that riders come in by, up to some distance along the path.
 pub fn Course.way_in(self, along: Millimeters) -> Span { @room(along - longest_bay, along) }
 
+// Whether the path has been wider than its way in, shortly before some distance along it.
+pub fn Course.has_bay_before(self, along: Millimeters) -> Bool {
+  least = @way_in(along).width() + least_bay
+  @span_at(along).width() >= least
+    or @stations.any(
+      station => along - longest_bay / 2 <= station.along <= along and station.span.width() >= least
+    )
+}
+
 // Where a bay narrows round a bend, has riders' lines lead from its way in to its way out. If they
 // kept their distance from the bend's center, the whole queue might have to change lines there.
 // The way in is given if the bay could have begun on another path.

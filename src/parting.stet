@@ -1,11 +1,13 @@
 // Gets riders who are going different ways through a fork. Up to it they may be side by side, but
-// whoever is behind only goes on once they're wholly behind, as their ways may cross.
+// whoever is behind only goes on once they're wholly behind, as their ways may cross. Out of a bay,
+// two who are each on their own side needn't wait for each other.
 
 import ./course { Course }
 import ./following
 import ./merging
 import ./rider { Intent, Rider }
 import ./sharing { Fork }
+import ./span { Span }
 import ./steering
 import ./units { Millimeters, Speed, nearer }
 
@@ -24,7 +26,9 @@ pub data Leaver {
 }
 
 fn Leaver.leads(self, rider: Rider) -> Bool {
-  rider.is_behind(@rider) and rider.rear() < @fork.own_exit
+  rider.is_behind(@rider)
+    and rider.rear() < @fork.own_exit
+    and not (@fork.sides is some(sides) and sides.keep_apart(rider, @rider))
 }
 
 fn Leaver.is_near(self, rider: Rider) -> Bool {
@@ -41,6 +45,21 @@ pub fn farthest(rider: Rider, leavers: [Leaver]) -> Millimeters? {
   }
 
   limit
+}
+
+// Returns the part of some room that a rider can shift in. While both ways of a fork are in use,
+// nobody in it strays from the lines that they need, as others may be counting on that.
+pub fn room_to_shift(rider: Rider, leavers: [Leaver], room: Span) -> Span {
+  claim if room.contains(rider.body()) { result.contains(rider.body()) }
+
+  var allowed = room
+  for leaver in leavers {
+    fork = leaver.fork
+    if min(rider.front, leaver.rider.front) <= fork.at or rider.rear() >= fork.own_exit { continue }
+    if fork.sides is some(sides) { allowed = allowed.intersection(sides.way(rider)) }
+  }
+
+  allowed
 }
 
 // Returns the next fork at which a rider has someone to follow. A pass has to end before that.

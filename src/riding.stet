@@ -150,7 +150,8 @@ fn steer(edit traffic: Traffic, index: Size, stop: Millimeters?, company: Compan
     choose_intent(rider, others, traffic.riders + guests, stop, leavers, traffic.course)
   }
 
-  room = dead_end.room_to_shift(rider, others, traffic.course)
+  safe = dead_end.room_to_shift(rider, others, traffic.course)
+  room = parting.room_to_shift(rider, company.now.leavers, safe)
   traffic.shift(index, steering.next_right(rider, others, room), company.now.guests)
   rider.right = traffic.riders[index].right
 

@@ -6,6 +6,7 @@ import ./crossing { Crossing, Stretch }
 import ./itinerary { Itinerary, part_on }
 import ./pose
 import ./rider { Bike, Rider }
+import ./sides { Arm, Sides }
 import ./units { Millimeters }
 
 // Overlaps that are this near each other are taken as one, as linked sections needn't match
@@ -52,6 +53,8 @@ pub data Fork {
   other_exit: Millimeters,
   // How far a front wheel has to stay behind a rear wheel on the other route, on whatever lines.
   lag: Millimeters,
+  // This is none if riders have to follow one another, whichever side they're on.
+  sides: Sides? = none,
 }
 
 // Where a piece of one route overlaps a piece of another, with each one's passage there.
@@ -160,10 +163,18 @@ fn fork_after(run: Run, own: Itinerary, other: Itinerary, found: [Overlap]) -> F
     lag = max(lag, rear - pose.short_of(entry, own.course))
   }
 
+  arm = Arm { course: own.course, at: run.end, exit: pose.clear_of(own_exit, own.course) }
+  other_arm = Arm {
+    course: other.course,
+    at: run.end - run.offset,
+    exit: pose.clear_of(other_exit - run.offset, other.course),
+  }
+
   Fork {
     at: run.end,
-    own_exit: pose.clear_of(own_exit, own.course),
-    other_exit: pose.clear_of(other_exit - run.offset, other.course) + run.offset,
+    own_exit: arm.exit,
+    other_exit: other_arm.exit + run.offset,
     lag,
+    sides: Sides.survey(arm, other_arm, run.aside),
   }
 }

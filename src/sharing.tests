@@ -1,6 +1,9 @@
+import ./course { Section }
 import ./itinerary { Layout }
 import ./network { Branch, Join }
-import ./samples { along_axis, between, eastward, layout_of, right_turn, section }
+import ./samples {
+  along_axis, between, eastward, layout_of, narrowing_turn, right_turn, section, standing, with_bay,
+}
 
 fn way(layout: Layout, path: Size, branches: [Size] = []) -> Itinerary {
   Itinerary.new(layout.network.named_route(path, branches), layout)
@@ -68,4 +71,39 @@ test "a route that comes round and crosses its first path takes turns with itsel
   looping = way(layout, 0, [1])
   expect conflicts(looping, looping, layout.crossings).sorted() == [(0, 2), (2, 0)]
   expect conflicts(way(layout, 0), looping, layout.crossings) == [(0, 2)]
+}
+
+// Returns the fork as those who ride straight on see it, and then as those who turn do.
+fn forks(main: List<Section>, turn: List<Section>) -> List<Fork> {
+  layout = layout_of([main, turn], [Branch { path: 1, off: 0, section: 3, share: 0.5 }])
+  ways = [way(layout, 0), way(layout, 0, [1])]
+  [(0, 1), (1, 0)].filter_map(
+    ((own, other)) => runs(ways[own], ways[other], layout.crossings)[0].fork
+  )
+}
+
+test "out of a bay, riders who are each on their own side go side by side, and nobody else does" {
+  [Fork { sides: some(straight_on), .. }, Fork { sides: some(turning), .. }] =
+    forks(with_bay(-2.0, 2.0), narrowing_turn(-2.0, 2.0)) else panic("it has sides")
+  expect turning.is_right and not straight_on.is_right and turning.gaps == straight_on.gaps
+
+  // The last turner is to the right of the other rider, but has to move left to get out.
+  (turner, other, are_apart) = each(
+    (-1000, 300, true),
+    (-1800, 1200, true),
+    (300, -1000, false),
+    (-1000, -290, false),
+    (-2000, -900, false),
+  )
+
+  (a, b) = (standing(0, 40_000, turner), standing(1, 40_000, other))
+  expect turning.keep_apart(a, b) == are_apart and straight_on.keep_apart(b, a) == are_apart
+}
+
+test "a fork has no sides if there's no bay, or if its ways cross back over each other" {
+  expect forks(with_bay(-1.0, 1.0), narrowing_turn(-1.0, 1.0)).map(fork => fork.sides is none)
+    == [true, true]
+
+  weaving = eastward([(0.0, -2.0, 2.0), (8.0, -3.5, 0.5), (24.0, 1.0, 5.0), (40.0, 6.0, 10.0)])
+  expect forks(with_bay(-2.0, 2.0), weaving).map(fork => fork.sides is none) == [true, true]
 }
