@@ -1,5 +1,7 @@
 import math { pi }
-import ./src/samples { along_axis, between, eastward, right_turn, section, straight }
+import ./src/samples {
+  along_axis, between, eastward, narrowing_turn, right_turn, section, straight, with_bay,
+}
 import ./src/signal { Green }
 
 fn is_near(a: F64, b: F64) -> Bool { (a - b).abs() < 0.002 }
@@ -778,6 +780,26 @@ test "a crowd that parts just after the line loses few of its green, and nobody 
     == left_behind.map(seen => MissedGreen { rider: seen.rider, path: 0, signal: 0, time: 1050 })
   for _ in 0..3800 { _ = checked_step(edit junction) }
   expect turns(junction) == [(0, 20, 20), (20, 0, 20)]
+}
+
+test "riders wait on the side of a bay that their way leaves from, whichever side they came on" {
+  turner = each(0, 1)
+  paths: List<CyclePath> = [
+    CyclePath { outline: with_bay(-3.0, 3.0) },
+    CyclePath { outline: narrowing_turn(-3.0, 3.0) },
+  ]
+  branch = Branch { path: 1, off: 0, section: 3, share: 0.5 }
+  var junction = Junction.with_links(with_light(paths, 0, 3, 300, 450, 600), [branch], [])
+  for id in 0..10 {
+    _ = junction.add_rider_via(0, if id % 2 == turner { [1] } else { [] }, :ordinary, 5.0)
+  }
+
+  for seen in junction.advance(300).positions {
+    expect seen.x > -6.5 and (seen.y < 0.0) == (seen.rider % 2 == turner)
+  }
+
+  for _ in 0..80 { _ = checked_step(edit junction) }
+  expect junction.advance(0).positions.all(seen => seen.x > 0.0)
 }
 
 // Takes one step, in which no two bikes may overlap by more than 10 cm.

@@ -4,6 +4,7 @@
 import ./course { Course }
 import ./dead_end
 import ./outlet { Outlet }
+import ./parting { Leaver }
 import ./rider { Intent, Merge, Rider }
 import ./span { Span }
 import ./steering { side_gap }
@@ -30,7 +31,13 @@ const slow = 250
 const near_ahead = 5000
 
 // Returns the intent of a rider who is setting off toward a narrowing, until the crowd is through.
-pub fn choose_line(rider: Rider, others: [Rider], stop: Millimeters?, course: Course) -> Intent? {
+pub fn choose_line(
+  rider: Rider,
+  others: [Rider],
+  stop: Millimeters?,
+  leavers: [Leaver],
+  course: Course,
+) -> Intent? {
   claim result?.pass is none
 
   if rider.intent.merge is none and not is_setting_off(rider, others) { return none }
@@ -41,7 +48,8 @@ pub fn choose_line(rider: Rider, others: [Rider], stop: Millimeters?, course: Co
   bay = course.room(rider.rear(), rider.front)
   if exit.contains(bay) { return none }
 
-  outlet = Outlet.new(exit, bay, course.berth(rider.front, horizon))
+  berth = course.berth(rider.front, horizon)
+  outlet = Outlet.new(exit, bay, berth, parting.is_at_fork(rider, leavers))
   has_run_up = rider.intent.keep_clear is none
     and not exit.contains(course.room(rider.front, rider.front + run_up))
   if exit.contains(rider.body()) {

@@ -9,14 +9,14 @@ import ./units { Millimeters }
 
 pub data Outlet {
   span: Span,
-  // Whether riders turn as they leave the bay, and what they need for that.
+  // Whether any of the riders turn as they leave the bay, and what they need for that.
   is_turn: Bool = false,
   berth: Berth = Berth {},
 }
 
-// The berth is the most that's needed on the way out.
-pub fn Outlet.new(span: Span, bay: Span, berth: Berth) -> Outlet {
-  is_turn = bay.width() - span.width() >= least_bay and berth.beside_short > 0
+// The berth is the most that's needed on the way out. At a fork, it may be others who turn.
+pub fn Outlet.new(span: Span, bay: Span, berth: Berth, is_at_fork: Bool) -> Outlet {
+  is_turn = bay.width() - span.width() >= least_bay and (is_at_fork or berth.beside_short > 0)
   if is_turn { Outlet { span, is_turn, berth } } else { Outlet { span } }
 }
 

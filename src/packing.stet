@@ -1,11 +1,13 @@
 // Finds a gap in the queue for a rider who has to stop.
 
+import ./bend
 import ./berth { Berth }
 import ./course { Course }
 import ./dead_end
 import ./following
 import ./merging
 import ./outlet { Outlet }
+import ./parting { Leaver }
 import ./rider { Intent, Rider }
 import ./span { Span }
 import ./steering { side_gap }
@@ -22,7 +24,13 @@ type Slot { line: Millimeters, front: Millimeters }
 
 // Returns where a rider should stand. Returns none if they aren't about to stop, or have to merge
 // before they can.
-pub fn choose_slot(rider: Rider, others: [Rider], stop: Millimeters?, course: Course) -> Intent? {
+pub fn choose_slot(
+  rider: Rider,
+  others: [Rider],
+  stop: Millimeters?,
+  leavers: [Leaver],
+  course: Course,
+) -> Intent? {
   claim result?.pass is none
 
   // A queue that's moving off would only be slowed by weaving.
@@ -30,14 +38,20 @@ pub fn choose_slot(rider: Rider, others: [Rider], stop: Millimeters?, course: Co
 
   horizon = rider.front + steering.sight(rider)
   limit = min(stop else horizon, horizon)
-  outlet = outlet_after(limit, rider, course)
+  outlet = outlet_after(limit, rider, leavers, course)
   berth = course.berth(rider.front, if outlet.is_turn { limit + into_turn } else { limit })
   straight_on = farthest_front(rider, rider.destination(), others, limit, berth)
   if straight_on == horizon { return none }
 
   room = course.room(rider.rear(), rider.front)
     .hull(course.room(straight_on - rider.bike.length, straight_on))
-  band = steering.free_band(rider, others, room, side_gap).hull(rider.body())
+  var band = steering.free_band(rider, others, room, side_gap).hull(rider.body())
+
+  // A rider who's on the wrong side for their way asks to cross, while there's room for that.
+  side = parting.own_side(rider, leavers, room)
+  can_cross = rider.is_rolling() and straight_on - rider.front > bend.passing
+  if side is some(own) and can_cross and not own.contains(rider.body()) { band = band.hull(own) }
+
   lead = way_out(rider, limit, course)
   exit = course.room(limit - rider.bike.length, limit + lead)
 
@@ -52,21 +66,25 @@ pub fn choose_slot(rider: Rider, others: [Rider], stop: Millimeters?, course: Co
 
   approach = course.room(rider.front - approach_length, rider.front)
   mate = others.first_where(other => rider.is_with(other))
-  best = try slots.max_by(slot => merit(rider, slot, approach, narrowing, mate))
+  best = try slots.max_by(slot => merit(rider, slot, approach, narrowing, side, mate))
   Intent { line: best.line, halt: best.front }
 }
 
-fn outlet_after(stop: Millimeters, rider: Rider, course: Course) -> Outlet {
+fn outlet_after(stop: Millimeters, rider: Rider, leavers: [Leaver], course: Course) -> Outlet {
   end = stop + merging.sight_at_speed(rider)
   bay = course.room(stop - rider.bike.length, stop)
-  Outlet.new(course.room(stop, end), bay, course.berth(stop, end))
+  Outlet.new(
+    course.room(stop, end),
+    bay,
+    course.berth(stop, end),
+    parting.is_at_fork(rider, leavers),
+  )
 }
 
 // On a bend, whoever is behind gives way, by however little. So a row stands a few centimeters back
 // toward its sides, and sets off from the inside out.
 fn staggered(slot: Slot, rider: Rider, exit: Span) -> Slot {
-  body = rider.body_at(slot.line)
-  aside = max(max(exit.right - body.right, body.left - exit.left), 0)
+  aside = exit.overhang(rider.body_at(slot.line))
   Slot { ..slot, front: max(slot.front - aside / 20, rider.front) }
 }
 
@@ -162,17 +180,31 @@ fn slot_on(
 // Riders want to be far forward, but give up a row to be beside a companion. Where that makes
 // little difference, they fill the area from the sides, which leaves the way in open for others.
 // They'd rather not stand astride two files of a narrowing ahead, and give up a row to avoid that
-// before a turn.
-fn merit(rider: Rider, slot: Slot, approach: Span, narrowing: Outlet?, mate: Rider?) -> Int {
+// before a turn. They give up at least as much to be on their own side of a fork.
+fn merit(
+  rider: Rider,
+  slot: Slot,
+  approach: Span,
+  narrowing: Outlet?,
+  side: Span?,
+  mate: Rider?,
+) -> Int {
+  body = rider.body_at(slot.line)
   company = if mate is some(other) and is_beside(rider, slot, other) { 3000 } else { 0 }
-  aside = (rider.body_at(slot.line).middle() - approach.middle()).abs()
+  aside = (body.middle() - approach.middle()).abs()
   effort = (slot.line - rider.right).abs()
   astride = match narrowing {
-    some(way) if way.is_astride(rider.body_at(slot.line)) => if way.is_turn { 2500 } else { 500 }
+    some(way) if way.is_astride(body) => if way.is_turn { 2500 } else { 500 }
     else => 0
   }
 
-  8 * (slot.front + company - astride) + 2 * aside - effort
+  astray = if side is some(own) and not own.contains(body) {
+    2500 + 2 * own.overhang(body)
+  } else {
+    0
+  }
+
+  8 * (slot.front + company - astride - astray) + 2 * aside - effort
 }
 
 fn is_beside(rider: Rider, slot: Slot, other: Rider) -> Bool {

@@ -35,6 +35,32 @@ fn Leaver.is_near(self, rider: Rider) -> Bool {
   @fork.at - rider.front < merging.sight_at_speed(rider)
 }
 
+fn Leaver.is_parting_from(self, rider: Rider) -> Bool {
+  @is_near(rider) and rider.rear() < @fork.own_exit
+}
+
+// Whether a rider is coming to a fork or is in one, where someone goes another way.
+pub fn is_at_fork(rider: Rider, leavers: [Leaver]) -> Bool {
+  leavers.any(leaver => leaver.is_parting_from(rider))
+}
+
+// Returns the part of some room that's on a rider's own side, if their way out of a bay has one.
+// A way that leaves between two others has none.
+pub fn own_side(rider: Rider, leavers: [Leaver], room: Span) -> Span? {
+  var side = room
+  for leaver in leavers {
+    sides = leaver.fork.sides else continue
+    if not leaver.is_parting_from(rider) { continue }
+    if sides.is_right {
+      side.left = min(side.left, sides.middle - steering.side_gap)
+    } else {
+      side.right = max(side.right, sides.middle + steering.side_gap)
+    }
+  }
+
+  if side == room or side.width() <= 0 { none } else { side }
+}
+
 // Returns how far a rider may go, if someone who is already in a fork limits that.
 pub fn farthest(rider: Rider, leavers: [Leaver]) -> Millimeters? {
   var limit: Millimeters? = none

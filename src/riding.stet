@@ -191,8 +191,8 @@ fn choose_intent(
 ) -> Intent {
   claim is_allowed(result, rider, everyone, course)
 
-  packing.choose_slot(rider, others, stop, course)
-    else merging.choose_line(rider, others, stop, course)
+  packing.choose_slot(rider, others, stop, leavers, course)
+    else merging.choose_line(rider, others, stop, leavers, course)
     else overtaking.begin(rider, everyone, nearer(stop, parting.next_fork(rider, leavers)), course)
     else overtaking.carry_on(rider, others)
     else parting.keep_line(rider, leavers, course)

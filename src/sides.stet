@@ -24,6 +24,8 @@ pub data Gaps { short: Millimeters, long: Millimeters }
 // How a fork is shared with another route, measured across this one.
 pub data Sides {
   is_right: Bool,
+  // The middle of the way in, which riders wait on either side of.
+  middle: Millimeters,
   gaps: Gaps,
   // The part of the width that's open until a rider is well clear, on each of the two routes.
   own_room: Span,
@@ -43,7 +45,8 @@ pub fn Sides.survey(own: Arm, other: Arm, aside: Millimeters) -> Sides? {
     else => return none
   }
 
-  Sides { is_right, gaps, own_room: own.room(), other_room: other.room().shifted(aside) }
+  middle = own.course.way_in(own.at).middle()
+  Sides { is_right, middle, gaps, own_room: own.room(), other_room: other.room().shifted(aside) }
 }
 
 // That's far enough for the longest bike to get clear, and still have its reserve in hand.

@@ -9,6 +9,11 @@ pub fn Span.middle(self) -> Millimeters { @right + @width() / 2 }
 
 pub fn Span.contains(self, other: Span) -> Bool { @right <= other.right and other.left <= @left }
 
+// Returns how far another span reaches beyond this one, on the side where that's farther.
+pub fn Span.overhang(self, other: Span) -> Millimeters {
+  max(max(@right - other.right, other.left - @left), 0)
+}
+
 // The result has a negative width if the two have nothing in common.
 pub fn Span.intersection(self, other: Span) -> Span {
   Span { right: max(@right, other.right), left: min(@left, other.left) }
