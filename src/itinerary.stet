@@ -15,6 +15,10 @@ import ./units { Millimeters }
 // bikes cover the ground beyond its ends.
 const endless = 1 << 60
 
+// A way in is taken to be at least this wide at a link. That leaves the way out of a narrow turn a
+// little to its own side, so that there's room beside it for those who ride straight on.
+const two_ways = 2700
+
 // The paths, the links between them and the places where they overlap.
 pub type Layout {
   pub readonly courses: List<Course>,
@@ -36,7 +40,9 @@ pub fn Layout.new(drawn: [Course], take network: Network) -> Layout {
 fn way_in(place: Place, courses: [Course], next: Course) -> Span {
   course = courses[place.path]
   along = course.distance_to(place.section) else panic("the section was checked")
-  course.way_in(along).shifted(next.room(0, 0).middle() - course.room(along, along).middle())
+  way = course.way_in(along)
+  way.widened(max(two_ways - way.width(), 0) / 2)
+    .shifted(next.room(0, 0).middle() - course.room(along, along).middle())
 }
 
 // Where a route goes over a crossing. The stretch names the path that the route is on there, but

@@ -31,14 +31,16 @@ test "a branch is lined up with a path that has drifted to one side" {
 test "a line leads from the way into a bay to its way out round a bend, on one path or two" {
   (right, left) = each((-1.5, 1.5), (-3.0, 3.0), (-3.0, 1.0), (-1.0, 5.0))
   (main, turn) = (with_bay(right, left), narrowing_turn(right, left))
-  course = if each(false, true) {
+  is_branch = each(false, true)
+  course = if is_branch {
     layout = layout_of([main, turn], [Branch { path: 1, off: 0, section: 3, share: 0.5 }])
     Itinerary.new(layout.network.named_route(0, [1]), layout).course
   } else {
     layout_of([main[..3] + turn], []).courses[0]
   }
 
-  expect course.room(0, course.length()).width() > 1950
+  // A branch keeps up to 35 cm to its own side.
+  expect course.room(0, course.length()).width() > if is_branch { 1600 } else { 1950 }
 }
 
 test "a bend that narrows with no bay before it keeps its lines" {

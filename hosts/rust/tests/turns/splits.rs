@@ -187,6 +187,12 @@ fn so_does_the_branch_for_other_seeds_shares_sides_and_places() {
     }
 }
 
+#[test]
+fn so_does_a_bay_on_a_path_that_is_too_narrow_for_two_ways() {
+    let narrow = Split { path_width: 1.5, start: -35.0, bay_end: 8.0, radius: 1.5, ..SPLIT };
+    Split { share: Some(0.3), seed: 647, ..narrow }.check_cost(&[6.0]);
+}
+
 fn check_drawn_split(seed: u64) {
     let split = Split::draw(&mut Dice(seed));
     split.check_cost(&[split.bay_width]);
