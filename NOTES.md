@@ -1,9 +1,7 @@
 # Notes
 
 ## Open questions about the spec
-Each has the answer that the library takes today.
-- **Whom does a stop line on a shared section hold, if it's listed on the branch or on the joining path?** Everyone who rides over that section, even those who never get onto that path. Their missed greens count for the path that has the light. For a light that only holds those who turn, give their path a section of its own a little way from the shared one.
-- **What if two paths each have a light on the section that they share?** Riders need both to be green, so they never get through if the two are never green together. If both greens end at once, a rider misses one green, for the path that they're on.
+There are none.
 
 ## Rules that must always hold
 1. A rider begins overtaking only when the gap fits the bike's width, and lasts long enough at current speeds.
@@ -22,6 +20,8 @@ Each has the answer that the library takes today.
 - The "current speeds" of a pass are everyone else's. The overtaker may speed up to their cruising speed, and the gap has to stay free both at their current speed and at any higher one.
 - One wheel across a path blocks all of it, since riders don't thread through a queue. Real ones do, so this overstates the delay to cross traffic.
 - A branch begins at a section of another path, and a joining path ends at one. The two sections have to match within 4 cm at both edges. A path has at most one link of each kind.
+- A stop line on a shared section holds everyone who rides over it, whichever path lists it. Their missed greens count for the path that has the light.
+- A junction is refused if more than one path has a light on the same shared section, and the highest-numbered of them is named. A light for those who turn needs a section of its own.
 - Each rider's whole route is drawn as they arrive, and companions share one. Routes depend on the seed and the shares, and not on widths, lights or priorities. The viewer may name a rider's branches instead, in any order, and whatever their shares.
 - A branch takes its share of all who reach its section, including those who have just joined there. The rest ride on, go along the path that theirs joins, or finish.
 - Up to a branch everyone is one crowd, and nobody gives up their turn because it's jammed. Where the two ways still overlap, nobody has priority, and riders who are going different ways follow one another. At a join, the usual priorities apply, and two standing queues take turns.

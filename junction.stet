@@ -44,6 +44,7 @@ pub type Problem =
   | leads_back(Size)
   | starts_on_branch(Size)
   | off_route(Size)
+  | lights_on_shared_section(Size)
 
 Problem is Shown {
   fn text(self) -> Text {
@@ -62,6 +63,9 @@ Problem is Shown {
       :leads_back(path) => "path {path} could bring a rider back to a section that they've passed"
       :starts_on_branch(path) => "path {path} is a branch, so nobody can start on it"
       :off_route(path) => "path {path} isn't a branch along the rider's route"
+      :lights_on_shared_section(path) =>
+        "path {path} has a light on the same section as another path, "
+          + "but a light for those who turn needs a section of its own"
     }
   }
 }
@@ -215,6 +219,7 @@ fn layout_of(paths: [CyclePath], branches: [Branch], joins: [Join]) -> Layout fa
     }
   }
 
+  check_lights(paths, network)
   layout = Layout.new(courses, network)
   for index, path in paths {
     for bike in path.mix.bikes() { check_drawn(index, bike, layout) }
@@ -231,6 +236,18 @@ fn course_of(index: Size, path: CyclePath) -> Course fails Problem {
   }
 
   course
+}
+
+// Everyone on a shared section would need all of its lights to be green, which they might never be.
+fn check_lights(paths: [CyclePath], network: Network) fails Problem {
+  for index, path in reverse paths {
+    for signal in path.signals {
+      for other in network.same_section(Place { path: index, section: signal.stop_line }) {
+        has_light = paths[other.path].signals.any(theirs => theirs.stop_line == other.section)
+        if other.path != index and has_light { fail :lights_on_shared_section(index) }
+      }
+    }
+  }
 }
 
 fn check_start(path: Size, layout: Layout) fails Problem {

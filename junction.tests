@@ -997,10 +997,8 @@ test "a queue runs back along both of the paths that feed it" {
 }
 
 test "a stop line on the shared section holds everyone, and its green is missed once" {
-  owners: List<Size> = each([0], [1], [0, 1])
-  var paths = fork_paths()
-  for path in owners { paths = with_light(paths, path, 2 - 2 * path, 400, 420, 600) }
-  var junction = fork(paths)
+  owner: Size = each(0, 1)
+  var junction = fork(with_light(fork_paths(), owner, 2 - 2 * owner, 400, 420, 600))
   for id in 0..10 {
     _ = junction.add_rider_via(0, if id % 2 == 0 { [1] } else { [] }, :ordinary, 5.0)
   }
@@ -1011,7 +1009,55 @@ test "a stop line on the shared section holds everyone, and its green is missed 
 
   green = junction.advance(20)
   left_behind = green.positions.filter(seen => seen.x + 0.95 < 2.0005).map(seen => seen.rider)
-  expect green.missed_greens == missed_by(left_behind, owners[0], 420)
+  expect green.missed_greens == missed_by(left_behind, owner, 420)
+}
+
+test "a light for those who turn is refused on the shared section, and works on the next" {
+  paths = with_light(
+    [CyclePath { outline: with_bay(-1.0, 1.0) }, CyclePath { outline: narrowing_turn(-1.0, 1.0) }],
+    0,
+    3,
+    450,
+    600,
+    600,
+  )
+  branch = Branch { path: 1, off: 0, section: 3, share: 0.5 }
+  expect Junction.with_links(
+    with_light(paths, 1, 0, 100, 300, 600),
+    [branch],
+    [],
+  ) fails :lights_on_shared_section(1)
+
+  var junction = Junction.with_links(with_light(paths, 1, 1, 100, 300, 600), [branch], [])
+  _ = junction.add_rider_via(0, [], :ordinary, 5.0)
+  _ = junction.add_rider_via(0, [1], :ordinary, 5.0)
+  _ = junction.advance(6000)
+  expect turns(junction) == [(0, 1, 1), (1, 0, 1)]
+}
+
+test "of any paths that have lights on one section, the highest-numbered is named" {
+  has_light = [each(false, true), each(false, true), each(false, true), each(false, true)]
+
+  // Paths 0 and 3 branch off path 1, at the section where path 2 joins it.
+  var paths: List<CyclePath> = [
+    CyclePath { outline: eastward([(0.0, -1.0, 1.0), (9.0, 4.0, 6.0)]) },
+    CyclePath { outline: along_axis([-9.0, 0.0, 9.0]) },
+    CyclePath { outline: eastward([(-9.0, -6.0, -4.0), (0.0, -1.0, 1.0)]) },
+    CyclePath { outline: eastward([(0.0, -1.0, 1.0), (9.0, -6.0, -4.0)]) },
+  ]
+  for path, shared_section in [0, 1, 1, 0] {
+    if has_light[path] { paths = with_light(paths, path, shared_section, 0, 100, 600) }
+  }
+
+  branches = [0, 3].map(path => Branch { path, off: 1, section: 1, share: 0.2 })
+  join = Join { path: 2, onto: 1, section: 1 }
+  junction = Junction.with_links(paths, branches, [join]) catch e {
+    expect has_light.count(has => has) > 1
+    expect e is :lights_on_shared_section(path) and has_light.find_last_where(has => has) == path
+    return
+  }
+
+  expect has_light.count(has => has) <= 1 and junction.path_totals().size == 4
 }
 
 test "a queue in a loop doesn't come round and stand in its own way" {

@@ -125,8 +125,7 @@ fn Itinerary.along_own_path(self, place: Place, layout: Layout) -> Millimeters? 
   along + leg.offset
 }
 
-// Returns the lights that a route's riders come to, in order, given the signals of each path. Of
-// two at one line, the first is that of the path that they arrive on.
+// Returns the lights that a route's riders come to, in order, given the signals of each path.
 pub fn Itinerary.lights(self, signals: [List<Signal>], layout: Layout) -> List<Light> {
   // Red lights and missed greens are judged at the very sections that the caller named.
   claim every light in result {
@@ -151,7 +150,7 @@ pub fn Itinerary.lights(self, signals: [List<Signal>], layout: Layout) -> List<L
     }
   }
 
-  lights.sort_by(light => (light.line, light.path != @legs[@leg_at(light.line)].path))
+  lights.sort_by(light => light.line)
 
   // Riders need somewhere to wait between two lights.
   lights.map(light => {

@@ -107,7 +107,6 @@ pub spec fn Route.is_missed(self, green: MissedGreen, now: Tenths) -> Bool {
   any index in 0..@queues.size { @is_missed_at(index, green, now) }
 }
 
-// Two greens at one stop line that end together count as one, which is the first.
 spec fn Route.is_missed_at(self, index: Int, green: MissedGreen, now: Tenths) -> Bool {
   require 0 <= index < @queues.size
 
@@ -115,9 +114,6 @@ spec fn Route.is_missed_at(self, index: Int, green: MissedGreen, now: Tenths) ->
   (green.path, green.signal, green.time) == (light.path, light.index, now + 1)
     and ends_green(light, now)
     and @queues[index].waiting.has(green.rider)
-    and not any other in @queues[..index] {
-      other.light.line == light.line and ends_green(other.light, now)
-    }
 }
 
 // Returns the greens that were missed as the step that began at `now` ended.
@@ -141,12 +137,7 @@ fn Route.missed_at(self, index: Size, now: Tenths) -> List<MissedGreen> {
 
   claim every green: MissedGreen { result.has(green) == @is_missed_at(index, green, now) }
 
-  light = @queues[index].light
-  if @queues[..index].any(other => other.light.line == light.line and other.light.turns_red(now)) {
-    return []
-  }
-
-  missed_by(@queues[index].left_behind(now), light, now + 1)
+  missed_by(@queues[index].left_behind(now), @queues[index].light, now + 1)
 }
 
 fn missed_by(ids: [RiderId], light: Light, time: Tenths) -> List<MissedGreen> {

@@ -60,8 +60,7 @@ pub fn Light.turns_red(self, now: Tenths) -> Bool {
   @signal.is_green(now) and not @signal.is_green(now + 1)
 }
 
-// Returns the stop line before a light's. Two linked paths may each have a light at the section
-// that they share.
+// Returns the stop line before a light's.
 pub fn line_before(light: Light, lights: [Light]) -> Millimeters? {
   lights.last_where(other => other.line < light.line)?.line
 }

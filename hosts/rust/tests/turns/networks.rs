@@ -167,7 +167,7 @@ impl Network {
         }
     }
 
-    /// Every green takes in the same 5 s, since two lights may be on one shared section.
+    /// It adds none if another path already has a light on that section.
     fn add_light(&mut self, dice: &mut Dice) {
         let (path, stop_line, _) = self.pick_section(dice);
         let greens =
@@ -176,6 +176,9 @@ impl Network {
         signals.retain(|signal| signal.stop_line != stop_line);
         signals.push(Signal { stop_line, cycle: 300, greens });
         signals.sort_by_key(|signal| signal.stop_line);
+        if let Err(stet::Error::Failed(Problem::LightsOnSharedSection(_))) = self.build(0) {
+            self.paths[path].signals.retain(|signal| signal.stop_line != stop_line);
+        }
     }
 
     pub fn draw(dice: &mut Dice) -> Network {

@@ -237,6 +237,18 @@ fn a_wider_bay_has_no_more_missed_greens_in_a_rush_hour() {
     assert!(missed[1].max(missed[2]) <= missed[0], "{missed:?}");
 }
 
+#[test]
+fn a_second_light_at_the_fork_is_refused_with_advice() {
+    let mut network = SPLIT.network();
+    let greens = vec![Green { start: 100, duration: 200 }];
+    network.paths[1].signals.push(Signal { stop_line: 0, cycle: 600, greens });
+    assert_eq!(
+        network.build(1).unwrap_err().to_string(),
+        "path 1 has a light on the same section as another path, \
+        but a light for those who turn needs a section of its own"
+    );
+}
+
 /// Has forty riders queue, of whom every second turns. Returns how many stand in the bay at the end
 /// of the red, and how many get over the line in the green.
 fn fill_and_empty(bay_width: f64) -> (usize, usize) {
