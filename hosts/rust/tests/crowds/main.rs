@@ -5,6 +5,7 @@ mod collisions;
 #[path = "../dice/mod.rs"]
 mod dice;
 mod manners;
+mod tight;
 
 use dice::Dice;
 use std::collections::{HashMap, HashSet};

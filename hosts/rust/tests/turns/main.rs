@@ -43,11 +43,11 @@ impl Trip {
     }
 }
 
-/// Whether NOTES.md lets one bike stick out into another: it's a cargo bike by a section that it
-/// only just fits, and the other's route has no path in common with its own.
+/// Whether NOTES.md lets one bike stick out into another: it's a cargo bike by a section that's
+/// narrower than 1.2 m, and the other's route has no path in common with its own.
 fn may_stick_out(a: &Position, b: &Position, paths: &[CyclePath], trips: &[Trip]) -> bool {
     let is_narrow_and_near = |Section { left, right }: &Section| {
-        (left.x - right.x).hypot(left.y - right.y) < 1.201
+        (left.x - right.x).hypot(left.y - right.y) < 1.199
             && (left.x - a.x).hypot(left.y - a.y) < 2.0
     };
     let takes = |path: usize| trips[b.rider].legs.iter().any(|leg| leg.path == path);
@@ -171,6 +171,11 @@ fn on_many_more_too() {
 #[test]
 fn bikes_stay_apart_just_behind_a_fork_on_a_bend() {
     [25, 49, 60, 87, 484].into_iter().for_each(run_crowd);
+}
+
+#[test]
+fn a_cargo_bike_on_a_tight_bend_stays_out_of_one_that_stands_beside_it() {
+    run_crowd(222);
 }
 
 #[test]
