@@ -19,6 +19,7 @@ enum Shape {
     Turning,
     Meeting,
     Bending,
+    Tight,
 }
 
 /// Each path is a quarter turn from the one before, so four of them cross in a ring.
@@ -296,6 +297,7 @@ fn draw_paths(shape: Shape, dice: &mut Dice) -> Vec<CyclePath> {
         Shape::Turning => indexes.map(|_| turning_path(dice)).collect(),
         Shape::Meeting => indexes.map(|_| meeting_path(dice)).collect(),
         Shape::Bending => bending_paths(dice),
+        Shape::Tight => tight::paths(dice),
     }
 }
 
@@ -333,7 +335,7 @@ fn run_crowd(seed: u64, shape: Shape) {
         if shape == Shape::Meeting {
             check_overlaps(&frame, MOST_OVERLAP, IGNORED_OVERLAP + 2.0 * ROUNDING);
         }
-        if shape == Shape::Bending {
+        if matches!(shape, Shape::Bending | Shape::Tight) {
             check_overlaps(&frame, MOST_OVERLAP, MOST_OVERLAP);
         }
         // These checks take every bike to be parallel to an axis.
@@ -387,6 +389,11 @@ fn on_bends_down_to_the_limit_everyone_gets_through_unharmed() {
 #[ignore = "slow/hosts.sh runs this"]
 fn on_many_more_bends_too() {
     (30..200).for_each(|seed| run_crowd(seed, Shape::Bending));
+}
+
+#[test]
+fn on_and_beside_bends_that_cargo_bikes_stick_out_of_everyone_gets_through_unharmed() {
+    (0..200).for_each(|seed| run_crowd(seed, Shape::Tight));
 }
 
 #[test]

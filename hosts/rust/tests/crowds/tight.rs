@@ -1,6 +1,6 @@
 //! Paths that a cargo bike sticks out of as they bend, and others that lie right beside them.
 
-use crate::{check_overlaps, MOST_OVERLAP};
+use crate::{check_overlaps, dice::Dice, MOST_OVERLAP};
 use stet_junction::*;
 
 /// A path that runs east for 30 m, turns a quarter left about the origin, and runs north for 30 m.
@@ -13,6 +13,49 @@ fn bend(inside: f64, outside: f64) -> Vec<Section> {
     };
     let turn = (0..=6).map(|piece| section(piece, 0.0));
     [section(0, -30.0)].into_iter().chain(turn).chain([section(6, 30.0)]).collect()
+}
+
+/// Turns an outline about the origin, and then moves it toward a bearing. Both are in degrees.
+fn placed(outline: Vec<Section>, bearing: f64, turn: f64, distance: f64) -> Vec<Section> {
+    let ((sin, cos), (dy, dx)) = (turn.to_radians().sin_cos(), bearing.to_radians().sin_cos());
+    let point = |Point { x, y }| Point {
+        x: x * cos - y * sin + distance * dx,
+        y: x * sin + y * cos + distance * dy,
+    };
+    outline.into_iter().map(|at| Section { left: point(at.left), right: point(at.right) }).collect()
+}
+
+/// A bend, and a path that touches it or overlaps it by less than 4 cm. That one bends with it or
+/// away from it, runs straight past its outside, or ends at its inside. Either may have a light.
+pub fn paths(dice: &mut Dice) -> Vec<CyclePath> {
+    let (inside, width) = (dice.pick(&[1.5, 1.5, 2.0, 2.7]), dice.pick(&[1.2, 1.2, 1.2, 1.3]));
+    let (outside, overlap) = (inside + width, dice.pick(&[0.0, 0.0, 0.02, 0.039]));
+    let to_chord = 7.5_f64.to_radians().cos();
+    let straight = |x| Section { left: Point { x, y: 0.6 }, right: Point { x, y: -0.6 } };
+    let other = match dice.below(4) {
+        0 => bend(outside - overlap, outside - overlap + dice.pick(&[1.2, 2.0])),
+        1 => placed(bend(inside, outside), -45.0, 180.0, 2.0 * outside - overlap),
+        2 => {
+            let outline = [-20.0, 0.0, 20.0].map(straight).into();
+            placed(outline, -37.5, 52.5, outside * to_chord + 0.6 - overlap)
+        }
+        // The ground that its bikes ride off over ends with both corners at the bend.
+        _ => {
+            let reach = ((inside * to_chord + overlap).powi(2) - 0.36).sqrt();
+            placed([-20.0, -2.6].map(straight).into(), -45.0, -45.0, reach)
+        }
+    };
+
+    let path = |mut outline: Vec<Section>| {
+        if dice.below(2) == 0 {
+            outline.reverse();
+            outline.iter_mut().for_each(|at| std::mem::swap(&mut at.left, &mut at.right));
+        }
+        let greens = vec![Green { start: dice.below(300), duration: 150 }];
+        let signal = Signal { stop_line: dice.below(outline.len()), cycle: 300, greens };
+        CyclePath { signals: vec![signal; dice.below(2)], ..CyclePath::with_defaults(outline) }
+    };
+    [bend(inside, outside), other].map(path).into()
 }
 
 /// Sends cargo bikes round two 1.2 m bends that overlap by so much. Returns how many crossings
