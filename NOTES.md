@@ -47,7 +47,8 @@ There are none.
 - Every overlap of two paths is a level crossing, even if they only lie end to end, though up to 4 cm is ignored. On each path it takes in the full width, even if it's slanted. A path isn't checked against itself.
 - A path's width is measured square to the riders, so sections should be square to it, or mitered at a corner. A corner that isn't mitered is as narrow as the narrower of its two pieces, and pinches the other for up to 3 m. Riders go straight through a sideways step in the edges if that costs them less width than turning would. They also go straight through a bay whose sections are slanted. Distances and speeds are those along its middle.
 - On a bend or near a slanted section, riders leave as much more room behind and beside each other as any line there needs, so fewer may fit abreast. The one behind gives way, and may have to stop dead. A bike is drawn wide of its line where it would cut the inside edge.
-- On a tight bend of a path no wider than 1.2 m, a cargo bike sticks out on both sides. If another path lies right alongside, it can be drawn up to 23 cm into a bike there, since paths that only lie side by side have no crossing.
+- On a tight bend of a narrow path, a cargo bike sticks out, first on the outside and then on both sides. If the path is at least 1.2 m wide, and that could put it 10 cm into a bike of another path, the place is a crossing. So there even 2 cm of overlap may be one, though two bends that run edge to edge have none.
+- If the path is narrower than 1.2 m, such a bike can be drawn up to 23 cm into any bike on a path right alongside.
 - Where a path bends or a section is askew, riders keep back from stop lines and crossings far enough that no corner of any kind of bike would be over them. That's half a meter for a line at 45 degrees, and standing in that margin of a crossing blocks it. A rider who's caught in the margin of a stop line hasn't passed it, and waits there for the next green.
 - A queue that runs off the start of its outline has no positions there and blocks nothing, so draw the approaches long enough.
 - A path is refused for a kind of bike that couldn't get through it. One whose edges both zigzag by meters within a few meters is measured too narrow, and may be refused though the bike would fit.

@@ -96,7 +96,7 @@ Each different route that riders have taken adds work to every step, so a chain 
 ## Bays, ends and bends
 - **A bay that ends abruptly** costs a path some of the riders that it gets through from a long queue, since they have to merge. A 6 m bay that's back to 2 m half a meter after the line costs about 2%. Other layouts cost up to a fifth, most of all where the path only just fits its files of riders. This is an assumption, and not a measurement of real riders: they were made to merge briskly enough to stay within that fifth.
 - **A path reaches 2.6 m beyond each end of its outline,** since bikes cover that ground as they come on and ride off. So a side path that ends at or near another has a crossing with it. An end that's linked to another path reaches no farther than its section.
-- **Bikes overlap by no more than 10 cm** where a path is straight, or bends with an inside edge of 1.5 m radius or more, drawn in pieces of at most 15 degrees. That includes where paths part or join. Sharper corners, and a path or a route that crosses itself, are accepted with no such promise. Nor does it cover a cargo bike that sticks out of a tight bend, on a path no wider than 1.2 m, into a path alongside (see NOTES.md).
+- **Bikes overlap by no more than 10 cm** where a path is straight, or bends with an inside edge of 1.5 m radius or more, drawn in pieces of at most 15 degrees. That includes where paths part or join. Sharper corners, and a path or a route that crosses itself, are accepted with no such promise. Nor does it cover a cargo bike that sticks out of a tight bend, on a path narrower than 1.2 m, into a path alongside (see NOTES.md).
 
 ## What's proved
 These are about routes that have been straightened. Without links, a route is one path. Putting one together, straightening it, measuring its width and mapping riders back onto your plan are only tested. So is placing riders of other routes on it, where they share its ground. Red lights and missed greens are proved to be judged at the sections that you named as stop lines, by the front wheel, given how far along the route each path begins, which is only tested. Here "riding" is going at walking pace or more.

@@ -405,6 +405,16 @@ pub fn Course.twists(self) -> List<Millimeters> {
   places
 }
 
+// Returns the largest angle by which the path turns at one place between two distances, in radians.
+pub fn Course.sharpest_turn(self, from: Millimeters, to: Millimeters) -> F64 {
+  var most = 0.0
+  for index in @piece_at(from) + 1..=@piece_at(to) {
+    most = max(most, angle_from(@stations[index - 1].direction, @stations[index].direction).abs())
+  }
+
+  most
+}
+
 // Returns the most extra space that two bikes need, anywhere from one distance to another.
 pub fn Course.berth(self, from: Millimeters, to: Millimeters) -> Berth { @berths.between(from, to) }
 
@@ -531,6 +541,36 @@ fn ground_beyond(end: Station, sign: Int, bike: Bike) -> Piece {
 pub fn Piece.start(self) -> Millimeters { @from.along }
 
 pub fn Piece.end(self) -> Millimeters { @to.along }
+
+// Returns the length of the shorter of the lines across the path at the piece's ends.
+pub fn Piece.least_width(self) -> Millimeters {
+  to_millimeters(min((@from.left - @from.right).length(), (@to.left - @to.right).length()))
+}
+
+// Returns how far a place is beyond the right edge, and beyond the left edge.
+pub fn Piece.beyond_sides(self, place: Vector) -> (Millimeters, Millimeters) {
+  (right_of(@from.right, @to.right, place), right_of(@to.left, @from.left, place))
+}
+
+fn right_of(start: Vector, end: Vector, place: Vector) -> Millimeters {
+  to_millimeters((place - start).cross(end - start) / (end - start).length())
+}
+
+// Returns a slice that stands alone, with its two edges moved out.
+pub fn Piece.widened(self, right: Millimeters, left: Millimeters) -> Piece {
+  corners: List<Vector> = [
+    moved_away(@from.right, @from.left, right),
+    moved_away(@to.right, @to.left, right),
+    moved_away(@to.left, @to.right, left),
+    moved_away(@from.left, @from.right, left),
+  ]
+
+  Piece.new(@from, @to, corners, List.filled_by(4, at => (corners[at], corners[(at + 1) % 4])))
+}
+
+fn moved_away(place: Vector, from: Vector, distance: Millimeters) -> Vector {
+  place + (place - from) * (to_meters(distance) / (place - from).length())
+}
 
 // Whether a part of this piece lies all within some depth of a side or an end of the path's ground.
 pub fn Piece.has_on_rim(self, polygon: [Vector], depth: Millimeters) -> Bool {

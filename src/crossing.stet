@@ -5,12 +5,19 @@ import ./course { Course, Piece, Vector }
 import ./network { Network }
 import ./pose
 import ./rider { Bike, Rider }
+import ./spill
 import ./steering
 import ./units { Millimeters }
 
 // Paths that are drawn edge to edge seldom meet exactly, so this much overlap isn't taken for a
 // crossing.
 const tolerance = 40
+
+// Bikes that stick out of their paths take turns if they could be farther than this into another.
+const spill_tolerance = 95
+
+// A piece of a path's ground, and how much overlap with it is ignored.
+type Ground { piece: Piece, ignored: Millimeters }
 
 // The part of a path's length that lies on a crossing. It may reach beyond either end.
 pub data Stretch { path: Size, entry: Millimeters, exit: Millimeters }
@@ -25,10 +32,14 @@ pub data Crossing {
 
 // Returns the crossings, ordered by their paths. The first path of each has the lower number.
 pub fn find_all(courses: [Course], network: Network) -> List<Crossing> {
-  pieces = List.filled_by(courses.size, path => ground_of(path, courses[path], network))
+  grounds = List.filled_by(courses.size, path => {
+    ground_of(path, courses[path], network).map(piece => Ground { piece, ignored: tolerance })
+      + spill.find_all(courses[path]).map(piece => Ground { piece, ignored: spill_tolerance })
+  })
+
   var crossings = List<Crossing>()
   for first in 0..courses.size {
-    for second in first + 1..courses.size { crossings.append(find_between(first, second, pieces)) }
+    for second in first + 1..courses.size { crossings.append(find_between(first, second, grounds)) }
   }
 
   crossings.map(found => Crossing {
@@ -59,12 +70,12 @@ fn largest_bike(fits: fn(Bike) -> Bool) -> Bike {
   Bike.all.filter(fits).max_by(bike => (bike.length, bike.width)) else :ordinary
 }
 
-fn find_between(first: Size, second: Size, pieces: [List<Piece>]) -> List<Crossing> {
+fn find_between(first: Size, second: Size, grounds: [List<Ground>]) -> List<Crossing> {
   var crossings = List<Crossing>()
-  for a in pieces[first] {
-    for b in pieces[second] {
-      overlap = overlap_of(a, b) else continue
-      part = (stretch_of(first, a, overlap), stretch_of(second, b, overlap))
+  for a in grounds[first] {
+    for b in grounds[second] {
+      overlap = overlap_of(a.piece, b.piece, max(a.ignored, b.ignored)) else continue
+      part = (stretch_of(first, a.piece, overlap), stretch_of(second, b.piece, overlap))
       absorb(edit crossings, Crossing { first: part.0, second: part.1, parts: [part] })
     }
   }
@@ -73,15 +84,15 @@ fn find_between(first: Size, second: Size, pieces: [List<Piece>]) -> List<Crossi
   crossings.sorted_by(found => found.first.entry)
 }
 
-fn overlap_of(a: Piece, b: Piece) -> List<Vector>? {
+fn overlap_of(a: Piece, b: Piece, ignored: Millimeters) -> List<Vector>? {
   if not may_overlap(a, b) { return none }
   overlap = clip(a.corners, b.corners)
-  if a.has_on_rim(overlap, tolerance) or b.has_on_rim(overlap, tolerance) { none } else { overlap }
+  if a.has_on_rim(overlap, ignored) or b.has_on_rim(overlap, ignored) { none } else { overlap }
 }
 
 // Returns how far along its path a piece first overlaps another, if it does.
 pub fn first_overlap(piece: Piece, other: Piece) -> Millimeters? {
-  (try overlap_of(piece, other)).map(corner => piece.distance_to(corner)).min()
+  (try overlap_of(piece, other, tolerance)).map(corner => piece.distance_to(corner)).min()
 }
 
 // A quick test, which spares most pairs of pieces the exact one.
@@ -90,7 +101,7 @@ fn may_overlap(a: Piece, b: Piece) -> Bool {
 }
 
 // Returns the polygon that two convex ones have in common. Their corners go counterclockwise.
-fn clip(subject: [Vector], window: [Vector]) -> List<Vector> {
+pub fn clip(subject: [Vector], window: [Vector]) -> List<Vector> {
   var polygon = copy subject
   for index, start in window {
     edge = window[(index + 1) % window.size] - start

@@ -12,6 +12,10 @@ const most_overhang = 1500
 // A corner that's over a line by no more than these meters is taken to be on it.
 const slack = 0.005
 
+// A bike goes this many meters wider than its room, before it cuts the inside of a bend at all. So
+// where two paths bend side by side, the outer one's bikes don't lean into the inner one's.
+const swing = 0.08
+
 // The heading is in radians, counterclockwise from east, and `forward` is a meter that way.
 pub data Pose { bike: Bike, middle: Vector, heading: F64, forward: Vector }
 
@@ -32,7 +36,7 @@ pub fn Pose.new(bike: Bike, front: Millimeters, right: Millimeters, course: Cour
   }
 
   // With both wheels on its line, a bike would cut the inside of a bend, where there may be another
-  // path. So it goes wider, or if there's no room for that, sticks out equally on both sides.
+  // path. So it goes wider, or if there's no room for that, sticks out on both sides.
   (to_right, to_left) = course.corners_beside(pose.middle, pose.forward, rear, front)
   cut = to_meters(bike.width) / 2.0 - min(to_right, to_left) - slack
   if cut <= 0.0 { return pose }
@@ -43,7 +47,8 @@ pub fn Pose.new(bike: Bike, front: Millimeters, right: Millimeters, course: Cour
   if min(on_right, on_left) < 0 { return pose }
 
   (side, spare) = if to_right < to_left { (1.0, on_left) } else { (-1.0, on_right) }
-  pose.middle += pose.leftward() * (side * min(cut, (cut + to_meters(spare)) / 2.0))
+  beyond = max((cut - to_meters(spare)) / 2.0, swing)
+  pose.middle += pose.leftward() * (side * min(cut, to_meters(spare) + beyond))
   pose
 }
 
@@ -115,6 +120,12 @@ fn could_be_over(end: End, wheel: Millimeters, line: Millimeters, course: Course
       )
     })
   })
+}
+
+// Returns the corners of the bike, counterclockwise.
+pub fn Pose.footprint(self) -> List<Vector> {
+  (front, rear) = (@corners(:front), @corners(:rear))
+  [front[1], front[0], rear[0], rear[1]]
 }
 
 fn Pose.corners(self, end: End) -> [Vector; 2] {

@@ -393,7 +393,13 @@ fn on_many_more_bends_too() {
 
 #[test]
 fn on_and_beside_bends_that_cargo_bikes_stick_out_of_everyone_gets_through_unharmed() {
-    (0..200).for_each(|seed| run_crowd(seed, Shape::Tight));
+    (0..80).for_each(|seed| run_crowd(seed, Shape::Tight));
+}
+
+#[test]
+#[ignore = "slow/hosts.sh runs this"]
+fn on_many_more_of_those_too() {
+    (80..400).for_each(|seed| run_crowd(seed, Shape::Tight));
 }
 
 #[test]

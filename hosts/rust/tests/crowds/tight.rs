@@ -74,7 +74,7 @@ fn ride_side_by_side(overlap: f64) -> usize {
 
 #[test]
 fn cargo_bikes_go_round_two_tight_bends_side_by_side_with_no_crossing() {
-    assert_eq!([0.0, 0.02].map(ride_side_by_side), [0, 0]);
+    assert_eq!([0.0, 0.015].map(ride_side_by_side), [0, 0]);
 }
 
 #[test]
