@@ -2,7 +2,7 @@
 
 import ./bend
 import ./berth { Berth }
-import ./course { Course }
+import ./course { Course, least_bay }
 import ./dead_end
 import ./following
 import ./merging
@@ -39,12 +39,16 @@ pub fn choose_slot(
   horizon = rider.front + steering.sight(rider)
   limit = min(stop else horizon, horizon)
   outlet = outlet_after(limit, rider, leavers, course)
-  berth = course.berth(rider.front, if outlet.is_turn { limit + into_turn } else { limit })
+  spacing = course.berth(rider.front, if outlet.is_turn { limit + into_turn } else { limit })
+
+  // The turn doesn't keep anyone from getting into the bay, past those who stand in the way in.
+  here = course.room(rider.rear(), rider.front)
+  is_outside = outlet.is_turn and here.width() + least_bay < course.room(limit, limit).width()
+  berth = if is_outside { course.berth(rider.front, rider.front) } else { spacing }
   straight_on = farthest_front(rider, rider.destination(), others, limit, berth)
   if straight_on == horizon { return none }
 
-  room = course.room(rider.rear(), rider.front)
-    .hull(course.room(straight_on - rider.bike.length, straight_on))
+  room = here.hull(course.room(straight_on - rider.bike.length, straight_on))
   var band = steering.free_band(rider, others, room, side_gap).hull(rider.body())
 
   // A rider who's on the wrong side for their way asks to cross, while there's room for that.
@@ -59,7 +63,7 @@ pub fn choose_slot(
   // green light that's followed closely by a red one.
   is_first = not others.any(other => rider.is_behind(other) and other.front <= limit)
   narrowing = if outlet.span.contains(room) { none } else { some(outlet) }
-  slots = lines_to_try(rider, others, band, exit, narrowing, berth)
+  slots = lines_to_try(rider, others, band, exit, narrowing, spacing)
     .filter_map(line => slot_on(rider, line, others, limit, lead, berth, course))
     .map(slot => if outlet.is_turn { staggered(slot, rider, outlet.span) } else { slot })
     .filter(slot => not is_first or slot.front == limit)

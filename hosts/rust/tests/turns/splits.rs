@@ -251,8 +251,8 @@ fn a_second_light_at_the_fork_is_refused_with_advice() {
 
 /// Has forty riders queue, of whom every second turns. Returns how many stand in the bay at the end
 /// of the red, and how many get over the line in the green.
-fn fill_and_empty(bay_width: f64) -> (usize, usize) {
-    let mut network = Split { bay_width, mix: NOBODY, red: 900, ..SPLIT }.network();
+fn fill_and_empty(split: Split) -> (usize, usize) {
+    let mut network = Split { mix: NOBODY, red: 900, ..split }.network();
     network.paths[0].signals[0].cycle = 1800;
     let mut junction = network.build(1).unwrap();
     for id in 0..40 {
@@ -282,11 +282,21 @@ fn fill_and_empty(bay_width: f64) -> (usize, usize) {
 
 #[test]
 fn a_bay_with_a_branch_fills_up_at_red_and_empties_at_green() {
-    let (_, without) = fill_and_empty(2.0);
+    let (_, without) = fill_and_empty(SPLIT);
     assert!(without >= 16);
     for (width, least) in [(4.0, 11), (6.0, 16)] {
-        let (standing, over) = fill_and_empty(width);
+        let (standing, over) = fill_and_empty(Split { bay_width: width, ..SPLIT });
         assert!(standing >= least, "{standing} stand in a bay of {width} m");
         assert!(5 * over >= 4 * without, "{over} against {without}, in a bay of {width} m");
     }
+}
+
+/// The path only just fits two files, and all of the bay is on the far side from the turn.
+const FAR_SIDE: Split =
+    Split { path_width: 1.5, bay_width: 6.0, inward: 0.0, start: -30.0, ..SPLIT };
+
+#[test]
+fn those_who_wait_to_turn_do_not_keep_others_out_of_the_bay() {
+    let (standing, _) = fill_and_empty(FAR_SIDE);
+    assert!(standing >= 12, "{standing}");
 }
