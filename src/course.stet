@@ -219,6 +219,30 @@ fn shift_toward(way: Span, from: Station, to: Station) -> Millimeters {
   ((wanted - to.span.right) * min(lost, spare) / lost).clamp(-most, most)
 }
 
+// Has riders keep farther to the left, or if that's negative the right, for as long as a bay lasts
+// beyond some distance. Their lines then slant toward its way out, by no more than one in ten.
+pub fn Course.veered(take self, along: Millimeters, leftward: Millimeters) -> Course {
+  var stations = copy @stations, shift = 0
+  for index in 1..stations.size {
+    (from, to) = (@stations[index - 1], @stations[index])
+    if along <= from.along < along + longest_bay {
+      most = (from.span.width() - to.span.width()).clamp(0, (to.along - from.along) / 5) / 2
+      shift += (leftward - shift).clamp(-most, most)
+    }
+
+    stations[index].span = to.span.shifted(shift)
+  }
+
+  Course { stations, sections: @sections }.surveyed()
+}
+
+// Returns the way that a rider goes over the next 5 m, from the middle of the path at some
+// distance.
+pub fn Course.heading_after(self, along: Millimeters) -> Vector {
+  middle = @span_at(along).middle()
+  @locate(along + 5000, middle) - @locate(along, middle)
+}
+
 // Has riders leave room for those who turn onto another course, which is the same up to a fork.
 pub fn Course.add_fork(edit self, fork: Millimeters, other: Course) {
   @berths.add_fork(fork, other)

@@ -19,6 +19,11 @@ const endless = 1 << 60
 // little to its own side, so that there's room beside it for those who ride straight on.
 const two_ways = 2700
 
+// This much is enough for two ordinary bikes to part. A path that has less gets up to the second
+// amount from its bay, since more would put its way out too far out of line.
+const two_files = 1800
+const most_aside = 300
+
 // The paths, the links between them and the places where they overlap.
 pub type Layout {
   pub readonly courses: List<Course>,
@@ -27,10 +32,15 @@ pub type Layout {
 }
 
 pub fn Layout.new(drawn: [Course], take network: Network) -> Layout {
-  courses = List.filled_by(drawn.size, path => {
+  var courses = List.filled_by(drawn.size, path => {
     course = drawn[path]
     course.lined_up(network.leading_into(path).map(place => way_in(place, drawn, course)))
   })
+
+  for path, branch in drawn {
+    fork = network.leading_into(path) else continue
+    if network.is_branch(path) { make_way(edit courses[fork.path], fork.section, branch) }
+  }
 
   crossings = crossing.find_all(courses, network)
   Layout { courses, network, crossings }
@@ -43,6 +53,19 @@ fn way_in(place: Place, courses: [Course], next: Course) -> Span {
   way = course.way_in(along)
   way.widened(max(two_ways - way.width(), 0) / 2)
     .shifted(next.room(0, 0).middle() - course.room(along, along).middle())
+}
+
+// If a narrow path has no bay on the side where a branch leaves, the branch can't keep to its own
+// side. Those who ride on then do.
+fn make_way(edit course: Course, section: Size, branch: Course) {
+  along = course.distance_to(section) else panic("the section was checked")
+  (way, bay) = (course.way_in(along), course.room(along, along))
+  is_right = course.heading_after(along).cross(branch.heading_after(0)) < 0.0
+  spare = if is_right { way.right - bay.right } else { bay.left - way.left }
+  needed = min(two_files - way.width(), most_aside) - spare
+  if needed > 0 and course.has_bay_before(along) {
+    course = course.veered(along, if is_right { needed } else { -needed })
+  }
 }
 
 // Where a route goes over a crossing. The stretch names the path that the route is on there, but

@@ -296,6 +296,14 @@ const FAR_SIDE: Split =
     Split { path_width: 1.5, bay_width: 6.0, inward: 0.0, start: -30.0, ..SPLIT };
 
 #[test]
+fn a_bay_on_the_far_side_from_the_turn_costs_at_most_a_fifth_too() {
+    for is_mirrored in [false, true] {
+        let split = Split { is_mirrored, bay_end: 8.0, radius: 1.5, share: Some(0.3), ..FAR_SIDE };
+        split.check_cost(&[6.0]);
+    }
+}
+
+#[test]
 fn those_who_wait_to_turn_do_not_keep_others_out_of_the_bay() {
     let (standing, _) = fill_and_empty(FAR_SIDE);
     assert!(standing >= 12, "{standing}");
