@@ -1,7 +1,8 @@
 # Notes
 
 ## Open questions about the spec
-There are none.
+- **Should riders sort themselves by side at a fork with no bay too?** Today they only do in a bay, so that junctions without one keep their figures. That favors a bay: some of what it gains over a plain path comes from the sorting, and not from the room.
+- **Does rule 8 cover a straight bay whose way out is to one side of its way in?** Today it doesn't, since there's no such path without the bay to compare it with. Against a straight 2 m path, a 4 m bay that narrows to its right half cost about a third.
 
 ## Rules that must always hold
 1. A rider begins overtaking only when the gap fits the bike's width, and lasts long enough at current speeds.
@@ -11,7 +12,7 @@ There are none.
 5. Nobody rides through a red light.
 6. A crossing is reported as blocked when a queue stands on it, and not when riders only pass over it.
 7. Nobody vanishes, and riders never lock each other in for good while the lights keep turning green.
-8. A bay of up to 6 m never costs a path more than a fifth of the riders that it gets through from a long queue.
+8. A bay of up to 6 m never costs a path more than a fifth of the riders that it gets through from a long queue, also where they turn in it or after it.
 9. Every rider takes exactly the route that they were given, and from coming on until they finish is on exactly one path.
 
 ## Other rules that a user would notice
@@ -24,8 +25,12 @@ There are none.
 - A junction is refused if more than one path has a light on the same shared section, and the highest-numbered of them is named. A light for those who turn needs a section of its own.
 - Each rider's whole route is drawn as they arrive, and companions share one. Routes depend on the seed and the shares, and not on widths, lights or priorities. The viewer may name a rider's branches instead, in any order, and whatever their shares.
 - A branch takes its share of all who reach its section, including those who have just joined there. The rest ride on, go along the path that theirs joins, or finish.
-- Up to a branch everyone is one crowd, and nobody gives up their turn because it's jammed. Where the two ways still overlap, nobody has priority, and riders who are going different ways follow one another. At a join, the usual priorities apply, and two standing queues take turns.
-- Near a fork, a rider keeps their line and begins no pass while someone close by is going another way. One who stands where the ways still overlap holds up those who are going the other way.
+- Up to a branch everyone is one crowd, and nobody gives up their turn because it's jammed. Where the two ways still overlap, nobody has priority, and riders who are going different ways follow one another, unless they're leaving a bay on their own sides. At a join, the usual priorities apply, and two standing queues take turns.
+- Near a fork, a rider keeps their line and begins no pass while someone close by is going another way. One who stands where the ways still overlap holds up those who would have to follow them.
+- Where a fork is in a bay, or within 15 m after one, riders wait on the side that their way leaves from. They cross over as they come up to the queue, and give up a row or more for it, but take the other side if their own is much fuller. A way that leaves between two others has no side. A bay is anywhere 25 cm wider than the narrowest place in the 30 m before the fork.
+- Two riders who are each on their own side of such a fork go through it side by side, or past one another. While both ways are in use, nobody in the fork moves sideways more than their way needs. If the ways cross back over each other, everyone follows one another.
+- Where a bay narrows round a bend, riders cut across the bend from its way in to its way out, by up to some 30 degrees. On a path narrower than 2.7 m, those who take a branch keep a little to its side. If the path is narrower than 1.8 m and has no bay on that side, those who ride on keep up to 30 cm to the other, and so ride slightly aslant as the bay narrows.
+- In a bay with a bend or a fork ahead, riders stand as far apart as the turn needs, often 15 to 25 cm, so it holds a few less. They give up a row rather than stand astride two files, and each row stands a few centimeters back toward its sides. At green nobody there waits for a gap: the rows go in turn, each from the inside out.
 - A rider changes path as their front wheel passes the shared section, and only finishes where their route ends.
 - Links are refused if they could bring a rider back to a section that they've passed, even by a share of 0. A mix or a rider is refused if the bike could be sent along a route that's too narrow for it. Nobody can start on a branch.
 - Riders who are boxed in don't drop back to get out. Companions and a stranger can stay apart or slow until the path or the traffic changes.
@@ -35,7 +40,7 @@ There are none.
 - Riders keep right, and pull out to the left to overtake, with 20 cm to spare. A pass covers the rider it's for, and anyone no farther ahead. Filtering past those who are below walking pace isn't overtaking. If they set off, the rider brakes, but may be too near to stay behind.
 - Companions come in twos, at the slower one's speed. They ride abreast where the path is 40 cm wider than both bikes, but may queue side by side in less, and then one stays below walking pace until the other is clear. One who gets through a light doesn't stop for the other. While both are riding, the one ahead eases off by up to 30%, but stays faster than any slower stranger between them.
 - Stopping riders fill an area from the front and the sides, 5 cm apart. They keep a bike's length of paving ahead to ride out on, so the last 2 m of a bay that ends abruptly stay empty. They'd rather stand in line with a file of the narrowing ahead than astride two.
-- When a bay empties, those in line with the way out ride on, and its first row joins them from the inside out. Those behind that row wait for a gap of 6 m, for 30 s, or until they've moved up at the next red. The crowd follows at 0.3 s instead of 0.7 s, and steps sideways at 1.2 m/s instead of 0.7. Nobody in it begins to overtake, and companions don't seek each other's side, until it has merged or they're through.
+- When a bay with no turn ahead empties, those in line with the way out ride on, and its first row joins them from the inside out. Those behind that row wait for a gap of 6 m, for 30 s, or until they've moved up at the next red. The crowd follows at 0.3 s instead of 0.7 s, and steps sideways at 1.2 m/s instead of 0.7. Nobody in it begins to overtake, and companions don't seek each other's side, until it has merged or they're through.
 - Later riders may get out ahead of those in a bay, which shifts missed greens onto those at the sides. Under an endless queue, a bay 25 m long can keep someone for ten greens.
 - There's no amber, so give its usable part as green. Riders stop for a green that they can't make, and one who misjudges it, or is cut off, stops dead.
 - Between equals, who comes from the right is judged where they enter the crossing. If neither does, as when two paths begin together, the one that's listed first goes first.
@@ -44,7 +49,7 @@ There are none.
 - A queue that blocks a crossing gives up its priority until those it held up are moving, including the first five who were kept outside. A stream that keeps rolling doesn't, however long the others wait.
 - Any rider holds back from a crossing if taking it could lock queues in a ring, or if a queue that runs round a loop could come back to it.
 - A path takes in the ground that a bike covers as it comes on and rides off. That's 2.6 m beyond each end, or 1.9 m if no cargo bike fits the path, and nothing at an end that's linked. On a path with links, it's the width of that end that counts. A rider who would come on in a crossing waits outside until it's theirs, and keeps any priority meanwhile.
-- Every overlap of two paths is a level crossing, even if they only lie end to end, though up to 4 cm is ignored. On each path it takes in the full width, even if it's slanted. A path isn't checked against itself.
+- Every overlap of two paths is a level crossing, even if they only lie end to end, though up to 4 cm is ignored, except where a cargo bike sticks out (see below). On each path it takes in the full width, even if it's slanted. A path isn't checked against itself.
 - A path's width is measured square to the riders, so sections should be square to it, or mitered at a corner. A corner that isn't mitered is as narrow as the narrower of its two pieces, and pinches the other for up to 3 m. Riders go straight through a sideways step in the edges if that costs them less width than turning would. They also go straight through a bay whose sections are slanted. Distances and speeds are those along its middle.
 - On a bend or near a slanted section, riders leave as much more room behind and beside each other as any line there needs, so fewer may fit abreast. The one behind gives way, and may have to stop dead. A bike is drawn wide of its line where it would cut the inside edge.
 - On a tight bend of a narrow path, a cargo bike sticks out, first on the outside and then on both sides. If the path is at least 1.2 m wide, and that could put it 10 cm into a bike of another path, the place is a crossing. So there even 2 cm of overlap may be one, though two bends that run edge to edge have none.

@@ -25,10 +25,10 @@ Put `turn` first, as in `-- turn` or `-- turn 2 284`, for a junction with a turn
 
     width  riders  missed greens  track blocked
     2.0 m     889           2691         2213 s
-    3.0 m     889            364          934 s
+    3.0 m     889            365          934 s
     4.0 m     889            131          316 s
-    5.0 m     889             71          112 s
-    6.0 m     889             68           34 s
+    5.0 m     889             71          111 s
+    6.0 m     889             67           34 s
 
 ## Call it
 Add `stet_junction = { path = "dist/rust" }` to your dependencies. Places are in meters, with x to the east and y to the north. Times are in tenths of a second.
@@ -80,9 +80,11 @@ let mut junction = Junction::with_links(&paths, &[branch], &[join], 1)?;
 junction.add_rider_via(1, &[2], Bike::Ordinary, 5.0)?;
 ```
 
+A stop line on a shared section holds everyone who rides over it, and only one path may have a light there. For a light that holds just those who turn, use a later section of the branch.
+
 A refusal is a `Problem` that names the path at fault. A position's `path` is the one that the rider's front wheel is on.
 
-**A branch costs flow,** since riders who are going different ways follow one another where the ways still overlap, and nobody picks their side beforehand. These many get through ten greens of 15 s from an endless queue, with a quarter turn to the right 2 m after the stop line:
+**A branch with no bay costs flow,** since riders who are going different ways follow one another where the ways still overlap, and nobody picks their side beforehand. These many get through ten greens of 15 s from an endless queue, with a quarter turn to the right 2 m after the stop line:
 
 | Width | Nobody turns | A tenth turn | Half turn |
 |-|-|-|-|
@@ -91,10 +93,20 @@ A refusal is a `Problem` that names the path at fault. A position's `path` is th
 
 So an even split costs a 2 m path about an eighth, and a 4 m path three fifths, which leaves it hardly better than the narrow one. Where exactly every second rider turns off a 2 m path, 20 get through a green instead of 24. Real riders sort themselves by side, so this overstates the cost on a wide path.
 
+**In a bay, riders do sort themselves by side,** and the two ways leave it side by side. These many get through ten such greens on a 2 m path, with a bay 6.5 m long and a quarter turn to the right from the stop line. The turn has an inside edge of 3 m radius, and narrows to 2 m as it goes:
+
+| Who turns | No bay | 3 m | 4 m | 6 m |
+|-|-|-|-|-|
+| A fifth | 194 | 210 | 210 | 206 |
+| Half | 169 | 199 | 204 | 189 |
+| Everyone, on one path with no links | 169 | 197 | 205 | 192 |
+
+So here a bay gains a little. Some of that is because only its riders sort themselves and follow closely as they merge, so don't quote it as a measurement. A bay on a narrower path, or far before the turn, can still cost up to a fifth.
+
 Each different route that riders have taken adds work to every step, so a chain of many forks runs slowly.
 
 ## Bays, ends and bends
-- **A bay that ends abruptly** costs a path some of the riders that it gets through from a long queue, since they have to merge. A 6 m bay that's back to 2 m half a meter after the line costs about 2%. Other layouts cost up to a fifth, most of all where the path only just fits its files of riders. This is an assumption, and not a measurement of real riders: they were made to merge briskly enough to stay within that fifth.
+- **A bay that ends abruptly** costs a path some of the riders that it gets through from a long queue, since they have to merge. A 6 m bay that's back to 2 m half a meter after the line costs about 2%. Other layouts cost up to a fifth, most of all where the path only just fits its files of riders. This is an assumption, and not a measurement of real riders: they were made to merge briskly enough to stay within that fifth. A straight bay whose way out is to one side of its way in can cost more (see NOTES.md).
 - **A path reaches 2.6 m beyond each end of its outline,** since bikes cover that ground as they come on and ride off. So a side path that ends at or near another has a crossing with it. An end that's linked to another path reaches no farther than its section.
 - **Bikes overlap by no more than 10 cm** where a path is straight, or bends with an inside edge of 1.5 m radius or more, drawn in pieces of at most 15 degrees. That includes where paths part or join. Sharper corners, and a path or a route that crosses itself, are accepted with no such promise. Nor does it cover a cargo bike that sticks out of a tight bend, on a path narrower than 1.2 m, into a path alongside (see NOTES.md).
 
@@ -109,8 +121,8 @@ These are about routes that have been straightened. Without links, a route is on
 - A refused call to add a rider or companions changes nothing. Which calls are refused is only tested.
 
 ## What's only tested
-Packing, priorities and arrivals have examples. What a bay costs is compared with the plain path on drawn layouts, over ten greens each. Crowds are also sent from Rust through 570 random junctions, whose paths are straight, wind, turn corners and cross at any angle, begin or end at each other, or bend down to the limit. On all of them, everyone has to get through, bikes of different paths mustn't overlap by 4 cm where both are over their outlines, and anyone who stands on another path has to show up in the blockages and their totals. On the last two kinds, whole bikes are compared in every frame, on their outlines or off them. On the straight ones, red lights, missed greens, single file, overtaking and the cause of each blockage are judged too, from the frames alone.
+Packing, priorities and arrivals have examples. What a bay costs is compared with the plain path on drawn layouts, over ten greens each, both straight and with a branch or a bend. Where riders wait, and which of them may leave a fork side by side, are only tested too. Crowds are also sent from Rust through 650 random junctions, whose paths are straight, wind, turn corners and cross at any angle, begin or end at each other, bend down to the limit, or touch a bend that cargo bikes stick out of. On all of them, everyone has to get through, bikes of different paths mustn't overlap by 4 cm where both are over their outlines, and anyone who stands on another path has to show up in the blockages and their totals. On the last three kinds, whole bikes are compared in every frame, on their outlines or off them. On the straight ones, red lights, missed greens, single file, overtaking and the cause of each blockage are judged too, from the frames alone.
 
-Other crowds go through some 55 drawn networks of branches and joins, with lights anywhere. Judged from the frames alone, everyone has to ride exactly their own route to its end without a jump, keep within the limits on overlaps, and show up in the blockages and totals. Nobody may miss a green twice, or at a line that's off their route. Mixes are run through a fork and a join, to check the shares and that neither side of a join is starved. slow/hosts.sh tries more bays, bends and networks, and measures the table of what a branch costs.
+Other crowds go through some 55 drawn networks of branches and joins, with lights anywhere, and 20 drawn bays that they turn out of. Judged from the frames alone, everyone has to ride exactly their own route to its end without a jump, keep within the limits on overlaps, and show up in the blockages and totals. Nobody may miss a green twice, or at a line that's off their route. Mixes are run through a fork and a join, to check the shares and that neither side of a join is starved. slow/hosts.sh tries more bays, bends and networks, and measures the tables of what a branch costs.
 
 Arithmetic and indexes are checked at run time, and so are the ranges of the numbers that you pass in. The proofs are about the calls that pass those checks.

@@ -25,6 +25,10 @@ fn a_wider_waiting_area_serves_the_same_riders_better() {
     assert_eq!(narrow[1], wide[1], "riders");
     assert!(narrow[2] > 10.0 * wide[2], "missed greens: {rows:?}");
     assert!(narrow[3] > 10.0 * wide[3], "time blocked: {rows:?}");
+
+    // README.md quotes these.
+    let results: Vec<_> = rows.iter().map(|row| (row[2] as u32, row[3] as u32)).collect();
+    assert_eq!(results, [(3252, 2176), (188, 689), (123, 284), (38, 59), (40, 59)]);
 }
 
 #[test]

@@ -187,8 +187,19 @@ fn so_does_the_branch_for_other_seeds_shares_sides_and_places() {
     }
 }
 
+/// README.md quotes these.
 #[test]
-fn so_does_a_bay_on_a_path_that_is_too_narrow_for_two_ways() {
+#[ignore = "slow/hosts.sh runs this"]
+fn on_a_two_meter_path_such_a_bay_gains_a_little() {
+    let counts = [Some(0.2), Some(0.5), None].map(|share| {
+        [2.0, 3.0, 4.0, 6.0]
+            .map(|bay_width| Split { share, bay_width, ..SPLIT }.finished_after_ten_greens())
+    });
+    assert_eq!(counts, [[194, 210, 210, 206], [169, 199, 204, 189], [169, 197, 205, 192]]);
+}
+
+#[test]
+fn a_bay_on_a_path_that_is_too_narrow_for_two_ways_costs_at_most_a_fifth() {
     let narrow = Split { path_width: 1.5, start: -35.0, bay_end: 8.0, radius: 1.5, ..SPLIT };
     Split { share: Some(0.3), seed: 647, ..narrow }.check_cost(&[6.0]);
 }
