@@ -29,7 +29,7 @@
 - Near a fork, a rider keeps their line and begins no pass while someone close by is going another way. One who stands where the ways still overlap holds up those who would have to follow them.
 - Where a fork is in a bay, or within 15 m after one, riders wait on the side that their way leaves from. They cross over as they come up to the queue, and give up a row or more for it, but take the other side if their own is much fuller. A way that leaves between two others has no side. A bay is anywhere 25 cm wider than the narrowest place in the 30 m before the fork.
 - Two riders who are each on their own side of such a fork go through it side by side, or past one another. While both ways are in use, nobody in the fork moves sideways more than their way needs. If the ways cross back over each other, everyone follows one another.
-- Where a bay narrows round a bend, riders cut across the bend from its way in to its way out, by up to some 30 degrees. On a path narrower than 2.7 m, those who take a branch keep a little to its side. If the path is narrower than 1.8 m and has no bay on that side, those who ride on keep up to 30 cm to the other, and so ride slightly aslant as the bay narrows.
+- Where a bay narrows round a bend, riders cut across the bend from its way in to its way out, by up to some 30 degrees. On a path narrower than 2.7 m, those who take a branch keep a little to its side. If the path is narrower than 1.8 m and has no bay on that side, those who ride on keep up to 30 cm to the other, or less if under a fifth turn, and so ride slightly aslant as the bay narrows.
 - In a bay with a bend or a fork ahead, riders stand as far apart as the turn needs, often 15 to 25 cm, so it holds a few less. They give up a row rather than stand astride two files, and each row stands a few centimeters back toward its sides. At green nobody there waits for a gap: the rows go in turn, each from the inside out.
 - A rider changes path as their front wheel passes the shared section, and only finishes where their route ends.
 - Links are refused if they could bring a rider back to a section that they've passed, even by a share of 0. A mix or a rider is refused if the bike could be sent along a route that's too narrow for it. Nobody can start on a branch.

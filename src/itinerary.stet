@@ -9,7 +9,7 @@ import ./rider { Bike }
 import ./signal { Light, Signal, line_before }
 import ./span { Span }
 import ./steering
-import ./units { Millimeters }
+import ./units { Millimeters, to_meters, to_millimeters }
 
 // The first leg of a route is taken to begin this far back, and the last to end this far on, since
 // bikes cover the ground beyond its ends.
@@ -23,6 +23,9 @@ const two_ways = 2700
 // amount from its bay, since more would put its way out too far out of line.
 const two_files = 1800
 const most_aside = 300
+
+// A branch with at least this share is worth all of that.
+const many = 0.2
 
 // The paths, the links between them and the places where they overlap.
 pub type Layout {
@@ -39,7 +42,8 @@ pub fn Layout.new(drawn: [Course], take network: Network) -> Layout {
 
   for path, branch in drawn {
     fork = network.leading_into(path) else continue
-    if network.is_branch(path) { make_way(edit courses[fork.path], fork.section, branch) }
+    share = network.share_of(path) else continue
+    make_way(edit courses[fork.path], fork.section, branch, share)
   }
 
   crossings = crossing.find_all(courses, network)
@@ -56,13 +60,14 @@ fn way_in(place: Place, courses: [Course], next: Course) -> Span {
 }
 
 // If a narrow path has no bay on the side where a branch leaves, the branch can't keep to its own
-// side. Those who ride on then do.
-fn make_way(edit course: Course, section: Size, branch: Course) {
+// side. Those who ride on then do, though less so if few turn, since it slows their own merging.
+fn make_way(edit course: Course, section: Size, branch: Course, share: F64) {
   along = course.distance_to(section) else panic("the section was checked")
   (way, bay) = (course.way_in(along), course.room(along, along))
   is_right = course.heading_after(along).cross(branch.heading_after(0)) < 0.0
   spare = if is_right { way.right - bay.right } else { bay.left - way.left }
-  needed = min(two_files - way.width(), most_aside) - spare
+  worthwhile = to_millimeters(to_meters(most_aside) * min(share / many, 1.0))
+  needed = min(two_files - way.width(), worthwhile) - spare
   if needed > 0 and course.has_bay_before(along) {
     course = course.veered(along, if is_right { needed } else { -needed })
   }

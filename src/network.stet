@@ -82,8 +82,11 @@ pub fn Network.ends(self, path: Size) -> Ends {
   Ends { branches_off: @is_branch(path), joins: @joined_by(path) is not none }
 }
 
-pub fn Network.is_branch(self, path: Size) -> Bool {
-  @links.any(link => link.owner == path and link.share is not none)
+pub fn Network.is_branch(self, path: Size) -> Bool { @share_of(path) is not none }
+
+// Returns the share of a path, if it's a branch.
+pub fn Network.share_of(self, path: Size) -> Share? {
+  @links.first_where(link => link.owner == path and link.share is not none)?.share
 }
 
 // Returns where a path joins another, if it does.

@@ -315,6 +315,15 @@ fn a_bay_on_the_far_side_from_the_turn_costs_at_most_a_fifth_too() {
 }
 
 #[test]
+fn so_does_one_that_few_or_none_turn_out_of() {
+    let mix = Mix { ordinary: 3000.0, ..NOBODY };
+    let long = Split { bay_start: -12.0, bay_end: 3.0, radius: 6.0, green: 100, mix, ..FAR_SIDE };
+    for share in [0.0, 0.1] {
+        Split { share: Some(share), seed: 341, ..long }.check_cost(&[6.0]);
+    }
+}
+
+#[test]
 fn those_who_wait_to_turn_do_not_keep_others_out_of_the_bay() {
     let (standing, _) = fill_and_empty(FAR_SIDE);
     assert!(standing >= 12, "{standing}");
