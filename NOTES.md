@@ -2,6 +2,7 @@
 
 ## Open questions about the spec
 - **Should riders sort themselves by side at a fork with no bay too?** Today they only do in a bay, so that junctions without one keep their figures. That favors a bay: some of what it gains over a plain path comes from the sorting, and not from the room.
+- **Must rule 8 hold where a bay narrows almost at once in a tight bend?** Today it doesn't. On a path with no links, a bay that's gone within an eighth of a turn, with an inside edge of up to 3 m radius, can cost up to two fifths. That takes a 6 m bay, or a 4 m one that's all on the inside. Having riders cut across more steeply put bikes 16 cm into each other, so rule 4 comes first there.
 - **Does rule 8 cover a straight bay whose way out is to one side of its way in?** Today it doesn't, since there's no such path without the bay to compare it with. Against a straight 2 m path, a 4 m bay that narrows to its right half cost about a third.
 
 ## Rules that must always hold
