@@ -1,9 +1,7 @@
 # Notes
 
 ## Open questions about the spec
-- **Should riders sort themselves by side at a fork with no bay too?** Today they only do in a bay, so that junctions without one keep their figures. That favors a bay: some of what it gains over a plain path comes from the sorting, and not from the room.
-- **Must rule 8 hold where a bay narrows almost at once in a tight bend?** Today it doesn't. On a path with no links, a bay that's gone within an eighth of a turn, with an inside edge of up to 3 m radius, can cost up to two fifths. That takes a 6 m bay, or a 4 m one that's all on the inside. Having riders cut across more steeply put bikes 16 cm into each other, so rule 4 comes first there.
-- **Does rule 8 cover a straight bay whose way out is to one side of its way in?** Today it doesn't, since there's no such path without the bay to compare it with. Against a straight 2 m path, a 4 m bay that narrows to its right half cost about a third.
+- **If new times carry a green on from the very moment that it ended, have those who were waiting missed it?** Today they have, even if they then get through, since a frame has already reported them. It's still one green, so they aren't counted again when it does end. Giving the times a tenth of a second sooner avoids this.
 
 ## Rules that must always hold
 1. A rider begins overtaking only when the gap fits the bike's width, and lasts long enough at current speeds.
@@ -13,12 +11,18 @@
 5. Nobody rides through a red light.
 6. A crossing is reported as blocked when a queue stands on it, and not when riders only pass over it.
 7. Nobody vanishes, and riders never lock each other in for good while the lights keep turning green.
-8. A bay of up to 6 m never costs a path more than a fifth of the riders that it gets through from a long queue, also where they turn in it or after it.
+8. A bay of up to 6 m never costs a path more than a fifth of the riders that it gets through from a long queue, also where they turn in it or after it. It's compared with a path of the plain width, from the same way in to the same way out. A bay that's gone within an eighth of a turn, with an inside radius of up to 3 m, may cost more.
+   - **Known fault:** a straight bay whose way out is to one side of its way in breaks this rule. With a 2 m way out along one edge, a 4 m bay costs up to a third, and a 6 m one nearly half.
 9. Every rider takes exactly the route that they were given, and from coming on until they finish is on exactly one path.
+10. A light shows its latest times, and they apply to every rider who comes to it, whatever their route.
+11. Being able to give a light new times changes nothing in a run where none is given any.
 
 ## Other rules that a user would notice
 - A rider is waiting once they've dropped below walking pace (1.2 m/s) within 15 m of their next stop line, or within 5 m behind someone who is waiting for it. They wait until their front wheel is over the line. That includes someone who joined the queue during the green, someone whom cross traffic holds up within those distances, and a queue that runs off the start of the outline. The first rider outside is taken to stand at the start, and once they're waiting, so is everyone behind them.
 - The next stop line is the next on the rider's own route, and distances are measured along that route. A missed green counts for the path that has the light. Someone who's stuck in the queue and bound elsewhere, on a path or outside, misses nothing there and doesn't break it. They stay part of it as it moves off.
+- A green that new times cut short is missed by those who are waiting for it, at the time of the change. They're counted as time next advances, so they aren't in a frame or in totals that are taken before that. If the new times are green at that moment too, it carries on as one green.
+- If a light is given times more than once at one moment, only the last count. A green that's replaced at the moment it begins is missed by nobody.
+- Riders have no warning of new times, so one who's too near a light that turns red at once stops dead at its line.
 - The "current speeds" of a pass are everyone else's. The overtaker may speed up to their cruising speed, and the gap has to stay free both at their current speed and at any higher one.
 - One wheel across a path blocks all of it, since riders don't thread through a queue. Real ones do, so this overstates the delay to cross traffic.
 - A branch begins at a section of another path, and a joining path ends at one. The two sections have to match within 4 cm at both edges. A path has at most one link of each kind.
@@ -28,7 +32,7 @@
 - A branch takes its share of all who reach its section, including those who have just joined there. The rest ride on, go along the path that theirs joins, or finish.
 - Up to a branch everyone is one crowd, and nobody gives up their turn because it's jammed. Where the two ways still overlap, nobody has priority, and riders who are going different ways follow one another, unless they're leaving a bay on their own sides. At a join, the usual priorities apply, and two standing queues take turns.
 - Near a fork, a rider keeps their line and begins no pass while someone close by is going another way. One who stands where the ways still overlap holds up those who would have to follow them.
-- Where a fork is in a bay, or within 15 m after one, riders wait on the side that their way leaves from. They cross over as they come up to the queue, and give up a row or more for it, but take the other side if their own is much fuller. A way that leaves between two others has no side. A bay is anywhere 25 cm wider than the narrowest place in the 30 m before the fork.
+- Where a fork is in a bay, or within 15 m after one, riders wait on the side that their way leaves from. At a fork with no bay, nobody does. In a bay they cross over as they come up to the queue, and give up a row or more for it, but take the other side if their own is much fuller. A way that leaves between two others has no side. A bay is anywhere 25 cm wider than the narrowest place in the 30 m before the fork.
 - Two riders who are each on their own side of such a fork go through it side by side, or past one another. While both ways are in use, nobody in the fork moves sideways more than their way needs. If the ways cross back over each other, everyone follows one another.
 - Where a bay narrows round a bend, riders cut across the bend from its way in to its way out, by up to some 30 degrees. On a path narrower than 2.7 m, those who take a branch keep a little to its side. If the path is narrower than 1.8 m and has no bay on that side, those who ride on keep up to 30 cm to the other, or less if under a fifth turn, and so ride slightly aslant as the bay narrows.
 - In a bay with a bend or a fork ahead, riders stand as far apart as the turn needs, often 15 to 25 cm, so it holds a few less. They give up a row rather than stand astride two files, and each row stands a few centimeters back toward its sides. At green nobody there waits for a gap: the rows go in turn, each from the inside out.

@@ -106,7 +106,8 @@ So here a bay gains a little. Some of that is because only its riders sort thems
 Each different route that riders have taken adds work to every step, so a chain of many forks runs slowly.
 
 ## Bays, ends and bends
-- **A bay that ends abruptly** costs a path some of the riders that it gets through from a long queue, since they have to merge. A 6 m bay that's back to 2 m half a meter after the line costs about 2%. Other layouts cost up to a fifth, most of all where the path only just fits its files of riders. This is an assumption, and not a measurement of real riders: they were made to merge briskly enough to stay within that fifth. Two kinds of bay can cost more: one that narrows almost at once in a tight bend, and a straight one whose way out is to one side of its way in (see NOTES.md).
+- **A bay that ends abruptly** costs a path some of the riders that it gets through from a long queue, since they have to merge. A 6 m bay that's back to 2 m half a meter after the line costs about 2%. Other layouts cost up to a fifth, most of all where the path only just fits its files of riders. This is an assumption, and not a measurement of real riders: they were made to merge briskly enough to stay within that fifth. A bay that's gone within an eighth of a turn, with an inside radius of up to 3 m, may cost more, and up to two fifths has been seen.
+- **Known fault: a straight bay whose way out is to one side of its way in** should stay within that fifth too, and doesn't. With a 2 m way out along one edge, a 4 m bay costs up to a third, and a 6 m one nearly half. That's against a 2 m path from the same way in to the same way out.
 - **A path reaches 2.6 m beyond each end of its outline,** since bikes cover that ground as they come on and ride off. So a side path that ends at or near another has a crossing with it. An end that's linked to another path reaches no farther than its section.
 - **Bikes overlap by no more than 10 cm** where a path is straight, or bends with an inside edge of 1.5 m radius or more, drawn in pieces of at most 15 degrees. That includes where paths part or join. Sharper corners, and a path or a route that crosses itself, are accepted with no such promise. Nor does it cover a cargo bike that sticks out of a tight bend, on a path narrower than 1.2 m, into a path alongside (see NOTES.md).
 
