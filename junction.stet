@@ -13,7 +13,7 @@ import ./src/rider { Bike, Rider, RiderId }
 import ./src/right_of_way { RightOfWay, Side, is_shared }
 import ./src/route { MissedGreen, Route }
 import ./src/sharing
-import ./src/signal { Signal }
+import ./src/signal { Cycle, Green, Signal }
 import ./src/steering
 import ./src/tailback { Tailbacks }
 import ./src/units { Tenths }
@@ -45,6 +45,7 @@ pub type Problem =
   | starts_on_branch(Size)
   | off_route(Size)
   | lights_on_shared_section(Size)
+  | no_such_signal(path: Size, signal: Size)
 
 Problem is Shown {
   fn text(self) -> Text {
@@ -66,6 +67,7 @@ Problem is Shown {
       :lights_on_shared_section(path) =>
         "path {path} has a light on the same section as another path, "
           + "but a light for those who turn needs a section of its own"
+      :no_such_signal(path, index) => "light {index} of path {path} doesn't exist"
     }
   }
 }
@@ -414,6 +416,23 @@ fn Junction.receive(
   @routes[route].add(Rider { id, bike: arrival.bike, cruising: arrival.cruising, companion })
   @next_rider += 1
   id
+}
+
+// Gives one of a path's lights a new cycle and new greens, from now until it's given others. Their
+// cycles count from time 0. With no greens, the light stays red.
+export fn Junction.set_signal_times(
+  edit self,
+  path: Size,
+  signal: Size,
+  cycle: Cycle,
+  greens: [Green],
+) fails Problem {
+  if path >= @signals.size { fail :no_such_path(path) }
+  if signal >= @signals[path].size { fail :no_such_signal(path, signal) }
+
+  retimed = Signal { ..@signals[path][signal], cycle, greens }
+  @signals[path][signal] = retimed
+  for edit route in @routes { route.set_signal(path, signal, retimed) }
 }
 
 // Simulates some tenths of a second. One long call does just the same as many short ones.

@@ -2,7 +2,6 @@ import math { pi }
 import ./src/samples {
   along_axis, between, eastward, narrowing_turn, right_turn, section, straight, with_bay,
 }
-import ./src/signal { Green }
 
 fn is_near(a: F64, b: F64) -> Bool { (a - b).abs() < 0.002 }
 
@@ -1080,4 +1079,149 @@ test "a queue in a loop doesn't come round and stand in its own way" {
   while junction.path_totals().sum(totals => totals.finished) < 60 {
     expect checked_step(edit junction).time < 6000
   }
+}
+
+// The times are in tenths of a second, from the start of the cycle.
+fn green_between(start: Tenths, end: Tenths) -> List<Green> {
+  [Green { start, duration: end - start }]
+}
+
+// A path that runs east, with a light at x = 0.
+fn road(cycle: Cycle = 600, greens: List<Green> = green_between(450, 600)) -> CyclePath {
+  signals: List<Signal> = [Signal { stop_line: 1, cycle, greens }]
+  CyclePath { outline: along_axis([-60.0, 0.0, 30.0]), signals }
+}
+
+fn with_riders(path: CyclePath, riders: Size) -> Junction {
+  var junction = Junction.new([path])
+  for _ in 0..riders { _ = junction.add_rider(0, :ordinary, 5.0) }
+  junction
+}
+
+fn with_rush_hour(path: CyclePath) -> Junction {
+  mix = Mix { ordinary: 800.0, electric: 350.0, cargo: 50.0, in_pairs: 0.2 }
+  Junction.new([CyclePath { ..path, mix }], 1)
+}
+
+fn Junction.advance_to(edit self, time: Tenths) -> Frame { @advance(time - @now) }
+
+fn stands_at_line(seen: Position) -> Bool { seen.speed == 0.0 and is_near(seen.x, -0.95) }
+
+fn expect_same_frames(edit a: Junction, edit b: Junction, until: Tenths) {
+  expect a.advance(0) == b.advance(0)
+  while a.now < until { expect a.advance(1) == b.advance(1) }
+  expect a.path_totals() == b.path_totals()
+}
+
+test "the cycles of a light's new times count from time 0" {
+  var junction = Junction.new([road()])
+  _ = junction.advance_to(100)
+  junction.set_signal_times(0, 0, 400, green_between(200, 300))
+  for (time, is_green) in [
+    (199, false),
+    (200, true),
+    (299, true),
+    (300, false),
+    (450, false),
+    (600, true),
+  ] {
+    expect junction.advance_to(time).is_green == [[is_green]]
+  }
+}
+
+test "new times apply at once, to a rider who's waiting at the line" {
+  var junction = with_riders(road(), 1)
+  expect stands_at_line(junction.advance_to(300).positions[0])
+  junction.set_signal_times(0, 0, 600, green_between(250, 400))
+  expect junction.advance(0).is_green == [[true]]
+  expect junction.advance_to(350).positions[0].x - 0.95 > 0.0
+  _ = junction.advance_to(450)
+  expect junction.path_totals()[0] is PathTotals { finished: 1, missed_greens: 0, .. }
+}
+
+test "times that are given at the start are as good as built in" {
+  set_time_limit(120s)
+  var junction = with_rush_hour(road()), built = with_rush_hour(road(900, green_between(600, 800)))
+  junction.set_signal_times(0, 0, 900, green_between(600, 800))
+  expect_same_frames(edit junction, edit built, 6000)
+}
+
+test "so are those that are given while a queue waits, and it misses the new green" {
+  set_time_limit(120s)
+  var junction = with_riders(road(), 40)
+  var built = with_riders(road(600, green_between(450, 480)), 40)
+  expect_same_frames(edit junction, edit built, 300)
+  junction.set_signal_times(0, 0, 600, green_between(450, 480))
+  expect_same_frames(edit junction, edit built, 480)
+  expect junction.path_totals()[0].missed_greens == 36
+  expect_same_frames(edit junction, edit built, 6000)
+}
+
+test "a light with no greens stays red until it's given some, and nobody misses any" {
+  var junction = with_riders(road(), 1)
+  _ = junction.advance_to(100)
+  junction.set_signal_times(0, 0, 600, [])
+  held = junction.advance_to(3000)
+  expect stands_at_line(held.positions[0]) and held.missed_greens == []
+
+  junction.set_signal_times(0, 0, 600, green_between(450, 600))
+  expect stands_at_line(junction.advance_to(3449).positions[0])
+  _ = junction.advance_to(3600)
+  expect junction.path_totals()[0] is PathTotals { finished: 1, missed_greens: 0, .. }
+}
+
+// Path 1 turns right off the road at its stop line, and either of them has the light.
+fn road_with_turn(owner: Size) -> Junction {
+  paths: List<CyclePath> = [
+    CyclePath { outline: road().outline },
+    CyclePath { outline: narrowing_turn(-1.0, 1.0) },
+  ]
+  branch = Branch { path: 1, off: 0, section: 1, share: 0.5 }
+  Junction.with_links(with_light(paths, owner, 1 - owner, 450, 600, 600), [branch], [])
+}
+
+test "new times hold the riders of every route, whether or not anyone had taken it before" {
+  (owner, is_turn_in_use) = (each(0, 1), each(true, false))
+  var junction = road_with_turn(owner)
+  if is_turn_in_use { _ = junction.add_rider_via(0, [1], :ordinary, 5.0) }
+  _ = junction.advance_to(100)
+  junction.set_signal_times(owner, 0, 1200, green_between(900, 1050))
+  if not is_turn_in_use { _ = junction.add_rider_via(0, [1], :ordinary, 5.0) }
+  _ = junction.add_rider_via(0, [], :ordinary, 5.0)
+  _ = junction.add_rider_via(0, [1], :ordinary, 5.0)
+
+  red = junction.advance_to(899).positions
+  expect red.size == 3 and red.all(seen => seen.speed == 0.0 and seen.x + 0.95 < 0.0005)
+  _ = junction.advance_to(1200)
+  expect junction.path_totals().map(totals => (totals.finished, totals.missed_greens))
+    == [(1, 0), (2, 0)]
+}
+
+// Two paths side by side with two lights each, and a queue on both.
+fn four_lights(retimed: Signal) -> Junction {
+  outline = along_axis([-30.0, 0.0, 20.0, 30.0])
+  beside = eastward([-30.0, 0.0, 20.0, 30.0].map(x => (x, 5.0, 7.0)))
+  var junction = Junction.new([
+    CyclePath { outline: beside, signals: [signal_at(1, 100, 30), signal_at(2, 200, 20)] },
+    CyclePath { outline, signals: [signal_at(1, 150, 30), retimed] },
+  ])
+  for index in 0..12 { _ = junction.add_rider(index % 2, :ordinary, 5.0) }
+  junction
+}
+
+test "new times leave the stop line where it is, and the other lights as they were" {
+  var junction = four_lights(signal_at(2, 300, 100))
+  var built = four_lights(Signal { stop_line: 2, cycle: 450, greens: green_between(400, 420) })
+  expect_same_frames(edit junction, edit built, 120)
+  junction.set_signal_times(1, 1, 450, green_between(400, 420))
+  expect_same_frames(edit junction, edit built, 1500)
+}
+
+test "new times for a path or a light that doesn't exist are refused, and nothing changes" {
+  set_time_limit(120s)
+  var junction = with_rush_hour(road()), unasked = with_rush_hour(road())
+  expect_same_frames(edit junction, edit unasked, 100)
+  expect junction.set_signal_times(1, 0, 400, green_between(200, 300)) fails :no_such_path(1)
+  expect junction.set_signal_times(0, 1, 400, green_between(200, 300)) fails :no_such_signal(0, 1)
+  expect_same_frames(edit junction, edit unasked, 6000)
 }

@@ -1,7 +1,7 @@
 // Keeps track of who is waiting for a light, and counts the green phases that they miss.
 
 import ./rider { Rider, RiderId, are_in_order, has_id }
-import ./signal { Light }
+import ./signal { Light, Signal }
 import ./units { Millimeters, Tenths }
 
 // A rider who slows to a walk begins waiting if they're this near the stop line, or this near the
@@ -20,6 +20,8 @@ pub type Queue {
 pub fn Queue.new(light: Light, previous_line: Millimeters?) -> Queue {
   Queue { light, previous_line }
 }
+
+pub fn Queue.set_signal(edit self, timing: Signal) { @light.signal = timing }
 
 spec fn has_passed(id: Int, line: Int, riders: [Rider]) -> Bool {
   any rider in riders { rider.id == id and rider.front > line }

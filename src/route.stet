@@ -10,7 +10,7 @@ import ./overtaking
 import ./queue { Queue }
 import ./rider { Rider, RiderId, are_in_order, has_id }
 import ./riding
-import ./signal { Light, ends_green, line_before }
+import ./signal { Light, Signal, ends_green, line_before }
 import ./traffic { Traffic }
 import ./units { Millimeters, Speed, Tenths, nearer }
 
@@ -99,6 +99,16 @@ pub fn Route.add(edit self, rider: Rider) {
 
   @backlog.push_back(rider)
   @arrived = proof_only(@arrived + [rider.id])
+}
+
+// Gives a light new times, if it's along this route. Those who are waiting for it still are.
+pub fn Route.set_signal(edit self, path: Size, index: Size, timing: Signal) {
+  for at in 0..@lights.size {
+    if @lights[at].path == path and @lights[at].index == index {
+      @lights[at].signal = timing
+      @queues[at].set_signal(timing)
+    }
+  }
 }
 
 // Whether this names a green phase whose last step began at `now`, and a rider who is still waiting

@@ -1,4 +1,4 @@
-// Traffic lights with fixed times, and when riders stop for them.
+// Traffic lights that run in cycles, and when riders stop for them.
 
 import ./following
 import ./rider { Rider }

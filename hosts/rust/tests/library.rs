@@ -1,6 +1,6 @@
 //! What a Rust caller sees of the library.
 
-use stet_junction::{stet, Bike, CyclePath, Junction, Point, Problem, Section};
+use stet_junction::{stet, Bike, CyclePath, Green, Junction, Point, Problem, Section, Signal};
 
 fn straight(length: f64, width: f64) -> CyclePath {
     let section = |x| Section { left: Point { x, y: width }, right: Point { x, y: 0.0 } };
@@ -32,4 +32,17 @@ fn a_number_out_of_range_is_refused_and_the_junction_still_works() {
         assert!(matches!(junction.add_rider(0, Bike::Cargo, bad), Err(stet::Error::Call(_))));
     }
     assert_eq!(junction.add_rider(0, Bike::Cargo, 4.0).unwrap(), 0);
+}
+
+#[test]
+fn a_light_takes_new_times_and_keeps_them_when_others_are_refused() {
+    let signals = vec![Signal { stop_line: 1, cycle: 600, greens: vec![] }];
+    let mut junction = Junction::new(&[CyclePath { signals, ..straight(50.0, 2.0) }], 1).unwrap();
+    junction.set_signal_times(0, 0, 400, &[Green { start: 0, duration: 100 }]).unwrap();
+
+    let mut refusal = |path, light| junction.set_signal_times(path, light, 600, &[]).unwrap_err();
+    assert_eq!(refusal(1, 0).to_string(), "there's no path 1");
+    assert_eq!(refusal(0, 1).to_string(), "light 1 of path 0 doesn't exist");
+    assert!(matches!(junction.set_signal_times(0, 0, 0, &[]), Err(stet::Error::Call(_))));
+    assert_eq!(junction.advance(400).unwrap().is_green, [[true]]);
 }
