@@ -8,6 +8,7 @@ import ./src/demand { Arrival, Demand, Mix }
 import ./src/itinerary { Itinerary, Layout }
 import ./src/neighbors { Neighbors }
 import ./src/network { Branch, Join, Network, Place }
+import ./src/phases { Phases }
 import ./src/pose { Pose }
 import ./src/rider { Bike, Rider, RiderId }
 import ./src/right_of_way { RightOfWay, Side, is_shared }
@@ -92,7 +93,8 @@ pub data Frame {
   positions: List<Position>,
   // For each path, whether each of its signals is green now.
   is_green: List<List<Bool>>,
-  // Those that were missed during this call. No other call reports them.
+  // Those that were missed during this call. No other call reports them. A green that new times cut
+  // short is in the next call that simulates any time.
   missed_greens: List<MissedGreen>,
   // Those that ended during this call, and then those that still last.
   blockages: List<Blockage>,
@@ -139,6 +141,7 @@ pub type Junction {
   routes: List<Route> = [],
   neighbors: Neighbors = Neighbors.new(),
   tailbacks: Tailbacks = Tailbacks.new(),
+  phases: Phases = Phases.new(),
   right_of_way: RightOfWay,
   watches: List<Watch>,
   now: Tenths = 0,
@@ -459,11 +462,12 @@ fn Junction.step(edit self, edit blockages: List<Blockage>) -> List<MissedGreen>
   claim @missed == old @missed + result
   claim @now == old @now + 1
 
+  cut_off = @phases.begin_step(@signals, @routes, @now)
   @receive_from_mixes()
   @right_of_way.update_waivers(@routes, @neighbors)
   step_routes(edit @routes, @right_of_way, @neighbors, @now)
   @tailbacks.update(edit @routes, @neighbors)
-  missed = missed_on(@routes, @now)
+  missed = cut_off + @phases.end_step(missed_on(@routes, @now))
   add_up(missed, edit @missed_greens)
   @missed = proof_only(@missed + missed)
   @now += 1

@@ -1225,3 +1225,114 @@ test "new times for a path or a light that doesn't exist are refused, and nothin
   expect junction.set_signal_times(0, 1, 400, green_between(200, 300)) fails :no_such_signal(0, 1)
   expect_same_frames(edit junction, edit unasked, 6000)
 }
+
+// Has a queue on the road wait for its first green, and ride on until some time in it or after it.
+fn queue_at(time: Tenths) -> Junction {
+  var junction = with_riders(road(), 40)
+  _ = junction.advance_to(time)
+  junction
+}
+
+// Returns those on the path whose front wheel isn't over the line at x = 0.
+fn Junction.short_of_line(edit self) -> List<RiderId> {
+  @advance(0).positions.filter(seen => seen.x + 0.95 < 0.0005).map(seen => seen.rider)
+}
+
+test "a green that new times cut short is missed once, by those who are waiting for it" {
+  var junction = queue_at(480)
+  waiting = junction.short_of_line()
+  junction.set_signal_times(0, 0, 600, each([], green_between(450, 480), green_between(0, 100)))
+  expect junction.advance(0) is Frame { is_green: [[false]], missed_greens: [], .. }
+  expect junction.advance(1).missed_greens == missed_by(waiting, 0, 480)
+  expect junction.advance_to(600).missed_greens == []
+  expect junction.short_of_line() == waiting and waiting.size > 30
+  expect junction.path_totals()[0].missed_greens == waiting.size
+}
+
+test "a green that the new times have too is missed once, when they end it" {
+  var junction = queue_at(480)
+  junction.set_signal_times(0, 0, 400, green_between(70, 110))
+  missed = junction.advance_to(600).missed_greens
+  expect missed == missed_by(junction.short_of_line(), 0, 510) and missed.size > 20
+}
+
+test "a green that has just ended isn't missed again, even if new times carry it on" {
+  var junction = queue_at(599)
+  expect junction.advance(1).missed_greens == missed_by(junction.short_of_line(), 0, 600)
+  junction.set_signal_times(0, 0, 600, each([], green_between(0, 20), green_between(0, 100)))
+  expect junction.advance(30).missed_greens == []
+
+  // After some red, it's another green.
+  junction.set_signal_times(0, 0, 600, green_between(31, 35))
+  missed = junction.advance(50).missed_greens
+  expect missed == missed_by(junction.short_of_line(), 0, 635) and missed.size > 5
+}
+
+test "nobody misses a green that's replaced at the moment it begins" {
+  var junction = queue_at(450)
+  junction.set_signal_times(0, 0, 600, [])
+  expect junction.advance_to(700).missed_greens == []
+}
+
+test "times that are replaced before any time has passed leave no trace" {
+  time: Tenths = each(400, 450, 480, 600)
+  var junction = queue_at(time), unasked = copy junction
+  for greens in [[], green_between(0, 600), green_between(450, 600)] {
+    junction.set_signal_times(0, 0, 600, greens)
+    _ = junction.advance(0)
+  }
+
+  expect_same_frames(edit junction, edit unasked, 610)
+}
+
+test "a green that's cut short is missed all along its queue, and not by those bound elsewhere" {
+  var junction = fork(short_fork()), turning = List<RiderId>()
+  for _ in 0..2 {
+    for _ in 0..15 { turning.push(junction.add_rider_via(0, [1], :ordinary, 5.0)) }
+    for _ in 0..8 { _ = junction.add_rider_via(0, [], :ordinary, 5.0) }
+  }
+
+  junction.set_signal_times(1, 0, 600, green_between(399, 600))
+  _ = junction.advance_to(400)
+  junction.set_signal_times(1, 0, 600, [])
+  expect junction.advance(50).missed_greens == missed_by(turning, 1, 400)
+  expect junction.path_totals()[0].outside > 0
+}
+
+// Times that are short, so that they're often changed just as a green begins or ends.
+type Brief = Int where 0 <= it <= 7
+type Times { cycle: Cycle, greens: List<Green> }
+
+fn Times.is_green(self, time: Int) -> Bool {
+  @greens.any(green => (time + 8 * @cycle - green.start) % @cycle < green.duration)
+}
+
+test "however a light's times change, it shows the latest, and each green is missed once" (
+  changes: [(Brief, Brief, Brief, Brief); 12],
+) {
+  set_time_limit(120s)
+  path = CyclePath { ..road(600, []), outline: along_axis([-10.0, 0.0, 30.0]) }
+  var junction = with_riders(path, 4), was_green = false, counted = Set<RiderId>()
+  _ = junction.advance(100)
+  for (cycle, start, duration, lasts) in changes {
+    times = Times { cycle: cycle + 1, greens: [Green { start, duration }] }
+    junction.set_signal_times(0, 0, times.cycle, times.greens)
+    for now in junction.now..junction.now + lasts {
+      before = junction.short_of_line()
+      frame = junction.advance(1)
+      expect frame.is_green == [[times.is_green(now + 1)]]
+      after = junction.short_of_line()
+      if times.is_green(now) {
+        ended = if times.is_green(now + 1) { [] } else { after.filter(id => not counted.has(id)) }
+        expect frame.missed_greens == missed_by(ended, 0, now + 1)
+        counted.extend(ended)
+      } else {
+        cut_off = before.filter(id => was_green and not counted.has(id))
+        expect frame.missed_greens == missed_by(cut_off, 0, now) and after == before
+        counted = Set()
+      }
+
+      was_green = times.is_green(now)
+    }
+  }
+}

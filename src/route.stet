@@ -150,6 +150,19 @@ fn Route.missed_at(self, index: Size, now: Tenths) -> List<MissedGreen> {
   missed_by(@queues[index].left_behind(now), @queues[index].light, now + 1)
 }
 
+// Returns the greens that would be missed if some lights turned red at this time. Each is named by
+// a path and one of its signals.
+pub fn Route.waiting_for(self, lights: Set<(Size, Size)>, time: Tenths) -> List<MissedGreen> {
+  var missed = List<MissedGreen>()
+  for each in @queues {
+    if lights.has((each.light.path, each.light.index)) {
+      missed.append(missed_by(each.waiting.keys(), each.light, time))
+    }
+  }
+
+  missed
+}
+
 fn missed_by(ids: [RiderId], light: Light, time: Tenths) -> List<MissedGreen> {
   claim every green: MissedGreen {
     result.has(green)
