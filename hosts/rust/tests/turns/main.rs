@@ -7,6 +7,7 @@ mod collisions;
 mod dice;
 mod flows;
 mod networks;
+mod retiming;
 mod splits;
 
 use dice::Dice;
@@ -84,14 +85,37 @@ fn check_blockages(paths: &[CyclePath], frame: &Frame) {
     }
 }
 
-fn check_missed_greens(paths: &[CyclePath], trips: &[Trip], before: &Frame, frame: &Frame) {
-    let mut counted = HashSet::new();
-    for missed in &frame.missed_greens {
-        let (path, signal) = (missed.path, missed.signal);
-        let line = &paths[path].outline[paths[path].signals[signal].stop_line];
-        assert!(before.is_green[path][signal] && !frame.is_green[path][signal], "{missed:?}");
-        assert!(trips[missed.rider].goes_over(line, paths), "{missed:?} is bound elsewhere");
-        assert!(counted.insert(missed.rider), "{missed:?} is counted twice");
+/// Someone who stands by the lights, and takes notes.
+#[derive(Default)]
+struct Observer {
+    /// How the lights were as the last step began, and as it ended.
+    last_step: [Vec<Vec<bool>>; 2],
+    /// Each has a path, a light of it that was green then, and a rider who missed that green.
+    counted: HashSet<(usize, usize, usize)>,
+}
+
+impl Observer {
+    /// `before` shows the lights as they were during the step that led to `frame`.
+    fn check(&mut self, paths: &[CyclePath], trips: &[Trip], before: &Frame, frame: &Frame) {
+        let mut riders = HashSet::new();
+        for missed in &frame.missed_greens {
+            let (path, signal) = (missed.path, missed.signal);
+            let line = &paths[path].outline[paths[path].signals[signal].stop_line];
+            let is_green = |lights: &Vec<Vec<bool>>| lights[path][signal];
+            // Only a green that new times cut short ends before the step does.
+            let has_ended = if missed.time == before.time {
+                self.last_step.iter().all(is_green) && !is_green(&before.is_green)
+            } else {
+                is_green(&before.is_green) && !is_green(&frame.is_green)
+            };
+            assert!(has_ended, "{missed:?}");
+            assert!(trips[missed.rider].goes_over(line, paths), "{missed:?} is bound elsewhere");
+            let is_new = riders.insert((missed.rider, missed.time))
+                && self.counted.insert((path, signal, missed.rider));
+            assert!(is_new, "{missed:?} is counted twice");
+        }
+        self.counted.retain(|&(path, signal, _)| before.is_green[path][signal]);
+        self.last_step = [before.is_green.clone(), frame.is_green.clone()];
     }
 }
 
@@ -128,9 +152,18 @@ fn run_crowd(seed: u64) {
 }
 
 fn run_crowd_through(network: &Network, dice: &mut Dice) {
+    run_crowd_while(network, dice, |_, _| {});
+}
+
+/// Calls `meddle` before each step, with the time.
+fn run_crowd_while(
+    network: &Network,
+    dice: &mut Dice,
+    mut meddle: impl FnMut(&mut Junction, usize),
+) {
     let mut junction = network.build(0).unwrap();
     let (mut trips, mut last_movement) = (Vec::<Trip>::new(), 0);
-    let mut before = junction.advance(0).unwrap();
+    let (mut before, mut observer) = (junction.advance(0).unwrap(), Observer::default());
     let has_riders = |junction: &Junction| {
         junction.path_totals().unwrap().iter().any(|totals| totals.outside + totals.riding > 0)
     };
@@ -138,11 +171,13 @@ fn run_crowd_through(network: &Network, dice: &mut Dice) {
         if before.time < 400 && dice.below(8) == 0 {
             trips.extend(add_party(&mut junction, network, dice));
         }
+        meddle(&mut junction, before.time);
+        before = junction.advance(0).unwrap();
         let frame = junction.advance(1).unwrap();
         frame.positions.iter().for_each(|rider| trips[rider.rider].follow(rider, frame.time));
         check_overlaps(&network.paths, &trips, &frame);
         check_blockages(&network.paths, &frame);
-        check_missed_greens(&network.paths, &trips, &before, &frame);
+        observer.check(&network.paths, &trips, &before, &frame);
         if frame.positions.iter().any(|rider| rider.speed > 0.0) {
             last_movement = frame.time;
         }

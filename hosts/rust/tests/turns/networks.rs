@@ -168,7 +168,7 @@ impl Network {
     }
 
     /// It adds none if another path already has a light on that section.
-    fn add_light(&mut self, dice: &mut Dice) {
+    pub fn add_light(&mut self, dice: &mut Dice) {
         let (path, stop_line, _) = self.pick_section(dice);
         let greens =
             vec![Green { start: dice.pick(&[200, 250]), duration: dice.pick(&[100, 150]) }];
