@@ -157,12 +157,19 @@ pub type Junction {
     every id in route.arrived { id < @next_rider }
   }
   claim @routes.sum(route => route.arrived.size) == @next_rider
+  // The riders of every route go by each light's latest times.
+  claim every route in @routes { goes_by(route, @signals) }
   // Riders who have to take turns are never on the same crossing.
   claim every found in @right_of_way.conflicts { not is_shared(found, @routes) }
   // No green is counted twice for the same rider, and each path's total has them all.
   claim every green: MissedGreen { @missed.count_of(green) <= 1 }
   claim every green in @missed { green.time <= @now and green.path < @missed_greens.size }
   claim every path, total in @missed_greens { total == @missed.count(green => green.path == path) }
+  claim every green in @missed { green.time < @now or @phases.has_counted(green) }
+
+spec fn goes_by(route: Route, signals: [List<Signal>]) -> Bool {
+  every light in route.lights { signals.get(light.path)?.get(light.index) == light.signal }
+}
 
 // Begins with empty paths, at time 0. The same seed and mixes bring the same riders at the same
 // times, whatever the layout.
@@ -430,6 +437,21 @@ export fn Junction.set_signal_times(
   cycle: Cycle,
   greens: [Green],
 ) fails Problem {
+  claim fails == ((old @signals).get(path)?.get(signal) is none)
+  claim if fails { identical(self, old self) }
+
+  // Only this light's times change, and its stop line stays where it is.
+  claim if succeeds {
+    own = (old @signals)[path]
+    changed = Signal { stop_line: own[signal].stop_line, cycle, greens }
+    @signals == (old @signals).with_item_at(path, own.with_item_at(signal, changed))
+  }
+
+  // The riders and totals carry on.
+  claim identical(self, Junction { ..old self, signals: @signals, routes: @routes })
+  claim @routes.size == (old @routes).size
+    and every index, route in @routes { route.carries_on((old @routes)[index]) }
+
   if path >= @signals.size { fail :no_such_path(path) }
   if signal >= @signals[path].size { fail :no_such_signal(path, signal) }
 
@@ -443,6 +465,12 @@ export fn Junction.advance(edit self, tenths: Tenths) -> Frame {
   claim shows_everyone(result.positions, @routes)
   claim result.time == @now == old @now + tenths
 
+  // Each light shows its latest times.
+  claim result.is_green.size == @signals.size and every path, own in @signals {
+    result.is_green[path].size == own.size
+      and every index, signal in own { result.is_green[path][index] == signal.is_green(@now) }
+  }
+
   // So the frames of a run, put together, have each missed green once.
   claim @missed == old @missed + result.missed_greens
 
@@ -454,20 +482,31 @@ export fn Junction.advance(edit self, tenths: Tenths) -> Frame {
 }
 
 fn Junction.step(edit self, edit blockages: List<Blockage>) -> List<MissedGreen> {
-  // Each green phase that a waiting rider fails to use is counted exactly once, as it ends.
+  // Each green phase that a waiting rider fails to use is counted exactly once, as it ends, whether
+  // new times cut it short or it runs out.
   claim every green: MissedGreen {
-    result.count_of(green) == if is_missed(green, @routes, old @now) { 1 } else { 0 }
+    is_cut_off = (old @phases).is_cut_off(green, @signals, old @routes, old @now)
+    is_left = is_missed(green, @routes, old @now) and not (old @phases).has_counted(green)
+    result.count_of(green) == if is_cut_off or is_left { 1 } else { 0 }
+  }
+
+  // Those who have been counted are remembered for just as long as the light stays green.
+  claim every green: MissedGreen {
+    is_green = phases.is_green(@signals, green.path, green.signal, old @now)
+    @phases.was_green(green.path, green.signal) == is_green
+      and @phases.has_counted(green)
+        == (is_green and ((old @phases).has_counted(green) or phases.has_repeat(result, green)))
   }
 
   claim @missed == old @missed + result
   claim @now == old @now + 1
 
-  cut_off = @phases.begin_step(@signals, @routes, @now)
+  cut_off = @phases.cut_off(@signals, @routes, @now)
   @receive_from_mixes()
   @right_of_way.update_waivers(@routes, @neighbors)
   step_routes(edit @routes, @right_of_way, @neighbors, @now)
   @tailbacks.update(edit @routes, @neighbors)
-  missed = cut_off + @phases.end_step(missed_on(@routes, @now))
+  missed = @phases.update(@signals, @now, cut_off, missed_on(@routes, @now))
   add_up(missed, edit @missed_greens)
   @missed = proof_only(@missed + missed)
   @now += 1
@@ -535,6 +574,7 @@ fn step_routes(
   }
 
   claim every index, route in routes { route.arrived == (old routes)[index].arrived }
+  claim every index, route in routes { route.lights == (old routes)[index].lights }
 
   for route in 0..routes.size {
     if routes[route].is_idle() { continue }

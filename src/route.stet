@@ -101,8 +101,26 @@ pub fn Route.add(edit self, rider: Rider) {
   @arrived = proof_only(@arrived + [rider.id])
 }
 
+// Whether this differs from an earlier route in nothing but the times of its lights.
+pub spec fn Route.carries_on(self, earlier: Route) -> Bool {
+  identical(self, Route { ..earlier, lights: @lights, queues: @queues })
+    and @queues.size == earlier.queues.size
+    and every at, each in @queues {
+      before = earlier.queues[at]
+      identical(each.waiting, before.waiting)
+        and each.light == Light { ..before.light, signal: each.light.signal }
+    }
+}
+
 // Gives a light new times, if it's along this route. Those who are waiting for it still are.
 pub fn Route.set_signal(edit self, path: Size, index: Size, timing: Signal) {
+  claim @lights.size == (old @lights).size and every at, light in old @lights {
+    is_named = light.path == path and light.index == index
+    @lights[at] == if is_named { Light { ..light, signal: timing } } else { light }
+  }
+
+  claim @carries_on(old self)
+
   for at in 0..@lights.size {
     if @lights[at].path == path and @lights[at].index == index {
       @lights[at].signal = timing
@@ -150,11 +168,33 @@ fn Route.missed_at(self, index: Size, now: Tenths) -> List<MissedGreen> {
   missed_by(@queues[index].left_behind(now), @queues[index].light, now + 1)
 }
 
+// Whether the rider that this names is waiting for the light that it names.
+pub spec fn Route.has_waiting(self, green: MissedGreen) -> Bool {
+  any each in @queues { is_waiting_in(each, green) }
+}
+
+spec fn is_waiting_in(each: Queue, green: MissedGreen) -> Bool {
+  (green.path, green.signal) == (each.light.path, each.light.index)
+    and each.waiting.has(green.rider)
+}
+
 // Returns the greens that would be missed if some lights turned red at this time. Each is named by
 // a path and one of its signals.
 pub fn Route.waiting_for(self, lights: Set<(Size, Size)>, time: Tenths) -> List<MissedGreen> {
+  claim every green: MissedGreen {
+    result.has(green)
+      == (green.time == time and lights.has((green.path, green.signal)) and @has_waiting(green))
+  }
+
   var missed = List<MissedGreen>()
-  for each in @queues {
+  for at, each in @queues {
+    invariant every green: MissedGreen {
+      missed.has(green)
+        == (green.time == time
+          and lights.has((green.path, green.signal))
+          and any done in @queues[..at] { is_waiting_in(done, green) })
+    }
+
     if lights.has((each.light.path, each.light.index)) {
       missed.append(missed_by(each.waiting.keys(), each.light, time))
     }

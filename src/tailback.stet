@@ -22,6 +22,7 @@ pub fn Tailbacks.update(edit self, edit routes: List<Route>, neighbors: Neighbor
   claim every index, route in routes {
     route.arrived == (old routes)[index].arrived
       and route.traffic.riders == (old routes)[index].traffic.riders
+      and route.lights == (old routes)[index].lights
   }
 
   before = replace(edit @stuck, Map())
