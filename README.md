@@ -63,12 +63,26 @@ fn main() -> Result<(), Box<dyn std::error::Error>> {
 | `advance` | Simulates some time, and returns positions, lights, missed greens and blockages. |
 | `add_rider`, `add_companions` | Add riders of your own, such as those from a count. The shares give them a route. |
 | `add_rider_via`, `add_companions_via` | Do the same, and name the branches that they take, if any. |
+| `set_signal_times` | Gives one light a new cycle and new greens, between advances. |
 | `path_totals`, `crossing_totals` | Sum up the run so far, including how many turned onto and off each path. |
 | `bike_size` | Gives a bike's length and width, for drawing. |
 
 junction.stet has these calls, and src/riding.stet is the place to start on how riders behave. Read NOTES.md before you quote a result, since it lists what the model assumes.
 
 An hour of the demo takes a few seconds. An hour of eight jammed paths, with some 500 riders on them, takes about half a minute. With as many jammed on one very wide path, it takes several minutes.
+
+## New times for a light
+Between advances, name a path and one of its lights, and give that light a new cycle and new greens. Here light 0 of path 0 gets 25 s of green a minute after the first ten minutes, to see whether that clears its queue:
+
+```rust
+let before = junction.advance(6000)?.missed_greens.len();
+junction.set_signal_times(0, 0, 600, &[Green { start: 300, duration: 250 }])?;
+let after = junction.advance(6000)?.missed_greens.len();
+```
+
+The times apply at once, and until you give others. Their cycles count from time 0, so lights with the same cycle stay in step. With no greens, the light stays red. The stop line, the other lights, the riders and the totals carry on. A path or a light that doesn't exist is refused, as `Problem::NoSuchPath` or `Problem::NoSuchSignal`.
+
+If the new times cut a green short, those who are waiting have missed it. They're reported with the time of the change, by the next `advance` that simulates any time. NOTES.md says what happens if you give times just as a green begins or ends.
 
 ## Branches and joins
 A branch begins at a section of another path, and a joining path ends at one. Here path 2 is a turn, which takes half of those who reach section 1 of path 1 to section 1 of path 0:
@@ -115,15 +129,16 @@ Each different route that riders have taken adds work to every step, so a chain 
 These are about routes that have been straightened. Without links, a route is one path. Putting one together, straightening it, measuring its width and mapping riders back onto your plan are only tested. So is placing riders of other routes on it, where they share its ground. Red lights and missed greens are proved to be judged at the sections that you named as stop lines, by the front wheel, given how far along the route each path begins, which is only tested. Here "riding" is going at walking pace or more.
 - **Overtaking.** A rider only begins a pass if the gap is paved for all of it, and stays clear of everyone who keeps their current speed and line until the rider can be past. From then on they steer only toward that gap, and the pass ends when its time is up, if not before. A rider who is beside a riding stranger and a little behind, with no pass that covers them, goes no faster than the stranger was going or else brakes hard. A frame's `is_overtaking` is true of exactly those who hold a pass. That this keeps others from getting ahead, and that riders do overtake and reach their gap, is only tested.
 - **Companions.** They never ride side by side at a place that isn't 40 cm wider than both bikes. Each move is checked as it's made, and held to a walk if need be. They choose single file exactly where the path in sight is that narrow, and the one behind, or the later of two who are level, then aims for a lower speed than a companion who's riding beside them. Pairing them as they arrive, and that they come together again, are only tested.
-- **Missed greens.** Among the riders of one route, a rider is waiting exactly when NOTES.md says so, however far back the queue goes, and off the start of the outline too. That a queue carries on through riders of other routes is only tested. As a green ends, each rider who is waiting for it is counted once, and nobody else is, nor anyone at any other time. The frames of a run have each of those counts once, and each path's total is the number of them at its lights.
+- **Missed greens.** Among the riders of one route, a rider is waiting exactly when NOTES.md says so, however far back the queue goes, and off the start of the outline too. That a queue carries on through riders of other routes is only tested. As a green runs out or is cut short by new times, each rider who is waiting for it is counted once, and nobody else is, nor anyone at any other time. If new times carry it on from the moment that it ran out, those who were counted then stay counted, and aren't counted for it again. The frames of a run have each of those counts once, and each path's total is the number of them at its lights.
 - **Collisions and red lights.** No move puts a bike over another of its route or one that's been placed on it, off the path, past a red light, or on a crossing that a rider with whom it has to take turns is on. Nor does a rider come on in such a crossing. Each move is checked as it's made, and cut short if need be. Finding the crossings and who takes turns at them, that they're long enough to keep bikes apart on your plan, and the 10 cm on bends and at forks and joins are only tested.
 - **Nobody vanishes.** Each rider who has arrived belongs to exactly one route, and is outside it, on it, or has ridden off its end. The totals add up to all of them, and a frame has one position, with one path, for each who is on their route. That it's the route that you named or that the shares drew, which path they're counted for, how many turned, and that they all get to the end are only tested.
 - **Blockages.** One begins exactly when a rider stands on a crossing, and lasts while anyone on it is below walking pace. That each crossing is watched at every step, and that the result reaches the frames and totals, is only tested.
+- **New times.** A frame shows each light by its latest times, and every route that has the light goes by them, including one that nobody had taken yet. Giving them changes nothing else: not the stop line, another light, a rider, who is waiting or a total. They're refused exactly when there's no such light, and then nothing changes. What the refusal says is only tested, and so is that riders set off at a new green.
 - A refused call to add a rider or companions changes nothing. Which calls are refused is only tested.
 
 ## What's only tested
 Packing, priorities and arrivals have examples. What a bay costs is compared with the plain path on drawn layouts, over ten greens each, both straight and with a branch or a bend. Where riders wait, and which of them may leave a fork side by side, are only tested too. Crowds are also sent from Rust through 650 random junctions, whose paths are straight, wind, turn corners and cross at any angle, begin or end at each other, bend down to the limit, or touch a bend that cargo bikes stick out of. On all of them, everyone has to get through, bikes of different paths mustn't overlap by 4 cm where both are over their outlines, and anyone who stands on another path has to show up in the blockages and their totals. On the last three kinds, whole bikes are compared in every frame, on their outlines or off them. On the straight ones, red lights, missed greens, single file, overtaking and the cause of each blockage are judged too, from the frames alone.
 
-Other crowds go through some 55 drawn networks of branches and joins, with lights anywhere, and 20 drawn bays that they turn out of. Judged from the frames alone, everyone has to ride exactly their own route to its end without a jump, keep within the limits on overlaps, and show up in the blockages and totals. Nobody may miss a green twice, or at a line that's off their route. Mixes are run through a fork and a join, to check the shares and that neither side of a join is starved. slow/hosts.sh tries more bays, bends and networks, and measures the tables of what a branch costs.
+Other crowds go through some 55 drawn networks of branches and joins, with lights anywhere, and 20 drawn bays that they turn out of. Judged from the frames alone, everyone has to ride exactly their own route to its end without a jump, keep within the limits on overlaps, and show up in the blockages and totals. Nobody may miss a green twice, or at a line that's off their route. The same is asked on 20 more networks, whose lights keep being given new times without warning. Mixes are run through a fork and a join, to check the shares and that neither side of a join is starved. slow/hosts.sh tries more bays, bends and networks, and measures the tables of what a branch costs.
 
 Arithmetic and indexes are checked at run time, and so are the ranges of the numbers that you pass in. The proofs are about the calls that pass those checks.
