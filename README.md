@@ -126,15 +126,25 @@ Each different route that riders have taken adds work to every step, so a chain 
 - **Bikes overlap by no more than 10 cm** where a path is straight, or bends with an inside edge of 1.5 m radius or more, drawn in pieces of at most 15 degrees. That includes where paths part or join. Sharper corners, and a path or a route that crosses itself, are accepted with no such promise. Nor does it cover a cargo bike that sticks out of a tight bend, on a path narrower than 1.2 m, into a path alongside (see NOTES.md).
 
 ## What's proved
-These are about routes that have been straightened. Without links, a route is one path. Putting one together, straightening it, measuring its width and mapping riders back onto your plan are only tested. So is placing riders of other routes on it, where they share its ground. Red lights and missed greens are proved to be judged at the sections that you named as stop lines, by the front wheel, given how far along the route each path begins, which is only tested. Here "riding" is going at walking pace or more.
-- **Overtaking.** A rider only begins a pass if the gap is paved for all of it, and stays clear of everyone who keeps their current speed and line until the rider can be past. From then on they steer only toward that gap, and the pass ends when its time is up, if not before. A rider who is beside a riding stranger and a little behind, with no pass that covers them, goes no faster than the stranger was going or else brakes hard. A frame's `is_overtaking` is true of exactly those who hold a pass. That this keeps others from getting ahead, and that riders do overtake and reach their gap, is only tested.
-- **Companions.** They never ride side by side at a place that isn't 40 cm wider than both bikes. Each move is checked as it's made, and held to a walk if need be. They choose single file exactly where the path in sight is that narrow, and the one behind, or the later of two who are level, then aims for a lower speed than a companion who's riding beside them. Pairing them as they arrive, and that they come together again, are only tested.
-- **Missed greens.** Among the riders of one route, a rider is waiting exactly when NOTES.md says so, however far back the queue goes, and off the start of the outline too. That a queue carries on through riders of other routes is only tested. As a green runs out or is cut short by new times, each rider who is waiting for it is counted once, and nobody else is, nor anyone at any other time. If new times carry it on from the moment that it ran out, those who were counted then stay counted, and aren't counted for it again. The frames of a run have each of those counts once, and each path's total is the number of them at its lights.
-- **Collisions and red lights.** No move puts a bike over another of its route or one that's been placed on it, off the path, past a red light, or on a crossing that a rider with whom it has to take turns is on. Nor does a rider come on in such a crossing. Each move is checked as it's made, and cut short if need be. Finding the crossings and who takes turns at them, that they're long enough to keep bikes apart on your plan, and the 10 cm on bends and at forks and joins are only tested.
-- **Nobody vanishes.** Each rider who has arrived belongs to exactly one route, and is outside it, on it, or has ridden off its end. The totals add up to all of them, and a frame has one position, with one path, for each who is on their route. That it's the route that you named or that the shares drew, which path they're counted for, how many turned, and that they all get to the end are only tested.
-- **Blockages.** One begins exactly when a rider stands on a crossing, and lasts while anyone on it is below walking pace. That each crossing is watched at every step, and that the result reaches the frames and totals, is only tested.
-- **New times.** A frame shows each light by its latest times, and every route that has the light goes by them, including one that nobody had taken yet. Giving them changes nothing else: not the stop line, another light, a rider, who is waiting or a total. They're refused exactly when there's no such light, and then nothing changes. What the refusal says is only tested, and so is that riders set off at a new green.
-- A refused call to add a rider or companions changes nothing. Which calls are refused is only tested.
+The library straightens each route, which without links is one path, and the proofs are about riders on that straightened route. Here "riding" is going at walking pace (1.2 m/s) or more.
+
+Two jobs that these rules share are only tested:
+- **Going between your plan and the straightened route.** That's joining up its paths, measuring its width, finding the crossings and working out where to draw each bike.
+- **Giving each rule the right facts at every step.** Those are the time, the route's lights, and where riders of other routes are on its ground.
+
+The rules:
+- **Overtaking.** A rider only begins a pass if the gap is paved for all of it, and stays clear until they can be past, as long as everyone else keeps their speed and line. They then steer only toward that gap, and the pass ends when its time is up, if not before. A rider who is beside a riding stranger and a little behind, with no pass that covers them, goes no faster than the stranger was going or else brakes hard. A frame's `is_overtaking` is true of exactly those who hold a pass. It's only tested that nobody gets ahead without one, and that riders do overtake and reach their gap.
+- **Companions.** They only ride side by side where the path is at least 40 cm wider than both bikes together. Each move is checked as it's made, and held to a walk if need be. They choose single file exactly where the path in sight is narrower than that, and the one behind is then given a lower speed than a companion who's riding beside them. It's only tested that they act on this and drop into file, that they're paired as they arrive, and that they come together again.
+- **Who is waiting.** A rider begins waiting exactly when they drop below walking pace within 15 m of their next stop line, or within 5 m behind someone on their route who is waiting for it. They wait until their front wheel is over the line. That holds however far back the queue goes, and off the start of the outline too. Who else waits, behind riders of other routes, is only tested.
+- **Missed greens.** When a green runs out or is cut short by new times, each rider who is waiting for it is counted once. Nobody else is counted, and nobody at any other time. If new times carry a green on from the moment that it ran out, those who were just counted stay counted, and aren't counted for it again. Each count is in exactly one frame, and in the total of the path that has the light.
+- **Collisions.** No move puts a bike off the path, or onto another bike of its route or on its ground. Riders of two routes that have to take turns at a crossing are never on it together. Each move is checked as it's made, and cut short if need be. It's only tested who has to take turns, that a crossing is long enough to keep bikes apart on your plan, and that they overlap by at most 10 cm on bends, forks and joins.
+- **Red lights.** No front wheel goes over a stop line while its light is red. This too is checked on each move. The line is the section that you named, and it's where missed greens are judged as well.
+- **Nobody vanishes.** Each rider who has arrived belongs to exactly one route, and is outside it, on it, or has ridden off its end. The totals add up to all of them, and a frame has one position for each who is on their route. It's only tested that this is the route that you named or that the shares drew, which path they're counted for, and how many turned.
+- **Blockages.** One begins exactly when a rider stands still on a crossing, and lasts while anyone of that path on it is below walking pace. Finding who is on each crossing, and the blockages and times that reach the frames and totals, are only tested.
+- **New times.** A frame shows each light by its latest times, and every route that has the light goes by them, including one that nobody had taken yet. Giving them changes nothing else: not the stop line, another light, a rider, who is waiting or a total. They're refused exactly when there's no such light, and then nothing changes. What the refusal says is only tested.
+- **Refusals.** A refused call to add a rider or companions changes nothing. Which calls are refused is only tested.
+
+**Nothing proves that riders keep moving,** or how many get through a green. REVIEWS.md has layouts where they lock each other in for good, and other faults that the tests miss.
 
 ## What's only tested
 Packing, priorities and arrivals have examples. What a bay costs is compared with the plain path on drawn layouts, over ten greens each, both straight and with a branch or a bend. Where riders wait, and which of them may leave a fork side by side, are only tested too. Crowds are also sent from Rust through 650 random junctions, whose paths are straight, wind, turn corners and cross at any angle, begin or end at each other, bend down to the limit, or touch a bend that cargo bikes stick out of. On all of them, everyone has to get through, bikes of different paths mustn't overlap by 4 cm where both are over their outlines, and anyone who stands on another path has to show up in the blockages and their totals. On the last three kinds, whole bikes are compared in every frame, on their outlines or off them. On the straight ones, red lights, missed greens, single file, overtaking and the cause of each blockage are judged too, from the frames alone.
