@@ -53,3 +53,46 @@ Each is in README.md or NOTES.md, and could still hurt a user.
 - **A green that's extended just as it ends still counts as missed** (the open question in NOTES.md). With 20 riders waiting, extending a green of 45 to 48 s to 75 s gives 16 missed greens if it's done at 48.0 s, and none at 47.9 s. All 20 get through either way.
 - **A bay whose way out is to one side** (the known fault) is still there. With the way out 1 m to the side, 167 riders finish with a 4 m bay, against 235 without.
 - **A cargo bike can be refused on a winding route that's drawn at least 1.2 m wide.** `run_crowd(2338)` and `run_crowd(3689)` stop with `TooNarrow`.
+
+## 2027-01-08, a second review, of the same code (dc1eb86)
+**Tried,** from Rust callers that aren't committed: one road drawn as two linked paths, T-junctions, forks and bends at each width, two lights close together, joins just before a light, crossroads with lights, arcs of up to 360 pieces, drawn straight paths with steps and pinches, and mixes on the drawn networks. Nothing panicked. I saw no bug in lone passes, lone companions, arrival rates, arguments that are out of range, or the demo's arguments.
+
+Places, greens, mixes and seeds are written as in the review above.
+
+### Bugs, worst first
+**7. Where the ways part at the stop line, widening a path multiplies its missed greens.**
+- *Input:* a T-junction. Path 0 has sections at x = -60 and 0, a mix of 800, and a light at x = 0, green from 45 to 60. Two branches leave at x = 0, each with a share of 0.5. One turns a quarter left and one a quarter right, in six equal pieces with an inside edge of 3 m radius, and they run on to y = 40 and y = -40. All three paths have one width. Run 30 minutes, with seeds 1, 2 and 3.
+- *Right answer:* a wider path does about as well or better, since it has all the room of the narrow one. README.md warns that a fork leaves a 4 m path "hardly better" than a 2 m one, but not that it's far worse. The association would be told to build narrow.
+- *What it did:* 5 m is worse than even 1.5 m. The last column is for a mix of 2,000 over 630 s, with seeds 1 and 2.
+
+  | Width | Missed greens | Finished |
+  |-|-|-|
+  | 1.5 m | 103, 278, 49 | 134, 133 |
+  | 2 m | 15, 20, 15 | 163, 162 |
+  | 2.25 m | 61, 104, 37 | 148, 146 |
+  | 3 m | 499, 171, 78 | 132, 127 |
+  | 4 m | 448, 799, 137 | 109, 128 |
+  | 5 m | 1065, 1287, 251 | 125, 98 |
+
+  With path 0 going on to x = 40 in place of the left turn, 2 m has 6, 6 and 10 missed greens, and 4 m has 253, 38 and 66. With the T's stop line at x = -2, 2 m has 3, 11 and 7, and 5 m has 36, 50 and 20.
+
+**8. Drawing a road as two paths that meet on a crossing triples its missed greens.**
+- *Input:* path 0 is 2 m wide, with sections at x = -60, -10, 0 and 30, a mix of 800, and a light at x = 0, green from 45 to 60. Path 1 is 2 m wide, and runs north along x = -10 from y = -40 to 40, with a mix of 400 and priority -1. Then end path 0 at x = -10, and join it onto section 0 of a path 2, which has the rest of the road, the light and no mix. Run 30 minutes.
+- *Right answer:* the same both ways, since the ground, the riders and the priorities are the same. Map data usually splits its lines where they cross. Cut at x = -8 or -3 instead, the road does have exactly the same missed greens.
+- *What it did:* seeds 1 to 10 have 1,582 missed greens on the whole road, and 4,735 on the cut one. Each seed has more. Seed 1 has 31 against 349, and its track is blocked for 383 s on the whole road, and for 764 s and 786 s at the cut one's two crossings. Linking the halves by a branch with a share of 1 gives 330.
+
+**9. A road that's drawn as two linked paths is reported as blocking itself.**
+- *Input:* path 0 is 2 m wide, with sections at x = -60 and -1. It joins section 0 of path 1, which has sections at x = -1, 0 and 30, and a light at x = 0, green from 45 to 60. Add one ordinary bike to path 0 at 5 m/s, and advance by 600.
+- *Right answer:* no crossing and no blockage. The outlines don't overlap, and README.md says "An end that's linked to another path reaches no farther than its section", as does NOTES.md.
+- *What it did:* there's a crossing at (-2.3, 0), which the lone rider blocks from 14.0 to 46.2 s. With path 1 as a branch of path 0 instead, it's at (0.3, 0). On bug 8's road, cut at x = -8, path 2 blocks the track for 86 s, though it begins a meter clear of it, and the road blocks itself for 859 s.
+
+**10. Before two lights that are close together, one rider can stand for 26 minutes while those behind go by.**
+- *Input:* a path with its right edge on y = 0. It's 3 m wide at x = -30 and 0, and 2.5 m wide at x = 0.5, 3 and 30. In a cycle of 40, its light at x = 0 is green from 0 to 10, and its light at x = 3 from 20 to 30. A mix of 800, for an hour, with seed 3.
+- *Right answer:* someone in the second row gets through in a few greens. On a path that's 2.5 m wide throughout, nobody stands for over 28 s with seed 1. NOTES.md allows for ten greens in a bay 25 m long, under an endless queue.
+- *What it did:* rider 263 stands at (-3.05, 2.62), 2.1 m short of the line, for the last 1,559 s. They miss 56 greens in all, while 526 riders finish in the hour. Seeds 1 and 2 have stands of 601 s and 759 s. With a mix of 500, which the path keeps up with, they're still 360 to 559 s.
+
+### Known gaps, for the owner to decide
+- **An earlier light hides the next one's missed greens, even if it's always green.** Riders only wait for their next stop line, as NOTES.md says. Give bug 1's exact road a second light at x = -8 that never turns red, such as a pedestrian light that nobody presses. The same 625 riders finish, but the missed greens fall from 441 to 7. Should those who queue back through a green light be waiting for the red one?
+
+### Seen, and not followed up
+With a mix of 300 on each starting path, 17 of the networks that `Network::draw` gives for seeds 0 to 599 had someone stand for over three minutes out of ten. Seeds 191 and 298 have only three paths. These may be bugs 2 and 4 again, so try them once those are fixed.
