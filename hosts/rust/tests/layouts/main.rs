@@ -1,0 +1,9 @@
+//! Checks that the figures are fit for comparing one layout with another.
+
+mod blocked_time;
+#[path = "../dice/mod.rs"]
+mod dice;
+#[allow(dead_code)]
+#[path = "../turns/networks.rs"]
+mod networks;
+mod plans;
