@@ -2,42 +2,20 @@
 
 use crate::manners::{wheels, WALKING_PACE};
 use crate::{along, collisions, IGNORED_OVERLAP, ROUNDING};
-use stet_junction::{CrossingTotals, CyclePath, Frame};
+use stet_junction::{CyclePath, Frame};
 
-/// How many blockages each crossing has had, and for how many tenths of a second.
-pub struct Tally(Vec<(usize, usize)>);
-
-impl Tally {
-    pub fn new(crossings: &[CrossingTotals]) -> Tally {
-        Tally(vec![(0, 0); crossings.len()])
-    }
-
-    /// Takes each frame of a run, a tenth of a second apart.
-    pub fn check(&mut self, paths: &[CyclePath], frame: &Frame) {
-        let lasting: Vec<_> =
-            frame.blockages.iter().filter(|spell| spell.until.is_none()).collect();
-        for rider in frame.positions.iter().filter(|rider| rider.speed == 0.0) {
-            for other in (0..paths.len()).filter(|&other| other != rider.path) {
-                let both = (rider.path, other);
-                assert!(
-                    lasting.iter().any(|spell| (spell.queuing_path, spell.blocked_path) == both)
-                        || collisions::depth_in(rider, other, paths) < IGNORED_OVERLAP + ROUNDING,
-                    "at {}, {rider:?} stood on path {other} unreported",
-                    frame.time
-                );
-            }
+pub fn check_reported(paths: &[CyclePath], frame: &Frame) {
+    let lasting: Vec<_> = frame.blockages.iter().filter(|spell| spell.until.is_none()).collect();
+    for rider in frame.positions.iter().filter(|rider| rider.speed == 0.0) {
+        for other in (0..paths.len()).filter(|&other| other != rider.path) {
+            let both = (rider.path, other);
+            assert!(
+                lasting.iter().any(|spell| (spell.queuing_path, spell.blocked_path) == both)
+                    || collisions::depth_in(rider, other, paths) < IGNORED_OVERLAP + ROUNDING,
+                "at {}, {rider:?} stood on path {other} unreported",
+                frame.time
+            );
         }
-
-        for spell in lasting {
-            self.0[spell.crossing].0 += usize::from(spell.since == frame.time);
-            self.0[spell.crossing].1 += 1;
-        }
-    }
-
-    pub fn check_totals(&self, crossings: &[CrossingTotals]) {
-        let totals: Vec<_> =
-            crossings.iter().map(|totals| (totals.blockages, totals.blocked_time)).collect();
-        assert_eq!(totals, self.0);
     }
 }
 

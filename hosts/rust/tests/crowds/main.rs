@@ -5,6 +5,7 @@ mod collisions;
 #[path = "../dice/mod.rs"]
 mod dice;
 mod manners;
+mod tally;
 mod tight;
 
 use dice::Dice;
@@ -312,7 +313,7 @@ fn run_crowd(seed: u64, shape: Shape) {
     let mut junction = Junction::new(&paths, 0).unwrap();
     let mut observer = Observer::default();
     let mut manners = manners::Manners::default();
-    let mut tally = blockages::Tally::new(&junction.crossing_totals().unwrap());
+    let mut tally = tally::Tally::new(&junction.crossing_totals().unwrap());
     let mut before = junction.advance(0).unwrap();
     let (mut added, mut last_movement) = (0, 0);
     while before.time < 400 || !before.positions.is_empty() || has_riders_outside(&junction) {
@@ -331,7 +332,8 @@ fn run_crowd(seed: u64, shape: Shape) {
         }
         let frame = junction.advance(1).unwrap();
         check_no_collisions_between_paths(&paths, &frame);
-        tally.check(&paths, &frame);
+        blockages::check_reported(&paths, &frame);
+        tally.add(&frame);
         if shape == Shape::Meeting {
             check_overlaps(&frame, MOST_OVERLAP, IGNORED_OVERLAP + 2.0 * ROUNDING);
         }

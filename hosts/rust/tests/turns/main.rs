@@ -9,6 +9,8 @@ mod flows;
 mod networks;
 mod retiming;
 mod splits;
+#[path = "../crowds/tally.rs"]
+mod tally;
 
 use dice::Dice;
 use networks::{Leg, Network};
@@ -164,6 +166,7 @@ fn run_crowd_while(
     let mut junction = network.build(0).unwrap();
     let (mut trips, mut last_movement) = (Vec::<Trip>::new(), 0);
     let (mut before, mut observer) = (junction.advance(0).unwrap(), Observer::default());
+    let mut tally = tally::Tally::new(&junction.crossing_totals().unwrap());
     let has_riders = |junction: &Junction| {
         junction.path_totals().unwrap().iter().any(|totals| totals.outside + totals.riding > 0)
     };
@@ -177,6 +180,7 @@ fn run_crowd_while(
         frame.positions.iter().for_each(|rider| trips[rider.rider].follow(rider, frame.time));
         check_overlaps(&network.paths, &trips, &frame);
         check_blockages(&network.paths, &frame);
+        tally.add(&frame);
         observer.check(&network.paths, &trips, &before, &frame);
         if frame.positions.iter().any(|rider| rider.speed > 0.0) {
             last_movement = frame.time;
@@ -190,6 +194,7 @@ fn run_crowd_while(
         assert_eq!(last_path, trip.legs.last().map(|leg| leg.path), "on {:?}", trip.legs);
     }
     check_totals(&junction, &trips);
+    tally.check_totals(&junction.crossing_totals().unwrap());
 }
 
 #[test]
