@@ -16,6 +16,7 @@
 9. Every rider takes exactly the route that they were given, and from coming on until they finish is on exactly one path.
 10. A light shows its latest times, and they apply to every rider who comes to it, whatever their route.
 11. Being able to give a light new times changes nothing in a run where none is given any.
+12. Each moment at which a crossing is blocked counts exactly once in its total.
 
 ## Other rules that a user would notice
 - A rider is waiting once they've dropped below walking pace (1.2 m/s) within 15 m of their next stop line, or within 5 m behind someone who is waiting for it. They wait until their front wheel is over the line. That includes someone who joined the queue during the green, someone whom cross traffic holds up within those distances, and a queue that runs off the start of the outline. The first rider outside is taken to stand at the start, and once they're waiting, so is everyone behind them.

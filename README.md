@@ -140,7 +140,7 @@ The rules:
 - **Collisions.** No move puts a bike off the path, or onto another bike of its route or on its ground. Riders of two routes that have to take turns at a crossing are never on it together. Each move is checked as it's made, and cut short if need be. It's only tested who has to take turns, that a crossing is long enough to keep bikes apart on your plan, and that they overlap by at most 10 cm on bends, forks and joins.
 - **Red lights.** No front wheel goes over a stop line while its light is red. This too is checked on each move. The line is the section that you named, and it's where missed greens are judged as well.
 - **Nobody vanishes.** Each rider who has arrived belongs to exactly one route, and is outside it, on it, or has ridden off its end. The totals add up to all of them, and a frame has one position for each who is on their route. It's only tested that this is the route that you named or that the shares drew, which path they're counted for, and how many turned.
-- **Blockages.** One begins exactly when a rider stands still on a crossing, and lasts while anyone of that path on it is below walking pace. Finding who is on each crossing, and the blockages and times that reach the frames and totals, are only tested.
+- **Blockages.** One begins exactly when a rider stands still on a crossing, and lasts while anyone of that path on it is below walking pace. A crossing's blocked time grows by one for each step in which either path blocks it, or both. Finding who is on each crossing, and passing the blockages and that time on to the frames and totals, are only tested.
 - **New times.** A frame shows each light by its latest times, and every route that has the light goes by them, including one that nobody had taken yet. Giving them changes nothing else: not the stop line, another light, a rider, who is waiting or a total. They're refused exactly when there's no such light, and then nothing changes. What the refusal says is only tested.
 - **Refusals.** A refused call to add a rider or companions changes nothing. Which calls are refused is only tested.
 

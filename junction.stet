@@ -123,6 +123,7 @@ pub data CrossingTotals {
   x: F64,
   y: F64,
   blockages: Size,
+  // For how long it has been blocked, by either path or by both.
   blocked_time: Tenths,
 }
 
@@ -476,7 +477,7 @@ export fn Junction.advance(edit self, tenths: Tenths) -> Frame {
 
   var missed_greens = List<MissedGreen>(), blockages = List<Blockage>()
   for _ in 0..tenths { missed_greens.append(@step(edit blockages)) }
-  blockages.append(@watches.filter_map(watch => watch.current))
+  blockages.append(@watches.flat_map(watch => watch.lookouts.filter_map(each => each.current)))
   is_green = @signals.map(own => own.map(signal => signal.is_green(@now)))
   Frame { time: @now, positions: @positions(), is_green, missed_greens, blockages }
 }
@@ -511,8 +512,10 @@ fn Junction.step(edit self, edit blockages: List<Blockage>) -> List<MissedGreen>
   @missed = proof_only(@missed + missed)
   @now += 1
   for edit watch in @watches {
-    riders = @routes.flat_map(route => route.slow_riders_on(watch.stretch, watch.blocked_path))
-    if watch.update(riders, @now) is some(ended) { blockages.push(ended) }
+    seen = watch.lookouts.map(
+      each => @routes.flat_map(route => route.slow_riders_on(each.stretch, each.blocked_path))
+    )
+    blockages.append(watch.update(seen, @now))
   }
 
   missed
@@ -695,13 +698,12 @@ export fn Junction.crossing_totals(self) -> List<CrossingTotals> {
     course = @layout.courses[found.first.path]
     along = found.first.middle()
     place = course.locate(along, course.room(along, along).middle())
-    watches = @watches.filter(watch => watch.crossing == index)
     totals.push(CrossingTotals {
       paths: (found.first.path, found.second.path),
       x: place.x,
       y: place.y,
-      blockages: watches.sum(watch => watch.blockages),
-      blocked_time: watches.sum(watch => watch.blocked_time),
+      blockages: @watches[index].lookouts.sum(each => each.blockages),
+      blocked_time: @watches[index].blocked_time,
     })
   }
 
