@@ -1,6 +1,7 @@
 //! Checks that the figures are fit for comparing one layout with another.
 
 mod blocked_time;
+mod cuts;
 #[path = "../dice/mod.rs"]
 mod dice;
 #[allow(dead_code)]

@@ -1,5 +1,7 @@
 //! The parts that the other modules draw their layouts from.
 
+use crate::networks::Network;
+use std::thread;
 use stet_junction::*;
 
 /// Each row has an x, and the y of the right edge and of the left edge there.
@@ -23,4 +25,37 @@ pub fn path(outline: Vec<Section>, light: Option<Signal>, per_hour: f64) -> Cycl
     let (ordinary, electric, cargo) = (0.65 * per_hour, 0.3 * per_hour, 0.05 * per_hour);
     let mix = Mix { ordinary, electric, cargo, in_pairs: 0.2 };
     CyclePath { outline, signals: light.into_iter().collect(), priority: 0, mix }
+}
+
+/// A path that's 2 m wide, with a section at each y.
+pub fn northward(x: f64, ys: &[f64]) -> Vec<Section> {
+    let section = |&y| Section { left: Point { x: x - 1.0, y }, right: Point { x: x + 1.0, y } };
+    ys.iter().map(section).collect()
+}
+
+pub fn unlinked(paths: &[CyclePath]) -> Network {
+    Network { paths: paths.to_vec(), ..Network::default() }
+}
+
+impl Network {
+    fn sum(&self, seeds: i64, seconds: usize, figure: fn(&PathTotals) -> usize) -> usize {
+        let run = |seed| {
+            let mut junction = self.build(seed).unwrap();
+            junction.advance(10 * seconds).unwrap();
+            junction.path_totals().unwrap().iter().map(figure).sum::<usize>()
+        };
+        thread::scope(|scope| {
+            let runs: Vec<_> = (1..=seeds).map(|seed| scope.spawn(move || run(seed))).collect();
+            runs.into_iter().map(|run| run.join().unwrap()).sum()
+        })
+    }
+
+    /// Those of half an hour, summed over this many seeds.
+    pub fn missed_greens(&self, seeds: i64) -> usize {
+        self.sum(seeds, 1800, |totals| totals.missed_greens)
+    }
+}
+
+pub fn is_within(percent: usize, figure: usize, of: usize) -> bool {
+    100 * figure.abs_diff(of) <= percent * of
 }

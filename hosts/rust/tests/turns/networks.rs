@@ -4,7 +4,7 @@ use crate::dice::Dice;
 use std::f64::consts::{FRAC_PI_2, PI, TAU};
 use stet_junction::*;
 
-#[derive(Default)]
+#[derive(Clone, Default)]
 pub struct Network {
     pub paths: Vec<CyclePath>,
     pub branches: Vec<Branch>,

@@ -1,0 +1,58 @@
+//! Compares a road that's drawn whole with the same road drawn as two linked paths.
+
+use crate::{networks::Network, plans::*};
+use stet_junction::*;
+
+#[derive(Clone, Copy, Debug)]
+enum Link {
+    Join,
+    Branch,
+}
+
+/// Ends a path that has no links at one of its sections, and has a new path carry on from there.
+fn cut(mut network: Network, path: usize, section: usize, link: Link) -> Network {
+    let new = network.paths.len();
+    let first = &mut network.paths[path];
+    let mut rest = CyclePath::with_defaults(first.outline[section..].to_vec());
+    rest.priority = first.priority;
+    rest.signals = first.signals.extract_if(.., |signal| signal.stop_line > section).collect();
+    rest.signals.iter_mut().for_each(|signal| signal.stop_line -= section);
+    first.outline.truncate(section + 1);
+    network.paths.push(rest);
+    match link {
+        Link::Join => network.joins.push(Join { path, onto: new, section: 0 }),
+        Link::Branch => network.branches.push(Branch { path: new, off: path, section, share: 1.0 }),
+    }
+    network
+}
+
+/// A track crosses the road 10 m before its light. The road's section 1 is at this x.
+fn road_and_track(x: f64) -> Network {
+    unlinked(&[
+        path(along_axis(&[-60.0, x, 0.0, 30.0], 2.0), light(2, 45, 60), 800.0),
+        CyclePath { priority: -1, ..path(northward(-10.0, &[-40.0, 40.0]), None, 400.0) },
+    ])
+}
+
+fn crossings(network: &Network) -> Vec<(usize, usize)> {
+    network.build(1).unwrap().crossing_totals().unwrap().iter().map(|found| found.paths).collect()
+}
+
+#[test]
+fn a_road_that_is_cut_on_a_crossing_has_about_as_many_missed_greens() {
+    let whole = road_and_track(-10.0).missed_greens(10);
+    for link in [Link::Join, Link::Branch] {
+        let missed = cut(road_and_track(-10.0), 0, 1, link).missed_greens(10);
+        assert!(is_within(20, missed, whole), "{missed} against {whole}, with a {link:?}");
+    }
+}
+
+#[test]
+fn each_half_of_a_road_only_crosses_what_its_outline_does() {
+    for link in [Link::Join, Link::Branch] {
+        let cut_at = |x| crossings(&cut(road_and_track(x), 0, 1, link));
+        assert_eq!(cut_at(-8.0), [(0, 1)]);
+        assert_eq!(cut_at(-10.0), [(0, 1), (1, 2)]);
+        assert_eq!(cut_at(-12.0), [(1, 2)]);
+    }
+}
