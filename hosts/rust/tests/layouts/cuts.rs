@@ -1,6 +1,6 @@
 //! Compares a road that's drawn whole with the same road drawn as two linked paths.
 
-use crate::{networks::Network, plans::*};
+use crate::{dice::Dice, networks::Network, plans::*};
 use stet_junction::*;
 
 #[derive(Clone, Copy, Debug)]
@@ -55,4 +55,38 @@ fn each_half_of_a_road_only_crosses_what_its_outline_does() {
         assert_eq!(cut_at(-10.0), [(0, 1), (1, 2)]);
         assert_eq!(cut_at(-12.0), [(1, 2)]);
     }
+}
+
+/// Cuts a road on or near a crossing, and perhaps the track that crosses it too.
+fn check_drawn_cut(dice: &mut Dice) {
+    let (width, x) = (dice.pick(&[1.2, 2.0, 3.0]), -13.0 + 0.5 * dice.below(13) as f64);
+    let road = path(along_axis(&[-40.0, x, 0.0, 20.0], width), light(2, 45, 60), 700.0 * width);
+    let mut track =
+        path(northward(-10.0, &[-30.0, dice.pick(&[-2.0, 0.0, 0.4]), 20.0]), None, 500.0);
+    let slant = dice.pick(&[0.0, 0.0, 0.5, -0.5]);
+    for Section { left, right } in &mut track.outline {
+        left.x += slant * left.y;
+        right.x += slant * right.y;
+    }
+    track.priority = dice.pick(&[-1, -1, 0, 1]);
+
+    let whole = unlinked(&[road, track]);
+    let mut in_parts = whole.clone();
+    for &path in dice.pick(&[&[0][..], &[1], &[0, 1]]) {
+        in_parts = cut(in_parts, path, 1, dice.pick(&[Link::Join, Link::Branch]));
+        assert!(!crossings(&in_parts).contains(&(path, in_parts.paths.len() - 1)));
+    }
+    let [expected, found] = [whole, in_parts].map(|network| network.finished(2));
+    assert!(is_within(3, found, expected), "{found} against {expected}");
+}
+
+#[test]
+fn however_two_paths_are_cut_about_as_many_riders_get_through() {
+    for_each_seed(0..10, check_drawn_cut);
+}
+
+#[test]
+#[ignore = "slow/hosts.sh runs this"]
+fn so_they_do_for_many_more_cuts() {
+    for_each_seed(10..60, check_drawn_cut);
 }

@@ -1,7 +1,7 @@
 //! The parts that the other modules draw their layouts from.
 
-use crate::networks::Network;
-use std::thread;
+use crate::{dice::Dice, networks::Network};
+use std::{ops::Range, thread};
 use stet_junction::*;
 
 /// Each row has an x, and the y of the right edge and of the left edge there.
@@ -50,6 +50,11 @@ impl Network {
         })
     }
 
+    /// Those who get through ten greens, summed over this many seeds.
+    pub fn finished(&self, seeds: i64) -> usize {
+        self.sum(seeds, 630, |totals| totals.finished)
+    }
+
     /// Those of half an hour, summed over this many seeds.
     pub fn missed_greens(&self, seeds: i64) -> usize {
         self.sum(seeds, 1800, |totals| totals.missed_greens)
@@ -58,4 +63,14 @@ impl Network {
 
 pub fn is_within(percent: usize, figure: usize, of: usize) -> bool {
     100 * figure.abs_diff(of) <= percent * of
+}
+
+/// Checks a drawn case for each seed. One that fails has its seed in the name of its thread.
+pub fn for_each_seed(seeds: Range<u64>, check: fn(&mut Dice)) {
+    thread::scope(|scope| {
+        for seed in seeds {
+            let named = thread::Builder::new().name(format!("seed {seed}"));
+            named.spawn_scoped(scope, move || check(&mut Dice(seed))).unwrap();
+        }
+    });
 }
