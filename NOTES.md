@@ -17,6 +17,7 @@
 10. A light shows its latest times, and they apply to every rider who comes to it, whatever their route.
 11. Being able to give a light new times changes nothing in a run where none is given any.
 12. Each moment at which a crossing is blocked counts exactly once in its total.
+13. Whether a junction is drawn in one path or several hardly changes how many riders get through it.
 
 ## Other rules that a user would notice
 - A rider is waiting once they've dropped below walking pace (1.2 m/s) within 15 m of their next stop line, or within 5 m behind someone who is waiting for it. They wait until their front wheel is over the line. That includes someone who joined the queue during the green, someone whom cross traffic holds up within those distances, and a queue that runs off the start of the outline. The first rider outside is taken to stand at the start, and once they're waiting, so is everyone behind them.
@@ -55,7 +56,9 @@
 - A queue that blocks a crossing gives up its priority until those it held up are moving, including the first five who were kept outside. A stream that keeps rolling doesn't, however long the others wait.
 - Any rider holds back from a crossing if taking it could lock queues in a ring, or if a queue that runs round a loop could come back to it.
 - A path takes in the ground that a bike covers as it comes on and rides off. That's 2.6 m beyond each end, or 1.9 m if no cargo bike fits the path, and nothing at an end that's linked. On a path with links, it's the width of that end that counts. A rider who would come on in a crossing waits outside until it's theirs, and keeps any priority meanwhile.
-- Every overlap of two paths is a level crossing, even if they only lie end to end, though up to 4 cm is ignored, except where a cargo bike sticks out (see below). On each path it takes in the full width, even if it's slanted. A path isn't checked against itself.
+- A start that another path joins is linked, and so is an end that a branch leaves. Anyone who still comes on or rides off there takes turns for the ground beyond it, but no crossing or blockage is reported for that ground.
+- A crossing that a link cuts in two is reported once for each pair of paths. Riders take it as one, unless the link changes who gives way.
+- Every overlap of two paths is a level crossing, even if they only lie end to end with no link, though up to 4 cm is ignored, except where a cargo bike sticks out (see below). On each path it takes in the full width, even if it's slanted. A path isn't checked against itself.
 - A path's width is measured square to the riders, so sections should be square to it, or mitered at a corner. A corner that isn't mitered is as narrow as the narrower of its two pieces, and pinches the other for up to 3 m. Riders go straight through a sideways step in the edges if that costs them less width than turning would. They also go straight through a bay whose sections are slanted. Distances and speeds are those along its middle.
 - On a bend or near a slanted section, riders leave as much more room behind and beside each other as any line there needs, so fewer may fit abreast. The one behind gives way, and may have to stop dead. A bike is drawn wide of its line where it would cut the inside edge.
 - On a tight bend of a narrow path, a cargo bike sticks out, first on the outside and then on both sides. If the path is at least 1.2 m wide, and that could put it 10 cm into a bike of another path, the place is a crossing. So there even 2 cm of overlap may be one, though two bends that run edge to edge have none.

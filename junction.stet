@@ -11,7 +11,7 @@ import ./src/network { Branch, Join, Network, Place }
 import ./src/phases { Phases }
 import ./src/pose { Pose }
 import ./src/rider { Bike, Rider, RiderId }
-import ./src/right_of_way { RightOfWay, Side, is_shared }
+import ./src/right_of_way { RightOfWay, is_shared }
 import ./src/route { MissedGreen, Route }
 import ./src/sharing
 import ./src/signal { Cycle, Green, Signal }
@@ -194,13 +194,17 @@ export fn Junction.with_links(
     mix_routes: List.filled_by(paths.size, index => random.stream(seed, -2 - index)),
     added_routes: random.stream(seed, -1),
     right_of_way: RightOfWay.new(layout, paths.map(path => path.priority)),
-    watches: blockage.watches(layout.crossings),
+    watches: blockage.watches(layout.reported),
     layout,
   }
 
+  // A route that begins or ends at a link waits for its first rider. Until then, nobody has to keep
+  // the ground beyond that link clear.
   for path in 0..paths.size {
-    if junction.layout.network.is_branch(path) { continue }
-    route = junction.open_route(junction.named_route(path, []))
+    if junction.layout.network.linked_ends(path).at_start { continue }
+    places = junction.named_route(path, [])
+    if junction.layout.network.linked_ends(places[places.size - 1].path).at_end { continue }
+    route = junction.open_route(places)
     for other in 0..=route { junction.introduce(route, other) }
   }
 
@@ -397,10 +401,7 @@ fn Junction.introduce(edit self, route: Size, other: Size) {
     sharing.conflicts(@routes[route].itinerary, @routes[other].itinerary, @layout.crossings)
   for (own, theirs) in passages {
     if other != route or own < theirs {
-      @right_of_way.add_conflict(
-        Side { route, passage: own },
-        Side { route: other, passage: theirs },
-      )
+      @right_of_way.add_conflict(@right_of_way.side(route, own), @right_of_way.side(other, theirs))
     }
   }
 }
@@ -694,7 +695,7 @@ fn add_riders(route: Route, edit totals: List<PathTotals>) {
 // Returns the crossings. A blockage names one by its position in this list.
 export fn Junction.crossing_totals(self) -> List<CrossingTotals> {
   var totals = List<CrossingTotals>()
-  for index, found in @layout.crossings {
+  for index, found in @layout.reported {
     course = @layout.courses[found.first.path]
     along = found.first.middle()
     place = course.locate(along, course.room(along, along).middle())

@@ -840,6 +840,23 @@ test who_slows_at_join {
   0, 0 => [0]
 }
 
+test "riders who come on or ride off at a linked end are kept clear of everyone" {
+  (x, is_join) = each((2.0, true), (-2.0, false))
+  paths = [along_axis([-20.0, x]), along_axis([x, 20.0]), between((0.0, -20.0), (0.0, 20.0))]
+  var junction = Junction.with_links(
+    paths.map(outline => CyclePath { outline }),
+    if is_join { [] } else { [Branch { path: 1, off: 0, section: 1, share: 0.5 }] },
+    if is_join { [Join { path: 0, onto: 1, section: 0 }] } else { [] },
+  )
+  expect junction.crossing_totals().size == 1
+  for now in 0..300 {
+    if now % 10 == 0 and (is_join or now % 3 != 1) { _ = junction.add_rider(now % 3, :cargo, 5.0) }
+    _ = checked_step(edit junction)
+  }
+
+  _ = ride_out(edit junction, most_overlap: 0.001)
+}
+
 // Path 2 turns off a track that runs north, and into the waiting area of path 0.
 fn turn_into_waiting_area() -> Junction {
   paths: List<CyclePath> = [

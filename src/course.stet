@@ -39,7 +39,7 @@ const longest_bay = 30_000
 const steepest_percent = 60
 
 // Which ends of a path are sections of another.
-pub data Ends { branches_off: Bool = false, joins: Bool = false }
+pub data Ends { at_start: Bool = false, at_end: Bool = false }
 
 // The part of a route that's on one path. A place on the path is `offset` farther along the route,
 // and `aside` farther to the left.
@@ -125,8 +125,8 @@ pub fn Course.splice(legs: [Leg], courses: [Course], ends_of: fn(Size) -> Ends) 
 fn Course.stations_within(self, ends: Ends) -> List<Station> {
   var stations = copy @stations
   last = stations.size - 1
-  if ends.branches_off { stations[0] = moved_toward(@stations[0], @stations[1]) }
-  if ends.joins {
+  if ends.at_start { stations[0] = moved_toward(@stations[0], @stations[1]) }
+  if ends.at_end {
     stations[last] = moved_toward(@stations[last], @stations[last - 1])
   }
 

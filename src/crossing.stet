@@ -1,7 +1,7 @@
 // Finds the places where two paths overlap. A path takes in the ground that its bikes cover as they
-// come onto its outline and ride off it, except at an end that's linked to another path.
+// come onto its outline and ride off it, except at an end that's taken to be linked.
 
-import ./course { Course, Piece, Vector }
+import ./course { Course, Ends, Piece, Vector }
 import ./network { Network }
 import ./pose
 import ./rider { Bike, Rider }
@@ -31,9 +31,10 @@ pub data Crossing {
 } where first.path != second.path
 
 // Returns the crossings, ordered by their paths. The first path of each has the lower number.
-pub fn find_all(courses: [Course], network: Network) -> List<Crossing> {
+pub fn find_all(courses: [Course], network: Network, ends_of: fn(Size) -> Ends) -> List<Crossing> {
   grounds = List.filled_by(courses.size, path => {
-    ground_of(path, courses[path], network).map(piece => Ground { piece, ignored: tolerance })
+    ground_of(courses[path], network.is_linked(path), ends_of(path))
+        .map(piece => Ground { piece, ignored: tolerance })
       + spill.find_all(courses[path]).map(piece => Ground { piece, ignored: spill_tolerance })
   })
 
@@ -49,8 +50,8 @@ pub fn find_all(courses: [Course], network: Network) -> List<Crossing> {
   })
 }
 
-fn ground_of(path: Size, course: Course, network: Network) -> List<Piece> {
-  if not network.is_linked(path) {
+fn ground_of(course: Course, is_linked: Bool, ends: Ends) -> List<Piece> {
+  if not is_linked {
     bike = largest_bike(bike => steering.can_get_through(bike, course))
     return course.pieces(bike, bike)
   }
@@ -59,10 +60,9 @@ fn ground_of(path: Size, course: Course, network: Network) -> List<Piece> {
   [at_start, at_end] = [0, course.length()].map(
     end => largest_bike(bike => bike.width <= course.room(end, end).width())
   ) else panic("there are two")
-  ends = network.ends(path)
   course.pieces(
-    if ends.branches_off { none } else { at_start },
-    if ends.joins { none } else { at_end },
+    if ends.at_start { none } else { at_start },
+    if ends.at_end { none } else { at_end },
   )
 }
 
@@ -174,7 +174,7 @@ pub fn Stretch.with_overhang(self, course: Course) -> Stretch {
 
 fn Stretch.length(self) -> Millimeters { @exit - @entry }
 
-fn Stretch.touches(self, other: Stretch) -> Bool {
+pub fn Stretch.touches(self, other: Stretch) -> Bool {
   @entry <= other.exit + tolerance and other.entry <= @exit + tolerance
 }
 

@@ -10,7 +10,8 @@ fn crossings_of(
   joins: [Join] = [],
 ) -> List<(Int, Int, Int, Int)> {
   network = Network.new([copy first, copy second], branches, joins)
-  found = find_all([Course.new(first), Course.new(second)], network)
+  found =
+    find_all([Course.new(first), Course.new(second)], network, path => network.linked_ends(path))
   found.map(each => (each.first.entry, each.first.exit, each.second.entry, each.second.exit))
 }
 

@@ -31,7 +31,11 @@ const many = 0.2
 pub type Layout {
   pub readonly courses: List<Course>,
   pub readonly network: Network,
+  // Riders take turns at these. They take in the ground beyond any end where someone could come on
+  // or ride off, even if another path carries on from it.
   pub readonly crossings: List<Crossing>,
+  // The caller is told of these, for which no linked end reaches farther than its section.
+  pub readonly reported: List<Crossing>,
 }
 
 pub fn Layout.new(drawn: [Course], take network: Network) -> Layout {
@@ -46,8 +50,9 @@ pub fn Layout.new(drawn: [Course], take network: Network) -> Layout {
     make_way(edit courses[fork.path], fork.section, branch, share)
   }
 
-  crossings = crossing.find_all(courses, network)
-  Layout { courses, network, crossings }
+  crossings = crossing.find_all(courses, network, path => network.ends(path))
+  reported = crossing.find_all(courses, network, path => network.linked_ends(path))
+  Layout { courses, network, crossings, reported }
 }
 
 // Returns the way in to a section, measured across a path that begins there.

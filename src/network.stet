@@ -78,9 +78,19 @@ pub fn Network.is_linked(self, path: Size) -> Bool {
   @links.any(link => link.from.path == path or link.to.path == path)
 }
 
+// Returns the ends at which a path branches off or joins. No route begins or ends there.
 pub fn Network.ends(self, path: Size) -> Ends {
-  Ends { branches_off: @is_branch(path), joins: @joined_by(path) is not none }
+  Ends { at_start: @is_branch(path), at_end: @joined_by(path) is not none }
 }
+
+// The same, along with a start that another path joins, and an end that another branches off.
+pub fn Network.linked_ends(self, path: Size) -> Ends {
+  last = Place { path, section: @last_sections[path] }
+  Ends { at_start: @leading_into(path) is not none, at_end: @links.any(link => link.from == last) }
+}
+
+// Returns a name for each section that paths share, with repeats where several links meet.
+pub fn Network.shared_sections(self) -> List<Place> { @links.map(link => link.from) }
 
 pub fn Network.is_branch(self, path: Size) -> Bool { @share_of(path) is not none }
 

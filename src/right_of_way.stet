@@ -11,6 +11,7 @@ import ./neighbors { Lead, Neighbors }
 import ./pose { Pose }
 import ./rider { Bike, Rider, RiderId }
 import ./route { Route }
+import ./seams
 import ./signal
 import ./units { Millimeters, Tenths }
 
@@ -24,7 +25,7 @@ const near_outside = 5
 // then goes first, and rounding doesn't decide it.
 const least_angle = 0.01
 
-// One of a route's passages over a crossing.
+// One of a route's passages over a whole crossing.
 pub data Side { route: Size, passage: Size }
 
 // A passage, and those of the riders whom its own have to take turns with.
@@ -37,8 +38,12 @@ pub type RightOfWay {
   pub readonly conflicts: List<Conflict> = [],
   // For each route, in the order that its riders come to them.
   approaches: List<List<Approach>> = [],
+  // For each route, which of those each passage of its itinerary is part of.
+  parts: List<List<Size>> = [],
   // For each crossing, the path that gives way.
   yielding: List<Size>,
+  // For each crossing, the one that stands for the whole, if links have cut it up.
+  wholes: List<Size>,
   // For each crossing, whether the path that has priority is letting the other through.
   is_waived: List<Bool>,
   // For each crossing, the last of the riders outside whom that is for.
@@ -46,14 +51,18 @@ pub type RightOfWay {
 }
 
 pub fn RightOfWay.new(layout: Layout, priorities: [Int]) -> RightOfWay {
+  yielding = layout.crossings.map(found => {
+    if first_gives_way(found, layout.courses, priorities) {
+      found.first.path
+    } else {
+      found.second.path
+    }
+  })
+
+  wholes = seams.mend(layout, yielding)
   RightOfWay {
-    yielding: layout.crossings.map(found => {
-      if first_gives_way(found, layout.courses, priorities) {
-        found.first.path
-      } else {
-        found.second.path
-      }
-    }),
+    yielding,
+    wholes,
     is_waived: List.filled(layout.crossings.size, false),
     last_let_on: List.filled(layout.crossings.size, 0),
   }
@@ -79,15 +88,35 @@ fn heading_onto(stretch: Stretch, courses: [Course]) -> F64 {
 }
 
 pub fn RightOfWay.add_route(edit self, itinerary: Itinerary) {
-  @approaches.push(itinerary.passages.map(passage => Approach {
-    crossing: passage.crossing,
-    own: passage.stretch,
-    gives_way: @yielding[passage.crossing] == passage.stretch.path,
-  }))
+  var approaches = List<Approach>(), parts = List<Size>()
+  for passage in itinerary.passages {
+    (crossing, own) = (@wholes[passage.crossing], passage.stretch)
+    gives_way = @yielding[passage.crossing] == own.path
+    begun = approaches.find_where(
+      each => each.crossing == crossing and each.gives_way == gives_way and each.own.touches(own)
+    )
+    parts.push(begun else approaches.size)
+    if begun is some(at) {
+      approaches[at].own = approaches[at].own.hull(own)
+    } else {
+      approaches.push(Approach { crossing, own, gives_way })
+    }
+  }
+
+  @approaches.push(approaches)
+  @parts.push(parts)
+}
+
+// Returns the side that has one of the passages in a route's itinerary.
+pub fn RightOfWay.side(self, route: Size, passage: Size) -> Side {
+  claim result.route == route
+
+  Side { route, passage: @parts[route][passage] }
 }
 
 // Has the riders of two passages take turns from now on.
 pub fn RightOfWay.add_conflict(edit self, a: Side, b: Side) {
+  if @at(a).rivals.has(b) { return }
   @approaches[a.route][a.passage].rivals.push(b)
   @approaches[b.route][b.passage].rivals.push(a)
   @conflicts.push(Conflict { routes: (a.route, b.route), first: @at(a).own, second: @at(b).own })
