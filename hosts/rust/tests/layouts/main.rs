@@ -8,3 +8,4 @@ mod dice;
 #[path = "../turns/networks.rs"]
 mod networks;
 mod plans;
+mod shut_crossings;
