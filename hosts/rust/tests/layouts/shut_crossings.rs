@@ -1,6 +1,6 @@
 //! Checks that riders get turns, however many queues stand across their path.
 
-use crate::{networks::Network, plans::*};
+use crate::{dice::Dice, networks::Network, plans::*};
 use std::collections::HashMap;
 use stet_junction::*;
 
@@ -36,4 +36,50 @@ fn queues_on_a_path_and_its_branch_let_a_third_path_across() {
         };
         check_turns(&network, 3600);
     }
+}
+
+/// Draws two or three roads with endless queues, whose lights take turns, and a track across them.
+/// The roads may overlap, lie side by side or be apart, and may branch off the first and join it.
+fn check_drawn_queues(dice: &mut Dice) {
+    let (width, count) = (dice.pick(&[2.0, 3.0]), dice.pick(&[2, 2, 3]));
+    let green = |road: usize| light(2, 60 * road / count, 60 * road / count + 18);
+    let main = along_axis(&[-20.0, 0.0, 20.0, 30.0, 40.0], width);
+    let mut network = unlinked(&[path(main, green(0), 1200.0)]);
+    for road in 1..count {
+        let (is_branch, side) = (dice.below(4) > 0, if road == 1 { -1.0 } else { 1.0 });
+        let least = if is_branch { dice.pick(&[1.0, width]) } else { width };
+        let y = side * (least + dice.pick(&[0.0, 0.0, 0.5, 3.0]));
+        let is_join = is_branch && dice.below(2) == 0;
+        let [start, end] = [is_branch, is_join].map(|is_linked| if is_linked { 0.0 } else { y });
+        let rows = [(0.0, start), (10.0, y), (20.0, y), (30.0, end)];
+        let outline = eastward(&rows.map(|(x, y)| (x, y - width / 2.0, y + width / 2.0)));
+        network.paths.push(path(outline, green(road), if is_branch { 0.0 } else { 1200.0 }));
+        network.branches.extend(is_branch.then_some(Branch {
+            path: road,
+            off: 0,
+            section: 1,
+            share: 0.3,
+        }));
+        network.joins.extend(is_join.then_some(Join { path: road, onto: 0, section: 3 }));
+    }
+
+    let x = dice.pick(&[0.0, 3.0, 10.0, 10.0, 16.0]);
+    let mut track = northward(x, &[dice.pick(&[-25.0, -25.0, -25.0, 0.0]), 25.0]);
+    if dice.below(2) == 0 {
+        track =
+            track.iter().rev().map(|own| Section { left: own.right, right: own.left }).collect();
+    }
+    network.paths.push(CyclePath { priority: dice.pick(&[-1, 0, 1]), ..path(track, None, 300.0) });
+    check_turns(&network, 900);
+}
+
+#[test]
+fn no_queues_keep_a_crossing_shut_while_their_lights_keep_turning_green() {
+    for_each_seed(0..16, check_drawn_queues);
+}
+
+#[test]
+#[ignore = "slow/hosts.sh runs this"]
+fn nor_do_many_more() {
+    for_each_seed(16..100, check_drawn_queues);
 }
