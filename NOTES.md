@@ -18,6 +18,7 @@
 11. Being able to give a light new times changes nothing in a run where none is given any.
 12. Each moment at which a crossing is blocked counts exactly once in its total.
 13. Whether a junction is drawn in one path or several hardly changes how many riders get through it.
+14. While the lights keep turning green, queues never keep a crossing shut for good.
 
 ## Other rules that a user would notice
 - A rider is waiting once they've dropped below walking pace (1.2 m/s) within 15 m of their next stop line, or within 5 m behind someone who is waiting for it. They wait until their front wheel is over the line. That includes someone who joined the queue during the green, someone whom cross traffic holds up within those distances, and a queue that runs off the start of the outline. The first rider outside is taken to stand at the start, and once they're waiting, so is everyone behind them.
@@ -53,7 +54,8 @@
 - Between equals, who comes from the right is judged where they enter the crossing. If neither does, as when two paths begin together, the one that's listed first goes first.
 - Riders enter a crossing even if the queue beyond has no room for them.
 - A blockage begins when a rider stands still on the crossing, and ends when nobody on it is below walking pace.
-- A queue that blocks a crossing gives up its priority until those it held up are moving, including the first five who were kept outside. A stream that keeps rolling doesn't, however long the others wait.
+- A queue that blocks a crossing gives up its priority until those it held up are moving, including the first five who were kept outside. A stream that keeps rolling doesn't, however long the others wait. If those who were let through then stand on the crossing themselves, their turn is over.
+- Where a rider needs several queues out of the way at once, each stays back until the others have left too. It doesn't wait for one that has stalled with no red light at its head.
 - Any rider holds back from a crossing if taking it could lock queues in a ring, or if a queue that runs round a loop could come back to it.
 - A path takes in the ground that a bike covers as it comes on and rides off. That's 2.6 m beyond each end, or 1.9 m if no cargo bike fits the path, and nothing at an end that's linked. On a path with links, it's the width of that end that counts. A rider who would come on in a crossing waits outside until it's theirs, and keeps any priority meanwhile.
 - A start that another path joins is linked, and so is an end that a branch leaves. Anyone who still comes on or rides off there takes turns for the ground beyond it, but no crossing or blockage is reported for that ground.

@@ -505,7 +505,7 @@ fn Junction.step(edit self, edit blockages: List<Blockage>) -> List<MissedGreen>
 
   cut_off = @phases.cut_off(@signals, @routes, @now)
   @receive_from_mixes()
-  @right_of_way.update_waivers(@routes, @neighbors)
+  @right_of_way.update_waivers(@routes)
   step_routes(edit @routes, @right_of_way, @neighbors, @now)
   @tailbacks.update(edit @routes, @neighbors)
   missed = @phases.update(@signals, @now, cut_off, missed_on(@routes, @now))

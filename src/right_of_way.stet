@@ -1,14 +1,16 @@
 // Decides who may enter each crossing. Only the riders of one of its paths hold it at a time,
 // unless they're following one another through a fork.
 
-part gridlock
+part clearing, gridlock
 
+import ./company
 import ./course { Course }
 import ./crossing { Crossing, Stretch }
 import ./gate { Access, Gate }
 import ./itinerary { Itinerary, Layout }
 import ./neighbors { Lead, Neighbors }
 import ./pose { Pose }
+import ./queue { near_queue }
 import ./rider { Bike, Rider, RiderId }
 import ./route { Route }
 import ./seams
@@ -18,7 +20,10 @@ import ./units { Millimeters, Tenths }
 // Riders who stand this near a crossing are waiting to get over it.
 const near_crossing = 10_000
 
-// About this many of those who are outside a path would fit in that distance.
+// One who is this near is next to go.
+const at_crossing = 1000
+
+// About this many of those who are outside a path would fit in the first of those distances.
 const near_outside = 5
 
 // If two paths meet at less than this, in radians, neither comes from the right. The first of them
@@ -132,7 +137,7 @@ fn RightOfWay.is_held_by(self, side: Side, routes: [Route], kind: fn(Rider) -> B
 
 // A queue that stands across another path gives up its priority until those it held up are moving.
 // Otherwise, one that never cleared would shut that path for good.
-pub fn RightOfWay.update_waivers(edit self, routes: [Route], neighbors: Neighbors) {
+pub fn RightOfWay.update_waivers(edit self, routes: [Route]) {
   var is_held_up = List.filled(@is_waived.size, false), had_turn = List<Size>()
   for index, route in routes {
     for passage, approach in @approaches[index] {
@@ -147,10 +152,8 @@ pub fn RightOfWay.update_waivers(edit self, routes: [Route], neighbors: Neighbor
         is_held_up[crossing] = true
       }
 
-      // Where two queues join, neither may ever get moving, so they take turns.
-      is_join = neighbors.of(index).any(neighbor => neighbor.run.begins_in(own))
-      if is_join
-          and @is_held_by(Side { route: index, passage }, routes, rider => rider.speed == 0) {
+      // Where two queues meet, neither may ever get moving, so they take turns.
+      if @is_held_by(Side { route: index, passage }, routes, rider => rider.speed == 0) {
         had_turn.push(crossing)
       }
 
@@ -211,7 +214,7 @@ pub fn RightOfWay.gates(
     var access: Access = if is_available { :open } else { :closed }
     if is_available and gives_way {
       for rival in approach.rivals {
-        access = access.and_also(@access_past(rival, side, held, routes, now))
+        access = access.and_also(@access_past(rival, side, held, routes, neighbors, now))
       }
     }
 
@@ -232,6 +235,7 @@ fn RightOfWay.access_past(
   yielder: Side,
   held: Set<Side>,
   routes: [Route],
+  neighbors: Neighbors,
   now: Tenths,
 ) -> Access {
   (route, approach) = (routes[side.route], @at(side))
@@ -241,23 +245,10 @@ fn RightOfWay.access_past(
     rival => held.has(rival)
       and (rival == yielder or @is_held_by(rival, routes, rider => rider.speed > 0))
   )
-  if route.has_rider_outside(approach.own)
-      and (is_kept_from_them or @is_start_being_cleared(side.route, routes)) {
-    return :closed
-  }
+  if is_kept_from_them and route.has_rider_outside(approach.own) { return :closed }
+  if @is_being_cleared(side, yielder, routes, neighbors, now) { return :closed }
 
   gap_in(route, approach.own, is_kept_from_them, now)
-}
-
-// Whether a rider who's outside is waiting for someone to ride off a crossing that they have
-// priority at. They need all of those at their start at once, so the others are kept free
-// meanwhile.
-fn RightOfWay.is_start_being_cleared(self, route: Size, routes: [Route]) -> Bool {
-  @approaches[route].any(approach => {
-    approach.gives_way == @is_waived[approach.crossing]
-      and routes[route].has_rider_outside(approach.own)
-      and approach.rivals.any(rival => @is_held_by(rival, routes, rider => rider.speed > 0))
-  })
 }
 
 // Whether riders of two routes that have to take turns are on their crossing together.
@@ -324,7 +315,7 @@ fn gap_in(route: Route, stretch: Stretch, is_kept_from_them: Bool, now: Tenths) 
   coming = route.traffic.riders.filter(rider => is_coming(rider, route, stretch, now))
 
   // Someone who stands at a free crossing has another reason to, and needn't be waited for.
-  if is_kept_from_them and coming.any(rider => stretch.entry - rider.front < 1000) {
+  if is_kept_from_them and coming.any(rider => stretch.entry - rider.front < at_crossing) {
     return :closed
   }
 

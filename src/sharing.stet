@@ -34,11 +34,6 @@ pub data Run {
 // Whether both routes begin with this run, so that their riders come on at the same place.
 pub fn Run.is_from_start(self) -> Bool { @start < 0 }
 
-// Whether the routes join within a stretch, or at its end.
-pub fn Run.begins_in(self, stretch: Stretch) -> Bool {
-  stretch.entry < @start <= stretch.exit + slack
-}
-
 // Whether a rider of the other route is on this run, or has yet to get clear of its fork.
 pub fn Run.is_used_by(self, rider: Rider) -> Bool {
   @start <= rider.front and rider.rear() <= (@fork?.other_exit else @end)
