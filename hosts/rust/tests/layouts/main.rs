@@ -9,3 +9,4 @@ mod dice;
 mod networks;
 mod plans;
 mod shut_crossings;
+mod surveys;
