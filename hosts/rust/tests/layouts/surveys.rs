@@ -1,6 +1,6 @@
 //! Compares a road that's drawn exactly with the same road as a survey might have it.
 
-use crate::{networks::Network, plans::*};
+use crate::{dice::Dice, networks::Network, plans::*};
 use stet_junction::*;
 
 /// Turns an outline about the origin, and rounds it to some unit.
@@ -47,4 +47,43 @@ fn a_centimeter_of_error_hardly_changes_the_flow_or_the_missed_greens() {
         let finished = road(&outline_of([2.0, width, 2.0]), 2500.0).finished(10);
         assert!(is_within(5, finished, exact.0), "{finished} against {exact:?}, at {width} m");
     }
+}
+
+/// Two bikes fit abreast at each of these widths, and three don't. So there may be no width at which
+/// riders suddenly ride in another way.
+#[test]
+fn the_flow_changes_gradually_as_a_road_narrows_after_its_light() {
+    let mix = Mix { ordinary: 3000.0, electric: 0.0, cargo: 0.0, in_pairs: 0.0 };
+    let flow = |step: i32| {
+        let beyond = along_axis(&[5.0, 20.0], 2.1 - 0.03 * f64::from(step));
+        let outline = [along_axis(&[-40.0, 0.0], 2.1), beyond].concat();
+        unlinked(&[CyclePath { mix, ..path(outline, light(1, 45, 60), 0.0) }]).finished(4)
+    };
+    let flows: Vec<_> = (0..=20).map(flow).collect();
+    assert!(flows.windows(2).all(|pair| is_within(5, pair[1], pair[0])), "{flows:?}");
+}
+
+/// Draws a road with or without a bay, and rounds it to centimeters at some angle.
+fn check_drawn_survey(dice: &mut Dice) {
+    let width = dice.pick(&[1.2, 1.65, 1.95, 2.7]);
+    let outline = [
+        along_axis(&[-40.0, -20.0, -8.0], width),
+        along_axis(&[-7.0, -3.0, 0.0], width + dice.pick(&[0.0, 0.0, 1.45, 2.9])),
+        along_axis(&[dice.pick(&[0.5, 3.0, 8.0]), 10.0, 20.0], width),
+    ]
+    .concat();
+    let rounded = surveyed(&outline, dice.below(360) as f64, 0.01);
+    let [expected, found] = [outline, rounded].map(|own| road(&own, 1200.0 * width).finished(4));
+    assert!(is_within(5, found, expected), "{found} against {expected}");
+}
+
+#[test]
+fn rounding_a_plan_to_centimeters_hardly_changes_its_flow() {
+    for_each_seed(0..4, check_drawn_survey);
+}
+
+#[test]
+#[ignore = "slow/hosts.sh runs this"]
+fn nor_that_of_many_more() {
+    for_each_seed(4..20, check_drawn_survey);
 }
