@@ -17,7 +17,7 @@
 10. A light shows its latest times, and they apply to every rider who comes to it, whatever their route.
 11. Being able to give a light new times changes nothing in a run where none is given any.
 12. Each moment at which a crossing is blocked counts exactly once in its total.
-13. Whether a junction is drawn in one path or several hardly changes how many riders get through it.
+13. How a junction happens to be drawn, to within a centimeter, or in one path or several, hardly changes how many riders get through it, unless it changes which bikes fit abreast.
 14. While the lights keep turning green, queues never keep a crossing shut for good.
 
 ## Other rules that a user would notice
@@ -48,7 +48,7 @@
 - Riders keep right, and pull out to the left to overtake, with 20 cm to spare. A pass covers the rider it's for, and anyone no farther ahead. Filtering past those who are below walking pace isn't overtaking. If they set off, the rider brakes, but may be too near to stay behind.
 - Companions come in twos, at the slower one's speed. They ride abreast where the path is 40 cm wider than both bikes, but may queue side by side in less, and then one stays below walking pace until the other is clear. One who gets through a light doesn't stop for the other. While both are riding, the one ahead eases off by up to 30%, but stays faster than any slower stranger between them.
 - Stopping riders fill an area from the front and the sides, 5 cm apart. They keep a bike's length of paving ahead to ride out on, so the last 2 m of a bay that ends abruptly stay empty. They'd rather stand in line with a file of the narrowing ahead than astride two.
-- When a bay with no turn ahead empties, those in line with the way out ride on, and its first row joins them from the inside out. Those behind that row wait for a gap of 6 m, for 30 s, or until they've moved up at the next red. The crowd follows at 0.3 s instead of 0.7 s, and steps sideways at 1.2 m/s instead of 0.7. Nobody in it begins to overtake, and companions don't seek each other's side, until it has merged or they're through.
+- When a bay with no turn ahead empties, those in line with the way out ride on, and its first row joins them from the inside out. Those behind that row wait for a gap of 6 m, for 30 s, or until they've moved up at the next red. The crowd steps sideways at 1.2 m/s instead of 0.7. It follows at the usual 0.7 s where the bay is up to 10 cm wider than its way out, and closes up evenly to 0.3 s at 50 cm or more. Nobody in it begins to overtake, and companions don't seek each other's side, until it has merged or they're through.
 - Later riders may get out ahead of those in a bay, which shifts missed greens onto those at the sides. Under an endless queue, a bay 25 m long can keep someone for ten greens.
 - There's no amber, so give its usable part as green. Riders stop for a green that they can't make, and one who misjudges it, or is cut off, stops dead.
 - Between equals, who comes from the right is judged where they enter the crossing. If neither does, as when two paths begin together, the one that's listed first goes first.

@@ -1,7 +1,7 @@
 // How fast a rider can safely go, given what's ahead.
 
 import ./rider { Rider }
-import ./units { Millimeters, Speed, Tenths }
+import ./units { Millimeters, Milliseconds, Speed, step_time }
 
 // The speed that's lost in a step. Riders plan for 1.5 m/s², and manage 4 m/s² when surprised.
 const easy_braking = 15
@@ -9,10 +9,14 @@ pub const hard_braking = 40
 
 // The space that's left to the bike in front when standing, and the time on top of it when riding.
 pub const standing_gap = 250
-const headway = 7
+const headway = 700
 
-// A crowd that's leaving a bay keeps closer than that.
-const merging_headway = 3
+// A crowd that's leaving a bay keeps closer than that. It closes up by degrees, as the width that
+// it has to give up goes from the first of these amounts to the second. If it did so all at once, a
+// centimeter of paving could change the flow by a quarter.
+const merging_headway = 300
+const least_squeeze = 100
+const full_squeeze = 500
 
 // How much slower a rider goes than a neighbor, to fall in behind them.
 const drop_back = 100
@@ -20,15 +24,15 @@ const drop_back = 100
 pub fn braking_distance(speed: Speed) -> Millimeters { speed * speed / (2 * easy_braking) }
 
 // Returns the highest speed that can be kept for a while, and then lost within the distance.
-fn speed_to_stop_within(distance: Millimeters, delay: Tenths) -> Int {
-  lag = easy_braking * delay
+fn speed_to_stop_within(distance: Millimeters, delay: Milliseconds) -> Int {
+  lag = easy_braking * delay / step_time
   (lag * lag + 2 * easy_braking * max(distance, 0)).isqrt() - lag
 }
 
 // Returns the highest speed from which a rider can easily stop at a line, if there is one.
 pub fn speed_before(rider: Rider, stop: Millimeters?) -> Speed {
   line = stop else return rider.cruising
-  min(speed_to_stop_within(line - rider.front, 1), rider.cruising)
+  min(speed_to_stop_within(line - rider.front, step_time), rider.cruising)
 }
 
 pub fn can_stop_by(rider: Rider, line: Millimeters) -> Bool {
@@ -42,12 +46,16 @@ pub fn speed_behind(rider: Rider, leader: Rider) -> Int {
     return max(leader.speed - if rider.intent.has_run_up { drop_back / 2 } else { drop_back }, 0)
   }
 
-  delay = if rider.intent.merge is none { headway } else { merging_headway }
-  speed_to_follow(gap - standing_gap, leader.speed, delay)
+  speed_to_follow(gap - standing_gap, leader.speed, headway_for(rider.intent.squeeze))
+}
+
+fn headway_for(squeeze: Millimeters) -> Milliseconds {
+  felt = squeeze.clamp(least_squeeze, full_squeeze) - least_squeeze
+  headway - (headway - merging_headway) * felt / (full_squeeze - least_squeeze)
 }
 
 // Returns the highest speed at which a rider doesn't use up a gap, even if their leader stops.
-pub fn speed_to_follow(gap: Millimeters, leader_speed: Speed, delay: Tenths) -> Int {
+pub fn speed_to_follow(gap: Millimeters, leader_speed: Speed, delay: Milliseconds) -> Int {
   speed_to_stop_within(gap + braking_distance(leader_speed), delay)
 }
 

@@ -48,6 +48,7 @@ pub fn choose_line(
   bay = course.room(rider.rear(), rider.front)
   if exit.contains(bay) { return none }
 
+  squeeze = bay.width() - exit.width()
   berth = course.berth(rider.front, horizon)
   outlet = Outlet.new(exit, bay, berth, parting.is_at_fork(rider, leavers))
   has_run_up = rider.intent.keep_clear is none
@@ -55,21 +56,26 @@ pub fn choose_line(
   if exit.contains(rider.body()) {
     is_over = others.all(other => other.intent.merge is none or exit.contains(other.body()))
     if is_over and rider.speed >= min(under_way, rider.cruising) { return none }
-    return Intent { line: quickest_line(rider, others, outlet), merge: :in_line, has_run_up }
+    return Intent {
+      line: quickest_line(rider, others, outlet),
+      merge: :in_line,
+      has_run_up,
+      squeeze,
+    }
   }
 
   goal = steering.nearest_line(rider, rider.right, exit)
   if rider.intent.merge == :going or rider.intent.keep_clear is not none {
-    return Intent { line: goal, merge: :going, has_run_up }
+    return Intent { line: goal, merge: :going, has_run_up, squeeze }
   }
 
   // Before a turn, the stream is too slow for it to be worth waiting for a gap.
   if not outlet.is_turn and hold_back(rider, others, exit, course) is some(merge) {
-    return Intent { line: rider.right, halt: rider.front, merge }
+    return Intent { line: rider.right, halt: rider.front, merge, squeeze }
   }
 
   line = line_toward_exit(rider, others, exit, course)
-  Intent { line, merge: if line == goal { :going } else { :waiting } }
+  Intent { line, merge: if line == goal { :going } else { :waiting }, squeeze }
 }
 
 // A rider who has only slowed, to drop in behind someone, isn't part of a queue.

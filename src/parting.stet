@@ -9,10 +9,10 @@ import ./rider { Intent, Rider }
 import ./sharing { Fork }
 import ./span { Span }
 import ./steering
-import ./units { Millimeters, Speed, nearer }
+import ./units { Millimeters, Speed, nearer, step_time }
 
 // The two are seldom in one line for long, so the one behind keeps much closer than usual.
-const headway = 1
+const headway = 100
 
 // Riders who are farther apart than this can change lines without slowing each other.
 const in_company = 10_000
@@ -126,7 +126,7 @@ fn speed_behind(rider: Rider, leaver: Leaver, others: [Rider]) -> Int {
   if rider.front >= fork { return closely }
 
   // Anyone may draw up beside a rider who's stopping, or who could be waiting for them to go first.
-  remaining = fork - place + headway * leader.speed
+  remaining = fork - place + headway * leader.speed / step_time
   is_stream_moving = leader.speed > 0
     or others.any(other => other.speed > 0 and rider.is_behind(other) and other.rear() < fork)
   is_stopping = leader.intent.halt is not none or leader.is_giving_way() or not is_stream_moving

@@ -39,6 +39,8 @@ pub data Intent {
   merge: Merge? = none,
   // Whether a merging rider has so far to go that they can fall in behind a neighbor gradually.
   has_run_up: Bool = false,
+  // How much wider the path is where a merging rider is, than on their way out.
+  squeeze: Millimeters = 0,
 }
 
 // On the straightened path, a rider is a rectangle that stays parallel to the direction of travel.

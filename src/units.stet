@@ -6,6 +6,10 @@ pub type Millimeters = Int
 // Tenths of a second. Signal plans are written in these, and the simulation takes one step in each.
 pub type Tenths = Size
 
+// The time that riders leave between them is measured more finely than in steps.
+pub type Milliseconds = Int
+pub const step_time = 100
+
 // Millimeters in a tenth of a second, up to the 45 km/h of the fastest electric bikes.
 pub type Speed = Int where 0 <= it <= 1250
 
