@@ -1,6 +1,8 @@
 //! Checks that the figures are fit for comparing one layout with another.
 
 mod blocked_time;
+#[path = "../crowds/calm.rs"]
+mod calm;
 mod cuts;
 #[path = "../dice/mod.rs"]
 mod dice;
@@ -8,5 +10,6 @@ mod dice;
 #[path = "../turns/networks.rs"]
 mod networks;
 mod plans;
+mod shaking;
 mod shut_crossings;
 mod surveys;

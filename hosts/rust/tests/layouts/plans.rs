@@ -33,6 +33,18 @@ pub fn northward(x: f64, ys: &[f64]) -> Vec<Section> {
     ys.iter().map(section).collect()
 }
 
+/// A quarter turn off the x axis in six pieces, which runs on to some y. That says which way it
+/// turns. The radius is that of its inside edge.
+pub fn quarter_turn(x: f64, width: f64, radius: f64, end: f64) -> Vec<Section> {
+    let edge = |piece: u8, arm: f64| {
+        let (sin, cos) = f64::from(15 * piece.min(6)).to_radians().sin_cos();
+        let y = if piece > 6 { end } else { end.signum() * (width / 2.0 + radius - arm * cos) };
+        Point { x: x + arm * sin, y }
+    };
+    let (left, right) = if end > 0.0 { (radius, radius + width) } else { (radius + width, radius) };
+    (0..=7).map(|piece| Section { left: edge(piece, left), right: edge(piece, right) }).collect()
+}
+
 pub fn unlinked(paths: &[CyclePath]) -> Network {
     Network { paths: paths.to_vec(), ..Network::default() }
 }
