@@ -1,6 +1,7 @@
 //! Sends crowds through random junctions, and judges them only by what a viewer would see.
 
 mod blockages;
+mod calm;
 mod collisions;
 #[path = "../dice/mod.rs"]
 mod dice;
@@ -313,6 +314,7 @@ fn run_crowd(seed: u64, shape: Shape) {
     let mut junction = Junction::new(&paths, 0).unwrap();
     let mut observer = Observer::default();
     let mut manners = manners::Manners::default();
+    let mut stands = calm::Stands::default();
     let mut tally = tally::Tally::new(&junction.crossing_totals().unwrap());
     let mut before = junction.advance(0).unwrap();
     let (mut added, mut last_movement) = (0, 0);
@@ -334,6 +336,7 @@ fn run_crowd(seed: u64, shape: Shape) {
         check_no_collisions_between_paths(&paths, &frame);
         blockages::check_reported(&paths, &frame);
         tally.add(&frame);
+        stands.check(&frame);
         if shape == Shape::Meeting {
             check_overlaps(&frame, MOST_OVERLAP, IGNORED_OVERLAP + 2.0 * ROUNDING);
         }

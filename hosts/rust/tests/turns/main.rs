@@ -1,5 +1,7 @@
 //! Sends crowds along paths that branch and join, and judges them only by what a viewer would see.
 
+#[path = "../crowds/calm.rs"]
+mod calm;
 #[allow(dead_code)]
 #[path = "../crowds/collisions.rs"]
 mod collisions;
@@ -166,6 +168,7 @@ fn run_crowd_while(
     let mut junction = network.build(0).unwrap();
     let (mut trips, mut last_movement) = (Vec::<Trip>::new(), 0);
     let (mut before, mut observer) = (junction.advance(0).unwrap(), Observer::default());
+    let mut stands = calm::Stands::default();
     let mut tally = tally::Tally::new(&junction.crossing_totals().unwrap());
     let has_riders = |junction: &Junction| {
         junction.path_totals().unwrap().iter().any(|totals| totals.outside + totals.riding > 0)
@@ -181,6 +184,7 @@ fn run_crowd_while(
         check_overlaps(&network.paths, &trips, &frame);
         check_blockages(&network.paths, &frame);
         tally.add(&frame);
+        stands.check(&frame);
         observer.check(&network.paths, &trips, &before, &frame);
         if frame.positions.iter().any(|rider| rider.speed > 0.0) {
             last_movement = frame.time;
