@@ -1,3 +1,4 @@
+import ./settling { Shuffle }
 import ./span { Span }
 import ./units { Millimeters, Speed, Tenths }
 
@@ -41,6 +42,7 @@ pub data Intent {
   has_run_up: Bool = false,
   // How much wider the path is where a merging rider is, than on their way out.
   squeeze: Millimeters = 0,
+  shuffle: Shuffle = Shuffle {},
 }
 
 // On the straightened path, a rider is a rectangle that stays parallel to the direction of travel.

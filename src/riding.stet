@@ -144,6 +144,7 @@ fn steer(edit traffic: Traffic, index: Size, stop: Millimeters?, company: Compan
     }
   }
 
+  shuffle = rider.intent.shuffle
   rider.intent = if guests.is_empty() {
     choose_intent(rider, others, traffic.riders, stop, leavers, traffic.course)
   } else {
@@ -151,8 +152,9 @@ fn steer(edit traffic: Traffic, index: Size, stop: Millimeters?, company: Compan
   }
 
   safe = dead_end.room_to_shift(rider, others, traffic.course)
-  room = parting.room_to_shift(rider, company.now.leavers, safe)
+  room = shuffle.room_to_shift(rider, parting.room_to_shift(rider, company.now.leavers, safe))
   traffic.shift(index, steering.next_right(rider, others, room), company.now.guests)
+  rider.intent.shuffle = shuffle.after(rider, traffic.riders[index].right - rider.right)
   rider.right = traffic.riders[index].right
 
   rider.intent.keep_clear = dead_end.keep_clear(rider, others, traffic.course)
