@@ -6,6 +6,7 @@ mod calm;
 mod cuts;
 #[path = "../dice/mod.rs"]
 mod dice;
+mod forks;
 #[allow(dead_code)]
 #[path = "../turns/networks.rs"]
 mod networks;
