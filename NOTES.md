@@ -19,6 +19,7 @@
 12. Each moment at which a crossing is blocked counts exactly once in its total.
 13. How a junction happens to be drawn, to within a centimeter, or in one path or several, hardly changes how many riders get through it, unless it changes which bikes fit abreast.
 14. While the lights keep turning green, queues never keep a crossing shut for good.
+15. Where the ways part, a wider path does about as well as a narrower one, or better.
 
 ## Other rules that a user would notice
 - A rider is waiting once they've dropped below walking pace (1.2 m/s) within 15 m of their next stop line, or within 5 m behind someone who is waiting for it. They wait until their front wheel is over the line. That includes someone who joined the queue during the green, someone whom cross traffic holds up within those distances, and a queue that runs off the start of the outline. The first rider outside is taken to stand at the start, and once they're waiting, so is everyone behind them.
@@ -33,12 +34,12 @@
 - A junction is refused if more than one path has a light on the same shared section, and the highest-numbered of them is named. A light for those who turn needs a section of its own.
 - Each rider's whole route is drawn as they arrive, and companions share one. Routes depend on the seed and the shares, and not on widths, lights or priorities. The viewer may name a rider's branches instead, in any order, and whatever their shares.
 - A branch takes its share of all who reach its section, including those who have just joined there. The rest ride on, go along the path that theirs joins, or finish.
-- Up to a branch everyone is one crowd, and nobody gives up their turn because it's jammed. Where the two ways still overlap, nobody has priority, and riders who are going different ways follow one another, unless they're leaving a bay on their own sides. At a join, the usual priorities apply, and two standing queues take turns.
+- Up to a branch everyone is one crowd, and nobody gives up their turn because it's jammed. Where the two ways still overlap, nobody has priority, and riders who are going different ways follow one another, unless they're on their own sides. At a join, the usual priorities apply, and two standing queues take turns.
 - Near a fork, a rider keeps their line and begins no pass while someone close by is going another way. One who stands where the ways still overlap holds up those who would have to follow them.
-- Where a fork is in a bay, or within 15 m after one, riders wait on the side that their way leaves from. At a fork with no bay, nobody does. In a bay they cross over as they come up to the queue, and give up a row or more for it, but take the other side if their own is much fuller. A way that leaves between two others has no side. A bay is anywhere 25 cm wider than the narrowest place in the 30 m before the fork.
-- Two riders who are each on their own side of such a fork go through it side by side, or past one another. While both ways are in use, nobody in the fork moves sideways more than their way needs. If the ways cross back over each other, everyone follows one another.
+- At a fork, with a bay or without, riders wait on the side that their way leaves from. They cross over as they come up to the queue, and give up a row or more for it, but take the other side if their own is much fuller. A way that leaves between two others has no side.
+- Two riders who are each on their own side of a fork go through it side by side, or past one another. While both ways are in use, nobody in the fork moves sideways more than their way needs. If the ways cross back over each other, everyone follows one another.
 - Where a bay narrows round a bend, riders cut across the bend from its way in to its way out, by up to some 30 degrees. On a path narrower than 2.7 m, those who take a branch keep a little to its side. If the path is narrower than 1.8 m and has no bay on that side, those who ride on keep up to 30 cm to the other, or less if under a fifth turn, and so ride slightly aslant as the bay narrows.
-- In a bay with a bend or a fork ahead, riders stand as far apart as the turn needs, often 15 to 25 cm, so it holds a few less. They give up a row rather than stand astride two files, and each row stands a few centimeters back toward its sides. At green nobody there waits for a gap: the rows go in turn, each from the inside out.
+- Before a fork, or in a bay of 25 cm or more with a bend ahead, riders stand as far apart as the turn needs, often 15 to 25 cm, so it holds a few less. They give up a row rather than stand astride two files, and each row stands a few centimeters back toward its sides. At green nobody there waits for a gap: the rows go in turn, each from the inside out.
 - A rider changes path as their front wheel passes the shared section, and only finishes where their route ends.
 - Links are refused if they could bring a rider back to a section that they've passed, even by a share of 0. A mix or a rider is refused if the bike could be sent along a route that's too narrow for it. Nobody can start on a branch.
 - Riders who are boxed in don't drop back to get out. Companions and a stranger can stay apart or slow until the path or the traffic changes.

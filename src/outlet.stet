@@ -1,4 +1,4 @@
-// The way out of a bay, and the files that riders go through it in.
+// The way out of a bay or through a fork, and the files that riders go through it in.
 
 import ./berth { Berth }
 import ./course { least_bay }
@@ -9,14 +9,14 @@ import ./units { Millimeters }
 
 pub data Outlet {
   span: Span,
-  // Whether any of the riders turn as they leave the bay, and what they need for that.
+  // Whether any of the riders turn as they leave, and what they need for that.
   is_turn: Bool = false,
   berth: Berth = Berth {},
 }
 
 // The berth is the most that's needed on the way out. At a fork, it may be others who turn.
 pub fn Outlet.new(span: Span, bay: Span, berth: Berth, is_at_fork: Bool) -> Outlet {
-  is_turn = bay.width() - span.width() >= least_bay and (is_at_fork or berth.beside_short > 0)
+  is_turn = is_at_fork or (bay.width() - span.width() >= least_bay and berth.beside_short > 0)
   if is_turn { Outlet { span, is_turn, berth } } else { Outlet { span } }
 }
 

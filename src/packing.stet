@@ -62,7 +62,7 @@ pub fn choose_slot(
   // The first rider goes right up to the stop. From a bay short of it, they might never get past a
   // green light that's followed closely by a red one.
   is_first = not others.any(other => rider.is_behind(other) and other.front <= limit)
-  narrowing = if outlet.span.contains(room) { none } else { some(outlet) }
+  narrowing = if outlet.span.contains(room) and not outlet.is_turn { none } else { some(outlet) }
   slots = lines_to_try(rider, others, band, exit, narrowing, spacing)
     .filter_map(line => slot_on(rider, line, others, limit, lead, berth, course))
     .map(slot => if outlet.is_turn { staggered(slot, rider, outlet.span) } else { slot })

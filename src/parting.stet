@@ -1,5 +1,5 @@
 // Gets riders who are going different ways through a fork. Up to it they may be side by side, but
-// whoever is behind only goes on once they're wholly behind, as their ways may cross. Out of a bay,
+// whoever is behind only goes on once they're wholly behind, as their ways may cross. But
 // two who are each on their own side needn't wait for each other.
 
 import ./course { Course }
@@ -44,7 +44,7 @@ pub fn is_at_fork(rider: Rider, leavers: [Leaver]) -> Bool {
   leavers.any(leaver => leaver.is_parting_from(rider))
 }
 
-// Returns the part of some room that's on a rider's own side, if their way out of a bay has one.
+// Returns the part of some room that's on a rider's own side, if their way out of a fork has one.
 // A way that leaves between two others has none.
 pub fn own_side(rider: Rider, leavers: [Leaver], room: Span) -> Span? {
   var side = room

@@ -100,9 +100,9 @@ test "out of a bay, riders who are each on their own side go side by side, and n
   expect turning.keep_apart(a, b) == are_apart and straight_on.keep_apart(b, a) == are_apart
 }
 
-test "a fork has no sides if there's no bay, or if its ways cross back over each other" {
+test "a fork has sides even if there's no bay, but not if its ways cross back over each other" {
   expect forks(with_bay(-1.0, 1.0), narrowing_turn(-1.0, 1.0)).map(fork => fork.sides is none)
-    == [true, true]
+    == [false, false]
 
   weaving = eastward([(0.0, -2.0, 2.0), (8.0, -3.5, 0.5), (24.0, 1.0, 5.0), (40.0, 6.0, 10.0)])
   expect forks(with_bay(-2.0, 2.0), weaving).map(fork => fork.sides is none) == [true, true]

@@ -1,5 +1,5 @@
-// Works out whether riders who leave a bay by different ways can go side by side, if each is on the
-// side that their own way leaves from.
+// Works out whether riders who leave a fork by different ways can go side by side, if each is on
+// the side that their own way leaves from.
 
 import ./berth
 import ./course { Course }
@@ -32,13 +32,9 @@ pub data Sides {
   other_room: Span,
 }
 
-// Returns none if there's no bay, or if neither way keeps to one side of the other. A place on the
+// Returns none if neither way keeps to one side of the other. A place on the
 // other route is `aside` farther to the left on this one. Both routes get the same answer.
 pub fn Sides.survey(own: Arm, other: Arm, aside: Millimeters) -> Sides? {
-  if not own.course.has_bay_before(own.at) and not other.course.has_bay_before(other.at) {
-    return none
-  }
-
   (is_right, gaps) = match (gaps_between(own, other, aside), gaps_between(other, own, -aside)) {
     (some(found), none) => (true, found)
     (none, some(found)) => (false, found)
