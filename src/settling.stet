@@ -36,7 +36,7 @@ pub fn Shuffle.room_to_shift(self, rider: Rider, room: Span) -> Span {
 
 // Takes in a rider's latest step to the left, which may be 0.
 pub fn Shuffle.after(self, rider: Rider, step: Millimeters) -> Shuffle {
-  if rider.speed > 0 { return Shuffle {} }
+  if rider.speed > 0 { return Shuffle { step } }
   if step == 0 { return Shuffle { ..self, time_since: @time_since + 1 } }
   is_back = step.sign() == -@step.sign()
   Shuffle { step, rest: if is_back { min(5 + 8 * @rest, longest_rest) } else { @rest } }
