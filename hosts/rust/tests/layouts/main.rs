@@ -1,5 +1,6 @@
 //! Checks that the figures are fit for comparing one layout with another.
 
+mod bays;
 mod blocked_time;
 #[path = "../crowds/calm.rs"]
 mod calm;

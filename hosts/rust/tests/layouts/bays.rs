@@ -1,0 +1,69 @@
+//! Compares straight bays that lie to one side with the plain path between the same two ends.
+
+use crate::{networks::Network, plans::*};
+
+/// The stop line is at x = 0.
+#[derive(Clone, Copy, Debug)]
+struct Bay {
+    /// The y of the right edge and of the left edge.
+    way_in: (f64, f64),
+    edges: (f64, f64),
+    way_out: (f64, f64),
+    /// The x where the path begins, where its bay does, and where the bay is gone again.
+    start: f64,
+    bay_start: f64,
+    bay_end: f64,
+    /// Seconds in each minute.
+    green: usize,
+}
+
+impl Bay {
+    fn network(self) -> Network {
+        let rows = [
+            (self.start, self.way_in),
+            (self.bay_start - 0.5, self.way_in),
+            (self.bay_start, self.edges),
+            (0.0, self.edges),
+            (self.bay_end, self.way_out),
+            (50.0, self.way_out),
+        ];
+        let outline = eastward(&rows.map(|(x, (right, left))| (x, right, left)));
+        unlinked(&[path(outline, light(3, 60 - self.green, 60), 3000.0)])
+    }
+
+    fn check_cost(self, seeds: i64) {
+        let plain = Bay { edges: self.way_in, ..self };
+        let [with, without] = [self, plain].map(|bay| bay.network().finished(seeds));
+        assert!(5 * with >= 4 * without, "{with} against {without}, in {self:?}");
+    }
+}
+
+const OUT_TO_ONE_SIDE: Bay = Bay {
+    way_in: (-1.0, 1.0),
+    edges: (-2.0, 2.0),
+    way_out: (-2.0, 0.0),
+    start: -80.0,
+    bay_start: -6.5,
+    bay_end: 3.0,
+    green: 15,
+};
+
+const BESIDE_A_NARROW_PATH: Bay = Bay {
+    way_in: (0.0, 1.5),
+    edges: (0.0, 6.0),
+    way_out: (0.0, 1.5),
+    start: -80.0,
+    bay_start: -10.0,
+    bay_end: 0.5,
+    green: 8,
+};
+
+#[test]
+fn a_bay_whose_way_out_is_to_one_side_costs_at_most_a_fifth_of_the_riders() {
+    OUT_TO_ONE_SIDE.check_cost(10);
+}
+
+#[test]
+fn so_does_a_long_one_beside_a_narrow_path() {
+    BESIDE_A_NARROW_PATH.check_cost(10);
+}
