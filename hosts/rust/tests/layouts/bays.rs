@@ -1,6 +1,6 @@
 //! Compares straight bays that lie to one side with the plain path between the same two ends.
 
-use crate::{networks::Network, plans::*};
+use crate::{dice::Dice, networks::Network, plans::*};
 
 /// The stop line is at x = 0.
 #[derive(Clone, Copy, Debug)]
@@ -66,4 +66,55 @@ fn a_bay_whose_way_out_is_to_one_side_costs_at_most_a_fifth_of_the_riders() {
 #[test]
 fn so_does_a_long_one_beside_a_narrow_path() {
     BESIDE_A_NARROW_PATH.check_cost(10);
+}
+
+/// Draws a bay on either side of a path that only just fits its files of riders.
+fn check_drawn_one_sided_bay(dice: &mut Dice) {
+    let (width, bay_width) = (dice.pick(&[1.2, 1.5, 1.5, 1.6, 2.3]), dice.pick(&[5.0, 6.0, 6.0]));
+    let bay = Bay {
+        way_in: (0.0, width),
+        edges: dice.pick(&[(0.0, bay_width), (width - bay_width, width)]),
+        way_out: (0.0, width),
+        start: -40.0,
+        bay_start: dice.pick(&[-6.5, -10.0, -12.0, -25.0]),
+        bay_end: dice.pick(&[0.5, 0.5, 3.0]),
+        green: dice.pick(&[6, 8, 8, 15]),
+    };
+    bay.check_cost(6);
+}
+
+/// Draws a bay whose way out lies along one of its edges, or halfway there.
+fn check_drawn_way_out(dice: &mut Dice) {
+    let width = dice.pick(&[1.5, 2.0, 2.0, 2.0, 2.5, 3.0]);
+    let extra = dice.pick(&[width + 1.0, 4.0, 5.0, 6.0]) - width;
+    let (side, near) = (dice.pick(&[-1.0, 1.0]), dice.pick(&[0.5, 0.5, 1.0]) * extra);
+    let right = if side < 0.0 { -near } else { near - extra };
+    let aside = side * near * dice.pick(&[0.5, 1.0, 1.0]);
+    let bay = Bay {
+        way_in: (0.0, width),
+        edges: (right, right + width + extra),
+        way_out: (aside, aside + width),
+        start: -35.0,
+        bay_start: dice.pick(&[-6.5, -6.5, -12.0]),
+        bay_end: dice.pick(&[3.0, 5.0, 8.0, 16.0]),
+        green: dice.pick(&[8, 15, 15]),
+    };
+    bay.check_cost(2);
+}
+
+#[test]
+fn no_bay_on_one_side_of_a_narrow_path_costs_more_than_a_fifth() {
+    for_each_seed(0..8, check_drawn_one_sided_bay);
+}
+
+#[test]
+fn nor_does_one_whose_way_out_is_out_of_line_with_its_way_in() {
+    for_each_seed(0..18, check_drawn_way_out);
+}
+
+#[test]
+#[ignore = "slow/hosts.sh runs this"]
+fn nor_do_many_more() {
+    for_each_seed(8..20, check_drawn_one_sided_bay);
+    for_each_seed(18..48, check_drawn_way_out);
 }
