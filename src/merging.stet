@@ -15,9 +15,6 @@ import ./units { Millimeters }
 const wanted_gap = 6000
 const patience = 300
 
-// A rider just pulls clear of a neighbor whose wheel is no farther than this past their rear wheel.
-const slight_overlap = 1000
-
 // This much of a bay ahead is enough to merge in on the move.
 const run_up = 6000
 
@@ -65,7 +62,7 @@ pub fn choose_line(
   }
 
   goal = steering.nearest_line(rider, rider.right, exit)
-  if rider.intent.merge == :going or rider.intent.keep_clear is not none {
+  if is_committed(rider, exit) {
     return Intent { line: goal, merge: :going, has_run_up, squeeze }
   }
 
@@ -76,6 +73,13 @@ pub fn choose_line(
 
   line = line_toward_exit(rider, others, exit, course)
   Intent { line, merge: if line == goal { :going } else { :waiting }, squeeze }
+}
+
+// Whether a rider keeps asking to be let in. One who stands outside the stream, with their reserve
+// in hand, takes their turn again. Otherwise those who are nearer the way out would wait for them.
+fn is_committed(rider: Rider, exit: Span) -> Bool {
+  line = rider.intent.keep_clear else return rider.intent.merge == :going
+  rider.speed > 0 or rider.front > line or exit.overlaps(rider.body())
 }
 
 // A rider who has only slowed, to drop in behind someone, isn't part of a queue.
@@ -198,9 +202,7 @@ fn line_toward_exit(rider: Rider, others: [Rider], exit: Span, course: Course) -
       and if rider.is_behind(other) {
         other.is_giving_way()
       } else {
-        is_cornered
-          and other.front > rider.rear() + slight_overlap
-          and not other.strip().hull(other.way_to(exit)).overlaps(rider.body())
+        is_cornered and not other.strip().hull(other.way_to(exit)).overlaps(rider.body())
       }
   })
 

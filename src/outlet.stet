@@ -40,6 +40,11 @@ pub fn Outlet.files(self, rider: Rider) -> List<Millimeters> {
   lines
 }
 
+// Whether it leads straight on, and nobody can get by a cargo bike that's waiting in it.
+pub fn Outlet.is_bottleneck(self) -> Bool {
+  not @is_turn and @span.width() < Bike.cargo.width + @file()
+}
+
 // Whether a bike would leave room for fewer files than it could.
 pub fn Outlet.is_astride(self, body: Span) -> Bool {
   @span.contains(body) and @files_beside(body) < (@span.width() - body.width()) / @file()

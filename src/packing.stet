@@ -19,6 +19,10 @@ const approach_length = 15_000
 // Those who stand before a turn leave each other the berth that they'll need this far on.
 const into_turn = 5000
 
+// Someone who stands farther than this from a narrow way out takes long to reach it, and may hold
+// up the whole queue meanwhile.
+const within_reach = 2250
+
 // A place to stand.
 type Slot { line: Millimeters, front: Millimeters }
 
@@ -184,7 +188,8 @@ fn slot_on(
 // Riders want to be far forward, but give up a row to be beside a companion. Where that makes
 // little difference, they fill the area from the sides, which leaves the way in open for others.
 // They'd rather not stand astride two files of a narrowing ahead, and give up a row to avoid that
-// before a turn. They give up at least as much to be on their own side of a fork.
+// before a turn. They give up at least as much to be on their own side of a fork. They also give up
+// some ground to be within reach of a narrow way out.
 fn merit(
   rider: Rider,
   slot: Slot,
@@ -208,7 +213,12 @@ fn merit(
     0
   }
 
-  8 * (slot.front + company - astride - astray) + 2 * aside - effort
+  remote = match narrowing {
+    some(way) if way.is_bottleneck() => 2 * max(way.span.overhang(body) - within_reach, 0)
+    else => 0
+  }
+
+  8 * (slot.front + company - astride - astray - remote) + 2 * aside - effort
 }
 
 fn is_beside(rider: Rider, slot: Slot, other: Rider) -> Bool {
