@@ -118,3 +118,19 @@ fn nor_do_many_more() {
     for_each_seed(8..20, check_drawn_one_sided_bay);
     for_each_seed(18..48, check_drawn_way_out);
 }
+
+/// No line lasts from the way in to the way out, so riders can't see which way their neighbors go.
+#[test]
+fn nobody_is_wedged_into_a_short_bay_whose_way_out_is_wholly_to_one_side() {
+    let short = Bay { edges: (-3.0, 3.0), bay_start: -3.0, bay_end: 2.0, ..OUT_TO_ONE_SIDE };
+    for (start, way_out) in [(-25.0, (1.0, 3.0)), (-35.0, (1.0, 3.0)), (-25.0, (-3.0, -1.0))] {
+        for seed in 1..=10 {
+            let mut junction = Bay { start, way_out, ..short }.network().build(seed).unwrap();
+            let [before, after] = [5100, 1200].map(|time| {
+                junction.advance(time).unwrap();
+                junction.path_totals().unwrap()[0].finished
+            });
+            assert!(after > before, "seed {seed} is locked, from {start} to {way_out:?}");
+        }
+    }
+}
