@@ -78,10 +78,13 @@ fn is_held_by(other: Rider, rider: Rider, course: Course) -> Bool {
   if rider.front > line { return false }
 
   needed = course.berth(line, clear_of(other.front, other, course) + bend.passing)
-  if needed == (Berth {}) { return other.strip().overlaps(rider.strip()) }
-
-  // On a bend, pulling clear can take them farther than they look while the light is red.
   exit = course.room(other.rear(), other.front + merging.sight_at_speed(other))
+  if needed == (Berth {}) and exit.width() >= other.bike.width {
+    return other.strip().overlaps(rider.strip())
+  }
+
+  // Pulling clear can take them farther than they look, on a bend while the light is red, or where
+  // no one line lasts.
   way = other.strip().hull(other.way_to(exit)).widened(needed.beside(rider, other))
   way.overlaps(rider.strip().hull(rider.way_to(exit)))
 }
