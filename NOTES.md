@@ -12,7 +12,6 @@
 6. A crossing is reported as blocked when a queue stands on it, and not when riders only pass over it.
 7. Nobody vanishes, and riders never lock each other in for good while the lights keep turning green.
 8. A bay of up to 6 m never costs a path more than a fifth of the riders that it gets through from a long queue, also where they turn in it or after it. It's compared with a path of the plain width, from the same way in to the same way out. A bay that's gone within an eighth of a turn, with an inside radius of up to 3 m, may cost more.
-   - **Known fault:** a straight bay whose way out is to one side of its way in breaks this rule. With a 2 m way out along one edge, a 4 m bay costs up to a third, and a 6 m one nearly half.
 9. Every rider takes exactly the route that they were given, and from coming on until they finish is on exactly one path.
 10. A light shows its latest times, and they apply to every rider who comes to it, whatever their route.
 11. Being able to give a light new times changes nothing in a run where none is given any.
@@ -39,6 +38,7 @@
 - At a fork, with a bay or without, riders wait on the side that their way leaves from. They cross over as they come up to the queue, and give up a row or more for it, but take the other side if their own is much fuller. A way that leaves between two others has no side.
 - Two riders who are each on their own side of a fork go through it side by side, or past one another. While both ways are in use, nobody in the fork moves sideways more than their way needs. If the ways cross back over each other, everyone follows one another.
 - Where a bay narrows round a bend, riders cut across the bend from its way in to its way out, by up to some 30 degrees. On a path narrower than 2.7 m, those who take a branch keep a little to its side. If the path is narrower than 1.8 m and has no bay on that side, those who ride on keep up to 30 cm to the other, or less if under a fifth turn, and so ride slightly aslant as the bay narrows.
+- Where a straight bay's way out is to one side of its way in, riders cut across to it as the bay narrows, by up to some 20 degrees. If that would take a sharper swerve, or the bay ends abruptly, they do less of it or none, and change lines instead.
 - Before a fork, or in a bay of 25 cm or more with a bend ahead, riders stand as far apart as the turn needs, often 15 to 25 cm, so it holds a few less. They give up a row rather than stand astride two files, and each row stands a few centimeters back toward its sides. At green nobody there waits for a gap: the rows go in turn, each from the inside out.
 - A rider changes path as their front wheel passes the shared section, and only finishes where their route ends.
 - Links are refused if they could bring a rider back to a section that they've passed, even by a share of 0. A mix or a rider is refused if the bike could be sent along a route that's too narrow for it. Nobody can start on a branch.
@@ -64,9 +64,9 @@
 - A crossing that a link cuts in two is reported once for each pair of paths. Riders take it as one, unless the link changes who gives way.
 - Every overlap of two paths is a level crossing, even if they only lie end to end with no link, though up to 4 cm is ignored, except where a cargo bike sticks out (see below). On each path it takes in the full width, even if it's slanted. A path isn't checked against itself.
 - A path's width is measured square to the riders, so sections should be square to it, or mitered at a corner. A corner that isn't mitered is as narrow as the narrower of its two pieces, and pinches the other for up to 3 m. Riders go straight through a sideways step in the edges if that costs them less width than turning would. They also go straight through a bay whose sections are slanted. Distances and speeds are those along its middle.
-- On a bend or near a slanted section, riders leave as much more room behind and beside each other as any line there needs, so fewer may fit abreast. The one behind gives way, and may have to stop dead. A bike is drawn wide of its line where it would cut the inside edge.
+- On a bend, near a slanted section or where they cut across a bay, riders leave as much more room behind and beside each other as any line there needs, so fewer may fit abreast. The one behind gives way, and may have to stop dead. A bike is drawn wide of its line where it would cut the inside edge.
 - On a tight bend of a narrow path, a cargo bike sticks out, first on the outside and then on both sides. If the path is at least 1.2 m wide, and that could put it 10 cm into a bike of another path, the place is a crossing. So there even 2 cm of overlap may be one, though two bends that run edge to edge have none.
 - If the path is narrower than 1.2 m, such a bike can be drawn up to 23 cm into any bike on a path right alongside.
-- Where a path bends or a section is askew, riders keep back from stop lines and crossings far enough that no corner of any kind of bike would be over them. That's half a meter for a line at 45 degrees, and standing in that margin of a crossing blocks it. A rider who's caught in the margin of a stop line hasn't passed it, and waits there for the next green.
+- Where a path bends or a section is askew to their lines, riders keep back from stop lines and crossings far enough that no corner of any kind of bike would be over them. That's half a meter for a line at 45 degrees, and standing in that margin of a crossing blocks it. A rider who's caught in the margin of a stop line hasn't passed it, and waits there for the next green.
 - A queue that runs off the start of its outline has no positions there and blocks nothing, so draw the approaches long enough.
 - A path is refused for a kind of bike that couldn't get through it. One whose edges both zigzag by meters within a few meters is measured too narrow, and may be refused though the bike would fit.

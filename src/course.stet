@@ -38,6 +38,10 @@ const longest_bay = 30_000
 // Riders' lines cut across a bend by no more than this part of their length, or some 30 degrees.
 const steepest_percent = 60
 
+// On a straight path they slant by up to half of this part, or some 20 degrees, and not at all if
+// they'd need all of it.
+const swerve_percent = 75
+
 // Which ends of a path are sections of another.
 pub data Ends { at_start: Bool = false, at_end: Bool = false }
 
@@ -168,23 +172,34 @@ pub fn Course.has_bay_before(self, along: Millimeters) -> Bool {
     )
 }
 
-// Where a bay narrows round a bend, has riders' lines lead from its way in to its way out. If they
-// kept their distance from the bend's center, the whole queue might have to change lines there.
-// The way in is given if the bay could have begun on another path.
+// Where a bay narrows round a bend or to one side, has riders' lines lead from its way in to its
+// way out. Otherwise, the whole queue might have to change lines there. The way in is given if the
+// bay could have begun on another path.
 pub fn Course.lined_up(take self, way_in: Span?) -> Course {
   drawn = @stations.filter(station => @sections.has(station.along))
   var stations: List<Station> = [drawn[0]], shift = 0
   for index in 1..drawn.size {
-    if is_in_bend(drawn, index - 1) {
-      next = Station { ..drawn[index], span: drawn[index].span.shifted(shift) }
-      shift += shift_toward(narrowest(stations, way_in), stations[index - 1], next)
+    (from, to) = (stations[index - 1], drawn[index].shifted(shift))
+    way = narrowest(stations, way_in)
+
+    // Less than 5 cm of a bay is only rounding.
+    if to.span.width() < from.span.width() and 0 < way.width() < from.span.width() - 50 {
+      shift += if is_in_bend(drawn, index - 1) {
+        shift_round(way, from, to)
+      } else {
+        shift_across(way, from, to, end_of_taper(drawn, index).span.shifted(shift))
+      }
     }
 
-    stations.push(Station { ..drawn[index], span: drawn[index].span.shifted(shift) })
+    stations.push(drawn[index].shifted(shift))
   }
 
   if stations == drawn { return self }
   Course { stations: with_pinch_ends(stations), sections: @sections }.surveyed()
+}
+
+fn Station.shifted(self, leftward: Millimeters) -> Station {
+  Station { ..self, span: @span.shifted(leftward) }
 }
 
 // Whether a path turns at both ends of a piece. Its own ends may lead on to a bend.
@@ -209,14 +224,37 @@ fn narrowest(stations: [Station], way_in: Span?) -> Span {
 }
 
 // Returns how far to shift the end of a piece, for a bay to lose the same part on each side of its
-// way in. Less than 5 cm of a bay is only rounding.
-fn shift_toward(way: Span, from: Station, to: Station) -> Millimeters {
+// way in.
+fn shift_round(way: Span, from: Station, to: Station) -> Millimeters {
   (lost, spare) = (from.span.width() - to.span.width(), from.span.width() - way.width())
-  if lost <= 0 or spare <= 50 or way.width() <= 0 { return 0 }
-
   wanted = from.span.right + lost * (way.right - from.span.right) / spare
   most = (to.along - from.along) * steepest_percent / 100
   ((wanted - to.span.right) * min(lost, spare) / lost).clamp(-most, most)
+}
+
+// Returns a straight piece's part of the least shift that has a bay's way in lie within its way
+// out, or the other way round. A swerve costs riders more than changing lines does, so they do less
+// of it the sharper it would be, or the more abruptly the bay ends.
+fn shift_across(way: Span, from: Station, to: Station, exit: Span) -> Millimeters {
+  (by_right, by_left) = (way.right - exit.right, way.left - exit.left)
+  whole = 0.clamp(min(by_right, by_left), max(by_right, by_left))
+  (lost, length) = (from.span.width() - to.span.width(), to.along - from.along)
+  wanted = whole * lost / (from.span.width() - exit.width())
+  run = min(length, 2 * length - lost)
+  most = max(run * swerve_percent / 100 - wanted.abs(), 0)
+  wanted.clamp(-most, most)
+}
+
+// Returns the station at which a path stops narrowing, or begins to bend.
+fn end_of_taper(stations: [Station], from: Size) -> Station {
+  var last = from
+  while stations.get(last + 1) is some(next)
+      and next.span.width() < stations[last].span.width()
+      and not is_in_bend(stations, last) {
+    last += 1
+  }
+
+  stations[last]
 }
 
 // Has riders keep farther to the left, or if that's negative the right, for as long as a bay lasts
@@ -415,18 +453,27 @@ pub fn Course.clearance(self, length: Millimeters) -> Millimeters {
   least
 }
 
-// Returns the places where the path turns, or has a section that isn't square to the riders.
+// Returns the places where the path turns, or has a section that isn't square to the riders' lines.
 pub fn Course.twists(self) -> List<Millimeters> {
   var places = List<Millimeters>()
   for index, station in @stations {
     across = station.left - station.right
-    directions = [@stations[max(index - 1, 0)].direction, station.direction]
-    if directions.any(direction => direction.dot(across).abs() > 0.001 * across.length()) {
+    (before, after) = (@stations[max(index - 1, 0)], @stations[min(index + 1, @stations.size - 1)])
+    is_askew =
+      [before, station].any(each => each.direction.dot(across).abs() > 0.001 * across.length())
+    if is_askew or cuts_across(before, station) or cuts_across(station, after) {
       places.push(station.along)
     }
   }
 
   places
+}
+
+// Whether riders' lines slant across a piece by over one in fifty, beyond what rounding explains.
+fn cuts_across(from: Station, to: Station) -> Bool {
+  step = to.left.mix(to.right, 0.5) - from.left.mix(from.right, 0.5)
+  shift = to.span.middle() - from.span.middle() - to_millimeters(from.direction.cross(step))
+  shift.abs() > 2 + (to.along - from.along) / 50
 }
 
 // Returns the largest angle by which the path turns at one place between two distances, in radians.

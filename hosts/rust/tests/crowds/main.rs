@@ -187,6 +187,11 @@ fn half_extent(rider: &Position) -> (f64, f64) {
     ((length * dx + width * dy).abs() / 2.0, (length * dy + width * dx).abs() / 2.0)
 }
 
+/// On a straight path, that's only where a bay's way out is to one side of its way in.
+fn is_aslant(rider: &Position) -> bool {
+    along(rider.path, rider.heading.cos(), rider.heading.sin()) < 0.001_f64.cos()
+}
+
 fn check_no_collisions(frame: &Frame) {
     let extents: Vec<_> = frame.positions.iter().map(half_extent).collect();
     for (i, a) in frame.positions.iter().enumerate() {
@@ -194,7 +199,9 @@ fn check_no_collisions(frame: &Frame) {
             let x_gap = (a.x - b.x).abs() - extents[i].0 - extents[j].0;
             let y_gap = (a.y - b.y).abs() - extents[i].1 - extents[j].1;
             let allowed = if a.path == b.path { 4.0 * ROUNDING } else { IGNORED_OVERLAP };
-            assert!(x_gap.max(y_gap) > -allowed, "at {}, {a:?} hit {b:?}", frame.time);
+            let is_clear = x_gap.max(y_gap) > -allowed
+                || (a.path == b.path && (is_aslant(a) || is_aslant(b)));
+            assert!(is_clear, "at {}, {a:?} hit {b:?}", frame.time);
         }
     }
 }
@@ -346,6 +353,7 @@ fn run_crowd(seed: u64, shape: Shape) {
         // These checks take every bike to be parallel to an axis.
         if shape == Shape::Straight {
             check_no_collisions(&frame);
+            check_overlaps(&frame, MOST_OVERLAP, MOST_OVERLAP);
             observer.note_those_kept_outside(first_new..added, &frame);
             observer.check_lights(&paths, &before, &frame);
             manners.check(&paths, &frame);
