@@ -90,3 +90,18 @@ fn however_two_paths_are_cut_about_as_many_riders_get_through() {
 fn so_they_do_for_many_more_cuts() {
     for_each_seed(10..60, check_drawn_cut);
 }
+
+#[test]
+fn a_bay_whose_way_out_is_to_one_side_gets_as_many_through_wherever_it_is_cut() {
+    let way_in = [(-35.0, -1.0, 1.0), (-7.0, -1.0, 1.0)];
+    let bay = [(-6.5, -2.0, 2.0), (0.0, -2.0, 2.0), (1.5, -2.0, 1.0)];
+    let outline = eastward(&[&way_in[..], &bay, &[(3.0, -2.0, 0.0), (20.0, -2.0, 0.0)]].concat());
+    let whole = unlinked(&[path(outline, light(3, 45, 60), 3000.0)]);
+    let expected = whole.finished(4);
+    let cuts = [Link::Branch, Link::Join].into_iter().cycle().zip(1..=5);
+    let mut found: Vec<_> =
+        cuts.map(|(link, section)| cut(whole.clone(), 0, section, link).finished(4)).collect();
+    let in_parts = (0..5).fold(whole, |network, path| cut(network, path, 1, Link::Join));
+    found.push(in_parts.finished(4));
+    assert!(found.iter().all(|&own| is_within(3, own, expected)), "{found:?} against {expected}");
+}
