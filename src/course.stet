@@ -33,7 +33,7 @@ const blend = 200
 pub const least_bay = 250
 
 // The narrowest place within this distance before a bay narrows is taken as the way into it.
-const longest_bay = 30_000
+pub const longest_bay = 30_000
 
 // Riders' lines cut across a bend by no more than this part of their length, or some 30 degrees.
 const steepest_percent = 60
@@ -174,9 +174,9 @@ pub fn Course.has_bay_before(self, along: Millimeters) -> Bool {
 
 // Where a bay narrows round a bend or to one side, has riders' lines lead from its way in to its
 // way out. Otherwise, the whole queue might have to change lines there. The way in is given if the
-// bay could have begun on another path.
-pub fn Course.lined_up(take self, way_in: Span?) -> Course {
-  drawn = @stations.filter(station => @sections.has(station.along))
+// bay could have begun on another path, and the way out if it could go on narrowing along one.
+pub fn Course.lined_up(take self, way_in: Span?, way_out: Span?) -> Course {
+  drawn = @drawn()
   var stations: List<Station> = [drawn[0]], shift = 0
   for index in 1..drawn.size {
     (from, to) = (stations[index - 1], drawn[index].shifted(shift))
@@ -187,7 +187,7 @@ pub fn Course.lined_up(take self, way_in: Span?) -> Course {
       shift += if is_in_bend(drawn, index - 1) {
         shift_round(way, from, to)
       } else {
-        shift_across(way, from, to, end_of_taper(drawn, index).span.shifted(shift))
+        shift_across(way, from, to, end_of_taper(drawn, index, way_out).shifted(shift))
       }
     }
 
@@ -197,6 +197,8 @@ pub fn Course.lined_up(take self, way_in: Span?) -> Course {
   if stations == drawn { return self }
   Course { stations: with_pinch_ends(stations), sections: @sections }.surveyed()
 }
+
+fn Course.drawn(self) -> List<Station> { @stations.filter(station => @sections.has(station.along)) }
 
 fn Station.shifted(self, leftward: Millimeters) -> Station {
   Station { ..self, span: @span.shifted(leftward) }
@@ -245,16 +247,20 @@ fn shift_across(way: Span, from: Station, to: Station, exit: Span) -> Millimeter
   wanted.clamp(-most, most)
 }
 
-// Returns the station at which a path stops narrowing, or begins to bend.
-fn end_of_taper(stations: [Station], from: Size) -> Station {
-  var last = from
-  while stations.get(last + 1) is some(next)
-      and next.span.width() < stations[last].span.width()
-      and not is_in_bend(stations, last) {
-    last += 1
+// Returns the width that's left where a path stops narrowing from its start.
+pub fn Course.way_out(self, beyond: Span?) -> Span { end_of_taper(@drawn(), 0, beyond) }
+
+// Returns the width that's left where a path stops narrowing, or begins to bend. If it narrows to
+// its very end, that may be beyond it.
+fn end_of_taper(stations: [Station], from: Size, beyond: Span?) -> Span {
+  for index in from..stations.size - 1 {
+    span = stations[index].span
+    if stations[index + 1].span.width() >= span.width() or is_in_bend(stations, index) {
+      return span
+    }
   }
 
-  stations[last]
+  beyond else stations[stations.size - 1].span
 }
 
 // Has riders keep farther to the left, or if that's negative the right, for as long as a bay lasts

@@ -3,21 +3,17 @@
 
 import ./course { Course, Leg }
 import ./crossing { Crossing, Stretch }
+import ./lining
 import ./network { Network, Place }
 import ./pose
 import ./rider { Bike }
 import ./signal { Light, Signal, line_before }
-import ./span { Span }
 import ./steering
 import ./units { Millimeters, to_meters, to_millimeters }
 
 // The first leg of a route is taken to begin this far back, and the last to end this far on, since
 // bikes cover the ground beyond its ends.
 const endless = 1 << 60
-
-// A way in is taken to be at least this wide at a link. That leaves the way out of a narrow turn a
-// little to its own side, so that there's room beside it for those who ride straight on.
-const two_ways = 2700
 
 // This much is enough for two ordinary bikes to part. A path that has less gets up to the second
 // amount from its bay, since more would put its way out too far out of line.
@@ -39,11 +35,7 @@ pub type Layout {
 }
 
 pub fn Layout.new(drawn: [Course], take network: Network) -> Layout {
-  var courses = List.filled_by(drawn.size, path => {
-    course = drawn[path]
-    course.lined_up(network.leading_into(path).map(place => way_in(place, drawn, course)))
-  })
-
+  var courses = lining.line_up(drawn, network)
   for path, branch in drawn {
     fork = network.leading_into(path) else continue
     share = network.share_of(path) else continue
@@ -53,15 +45,6 @@ pub fn Layout.new(drawn: [Course], take network: Network) -> Layout {
   crossings = crossing.find_all(courses, network, path => network.ends(path))
   reported = crossing.find_all(courses, network, path => network.linked_ends(path))
   Layout { courses, network, crossings, reported }
-}
-
-// Returns the way in to a section, measured across a path that begins there.
-fn way_in(place: Place, courses: [Course], next: Course) -> Span {
-  course = courses[place.path]
-  along = course.distance_to(place.section) else panic("the section was checked")
-  way = course.way_in(along)
-  way.widened(max(two_ways - way.width(), 0) / 2)
-    .shifted(next.room(0, 0).middle() - course.room(along, along).middle())
 }
 
 // If a narrow path has no bay on the side where a branch leaves, the branch can't keep to its own

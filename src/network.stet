@@ -109,6 +109,13 @@ pub fn Network.leading_into(self, path: Size) -> Place? {
   @links.first_where(link => link.to == Place { path, section: 0 })?.from
 }
 
+// Returns the path that carries on from the end of this one, if it's the only way on.
+pub fn Network.sequel(self, path: Size) -> Size? {
+  last = Place { path, section: @last_sections[path] }
+  [next] = @choices(last).filter_map(choice => choice.to) else return none
+  if next.section == 0 and @leading_into(next.path) == last { next.path } else { none }
+}
+
 fn Network.share_turning(self, place: Place) -> F64 {
   var total = 0.0
   for link in @links {
