@@ -15,6 +15,10 @@ import ./units { Millimeters }
 const wanted_gap = 6000
 const patience = 300
 
+// Before a turn, a rider just pulls clear of a neighbor whose wheel is no farther than this past
+// their rear wheel.
+const slight_overlap = 1000
+
 // This much of a bay ahead is enough to merge in on the move.
 const run_up = 6000
 
@@ -71,7 +75,7 @@ pub fn choose_line(
     return Intent { line: rider.right, halt: rider.front, merge, squeeze }
   }
 
-  line = line_toward_exit(rider, others, exit, course)
+  line = line_toward_exit(rider, others, outlet, course)
   Intent { line, merge: if line == goal { :going } else { :waiting }, squeeze }
 }
 
@@ -176,7 +180,8 @@ fn hold_back(rider: Rider, others: [Rider], exit: Span, course: Course) -> Merge
 
 // Returns the nearest line to the exit that a rider can ask for. One who has no room to pull ahead
 // lets the neighbors in their way go first, and so do those whom that rider is in the way of.
-fn line_toward_exit(rider: Rider, others: [Rider], exit: Span, course: Course) -> Millimeters {
+fn line_toward_exit(rider: Rider, others: [Rider], outlet: Outlet, course: Course) -> Millimeters {
+  exit = outlet.span
   goal = steering.nearest_line(rider, rider.right, exit)
   in_the_way = others.filter(other => other.strip().overlaps(rider.way_to(exit)))
 
@@ -202,7 +207,9 @@ fn line_toward_exit(rider: Rider, others: [Rider], exit: Span, course: Course) -
       and if rider.is_behind(other) {
         other.is_giving_way()
       } else {
-        is_cornered and not other.strip().hull(other.way_to(exit)).overlaps(rider.body())
+        is_cornered
+          and (not outlet.is_turn or other.front > rider.rear() + slight_overlap)
+          and not other.strip().hull(other.way_to(exit)).overlaps(rider.body())
       }
   })
 
