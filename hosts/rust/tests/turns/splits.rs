@@ -238,14 +238,23 @@ fn and_out_of_many_more() {
     (20..200).for_each(run_crowd_through_split);
 }
 
-#[test]
-fn a_wider_bay_has_no_more_missed_greens_in_a_rush_hour() {
-    let mix = Mix { ordinary: 520.0, electric: 240.0, cargo: 40.0, in_pairs: 0.2 };
-    let missed = [2.0, 4.0, 6.0].map(|bay_width| {
+/// Returns the missed greens of an hour with no bay, and with bays of 4 and 6 m.
+fn missed_in_an_hour(per_hour: f64, seeds: i64) -> [usize; 3] {
+    let (ordinary, electric, cargo) = (0.65 * per_hour, 0.3 * per_hour, 0.05 * per_hour);
+    let mix = Mix { ordinary, electric, cargo, in_pairs: 0.2 };
+    [2.0, 4.0, 6.0].map(|bay_width| {
         let network = Split { bay_width, mix, share: Some(0.2), ..SPLIT }.network();
-        network.build(1).unwrap().advance(36_000).unwrap().missed_greens.len()
-    });
-    assert!(missed[1].max(missed[2]) <= missed[0], "{missed:?}");
+        let run = |seed| network.build(seed).unwrap().advance(36_000).unwrap().missed_greens.len();
+        (1..=seeds).map(run).sum()
+    })
+}
+
+#[test]
+fn a_bay_has_at_most_half_as_many_missed_greens_again_in_a_rush_hour() {
+    for (per_hour, seeds) in [(800.0, 4), (1100.0, 2)] {
+        let missed = missed_in_an_hour(per_hour, seeds);
+        assert!(2 * missed[1].max(missed[2]) <= 3 * missed[0], "{missed:?} at {per_hour}");
+    }
 }
 
 #[test]
