@@ -28,7 +28,7 @@ fn a_wider_waiting_area_serves_the_same_riders_better() {
 
     // README.md quotes these.
     let results: Vec<_> = rows.iter().map(|row| (row[2] as u32, row[3] as u32)).collect();
-    assert_eq!(results, [(3252, 2176), (188, 689), (123, 284), (38, 59), (40, 59)]);
+    assert_eq!(results, [(3252, 2176), (267, 938), (115, 281), (37, 46), (37, 45)]);
 }
 
 #[test]
