@@ -1,9 +1,11 @@
 # Notes
 
 ## Open questions about the spec
-- **If new times carry a green on from the very moment that it ended, have those who were waiting missed it?** Today they have, even if they then get through, since a frame has already reported them. It's still one green, so they aren't counted again when it does end. Giving the times a tenth of a second sooner avoids this.
+- **Is it enough that a bay before a fork does about as well as none?** A 6 m bay can have up to half as many missed greens again, which is the measure that the owner gave for wider paths. It's taken to apply to bays too.
 
 ## Rules that must always hold
+README.md lists the known faults, which break some of these.
+
 1. A rider begins overtaking only when the gap fits the bike's width, and lasts long enough at current speeds.
 2. Companions drop into single file where the path narrows, and ride together where there is room.
 3. Each green phase that a waiting rider fails to use is counted exactly once, however many paths its queue runs back over.
@@ -24,6 +26,7 @@
 - A rider is waiting once they've dropped below walking pace (1.2 m/s) within 15 m of their next stop line, or within 5 m behind someone who is waiting for it. They wait until their front wheel is over the line. That includes someone who joined the queue during the green, someone whom cross traffic holds up within those distances, and a queue that runs off the start of the outline. The first rider outside is taken to stand at the start, and once they're waiting, so is everyone behind them.
 - The next stop line is the next on the rider's own route, and distances are measured along that route. A missed green counts for the path that has the light. Someone who's stuck in the queue and bound elsewhere, on a path or outside, misses nothing there and doesn't break it. They stay part of it as it moves off.
 - A green that new times cut short is missed by those who are waiting for it, at the time of the change. They're counted as time next advances, so they aren't in a frame or in totals that are taken before that. If the new times are green at that moment too, it carries on as one green.
+- If new times carry a green on from the very moment that it ended, those who were reported as missing it stay counted, even if they then get through. They aren't counted again when it does end.
 - If a light is given times more than once at one moment, only the last count. A green that's replaced at the moment it begins is missed by nobody.
 - Riders have no warning of new times, so one who's too near a light that turns red at once stops dead at its line.
 - The "current speeds" of a pass are everyone else's. The overtaker may speed up to their cruising speed, and the gap has to stay free both at their current speed and at any higher one.

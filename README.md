@@ -12,10 +12,10 @@ It sends the same rush hour through waiting areas of five widths, each between a
 
     width  riders  missed greens  track blocked
     2.0 m     804           3252         2176 s
-    3.0 m     804            188          689 s
-    4.0 m     804            123          284 s
-    5.0 m     804             38           59 s
-    6.0 m     804             40           59 s
+    3.0 m     804            267          938 s
+    4.0 m     804            115          281 s
+    5.0 m     804             37           46 s
+    6.0 m     804             37           45 s
 
 Given a width and a time in seconds, it draws that moment:
 
@@ -24,11 +24,11 @@ Given a width and a time in seconds, it draws that moment:
 Put `turn` first, as in `-- turn` or `-- turn 2 284`, for a junction with a turn. Its waiting area is 3 m farther from the track, and half of those who ride north turn right into it:
 
     width  riders  missed greens  track blocked
-    2.0 m     889           2691         2213 s
-    3.0 m     889            365          934 s
-    4.0 m     889            131          316 s
-    5.0 m     889             71          111 s
-    6.0 m     889             67           34 s
+    2.0 m     889           2139         2200 s
+    3.0 m     889            383          936 s
+    4.0 m     889            128          317 s
+    5.0 m     889             73          107 s
+    6.0 m     889             65           42 s
 
 ## Call it
 Add `stet_junction = { path = "dist/rust" }` to your dependencies. Places are in meters, with x to the east and y to the north. Times are in tenths of a second.
@@ -98,32 +98,46 @@ A stop line on a shared section holds everyone who rides over it, and only one p
 
 A refusal is a `Problem` that names the path at fault. A position's `path` is the one that the rider's front wheel is on.
 
-**A branch with no bay costs flow,** since riders who are going different ways follow one another where the ways still overlap, and nobody picks their side beforehand. These many get through ten greens of 15 s from an endless queue, with a quarter turn to the right 2 m after the stop line:
+**A branch costs flow.** Riders wait on the side that their way leaves from, and the two ways go through the fork side by side. But they stand farther apart for the turn, and anyone on the wrong side has to follow the others. These many get through ten greens of 15 s from an endless queue, with a quarter turn to the right 2 m after the stop line:
 
 | Width | Nobody turns | A tenth turn | Half turn |
 |-|-|-|-|
-| 2 m | 211 | 200 | 186 |
-| 4 m | 482 | 336 | 194 |
+| 2 m | 211 | 200 | 202 |
+| 4 m | 482 | 416 | 314 |
 
-So an even split costs a 2 m path about an eighth, and a 4 m path three fifths, which leaves it hardly better than the narrow one. Where exactly every second rider turns off a 2 m path, 20 get through a green instead of 24. Real riders sort themselves by side, so this overstates the cost on a wide path.
+So an even split costs a 2 m path about a twentieth, and a 4 m path about a third. The wider path still gets more through.
 
-**In a bay, riders do sort themselves by side,** and the two ways leave it side by side. These many get through ten such greens on a 2 m path, with a bay 6.5 m long and a quarter turn to the right from the stop line. The turn has an inside edge of 3 m radius, and narrows to 2 m as it goes:
+**A bay before the fork adds little to that.** These many get through ten such greens on a 2 m path, with a bay 6.5 m long and a quarter turn to the right from the stop line. The turn has an inside edge of 3 m radius, and narrows to 2 m as it goes:
 
 | Who turns | No bay | 3 m | 4 m | 6 m |
 |-|-|-|-|-|
-| A fifth | 194 | 210 | 210 | 206 |
-| Half | 169 | 199 | 204 | 189 |
-| Everyone, on one path with no links | 169 | 197 | 205 | 192 |
+| A fifth | 207 | 208 | 209 | 205 |
+| Half | 197 | 206 | 202 | 199 |
+| Everyone, on one path with no links | 161 | 196 | 196 | 191 |
 
-So here a bay gains a little. Some of that is because only its riders sort themselves and follow closely as they merge, so don't quote it as a measurement. A bay on a narrower path, or far before the turn, can still cost up to a fifth.
+It only gains where everyone turns. Some of that is because only its riders follow closely as they merge, so don't quote it as a measurement. A bay on a narrower path, or far before the turn, can still cost up to a fifth. A 6 m bay can also have up to half as many missed greens again as no bay, since later riders get out ahead of those at its sides.
 
 Each different route that riders have taken adds work to every step, so a chain of many forks runs slowly.
 
 ## Bays, ends and bends
-- **A bay that ends abruptly** costs a path some of the riders that it gets through from a long queue, since they have to merge. A 6 m bay that's back to 2 m half a meter after the line costs about 2%. Other layouts cost up to a fifth, most of all where the path only just fits its files of riders. This is an assumption, and not a measurement of real riders: they were made to merge briskly enough to stay within that fifth. A bay that's gone within an eighth of a turn, with an inside radius of up to 3 m, may cost more, and up to two fifths has been seen.
-- **Known fault: a straight bay whose way out is to one side of its way in** should stay within that fifth too, and doesn't. With a 2 m way out along one edge, a 4 m bay costs up to a third, and a 6 m one nearly half. That's against a 2 m path from the same way in to the same way out.
+- **A bay that ends abruptly** costs a path some of the riders that it gets through from a long queue, since they have to merge. A 6 m bay that's back to 2 m half a meter after the line costs about 3%. Other layouts cost up to a fifth, most of all where the path only just fits its files of riders. This is an assumption, and not a measurement of real riders: they were made to merge briskly enough to stay within that fifth. A bay that's gone within an eighth of a turn, with an inside radius of up to 3 m, may cost more, and up to two fifths has been seen.
+- **A bay whose way out is to one side of its way in** is compared with a plain path between the same two. Riders cut across to the way out as the bay narrows, so their bikes are drawn aslant there.
 - **A path reaches 2.6 m beyond each end of its outline,** since bikes cover that ground as they come on and ride off. So a side path that ends at or near another has a crossing with it. An end that's linked to another path reaches no farther than its section.
 - **Bikes overlap by no more than 10 cm** where a path is straight, or bends with an inside edge of 1.5 m radius or more, drawn in pieces of at most 15 degrees. That includes where paths part or join. Sharper corners, and a path or a route that crosses itself, are accepted with no such promise. Nor does it cover a cargo bike that sticks out of a tight bend, on a path narrower than 1.2 m, into a path alongside (see NOTES.md).
+
+## What can mislead you
+- **An earlier light hides the next one's missed greens, even if it's always green.** Riders only wait for their next stop line. A 2 m road with 441 missed greens in half an hour has 7 if there's another light 8 m before, which never turns red. Just as many riders finish. So leave out a light that holds nobody up.
+- **Paths that overlap by over 4 cm cross,** even if they run side by side. A two-way track whose halves overlap by 5 cm becomes one long crossing, which only one direction uses at a time. On 120 m with 600 riders an hour each way, one half then gets a quarter as many through, and no blockage is reported. Look in `crossing_totals` for crossings that you didn't mean.
+- **A queue that runs off its outline blocks nothing,** so draw the approaches long enough.
+
+## Known faults
+Each breaks a rule that still stands. Places are in meters, times in seconds, and the seed is 1 unless another is given. A mix of n is n riders an hour, of whom 65% are ordinary, 30% electric and 5% cargo, with 0.2 in pairs. `run_crowd` is in hosts/rust/tests/turns/main.rs.
+- **Some networks lock for good,** about one drawn network in 200. Try `run_crowd` with 285, 2192, 2515, 2631 or 3617. So can endless queues on a road with two long branches that overlap, one of which joins it again, and they then shut any track that they stand across. Try `check_drawn_queues` in hosts/rust/tests/layouts/shut_crossings.rs with 42 or 58. The sign is that nobody finishes any more.
+- **A bay with only electric bikes can cost a third of them.** Take a 3.5 m path from x = -45 to 50, which is 4.5 m wide from x = -12 to 0, and 3.5 m at x = -12.5 and 8. Its light at x = 0 is green from 45 to 51 in a cycle of 51. Of 4,000 electric bikes an hour with no pairs, 136 finish in 540 s, against 196 with no bay.
+- **A bay that's only 3 m long can cost over a quarter, if its way out is a meter or more to one side.** Take sections, as (x, right edge's y, left edge's y), of (-35, -1, 1), (-3.5, -1, 1), (-3, -2, 2), (0, -2, 2), (1.5, 0, 2) and (50, 0, 2). The light at x = 0 is green from 45 to 60 in a cycle of 60. With a mix of 3,000, 127 finish in 630 s, against 168 with no bay.
+- **Two bikes can overlap by over 10 cm at a fork.** In `run_crowd(2176)`, where a review found 12.8 cm, it's now 11.9 cm at time 155.
+- **Before two close lights, a rider can stand for 26 minutes** while those behind go by. Take a path with its right edge on y = 0, which is 3 m wide at x = -30 and 0, and 2.5 m at x = 0.5, 3 and 30. In a cycle of 40, its light at x = 0 is green from 0 to 10, and the one at x = 3 from 20 to 30. Run a mix of 800 for an hour with seed 3, and watch rider 263.
+- **A cargo bike can be wrongly refused** on a winding route that's drawn at least 1.2 m wide. `run_crowd` with 2338 or 3689 stops with `TooNarrow`.
 
 ## What's proved
 The library straightens each route, which without links is one path, and the proofs are about riders on that straightened route. Here "riding" is going at walking pace (1.2 m/s) or more.
@@ -144,11 +158,13 @@ The rules:
 - **New times.** A frame shows each light by its latest times, and every route that has the light goes by them, including one that nobody had taken yet. Giving them changes nothing else: not the stop line, another light, a rider, who is waiting or a total. They're refused exactly when there's no such light, and then nothing changes. What the refusal says is only tested.
 - **Refusals.** A refused call to add a rider or companions changes nothing. Which calls are refused is only tested.
 
-**Nothing proves that riders keep moving,** or how many get through a green. REVIEWS.md has layouts where they lock each other in for good, and other faults that the tests miss.
+**Nothing proves that riders keep moving,** or how many get through a green. The known faults above have layouts where they lock each other in for good.
 
 ## What's only tested
-Packing, priorities and arrivals have examples. What a bay costs is compared with the plain path on drawn layouts, over ten greens each, both straight and with a branch or a bend. Where riders wait, and which of them may leave a fork side by side, are only tested too. Crowds are also sent from Rust through 650 random junctions, whose paths are straight, wind, turn corners and cross at any angle, begin or end at each other, bend down to the limit, or touch a bend that cargo bikes stick out of. On all of them, everyone has to get through, bikes of different paths mustn't overlap by 4 cm where both are over their outlines, and anyone who stands on another path has to show up in the blockages and their totals. On the last three kinds, whole bikes are compared in every frame, on their outlines or off them. On the straight ones, red lights, missed greens, single file, overtaking and the cause of each blockage are judged too, from the frames alone.
+Packing, priorities and arrivals have examples. What a bay costs is compared with the plain path on drawn layouts, over ten greens each, straight, with its way out to one side, and with a branch or a bend. Where riders wait, and which of them may leave a fork side by side, are only tested too. Crowds are also sent from Rust through 650 random junctions, whose paths are straight, wind, turn corners and cross at any angle, begin or end at each other, bend down to the limit, or touch a bend that cargo bikes stick out of. On all of them, everyone has to get through, bikes of different paths mustn't overlap by 4 cm where both are over their outlines, and anyone who stands on another path has to show up in the blockages and their totals. On the last three kinds, whole bikes are compared in every frame, on their outlines or off them. On the straight ones, red lights, missed greens, single file, overtaking and the cause of each blockage are judged too, from the frames alone.
 
-Other crowds go through some 55 drawn networks of branches and joins, with lights anywhere, and 20 drawn bays that they turn out of. Judged from the frames alone, everyone has to ride exactly their own route to its end without a jump, keep within the limits on overlaps, and show up in the blockages and totals. Nobody may miss a green twice, or at a line that's off their route. The same is asked on 20 more networks, whose lights keep being given new times without warning. Mixes are run through a fork and a join, to check the shares and that neither side of a join is starved. slow/hosts.sh tries more bays, bends and networks, and measures the tables of what a branch costs.
+Other crowds go through some 55 drawn networks of branches and joins, with lights anywhere, and 20 drawn bays that they turn out of. Judged from the frames alone, everyone has to ride exactly their own route to its end without a jump, keep within the limits on overlaps, and show up in the blockages and totals. Nobody may miss a green twice, or at a line that's off their route. The same is asked on 20 more networks, whose lights keep being given new times without warning. Mixes are run through a fork and a join, to check the shares and that neither side of a join is starved. Nobody who stands in any of these crowds may shake.
+
+Drawings are compared too. A road has to get about as many riders through if it's rounded to centimeters, narrowed by a few, or cut into linked paths on a crossing or in a bay. A wider fork has to keep up with a narrower one, and a track has to get turns across two or three endless queues. slow/hosts.sh tries more bays, bends, drawings and networks, and measures the tables of what a branch costs.
 
 Arithmetic and indexes are checked at run time, and so are the ranges of the numbers that you pass in. The proofs are about the calls that pass those checks.

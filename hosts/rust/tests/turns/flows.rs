@@ -140,7 +140,7 @@ fn a_branch_costs_a_wide_path_more_of_its_flow() {
             Fork { width, bay_width: width, share, ..RUSH_HOUR }.finished_after_ten_greens()
         })
     });
-    assert_eq!(flows, [[211, 200, 186], [482, 336, 194]]);
+    assert_eq!(flows, [[211, 200, 202], [482, 416, 314]]);
 }
 
 #[test]

@@ -190,12 +190,12 @@ fn so_does_the_branch_for_other_seeds_shares_sides_and_places() {
 /// README.md quotes these.
 #[test]
 #[ignore = "slow/hosts.sh runs this"]
-fn on_a_two_meter_path_such_a_bay_gains_a_little() {
+fn on_a_two_meter_path_such_a_bay_gains_little_unless_everyone_turns() {
     let counts = [Some(0.2), Some(0.5), None].map(|share| {
         [2.0, 3.0, 4.0, 6.0]
             .map(|bay_width| Split { share, bay_width, ..SPLIT }.finished_after_ten_greens())
     });
-    assert_eq!(counts, [[194, 210, 210, 206], [169, 199, 204, 189], [169, 197, 205, 192]]);
+    assert_eq!(counts, [[207, 208, 209, 205], [197, 206, 202, 199], [161, 196, 196, 191]]);
 }
 
 #[test]
