@@ -199,8 +199,8 @@ fn check_no_collisions(frame: &Frame) {
             let x_gap = (a.x - b.x).abs() - extents[i].0 - extents[j].0;
             let y_gap = (a.y - b.y).abs() - extents[i].1 - extents[j].1;
             let allowed = if a.path == b.path { 4.0 * ROUNDING } else { IGNORED_OVERLAP };
-            let is_clear = x_gap.max(y_gap) > -allowed
-                || (a.path == b.path && (is_aslant(a) || is_aslant(b)));
+            let is_clear =
+                x_gap.max(y_gap) > -allowed || (a.path == b.path && (is_aslant(a) || is_aslant(b)));
             assert!(is_clear, "at {}, {a:?} hit {b:?}", frame.time);
         }
     }

@@ -1,7 +1,7 @@
 //! The parts that the other modules draw their layouts from.
 
 use crate::{dice::Dice, networks::Network};
-use std::{ops::Range, thread};
+use std::thread;
 use stet_junction::*;
 
 /// Each row has an x, and the y of the right edge and of the left edge there.
@@ -78,7 +78,7 @@ pub fn is_within(percent: usize, figure: usize, of: usize) -> bool {
 }
 
 /// Checks a drawn case for each seed. One that fails has its seed in the name of its thread.
-pub fn for_each_seed(seeds: Range<u64>, check: fn(&mut Dice)) {
+pub fn for_each_seed(seeds: impl Iterator<Item = u64>, check: fn(&mut Dice)) {
     thread::scope(|scope| {
         for seed in seeds {
             let named = thread::Builder::new().name(format!("seed {seed}"));
