@@ -54,7 +54,14 @@ fn RightOfWay.is_stuck_behind(
 ) -> Bool {
   entry = @at(side).own.entry
   distance = @at(wait.side).own.entry - wait.lead.behind
-  @is_held_by(side, routes, rider => rider.speed == 0 and 0 < rider.front - entry <= distance)
+
+  // Someone who has left the ground of the wait's route is no longer behind its queue.
+  parted = neighbors.last_shared(side.route, wait.side.route) else Int.max_value()
+  @is_held_by(
+    side,
+    routes,
+    rider => rider.speed == 0 and 0 < rider.front - entry <= distance and rider.rear() < parted,
+  )
     and @queue_before(wait, routes, neighbors) + Bike.cargo.length + spacing
       > @room_before(wait, side)
 }

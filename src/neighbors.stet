@@ -41,6 +41,13 @@ pub fn Neighbors.introduce(
 
 pub fn Neighbors.of(self, route: Size) -> [Neighbor] { @lists[route] }
 
+// Returns how far a rear wheel has to go on a route to be clear of another for good, if the two
+// run together anywhere.
+pub fn Neighbors.last_shared(self, route: Size, other: Size) -> Millimeters? {
+  runs = @lists[route].filter(neighbor => neighbor.route == other).map(neighbor => neighbor.run)
+  runs.map(run => run.fork?.own_exit else run.end).max()
+}
+
 // Returns whom a route's riders share it with, when the routes before it have taken their step.
 pub fn Neighbors.company(self, route: Size, routes: [Route]) -> Company {
   var company = Company {}

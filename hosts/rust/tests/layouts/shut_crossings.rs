@@ -1,7 +1,7 @@
 //! Checks that riders get turns, however many queues stand across their path.
 
 use crate::{dice::Dice, networks::Network, plans::*};
-use std::{collections::HashMap, panic::catch_unwind};
+use std::collections::HashMap;
 use stet_junction::*;
 
 /// Nobody on the last path may stay within 50 cm of one place for over three minutes.
@@ -81,16 +81,10 @@ fn no_queues_keep_a_crossing_shut_while_their_lights_keep_turning_green() {
 #[test]
 #[ignore = "slow/hosts.sh runs this"]
 fn nor_do_many_more() {
-    for_each_seed((16..100).filter(|seed| !KNOWN_TO_LOCK.contains(seed)), check_drawn_queues);
+    for_each_seed(16..100, check_drawn_queues);
 }
 
-/// The roads' own queues lock in a ring, which README.md lists as a known fault.
-const KNOWN_TO_LOCK: [u64; 2] = [42, 58];
-
 #[test]
-#[ignore = "slow/hosts.sh runs this"]
-fn the_known_locks_are_still_there() {
-    for seed in KNOWN_TO_LOCK {
-        assert!(catch_unwind(|| check_drawn_queues(&mut Dice(seed))).is_err(), "seed {seed}");
-    }
+fn two_long_branches_do_not_lock_each_other_in_with_their_queues_across_the_track() {
+    for_each_seed([42, 58, 188].into_iter(), check_drawn_queues);
 }
