@@ -128,11 +128,12 @@ Each different route that riders have taken adds work to every step, so a chain 
 ## What can mislead you
 - **An earlier light hides the next one's missed greens, even if it's always green.** Riders only wait for their next stop line. A 2 m road with 441 missed greens in half an hour has 7 if there's another light 8 m before, which never turns red. Just as many riders finish. So leave out a light that holds nobody up.
 - **Paths that overlap by over 4 cm cross,** even if they run side by side. A two-way track whose halves overlap by 5 cm becomes one long crossing, which only one direction uses at a time. On 120 m with 600 riders an hour each way, one half then gets a quarter as many through, and no blockage is reported. Look in `crossing_totals` for crossings that you didn't mean.
+- **A track gets few turns across several endless queues,** since they all have to be out of the way at once. Across three roads that lie side by side, its turns can be over three minutes apart.
 - **A queue that runs off its outline blocks nothing,** so draw the approaches long enough.
 
 ## Known faults
 Each breaks a rule that still stands. Places are in meters, times in seconds, and the seed is 1 unless another is given. A mix of n is n riders an hour, of whom 65% are ordinary, 30% electric and 5% cargo, with 0.2 in pairs. `run_crowd` is in hosts/rust/tests/turns/main.rs.
-- **Some networks lock for good,** about one drawn network in 200. Try `run_crowd` with 285, 2192, 2515, 2631 or 3617. So can endless queues on a road with two long branches that overlap, one of which joins it again, and they then shut any track that they stand across. Try `check_drawn_queues` in hosts/rust/tests/layouts/shut_crossings.rs with 137, which is one seed in 220. The sign is that nobody finishes any more.
+- **Some networks lock for good,** about one drawn network in 200. Try `run_crowd` with 285, 2192, 2515, 2631 or 3617. The sign is that nobody finishes any more. A locked queue also shuts any path that it stands across.
 - **A bay with only electric bikes can cost a third of them.** Take a 3.5 m path from x = -45 to 50, which is 4.5 m wide from x = -12 to 0, and 3.5 m at x = -12.5 and 8. Its light at x = 0 is green from 45 to 51 in a cycle of 51. Of 4,000 electric bikes an hour with no pairs, 136 finish in 540 s, against 196 with no bay.
 - **A bay that's only 3 m long can cost over a quarter, if its way out is a meter or more to one side.** Take sections, as (x, right edge's y, left edge's y), of (-35, -1, 1), (-3.5, -1, 1), (-3, -2, 2), (0, -2, 2), (1.5, 0, 2) and (50, 0, 2). The light at x = 0 is green from 45 to 60 in a cycle of 60. With a mix of 3,000, 127 finish in 630 s, against 168 with no bay.
 - **Two bikes can overlap by over 10 cm at a fork.** In `run_crowd(2176)`, where a review found 12.8 cm, it's now 11.9 cm at time 155.
