@@ -104,19 +104,19 @@ fn check_drawn_way_out(dice: &mut Dice) {
 
 #[test]
 fn no_bay_on_one_side_of_a_narrow_path_costs_more_than_a_fifth() {
-    for_each_seed(0..8, check_drawn_one_sided_bay);
+    for_each_seed([5, 7].into_iter(), check_drawn_one_sided_bay);
 }
 
 #[test]
 fn nor_does_one_whose_way_out_is_out_of_line_with_its_way_in() {
-    for_each_seed(0..18, check_drawn_way_out);
+    for_each_seed(12..18, check_drawn_way_out);
 }
 
 #[test]
 #[ignore = "slow/hosts.sh runs this"]
 fn nor_do_many_more() {
-    for_each_seed(8..20, check_drawn_one_sided_bay);
-    for_each_seed(18..48, check_drawn_way_out);
+    for_each_seed(0..20, check_drawn_one_sided_bay);
+    for_each_seed(0..48, check_drawn_way_out);
 }
 
 /// No line lasts from the way in to the way out, so riders can't see which way their neighbors go.

@@ -17,14 +17,17 @@ fn t_junction(width: f64, per_hour: f64) -> Network {
 }
 
 #[test]
+#[ignore = "slow/hosts.sh runs this"]
 fn a_wider_t_junction_does_about_as_well_or_better() {
     let figures = [2.0, 2.25, 3.0, 4.0, 5.0].map(|width| {
         (t_junction(width, 2000.0).finished(10), t_junction(width, 800.0).missed_greens(10))
     });
-    println!("{figures:?}");
     let narrow = figures[0];
-    assert!(narrow.0 >= 1400);
-    assert!(figures.iter().all(|wide| 100 * wide.0 >= 95 * narrow.0 && 2 * wide.1 <= 3 * narrow.1));
+    assert!(narrow.0 >= 1400, "{figures:?}");
+    assert!(
+        figures.iter().all(|wide| 100 * wide.0 >= 95 * narrow.0 && 2 * wide.1 <= 3 * narrow.1),
+        "{figures:?}"
+    );
 }
 
 /// Draws a fork with a turn to one side, and a way straight on or to the other side, and widens it.

@@ -22,6 +22,7 @@ fn road(outline: &[Section], per_hour: f64) -> Network {
 }
 
 #[test]
+#[ignore = "slow/hosts.sh runs this"]
 fn a_centimeter_of_error_hardly_changes_the_flow_or_the_missed_greens() {
     let figures = |outline: &[Section]| {
         (road(outline, 2500.0).finished(10), road(outline, 1400.0).missed_greens(10))
@@ -52,6 +53,7 @@ fn a_centimeter_of_error_hardly_changes_the_flow_or_the_missed_greens() {
 /// Two bikes fit abreast at each of these widths, and three don't. So there may be no width at which
 /// riders suddenly ride in another way.
 #[test]
+#[ignore = "slow/hosts.sh runs this"]
 fn the_flow_changes_gradually_as_a_road_narrows_after_its_light() {
     let mix = Mix { ordinary: 3000.0, electric: 0.0, cargo: 0.0, in_pairs: 0.0 };
     let flow = |step: i32| {
