@@ -51,7 +51,7 @@ README.md lists the known faults, which break some of these.
 - Riders come onto a path no faster than lets them stay behind everyone who is riding on it.
 - Riders keep right, and pull out to the left to overtake, with 20 cm to spare. A pass covers the rider it's for, and anyone no farther ahead. Filtering past those who are below walking pace isn't overtaking. If they set off, the rider brakes, but may be too near to stay behind.
 - Companions come in twos, at the slower one's speed. They ride abreast where the path is 40 cm wider than both bikes, but may queue side by side in less, and then one stays below walking pace until the other is clear. One who gets through a light doesn't stop for the other. While both are riding, the one ahead eases off by up to 30%, but stays faster than any slower stranger between them.
-- Stopping riders fill an area from the front and the sides, 5 cm apart. They keep a bike's length of paving ahead to ride out on, so the last 2 m of a bay that ends abruptly stay empty. They'd rather stand in line with a file of the narrowing ahead than astride two. If that leads straight on and is under 1.75 m wide, they're slow to stand over 2.25 m from it, so a bay on one side holds up to a fifth fewer.
+- Stopping riders fill an area from the front and the sides, 5 cm apart. They keep a bike's length of paving ahead to ride out on, so the last 2 m of a bay that ends abruptly stay empty. They'd rather stand in line with a file of the narrowing ahead than astride two. If that leads straight on and is under 1.75 m wide, they're slow to stand over 2.25 m from it, so a bay on one side can hold about a fifth fewer.
 - When a bay with no turn ahead empties, those in line with the way out ride on, and its first row joins them from the inside out, each letting those beside them go first. Those behind that row wait for a gap of 6 m, for 30 s, or until they've moved up at the next red. The crowd steps sideways at 1.2 m/s instead of 0.7. It follows at the usual 0.7 s where the bay is up to 10 cm wider than its way out, and closes up evenly to 0.3 s at 50 cm or more. Nobody in it begins to overtake, and companions don't seek each other's side, until it has merged or they're through.
 - A rider who stands may step aside, and back once. After that they rest before each change of direction, for 0.5 s, then 4.5 s and from then on 20 s. If it's to get out of a bay, they rest for 2 s at most.
 - Later riders may get out ahead of those in a bay, which shifts missed greens onto those at the sides. Under an endless queue, a bay 25 m long can keep someone for ten greens.
