@@ -209,17 +209,7 @@ fn on_paths_that_branch_and_join_everyone_rides_their_own_route_unharmed() {
 #[test]
 #[ignore = "slow/hosts.sh runs this"]
 fn on_many_more_too() {
-    (40..300).filter(|&seed| seed != KNOWN_TO_LOCK).for_each(run_crowd);
-}
-
-/// Two queues lock in a ring, which README.md lists as a known fault.
-const KNOWN_TO_LOCK: u64 = 285;
-
-#[test]
-#[ignore = "slow/hosts.sh runs this"]
-#[should_panic(expected = "stuck for two whole cycles")]
-fn the_known_lock_is_still_there() {
-    run_crowd(KNOWN_TO_LOCK);
+    (40..300).for_each(run_crowd);
 }
 
 #[test]
@@ -240,4 +230,9 @@ fn nobody_gives_way_for_good_to_someone_who_is_waiting_for_them() {
 #[test]
 fn queues_do_not_lock_in_loops_or_in_forks_that_others_cross() {
     [127, 142, 166, 237, 303, 513, 622, 646, 1016].into_iter().for_each(run_crowd);
+}
+
+#[test]
+fn nobody_closes_a_ring_of_queues_because_another_route_is_waiting_behind_them() {
+    run_crowd(285);
 }
