@@ -16,7 +16,7 @@ mod tally;
 
 use dice::Dice;
 use networks::{Leg, Network};
-use std::collections::HashSet;
+use std::{collections::HashSet, ops::Range};
 use stet_junction::*;
 
 /// What has been seen of one rider.
@@ -235,4 +235,27 @@ fn queues_do_not_lock_in_loops_or_in_forks_that_others_cross() {
 #[test]
 fn nobody_closes_a_ring_of_queues_because_another_route_is_waiting_behind_them() {
     run_crowd(285);
+}
+
+/// In each of these networks, two routes can each hold a crossing that the other has yet to go over,
+/// while a third queues behind them. Whether a ring closes depends on who comes when.
+fn run_crowds_through_rings(crowds: Range<u64>) {
+    for seed in [285, 2192, 2802] {
+        let network = Network::draw(&mut Dice(seed));
+        for crowd in crowds.clone() {
+            println!("seed {seed}, crowd {crowd}");
+            run_crowd_through(&network, &mut Dice(crowd));
+        }
+    }
+}
+
+#[test]
+fn nor_does_anyone_in_other_crowds_where_queues_can_form_a_ring() {
+    run_crowds_through_rings(0..8);
+}
+
+#[test]
+#[ignore = "slow/hosts.sh runs this"]
+fn nor_in_many_more_crowds() {
+    run_crowds_through_rings(8..40);
 }
