@@ -9,6 +9,10 @@ const spacing = 1000
 // A passage that someone could be waiting at, and how they could be keeping a rider from moving on.
 type Wait { side: Side, lead: Lead }
 
+// What a search for a ring of queues finds. Someone who's stuck is behind the very passage that's
+// to be taken, so holding back from it would keep them there.
+type Finding = clear | ring | someone_stuck
+
 // Whether taking a passage could close a ring.
 fn RightOfWay.could_gridlock(
   self,
@@ -17,22 +21,39 @@ fn RightOfWay.could_gridlock(
   routes: [Route],
   neighbors: Neighbors,
 ) -> Bool {
-  start = anchor(side, held, routes)
-  var seen = Set<Side>(), pending: List<Side> = [start], has_ring = false
-  while pending.pop() is some(holder) {
-    waits = @blocking_waits(holder, routes, neighbors)
+  found = @find_ring(side, held, routes, neighbors, behind_others: true)
+  if found != :someone_stuck { return found == :ring }
 
-    // If anyone in the ring is stuck behind this very passage, holding back would keep them there.
+  // Riders may well get by another route's queue, but they have to go over their own crossings. A
+  // ring of just those would keep everyone there, so it comes first.
+  @find_ring(side, held, routes, neighbors, behind_others: false) == :ring
+}
+
+// Follows whom a passage's riders could have to wait for, and whom those could, and so on. Waits
+// behind the riders of other routes can be left out.
+fn RightOfWay.find_ring(
+  self,
+  side: Side,
+  held: Set<Side>,
+  routes: [Route],
+  neighbors: Neighbors,
+  behind_others: Bool,
+) -> Finding {
+  start = anchor(side, held, routes)
+  var seen = Set<Side>(), pending: List<Side> = [start], found: Finding = :clear
+  while pending.pop() is some(holder) {
+    var waits = @blocking_waits(holder, routes, neighbors)
     is_stuck_behind = holder != start
       and waits.any(wait => wait.side == side and @is_stuck_behind(holder, wait, routes, neighbors))
-    if is_stuck_behind { return false }
+    if is_stuck_behind { return :someone_stuck }
 
+    if not behind_others { waits.retain(wait => wait.side.route == holder.route) }
     for wait in waits {
       for rival in @at(wait.side).rivals {
         if not held.has(rival) and rival != side { continue }
         next = anchor(rival, held, routes)
         if next == start {
-          has_ring = true
+          found = :ring
         } else if not seen.has(next) {
           seen.add(next)
           pending.push(next)
@@ -41,7 +62,7 @@ fn RightOfWay.could_gridlock(
     }
   }
 
-  has_ring
+  found
 }
 
 // Whether someone is standing on a passage, with no room to leave it short of a wait.
