@@ -16,6 +16,10 @@ fn outline_of(widths: [f64; 3]) -> Vec<Section> {
     [-60.0, 0.0, 30.0].iter().zip(widths).flat_map(|(&x, width)| along_axis(&[x], width)).collect()
 }
 
+fn every_meter(width: f64) -> Vec<Section> {
+    along_axis(&(-60..=30).map(f64::from).collect::<Vec<_>>(), width)
+}
+
 /// Its light is two thirds of the way through its sections.
 fn road(outline: &[Section], per_hour: f64) -> Network {
     unlinked(&[path(outline.to_vec(), light((outline.len() - 1) * 2 / 3, 45, 60), per_hour)])
@@ -30,12 +34,11 @@ fn a_centimeter_of_error_hardly_changes_the_flow_or_the_missed_greens() {
     let exact = figures(&outline_of([2.0; 3]));
     assert!(is_within(5, exact.0, 2194), "{exact:?}");
 
-    let every_meter = along_axis(&(-60..=30).map(f64::from).collect::<Vec<_>>(), 2.0);
     for outline in [
         outline_of([2.0, 2.0, 1.99]),
         outline_of([2.0, 2.01, 2.0]),
-        surveyed(&every_meter, 37.0, 0.001),
-        surveyed(&every_meter, 37.0, 0.01),
+        surveyed(&every_meter(2.0), 37.0, 0.001),
+        surveyed(&every_meter(2.0), 37.0, 0.01),
     ] {
         let (finished, missed) = figures(&outline);
         assert!(is_within(3, finished, exact.0), "{finished} against {exact:?}");
@@ -88,4 +91,86 @@ fn rounding_a_plan_to_centimeters_hardly_changes_its_flow() {
 #[ignore = "slow/hosts.sh runs this"]
 fn nor_that_of_many_more() {
     for_each_seed(4..20, check_drawn_survey);
+}
+
+#[derive(Clone, Copy, Debug)]
+struct Figures {
+    finished: usize,
+    missed: usize,
+}
+
+impl Figures {
+    /// The mixes are those for a road of this width.
+    fn of(outline: &[Section], width: f64) -> Figures {
+        let finished = road(outline, 1250.0 * width).finished(10);
+        Figures { finished, missed: road(outline, 700.0 * width).missed_greens(10) }
+    }
+
+    fn check_keeps_up_with(self, other: Figures) {
+        let holds =
+            100 * self.finished >= 98 * other.finished && 2 * self.missed <= 3 * other.missed;
+        assert!(holds, "{self:?} against {other:?}");
+    }
+}
+
+#[test]
+fn a_road_that_loses_a_centimeter_keeps_up_with_one_that_never_had_it() {
+    let [losing, narrow] =
+        [[2.25, 2.25, 2.24], [2.23; 3]].map(|widths| Figures::of(&outline_of(widths), 2.25));
+    losing.check_keeps_up_with(narrow);
+}
+
+#[test]
+#[ignore = "slow/hosts.sh runs this"]
+fn so_it_does_at_each_width_and_if_it_is_rounded() {
+    let flows = [
+        (1.5, 1954),
+        (2.0, 2194),
+        (2.25, 2828),
+        (2.5, 3096),
+        (3.0, 3718),
+        (3.5, 4124),
+        (4.0, 4859),
+    ];
+    for (width, flow) in flows {
+        println!("{width} m");
+        let exact = road(&outline_of([width; 3]), 1250.0 * width).finished(10);
+        assert!(is_within(3, exact, flow), "{exact} against {flow}");
+
+        let narrow = Figures::of(&outline_of([width - 0.02; 3]), width);
+        let rounded = surveyed(&every_meter(width), 37.0, 0.01);
+        for outline in [outline_of([width, width, width - 0.01]), rounded] {
+            let found = Figures::of(&outline, width);
+            found.check_keeps_up_with(narrow);
+            assert!(100 * found.finished <= 103 * exact, "{found:?} against {exact}");
+        }
+    }
+}
+
+#[test]
+#[ignore = "slow/hosts.sh runs this"]
+fn so_does_one_that_loses_five_centimeters() {
+    for (width, end) in [(4.0, 3.95), (3.0, 2.95)] {
+        let narrow = Figures::of(&outline_of([end; 3]), width);
+        Figures::of(&outline_of([width, width, end]), width).check_keeps_up_with(narrow);
+    }
+}
+
+#[test]
+#[ignore = "slow/hosts.sh runs this"]
+fn so_does_one_that_is_a_little_wider_at_its_light() {
+    let exact = Figures::of(&outline_of([4.0; 3]), 4.0);
+    for width in [4.01, 4.05] {
+        Figures::of(&outline_of([4.0, width, 4.0]), 4.0).check_keeps_up_with(exact);
+    }
+}
+
+#[test]
+#[ignore = "slow/hosts.sh runs this"]
+fn rounding_a_real_bay_hardly_changes_its_flow() {
+    let rows = [(-60.0, 3.0), (-7.0, 3.0), (-6.5, 5.0), (0.0, 5.0), (16.0, 3.0), (30.0, 3.0)];
+    let outline = eastward(&rows.map(|(x, width)| (x, -width / 2.0, width / 2.0)));
+    let [rounded, exact] =
+        [surveyed(&outline, 37.0, 0.01), outline].map(|own| road(&own, 3750.0).finished(10));
+    assert!(is_within(3, rounded, exact) && is_within(3, exact, rounded), "{rounded}, {exact}");
 }
