@@ -86,3 +86,29 @@ test "the last of forty detours is found to be too narrow, without trying every 
 
   expect layout_of(outlines, branches, joins).too_narrow_from(0, :cargo) == 40
 }
+
+// Each section draws how far on it is, and how many millimeters each of its edges strays outward.
+test "where edges stray by up to 5 cm, the narrowest width is open all the way, and no line ends" (
+  drawn: [(u8, u8, u8); 12],
+  breadth: u8,
+  link: u8,
+) {
+  var rows = List<(F64, F64, F64)>(), x = 0.0, narrowest = Int.max_value()
+  for (gap, right_error, left_error) in drawn {
+    x += [2.0, 2.0, 3.0, 10.0, 30.0][gap % 5]
+    (right, left) = (-Int(right_error % 51), 1000 + 10 * Int(breadth) + Int(left_error % 51))
+    rows.push((x, to_meters(right), to_meters(left)))
+    narrowest = min(narrowest, left - right)
+  }
+
+  cut = 1 + Int(link) % 10
+  parts = [eastward(rows[..cut + 1]), eastward(rows[cut..])]
+  whole = layout_of([eastward(rows)], [])
+  for layout in [whole, layout_of(parts, [], [Join { path: 0, onto: 1, section: 0 }])] {
+    course = Itinerary.new(layout.network.named_route(0, []), layout).course
+    expect (course.room(0, course.length()).width() - narrowest).abs() <= 5
+    for along in 0..course.length() by 1000 {
+      expect course.room(along, course.length()) == course.room(along, along)
+    }
+  }
+}

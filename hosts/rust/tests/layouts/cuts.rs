@@ -4,13 +4,13 @@ use crate::{dice::Dice, networks::Network, plans::*};
 use stet_junction::*;
 
 #[derive(Clone, Copy, Debug)]
-enum Link {
+pub enum Link {
     Join,
     Branch,
 }
 
 /// Ends a path that has no links at one of its sections, and has a new path carry on from there.
-fn cut(mut network: Network, path: usize, section: usize, link: Link) -> Network {
+pub fn cut(mut network: Network, path: usize, section: usize, link: Link) -> Network {
     let new = network.paths.len();
     let first = &mut network.paths[path];
     let mut rest = CyclePath::with_defaults(first.outline[section..].to_vec());

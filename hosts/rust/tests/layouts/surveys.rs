@@ -1,6 +1,6 @@
 //! Compares a road that's drawn exactly with the same road as a survey might have it.
 
-use crate::{dice::Dice, networks::Network, plans::*};
+use crate::{cuts::*, dice::Dice, networks::Network, plans::*};
 use stet_junction::*;
 
 /// Turns an outline about the origin, and rounds it to some unit.
@@ -173,4 +173,42 @@ fn rounding_a_real_bay_hardly_changes_its_flow() {
     let [rounded, exact] =
         [surveyed(&outline, 37.0, 0.01), outline].map(|own| road(&own, 3750.0).finished(10));
     assert!(is_within(3, rounded, exact) && is_within(3, exact, rounded), "{rounded}, {exact}");
+}
+
+/// Draws a road whose edges stray by up to 5 cm, outward or both ways, and may cut it in two.
+/// It's narrowest somewhere after its light.
+fn check_drawn_strays(dice: &mut Dice) {
+    let width = dice.pick(&[1.45, 1.5, 1.8, 2.15, 2.25, 2.5, 3.0, 3.75, 4.0]);
+    let spacing = dice.pick(&[1, 3, 30, 30]);
+    let both_ways = if spacing < 30 { [11, 11] } else { [6, 6] };
+    let choices = dice.pick(&[[2, 2], [6, 1], [1, 6], [6, 6], both_ways]);
+    let mut rows = vec![];
+    for x in (-60..=30).step_by(spacing) {
+        let [right, left] = choices.map(|count| 0.01 * dice.below(count) as f64);
+        rows.push((f64::from(x), -right, width + left));
+    }
+    let narrowest = rows.len() - 1 - dice.below(rows.len() / 3);
+    rows[narrowest] = (rows[narrowest].0, 0.0, width);
+    let widest = rows.iter().map(|(_, right, left)| left - right).fold(width, f64::max);
+
+    let mut network = road(&eastward(&rows), 1250.0 * width);
+    if let Some(link) = dice.pick(&[None, None, Some(Link::Join), Some(Link::Branch)]) {
+        network = cut(network, 0, 1 + dice.below(rows.len() - 2), link);
+    }
+    let found = network.finished(3);
+    let [least, most] =
+        [width, widest].map(|own| road(&outline_of([own; 3]), 1250.0 * width).finished(3));
+    let holds = 98 * least <= 100 * found && 100 * found <= 103 * most;
+    assert!(holds, "{found} against {least} at {width} m and {most} at {widest} m");
+}
+
+#[test]
+fn a_road_whose_edges_stray_does_as_well_as_its_narrowest_width_and_no_better_than_its_widest() {
+    for_each_seed(0..4, check_drawn_strays);
+}
+
+#[test]
+#[ignore = "slow/hosts.sh runs this"]
+fn so_do_many_more() {
+    for_each_seed(4..24, check_drawn_strays);
 }
