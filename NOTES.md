@@ -1,7 +1,7 @@
 # Notes
 
 ## Open questions about the spec
-- **Is it enough that a bay before a fork does about as well as none?** A 6 m bay can have up to half as many missed greens again, which is the measure that the owner gave for wider paths. It's taken to apply to bays too.
+- **Is a single widening of 11 to 20 cm a bay, or edges that stray by 5 cm both ways?** It's taken to be a bay, unless the width keeps going up and down elsewhere on the route too. So a survey with very few sections and that much error can still count against a road.
 
 ## Rules that must always hold
 README.md lists the known faults, which break some of these.
@@ -20,7 +20,8 @@ README.md lists the known faults, which break some of these.
 12. Each moment at which a crossing is blocked counts exactly once in its total.
 13. How a junction happens to be drawn, to within a centimeter, or in one path or several, hardly changes how many riders get through it, unless it changes which bikes fit abreast.
 14. While the lights keep turning green, queues never keep a crossing shut for good.
-15. Where the ways part, a wider path does about as well as a narrower one, or better.
+15. Where the ways part, a wider path does about as well as a narrower one, or better. A bay before a fork may have up to half as many missed greens again as no bay.
+16. At any width, a road whose edges stray by up to 5 cm does about as well as one of its narrowest width, and hardly better than one of its widest.
 
 ## Other rules that a user would notice
 - A rider is waiting once they've dropped below walking pace (1.2 m/s) within 15 m of their next stop line, or within 5 m behind someone who is waiting for it. They wait until their front wheel is over the line. That includes someone who joined the queue during the green, someone whom cross traffic holds up within those distances, and a queue that runs off the start of the outline. The first rider outside is taken to stand at the start, and once they're waiting, so is everyone behind them.
@@ -66,6 +67,9 @@ README.md lists the known faults, which break some of these.
 - A start that another path joins is linked, and so is an end that a branch leaves. Anyone who still comes on or rides off there takes turns for the ground beyond it, but no crossing or blockage is reported for that ground.
 - A crossing that a link cuts in two is reported once for each pair of paths. Riders take it as one, unless the link changes who gives way.
 - Every overlap of two paths is a level crossing, even if they only lie end to end with no link, though up to 4 cm is ignored, except where a cargo bike sticks out (see below). On each path it takes in the full width, even if it's slanted. A path isn't checked against itself.
+- Riders don't use a sliver of width that their route loses farther on, however far that is. A sliver is up to 10 cm in all, or 20 cm if the width has two or more peaks of 3 to 20 cm. A taper that takes more is a real narrowing, however finely it's drawn, and so is any in the last 3 m before a bend. A route keeps its slivers if some bike couldn't get through without them.
+- Companions go by the whole paved width, slivers included.
+- Where both edges step aside by no more than a sliver, riders' lines step with them, so bikes are drawn slightly aslant there.
 - A path's width is measured square to the riders, so sections should be square to it, or mitered at a corner. A corner that isn't mitered is as narrow as the narrower of its two pieces, and pinches the other for up to 3 m. Riders go straight through a sideways step in the edges if that costs them less width than turning would. They also go straight through a bay whose sections are slanted. Distances and speeds are those along its middle.
 - On a bend, near a slanted section or where they cut across a bay, riders leave as much more room behind and beside each other as any line there needs, so fewer may fit abreast. The one behind gives way, and may have to stop dead. A bike is drawn wide of its line where it would cut the inside edge.
 - On a tight bend of a narrow path, a cargo bike sticks out, first on the outside and then on both sides. If the path is at least 1.2 m wide, and that could put it 10 cm into a bike of another path, the place is a crossing. So there even 2 cm of overlap may be one, though two bends that run edge to edge have none.

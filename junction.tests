@@ -216,6 +216,14 @@ test "companions who come onto a narrow path behind slower riders stay in single
   }
 }
 
+test "companions ride abreast where there's just room, though the path loses a sliver farther on" {
+  outline = eastward([(0.0, 0.0, 1.8), (100.0, 0.0, 1.8), (101.0, 0.0, 1.75), (200.0, 0.0, 1.75)])
+  var junction = Junction.new([CyclePath { outline }])
+  _ = junction.add_companions(0, :ordinary, :ordinary, 5.0)
+  expect junction.advance(100).positions is [first, second] and (first.x - second.x).abs() < 1.0
+  expect junction.advance(200).positions is [ahead, behind] and (ahead.x - behind.x).abs() > 1.9
+}
+
 test "a fast rider doesn't get by a slow one on the speed that they arrive with" {
   // There's room for two at the start, but not for as long as a pass would take.
   outline = eastward([(0.0, 0.0, 2.0), (70.0, 0.0, 2.0), (71.0, 0.0, 1.0), (99.0, 0.0, 1.0)])

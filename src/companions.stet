@@ -17,7 +17,7 @@ const easiest_percent = 70
 // Both companions get the same answer, since it covers the path that either of them can see.
 pub fn formation(a: Rider, b: Rider, course: Course) -> Formation {
   // They ride abreast exactly where there's 40 cm to spare.
-  spec seen = course.room(
+  spec seen = course.paving(
     min(a.rear(), b.rear()),
     max(a.front + steering.sight(a), b.front + steering.sight(b)),
   )
@@ -26,7 +26,7 @@ pub fn formation(a: Rider, b: Rider, course: Course) -> Formation {
 
   from = min(a.rear(), b.rear())
   to = max(a.front + steering.sight(a), b.front + steering.sight(b))
-  if course.room(from, to).width() >= width_abreast(a, b) { :abreast } else { :single_file }
+  if course.paving(from, to).width() >= width_abreast(a, b) { :abreast } else { :single_file }
 }
 
 fn width_abreast(a: Rider, b: Rider) -> Millimeters {
@@ -40,7 +40,7 @@ pub fn are_squeezed(a: Rider, b: Rider, course: Course) -> Bool {
     and a.is_rolling()
     and b.is_rolling()
     and a.is_alongside(b)
-    and course.room(max(a.rear(), b.rear()), min(a.front, b.front)).width() < width_abreast(a, b)
+    and course.paving(max(a.rear(), b.rear()), min(a.front, b.front)).width() < width_abreast(a, b)
 }
 
 // Returns the line for a rider who is neither stopping nor overtaking.

@@ -1,6 +1,8 @@
 // Straightens a path's outline, so that a place on it is a distance along it and a sideways
 // position, and maps such places back onto the caller's plan.
 
+part slivers
+
 import vectors { Vec2, vec2 }
 import ./berth { Berth, Berths }
 import ./lean { Lean }
@@ -62,6 +64,8 @@ type Station { left: Vector, right: Vector, direction: Vector, along: Millimeter
 pub type Course {
   // There's one at each of the caller's sections, and one where each corner's pinch ends.
   stations: List<Station>,
+  // The same with only the width that riders use, once the slivers have been left out.
+  used: List<Station>? = none,
   // How far along the path the caller's sections are.
   sections: List<Millimeters>,
   pub readonly berths: Berths = Berths.empty(),
@@ -166,7 +170,7 @@ pub fn Course.way_in(self, along: Millimeters) -> Span { @room(along - longest_b
 // Whether the path has been wider than its way in, shortly before some distance along it.
 pub fn Course.has_bay_before(self, along: Millimeters) -> Bool {
   least = @way_in(along).width() + least_bay
-  @span_at(along).width() >= least
+  span_at(@stations, along).width() >= least
     or @stations.any(
       station => along - longest_bay / 2 <= station.along <= along and station.span.width() >= least
     )
@@ -177,13 +181,12 @@ pub fn Course.has_bay_before(self, along: Millimeters) -> Bool {
 // bay could have begun on another path, and the way out if it could go on narrowing along one.
 pub fn Course.lined_up(take self, way_in: Span?, way_out: Span?) -> Course {
   drawn = @drawn()
+  sliver = sliver_limit(drawn)
   var stations: List<Station> = [drawn[0]], shift = 0
   for index in 1..drawn.size {
     (from, to) = (stations[index - 1], drawn[index].shifted(shift))
     way = narrowest(stations, way_in)
-
-    // Less than 5 cm of a bay is only rounding.
-    if to.span.width() < from.span.width() and 0 < way.width() < from.span.width() - 50 {
+    if to.span.width() < from.span.width() and 0 < way.width() < from.span.width() - sliver {
       shift += if is_in_bend(drawn, index - 1) {
         shift_round(way, from, to)
       } else {
@@ -194,7 +197,12 @@ pub fn Course.lined_up(take self, way_in: Span?, way_out: Span?) -> Course {
     stations.push(drawn[index].shifted(shift))
   }
 
-  if stations == drawn { return self }
+  @redrawn(stations)
+}
+
+// Takes a new station for each of the caller's sections.
+fn Course.redrawn(take self, stations: [Station]) -> Course {
+  if stations == @drawn() { return self }
   Course { stations: with_pinch_ends(stations), sections: @sections }.surveyed()
 }
 
@@ -238,10 +246,8 @@ fn shift_round(way: Span, from: Station, to: Station) -> Millimeters {
 // out, or the other way round. A swerve costs riders more than changing lines does, so they do less
 // of it the sharper it would be, or the more abruptly the bay ends.
 fn shift_across(way: Span, from: Station, to: Station, exit: Span) -> Millimeters {
-  (by_right, by_left) = (way.right - exit.right, way.left - exit.left)
-  whole = 0.clamp(min(by_right, by_left), max(by_right, by_left))
   (lost, length) = (from.span.width() - to.span.width(), to.along - from.along)
-  wanted = whole * lost / (from.span.width() - exit.width())
+  wanted = exit.shift_to(way) * lost / (from.span.width() - exit.width())
   run = min(length, 2 * length - lost)
   most = max(run * swerve_percent / 100 - wanted.abs(), 0)
   wanted.clamp(-most, most)
@@ -283,7 +289,7 @@ pub fn Course.veered(take self, along: Millimeters, leftward: Millimeters) -> Co
 // Returns the way that a rider goes over the next 5 m, from the middle of the path at some
 // distance.
 pub fn Course.heading_after(self, along: Millimeters) -> Vector {
-  middle = @span_at(along).middle()
+  middle = span_at(@stations, along).middle()
   @locate(along + 5000, middle) - @locate(along, middle)
 }
 
@@ -404,14 +410,14 @@ pub fn Course.length(self) -> Millimeters { @stations[@stations.size - 1].along 
 pub fn Course.distance_to(self, section: Size) -> Millimeters? { @sections.get(section) }
 
 // Returns the station that begins the piece of the path that's nearest to a distance along it.
-fn Course.piece_at(self, along: Millimeters) -> Size {
-  (@stations.partition_point(station => station.along <= along) - 1).clamp(0, @stations.size - 2)
+fn piece_at(stations: [Station], along: Millimeters) -> Size {
+  (stations.partition_point(station => station.along <= along) - 1).clamp(0, stations.size - 2)
 }
 
 // Beyond its ends, a path keeps the width that it has there.
-fn Course.span_at(self, along: Millimeters) -> Span {
-  piece = @piece_at(along)
-  span_between(@stations[piece], @stations[piece + 1], along)
+fn span_at(stations: [Station], along: Millimeters) -> Span {
+  piece = piece_at(stations, along)
+  span_between(stations[piece], stations[piece + 1], along)
 }
 
 fn span_between(from: Station, to: Station, along: Millimeters) -> Span {
@@ -424,9 +430,18 @@ fn span_between(from: Station, to: Station, along: Millimeters) -> Span {
 }
 
 // Returns the part of the width that's paved all the way from one distance to another.
+pub fn Course.paving(self, from: Millimeters, to: Millimeters) -> Span {
+  room_along(@stations, from, to)
+}
+
+// Returns as much of that as riders use.
 pub fn Course.room(self, from: Millimeters, to: Millimeters) -> Span {
-  var room = @span_at(from).intersection(@span_at(to))
-  for station in @stations[@piece_at(from) + 1..] {
+  if @used is some(used) { room_along(used, from, to) } else { @paving(from, to) }
+}
+
+fn room_along(stations: [Station], from: Millimeters, to: Millimeters) -> Span {
+  var room = span_at(stations, from).intersection(span_at(stations, to))
+  for station in stations[piece_at(stations, from) + 1..] {
     if station.along >= to { break }
     room = room.intersection(station.span)
   }
@@ -485,7 +500,7 @@ fn cuts_across(from: Station, to: Station) -> Bool {
 // Returns the largest angle by which the path turns at one place between two distances, in radians.
 pub fn Course.sharpest_turn(self, from: Millimeters, to: Millimeters) -> F64 {
   var most = 0.0
-  for index in @piece_at(from) + 1..=@piece_at(to) {
+  for index in piece_at(@stations, from) + 1..=piece_at(@stations, to) {
     most = max(most, angle_from(@stations[index - 1].direction, @stations[index].direction).abs())
   }
 
@@ -505,7 +520,7 @@ pub fn Course.corners_beside(
   to: Millimeters,
 ) -> (F64, F64) {
   var right = F64.infinity(), left = F64.infinity()
-  for station in @stations[@piece_at(from)..] {
+  for station in @stations[piece_at(@stations, from)..] {
     if station.along >= to { break }
     if station.along <= from { continue }
     right = min(right, forward.cross(place - station.right))
@@ -517,11 +532,11 @@ pub fn Course.corners_beside(
 
 // Returns where a place is on the plan. Beyond its ends, a path goes straight on.
 pub fn Course.locate(self, along: Millimeters, sideways: Millimeters) -> Vector {
-  piece = @piece_at(along)
+  piece = piece_at(@stations, along)
   (from, to) = (@stations[piece], @stations[piece + 1])
   inside = along.clamp(from.along, to.along)
   part = F64(inside - from.along) / F64(to.along - from.along)
-  span = @span_at(inside)
+  span = span_at(@stations, inside)
   leftward = F64(sideways - span.right) / F64(span.width())
   place = from.right.mix(to.right, part).mix(from.left.mix(to.left, part), leftward)
   place + (if along > inside { to } else { from }).direction * to_meters(along - inside)
@@ -576,9 +591,9 @@ pub fn Course.slice(self, start: Millimeters, end: Millimeters) -> Piece {
 }
 
 fn Course.station_at(self, along: Millimeters) -> Station {
-  span = @span_at(along)
+  span = span_at(@stations, along)
   (left, right) = (@locate(along, span.left), @locate(along, span.right))
-  Station { ..@stations[@piece_at(along)], left, right, along, span }
+  Station { ..@stations[piece_at(@stations, along)], left, right, along, span }
 }
 
 // The sign is that of the way along the path. A bike is gone once the middle of its tail is over

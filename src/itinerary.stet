@@ -81,7 +81,7 @@ pub fn Itinerary.new(places: [Place], layout: Layout) -> Itinerary {
   var legs = layout.legs(places), passages = List<Passage>()
   legs[0].start = -endless
   legs[legs.size - 1].end = endless
-  course = layout.course_along(places, legs)
+  course = evened(layout.course_along(places, legs))
   for index, found in layout.crossings {
     for leg in legs {
       stretch = stretch_on(leg, found) else continue
@@ -91,6 +91,15 @@ pub fn Itinerary.new(places: [Place], layout: Layout) -> Itinerary {
 
   passages.sort_by(passage => passage.stretch.entry)
   Itinerary { places, legs, course, is_linked: layout.network.is_linked(legs[0].path), passages }
+}
+
+// A route keeps its slivers if some bike needs them to get through, as it might in a chicane.
+fn evened(course: Course) -> Course {
+  even = course.without_slivers()
+  are_needed = Bike.all.any(
+    bike => steering.can_get_through(bike, course) and not steering.can_get_through(bike, even)
+  )
+  if are_needed { course } else { even }
 }
 
 fn stretch_on(leg: Leg, found: Crossing) -> Stretch? {

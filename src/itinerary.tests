@@ -1,3 +1,4 @@
+import ./berth { Berth }
 import ./course { Section }
 import ./network { Branch, Join }
 import ./samples { along_axis, eastward, layout_of, narrowing_turn, right_turn, section, with_bay }
@@ -111,4 +112,42 @@ test "where edges stray by up to 5 cm, the narrowest width is open all the way, 
       expect course.room(along, course.length()) == course.room(along, along)
     }
   }
+}
+
+fn course_of(outlines: [List<Section>], branches: [Branch] = [], taken: [Size] = []) -> Course {
+  layout = layout_of(outlines, branches)
+  Itinerary.new(layout.network.named_route(0, taken), layout).course
+}
+
+test "riders use a bay that's more than a sliver, however finely its taper is drawn" {
+  (extra, pieces) = (each(0.12, 0.3, 2.0), each(1, 4, 40))
+  taper = List.filled_by(pieces + 1, index => {
+    part = F64(index) / F64(pieces)
+    (40.0 + 2.0 * part, 0.0, 2.0 + extra * (1.0 - part))
+  })
+
+  course = course_of([eastward([(0.0, 0.0, 2.0), (30.0, 0.0, 2.0 + extra)] + taper)])
+  expect course.room(30_000, 40_000).width() == 2000 + to_millimeters(extra)
+}
+
+test "edges that stray by 5 cm both ways leave riders a straight line, so they need no berth" {
+  errors = [0.0, 0.05, -0.05, 0.02, 0.05, -0.03, -0.05]
+  rows = List.filled_by(61, x => (F64(x), errors[x % 7], 2.35 + errors[(3 * x + 1) % 5]))
+  course = course_of([eastward(rows)])
+  expect course.room(5000, 5000).width() == 2250 and course.room(0, 60_000).width() == 2250
+  expect course.berth(5000, 55_000) == Berth {}
+}
+
+test "a branch that's a sliver narrower only narrows the way of those who take it" {
+  paths = [along_axis([0.0, 40.0, 60.0]), eastward([(40.0, -1.0, 1.0), (60.0, -1.0, 0.95)])]
+  branches = [Branch { path: 1, off: 0, section: 1, share: 0.5 }]
+  (on, off) = (course_of(paths, branches), course_of(paths, branches, [1]))
+  expect on.room(0, 0).width() == 2000 and off.room(0, 0).width() == 1950
+  expect on.locate(30_000, 900) == off.locate(30_000, 900)
+}
+
+test "a cargo bike keeps a sliver that it needs to get through a chicane" {
+  rows = [(0.0, 0.0, 2.0), (10.0, 0.0, 2.0), (10.1, 0.0, 3.0), (11.0, 0.0, 3.0), (11.1, 1.0, 3.0)]
+  course = course_of([eastward(rows + [(30.0, 1.0, 3.0), (50.0, 1.05, 3.0)])])
+  expect steering.can_get_through(:cargo, course)
 }

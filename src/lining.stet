@@ -1,5 +1,5 @@
-// Has riders' lines lead from the way in of each bay to its way out, however many paths the bay is
-// drawn in. Links never lead back, so each walk along them ends.
+// Has riders' lines lead along edges that stray, and from the way in of each bay to its way out,
+// however many paths those are drawn in. Links never lead back, so each walk along them ends.
 
 import ./course { Course, longest_bay }
 import ./network { Network, Place }
@@ -11,12 +11,24 @@ import ./units { Millimeters }
 const two_ways = 2700
 
 pub fn line_up(drawn: [Course], network: Network) -> List<Course> {
-  var courses = copy drawn
   order =
     List.filled_by<Size>(drawn.size, path => path).sorted_by(path => paths_before(path, network))
+  steady = steadied(drawn, order, network)
+  var courses = copy steady
   for path in order {
     courses[path] =
-      drawn[path].lined_up(way_in(path, courses, network), way_out(path, drawn, network))
+      steady[path].lined_up(way_in(path, courses, network), way_out(path, steady, network))
+  }
+
+  courses
+}
+
+// In the order, each path comes before any that carries on from it.
+fn steadied(drawn: [Course], order: [Size], network: Network) -> List<Course> {
+  var courses = copy drawn, starts = drawn.map(course => course.room(0, 0))
+  for path in reverse order {
+    beyond = network.sequel(path).map(next => starts[next].shifted(seam(path, next, courses)))
+    (courses[path], starts[path]) = drawn[path].steadied(beyond)
   }
 
   courses
@@ -50,8 +62,12 @@ fn room_before(path: Size, distance: Millimeters, courses: [Course], network: Ne
 // Returns what's left of the width once the paths beyond a path's end have stopped narrowing.
 fn way_out(path: Size, drawn: [Course], network: Network) -> Span? {
   next = try network.sequel(path)
-  drawn[next].way_out(way_out(next, drawn, network))
-    .shifted(middle_at(drawn[path].length(), drawn[path]) - middle_at(0, drawn[next]))
+  drawn[next].way_out(way_out(next, drawn, network)).shifted(seam(path, next, drawn))
+}
+
+// Returns how much farther left a place is at the end of one path, than at the start of the next.
+fn seam(path: Size, next: Size, courses: [Course]) -> Millimeters {
+  middle_at(courses[path].length(), courses[path]) - middle_at(0, courses[next])
 }
 
 fn middle_at(along: Millimeters, course: Course) -> Millimeters {

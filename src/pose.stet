@@ -42,7 +42,7 @@ pub fn Pose.new(bike: Bike, front: Millimeters, right: Millimeters, course: Cour
   if cut <= 0.0 { return pose }
 
   // A bike that's only being tried in a place may be off the paving, and is then left there.
-  room = course.room(rear, front)
+  room = course.paving(rear, front)
   (on_right, on_left) = (right - room.right, room.left - right - bike.width)
   if min(on_right, on_left) < 0 { return pose }
 

@@ -19,6 +19,9 @@ pub fn Span.intersection(self, other: Span) -> Span {
   Span { right: max(@right, other.right), left: min(@left, other.left) }
 }
 
+// Returns how much of this span's width another lacks.
+pub fn Span.lost_to(self, other: Span) -> Millimeters { @width() - @intersection(other).width() }
+
 // Spans that only touch don't overlap.
 pub fn Span.overlaps(self, other: Span) -> Bool { @right < other.left and other.right < @left }
 
@@ -29,6 +32,12 @@ pub fn Span.hull(self, other: Span) -> Span {
 
 pub fn Span.widened(self, each_side: Millimeters) -> Span {
   Span { right: @right - each_side, left: @left + each_side }
+}
+
+// Returns the least shift to the left that has one of two spans lie within the other.
+pub fn Span.shift_to(self, other: Span) -> Millimeters {
+  (by_right, by_left) = (other.right - @right, other.left - @left)
+  0.clamp(min(by_right, by_left), max(by_right, by_left))
 }
 
 pub fn Span.shifted(self, leftward: Millimeters) -> Span {

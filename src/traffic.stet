@@ -26,7 +26,7 @@ pub spec fn has_hit_nobody(before: Rider, after: Rider, guests: [Rider]) -> Bool
 spec fn have_room_to_ride(a: Rider, b: Rider, course: Course) -> Bool {
   if a.companion != b.id or b.companion != a.id or a.speed < 120 or b.speed < 120 { return true }
   (from, to) = (max(a.rear(), b.rear()), min(a.front, b.front))
-  to <= from or course.room(from, to).width() >= a.bike.width + b.bike.width + 400
+  to <= from or course.paving(from, to).width() >= a.bike.width + b.bike.width + 400
 }
 
 pub spec fn nobody_passed(line: Millimeters, before: [Rider], after: [Rider]) -> Bool {

@@ -9,6 +9,7 @@ mod collisions;
 mod dice;
 mod flows;
 mod networks;
+mod ragged;
 mod retiming;
 mod splits;
 #[path = "../crowds/tally.rs"]
