@@ -120,12 +120,15 @@ It only gains where everyone turns. Some of that is because only its riders foll
 Each different route that riders have taken adds work to every step, so a chain of many forks runs slowly.
 
 ## Bays, ends and bends
+- **A surveyed road rides like one of its narrowest width,** if its edges stray by up to 5 cm. Riders leave unused any sliver of up to 10 cm that their route loses farther on, or 20 cm where the width keeps going up and down.
 - **A bay that ends abruptly** costs a path some of the riders that it gets through from a long queue, since they have to merge. A 6 m bay that's back to 2 m half a meter after the line costs about 3%. Other layouts cost up to a fifth, most of all where the path only just fits its files of riders. This is an assumption, and not a measurement of real riders: they were made to merge briskly enough to stay within that fifth. A bay that's gone within an eighth of a turn, with an inside radius of up to 3 m, may cost more, and up to two fifths has been seen.
 - **A bay whose way out is to one side of its way in** is compared with a plain path between the same two. Riders cut across to the way out as the bay narrows, so their bikes are drawn aslant there.
 - **A path reaches 2.6 m beyond each end of its outline,** since bikes cover that ground as they come on and ride off. So a side path that ends at or near another has a crossing with it. An end that's linked to another path reaches no farther than its section.
 - **Bikes overlap by no more than 10 cm** where a path is straight, or bends with an inside edge of 1.5 m radius or more, drawn in pieces of at most 15 degrees. That includes where paths part or join. Sharper corners, and a path or a route that crosses itself, are accepted with no such promise. Nor does it cover a cargo bike that sticks out of a tight bend, on a path narrower than 1.2 m, into a path alongside (see NOTES.md).
 
 ## What can mislead you
+- **Even a small bay can add missed greens,** since its riders have to merge again. In ten runs of half an hour with 1,400 riders an hour, a 2 m road has 7,828 missed greens, and 11,793 if it's 2.3 m wide at its stop line.
+- **One narrow section counts for all the road before it,** if it's only a sliver narrower. That matters where it changes which bikes fit abreast. In ten runs of ten greens, a 2.25 m road gets 2,828 riders through, and 2,445 if its far end is 2.15 m.
 - **An earlier light hides the next one's missed greens, even if it's always green.** Riders only wait for their next stop line. A 2 m road with 441 missed greens in half an hour has 7 if there's another light 8 m before, which never turns red. Just as many riders finish. So leave out a light that holds nobody up.
 - **Paths that overlap by over 4 cm cross,** even if they run side by side. A two-way track whose halves overlap by 5 cm becomes one long crossing, which only one direction uses at a time. On 120 m with 600 riders an hour each way, one half then gets a quarter as many through, and no blockage is reported. Look in `crossing_totals` for crossings that you didn't mean.
 - **A track gets few turns across several endless queues,** since they all have to be out of the way at once. Across three roads that lie side by side, its turns can be over three minutes apart.
@@ -133,10 +136,11 @@ Each different route that riders have taken adds work to every step, so a chain 
 
 ## Known faults
 Each breaks a rule that still stands. Places are in meters, times in seconds, and the seed is 1 unless another is given. A mix of n is n riders an hour, of whom 65% are ordinary, 30% electric and 5% cargo, with 0.2 in pairs. `run_crowd` is in hosts/rust/tests/turns/main.rs.
-- **Some networks lock for good,** about one drawn network in 200. Try `run_crowd` with 285, 2192, 2515, 2631 or 3617. The sign is that nobody finishes any more. A locked queue also shuts any path that it stands across.
+- **Some networks lock for good,** about one drawn network in 700. Try `run_crowd` with 2515, 2631 or 3617. The sign is that nobody finishes any more. A locked queue also shuts any path that it stands across.
 - **A bay with only electric bikes can cost a third of them.** Take a 3.5 m path from x = -45 to 50, which is 4.5 m wide from x = -12 to 0, and 3.5 m at x = -12.5 and 8. Its light at x = 0 is green from 45 to 51 in a cycle of 51. Of 4,000 electric bikes an hour with no pairs, 136 finish in 540 s, against 196 with no bay.
 - **A bay that's only 3 m long can cost over a quarter, if its way out is a meter or more to one side.** Take sections, as (x, right edge's y, left edge's y), of (-35, -1, 1), (-3.5, -1, 1), (-3, -2, 2), (0, -2, 2), (1.5, 0, 2) and (50, 0, 2). The light at x = 0 is green from 45 to 60 in a cycle of 60. With a mix of 3,000, 127 finish in 630 s, against 168 with no bay.
-- **Two bikes can overlap by over 10 cm at a fork.** In `run_crowd(2176)`, where a review found 12.8 cm, it's now 11.9 cm at time 155.
+- **Two bikes can overlap by over 10 cm on a drawn network.** It's 11.9 cm in `run_crowd(2176)` at time 155, 10.5 cm with 2608 at time 71.7, and 10.8 cm with 3426 at time 29.
+- **A road whose edges zigzag together does worse than its narrowest width,** since no straight strip of it is that wide. Take a 2.25 m road from x = -60 to 30, with a light at x = 0 that's green from 45 to 60 in a cycle of 60. Move a section every meter sideways by up to 5 cm at random. With a mix of 2,800, about 5% fewer finish, and fewer than on a 2.2 m road. Edges that stray separately can cost 3 or 4% too, if they do so by 5 cm every 25 cm, or along the road as well as across it.
 - **Before two close lights, a rider can stand for 26 minutes** while those behind go by. Take a path with its right edge on y = 0, which is 3 m wide at x = -30 and 0, and 2.5 m at x = 0.5, 3 and 30. In a cycle of 40, its light at x = 0 is green from 0 to 10, and the one at x = 3 from 20 to 30. Run a mix of 800 for an hour with seed 3, and watch rider 263.
 - **A cargo bike can be wrongly refused** on a winding route that's drawn at least 1.2 m wide. `run_crowd` with 2338 or 3689 stops with `TooNarrow`.
 
@@ -144,7 +148,7 @@ Each breaks a rule that still stands. Places are in meters, times in seconds, an
 The library straightens each route, which without links is one path, and the proofs are about riders on that straightened route. Here "riding" is going at walking pace (1.2 m/s) or more.
 
 Two jobs that these rules share are only tested:
-- **Going between your plan and the straightened route.** That's joining up its paths, measuring its width, finding the crossings and working out where to draw each bike.
+- **Going between your plan and the straightened route.** That's joining up its paths, measuring its width, leaving out its slivers, finding the crossings and working out where to draw each bike.
 - **Giving each rule the right facts at every step.** Those are the time, the route's lights, and where riders of other routes are on its ground.
 
 The rules:
@@ -164,8 +168,8 @@ The rules:
 ## What's only tested
 Packing, priorities and arrivals have examples. What a bay costs is compared with the plain path on drawn layouts, over ten greens each, straight, with its way out to one side, and with a branch or a bend. Where riders wait, and which of them may leave a fork side by side, are only tested too. Crowds are also sent from Rust through 650 random junctions, whose paths are straight, wind, turn corners and cross at any angle, begin or end at each other, bend down to the limit, or touch a bend that cargo bikes stick out of. On all of them, everyone has to get through, bikes of different paths mustn't overlap by 4 cm where both are over their outlines, and anyone who stands on another path has to show up in the blockages and their totals. On the last three kinds, whole bikes are compared in every frame, on their outlines or off them. On the straight ones, red lights, missed greens, single file, overtaking and the cause of each blockage are judged too, from the frames alone.
 
-Other crowds go through some 55 drawn networks of branches and joins, with lights anywhere, and 20 drawn bays that they turn out of. Judged from the frames alone, everyone has to ride exactly their own route to its end without a jump, keep within the limits on overlaps, and show up in the blockages and totals. Nobody may miss a green twice, or at a line that's off their route. The same is asked on 20 more networks, whose lights keep being given new times without warning. Mixes are run through a fork and a join, to check the shares and that neither side of a join is starved. Nobody who stands in any of these crowds may shake.
+Other crowds go through some 55 drawn networks of branches and joins, with lights anywhere, 20 drawn bays that they turn out of, and 20 roads whose edges stray, where no bike may be over an edge. Judged from the frames alone, everyone has to ride exactly their own route to its end without a jump, keep within the limits on overlaps, and show up in the blockages and totals. Nobody may miss a green twice, or at a line that's off their route. The same is asked on 20 more networks, whose lights keep being given new times without warning. Mixes are run through a fork and a join, to check the shares and that neither side of a join is starved. Nobody who stands in any of these crowds may shake.
 
-Drawings are compared too. A road has to get about as many riders through if it's rounded to centimeters, narrowed by a few, or cut into linked paths on a crossing or in a bay. A wider fork has to keep up with a narrower one, and a track has to get turns across two or three endless queues. slow/hosts.sh tries more bays, bends, drawings and networks, and measures the tables of what a branch costs.
+Drawings are compared too. A road has to get about as many riders through if it's rounded to centimeters, narrowed by a few, or cut into linked paths on a crossing or in a bay. One whose edges stray has to keep up with its narrowest width. A wider fork has to keep up with a narrower one, and a track has to get turns across two or three endless queues. slow/hosts.sh takes about half an hour. It tries more bays, bends, drawings and networks, compares missed greens at seven widths, and measures the tables of what a branch costs.
 
 Arithmetic and indexes are checked at run time, and so are the ranges of the numbers that you pass in. The proofs are about the calls that pass those checks.
