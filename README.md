@@ -96,6 +96,8 @@ junction.add_rider_via(1, &[2], Bike::Ordinary, 5.0)?;
 
 A stop line on a shared section holds everyone who rides over it, and only one path may have a light there. For a light that holds just those who turn, use a later section of the branch.
 
+Links can't lead a rider back to a section that they've passed. So a roundabout, or a crossroads with all four left turns, is refused as a loop.
+
 A refusal is a `Problem` that names the path at fault. A position's `path` is the one that the rider's front wheel is on.
 
 **A branch costs flow.** Riders wait on the side that their way leaves from, and the two ways go through the fork side by side. But they stand farther apart for the turn, and anyone on the wrong side has to follow the others. These many get through ten greens of 15 s from an endless queue, with a quarter turn to the right 2 m after the stop line:
