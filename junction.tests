@@ -47,6 +47,18 @@ test "a mix is refused only if it has a bike that can't get through" {
   expect Junction.new([CyclePath { outline, mix: Mix { electric: 1.0 } }]) succeeds
 }
 
+test "with no links the first path that has any fault is named, but with links outlines come first" {
+  paths: List<CyclePath> = [
+    CyclePath { outline: straight(50.0, 0.9), mix: Mix { cargo: 1.0 } },
+    CyclePath { outline: [] },
+  ]
+  expect Junction.new(paths, 1) fails :too_narrow(0, :cargo)
+
+  sound = [100.0, 120.0].map(x => CyclePath { outline: along_axis([x, x + 20.0]) })
+  join = Join { path: 2, onto: 3, section: 0 }
+  expect Junction.with_links(paths + sound, [], [join], 1) fails :bad_outline(1, 0)
+}
+
 fn bikes_after_a_minute(width: F64) -> List<Bike> {
   mix = Mix { ordinary: 600.0, electric: 300.0, cargo: 200.0 }
   var junction = Junction.new([CyclePath { outline: straight(900.0, width), mix }], 5)
@@ -180,6 +192,20 @@ test "a bay fills up at red, and lets nearly as many through a green as the plai
 test "a waiting area holds as many if the path is drawn 3 cm to one side just after the line" {
   outline = eastward([(0.0, 0.0, 4.5), (40.0, 0.0, 4.5), (40.01, -0.03, 4.47), (60.0, -0.03, 4.47)])
   expect queue_on(CyclePath { ..signaled(4.5, 100), outline }).count(seen => seen.x > 39.0) == 6
+}
+
+// Has twelve riders queue on a 2 m path that's this wide at its stop line. Returns how far from its
+// right edge they reach.
+fn reach_of_queue(width: F64) -> F64 {
+  outline = eastward([(-60.0, 0.0, 2.0), (0.0, 0.0, width), (30.0, 0.0, 2.0)])
+  var junction = Junction.new([CyclePath { outline, signals: [signal_at(1, 450, 150)] }], 1)
+  for _ in 0..12 { _ = junction.add_rider(0, :ordinary, 5.0) }
+  reaches = junction.advance(449).positions.map(seen => seen.y + half_extent(seen, pi / 2.0))
+  reaches.max() else panic("they're waiting")
+}
+
+test "a queue leaves a single widening of 10 cm unused, and takes one of 15 cm for a bay" {
+  expect reach_of_queue(2.1) <= 2.001 and reach_of_queue(2.15) > 2.1
 }
 
 // Whether two companions are level, when they have been on a path for a second.
@@ -420,6 +446,16 @@ test "a rider who turns left gives way to the oncoming half of their track" {
   ]
   expect who_slows([oncoming, CyclePath { outline }]) == [1]
   expect who_slows([CyclePath { outline }, oncoming]) == [0]
+}
+
+test "of two paths that begin together, the one that's listed first goes first" {
+  level = CyclePath { outline: along_axis([0.0, 40.0]) }
+  veering = CyclePath { outline: along_axis([0.0, 20.0]) + eastward([(40.0, 9.0, 11.0)]) }
+  var junction = Junction.new(each([level, veering], [veering, level]), 1)
+  for path in [1, 0] { _ = junction.add_rider(path, :ordinary, 5.0) }
+  expect junction.advance(1).positions is [Position { rider: 1, path: 0, .. }]
+  _ = junction.advance(49)
+  expect junction.path_totals()[1].outside == 1
 }
 
 test "four crowds who each give way to the next all get through" {

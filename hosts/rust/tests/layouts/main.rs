@@ -14,4 +14,5 @@ mod networks;
 mod plans;
 mod shaking;
 mod shut_crossings;
+mod surprises;
 mod surveys;
