@@ -6,6 +6,9 @@ edition = "2021"
 [dependencies]
 stet_junction = { path = "../../dist/rust" }
 
+[dev-dependencies]
+support = { path = "support" }
+
 # The crowds are judged a pair of riders at a time, which is slow without this.
 [profile.test]
 opt-level = 2

@@ -1,12 +1,10 @@
 //! Compares waiting areas of several widths over the same rush hour, or draws one of them.
 //! Given `turn` first, it does that for a junction where riders also turn into the waiting area.
 
-mod picture;
-mod scene;
-
-use scene::Scene;
 use std::{collections::HashSet, env, error::Error, process::ExitCode};
 use stet_junction::{Frame, Junction};
+use waiting_area::picture;
+use waiting_area::scene::{self, Scene};
 
 const SEED: i64 = 1;
 const TENTHS_PER_HOUR: usize = 36_000;

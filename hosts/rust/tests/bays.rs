@@ -1,10 +1,8 @@
 //! Compares how many riders a path gets through from a long queue, with and without a bay.
 
-mod dice;
-
-use dice::Dice;
 use std::{ops::Range, thread};
 use stet_junction::*;
+use support::dice::Dice;
 
 /// How a path that runs east is put on the plan.
 #[derive(Clone, Copy, Debug)]

@@ -1,11 +1,8 @@
 //! Runs the built caller.
 
-#[allow(dead_code)]
-#[path = "../src/scene.rs"]
-mod scene;
-
 use std::process::{Command, Output};
 use stet_junction::Junction;
+use waiting_area::scene;
 
 fn run(arguments: &[&str]) -> Output {
     Command::new(env!("CARGO_BIN_EXE_waiting_area")).args(arguments).output().unwrap()

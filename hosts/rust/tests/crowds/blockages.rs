@@ -1,8 +1,9 @@
 //! Judges the blockages that are reported, by where the bikes are drawn.
 
 use crate::manners::{wheels, WALKING_PACE};
-use crate::{along, collisions, IGNORED_OVERLAP, ROUNDING};
+use crate::{along, IGNORED_OVERLAP, ROUNDING};
 use stet_junction::{CyclePath, Frame};
+use support::collisions;
 
 pub fn check_reported(paths: &[CyclePath], frame: &Frame) {
     let lasting: Vec<_> = frame.blockages.iter().filter(|spell| spell.until.is_none()).collect();

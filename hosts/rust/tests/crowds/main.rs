@@ -1,18 +1,13 @@
 //! Sends crowds through random junctions, and judges them only by what a viewer would see.
 
 mod blockages;
-mod calm;
-mod collisions;
-#[path = "../dice/mod.rs"]
-mod dice;
 mod manners;
-mod tally;
 mod tight;
 
-use dice::Dice;
 use std::collections::{HashMap, HashSet};
 use std::ops::Range;
 use stet_junction::*;
+use support::{calm, collisions, dice::Dice, tally};
 
 #[derive(Clone, Copy, PartialEq)]
 enum Shape {

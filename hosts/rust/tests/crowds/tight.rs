@@ -1,7 +1,8 @@
 //! Paths that a cargo bike sticks out of as they bend, and others that lie right beside them.
 
-use crate::{check_overlaps, dice::Dice, MOST_OVERLAP};
+use crate::{check_overlaps, MOST_OVERLAP};
 use stet_junction::*;
+use support::dice::Dice;
 
 /// A path that runs east for 30 m, turns a quarter left about the origin, and runs north for 30 m.
 fn bend(inside: f64, outside: f64) -> Vec<Section> {

@@ -1,6 +1,6 @@
 //! Compares straight bays that lie to one side with the plain path between the same two ends.
 
-use crate::{dice::Dice, networks::Network, plans::*};
+use support::{dice::Dice, networks::Network, plans::*};
 
 /// The stop line is at x = 0.
 #[derive(Clone, Copy, Debug)]

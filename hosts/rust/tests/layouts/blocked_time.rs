@@ -1,7 +1,7 @@
 //! Compares the time in each crossing's total with what the frames show.
 
-use crate::{networks::Network, plans::*};
 use stet_junction::*;
+use support::{networks::Network, plans::*};
 
 fn blocked_times(junction: &Junction) -> Vec<usize> {
     junction.crossing_totals().unwrap().iter().map(|totals| totals.blocked_time).collect()

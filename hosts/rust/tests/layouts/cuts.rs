@@ -1,7 +1,7 @@
 //! Compares a road that's drawn whole with the same road drawn as two linked paths.
 
-use crate::{dice::Dice, networks::Network, plans::*};
 use stet_junction::*;
+use support::{dice::Dice, networks::Network, plans::*};
 
 #[derive(Clone, Copy, Debug)]
 pub enum Link {

@@ -1,7 +1,7 @@
 //! Compares forks of several widths that have no bay.
 
-use crate::{dice::Dice, networks::Network, plans::*};
 use stet_junction::*;
+use support::{dice::Dice, networks::Network, plans::*};
 
 fn t_junction(width: f64, per_hour: f64) -> Network {
     let turn = |end| path(quarter_turn(0.0, width, 3.0, end), None, 0.0);

@@ -1,7 +1,7 @@
 //! Watches a queue that stands on a bend, and runs back through a fork.
 
-use crate::{calm::Stands, networks::Network, plans::*};
 use stet_junction::*;
+use support::{calm::Stands, networks::Network, plans::*};
 
 #[test]
 fn riders_who_stand_in_a_fork_do_not_shake() {

@@ -1,8 +1,8 @@
 //! Checks that riders get turns, however many queues stand across their path.
 
-use crate::{dice::Dice, networks::Network, plans::*};
 use std::collections::HashMap;
 use stet_junction::*;
+use support::{dice::Dice, networks::Network, plans::*};
 
 /// Nobody on the last path may stay within 50 cm of one place for over three minutes.
 fn check_turns(network: &Network, seconds: usize) {

@@ -1,7 +1,7 @@
 //! Pins the figures of layouts where a small change in the drawing makes a large one in the answer.
 
-use crate::{networks::Network, plans::*};
 use stet_junction::*;
+use support::{networks::Network, plans::*};
 
 /// Returns how many riders have finished on each path, and how many greens have been missed.
 fn figures(network: &Network, seconds: usize) -> (Vec<usize>, usize) {

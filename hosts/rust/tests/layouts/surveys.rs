@@ -1,7 +1,8 @@
 //! Compares a road that's drawn exactly with the same road as a survey might have it.
 
-use crate::{cuts::*, dice::Dice, networks::Network, plans::*};
+use crate::cuts::*;
 use stet_junction::*;
+use support::{dice::Dice, networks::Network, plans::*};
 
 /// Turns an outline about the origin, and rounds it to some unit.
 fn surveyed(outline: &[Section], degrees: f64, unit: f64) -> Vec<Section> {

@@ -1,24 +1,14 @@
 //! Sends crowds along paths that branch and join, and judges them only by what a viewer would see.
 
-#[path = "../crowds/calm.rs"]
-mod calm;
-#[allow(dead_code)]
-#[path = "../crowds/collisions.rs"]
-mod collisions;
-#[path = "../dice/mod.rs"]
-mod dice;
 mod flows;
-mod networks;
 mod ragged;
 mod retiming;
 mod splits;
-#[path = "../crowds/tally.rs"]
-mod tally;
 
-use dice::Dice;
-use networks::{Leg, Network};
 use std::{collections::HashSet, ops::Range};
 use stet_junction::*;
+use support::networks::{Leg, Network};
+use support::{calm, collisions, dice::Dice, tally};
 
 /// What has been seen of one rider.
 struct Trip {

@@ -1,7 +1,8 @@
 //! Sends crowds along straight roads whose edges stray, where riders' lines sway on the plan.
 
-use crate::{dice::Dice, networks::Network, run_crowd_while};
+use crate::run_crowd_while;
 use stet_junction::*;
+use support::{dice::Dice, networks::Network};
 
 /// A corner may be this far over an edge, which is less than the least that one strays.
 const OVERHANG: f64 = 0.009;

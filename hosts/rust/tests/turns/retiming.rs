@@ -1,7 +1,8 @@
 //! Gives the lights of drawn networks new times without warning, as crowds ride through them.
 
-use crate::{dice::Dice, networks::Network, run_crowd_while};
+use crate::run_crowd_while;
 use stet_junction::*;
+use support::{dice::Dice, networks::Network};
 
 /// From this time on, every light keeps the times that it was drawn with, so everyone gets through.
 const SETTLED: usize = 500;

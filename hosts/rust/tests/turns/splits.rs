@@ -1,9 +1,10 @@
 //! Compares how many riders get through from a long queue, with and without a bay that some or all
 //! of them turn out of.
 
-use crate::{collisions, dice::Dice, networks::Network, run_crowd_through};
+use crate::run_crowd_through;
 use std::thread;
 use stet_junction::*;
+use support::{collisions, dice::Dice, networks::Network};
 
 /// A path that runs east to a stop line at x = 0, with a bay before the line and a turn to the
 /// south.

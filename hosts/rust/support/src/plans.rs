@@ -1,4 +1,4 @@
-//! The parts that the other modules draw their layouts from.
+//! The parts that the tests draw their layouts from.
 
 use crate::{dice::Dice, networks::Network};
 use std::thread;

@@ -1,0 +1,8 @@
+//! What the test suites share: layouts to ride, and judges that go only by what a viewer would see.
+
+pub mod calm;
+pub mod collisions;
+pub mod dice;
+pub mod networks;
+pub mod plans;
+pub mod tally;
