@@ -1,11 +1,32 @@
 //! Measures how far two bikes overlap on the plan, at whatever angles they're drawn.
 
-use stet_junction::{bike_size, CyclePath, Position};
+use stet_junction::{bike_size, CyclePath, Frame, Position};
+
+/// Bikes may be drawn this far into each other, around a bend or at a slanted section.
+pub const MOST_OVERLAP: f64 = 0.1;
 
 type Place = (f64, f64);
 
 /// A convex shape's corners, counterclockwise.
 type Polygon = Vec<Place>;
+
+/// Returns each two riders whose bikes are near enough to touch, in the frame's order.
+pub fn near_pairs(frame: &Frame) -> impl Iterator<Item = (&Position, &Position)> {
+    let pairs = frame
+        .positions
+        .iter()
+        .enumerate()
+        .flat_map(|(index, b)| frame.positions[..index].iter().map(move |a| (a, b)));
+    pairs.filter(|(a, b)| (a.x - b.x).hypot(a.y - b.y) < 3.0)
+}
+
+/// Takes the whole of each bike, on its outline or off it.
+pub fn check_overlaps(frame: &Frame, allowed: impl Fn(&Position, &Position) -> f64) {
+    for (a, b) in near_pairs(frame) {
+        let overlap = depth_of_overlap(a, b);
+        assert!(overlap <= allowed(a, b), "at {}, {a:?} was {overlap} m into {b:?}", frame.time);
+    }
+}
 
 /// Counts only the parts of the bikes that are over their own outlines. A bike sticks out of its
 /// outline at either end, and where it cuts a corner.
@@ -14,7 +35,7 @@ pub fn overlap(a: &Position, b: &Position, paths: &[CyclePath]) -> f64 {
 }
 
 /// How far one bike would have to move to be clear of another. It's negative if they're apart.
-pub fn depth_of_overlap(a: &Position, b: &Position) -> f64 {
+fn depth_of_overlap(a: &Position, b: &Position) -> f64 {
     let reach = |own: &Polygon, other: &Polygon| {
         let deepest = |edge| other.iter().map(|&at| depth(at, edge)).fold(f64::MIN, f64::max);
         edges(own).map(deepest).fold(f64::MAX, f64::min)

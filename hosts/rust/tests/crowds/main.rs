@@ -7,7 +7,8 @@ mod tight;
 use std::collections::{HashMap, HashSet};
 use std::ops::Range;
 use stet_junction::*;
-use support::{calm, collisions, dice::Dice, tally};
+use support::collisions::{self, check_overlaps, near_pairs, MOST_OVERLAP};
+use support::{calm, dice::Dice, tally};
 
 #[derive(Clone, Copy, PartialEq)]
 enum Shape {
@@ -27,9 +28,6 @@ const ROUNDING: f64 = 0.0005;
 
 /// Outlines may overlap by this much without it being part of a crossing.
 const IGNORED_OVERLAP: f64 = 0.04;
-
-/// Bikes may be drawn this far into each other, around a bend or at a slanted section.
-const MOST_OVERLAP: f64 = 0.1;
 
 fn along(path: usize, x: f64, y: f64) -> f64 {
     x * DIRECTIONS[path].0 + y * DIRECTIONS[path].1
@@ -188,40 +186,21 @@ fn is_aslant(rider: &Position) -> bool {
 }
 
 fn check_no_collisions(frame: &Frame) {
-    let extents: Vec<_> = frame.positions.iter().map(half_extent).collect();
-    for (i, a) in frame.positions.iter().enumerate() {
-        for (j, b) in frame.positions[..i].iter().enumerate() {
-            let x_gap = (a.x - b.x).abs() - extents[i].0 - extents[j].0;
-            let y_gap = (a.y - b.y).abs() - extents[i].1 - extents[j].1;
-            let allowed = if a.path == b.path { 4.0 * ROUNDING } else { IGNORED_OVERLAP };
-            let is_clear =
-                x_gap.max(y_gap) > -allowed || (a.path == b.path && (is_aslant(a) || is_aslant(b)));
-            assert!(is_clear, "at {}, {a:?} hit {b:?}", frame.time);
-        }
+    for (a, b) in near_pairs(frame) {
+        let (own, other) = (half_extent(a), half_extent(b));
+        let x_gap = (a.x - b.x).abs() - own.0 - other.0;
+        let y_gap = (a.y - b.y).abs() - own.1 - other.1;
+        let allowed = if a.path == b.path { 4.0 * ROUNDING } else { IGNORED_OVERLAP };
+        let is_clear =
+            x_gap.max(y_gap) > -allowed || (a.path == b.path && (is_aslant(a) || is_aslant(b)));
+        assert!(is_clear, "at {}, {a:?} hit {b:?}", frame.time);
     }
 }
 
 fn check_no_collisions_between_paths(paths: &[CyclePath], frame: &Frame) {
-    for a in &frame.positions {
-        let near = frame
-            .positions
-            .iter()
-            .filter(|b| a.path < b.path && (a.x - b.x).hypot(a.y - b.y) < 3.0);
-        for b in near {
-            let overlap = collisions::overlap(a, b, paths);
-            assert!(overlap < IGNORED_OVERLAP, "at {}, {a:?} hit {b:?}", frame.time);
-        }
-    }
-}
-
-/// Takes the whole of each bike, on its outline or off it.
-fn check_overlaps(frame: &Frame, within_path: f64, between_paths: f64) {
-    for (index, a) in frame.positions.iter().enumerate() {
-        for b in frame.positions[..index].iter().filter(|b| (a.x - b.x).hypot(a.y - b.y) < 3.0) {
-            let overlap = collisions::depth_of_overlap(a, b);
-            let allowed = if a.path == b.path { within_path } else { between_paths };
-            assert!(overlap <= allowed, "at {}, {a:?} was {overlap} m into {b:?}", frame.time);
-        }
+    for (a, b) in near_pairs(frame).filter(|(a, b)| a.path != b.path) {
+        let overlap = collisions::overlap(a, b, paths);
+        assert!(overlap < IGNORED_OVERLAP, "at {}, {a:?} hit {b:?}", frame.time);
     }
 }
 
@@ -340,15 +319,19 @@ fn run_crowd(seed: u64, shape: Shape) {
         tally.add(&frame);
         stands.check(&frame);
         if shape == Shape::Meeting {
-            check_overlaps(&frame, MOST_OVERLAP, IGNORED_OVERLAP + 2.0 * ROUNDING);
+            let between_paths = IGNORED_OVERLAP + 2.0 * ROUNDING;
+            check_overlaps(
+                &frame,
+                |a, b| if a.path == b.path { MOST_OVERLAP } else { between_paths },
+            );
         }
         if matches!(shape, Shape::Bending | Shape::Tight) {
-            check_overlaps(&frame, MOST_OVERLAP, MOST_OVERLAP);
+            check_overlaps(&frame, |_, _| MOST_OVERLAP);
         }
         // These checks take every bike to be parallel to an axis.
         if shape == Shape::Straight {
             check_no_collisions(&frame);
-            check_overlaps(&frame, MOST_OVERLAP, MOST_OVERLAP);
+            check_overlaps(&frame, |_, _| MOST_OVERLAP);
             observer.note_those_kept_outside(first_new..added, &frame);
             observer.check_lights(&paths, &before, &frame);
             manners.check(&paths, &frame);

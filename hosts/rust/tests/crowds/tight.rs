@@ -1,7 +1,7 @@
 //! Paths that a cargo bike sticks out of as they bend, and others that lie right beside them.
 
-use crate::{check_overlaps, MOST_OVERLAP};
 use stet_junction::*;
+use support::collisions::{check_overlaps, MOST_OVERLAP};
 use support::dice::Dice;
 
 /// A path that runs east for 30 m, turns a quarter left about the origin, and runs north for 30 m.
@@ -68,7 +68,7 @@ fn ride_side_by_side(overlap: f64) -> usize {
     };
     let mut junction = Junction::new(&[path(1.5, 900.0), path(2.7 - overlap, 1200.0)], 1).unwrap();
     for _ in 0..6000 {
-        check_overlaps(&junction.advance(1).unwrap(), MOST_OVERLAP, MOST_OVERLAP);
+        check_overlaps(&junction.advance(1).unwrap(), |_, _| MOST_OVERLAP);
     }
     junction.crossing_totals().unwrap().len()
 }

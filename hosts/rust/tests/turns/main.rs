@@ -7,8 +7,9 @@ mod splits;
 
 use std::{collections::HashSet, ops::Range};
 use stet_junction::*;
+use support::collisions::{self, MOST_OVERLAP};
 use support::networks::{Leg, Network};
-use support::{calm, collisions, dice::Dice, tally};
+use support::{calm, dice::Dice, tally};
 
 /// What has been seen of one rider.
 struct Trip {
@@ -53,15 +54,14 @@ fn may_stick_out(a: &Position, b: &Position, paths: &[CyclePath], trips: &[Trip]
 }
 
 fn check_overlaps(paths: &[CyclePath], trips: &[Trip], frame: &Frame) {
-    for (index, a) in frame.positions.iter().enumerate() {
-        for b in frame.positions[..index].iter().filter(|b| (a.x - b.x).hypot(a.y - b.y) < 3.0) {
-            let overlap = collisions::depth_of_overlap(a, b);
-            let sticks_out = |a, b| may_stick_out(a, b, paths, trips);
-            let is_allowed =
-                overlap <= 0.1 || overlap <= 0.23 && (sticks_out(a, b) || sticks_out(b, a));
-            assert!(is_allowed, "at {}, {a:?} was {overlap} m into {b:?}", frame.time);
+    let sticks_out = |a: &Position, b: &Position| may_stick_out(a, b, paths, trips);
+    collisions::check_overlaps(frame, |a, b| {
+        if sticks_out(a, b) || sticks_out(b, a) {
+            0.23
+        } else {
+            MOST_OVERLAP
         }
-    }
+    });
 }
 
 fn check_blockages(paths: &[CyclePath], frame: &Frame) {

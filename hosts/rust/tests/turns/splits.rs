@@ -4,7 +4,8 @@
 use crate::run_crowd_through;
 use std::thread;
 use stet_junction::*;
-use support::{collisions, dice::Dice, networks::Network};
+use support::collisions::{check_overlaps, MOST_OVERLAP};
+use support::{dice::Dice, networks::Network};
 
 /// A path that runs east to a stop line at x = 0, with a bay before the line and a turn to the
 /// south.
@@ -282,13 +283,10 @@ fn fill_and_empty(split: Split) -> (usize, usize) {
 
     let (mut standing, mut over) = (0, 0);
     while junction.path_totals().unwrap().iter().any(|totals| totals.outside + totals.riding > 0) {
-        let Frame { time, positions, .. } = junction.advance(1).unwrap();
+        let frame = junction.advance(1).unwrap();
+        check_overlaps(&frame, |_, _| MOST_OVERLAP);
+        let Frame { time, positions, .. } = frame;
         assert!(time < 18_000, "ten greens haven't been enough");
-        for (index, a) in positions.iter().enumerate() {
-            for b in positions[..index].iter().filter(|b| (a.x - b.x).hypot(a.y - b.y) < 3.0) {
-                assert!(collisions::depth_of_overlap(a, b) <= 0.1, "at {time}, {a:?} hit {b:?}");
-            }
-        }
         if time == 899 {
             standing = positions.iter().filter(|at| at.speed == 0.0 && at.x - 0.95 >= -6.5).count();
         }
