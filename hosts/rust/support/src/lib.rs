@@ -4,5 +4,7 @@ pub mod calm;
 pub mod collisions;
 pub mod dice;
 pub mod networks;
+pub mod party;
 pub mod plans;
-pub mod tally;
+mod tally;
+pub mod watch;

@@ -1,24 +1,9 @@
 //! Judges the blockages that are reported, by where the bikes are drawn.
 
 use crate::manners::{wheels, WALKING_PACE};
-use crate::{along, IGNORED_OVERLAP, ROUNDING};
+use crate::{along, ROUNDING};
 use stet_junction::{CyclePath, Frame};
 use support::collisions;
-
-pub fn check_reported(paths: &[CyclePath], frame: &Frame) {
-    let lasting: Vec<_> = frame.blockages.iter().filter(|spell| spell.until.is_none()).collect();
-    for rider in frame.positions.iter().filter(|rider| rider.speed == 0.0) {
-        for other in (0..paths.len()).filter(|&other| other != rider.path) {
-            let both = (rider.path, other);
-            assert!(
-                lasting.iter().any(|spell| (spell.queuing_path, spell.blocked_path) == both)
-                    || collisions::depth_in(rider, other, paths) < IGNORED_OVERLAP + ROUNDING,
-                "at {}, {rider:?} stood on path {other} unreported",
-                frame.time
-            );
-        }
-    }
-}
 
 /// On straight paths, a blockage needs a slow rider who's level with where the outlines overlap.
 pub fn check_causes(paths: &[CyclePath], frame: &Frame) {

@@ -8,7 +8,8 @@ use std::collections::{HashMap, HashSet};
 use std::ops::Range;
 use stet_junction::*;
 use support::collisions::{self, check_overlaps, near_pairs, MOST_OVERLAP};
-use support::{calm, dice::Dice, tally};
+use support::watch::{has_riders, Watch};
+use support::{dice::Dice, party::Party};
 
 #[derive(Clone, Copy, PartialEq)]
 enum Shape {
@@ -158,21 +159,6 @@ fn bending_paths(dice: &mut Dice) -> Vec<CyclePath> {
     outlines.into_iter().take(count).map(with_light).collect()
 }
 
-/// Returns how many riders it added.
-fn add_party(
-    junction: &mut Junction,
-    path: usize,
-    dice: &mut Dice,
-) -> Result<usize, stet::Error<Problem>> {
-    let bikes = [Bike::Ordinary, Bike::Ordinary, Bike::Electric, Bike::Cargo];
-    let speed = dice.pick(&[2.0, 4.0, 4.5, 5.0, 5.5, 7.0, 12.5]);
-    if dice.below(4) == 0 {
-        junction.add_companions(path, dice.pick(&bikes), dice.pick(&bikes), speed).map(|_| 2)
-    } else {
-        junction.add_rider(path, dice.pick(&bikes), speed).map(|_| 1)
-    }
-}
-
 /// Half of a bike's extent in x, and in y.
 fn half_extent(rider: &Position) -> (f64, f64) {
     let (length, width) = bike_size(rider.bike).unwrap();
@@ -284,10 +270,6 @@ fn draw_paths(shape: Shape, dice: &mut Dice) -> Vec<CyclePath> {
     }
 }
 
-fn has_riders_outside(junction: &Junction) -> bool {
-    junction.path_totals().unwrap().iter().any(|totals| totals.outside > 0)
-}
-
 fn run_crowd(seed: u64, shape: Shape) {
     println!("seed {seed}");
     let mut dice = Dice(seed);
@@ -295,14 +277,13 @@ fn run_crowd(seed: u64, shape: Shape) {
     let mut junction = Junction::new(&paths, 0).unwrap();
     let mut observer = Observer::default();
     let mut manners = manners::Manners::default();
-    let mut stands = calm::Stands::default();
-    let mut tally = tally::Tally::new(&junction.crossing_totals().unwrap());
+    let mut watch = Watch::new(&junction, &paths, IGNORED_OVERLAP + ROUNDING);
     let mut before = junction.advance(0).unwrap();
-    let (mut added, mut last_movement) = (0, 0);
-    while before.time < 400 || !before.positions.is_empty() || has_riders_outside(&junction) {
+    let mut added = 0;
+    while before.time < 400 || has_riders(&junction) {
         let first_new = added;
         if before.time < 400 && dice.below(8) == 0 {
-            match add_party(&mut junction, dice.below(paths.len()), &mut dice) {
+            match Party::draw_on(dice.below(paths.len()), &mut dice).add_to(&mut junction) {
                 Ok(count) => added += count,
                 // A path that's just wide enough for a bike is narrower where it runs aslant.
                 Err(stet::Error::Failed(Problem::TooNarrow { .. }))
@@ -315,9 +296,7 @@ fn run_crowd(seed: u64, shape: Shape) {
         }
         let frame = junction.advance(1).unwrap();
         check_no_collisions_between_paths(&paths, &frame);
-        blockages::check_reported(&paths, &frame);
-        tally.add(&frame);
-        stands.check(&frame);
+        watch.check(&frame);
         if shape == Shape::Meeting {
             let between_paths = IGNORED_OVERLAP + 2.0 * ROUNDING;
             check_overlaps(
@@ -337,18 +316,13 @@ fn run_crowd(seed: u64, shape: Shape) {
             manners.check(&paths, &frame);
             blockages::check_causes(&paths, &frame);
         }
-
-        if frame.positions.iter().any(|rider| rider.speed > 0.0) {
-            last_movement = frame.time;
-        }
-        assert!(frame.time - last_movement < 600, "stuck for two whole cycles: {frame:?}");
         before = frame;
     }
 
     let finished: usize =
         junction.path_totals().unwrap().iter().map(|totals| totals.finished).sum();
     assert_eq!(finished, added);
-    tally.check_totals(&junction.crossing_totals().unwrap());
+    watch.check_totals(&junction);
 }
 
 #[test]

@@ -9,7 +9,8 @@ use std::{collections::HashSet, ops::Range};
 use stet_junction::*;
 use support::collisions::{self, MOST_OVERLAP};
 use support::networks::{Leg, Network};
-use support::{calm, dice::Dice, tally};
+use support::watch::{has_riders, Watch};
+use support::{dice::Dice, party::Party};
 
 /// What has been seen of one rider.
 struct Trip {
@@ -64,22 +65,6 @@ fn check_overlaps(paths: &[CyclePath], trips: &[Trip], frame: &Frame) {
     });
 }
 
-fn check_blockages(paths: &[CyclePath], frame: &Frame) {
-    for rider in frame.positions.iter().filter(|rider| rider.speed == 0.0) {
-        for other in (0..paths.len()).filter(|&other| other != rider.path) {
-            let is_reported = frame.blockages.iter().any(|spell| {
-                spell.until.is_none()
-                    && (spell.queuing_path, spell.blocked_path) == (rider.path, other)
-            });
-            assert!(
-                is_reported || collisions::depth_in(rider, other, paths) < 0.1,
-                "at {}, {rider:?} stood on path {other} unreported",
-                frame.time
-            );
-        }
-    }
-}
-
 /// Someone who stands by the lights, and takes notes.
 #[derive(Default)]
 struct Observer {
@@ -127,19 +112,6 @@ fn check_totals(junction: &Junction, trips: &[Trip]) {
     }
 }
 
-fn add_party(junction: &mut Junction, network: &Network, dice: &mut Dice) -> Vec<Trip> {
-    let bikes = [Bike::Ordinary, Bike::Ordinary, Bike::Electric, Bike::Cargo];
-    let speed = dice.pick(&[2.0, 4.0, 4.5, 5.0, 5.5, 7.0, 12.5]);
-    let (legs, branches) = network.draw_route(dice);
-    let (start, bike) = (legs[0].path, dice.pick(&bikes));
-    let added = if dice.below(4) == 0 {
-        junction.add_companions_via(start, &branches, bike, dice.pick(&bikes), speed).map(|_| 2)
-    } else {
-        junction.add_rider_via(start, &branches, bike, speed).map(|_| 1)
-    };
-    (0..added.unwrap()).map(|_| Trip { legs: legs.clone(), leg: 0, last_seen: None }).collect()
-}
-
 fn run_crowd(seed: u64) {
     println!("seed {seed}");
     let mut dice = Dice(seed);
@@ -157,30 +129,22 @@ fn run_crowd_while(
     mut meddle: impl FnMut(&mut Junction, usize),
 ) {
     let mut junction = network.build(0).unwrap();
-    let (mut trips, mut last_movement) = (Vec::<Trip>::new(), 0);
+    let mut trips = Vec::<Trip>::new();
     let (mut before, mut observer) = (junction.advance(0).unwrap(), Observer::default());
-    let mut stands = calm::Stands::default();
-    let mut tally = tally::Tally::new(&junction.crossing_totals().unwrap());
-    let has_riders = |junction: &Junction| {
-        junction.path_totals().unwrap().iter().any(|totals| totals.outside + totals.riding > 0)
-    };
+    let mut watch = Watch::new(&junction, &network.paths, MOST_OVERLAP);
     while before.time < 400 || has_riders(&junction) {
         if before.time < 400 && dice.below(8) == 0 {
-            trips.extend(add_party(&mut junction, network, dice));
+            let (party, legs) = Party::draw_through(network, dice);
+            let added = party.add_to(&mut junction).unwrap();
+            trips.extend((0..added).map(|_| Trip { legs: legs.clone(), leg: 0, last_seen: None }));
         }
         meddle(&mut junction, before.time);
         before = junction.advance(0).unwrap();
         let frame = junction.advance(1).unwrap();
         frame.positions.iter().for_each(|rider| trips[rider.rider].follow(rider, frame.time));
         check_overlaps(&network.paths, &trips, &frame);
-        check_blockages(&network.paths, &frame);
-        tally.add(&frame);
-        stands.check(&frame);
+        watch.check(&frame);
         observer.check(&network.paths, &trips, &before, &frame);
-        if frame.positions.iter().any(|rider| rider.speed > 0.0) {
-            last_movement = frame.time;
-        }
-        assert!(frame.time - last_movement < 600, "stuck for two whole cycles: {frame:?}");
         before = frame;
     }
 
@@ -189,7 +153,7 @@ fn run_crowd_while(
         assert_eq!(last_path, trip.legs.last().map(|leg| leg.path), "on {:?}", trip.legs);
     }
     check_totals(&junction, &trips);
-    tally.check_totals(&junction.crossing_totals().unwrap());
+    watch.check_totals(&junction);
 }
 
 #[test]

@@ -5,7 +5,7 @@ use crate::run_crowd_through;
 use std::thread;
 use stet_junction::*;
 use support::collisions::{check_overlaps, MOST_OVERLAP};
-use support::{dice::Dice, networks::Network};
+use support::{dice::Dice, networks::Network, watch::has_riders};
 
 /// A path that runs east to a stop line at x = 0, with a bay before the line and a turn to the
 /// south.
@@ -282,7 +282,7 @@ fn fill_and_empty(split: Split) -> (usize, usize) {
     }
 
     let (mut standing, mut over) = (0, 0);
-    while junction.path_totals().unwrap().iter().any(|totals| totals.outside + totals.riding > 0) {
+    while has_riders(&junction) {
         let frame = junction.advance(1).unwrap();
         check_overlaps(&frame, |_, _| MOST_OVERLAP);
         let Frame { time, positions, .. } = frame;
