@@ -137,7 +137,10 @@ Each different route that riders have taken adds work to every step, so a chain 
 - **A queue that runs off its outline blocks nothing,** so draw the approaches long enough.
 
 ## Known faults
-Each breaks a rule that still stands. Places are in meters, times in seconds, and the seed is 1 unless another is given. A mix of n is n riders an hour, of whom 65% are ordinary, 30% electric and 5% cargo, with 0.2 in pairs. `run_crowd` is in hosts/rust/tests/turns/main.rs.
+Each breaks a rule that still stands. Places are in meters, times in seconds, and the seed is 1 unless another is given. A mix of n is n riders an hour, of whom 65% are ordinary, 30% electric and 5% cargo, with 0.2 in pairs. `run_crowd` draws a network and a crowd from a seed, and stops at the first rule that they break:
+
+    cargo run --quiet --manifest-path hosts/rust/Cargo.toml --example run_crowd -- 2515
+
 - **Some networks lock for good,** about one drawn network in 700. Try `run_crowd` with 2515, 2631 or 3617. The sign is that nobody finishes any more. A locked queue also shuts any path that it stands across.
 - **A bay with only electric bikes can cost a third of them.** Take a 3.5 m path from x = -45 to 50, which is 4.5 m wide from x = -12 to 0, and 3.5 m at x = -12.5 and 8. Its light at x = 0 is green from 45 to 51 in a cycle of 51. Of 4,000 electric bikes an hour with no pairs, 136 finish in 540 s, against 196 with no bay.
 - **A bay that's only 3 m long can cost over a quarter, if its way out is a meter or more to one side.** Take sections, as (x, right edge's y, left edge's y), of (-35, -1, 1), (-3.5, -1, 1), (-3, -2, 2), (0, -2, 2), (1.5, 0, 2) and (50, 0, 2). The light at x = 0 is green from 45 to 60 in a cycle of 60. With a mix of 3,000, 127 finish in 630 s, against 168 with no bay.

@@ -2,6 +2,7 @@
 
 pub mod calm;
 pub mod collisions;
+pub mod crowd;
 pub mod dice;
 pub mod networks;
 pub mod party;

@@ -1,8 +1,7 @@
 //! Sends crowds along straight roads whose edges stray, where riders' lines sway on the plan.
 
-use crate::run_crowd_while;
 use stet_junction::*;
-use support::{dice::Dice, networks::Network};
+use support::{crowd::run_crowd_while, dice::Dice, networks::Network};
 
 /// A corner may be this far over an edge, which is less than the least that one strays.
 const OVERHANG: f64 = 0.009;

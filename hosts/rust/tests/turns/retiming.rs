@@ -1,8 +1,7 @@
 //! Gives the lights of drawn networks new times without warning, as crowds ride through them.
 
-use crate::run_crowd_while;
 use stet_junction::*;
-use support::{dice::Dice, networks::Network};
+use support::{crowd::run_crowd_while, dice::Dice, networks::Network};
 
 /// From this time on, every light keeps the times that it was drawn with, so everyone gets through.
 const SETTLED: usize = 500;

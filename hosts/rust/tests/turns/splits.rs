@@ -1,11 +1,10 @@
 //! Compares how many riders get through from a long queue, with and without a bay that some or all
 //! of them turn out of.
 
-use crate::run_crowd_through;
 use std::thread;
 use stet_junction::*;
 use support::collisions::{check_overlaps, MOST_OVERLAP};
-use support::{dice::Dice, networks::Network, watch::has_riders};
+use support::{crowd::run_crowd_through, dice::Dice, networks::Network, watch::has_riders};
 
 /// A path that runs east to a stop line at x = 0, with a bay before the line and a turn to the
 /// south.
