@@ -3,6 +3,7 @@
 use std::{ops::Range, thread};
 use stet_junction::*;
 use support::dice::Dice;
+use support::plans::{commuters, NOBODY};
 
 /// How a path that runs east is put on the plan.
 #[derive(Clone, Copy, Debug)]
@@ -94,7 +95,7 @@ const ABRUPT_BAY: Layout = Layout {
     length: 6.5,
     end: 0.5,
     green: 150,
-    mix: Mix { ordinary: 1950.0, electric: 900.0, cargo: 150.0, in_pairs: 0.2 },
+    mix: commuters(3000.0),
 };
 
 #[test]
@@ -112,7 +113,7 @@ fn so_does_one_with_a_slanted_line_or_on_a_bend() {
 fn check_drawn_bays(seeds: Range<u64>) {
     let mixes = [
         ABRUPT_BAY.mix,
-        Mix { ordinary: 3000.0, electric: 0.0, cargo: 0.0, in_pairs: 0.0 },
+        Mix { ordinary: 3000.0, ..NOBODY },
         Mix { ordinary: 1200.0, electric: 1000.0, cargo: 800.0, in_pairs: 0.5 },
     ];
     let check = |seed| {

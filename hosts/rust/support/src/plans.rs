@@ -21,10 +21,21 @@ pub fn light(stop_line: usize, from: usize, until: usize) -> Option<Signal> {
     Some(Signal { stop_line, cycle: 600, greens })
 }
 
-pub fn path(outline: Vec<Section>, light: Option<Signal>, per_hour: f64) -> CyclePath {
+pub const NOBODY: Mix = Mix { ordinary: 0.0, electric: 0.0, cargo: 0.0, in_pairs: 0.0 };
+
+/// What README.md calls a mix of this many.
+pub const fn commuters(per_hour: f64) -> Mix {
     let (ordinary, electric, cargo) = (0.65 * per_hour, 0.3 * per_hour, 0.05 * per_hour);
-    let mix = Mix { ordinary, electric, cargo, in_pairs: 0.2 };
-    CyclePath { outline, signals: light.into_iter().collect(), priority: 0, mix }
+    Mix { ordinary, electric, cargo, in_pairs: 0.2 }
+}
+
+pub fn path(outline: Vec<Section>, light: Option<Signal>, per_hour: f64) -> CyclePath {
+    CyclePath {
+        outline,
+        signals: light.into_iter().collect(),
+        priority: 0,
+        mix: commuters(per_hour),
+    }
 }
 
 /// A path that's 2 m wide, with a section at each y.
@@ -33,16 +44,54 @@ pub fn northward(x: f64, ys: &[f64]) -> Vec<Section> {
     ys.iter().map(section).collect()
 }
 
-/// A quarter turn off the x axis in six pieces, which runs on to some y. That says which way it
-/// turns. The radius is that of its inside edge.
+/// A bend that riders come into heading east.
+#[derive(Clone, Copy)]
+pub struct Bend {
+    pub center: Point,
+    pub is_left: bool,
+    /// The radius of its inside edge.
+    pub radius: f64,
+    /// It narrows or widens evenly from the first of these to the second.
+    pub widths: [f64; 2],
+    /// Each turns by 15 degrees.
+    pub pieces: u8,
+}
+
+impl Bend {
+    /// A quarter turn, off a path that runs along the x axis as far as this x.
+    pub fn off_axis(x: f64, width: f64, radius: f64, is_left: bool) -> Bend {
+        let y = (width / 2.0 + radius) * if is_left { 1.0 } else { -1.0 };
+        Bend { center: Point { x, y }, is_left, radius, widths: [width; 2], pieces: 6 }
+    }
+
+    /// Returns the section after some pieces, moved straight on by a distance.
+    pub fn section(self, piece: u8, beyond: f64) -> Section {
+        let Bend { center, is_left, radius, widths: [first, last], pieces } = self;
+        let width = first + f64::from(piece) / f64::from(pieces) * (last - first);
+        let (sin, cos) = (15.0 * f64::from(piece)).to_radians().sin_cos();
+        let side = if is_left { 1.0 } else { -1.0 };
+        let [inside, outside] = [radius, radius + width].map(|arm| Point {
+            x: center.x + arm * sin + beyond * cos,
+            y: center.y - side * arm * cos + side * beyond * sin,
+        });
+        let (left, right) = if is_left { (inside, outside) } else { (outside, inside) };
+        Section { left, right }
+    }
+
+    pub fn sections(self) -> Vec<Section> {
+        (0..=self.pieces).map(|piece| self.section(piece, 0.0)).collect()
+    }
+
+    /// Returns the bend, and a straight of some length after it.
+    pub fn running_on(self, length: f64) -> Vec<Section> {
+        [self.sections(), vec![self.section(self.pieces, length)]].concat()
+    }
+}
+
+/// A quarter turn off the x axis, which runs on to some y. That says which way it turns.
 pub fn quarter_turn(x: f64, width: f64, radius: f64, end: f64) -> Vec<Section> {
-    let edge = |piece: u8, arm: f64| {
-        let (sin, cos) = f64::from(15 * piece.min(6)).to_radians().sin_cos();
-        let y = if piece > 6 { end } else { end.signum() * (width / 2.0 + radius - arm * cos) };
-        Point { x: x + arm * sin, y }
-    };
-    let (left, right) = if end > 0.0 { (radius, radius + width) } else { (radius + width, radius) };
-    (0..=7).map(|piece| Section { left: edge(piece, left), right: edge(piece, right) }).collect()
+    let bend = Bend::off_axis(x, width, radius, end > 0.0);
+    bend.running_on((end - bend.center.y).abs())
 }
 
 pub fn unlinked(paths: &[CyclePath]) -> Network {

@@ -3,17 +3,13 @@
 use stet_junction::*;
 use support::collisions::{check_overlaps, MOST_OVERLAP};
 use support::dice::Dice;
+use support::plans::{Bend, NOBODY};
 
 /// A path that runs east for 30 m, turns a quarter left about the origin, and runs north for 30 m.
-fn bend(inside: f64, outside: f64) -> Vec<Section> {
-    let section = |piece: i32, beyond: f64| {
-        let (sin, cos) = f64::from(15 * piece).to_radians().sin_cos();
-        let edge =
-            |radius: f64| Point { x: radius * sin + beyond * cos, y: beyond * sin - radius * cos };
-        Section { left: edge(inside), right: edge(outside) }
-    };
-    let turn = (0..=6).map(|piece| section(piece, 0.0));
-    [section(0, -30.0)].into_iter().chain(turn).chain([section(6, 30.0)]).collect()
+fn bend(radius: f64, width: f64) -> Vec<Section> {
+    let center = Point { x: 0.0, y: 0.0 };
+    let bend = Bend { center, is_left: true, radius, widths: [width; 2], pieces: 6 };
+    [vec![bend.section(0, -30.0)], bend.running_on(30.0)].concat()
 }
 
 /// Turns an outline about the origin, and then moves it toward a bearing. Both are in degrees.
@@ -34,8 +30,8 @@ pub fn paths(dice: &mut Dice) -> Vec<CyclePath> {
     let to_chord = 7.5_f64.to_radians().cos();
     let straight = |x| Section { left: Point { x, y: 0.6 }, right: Point { x, y: -0.6 } };
     let other = match dice.below(4) {
-        0 => bend(outside - overlap, outside - overlap + dice.pick(&[1.2, 2.0])),
-        1 => placed(bend(inside, outside), -45.0, 180.0, 2.0 * outside - overlap),
+        0 => bend(outside - overlap, dice.pick(&[1.2, 2.0])),
+        1 => placed(bend(inside, width), -45.0, 180.0, 2.0 * outside - overlap),
         2 => {
             let outline = [-20.0, 0.0, 20.0].map(straight).into();
             placed(outline, -37.5, 52.5, outside * to_chord + 0.6 - overlap)
@@ -56,15 +52,15 @@ pub fn paths(dice: &mut Dice) -> Vec<CyclePath> {
         let signal = Signal { stop_line: dice.below(outline.len()), cycle: 300, greens };
         CyclePath { signals: vec![signal; dice.below(2)], ..CyclePath::with_defaults(outline) }
     };
-    [bend(inside, outside), other].map(path).into()
+    [bend(inside, width), other].map(path).into()
 }
 
 /// Sends cargo bikes round two 1.2 m bends that overlap by so much. Returns how many crossings
 /// there are.
 fn ride_side_by_side(overlap: f64) -> usize {
     let path = |inside: f64, cargo| CyclePath {
-        mix: Mix { ordinary: 0.0, electric: 0.0, cargo, in_pairs: 0.0 },
-        ..CyclePath::with_defaults(bend(inside, inside + 1.2))
+        mix: Mix { cargo, ..NOBODY },
+        ..CyclePath::with_defaults(bend(inside, 1.2))
     };
     let mut junction = Junction::new(&[path(1.5, 900.0), path(2.7 - overlap, 1200.0)], 1).unwrap();
     for _ in 0..6000 {

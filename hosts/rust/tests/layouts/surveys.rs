@@ -59,7 +59,7 @@ fn a_centimeter_of_error_hardly_changes_the_flow_or_the_missed_greens() {
 #[test]
 #[ignore = "slow/hosts.sh runs this"]
 fn the_flow_changes_gradually_as_a_road_narrows_after_its_light() {
-    let mix = Mix { ordinary: 3000.0, electric: 0.0, cargo: 0.0, in_pairs: 0.0 };
+    let mix = Mix { ordinary: 3000.0, ..NOBODY };
     let flow = |step: i32| {
         let beyond = along_axis(&[5.0, 20.0], 2.1 - 0.03 * f64::from(step));
         let outline = [along_axis(&[-40.0, 0.0], 2.1), beyond].concat();

@@ -2,11 +2,7 @@
 
 use std::collections::BTreeMap;
 use stet_junction::*;
-
-fn commuters(per_hour: f64) -> Mix {
-    let (ordinary, electric, cargo) = (0.65 * per_hour, 0.3 * per_hour, 0.05 * per_hour);
-    Mix { ordinary, electric, cargo, in_pairs: 0.2 }
-}
+use support::plans::{commuters, quarter_turn, Bend};
 
 /// A path that runs east, with a stop line at x = 0 in a cycle of a minute, and a branch to the
 /// south at x = 2.
@@ -25,17 +21,6 @@ const RUSH_HOUR: Fork =
 
 fn across(x: f64, width: f64) -> Section {
     Section { left: Point { x, y: width / 2.0 }, right: Point { x, y: -width / 2.0 } }
-}
-
-/// A quarter turn to the right with an inside edge of 4 m radius, from heading east at x = 2.
-fn right_turn(width: f64) -> Vec<Section> {
-    let section = |piece: i32| {
-        let (sin, cos) = f64::from(15 * piece).to_radians().sin_cos();
-        let edge =
-            |radius: f64| Point { x: 2.0 + radius * sin, y: radius * cos - 4.0 - width / 2.0 };
-        Section { left: edge(4.0 + width), right: edge(4.0) }
-    };
-    (0..=6).map(section).collect()
 }
 
 fn light(stop_line: usize, green_from: usize) -> Signal {
@@ -60,12 +45,7 @@ impl Fork {
             priority: 0,
             mix: commuters(self.per_hour),
         };
-        let mut turn = right_turn(width);
-        turn.push(Section {
-            left: Point { x: 6.0 + width, y: -45.0 },
-            right: Point { x: 6.0, y: -45.0 },
-        });
-        vec![main, CyclePath::with_defaults(turn)]
+        vec![main, CyclePath::with_defaults(quarter_turn(2.0, width, 4.0, -45.0))]
     }
 
     fn start(self) -> Junction {
@@ -159,7 +139,7 @@ fn a_bay_before_a_fork_costs_at_most_a_fifth_of_the_riders() {
 
 #[test]
 fn two_endless_queues_that_join_before_a_light_both_get_through() {
-    let mut turn = right_turn(2.0);
+    let mut turn = Bend::off_axis(2.0, 2.0, 4.0, false).sections();
     turn.insert(0, across(-20.0, 2.0));
     let southward = [20.0, -5.0, -9.0, -30.0]
         .map(|y| Section { left: Point { x: 8.0, y }, right: Point { x: 6.0, y } });

@@ -4,6 +4,7 @@
 use std::thread;
 use stet_junction::*;
 use support::collisions::{check_overlaps, MOST_OVERLAP};
+use support::plans::{commuters, Bend, NOBODY};
 use support::{crowd::run_crowd_through, dice::Dice, networks::Network, watch::has_riders};
 
 /// A path that runs east to a stop line at x = 0, with a bay before the line and a turn to the
@@ -48,11 +49,9 @@ const SPLIT: Split = Split {
     is_mirrored: false,
     red: 450,
     green: 150,
-    mix: Mix { ordinary: 1950.0, electric: 900.0, cargo: 150.0, in_pairs: 0.2 },
+    mix: commuters(3000.0),
     seed: 1,
 };
-
-const NOBODY: Mix = Mix { ordinary: 0.0, electric: 0.0, cargo: 0.0, in_pairs: 0.0 };
 
 impl Split {
     fn draw(dice: &mut Dice) -> Split {
@@ -99,18 +98,15 @@ impl Split {
 
     fn turn(self) -> Vec<Section> {
         let (right, left) = self.edges_at(self.turn_at);
-        let center = right - self.radius;
-        let section = |piece: u8, beyond: f64| {
-            let part = f64::from(piece) / f64::from(self.pieces);
-            let width = left - right + part * (self.path_width - (left - right));
-            let (sin, cos) = (15.0 * f64::from(piece)).to_radians().sin_cos();
-            let edge = |radius: f64| {
-                (self.turn_at + radius * sin + beyond * cos, center + radius * cos - beyond * sin)
-            };
-            self.section(edge(self.radius + width), edge(self.radius))
+        let bend = Bend {
+            center: Point { x: self.turn_at, y: right - self.radius },
+            is_left: false,
+            radius: self.radius,
+            widths: [left - right, self.path_width],
+            pieces: self.pieces,
         };
-        let bend = (0..=self.pieces).map(|piece| section(piece, 0.0));
-        bend.chain([section(self.pieces, 45.0 + center)]).collect()
+        let placed = |Section { left, right }| self.section((left.x, left.y), (right.x, right.y));
+        bend.running_on(45.0 + bend.center.y).into_iter().map(placed).collect()
     }
 
     fn network(self) -> Network {
@@ -241,8 +237,7 @@ fn and_out_of_many_more() {
 
 /// Returns the missed greens of an hour with no bay, and with bays of 4 and 6 m.
 fn missed_in_an_hour(per_hour: f64, seeds: i64) -> [usize; 3] {
-    let (ordinary, electric, cargo) = (0.65 * per_hour, 0.3 * per_hour, 0.05 * per_hour);
-    let mix = Mix { ordinary, electric, cargo, in_pairs: 0.2 };
+    let mix = commuters(per_hour);
     [2.0, 4.0, 6.0].map(|bay_width| {
         let network = Split { bay_width, mix, share: Some(0.2), ..SPLIT }.network();
         let run = |seed| network.build(seed).unwrap().advance(36_000).unwrap().missed_greens.len();
