@@ -1,5 +1,6 @@
 //! What the test suites share: layouts to ride, and judges that go only by what a viewer would see.
 
+pub mod bay;
 pub mod calm;
 pub mod collisions;
 pub mod crowd;

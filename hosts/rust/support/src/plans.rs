@@ -1,7 +1,7 @@
 //! The parts that the tests draw their layouts from.
 
 use crate::{dice::Dice, networks::Network};
-use std::thread;
+use std::{ops::RangeInclusive, thread};
 use stet_junction::*;
 
 /// Each row has an x, and the y of the right edge and of the left edge there.
@@ -22,6 +22,11 @@ pub fn light(stop_line: usize, from: usize, until: usize) -> Option<Signal> {
 }
 
 pub const NOBODY: Mix = Mix { ordinary: 0.0, electric: 0.0, cargo: 0.0, in_pairs: 0.0 };
+
+/// Each of these is enough for an endless queue.
+pub const ORDINARY_BIKES: Mix = Mix { ordinary: 3000.0, ..NOBODY };
+pub const MANY_CARGO_BIKES: Mix =
+    Mix { ordinary: 1200.0, electric: 1000.0, cargo: 800.0, in_pairs: 0.5 };
 
 /// What README.md calls a mix of this many.
 pub const fn commuters(per_hour: f64) -> Mix {
@@ -99,26 +104,33 @@ pub fn unlinked(paths: &[CyclePath]) -> Network {
 }
 
 impl Network {
-    fn sum(&self, seeds: i64, seconds: usize, figure: fn(&PathTotals) -> usize) -> usize {
+    fn sum(
+        &self,
+        seeds: RangeInclusive<i64>,
+        tenths: usize,
+        figure: fn(&PathTotals) -> usize,
+    ) -> usize {
         let run = |seed| {
             let mut junction = self.build(seed).unwrap();
-            junction.advance(10 * seconds).unwrap();
+            junction.advance(tenths).unwrap();
             junction.path_totals().unwrap().iter().map(figure).sum::<usize>()
         };
         thread::scope(|scope| {
-            let runs: Vec<_> = (1..=seeds).map(|seed| scope.spawn(move || run(seed))).collect();
+            let runs: Vec<_> = seeds.map(|seed| scope.spawn(move || run(seed))).collect();
             runs.into_iter().map(|run| run.join().unwrap()).sum()
         })
     }
 
-    /// Those who get through ten greens, summed over this many seeds.
-    pub fn finished(&self, seeds: i64) -> usize {
-        self.sum(seeds, 630, |totals| totals.finished)
+    /// Those who get through ten greens of the first light, summed over some seeds. The last of them
+    /// get 30 s to ride off.
+    pub fn finished(&self, seeds: RangeInclusive<i64>) -> usize {
+        let light = self.paths.iter().find_map(|path| path.signals.first()).unwrap();
+        self.sum(seeds, 10 * light.cycle + 300, |totals| totals.finished)
     }
 
-    /// Those of half an hour, summed over this many seeds.
-    pub fn missed_greens(&self, seeds: i64) -> usize {
-        self.sum(seeds, 1800, |totals| totals.missed_greens)
+    /// Those of half an hour, summed over some seeds.
+    pub fn missed_greens(&self, seeds: RangeInclusive<i64>) -> usize {
+        self.sum(seeds, 18_000, |totals| totals.missed_greens)
     }
 }
 

@@ -40,9 +40,9 @@ fn crossings(network: &Network) -> Vec<(usize, usize)> {
 
 #[test]
 fn a_road_that_is_cut_on_a_crossing_has_about_as_many_missed_greens() {
-    let whole = road_and_track(-10.0).missed_greens(10);
+    let whole = road_and_track(-10.0).missed_greens(1..=10);
     for link in [Link::Join, Link::Branch] {
-        let missed = cut(road_and_track(-10.0), 0, 1, link).missed_greens(10);
+        let missed = cut(road_and_track(-10.0), 0, 1, link).missed_greens(1..=10);
         assert!(is_within(20, missed, whole), "{missed} against {whole}, with a {link:?}");
     }
 }
@@ -76,7 +76,7 @@ fn check_drawn_cut(dice: &mut Dice) {
         in_parts = cut(in_parts, path, 1, dice.pick(&[Link::Join, Link::Branch]));
         assert!(!crossings(&in_parts).contains(&(path, in_parts.paths.len() - 1)));
     }
-    let [expected, found] = [whole, in_parts].map(|network| network.finished(2));
+    let [expected, found] = [whole, in_parts].map(|network| network.finished(1..=2));
     assert!(is_within(3, found, expected), "{found} against {expected}");
 }
 
@@ -97,11 +97,11 @@ fn a_bay_whose_way_out_is_to_one_side_gets_as_many_through_wherever_it_is_cut() 
     let bay = [(-6.5, -2.0, 2.0), (0.0, -2.0, 2.0), (1.5, -2.0, 1.0)];
     let outline = eastward(&[&way_in[..], &bay, &[(3.0, -2.0, 0.0), (20.0, -2.0, 0.0)]].concat());
     let whole = unlinked(&[path(outline, light(3, 45, 60), 3000.0)]);
-    let expected = whole.finished(4);
+    let expected = whole.finished(1..=4);
     let cuts = [Link::Branch, Link::Join].into_iter().cycle().zip(1..=5);
     let mut found: Vec<_> =
-        cuts.map(|(link, section)| cut(whole.clone(), 0, section, link).finished(4)).collect();
+        cuts.map(|(link, section)| cut(whole.clone(), 0, section, link).finished(1..=4)).collect();
     let in_parts = (0..5).fold(whole, |network, path| cut(network, path, 1, Link::Join));
-    found.push(in_parts.finished(4));
+    found.push(in_parts.finished(1..=4));
     assert!(found.iter().all(|&own| is_within(3, own, expected)), "{found:?} against {expected}");
 }

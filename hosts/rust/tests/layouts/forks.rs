@@ -20,7 +20,7 @@ fn t_junction(width: f64, per_hour: f64) -> Network {
 #[ignore = "slow/hosts.sh runs this"]
 fn a_wider_t_junction_does_about_as_well_or_better() {
     let figures = [2.0, 2.25, 3.0, 4.0, 5.0].map(|width| {
-        (t_junction(width, 2000.0).finished(10), t_junction(width, 800.0).missed_greens(10))
+        (t_junction(width, 2000.0).finished(1..=10), t_junction(width, 800.0).missed_greens(1..=10))
     });
     let narrow = figures[0];
     assert!(narrow.0 >= 1400, "{figures:?}");
@@ -47,7 +47,7 @@ fn check_drawn_fork(dice: &mut Dice) {
         } else {
             network.paths[0].outline.extend(along_axis(&[20.0], width));
         }
-        network.finished(2)
+        network.finished(1..=2)
     };
 
     let widths = [2.0, dice.pick(&[2.25, 2.5, 3.0]), dice.pick(&[3.5, 4.0, 5.0, 6.0])];

@@ -1,6 +1,5 @@
 //! Checks that the figures are fit for comparing one layout with another.
 
-mod bays;
 mod blocked_time;
 mod cuts;
 mod forks;

@@ -30,7 +30,7 @@ fn road(outline: &[Section], per_hour: f64) -> Network {
 #[ignore = "slow/hosts.sh runs this"]
 fn a_centimeter_of_error_hardly_changes_the_flow_or_the_missed_greens() {
     let figures = |outline: &[Section]| {
-        (road(outline, 2500.0).finished(10), road(outline, 1400.0).missed_greens(10))
+        (road(outline, 2500.0).finished(1..=10), road(outline, 1400.0).missed_greens(1..=10))
     };
     let exact = figures(&outline_of([2.0; 3]));
     assert!(is_within(5, exact.0, 2194), "{exact:?}");
@@ -49,7 +49,7 @@ fn a_centimeter_of_error_hardly_changes_the_flow_or_the_missed_greens() {
         );
     }
     for width in [2.05, 2.1] {
-        let finished = road(&outline_of([2.0, width, 2.0]), 2500.0).finished(10);
+        let finished = road(&outline_of([2.0, width, 2.0]), 2500.0).finished(1..=10);
         assert!(is_within(5, finished, exact.0), "{finished} against {exact:?}, at {width} m");
     }
 }
@@ -59,11 +59,11 @@ fn a_centimeter_of_error_hardly_changes_the_flow_or_the_missed_greens() {
 #[test]
 #[ignore = "slow/hosts.sh runs this"]
 fn the_flow_changes_gradually_as_a_road_narrows_after_its_light() {
-    let mix = Mix { ordinary: 3000.0, ..NOBODY };
     let flow = |step: i32| {
         let beyond = along_axis(&[5.0, 20.0], 2.1 - 0.03 * f64::from(step));
         let outline = [along_axis(&[-40.0, 0.0], 2.1), beyond].concat();
-        unlinked(&[CyclePath { mix, ..path(outline, light(1, 45, 60), 0.0) }]).finished(4)
+        unlinked(&[CyclePath { mix: ORDINARY_BIKES, ..path(outline, light(1, 45, 60), 0.0) }])
+            .finished(1..=4)
     };
     let flows: Vec<_> = (0..=20).map(flow).collect();
     assert!(flows.windows(2).all(|pair| is_within(5, pair[1], pair[0])), "{flows:?}");
@@ -79,7 +79,8 @@ fn check_drawn_survey(dice: &mut Dice) {
     ]
     .concat();
     let rounded = surveyed(&outline, dice.below(360) as f64, 0.01);
-    let [expected, found] = [outline, rounded].map(|own| road(&own, 1200.0 * width).finished(4));
+    let [expected, found] =
+        [outline, rounded].map(|own| road(&own, 1200.0 * width).finished(1..=4));
     assert!(is_within(5, found, expected), "{found} against {expected}");
 }
 
@@ -103,8 +104,8 @@ struct Figures {
 impl Figures {
     /// The mixes are those for a road of this width.
     fn of(outline: &[Section], width: f64) -> Figures {
-        let finished = road(outline, 1250.0 * width).finished(10);
-        Figures { finished, missed: road(outline, 700.0 * width).missed_greens(10) }
+        let finished = road(outline, 1250.0 * width).finished(1..=10);
+        Figures { finished, missed: road(outline, 700.0 * width).missed_greens(1..=10) }
     }
 
     fn check_keeps_up_with(self, other: Figures) {
@@ -135,7 +136,7 @@ fn so_it_does_at_each_width_and_if_it_is_rounded() {
     ];
     for (width, flow) in flows {
         println!("{width} m");
-        let exact = road(&outline_of([width; 3]), 1250.0 * width).finished(10);
+        let exact = road(&outline_of([width; 3]), 1250.0 * width).finished(1..=10);
         assert!(is_within(3, exact, flow), "{exact} against {flow}");
 
         let narrow = Figures::of(&outline_of([width - 0.02; 3]), width);
@@ -172,7 +173,7 @@ fn rounding_a_real_bay_hardly_changes_its_flow() {
     let rows = [(-60.0, 3.0), (-7.0, 3.0), (-6.5, 5.0), (0.0, 5.0), (16.0, 3.0), (30.0, 3.0)];
     let outline = eastward(&rows.map(|(x, width)| (x, -width / 2.0, width / 2.0)));
     let [rounded, exact] =
-        [surveyed(&outline, 37.0, 0.01), outline].map(|own| road(&own, 3750.0).finished(10));
+        [surveyed(&outline, 37.0, 0.01), outline].map(|own| road(&own, 3750.0).finished(1..=10));
     assert!(is_within(3, rounded, exact) && is_within(3, exact, rounded), "{rounded}, {exact}");
 }
 
@@ -196,9 +197,9 @@ fn check_drawn_strays(dice: &mut Dice) {
     if let Some(link) = dice.pick(&[None, None, Some(Link::Join), Some(Link::Branch)]) {
         network = cut(network, 0, 1 + dice.below(rows.len() - 2), link);
     }
-    let found = network.finished(3);
+    let found = network.finished(1..=3);
     let [least, most] =
-        [width, widest].map(|own| road(&outline_of([own; 3]), 1250.0 * width).finished(3));
+        [width, widest].map(|own| road(&outline_of([own; 3]), 1250.0 * width).finished(1..=3));
     let holds = 98 * least <= 100 * found && 100 * found <= 103 * most;
     assert!(holds, "{found} against {least} at {width} m and {most} at {widest} m");
 }

@@ -3,7 +3,6 @@
 mod flows;
 mod ragged;
 mod retiming;
-mod splits;
 
 use std::ops::Range;
 use support::crowd::{run_crowd, run_crowd_through};
