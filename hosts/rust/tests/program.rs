@@ -49,7 +49,7 @@ fn the_picture_shows_whether_the_queue_spills_over() {
 }
 
 #[test]
-fn it_does_so_too_where_riders_turn_into_the_waiting_area() {
+fn a_wider_waiting_area_does_better_where_riders_turn_into_it_and_the_picture_has_the_turn() {
     let rows = table_rows(&["turn"]);
     let (narrow, wide) = (&rows[0], &rows[4]);
     assert!(wide[1] > 870.0, "some 100 turn in, besides the 804 from the west: {rows:?}");

@@ -22,7 +22,7 @@ fn a_bay_whose_way_out_is_to_one_side_costs_at_most_a_fifth_of_the_riders() {
 }
 
 #[test]
-fn so_does_a_long_one_beside_a_narrow_path() {
+fn a_long_bay_beside_a_narrow_path_costs_at_most_a_fifth_of_the_riders() {
     let bay = Bay { bay_width: 6.0, leftward: 1.0, bay_start: -10.0, ..PLAIN };
     beside_axis(1.5, 8, bay).check_cost(1..=10);
 }
@@ -66,13 +66,13 @@ fn no_bay_on_one_side_of_a_narrow_path_costs_more_than_a_fifth() {
 }
 
 #[test]
-fn nor_does_one_whose_way_out_is_out_of_line_with_its_way_in() {
+fn no_bay_whose_way_out_is_out_of_line_with_its_way_in_costs_more_than_a_fifth() {
     for_each_seed(12..18, check_drawn_way_out);
 }
 
 #[test]
 #[ignore = "slow/hosts.sh runs this"]
-fn nor_do_many_more() {
+fn none_of_many_more_one_sided_bays_costs_more_than_a_fifth() {
     for_each_seed(0..20, check_drawn_one_sided_bay);
     for_each_seed(0..48, check_drawn_way_out);
 }

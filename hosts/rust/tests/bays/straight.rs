@@ -11,7 +11,7 @@ fn a_bay_that_ends_just_after_the_line_costs_at_most_a_fifth_of_the_riders() {
 }
 
 #[test]
-fn so_does_one_with_a_slanted_line_or_on_a_bend() {
+fn a_bay_with_a_slanted_line_or_on_a_bend_costs_at_most_a_fifth_of_the_riders() {
     for plan in [Plan::Slanted(0.5), Plan::Slanted(-0.3), Plan::Bent(30.0)] {
         Bay { plan, start: -30.0, bay_end: 3.0, ..ABRUPT_BAY }.check_cost(1..=1);
     }
@@ -42,7 +42,7 @@ fn no_bay_of_up_to_six_meters_costs_more_than_a_fifth_of_the_riders() {
 
 #[test]
 #[ignore = "slow/hosts.sh runs this"]
-fn nor_do_many_more() {
+fn none_of_many_more_straight_bays_costs_more_than_a_fifth() {
     for_each_seed(5..48, check_drawn_bay);
 }
 

@@ -44,13 +44,13 @@ fn a_bay_with_a_branch_costs_at_most_a_fifth_of_the_riders() {
 }
 
 #[test]
-fn so_does_a_bay_that_narrows_round_a_bend() {
+fn a_bay_that_narrows_round_a_bend_costs_at_most_a_fifth_of_the_riders() {
     assert!(SPLIT.with_turn(Turn { share: None, ..TURN }).check_cost_at(&WIDTHS, 1..=1) >= 160);
 }
 
 #[test]
 #[ignore = "slow/hosts.sh runs this"]
-fn so_does_the_branch_for_other_seeds_shares_sides_and_places() {
+fn a_bay_with_a_branch_costs_at_most_a_fifth_for_other_seeds_shares_sides_and_places() {
     for seed in [2, 3] {
         assert!(SPLIT.check_cost_at(&WIDTHS, seed..=seed) >= 160);
     }
@@ -66,7 +66,7 @@ fn so_does_the_branch_for_other_seeds_shares_sides_and_places() {
 /// README.md quotes these.
 #[test]
 #[ignore = "slow/hosts.sh runs this"]
-fn on_a_two_meter_path_such_a_bay_gains_little_unless_everyone_turns() {
+fn on_a_two_meter_path_a_bay_before_a_turn_gains_little_unless_everyone_turns() {
     let counts = [Some(0.2), Some(0.5), None].map(|share| {
         let split = SPLIT.with_turn(Turn { share, ..TURN });
         [2.0, 3.0, 4.0, 6.0].map(|bay_width| Bay { bay_width, ..split }.network().finished(1..=1))
@@ -92,7 +92,7 @@ fn no_bay_that_riders_turn_out_of_costs_more_than_a_fifth_of_them() {
 
 #[test]
 #[ignore = "slow/hosts.sh runs this"]
-fn nor_do_many_more() {
+fn none_of_many_more_bays_that_riders_turn_out_of_costs_more_than_a_fifth() {
     (6..100).for_each(check_drawn_split);
 }
 
@@ -104,13 +104,13 @@ fn run_crowd_through_split(seed: u64) {
 }
 
 #[test]
-fn everyone_gets_out_of_such_a_bay_unharmed_and_by_their_own_route() {
+fn everyone_gets_out_of_a_bay_with_a_turn_unharmed_and_by_their_own_route() {
     (0..20).for_each(run_crowd_through_split);
 }
 
 #[test]
 #[ignore = "slow/hosts.sh runs this"]
-fn and_out_of_many_more() {
+fn everyone_gets_out_of_many_more_bays_with_a_turn_unharmed() {
     (20..200).for_each(run_crowd_through_split);
 }
 
@@ -188,7 +188,7 @@ fn a_bay_with_a_branch_fills_up_at_red_and_empties_at_green() {
 const FAR_SIDE: Bay = Bay { path_width: 1.5, bay_width: 6.0, leftward: 1.0, start: -30.0, ..SPLIT };
 
 #[test]
-fn a_bay_on_the_far_side_from_the_turn_costs_at_most_a_fifth_too() {
+fn a_bay_on_the_far_side_from_the_turn_costs_at_most_a_fifth() {
     let turn = Turn { radius: 1.5, share: Some(0.3), ..TURN };
     for plan in [Plan::Straight, Plan::Mirrored] {
         Bay { plan, bay_end: 8.0, ..FAR_SIDE }.with_turn(turn).check_cost(1..=1);
@@ -196,7 +196,7 @@ fn a_bay_on_the_far_side_from_the_turn_costs_at_most_a_fifth_too() {
 }
 
 #[test]
-fn so_does_one_that_few_or_none_turn_out_of() {
+fn a_bay_on_the_far_side_costs_at_most_a_fifth_if_few_or_none_turn() {
     let long = Bay { bay_start: -12.0, bay_end: 3.0, green: 100, mix: ORDINARY_BIKES, ..FAR_SIDE };
     for share in [0.0, 0.1] {
         long.with_turn(Turn { radius: 6.0, share: Some(share), ..TURN }).check_cost(341..=341);

@@ -270,7 +270,7 @@ fn draw_paths(shape: Shape, dice: &mut Dice) -> Vec<CyclePath> {
     }
 }
 
-fn run_crowd(seed: u64, shape: Shape) {
+fn run_unlinked_crowd(seed: u64, shape: Shape) {
     println!("seed {seed}");
     let mut dice = Dice(seed);
     let paths = draw_paths(shape, &mut dice);
@@ -327,58 +327,58 @@ fn run_crowd(seed: u64, shape: Shape) {
 
 #[test]
 fn on_straight_paths_everyone_gets_through_unharmed_and_is_counted_rightly() {
-    (0..60).for_each(|seed| run_crowd(seed, Shape::Straight));
+    (0..60).for_each(|seed| run_unlinked_crowd(seed, Shape::Straight));
 }
 
 #[test]
 fn on_winding_paths_everyone_gets_through_unharmed() {
-    (0..60).for_each(|seed| run_crowd(seed, Shape::Winding));
+    (0..60).for_each(|seed| run_unlinked_crowd(seed, Shape::Winding));
 }
 
 #[test]
 fn on_paths_that_turn_and_cross_at_any_angle_everyone_gets_through_unharmed() {
-    (0..120).for_each(|seed| run_crowd(seed, Shape::Turning));
+    (0..120).for_each(|seed| run_unlinked_crowd(seed, Shape::Turning));
 }
 
 #[test]
 fn on_paths_that_begin_or_end_at_each_other_everyone_gets_through_unharmed() {
-    (0..300).for_each(|seed| run_crowd(seed, Shape::Meeting));
+    (0..300).for_each(|seed| run_unlinked_crowd(seed, Shape::Meeting));
 }
 
 #[test]
 fn on_bends_down_to_the_limit_everyone_gets_through_unharmed() {
-    (0..30).for_each(|seed| run_crowd(seed, Shape::Bending));
+    (0..30).for_each(|seed| run_unlinked_crowd(seed, Shape::Bending));
 }
 
 #[test]
 #[ignore = "slow/hosts.sh runs this"]
-fn on_many_more_bends_too() {
-    (30..200).for_each(|seed| run_crowd(seed, Shape::Bending));
+fn on_many_more_bends_everyone_gets_through_unharmed() {
+    (30..200).for_each(|seed| run_unlinked_crowd(seed, Shape::Bending));
 }
 
 #[test]
 fn on_and_beside_bends_that_cargo_bikes_stick_out_of_everyone_gets_through_unharmed() {
-    (0..80).for_each(|seed| run_crowd(seed, Shape::Tight));
+    (0..80).for_each(|seed| run_unlinked_crowd(seed, Shape::Tight));
 }
 
 #[test]
 #[ignore = "slow/hosts.sh runs this"]
-fn on_many_more_of_those_too() {
-    (80..400).for_each(|seed| run_crowd(seed, Shape::Tight));
+fn on_and_beside_many_more_tight_bends_everyone_gets_through_unharmed() {
+    (80..400).for_each(|seed| run_unlinked_crowd(seed, Shape::Tight));
 }
 
 #[test]
 fn nobody_is_wedged_in_by_a_rider_who_got_alongside_them_as_they_merged() {
-    run_crowd(247, Shape::Straight);
-    run_crowd(298, Shape::Winding);
+    run_unlinked_crowd(247, Shape::Straight);
+    run_unlinked_crowd(298, Shape::Winding);
 }
 
 #[test]
 fn the_first_in_a_queue_gets_to_the_line_though_a_neighbor_on_a_bend_is_in_the_way() {
-    run_crowd(816, Shape::Winding);
+    run_unlinked_crowd(816, Shape::Winding);
 }
 
 #[test]
 fn bikes_stay_apart_where_a_path_narrows_as_it_bends() {
-    [73, 125, 603].into_iter().for_each(|seed| run_crowd(seed, Shape::Bending));
+    [73, 125, 603].into_iter().for_each(|seed| run_unlinked_crowd(seed, Shape::Bending));
 }

@@ -75,6 +75,6 @@ fn cargo_bikes_go_round_two_tight_bends_side_by_side_with_no_crossing() {
 }
 
 #[test]
-fn they_stay_apart_if_the_bends_overlap_by_as_much_as_is_ignored_elsewhere() {
+fn cargo_bikes_stay_apart_on_tight_bends_that_overlap_by_as_much_as_is_ignored_elsewhere() {
     ride_side_by_side(0.039);
 }

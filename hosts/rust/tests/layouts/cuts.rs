@@ -87,7 +87,7 @@ fn however_two_paths_are_cut_about_as_many_riders_get_through() {
 
 #[test]
 #[ignore = "slow/hosts.sh runs this"]
-fn so_they_do_for_many_more_cuts() {
+fn about_as_many_riders_get_through_for_many_more_cuts() {
     for_each_seed(10..60, check_drawn_cut);
 }
 

@@ -62,6 +62,6 @@ fn no_fork_gets_fewer_through_for_being_wider() {
 
 #[test]
 #[ignore = "slow/hosts.sh runs this"]
-fn nor_do_many_more() {
+fn none_of_many_more_forks_gets_fewer_through_for_being_wider() {
     for_each_seed(4..20, check_drawn_fork);
 }

@@ -80,7 +80,7 @@ fn no_queues_keep_a_crossing_shut_while_their_lights_keep_turning_green() {
 
 #[test]
 #[ignore = "slow/hosts.sh runs this"]
-fn nor_do_many_more() {
+fn none_of_many_more_queues_keeps_a_crossing_shut() {
     for_each_seed(16..100, check_drawn_queues);
 }
 

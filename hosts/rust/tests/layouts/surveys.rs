@@ -91,7 +91,7 @@ fn rounding_a_plan_to_centimeters_hardly_changes_its_flow() {
 
 #[test]
 #[ignore = "slow/hosts.sh runs this"]
-fn nor_that_of_many_more() {
+fn rounding_many_more_plans_hardly_changes_their_flow() {
     for_each_seed(4..20, check_drawn_survey);
 }
 
@@ -124,7 +124,7 @@ fn a_road_that_loses_a_centimeter_keeps_up_with_one_that_never_had_it() {
 
 #[test]
 #[ignore = "slow/hosts.sh runs this"]
-fn so_it_does_at_each_width_and_if_it_is_rounded() {
+fn at_each_width_a_road_that_loses_a_centimeter_or_is_rounded_keeps_up_with_a_narrower_one() {
     let flows = [
         (1.5, 1954),
         (2.0, 2194),
@@ -151,7 +151,7 @@ fn so_it_does_at_each_width_and_if_it_is_rounded() {
 
 #[test]
 #[ignore = "slow/hosts.sh runs this"]
-fn so_does_one_that_loses_five_centimeters() {
+fn a_road_that_loses_five_centimeters_keeps_up_with_one_that_never_had_them() {
     for (width, end) in [(4.0, 3.95), (3.0, 2.95)] {
         let narrow = Figures::of(&outline_of([end; 3]), width);
         Figures::of(&outline_of([width, width, end]), width).check_keeps_up_with(narrow);
@@ -160,7 +160,7 @@ fn so_does_one_that_loses_five_centimeters() {
 
 #[test]
 #[ignore = "slow/hosts.sh runs this"]
-fn so_does_one_that_is_a_little_wider_at_its_light() {
+fn a_road_that_is_a_little_wider_at_its_light_keeps_up_with_an_exact_one() {
     let exact = Figures::of(&outline_of([4.0; 3]), 4.0);
     for width in [4.01, 4.05] {
         Figures::of(&outline_of([4.0, width, 4.0]), 4.0).check_keeps_up_with(exact);
@@ -211,6 +211,6 @@ fn a_road_whose_edges_stray_does_as_well_as_its_narrowest_width_and_no_better_th
 
 #[test]
 #[ignore = "slow/hosts.sh runs this"]
-fn so_do_many_more() {
+fn many_more_roads_whose_edges_stray_do_as_well_as_their_narrowest_width() {
     for_each_seed(4..24, check_drawn_strays);
 }

@@ -15,7 +15,7 @@ fn on_paths_that_branch_and_join_everyone_rides_their_own_route_unharmed() {
 
 #[test]
 #[ignore = "slow/hosts.sh runs this"]
-fn on_many_more_too() {
+fn on_many_more_networks_everyone_rides_their_own_route_unharmed() {
     (40..300).for_each(run_crowd);
 }
 
@@ -57,12 +57,12 @@ fn run_crowds_through_rings(crowds: Range<u64>) {
 }
 
 #[test]
-fn nor_does_anyone_in_other_crowds_where_queues_can_form_a_ring() {
+fn no_crowd_locks_on_the_networks_whose_queues_can_form_a_ring() {
     run_crowds_through_rings(0..8);
 }
 
 #[test]
 #[ignore = "slow/hosts.sh runs this"]
-fn nor_in_many_more_crowds() {
+fn none_of_many_more_crowds_locks_where_queues_can_form_a_ring() {
     run_crowds_through_rings(8..40);
 }

@@ -23,7 +23,7 @@ fn check_on_paving(rider: &Position, right: &[Point], left: &[Point]) {
     }
 }
 
-fn run_crowd(seed: u64) {
+fn run_ragged_crowd(seed: u64) {
     println!("seed {seed}");
     let mut dice = Dice(seed);
     let (width, spacing) = (dice.pick(&[1.2, 1.5, 2.25, 4.0]), dice.pick(&[0.5, 1.0, 4.0]));
@@ -44,11 +44,11 @@ fn run_crowd(seed: u64) {
 
 #[test]
 fn where_edges_stray_everyone_gets_through_unharmed_and_stays_on_the_path() {
-    (0..20).for_each(run_crowd);
+    (0..20).for_each(run_ragged_crowd);
 }
 
 #[test]
 #[ignore = "slow/hosts.sh runs this"]
-fn on_many_more_roads_too() {
-    (20..200).for_each(run_crowd);
+fn on_many_more_roads_whose_edges_stray_everyone_stays_on_the_path_unharmed() {
+    (20..200).for_each(run_ragged_crowd);
 }

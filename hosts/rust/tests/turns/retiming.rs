@@ -18,7 +18,7 @@ fn is_green(signal: &Signal, time: usize) -> bool {
     signal.greens.iter().any(|green| since(green) < green.duration as i64)
 }
 
-fn run_crowd(seed: u64) {
+fn run_retimed_crowd(seed: u64) {
     println!("seed {seed}");
     let (mut dice, mut city) = (Dice(seed), Dice(!seed));
     let mut network = Network::draw(&mut dice);
@@ -45,11 +45,11 @@ fn run_crowd(seed: u64) {
 
 #[test]
 fn everyone_gets_through_unharmed_while_the_lights_keep_being_given_new_times() {
-    (0..20).for_each(run_crowd);
+    (0..20).for_each(run_retimed_crowd);
 }
 
 #[test]
 #[ignore = "slow/hosts.sh runs this"]
-fn on_many_more_networks_too() {
-    (20..200).for_each(run_crowd);
+fn on_many_more_networks_everyone_gets_through_unharmed_under_new_times() {
+    (20..200).for_each(run_retimed_crowd);
 }
