@@ -3,12 +3,13 @@
 
 import random
 import ./src/blockage { Blockage, Watch }
-import ./src/course { Course, Section }
+import ./src/course { Course }
 import ./src/demand { Arrival, Demand, Mix }
 import ./src/itinerary { Itinerary, Layout }
 import ./src/neighbors { Neighbors }
 import ./src/network { Branch, Join, Network, Place }
 import ./src/phases { Phases }
+import ./src/plan { Section }
 import ./src/pose { Pose }
 import ./src/rider { Bike, Rider, RiderId }
 import ./src/right_of_way { RightOfWay, is_shared }

@@ -1,31 +1,16 @@
-// Straightens a path's outline, so that a place on it is a distance along it and a sideways
-// position, and maps such places back onto the caller's plan.
+// A path or a route once it has been straightened, so that a place on it is a distance along it and
+// a sideways position. This says how much room there is at each place, and where it is on the plan.
 
 part slivers
 
-import vectors { Vec2, vec2 }
+import vectors { vec2 }
 import ./berth { Berth, Berths }
-import ./lean { Lean }
+import ./plan { Section, Vector, angle_from }
 import ./rider { Bike }
 import ./span { Span }
+import ./station { Station, piece_at, room_along, span_at, span_between }
+import ./straightening { BadOutline, corner_reach, with_pinch_ends }
 import ./units { Millimeters, to_meters, to_millimeters }
-
-// Meters on the caller's plan. The range has room for national grids and for UTM.
-pub type Coordinate = F64 where -1e7 <= it <= 1e7
-
-// A place on the plan, with x to the east and y to the north.
-pub data Point { x: Coordinate, y: Coordinate }
-
-// A line across a path, between its edges. Left and right are as the riders see them.
-pub data Section { left: Point, right: Point }
-
-// The part of an outline between this section and the next is folded, backward or missing.
-pub data BadOutline { section: Size }
-
-pub type Vector = Vec2<F64>
-
-// A corner is as narrow as the narrower of its two pieces, and pinches the other for this far.
-const corner_reach = 3000
 
 // A linked section is taken from the path that goes on through it. The other path blends into that
 // over this distance, as the two needn't match exactly.
@@ -58,9 +43,6 @@ pub data Leg {
   aside: Millimeters,
 }
 
-// A line across the path, both on the plan and on the straightened path.
-type Station { left: Vector, right: Vector, direction: Vector, along: Millimeters, span: Span }
-
 pub type Course {
   // There's one at each of the caller's sections, and one where each corner's pinch ends.
   stations: List<Station>,
@@ -71,46 +53,10 @@ pub type Course {
   pub readonly berths: Berths = Berths.empty(),
 } where stations.size >= 2
 
-fn Point.vector(self) -> Vector { vec2<F64>(@x, @y) }
-
-fn Section.middle(self) -> Vector { @left.vector().mix(@right.vector(), 0.5) }
-
-fn Section.across(self) -> Vector { @left.vector() - @right.vector() }
-
-// Whether two sections are the same to within 4 cm, judged to the nearest millimeter.
-pub fn Section.matches(self, other: Section) -> Bool {
-  offsets = [@left.vector() - other.left.vector(), @right.vector() - other.right.vector()]
-  offsets.all(offset => offset.length() < 0.0405)
-}
-
 pub fn Course.new(outline: [Section]) -> Course fails BadOutline {
-  if outline.size < 2 { fail BadOutline { section: 0 } }
-
-  directions = travel_directions(outline)
-  var stations = List<Station>(), distance = 0.0, middle = 0.0
-  for index, section in outline {
-    arriving = directions[max(index - 1, 0)]
-    leaving = directions[min(index, directions.size - 1)]
-    if index > 0 {
-      step = section.middle() - outline[index - 1].middle()
-      distance += arriving.dot(step)
-      middle += arriving.cross(step)
-    }
-
-    along = to_millimeters(distance)
-    if index > 0 and along <= stations[index - 1].along { fail BadOutline { section: index - 1 } }
-
-    // A section may be askew, as at a corner, so the width is measured square to the riders.
-    half = min(arriving.cross(section.across()), leaving.cross(section.across())) / 2.0
-    span = Span { right: to_millimeters(middle - half), left: to_millimeters(middle + half) }
-    if span.width() <= 0 { fail BadOutline { section: min(index, outline.size - 2) } }
-
-    (left, right) = (section.left.vector(), section.right.vector())
-    stations.push(Station { left, right, direction: leaving, along, span })
-  }
-
-  sections = stations.map(station => station.along)
-  Course { stations: with_pinch_ends(stations), sections }.surveyed()
+  drawn = straightening.straighten(outline)
+  sections = drawn.map(station => station.along)
+  Course { stations: with_pinch_ends(drawn), sections }.surveyed()
 }
 
 // Joins up the legs of a route, or returns none if they have no length. It has yet to be surveyed.
@@ -208,10 +154,6 @@ fn Course.redrawn(take self, stations: [Station]) -> Course {
 
 fn Course.drawn(self) -> List<Station> { @stations.filter(station => @sections.has(station.along)) }
 
-fn Station.shifted(self, leftward: Millimeters) -> Station {
-  Station { ..self, span: @span.shifted(leftward) }
-}
-
 // Whether a path turns at both ends of a piece. Its own ends may lead on to a bend.
 fn is_in_bend(stations: [Station], piece: Size) -> Bool {
   neighbors = [piece - 1, piece + 1].filter(other => 0 <= other < stations.size - 1)
@@ -298,136 +240,10 @@ pub fn Course.add_fork(edit self, fork: Millimeters, other: Course) {
   @berths.add_fork(fork, other)
 }
 
-// Without these, a piece would taper toward a narrow corner over the whole of its length.
-fn with_pinch_ends(stations: [Station]) -> List<Station> {
-  var all: List<Station> = [stations[0]]
-  for index in 1..stations.size {
-    (from, to) = (stations[index - 1], stations[index])
-    if to.along - from.along > corner_reach {
-      reach = min(corner_reach, (to.along - from.along) / 3)
-      all.append([from.along + reach, to.along - reach].filter_map(at => unpinched(from, to, at)))
-    }
-
-    all.push(to)
-  }
-
-  all
-}
-
-// Returns a station that has the path's full width, if the taper between two others would lose
-// more of it than rounding does.
-fn unpinched(from: Station, to: Station, along: Millimeters) -> Station? {
-  part = F64(along - from.along) / F64(to.along - from.along)
-  (left, right) = (from.left.mix(to.left, part), from.right.mix(to.right, part))
-  tapered = span_between(from, to, along)
-  lost = to_millimeters(from.direction.cross(left - right)) - tapered.width()
-  if lost <= 2 { return none }
-  Station { left, right, direction: from.direction, along, span: tapered.widened(lost.ceil_div(2)) }
-}
-
-// Returns the direction of travel from each section to the next. Riders go square to the sections
-// unless both edges lean the same way, so a bay on one side doesn't pull them toward it.
-fn travel_directions(outline: [Section]) -> List<Vector> fails BadOutline {
-  var squares = List<Vector>(), leans = List<Lean>()
-  for index in 0..outline.size - 1 {
-    (square, found) = square_and_lean(outline[index], outline[index + 1])
-      else fail BadOutline { section: index }
-    squares.push(square)
-    leans.push(found)
-  }
-
-  directions = List.filled_by(squares.size, index => {
-    angle = lean.followed(leans, index)
-    squares[index].rotate(vec2(angle.cos(), angle.sin()))
-  })
-
-  straight_through_flares(directions, outline)
-}
-
-// Where a straight path only widens or narrows, riders keep their direction, however the sections
-// there are slanted.
-fn straight_through_flares(take directions: List<Vector>, outline: [Section]) -> List<Vector> {
-  var before: Size? = none
-  for index in 0..directions.size {
-    (left, right) = edges(outline[index], outline[index + 1])
-    if angle_from(left, right).abs() > 0.01 { continue }
-
-    direction = directions[index]
-    if before is some(start) and angle_from(directions[start], direction).abs() < 0.001 {
-      for flare in start + 1..index {
-        (flare_left, flare_right) = edges(outline[flare], outline[flare + 1])
-        is_between = direction.cross(flare_left) * direction.cross(flare_right) <= 1e-6
-        across = [outline[flare].across(), outline[flare + 1].across()]
-        leads_on = direction.dot(flare_left + flare_right) > 0.01
-          and across.all(line => direction.cross(line) > 0.0)
-        if is_between and leads_on { directions[flare] = direction }
-      }
-    }
-
-    before = index
-  }
-
-  directions
-}
-
-// Returns the left edge and the right edge from one section to the next.
-fn edges(from: Section, to: Section) -> (Vector, Vector) {
-  (to.left.vector() - from.left.vector(), to.right.vector() - from.right.vector())
-}
-
-// Returns the direction that's square to two sections and how the edges lean from it, or none if
-// they don't lead forward.
-fn square_and_lean(from: Section, to: Section) -> (Vector, Lean)? {
-  (left, right) = edges(from, to)
-  for edge in [left, right] {
-    if edge.cross(from.across()) <= 0.0 or edge.cross(to.across()) <= 0.0 { return none }
-  }
-
-  across = try (from.across() + to.across()).normalize()
-  square = vec2(across.y, -across.x)
-  (left_angle, right_angle) = (angle_from(square, left), angle_from(square, right))
-  (angle, edge) = if left_angle.abs() < right_angle.abs() {
-    (left_angle, left)
-  } else {
-    (right_angle, right)
-  }
-
-  (
-    square,
-    Lean {
-      angle: if left_angle * right_angle > 0.0 { angle } else { 0.0 },
-      length: edge.length(),
-      width: min(from.across().length(), to.across().length()),
-    },
-  )
-}
-
-fn angle_from(a: Vector, b: Vector) -> F64 { a.cross(b).atan2(a.dot(b)) }
-
 pub fn Course.length(self) -> Millimeters { @stations[@stations.size - 1].along }
 
 // Returns how far along the path one of the outline's sections is.
 pub fn Course.distance_to(self, section: Size) -> Millimeters? { @sections.get(section) }
-
-// Returns the station that begins the piece of the path that's nearest to a distance along it.
-fn piece_at(stations: [Station], along: Millimeters) -> Size {
-  (stations.partition_point(station => station.along <= along) - 1).clamp(0, stations.size - 2)
-}
-
-// Beyond its ends, a path keeps the width that it has there.
-fn span_at(stations: [Station], along: Millimeters) -> Span {
-  piece = piece_at(stations, along)
-  span_between(stations[piece], stations[piece + 1], along)
-}
-
-fn span_between(from: Station, to: Station, along: Millimeters) -> Span {
-  length = to.along - from.along
-  part = F64((along - from.along).clamp(0, length)) / F64(length)
-  Span {
-    right: from.span.right + to_millimeters(to_meters(to.span.right - from.span.right) * part),
-    left: from.span.left + to_millimeters(to_meters(to.span.left - from.span.left) * part),
-  }
-}
 
 // Returns the part of the width that's paved all the way from one distance to another.
 pub fn Course.paving(self, from: Millimeters, to: Millimeters) -> Span {
@@ -437,16 +253,6 @@ pub fn Course.paving(self, from: Millimeters, to: Millimeters) -> Span {
 // Returns as much of that as riders use.
 pub fn Course.room(self, from: Millimeters, to: Millimeters) -> Span {
   if @used is some(used) { room_along(used, from, to) } else { @paving(from, to) }
-}
-
-fn room_along(stations: [Station], from: Millimeters, to: Millimeters) -> Span {
-  var room = span_at(stations, from).intersection(span_at(stations, to))
-  for station in stations[piece_at(stations, from) + 1..] {
-    if station.along >= to { break }
-    room = room.intersection(station.span)
-  }
-
-  room
 }
 
 // Returns how far a span is paved without a break, or none if it's paved all the way.
@@ -532,14 +338,7 @@ pub fn Course.corners_beside(
 
 // Returns where a place is on the plan. Beyond its ends, a path goes straight on.
 pub fn Course.locate(self, along: Millimeters, sideways: Millimeters) -> Vector {
-  piece = piece_at(@stations, along)
-  (from, to) = (@stations[piece], @stations[piece + 1])
-  inside = along.clamp(from.along, to.along)
-  part = F64(inside - from.along) / F64(to.along - from.along)
-  span = span_at(@stations, inside)
-  leftward = F64(sideways - span.right) / F64(span.width())
-  place = from.right.mix(to.right, part).mix(from.left.mix(to.left, part), leftward)
-  place + (if along > inside { to } else { from }).direction * to_meters(along - inside)
+  station.locate(@stations, along, sideways)
 }
 
 // A convex part of the ground that a path's bikes can cover, and a circle that it lies in.

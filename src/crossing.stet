@@ -1,8 +1,9 @@
 // Finds the places where two paths overlap. A path takes in the ground that its bikes cover as they
 // come onto its outline and ride off it, except at an end that's taken to be linked.
 
-import ./course { Course, Ends, Piece, Vector }
+import ./course { Course, Ends, Piece }
 import ./network { Network }
+import ./plan { Vector }
 import ./pose
 import ./rider { Bike, Rider }
 import ./spill

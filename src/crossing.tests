@@ -1,5 +1,5 @@
-import ./course { Section }
 import ./network { Branch, Join }
+import ./plan { Section }
 import ./samples { along_axis, right_turn, between, eastward, section, straight }
 
 // Each crossing's entry and exit on the first path, and then on the second.

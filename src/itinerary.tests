@@ -1,6 +1,6 @@
 import ./berth { Berth }
-import ./course { Section }
 import ./network { Branch, Join }
+import ./plan { Section }
 import ./samples { along_axis, eastward, layout_of, narrowing_turn, right_turn, section, with_bay }
 
 test "a route's course follows each path in turn, with no step where their sections differ" {

@@ -1,8 +1,9 @@
 // The links between paths, and where they can take a rider.
 
 import random
-import ./course { Ends, Section }
+import ./course { Ends }
 import ./demand { Share }
+import ./plan { Section }
 
 // A path whose first section is also a section of the path that it branches off.
 pub data Branch {

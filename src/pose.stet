@@ -2,7 +2,8 @@
 // corner of it can be over a line across the path that its wheel hasn't reached.
 
 import vectors { vec2 }
-import ./course { Course, Vector }
+import ./course { Course }
+import ./plan { Vector }
 import ./rider { Bike }
 import ./units { Millimeters, to_meters }
 

@@ -1,8 +1,9 @@
 // Outlines and riders for the other tests to use.
 
-import ./course { Course, Point, Section }
+import ./course { Course }
 import ./itinerary { Layout }
 import ./network { Branch, Join, Network }
+import ./plan { Point, Section }
 import ./rider { Bike, Intent, Rider, RiderId }
 import ./traffic { Traffic }
 import ./units { Millimeters, Speed }

@@ -1,6 +1,6 @@
-import ./course { Section }
 import ./itinerary { Layout }
 import ./network { Branch, Join }
+import ./plan { Section }
 import ./samples {
   along_axis, between, eastward, layout_of, narrowing_turn, right_turn, section, standing, with_bay,
 }

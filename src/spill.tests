@@ -1,4 +1,4 @@
-import ./course { Section }
+import ./plan { Section }
 import ./samples { section }
 
 // A quarter turn to the left about the origin, between two straights.
