@@ -1,4 +1,6 @@
+import vectors { vec2 }
 import ./samples { eastward, section, straight }
+import ./units { to_meters }
 
 fn is_near(place: Vector, x: F64, y: F64) -> Bool { (place - vec2(x, y)).length() < 0.002 }
 

@@ -1,8 +1,9 @@
 // Finds the places where two paths overlap. A path takes in the ground that its bikes cover as they
 // come onto its outline and ride off it, except at an end that's taken to be linked.
 
-import ./course { Course, Ends, Piece }
-import ./network { Network }
+import ./course { Course }
+import ./network { Ends, Network }
+import ./piece { Piece }
 import ./plan { Vector }
 import ./pose
 import ./rider { Bike, Rider }
@@ -54,14 +55,15 @@ pub fn find_all(courses: [Course], network: Network, ends_of: fn(Size) -> Ends) 
 fn ground_of(course: Course, is_linked: Bool, ends: Ends) -> List<Piece> {
   if not is_linked {
     bike = largest_bike(bike => steering.can_get_through(bike, course))
-    return course.pieces(bike, bike)
+    return piece.all_of(course, bike, bike)
   }
 
   // A bike can use one end of this path, and never get to the other.
   [at_start, at_end] = [0, course.length()].map(
     end => largest_bike(bike => bike.width <= course.room(end, end).width())
   ) else panic("there are two")
-  course.pieces(
+  piece.all_of(
+    course,
     if ends.at_start { none } else { at_start },
     if ends.at_end { none } else { at_end },
   )

@@ -1,13 +1,14 @@
 // Lays the parts of the paths along a route end to end, so that its riders have one course to ride,
 // and one distance along it.
 
-import ./course { Course, Leg }
+import ./course { Course }
 import ./crossing { Crossing, Stretch }
 import ./lining
 import ./network { Network, Place }
 import ./pose
 import ./rider { Bike }
 import ./signal { Light, Signal, line_before }
+import ./splicing { Leg, splice }
 import ./steering
 import ./units { Millimeters, to_meters, to_millimeters }
 
@@ -214,21 +215,17 @@ fn Layout.legs(self, places: [Place]) -> List<Leg> {
   legs
 }
 
-// Returns none if the legs have no length.
-fn Layout.splice(self, legs: [Leg]) -> Course? {
-  Course.splice(legs, @courses, path => @network.ends(path))
-}
-
 fn Layout.course_along(self, places: [Place], legs: [Leg]) -> Course {
   if not @network.is_linked(legs[0].path) { return @courses[legs[0].path] }
 
-  var course = (@splice(legs) else panic("a route has some length")).surveyed()
+  var course = (splice(legs, @courses, @network) else panic("a route has some length")).surveyed()
   for index, place in places {
     if @network.choices(place).size == 1 { continue }
     so_far = places[..index + 1]
     fork = @legs(so_far).last()?.end else panic("there's a leg")
     for way in @ways_on(so_far, 2 * Bike.cargo.length, by_shares: false) {
-      if way != places.first_items(way.size) and @splice(@legs(way)) is some(other) {
+      if way != places.first_items(way.size)
+          and splice(@legs(way), @courses, @network) is some(other) {
         course.add_fork(fork, other)
       }
     }
@@ -247,7 +244,7 @@ pub fn Layout.too_narrow_along(self, places: [Place], bike: Bike) -> Size? {
 }
 
 fn Layout.fits(self, legs: [Leg], bike: Bike) -> Bool {
-  steering.can_get_through(bike, @splice(legs) else return true)
+  steering.can_get_through(bike, splice(legs, @courses, @network) else return true)
 }
 
 // Returns a path that's too narrow for a bike, on any route that the shares could send it along.

@@ -1,7 +1,6 @@
 // The links between paths, and where they can take a rider.
 
 import random
-import ./course { Ends }
 import ./demand { Share }
 import ./plan { Section }
 
@@ -27,6 +26,9 @@ pub type BadLink =
 
 // Shares that were meant to add up to 1 may be off by this much, even if they were rounded to F32.
 const rounding = 1e-6
+
+// Which ends of a path are sections of another.
+pub data Ends { at_start: Bool = false, at_end: Bool = false }
 
 // One of a path's sections.
 pub data Place { path: Size, section: Size }

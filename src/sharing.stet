@@ -4,6 +4,7 @@
 
 import ./crossing { Crossing, Stretch }
 import ./itinerary { Itinerary, part_on }
+import ./piece { Piece }
 import ./pose
 import ./rider { Bike, Rider }
 import ./sides { Arm, Sides }
@@ -148,11 +149,11 @@ fn fork_after(run: Run, own: Itinerary, other: Itinerary, found: [Overlap]) -> F
   if run.end > own.course.length() { return none }
 
   (own_exit, other_exit) = exits_after(run, found)
-  ground = own.course.pieces(none, :cargo)
+  ground = piece.all_of(own.course, none, :cargo)
     .filter(piece => piece.end() > run.end and piece.start() < own_exit)
   var lag = 0
   for start in run.end - run.offset..other_exit - run.offset by slice {
-    theirs = other.course.slice(start, start + slice)
+    theirs = Piece.slice(other.course, start, start + slice)
     entry = ground.filter_map(piece => crossing.first_overlap(piece, theirs)).min() else continue
     rear = pose.clear_of(start, other.course) + run.offset
     lag = max(lag, rear - pose.short_of(entry, own.course))

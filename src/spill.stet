@@ -1,7 +1,8 @@
 // Finds the ground that a cargo bike sticks out over, where a narrow path bends tightly.
 
-import ./course { Course, Piece }
+import ./course { Course }
 import ./crossing
+import ./piece { Piece }
 import ./pose { Pose }
 import ./rider { Bike }
 import ./units { Millimeters }
@@ -23,13 +24,13 @@ const spacing = 50
 pub fn find_all(course: Course) -> List<Piece> {
   length = Bike.cargo.length
   var slices = List<(Millimeters, Millimeters)>()
-  for piece in course.pieces(none, none) {
-    (start, end) = (piece.start(), piece.end())
+  for each in piece.all_of(course, none, none) {
+    (start, end) = (each.start(), each.end())
     slices.extend([(start, min(start + length, end)), (max(start, end - length), end)])
   }
 
   slices.dedup()
-  slices.filter_map(((start, end)) => around(course.slice(start, end), course))
+  slices.filter_map(((start, end)) => around(Piece.slice(course, start, end), course))
 }
 
 fn around(slice: Piece, course: Course) -> Piece? {
