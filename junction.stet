@@ -699,7 +699,7 @@ export fn Junction.crossing_totals(self) -> List<CrossingTotals> {
   for index, found in @layout.reported {
     course = @layout.courses[found.first.path]
     along = found.first.middle()
-    place = course.locate(along, course.room(along, along).middle())
+    place = course.locate(along, course.middle_at(along))
     totals.push(CrossingTotals {
       paths: (found.first.path, found.second.path),
       x: place.x,

@@ -10,19 +10,11 @@ import ./rider { Bike }
 import ./signal { Light, Signal, line_before }
 import ./splicing { Leg, splice }
 import ./steering
-import ./units { Millimeters, to_meters, to_millimeters }
+import ./units { Millimeters }
 
 // The first leg of a route is taken to begin this far back, and the last to end this far on, since
 // bikes cover the ground beyond its ends.
 const endless = 1 << 60
-
-// This much is enough for two ordinary bikes to part. A path that has less gets up to the second
-// amount from its bay, since more would put its way out too far out of line.
-const two_files = 1800
-const most_aside = 300
-
-// A branch with at least this share is worth all of that.
-const many = 0.2
 
 // The paths, the links between them and the places where they overlap.
 pub type Layout {
@@ -36,30 +28,10 @@ pub type Layout {
 }
 
 pub fn Layout.new(drawn: [Course], take network: Network) -> Layout {
-  var courses = lining.line_up(drawn, network)
-  for path, branch in drawn {
-    fork = network.leading_into(path) else continue
-    share = network.share_of(path) else continue
-    make_way(edit courses[fork.path], fork.section, branch, share)
-  }
-
+  courses = lining.line_up(drawn, network)
   crossings = crossing.find_all(courses, network, path => network.ends(path))
   reported = crossing.find_all(courses, network, path => network.linked_ends(path))
   Layout { courses, network, crossings, reported }
-}
-
-// If a narrow path has no bay on the side where a branch leaves, the branch can't keep to its own
-// side. Those who ride on then do, though less so if few turn, since it slows their own merging.
-fn make_way(edit course: Course, section: Size, branch: Course, share: F64) {
-  along = course.distance_to(section) else panic("the section was checked")
-  (way, bay) = (course.way_in(along), course.room(along, along))
-  is_right = course.heading_after(along).cross(branch.heading_after(0)) < 0.0
-  spare = if is_right { way.right - bay.right } else { bay.left - way.left }
-  worthwhile = to_millimeters(to_meters(most_aside) * min(share / many, 1.0))
-  needed = min(two_files - way.width(), worthwhile) - spare
-  if needed > 0 and course.has_bay_before(along) {
-    course = course.veered(along, if is_right { needed } else { -needed })
-  }
 }
 
 // Where a route goes over a crossing. The stretch names the path that the route is on there, but
@@ -82,7 +54,7 @@ pub fn Itinerary.new(places: [Place], layout: Layout) -> Itinerary {
   var legs = layout.legs(places), passages = List<Passage>()
   legs[0].start = -endless
   legs[legs.size - 1].end = endless
-  course = evened(layout.course_along(places, legs))
+  course = lining.finish_route(layout.course_along(places, legs))
   for index, found in layout.crossings {
     for leg in legs {
       stretch = stretch_on(leg, found) else continue
@@ -92,15 +64,6 @@ pub fn Itinerary.new(places: [Place], layout: Layout) -> Itinerary {
 
   passages.sort_by(passage => passage.stretch.entry)
   Itinerary { places, legs, course, is_linked: layout.network.is_linked(legs[0].path), passages }
-}
-
-// A route keeps its slivers if some bike needs them to get through, as it might in a chicane.
-fn evened(course: Course) -> Course {
-  even = course.without_slivers()
-  are_needed = Bike.all.any(
-    bike => steering.can_get_through(bike, course) and not steering.can_get_through(bike, even)
-  )
-  if are_needed { course } else { even }
 }
 
 fn stretch_on(leg: Leg, found: Crossing) -> Stretch? {
@@ -189,11 +152,6 @@ pub fn Layout.distance_to(self, place: Place) -> Millimeters {
   @courses[place.path].distance_to(place.section) else panic("the section was checked")
 }
 
-fn Layout.middle_at(self, place: Place) -> Millimeters {
-  along = @distance_to(place)
-  @courses[place.path].room(along, along).middle()
-}
-
 fn Layout.legs(self, places: [Place]) -> List<Leg> {
   start = @distance_to(places[0])
   var legs: List<Leg> = [Leg { path: places[0].path, start, end: start, offset: 0, aside: 0 }]
@@ -202,12 +160,14 @@ fn Layout.legs(self, places: [Place]) -> List<Leg> {
     if place.path == leg.path {
       legs[legs.size - 1].end = leg.offset + @distance_to(place)
     } else {
+      (leaving, entering) = (@distance_to(before), @distance_to(place))
+      step = @courses[before.path].middle_at(leaving) - @courses[place.path].middle_at(entering)
       legs.push(Leg {
         path: place.path,
         start: leg.end,
         end: leg.end,
-        offset: leg.end - @distance_to(place),
-        aside: leg.aside + @middle_at(before) - @middle_at(place),
+        offset: leg.end - entering,
+        aside: leg.aside + step,
       })
     }
   }

@@ -2,6 +2,7 @@ import ./berth { Berth }
 import ./network { Branch, Join }
 import ./plan { Section }
 import ./samples { along_axis, eastward, layout_of, narrowing_turn, right_turn, section, with_bay }
+import ./units { to_meters, to_millimeters }
 
 test "a route's course follows each path in turn, with no step where their sections differ" {
   slip = each(0.0, 0.04, -0.04)

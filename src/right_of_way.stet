@@ -88,7 +88,7 @@ fn first_gives_way(found: Crossing, courses: [Course], priorities: [Int]) -> Boo
 fn heading_onto(stretch: Stretch, courses: [Course]) -> F64 {
   course = courses[stretch.path]
   bike = Bike.cargo
-  right = course.room(stretch.entry, stretch.entry).middle() - bike.width / 2
+  right = course.middle_at(stretch.entry) - bike.width / 2
   Pose.new(bike, stretch.entry + bike.length, right, course).heading
 }
 

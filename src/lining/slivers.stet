@@ -1,7 +1,14 @@
 // Keeps riders off the slivers of width that a path has where its edges stray. Any line that ran
 // out, by however little, would have a whole queue merge as if it were leaving a bay.
 
-part of course
+import ../course { Course }
+import ../network { Network }
+import ../rider { Bike }
+import ../span { Span }
+import ../station { Station, locate }
+import ../steering
+import ../straightening { corner_reach }
+import ../units { Millimeters, to_millimeters }
 
 // A sliver is up to 5 cm wide on each side, or 10 cm on one, with a little over for rounding.
 const widest_sliver = 105
@@ -31,7 +38,8 @@ fn is_ragged(stations: [Station]) -> Bool {
   peaks > 1
 }
 
-fn sliver_limit(stations: [Station]) -> Millimeters {
+// Returns how wide a sliver can be on a path.
+pub fn sliver_limit(stations: [Station]) -> Millimeters {
   if is_ragged(stations) { 2 * widest_sliver } else { widest_sliver }
 }
 
@@ -58,11 +66,24 @@ fn trimmed(span: Span, ahead: Span, limit: Millimeters) -> Span {
   if span.lost_to(ahead) <= limit { span.intersection(ahead) } else { span }
 }
 
+// In the order, each path comes before any that carries on from it, so this works back from the
+// last.
+pub fn steady_all(drawn: [Course], order: [Size], network: Network) -> List<Course> {
+  var courses = copy drawn, starts = drawn.map(course => course.room(0, 0))
+  for path in reverse order {
+    beyond =
+      network.sequel(path).map(next => starts[next].shifted(drawn[path].step_to(courses[next])))
+    (courses[path], starts[path]) = steadied(drawn[path], beyond)
+  }
+
+  courses
+}
+
 // Has riders' lines sway with edges that stray, as little as keeps the narrowest width open all the
 // way. Otherwise small errors would add up, and a long path would lose more than a sliver. Also
 // returns the width that's used at the start, given that on a path which carries on from the end.
-pub fn Course.steadied(take self, beyond: Span?) -> (Course, Span) {
-  drawn = @drawn()
+fn steadied(course: Course, beyond: Span?) -> (Course, Span) {
+  drawn = course.drawn()
   (limit, last) = (sliver_limit(drawn), drawn.size - 1)
   var stations = copy drawn, used = drawn.map(station => station.span), shift = 0
   if beyond is some(ahead) { used[last] = trimmed(used[last], ahead, limit) }
@@ -76,52 +97,62 @@ pub fn Course.steadied(take self, beyond: Span?) -> (Course, Span) {
   }
 
   if is_ragged(drawn) { stations = smoothed(stations, used) }
-  (@redrawn(stations), used[0])
+  (course.redrawn(stations), used[0])
 }
 
 // Straightens riders' lines on the plan, as far as the slivers beside the used width leave room.
 // Bikes that wobbled along ragged edges would each need a berth, so fewer would fit abreast.
 fn smoothed(take stations: List<Station>, used: [Span]) -> List<Station> {
-  var course = Course { stations, sections: [] }
+  length = stations[stations.size - 1].along
   for _ in 0..smoothing_rounds {
     for index, part in used {
-      Station { along, direction, span, .. } = course.stations[index]
-      (reach, line) = (min(stride, min(along, course.length() - along)), part.middle())
-      aim = course.locate(along - reach, line).mix(course.locate(along + reach, line), 0.5)
-      astray = to_millimeters(direction.cross(course.locate(along, line) - aim))
-      course.stations[index].span =
+      Station { along, direction, span, .. } = stations[index]
+      (reach, line) = (min(stride, min(along, length - along)), part.middle())
+      aim = locate(stations, along - reach, line).mix(locate(stations, along + reach, line), 0.5)
+      astray = to_millimeters(direction.cross(locate(stations, along, line) - aim))
+      stations[index].span =
         span.shifted(astray.clamp(part.left - span.left, part.right - span.right))
     }
   }
 
-  course.stations
+  stations
 }
 
 // Whether a short piece leads into a bend. A path is often a little narrower there, and that has
 // its queue sort itself into files, which gets more of them round.
-fn Course.leads_into_bend(self, piece: Size) -> Bool {
-  (start, end) = (@stations[piece].along, @stations[piece + 1].along)
-  end - start <= corner_reach and @swerve_at(end) > least_swerve + @swerve_at(end - 5000)
+fn leads_into_bend(piece: Size, course: Course) -> Bool {
+  (start, end) = (course.stations[piece].along, course.stations[piece + 1].along)
+  end - start <= corner_reach
+    and swerve_at(end, course) > least_swerve + swerve_at(end - 5000, course)
 }
 
 // Returns about how far the next 5 m of a path take riders off the line of the last 5 m.
-fn Course.swerve_at(self, along: Millimeters) -> Millimeters {
-  line = span_at(@stations, along).middle()
+fn swerve_at(along: Millimeters, course: Course) -> Millimeters {
+  line = course.middle_at(along)
   [behind, here, ahead] = [-5000, 0, 5000].map(
-    offset => @locate((along + offset).clamp(0, @length()), line)
+    offset => course.locate((along + offset).clamp(0, course.length()), line)
   ) else panic("there are three")
   to_millimeters((here - behind).cross(ahead - here).abs() / 5.0)
 }
 
 // Leaves out of a route's room each sliver that ends farther on. Where places are on the plan
 // doesn't change, so routes that share a path still agree on that.
-pub fn Course.without_slivers(take self) -> Course {
-  limit = sliver_limit(@stations)
-  var used = copy @stations
+fn without_slivers(course: Course) -> Course {
+  limit = sliver_limit(course.stations)
+  var used = copy course.stations
   for index in reverse 0..used.size - 1 {
-    if is_in_taper(@stations, index, limit) or @leads_into_bend(index) { continue }
+    if is_in_taper(course.stations, index, limit) or leads_into_bend(index, course) { continue }
     used[index].span = trimmed(used[index].span, used[index + 1].span, limit)
   }
 
-  Course { ..self, used }
+  course.using_only(used)
+}
+
+// A route keeps its slivers if some bike needs them to get through, as it might in a chicane.
+pub fn left_out_unless_needed(course: Course) -> Course {
+  even = without_slivers(course)
+  are_needed = Bike.all.any(
+    bike => steering.can_get_through(bike, course) and not steering.can_get_through(bike, even)
+  )
+  if are_needed { course } else { even }
 }
