@@ -77,7 +77,7 @@ pub fn Course.paving(self, from: Millimeters, to: Millimeters) -> Span {
   room_along(@stations, from, to)
 }
 
-// Returns as much of that as riders use.
+// Returns as much of that as riders use, which leaves out the slivers.
 pub fn Course.room(self, from: Millimeters, to: Millimeters) -> Span {
   if @used is some(used) { room_along(used, from, to) } else { @paving(from, to) }
 }
@@ -91,17 +91,17 @@ pub fn Course.step_to(self, next: Course) -> Millimeters {
   @middle_at(@length()) - next.middle_at(0)
 }
 
-// Returns how far a span is paved without a break, or none if it's paved all the way.
+// Returns how far a span lies within the room without a break, or none if it does all the way.
 pub fn Course.end_of(self, span: Span, from: Millimeters, to: Millimeters) -> Millimeters? {
   if @room(from, to).contains(span) { return none }
 
-  var paved = from, unpaved = to
-  while unpaved - paved > 1 {
-    guess = paved + (unpaved - paved) / 2
-    if @room(from, guess).contains(span) { paved = guess } else { unpaved = guess }
+  var within = from, beyond = to
+  while beyond - within > 1 {
+    guess = within + (beyond - within) / 2
+    if @room(from, guess).contains(span) { within = guess } else { beyond = guess }
   }
 
-  paved
+  within
 }
 
 // Returns the width of the widest thing of this length that can travel the whole path.

@@ -52,7 +52,7 @@ spec fn is_past_at(rider: Rider, leader: Rider, time: Int) -> Bool {
   time >= warm_up and rider.front - rider.bike.length + ridden > leader.front + leader.speed * time
 }
 
-spec fn is_paved(rider: Rider, line: Int, duration: Tenths, course: Course) -> Bool {
+spec fn is_within_room(rider: Rider, line: Int, duration: Tenths, course: Course) -> Bool {
   opaque
   end = rider.front + rider.cruising * duration
   if end > Int.max_value() { return false }
@@ -60,7 +60,8 @@ spec fn is_paved(rider: Rider, line: Int, duration: Tenths, course: Course) -> B
   room.right <= line and line + rider.bike.width <= room.left
 }
 
-// Whether a line is paved for the whole of a pass, and the pass is long enough to get by.
+// Whether a line stays within the room for the whole of a pass, and the pass is long enough to get
+// by.
 pub spec fn fits(
   rider: Rider,
   line: Millimeters,
@@ -69,7 +70,7 @@ pub spec fn fits(
   course: Course,
 ) -> Bool {
   rider.speed <= rider.cruising
-    and is_paved(rider, line, pass.time_left, course)
+    and is_within_room(rider, line, pass.time_left, course)
     and any leader in riders {
       leader.id == pass.leader and is_past_at(rider, leader, pass.time_left)
     }
@@ -114,7 +115,7 @@ fn try_gap(
 ) -> Pass? {
   claim if result is some(pass) { gap_lasts(rider, line, pass.time_left, riders) }
   claim if result is some(pass) {
-    is_paved(rider, line, pass.time_left, course) and rider.speed <= rider.cruising
+    is_within_room(rider, line, pass.time_left, course) and rider.speed <= rider.cruising
   }
 
   claim if result is some(pass) {

@@ -60,7 +60,7 @@ pub fn choose_slot(
   can_cross = rider.is_rolling() and straight_on - rider.front > bend.passing
   if side is some(own) and can_cross and not own.contains(rider.body()) { band = band.hull(own) }
 
-  lead = way_out(rider, limit, course)
+  lead = lead_needed(rider, limit, course)
   exit = course.room(limit - rider.bike.length, limit + lead)
 
   // The first rider goes right up to the stop. From a bay short of it, they might never get past a
@@ -98,7 +98,7 @@ fn staggered(slot: Slot, rider: Rider, exit: Span) -> Slot {
 
 // How far the line of a slot has to go on. With no slack, a rider who set off from it would be
 // using their reserve at once, and the whole row would have to wait for them.
-fn way_out(rider: Rider, limit: Millimeters, course: Course) -> Millimeters {
+fn lead_needed(rider: Rider, limit: Millimeters, course: Course) -> Millimeters {
   dead_end.clear_of(limit, rider, course) - limit + 100
 }
 

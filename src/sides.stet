@@ -83,8 +83,7 @@ fn gap_between(
   most
 }
 
-// Returns the places of a bike that keeps to one side of a line, as near to it as the paving
-// allows.
+// Returns the places of a bike that keeps to one side of a line, as near to it as the room allows.
 fn Arm.trail(self, bike: Bike, line: Millimeters, is_right: Bool) -> List<(Pose, Span)> {
   var places = List<(Pose, Span)>()
   for front in @at..@exit + bike.length + spacing by spacing {

@@ -40,7 +40,7 @@ fn way_in_before(path: Size, courses: [Course], network: Network) -> Span? {
   way.widened(max(two_ways - way.width(), 0) / 2)
 }
 
-// Returns the part of the width that's paved for some distance up to a path's start.
+// Returns the room that there is for some distance up to a path's start.
 fn room_before(path: Size, distance: Millimeters, courses: [Course], network: Network) -> Span? {
   Place { path: before, section } = try network.leading_into(path)
   along = courses[before].distance_to(section) else panic("the section was checked")
