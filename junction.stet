@@ -195,16 +195,16 @@ export fn Junction.with_links(
     mix_routes: List.filled_by(paths.size, index => random.stream(seed, -2 - index)),
     added_routes: random.stream(seed, -1),
     right_of_way: RightOfWay.new(layout, paths.map(path => path.priority)),
-    watches: blockage.watches(layout.reported),
+    watches: blockage.watches(layout.crossings_to_report),
     layout,
   }
 
   // A route that begins or ends at a link waits for its first rider. Until then, nobody has to keep
   // the ground beyond that link clear.
   for path in 0..paths.size {
-    if junction.layout.network.linked_ends(path).at_start { continue }
+    if junction.layout.network.ends_with_any_link(path).at_start { continue }
     places = junction.named_route(path, [])
-    if junction.layout.network.linked_ends(places[places.size - 1].path).at_end { continue }
+    if junction.layout.network.ends_with_any_link(places[places.size - 1].path).at_end { continue }
     route = junction.open_route(places)
     for other in 0..=route { junction.introduce(route, other) }
   }
@@ -397,9 +397,9 @@ fn Junction.open_route(edit self, places: [Place]) -> Size {
 fn Junction.introduce(edit self, route: Size, other: Size) {
   proved require route < @routes.size and @routes[route].traffic.riders.size == 0
 
-  if not @neighbors.introduce(route, other, @routes, @layout.crossings) { return }
+  if not @neighbors.introduce(route, other, @routes, @layout.crossings_to_heed) { return }
   passages =
-    sharing.conflicts(@routes[route].itinerary, @routes[other].itinerary, @layout.crossings)
+    sharing.conflicts(@routes[route].itinerary, @routes[other].itinerary, @layout.crossings_to_heed)
   for (own, theirs) in passages {
     if other != route or own < theirs {
       @right_of_way.add_conflict(@right_of_way.side(route, own), @right_of_way.side(other, theirs))
@@ -696,7 +696,7 @@ fn add_riders(route: Route, edit totals: List<PathTotals>) {
 // Returns the crossings. A blockage names one by its position in this list.
 export fn Junction.crossing_totals(self) -> List<CrossingTotals> {
   var totals = List<CrossingTotals>()
-  for index, found in @layout.reported {
+  for index, found in @layout.crossings_to_report {
     course = @layout.courses[found.first.path]
     along = found.first.middle()
     place = course.locate(along, course.middle_at(along))

@@ -6,7 +6,7 @@ part of right_of_way
 // A queue has this long after its light turns green, before it counts as having stalled.
 const setting_off = 10
 
-// Whether those who give way to a passage's riders have to stay back, while others get clear.
+// Whether those who give way to an approach's riders have to stay back, while others get clear.
 fn RightOfWay.is_being_cleared(
   self,
   side: Side,
@@ -20,8 +20,8 @@ fn RightOfWay.is_being_cleared(
   fellows = neighbors.of(yielder.route)
   if not is_outside and fellows.is_empty() { return false }
 
-  @needed_with(side, routes[side.route], now).any(passage => {
-    approach = @approaches[side.route][passage]
+  @needed_with(side, routes[side.route], now).any(index => {
+    approach = @approaches[side.route][index]
     approach.gives_way == @is_waived[approach.crossing] and approach.rivals.any(rival => {
       (is_outside
           or rival.route == yielder.route
@@ -31,13 +31,13 @@ fn RightOfWay.is_being_cleared(
   })
 }
 
-// Returns the passages that a rider who is waiting for one has to cross in one go, if anyone is.
+// Returns the approaches that a rider who is waiting for one has to cross in one go, if anyone is.
 fn RightOfWay.needed_with(self, side: Side, route: Route, now: Tenths) -> List<Size> {
   var needed = List<Size>(), exit = Int.min_value()
-  for passage, approach in @approaches[side.route] {
+  for index, approach in @approaches[side.route] {
     own = approach.own
     if own.entry > exit + Bike.cargo.length {
-      if passage > side.passage { break }
+      if index > side.approach { break }
       needed.clear()
     }
 
@@ -48,15 +48,15 @@ fn RightOfWay.needed_with(self, side: Side, route: Route, now: Tenths) -> List<S
           and is_coming(rider, route, @at(side).own, now)
       )
     if is_waited_at or not needed.is_empty() {
-      needed.push(passage)
+      needed.push(index)
       exit = max(exit, own.exit)
     }
   }
 
-  if needed.has(side.passage) { needed } else { [] }
+  if needed.has(side.approach) { needed } else { [] }
 }
 
-// Whether someone is on a passage, and will leave it with no help. Their queue is then moving
+// Whether someone is on an approach, and will leave it with no help. Their queue is then moving
 // somewhere, or has a red light at its head. One that has stalled may be waiting for those who are
 // staying back for it.
 fn RightOfWay.is_being_left(

@@ -10,8 +10,11 @@ fn crossings_of(
   joins: [Join] = [],
 ) -> List<(Int, Int, Int, Int)> {
   network = Network.new([copy first, copy second], branches, joins)
-  found =
-    find_all([Course.new(first), Course.new(second)], network, path => network.linked_ends(path))
+  found = find_all(
+    [Course.new(first), Course.new(second)],
+    network,
+    path => network.ends_with_any_link(path),
+  )
   found.map(each => (each.first.entry, each.first.exit, each.second.entry, each.second.exit))
 }
 

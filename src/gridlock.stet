@@ -6,14 +6,15 @@ part of right_of_way
 // What a standing rider is taken to need of a loop's length, besides that of their bike.
 const spacing = 1000
 
-// A passage that someone could be waiting at, and how they could be keeping a rider from moving on.
+// An approach that someone could be waiting at, and how they could be keeping a rider from moving
+// on.
 type Wait { side: Side, lead: Lead }
 
-// What a search for a ring of queues finds. Someone who's stuck is behind the very passage that's
+// What a search for a ring of queues finds. Someone who's stuck is behind the very approach that's
 // to be taken, so holding back from it would keep them there.
 type Finding = clear | ring | someone_stuck
 
-// Whether taking a passage could close a ring.
+// Whether taking an approach could close a ring.
 fn RightOfWay.could_gridlock(
   self,
   side: Side,
@@ -29,7 +30,7 @@ fn RightOfWay.could_gridlock(
   @find_ring(side, held, routes, neighbors, behind_others: false) == :ring
 }
 
-// Follows whom a passage's riders could have to wait for, and whom those could, and so on. Waits
+// Follows whom an approach's riders could have to wait for, and whom those could, and so on. Waits
 // behind the riders of other routes can be left out.
 fn RightOfWay.find_ring(
   self,
@@ -65,7 +66,7 @@ fn RightOfWay.find_ring(
   found
 }
 
-// Whether someone is standing on a passage, with no room to leave it short of a wait.
+// Whether someone is standing on an approach, with no room to leave it short of a wait.
 fn RightOfWay.is_stuck_behind(
   self,
   side: Side,
@@ -87,8 +88,8 @@ fn RightOfWay.is_stuck_behind(
       > @room_before(wait, side)
 }
 
-// Returns the waits that could keep someone on a passage. Nobody enters a loop unless there's room
-// in it, so they needn't wait for its end.
+// Returns the waits that could keep someone on an approach. Nobody enters a loop unless there's
+// room in it, so they needn't wait for its end.
 fn RightOfWay.blocking_waits(
   self,
   side: Side,
@@ -107,12 +108,12 @@ fn RightOfWay.blocking_waits(
 // would be too coarse, as a queue could then seem to be waiting for those behind it.
 fn anchor(side: Side, held: Set<Side>, routes: [Route]) -> Side {
   if routes[side.route].itinerary.is_linked { return side }
-  var first = Side { ..side, passage: 0 }
-  while not held.has(first) { first.passage += 1 }
+  var first = Side { ..side, approach: 0 }
+  while not held.has(first) { first.approach += 1 }
   first
 }
 
-// Returns where a passage's riders could have to wait, themselves or behind someone else.
+// Returns where an approach's riders could have to wait, themselves or behind someone else.
 fn RightOfWay.waits_ahead(self, side: Side, routes: [Route], neighbors: Neighbors) -> List<Wait> {
   var waits = List<Wait>()
   own = @at(side).own
@@ -122,15 +123,15 @@ fn RightOfWay.waits_ahead(self, side: Side, routes: [Route], neighbors: Neighbor
     Lead { behind: own.entry, from: own.entry, last },
     routes,
   ) {
-    for passage, approach in @approaches[route] {
+    for index, approach in @approaches[route] {
       is_ahead = if route == side.route {
-        passage >= side.passage
+        index >= side.approach
       } else {
         approach.own.entry >= lead.from
       }
 
       if is_ahead and not approach.rivals.is_empty() {
-        waits.push(Wait { side: Side { route, passage }, lead })
+        waits.push(Wait { side: Side { route, approach: index }, lead })
       }
     }
   }
@@ -152,23 +153,23 @@ fn last_to_take(stretch: Stretch, route: Route) -> Millimeters {
   min(last, next else last)
 }
 
-// Whether those ahead of a passage's riders come round, and have to wait for them.
+// Whether those ahead of an approach's riders come round, and have to wait for them.
 fn RightOfWay.is_in_loop(self, side: Side, waits: [Wait]) -> Bool {
   waits.any(wait => @at(wait.side).rivals.has(side))
 }
 
-// Whether a passage's riders may have to wait for those behind them.
+// Whether an approach's riders may have to wait for those behind them.
 fn RightOfWay.ends_loop(self, side: Side, routes: [Route], neighbors: Neighbors) -> Bool {
   @at(side).rivals
     .any(rival => @waits_ahead(rival, routes, neighbors).any(wait => wait.side == side))
 }
 
-// Whether the queue in a loop could come back as far as a passage, if one more rider went in. They
-// would then be standing in its way. An empty loop always takes someone.
+// Whether the queue in a loop could come back as far as an approach, if one more rider went in.
+// They would then be standing in its way. An empty loop always takes someone.
 fn RightOfWay.is_loop_full(self, side: Side, routes: [Route], neighbors: Neighbors) -> Bool {
   // It's too late for someone who would have to wait on the loop's crossing before this one.
-  for passage, earlier in @approaches[side.route][..side.passage] {
-    before = Side { ..side, passage }
+  for index, earlier in @approaches[side.route][..side.approach] {
+    before = Side { ..side, approach: index }
     if earlier.own.exit + Bike.cargo.length > @at(side).own.entry
         and @is_held_by(before, routes, _ => true)
         and @is_in_loop(before, @waits_ahead(before, routes, neighbors)) {
@@ -193,7 +194,8 @@ fn RightOfWay.queue_before(self, wait: Wait, routes: [Route], neighbors: Neighbo
     .sum(rider => rider.bike.length + spacing)
 }
 
-// Returns how far it is from the exit of a passage to a place where its riders could have to wait.
+// Returns how far it is from the exit of an approach to a place where its riders could have to
+// wait.
 fn RightOfWay.room_before(self, wait: Wait, side: Side) -> Millimeters {
   own = @at(side).own
   @at(wait.side).own.entry - wait.lead.behind - (own.exit - own.entry)

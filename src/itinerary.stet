@@ -22,16 +22,17 @@ pub type Layout {
   pub readonly network: Network,
   // Riders take turns at these. They take in the ground beyond any end where someone could come on
   // or ride off, even if another path carries on from it.
-  pub readonly crossings: List<Crossing>,
+  pub readonly crossings_to_heed: List<Crossing>,
   // The caller is told of these, for which no linked end reaches farther than its section.
-  pub readonly reported: List<Crossing>,
+  pub readonly crossings_to_report: List<Crossing>,
 }
 
 pub fn Layout.new(drawn: [Course], take network: Network) -> Layout {
   courses = lining.line_up(drawn, network)
-  crossings = crossing.find_all(courses, network, path => network.ends(path))
-  reported = crossing.find_all(courses, network, path => network.linked_ends(path))
-  Layout { courses, network, crossings, reported }
+  crossings_to_heed = crossing.find_all(courses, network, path => network.ends_with_own_link(path))
+  crossings_to_report =
+    crossing.find_all(courses, network, path => network.ends_with_any_link(path))
+  Layout { courses, network, crossings_to_heed, crossings_to_report }
 }
 
 // Where a route goes over a crossing. The stretch names the path that the route is on there, but
@@ -55,7 +56,7 @@ pub fn Itinerary.new(places: [Place], layout: Layout) -> Itinerary {
   legs[0].start = -endless
   legs[legs.size - 1].end = endless
   course = lining.finish_route(layout.course_along(places, legs))
-  for index, found in layout.crossings {
+  for index, found in layout.crossings_to_heed {
     for leg in legs {
       stretch = stretch_on(leg, found) else continue
       passages.push(Passage { crossing: index, leg, stretch: stretch.with_overhang(course) })

@@ -81,13 +81,14 @@ pub fn Network.is_linked(self, path: Size) -> Bool {
   @links.any(link => link.from.path == path or link.to.path == path)
 }
 
-// Returns the ends at which a path branches off or joins. No route begins or ends there.
-pub fn Network.ends(self, path: Size) -> Ends {
+// Returns the ends at which a path itself branches off or joins. No route begins or ends there.
+pub fn Network.ends_with_own_link(self, path: Size) -> Ends {
   Ends { at_start: @is_branch(path), at_end: @joined_by(path) is not none }
 }
 
-// The same, along with a start that another path joins, and an end that another branches off.
-pub fn Network.linked_ends(self, path: Size) -> Ends {
+// The same, along with a start that another path joins, and an end that another branches off. A
+// route may still begin or end at those.
+pub fn Network.ends_with_any_link(self, path: Size) -> Ends {
   last = Place { path, section: @last_sections[path] }
   Ends { at_start: @leading_into(path) is not none, at_end: @links.any(link => link.from == last) }
 }

@@ -30,11 +30,12 @@ const near_outside = 5
 // then goes first, and rounding doesn't decide it.
 const least_angle = 0.01
 
-// One of a route's passages over a whole crossing.
-pub data Side { route: Size, passage: Size }
-
-// A passage, and those of the riders whom its own have to take turns with.
+// A route's way over a whole crossing, which is several of its passages if links have cut that up.
+// Its riders have to take turns with those of its rivals.
 type Approach { crossing: Size, own: Stretch, gives_way: Bool, rivals: List<Side> = [] }
+
+// Names one of a route's approaches.
+pub data Side { route: Size, approach: Size }
 
 // Two routes, and the stretches of them that their riders mustn't be on together.
 pub data Conflict { routes: (Size, Size), first: Stretch, second: Stretch }
@@ -56,7 +57,7 @@ pub type RightOfWay {
 }
 
 pub fn RightOfWay.new(layout: Layout, priorities: [Int]) -> RightOfWay {
-  yielding = layout.crossings.map(found => {
+  yielding = layout.crossings_to_heed.map(found => {
     if first_gives_way(found, layout.courses, priorities) {
       found.first.path
     } else {
@@ -68,8 +69,8 @@ pub fn RightOfWay.new(layout: Layout, priorities: [Int]) -> RightOfWay {
   RightOfWay {
     yielding,
     wholes,
-    is_waived: List.filled(layout.crossings.size, false),
-    last_let_on: List.filled(layout.crossings.size, 0),
+    is_waived: List.filled(layout.crossings_to_heed.size, false),
+    last_let_on: List.filled(layout.crossings_to_heed.size, 0),
   }
 }
 
@@ -116,20 +117,20 @@ pub fn RightOfWay.add_route(edit self, itinerary: Itinerary) {
 pub fn RightOfWay.side(self, route: Size, passage: Size) -> Side {
   claim result.route == route
 
-  Side { route, passage: @parts[route][passage] }
+  Side { route, approach: @parts[route][passage] }
 }
 
-// Has the riders of two passages take turns from now on.
+// Has the riders of two approaches take turns from now on.
 pub fn RightOfWay.add_conflict(edit self, a: Side, b: Side) {
   if @at(a).rivals.has(b) { return }
-  @approaches[a.route][a.passage].rivals.push(b)
-  @approaches[b.route][b.passage].rivals.push(a)
+  @approaches[a.route][a.approach].rivals.push(b)
+  @approaches[b.route][b.approach].rivals.push(a)
   @conflicts.push(Conflict { routes: (a.route, b.route), first: @at(a).own, second: @at(b).own })
 }
 
-fn RightOfWay.at(self, side: Side) -> read Approach { @approaches[side.route][side.passage] }
+fn RightOfWay.at(self, side: Side) -> read Approach { @approaches[side.route][side.approach] }
 
-// Whether anyone who holds a passage is of some kind.
+// Whether anyone who holds an approach is of some kind.
 fn RightOfWay.is_held_by(self, side: Side, routes: [Route], kind: fn(Rider) -> Bool) -> Bool {
   stretch = @at(side).own
   routes[side.route].traffic.riders.any(rider => kind(rider) and gate.holds(rider, stretch))
@@ -139,8 +140,8 @@ fn RightOfWay.is_held_by(self, side: Side, routes: [Route], kind: fn(Rider) -> B
 // Otherwise, one that never cleared would shut that path for good.
 pub fn RightOfWay.update_waivers(edit self, routes: [Route]) {
   var is_held_up = List.filled(@is_waived.size, false), had_turn = List<Size>()
-  for index, route in routes {
-    for passage, approach in @approaches[index] {
+  for route_index, route in routes {
+    for index, approach in @approaches[route_index] {
       if not approach.gives_way or route.is_idle() or approach.rivals.is_empty() { continue }
       (crossing, own) = (approach.crossing, approach.own)
       is_blocked =
@@ -153,7 +154,11 @@ pub fn RightOfWay.update_waivers(edit self, routes: [Route]) {
       }
 
       // Where two queues meet, neither may ever get moving, so they take turns.
-      if @is_held_by(Side { route: index, passage }, routes, rider => rider.speed == 0) {
+      if @is_held_by(
+        Side { route: route_index, approach: index },
+        routes,
+        rider => rider.speed == 0,
+      ) {
         had_turn.push(crossing)
       }
 
@@ -188,9 +193,9 @@ pub fn RightOfWay.gates(
 
   // Every gate that opens may be entered in this step, so each is judged as if those beyond it
   // were.
-  for passage, approach in reverse @approaches[route] {
+  for index, approach in reverse @approaches[route] {
     if approach.rivals.is_empty() { continue }
-    side = Side { route, passage }
+    side = Side { route, approach: index }
     claimed.add(side)
     var is_available = held.has(side) or not approach.rivals.any(rival => claimed.has(rival))
 
@@ -228,7 +233,7 @@ pub fn RightOfWay.gates(
   gates.reversed()
 }
 
-// Returns what the riders of a passage that has priority leave to those of one that gives way.
+// Returns what the riders of an approach that has priority leave to those of one that gives way.
 fn RightOfWay.access_past(
   self,
   side: Side,
@@ -297,8 +302,8 @@ fn RightOfWay.held_sides(self, routes: [Route]) -> Set<Side> {
   var held = Set<Side>()
   for route, approaches in @approaches {
     if routes[route].is_idle() { continue }
-    for passage, approach in approaches {
-      side = Side { route, passage }
+    for index, approach in approaches {
+      side = Side { route, approach: index }
       if approach.rivals.is_empty() or not @is_held_by(side, routes, _ => true) { continue }
       is_lost = approach.rivals.any(
         rival => @at(rival).own.path < approach.own.path and @is_held_by(rival, routes, _ => true)

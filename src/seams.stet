@@ -8,10 +8,10 @@ import ./network { Place }
 // Returns a number for each crossing, which is the same for the parts of one. `yielding` has the
 // path that gives way at each. If the priority changes at a link, the parts stay apart.
 pub fn mend(layout: Layout, yielding: [Size]) -> List<Size> {
-  var wholes = List.filled_by<Size>(layout.crossings.size, index => index)
+  var wholes = List.filled_by<Size>(layout.crossings_to_heed.size, index => index)
   for place in layout.network.shared_sections() {
     names = layout.network.same_section(place)
-    across = layout.crossings.map(found => passing_over(names, found, layout))
+    across = layout.crossings_to_heed.map(found => passing_over(names, found, layout))
     for i in 0..across.size {
       first = across[i] else continue
       for j in i + 1..across.size {

@@ -25,21 +25,21 @@ fn turn() -> Layout {
 test "riders who part follow one another until their paths are clear, and never take turns" {
   layout = turn()
   (straight_on, turning) = (way(layout, 1), way(layout, 1, [2]))
-  [run] = runs(straight_on, turning, layout.crossings) else panic("there's one")
+  [run] = runs(straight_on, turning, layout.crossings_to_heed) else panic("there's one")
   fork = run.fork else panic("they part")
   expect run.start < 0 and run.end == 56_000 and run.offset == 0 and fork.at == 56_000
   expect 59_900 < fork.own_exit < 60_100 and 59_700 < fork.other_exit < 60_100
   expect 300 < fork.lag < 800
-  expect conflicts(straight_on, turning, layout.crossings) == []
+  expect conflicts(straight_on, turning, layout.crossings_to_heed) == []
 }
 
 test "riders who join take turns until they have" {
   layout = turn()
   (main, turning) = (way(layout, 0), way(layout, 1, [2]))
-  [run] = runs(main, turning, layout.crossings) else panic("there's one")
+  [run] = runs(main, turning, layout.crossings_to_heed) else panic("there's one")
   expect run.start == 85_000 and run.fork is none
   expect turning.course.length() + run.offset == main.course.length()
-  [(own, other)] = conflicts(main, turning, layout.crossings) else panic("there's one")
+  [(own, other)] = conflicts(main, turning, layout.crossings_to_heed) else panic("there's one")
   expect main.passages[own].stretch.exit == 85_000 and turning.passages[other].stretch.path == 2
 }
 
@@ -54,9 +54,9 @@ test "a rider who changes paths inside a crossing doesn't take turns with those 
     [Join { path: 2, onto: 1, section: 1 }],
   )
   changing = way(layout, 0, [2])
-  expect conflicts(changing, changing, layout.crossings) == []
-  expect conflicts(changing, way(layout, 0), layout.crossings) == []
-  expect conflicts(changing, way(layout, 1), layout.crossings).size > 0
+  expect conflicts(changing, changing, layout.crossings_to_heed) == []
+  expect conflicts(changing, way(layout, 0), layout.crossings_to_heed) == []
+  expect conflicts(changing, way(layout, 1), layout.crossings_to_heed).size > 0
 }
 
 test "a route that comes round and crosses its first path takes turns with itself" {
@@ -69,8 +69,8 @@ test "a route that comes round and crosses its first path takes turns with itsel
     [Branch { path: 1, off: 0, section: 1, share: 0.5 }],
   )
   looping = way(layout, 0, [1])
-  expect conflicts(looping, looping, layout.crossings).sorted() == [(0, 2), (2, 0)]
-  expect conflicts(way(layout, 0), looping, layout.crossings) == [(0, 2)]
+  expect conflicts(looping, looping, layout.crossings_to_heed).sorted() == [(0, 2), (2, 0)]
+  expect conflicts(way(layout, 0), looping, layout.crossings_to_heed) == [(0, 2)]
 }
 
 // Returns the fork as those who ride straight on see it, and then as those who turn do.
@@ -78,7 +78,7 @@ fn forks(main: List<Section>, turn: List<Section>) -> List<Fork> {
   layout = layout_of([main, turn], [Branch { path: 1, off: 0, section: 3, share: 0.5 }])
   ways = [way(layout, 0), way(layout, 0, [1])]
   [(0, 1), (1, 0)].filter_map(
-    ((own, other)) => runs(ways[own], ways[other], layout.crossings)[0].fork
+    ((own, other)) => runs(ways[own], ways[other], layout.crossings_to_heed)[0].fork
   )
 }
 

@@ -24,7 +24,7 @@ pub data Leg {
 pub fn splice(legs: [Leg], courses: [Course], network: Network) -> Course? {
   var stations = List<Station>()
   for leg in legs {
-    for station in within_blends(courses[leg.path].stations, network.ends(leg.path)) {
+    for station in within_blends(courses[leg.path].stations, network.ends_with_own_link(leg.path)) {
       along = station.along + leg.offset
       is_new = stations.last().map(last => last.along < along) else true
       if leg.start <= along <= leg.end and is_new {
