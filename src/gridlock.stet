@@ -40,7 +40,7 @@ fn RightOfWay.find_ring(
   neighbors: Neighbors,
   behind_others: Bool,
 ) -> Finding {
-  start = anchor(side, held, routes)
+  start = @queue_of(side, held)
   var seen = Set<Side>(), pending: List<Side> = [start], found: Finding = :clear
   while pending.pop() is some(holder) {
     var waits = @blocking_waits(holder, routes, neighbors)
@@ -52,7 +52,7 @@ fn RightOfWay.find_ring(
     for wait in waits {
       for rival in @at(wait.side).rivals {
         if not held.has(rival) and rival != side { continue }
-        next = anchor(rival, held, routes)
+        next = @queue_of(rival, held)
         if next == start {
           found = :ring
         } else if not seen.has(next) {
@@ -102,15 +102,6 @@ fn RightOfWay.blocking_waits(
     has_room = @room_before(wait, side) >= Bike.cargo.length + spacing
     not (@is_in_loop(side, [wait]) or (has_room and @ends_loop(wait.side, routes, neighbors)))
   })
-}
-
-// A path without links counts as one queue, from the first crossing that it holds. With links that
-// would be too coarse, as a queue could then seem to be waiting for those behind it.
-fn anchor(side: Side, held: Set<Side>, routes: [Route]) -> Side {
-  if routes[side.route].itinerary.is_linked { return side }
-  var first = Side { ..side, approach: 0 }
-  while not held.has(first) { first.approach += 1 }
-  first
 }
 
 // Returns where an approach's riders could have to wait, themselves or behind someone else.

@@ -1,7 +1,7 @@
 // Decides who may enter each crossing. Only the riders of one of its paths hold it at a time,
 // unless they're following one another through a fork.
 
-part clearing, gridlock
+part admission, clearing, gridlock
 
 import ./company
 import ./course { Course }
@@ -46,6 +46,8 @@ pub type RightOfWay {
   approaches: List<List<Approach>> = [],
   // For each route, which of those each passage of its itinerary is part of.
   parts: List<List<Size>> = [],
+  // For each route, how its riders are let onto crossings.
+  policies: List<Policy> = [],
   // For each crossing, the path that gives way.
   yielding: List<Size>,
   // For each crossing, the one that stands for the whole, if links have cut it up.
@@ -111,6 +113,7 @@ pub fn RightOfWay.add_route(edit self, itinerary: Itinerary) {
 
   @approaches.push(approaches)
   @parts.push(parts)
+  @policies.push(policy_for(itinerary))
 }
 
 // Returns the side that has one of the passages in a route's itinerary.
@@ -179,58 +182,26 @@ pub fn RightOfWay.update_waivers(edit self, routes: [Route]) {
   }
 }
 
-// Returns a route's gates. They stay true until the riders of another route move.
-pub fn RightOfWay.gates(
+// Returns the gate of an approach. Even if it's free, those who give way still have to find a gap.
+fn RightOfWay.gate_at(
   self,
-  route: Size,
+  side: Side,
+  is_free: Bool,
+  held: Set<Side>,
   routes: [Route],
   neighbors: Neighbors,
   now: Tenths,
-) -> List<Gate> {
-  held = @held_sides(routes)
-  is_linked = routes[route].itinerary.is_linked
-  var claimed = copy held, gates = List<Gate>()
-
-  // Every gate that opens may be entered in this step, so each is judged as if those beyond it
-  // were.
-  for index, approach in reverse @approaches[route] {
-    if approach.rivals.is_empty() { continue }
-    side = Side { route, approach: index }
-    claimed.add(side)
-    var is_available = held.has(side) or not approach.rivals.any(rival => claimed.has(rival))
-
-    // With links, each rider is judged afresh, as others may have got in since the one before them.
-    needs_judging = if is_linked {
-      routes[route].has_rider_in_sight_of(approach.own)
-    } else {
-      not held.has(side)
+) -> Gate {
+  approach = @at(side)
+  gives_way = approach.gives_way != @is_waived[approach.crossing]
+  var access: Access = if is_free { :open } else { :closed }
+  if is_free and gives_way {
+    for rival in approach.rivals {
+      access = access.and_also(@access_past(rival, side, held, routes, neighbors, now))
     }
-
-    if is_available and needs_judging {
-      is_available = if is_linked {
-        not @could_gridlock(side, held, routes, neighbors)
-          and not @is_loop_full(side, routes, neighbors)
-      } else {
-        not @could_gridlock(side, claimed, routes, neighbors)
-      }
-    }
-
-    gives_way = approach.gives_way != @is_waived[approach.crossing]
-    var access: Access = if is_available { :open } else { :closed }
-    if is_available and gives_way {
-      for rival in approach.rivals {
-        access = access.and_also(@access_past(rival, side, held, routes, neighbors, now))
-      }
-    }
-
-    // A route with links may cross itself, so it only claims what someone is really about to take.
-    opening = Gate { stretch: approach.own, gives_way, access }
-    is_claimed = is_available and (not is_linked or routes[route].may_enter(opening))
-    if not is_claimed and not held.has(side) { _ = claimed.swap_remove(side) }
-    gates.push(opening)
   }
 
-  gates.reversed()
+  Gate { stretch: approach.own, gives_way, access }
 }
 
 // Returns what the riders of an approach that has priority leave to those of one that gives way.
