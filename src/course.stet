@@ -55,7 +55,7 @@ pub fn Course.redrawn(take self, drawn: [Station]) -> Course {
 }
 
 // Takes a new station for each that it has, including those where a pinch ends.
-pub fn Course.with_stations(self, take stations: List<Station>) -> Course {
+pub fn Course.with_stations(take self, take stations: List<Station>) -> Course {
   Course { stations, sections: @sections }.surveyed()
 }
 

@@ -62,7 +62,7 @@ fn way_out_beyond(path: Size, courses: [Course], network: Network) -> Span? {
 // Where a bay narrows round a bend or to one side, has riders' lines lead from its way in to its
 // way out. Otherwise, the whole queue might have to change lines there. The way in is given if the
 // bay could have begun on another path, and the way out if it could go on narrowing along one.
-fn lined_up(course: Course, way_in: Span?, way_out: Span?) -> Course {
+fn lined_up(take course: Course, way_in: Span?, way_out: Span?) -> Course {
   drawn = course.drawn()
   sliver = sliver_limit(drawn)
   var stations: List<Station> = [drawn[0]], shift = 0

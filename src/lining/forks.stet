@@ -48,7 +48,7 @@ fn has_bay_before(along: Millimeters, course: Course) -> Bool {
 
 // Has riders keep farther to the left, or if that's negative the right, for as long as a bay lasts
 // beyond some distance. Their lines then slant toward its way out, by no more than one in ten.
-fn veered(course: Course, along: Millimeters, leftward: Millimeters) -> Course {
+fn veered(take course: Course, along: Millimeters, leftward: Millimeters) -> Course {
   var stations = copy course.stations, shift = 0
   for index in 1..stations.size {
     (from, to) = (course.stations[index - 1], course.stations[index])

@@ -82,7 +82,7 @@ pub fn steady_all(drawn: [Course], order: [Size], network: Network) -> List<Cour
 // Has riders' lines sway with edges that stray, as little as keeps the narrowest width open all the
 // way. Otherwise small errors would add up, and a long path would lose more than a sliver. Also
 // returns the width that's used at the start, given that on a path which carries on from the end.
-fn steadied(course: Course, beyond: Span?) -> (Course, Span) {
+fn steadied(take course: Course, beyond: Span?) -> (Course, Span) {
   drawn = course.drawn()
   (limit, last) = (sliver_limit(drawn), drawn.size - 1)
   var stations = copy drawn, used = drawn.map(station => station.span), shift = 0
@@ -137,7 +137,7 @@ fn swerve_at(along: Millimeters, course: Course) -> Millimeters {
 
 // Leaves out of a route's room each sliver that ends farther on. Where places are on the plan
 // doesn't change, so routes that share a path still agree on that.
-fn without_slivers(course: Course) -> Course {
+fn without_slivers(take course: Course) -> Course {
   limit = sliver_limit(course.stations)
   var used = copy course.stations
   for index in reverse 0..used.size - 1 {
