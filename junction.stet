@@ -11,6 +11,7 @@ import ./src/network { Branch, Join, Network, Place }
 import ./src/phases { Phases }
 import ./src/plan { Section }
 import ./src/pose { Pose }
+import ./src/problem
 import ./src/rider { Bike, Rider, RiderId }
 import ./src/right_of_way { RightOfWay, is_shared }
 import ./src/route { MissedGreen, Route }
@@ -34,45 +35,7 @@ pub data CyclePath {
 // Meters per second, from 7.2 to 45 km/h.
 pub type CruisingSpeed = F64 where 2.0 <= it <= 12.5
 
-// Paths and their parts are named by their positions in the caller's lists.
-pub type Problem =
-  | bad_outline(path: Size, section: Size)
-  | bad_stop_line(path: Size, signal: Size)
-  | too_narrow(path: Size, bike: Bike)
-  | no_such_path(Size)
-  | bad_link(Size)
-  | linked_twice(Size)
-  | shares_over_one(Size)
-  | leads_back(Size)
-  | starts_on_branch(Size)
-  | off_route(Size)
-  | lights_on_shared_section(Size)
-  | no_such_signal(path: Size, signal: Size)
-
-Problem is Shown {
-  fn text(self) -> Text {
-    match self {
-      :bad_outline(path, section) =>
-        "path {path} has to lead forward from section {section}, with its left edge on the left"
-      :bad_stop_line(path, index) =>
-        "signal {index} of path {path} has to be at one of its sections, after earlier signals"
-      :too_narrow(path, bike) => "path {path} is too narrow for {bike.name} bikes"
-      :no_such_path(path) => "there's no path {path}"
-      :bad_link(path) =>
-        "path {path} has to be linked to a section of another path, within 4 cm of its own"
-      :linked_twice(path) => "path {path} can only branch off one path, and only join one"
-      :shares_over_one(path) =>
-        "the share of path {path} brings those at its section to more than 1"
-      :leads_back(path) => "path {path} could bring a rider back to a section that they've passed"
-      :starts_on_branch(path) => "path {path} is a branch, so nobody can start on it"
-      :off_route(path) => "path {path} isn't a branch along the rider's route"
-      :lights_on_shared_section(path) =>
-        "path {path} has a light on the same section as another path, "
-          + "but a light for those who turn needs a section of its own"
-      :no_such_signal(path, index) => "light {index} of path {path} doesn't exist"
-    }
-  }
-}
+pub type Problem = problem.Problem
 
 pub data Position {
   rider: RiderId,
@@ -227,16 +190,7 @@ fn layout_of(paths: [CyclePath], branches: [Branch], joins: [Join]) -> Layout fa
     courses.push(course)
   }
 
-  network = Network.new(paths.map(path => path.outline), branches, joins) catch e {
-    fail match e {
-      :no_such_path(path) => Problem.no_such_path(path)
-      :bad_link(path) => Problem.bad_link(path)
-      :linked_twice(path) => Problem.linked_twice(path)
-      :shares_over_one(path) => Problem.shares_over_one(path)
-      :leads_back(path) => Problem.leads_back(path)
-    }
-  }
-
+  network = Network.new(paths.map(path => path.outline), branches, joins)
   check_lights(paths, network)
   layout = Layout.new(courses, network)
   for index, path in paths {
@@ -282,7 +236,7 @@ fn check_drawn(path: Size, bike: Bike, layout: Layout) fails Problem {
 fn Junction.named_route(self, path: Size, branches: [Size], bikes: [Bike] = []) -> List<Place>
     fails Problem {
   check_start(path, @layout)
-  places = @layout.network.named_route(path, branches) catch e { fail :off_route(e.branch) }
+  places = @layout.network.named_route(path, branches)
   for bike in bikes {
     if @layout.too_narrow_along(places, bike) is some(narrow) { fail :too_narrow(narrow, bike) }
   }

@@ -3,6 +3,7 @@
 import random
 import ./demand { Share }
 import ./plan { Section }
+import ./problem { Problem }
 
 // A path whose first section is also a section of the path that it branches off.
 pub data Branch {
@@ -16,14 +17,6 @@ pub data Branch {
 // A path whose last section is also a section of the path that its riders go on along.
 pub data Join { path: Size, onto: Size, section: Size }
 
-// Each names the path at fault.
-pub type BadLink =
-  | no_such_path(Size)
-  | bad_link(Size)
-  | linked_twice(Size)
-  | shares_over_one(Size)
-  | leads_back(Size)
-
 // Shares that were meant to add up to 1 may be off by this much, even if they were rounded to F32.
 const rounding = 1e-6
 
@@ -36,16 +29,13 @@ pub data Place { path: Size, section: Size }
 // A link as riders take it. It belongs to the branch or the joining path, and a join has no share.
 type Link { owner: Size, from: Place, to: Place, share: Share? }
 
-// Named branches don't lie along one route. This is one that's left over.
-pub data OffRoute { branch: Size }
-
 // Somewhere that a rider can go next, and the share who do. Those who go nowhere have finished.
 pub data Choice { to: Place?, share: F64, is_branch: Bool = false }
 
 pub type Network { last_sections: List<Size>, links: List<Link> = [] }
 
 pub fn Network.new(outlines: [List<Section>], branches: [Branch], joins: [Join]) -> Network
-    fails BadLink {
+    fails Problem {
   var network = Network { last_sections: outlines.map(outline => outline.size - 1) }
   for branch in branches {
     if branch.path >= outlines.size { fail :no_such_path(branch.path) }
@@ -70,7 +60,7 @@ pub fn Network.new(outlines: [List<Section>], branches: [Branch], joins: [Join])
   network
 }
 
-fn Network.add(edit self, link: Link, outlines: [List<Section>]) fails BadLink {
+fn Network.add(edit self, link: Link, outlines: [List<Section>]) fails Problem {
   from = outlines.get(link.from.path)?.get(link.from.section) else fail :bad_link(link.owner)
   to = outlines.get(link.to.path)?.get(link.to.section) else fail :bad_link(link.owner)
   if link.from.path == link.to.path or not from.matches(to) { fail :bad_link(link.owner) }
@@ -205,8 +195,9 @@ pub fn Network.draw_route(self, path: Size, edit rng: random.Rng) -> List<Place>
   places
 }
 
-// Returns the places along the route from the start of a path that takes just these branches.
-pub fn Network.named_route(self, path: Size, branches: [Size]) -> List<Place> fails OffRoute {
+// Returns the places along the route from the start of a path that takes just these branches. If
+// they don't lie along one route, it names one that's left over.
+pub fn Network.named_route(self, path: Size, branches: [Size]) -> List<Place> fails Problem {
   claim if succeeds { result.first()?.path == path }
 
   var places = List<Place>(), next: Place? = Place { path, section: 0 }, unused = copy branches
@@ -223,6 +214,6 @@ pub fn Network.named_route(self, path: Size, branches: [Size]) -> List<Place> fa
     }
   }
 
-  if unused.first() is some(branch) { fail OffRoute { branch } }
+  if unused.first() is some(branch) { fail :off_route(branch) }
   places
 }

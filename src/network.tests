@@ -110,11 +110,11 @@ test paths_by {
 }
 
 test "named branches have to lie along one route" {
-  expect paths_by([1, 2]) fails OffRoute { branch: 2 }
-  expect paths_by([2, 3]) fails OffRoute { branch: 3 }
-  expect paths_by([1, 1]) fails OffRoute { branch: 1 }
-  expect paths_by([0]) fails OffRoute { branch: 0 }
-  expect paths_by([9]) fails OffRoute { branch: 9 }
+  expect paths_by([1, 2]) fails :off_route(2)
+  expect paths_by([2, 3]) fails :off_route(3)
+  expect paths_by([1, 1]) fails :off_route(1)
+  expect paths_by([0]) fails :off_route(0)
+  expect paths_by([9]) fails :off_route(9)
 }
 
 test "each branch gets its share of those who reach its section" {
