@@ -1,6 +1,14 @@
 // Simulates cyclists at a junction, without fixed lanes. The caller describes the paths, advances
 // the time, and draws what comes back.
 
+// This file has the public calls and what they promise. These parts have the work behind them.
+part src/junction/checks
+part src/junction/missed_greens
+part src/junction/positions
+part src/junction/routes
+part src/junction/stepping
+part src/junction/totals
+
 import random
 import ./src/blockage { Blockage, Watch }
 import ./src/course { Course }
@@ -162,93 +170,8 @@ export fn Junction.with_links(
     layout,
   }
 
-  // A route that begins or ends at a link waits for its first rider. Until then, nobody has to keep
-  // the ground beyond that link clear.
-  for path in 0..paths.size {
-    if junction.layout.network.ends_with_any_link(path).at_start { continue }
-    places = junction.named_route(path, [])
-    if junction.layout.network.ends_with_any_link(places[places.size - 1].path).at_end { continue }
-    route = junction.open_route(places)
-    for other in 0..=route { junction.introduce(route, other) }
-  }
-
+  junction.open_plain_routes()
   junction
-}
-
-fn layout_of(paths: [CyclePath], branches: [Branch], joins: [Join]) -> Layout fails Problem {
-  var courses = List<Course>()
-  for index, path in paths {
-    course = course_of(index, path)
-
-    // With no links, the path that's named is the first to have any fault.
-    if branches.is_empty() and joins.is_empty() {
-      for bike in path.mix.bikes() {
-        if not steering.can_get_through(bike, course) { fail :too_narrow(index, bike) }
-      }
-    }
-
-    courses.push(course)
-  }
-
-  network = Network.new(paths.map(path => path.outline), branches, joins)
-  check_lights(paths, network)
-  layout = Layout.new(courses, network)
-  for index, path in paths {
-    for bike in path.mix.bikes() { check_drawn(index, bike, layout) }
-  }
-
-  layout
-}
-
-fn course_of(index: Size, path: CyclePath) -> Course fails Problem {
-  course = Course.new(path.outline) catch e { fail :bad_outline(index, e.section) }
-  for at, signal in path.signals {
-    is_in_order = at == 0 or path.signals[at - 1].stop_line < signal.stop_line
-    if signal.stop_line >= path.outline.size or not is_in_order { fail :bad_stop_line(index, at) }
-  }
-
-  course
-}
-
-// Everyone on a shared section would need all of its lights to be green, which they might never be.
-fn check_lights(paths: [CyclePath], network: Network) fails Problem {
-  for index, path in reverse paths {
-    for signal in path.signals {
-      for other in network.same_section(Place { path: index, section: signal.stop_line }) {
-        has_light = paths[other.path].signals.any(theirs => theirs.stop_line == other.section)
-        if other.path != index and has_light { fail :lights_on_shared_section(index) }
-      }
-    }
-  }
-}
-
-fn check_start(path: Size, layout: Layout) fails Problem {
-  if path >= layout.courses.size { fail :no_such_path(path) }
-  if layout.network.is_branch(path) { fail :starts_on_branch(path) }
-}
-
-// Checks that a bike can start on a path, and go wherever the shares send it.
-fn check_drawn(path: Size, bike: Bike, layout: Layout) fails Problem {
-  check_start(path, layout)
-  if layout.too_narrow_from(path, bike) is some(narrow) { fail :too_narrow(narrow, bike) }
-}
-
-fn Junction.named_route(self, path: Size, branches: [Size], bikes: [Bike] = []) -> List<Place>
-    fails Problem {
-  check_start(path, @layout)
-  places = @layout.network.named_route(path, branches)
-  for bike in bikes {
-    if @layout.too_narrow_along(places, bike) is some(narrow) { fail :too_narrow(narrow, bike) }
-  }
-
-  places
-}
-
-fn Junction.drawn_route(edit self, path: Size, bikes: [Bike]) -> List<Place> fails Problem {
-  claim if fails { identical(self, old self) }
-
-  for bike in bikes { check_drawn(path, bike, @layout) }
-  @layout.network.draw_route(path, edit @added_routes)
 }
 
 // Has one rider arrive at the start of a path now. Their route is left to the shares.
@@ -317,74 +240,6 @@ export fn Junction.add_companions_via(
   )
 }
 
-// Whether a rider has been given a route that begins on this path.
-spec fn Junction.is_sent(self, id: RiderId, path: Size) -> Bool {
-  any route in @routes {
-    route.arrived.has(id) and route.itinerary.places.first()?.path == path
-  }
-}
-
-// Returns the route that goes by some places, ready for a rider.
-fn Junction.route_along(edit self, places: [Place]) -> Size {
-  claim result < @routes.size and @routes[result].itinerary.places == places
-
-  route = @routes.find_where(each => each.itinerary.places == places) else @open_route(places)
-  if @routes[route].is_idle() {
-    for other in 0..@routes.size {
-      if other == route or not @routes[other].is_idle() { @introduce(route, other) }
-    }
-  }
-
-  route
-}
-
-fn Junction.open_route(edit self, places: [Place]) -> Size {
-  itinerary = Itinerary.new(places, @layout)
-  @right_of_way.add_route(itinerary)
-  @neighbors.add_route()
-  lights = itinerary.lights(@signals, @layout)
-  @routes.push(Route.new(itinerary, lights))
-  @routes.size - 1
-}
-
-// Has the riders of a route that's still empty heed those of another, and the other way round.
-fn Junction.introduce(edit self, route: Size, other: Size) {
-  proved require route < @routes.size and @routes[route].traffic.riders.size == 0
-
-  if not @neighbors.introduce(route, other, @routes, @layout.crossings_to_heed) { return }
-  passages =
-    sharing.conflicts(@routes[route].itinerary, @routes[other].itinerary, @layout.crossings_to_heed)
-  for (own, theirs) in passages {
-    if other != route or own < theirs {
-      @right_of_way.add_conflict(@right_of_way.side(route, own), @right_of_way.side(other, theirs))
-    }
-  }
-}
-
-// Companions ride at the speed of the slower one.
-fn Junction.receive_pair(
-  edit self,
-  route: Size,
-  first: Arrival,
-  second: Arrival,
-) -> (RiderId, RiderId) {
-  cruising = min(first.cruising, second.cruising)
-  id = @receive(route, Arrival { ..first, cruising }, companion: @next_rider + 1)
-  (id, @receive(route, Arrival { ..second, cruising }, companion: id))
-}
-
-fn Junction.receive(
-  edit self,
-  route: Size,
-  arrival: Arrival,
-  companion: RiderId? = none,
-) -> RiderId {
-  id = @next_rider
-  @routes[route].add(Rider { id, bike: arrival.bike, cruising: arrival.cruising, companion })
-  @next_rider += 1
-  id
-}
-
 // Gives one of a path's lights a new cycle and new greens, from now until it's given others. Their
 // cycles count from time 0. With no greens, the light stays red.
 export fn Junction.set_signal_times(
@@ -438,163 +293,6 @@ export fn Junction.advance(edit self, tenths: Tenths) -> Frame {
   Frame { time: @now, positions: @positions(), is_green, missed_greens, blockages }
 }
 
-fn Junction.step(edit self, edit blockages: List<Blockage>) -> List<MissedGreen> {
-  // Each green phase that a waiting rider fails to use is counted exactly once, as it ends, whether
-  // new times cut it short or it runs out.
-  claim every green: MissedGreen {
-    is_cut_off = (old @phases).is_cut_off(green, @signals, old @routes, old @now)
-    is_left = is_missed(green, @routes, old @now) and not (old @phases).has_counted(green)
-    result.count_of(green) == if is_cut_off or is_left { 1 } else { 0 }
-  }
-
-  // Those who have been counted are remembered for just as long as the light stays green.
-  claim every green: MissedGreen {
-    is_green = phases.is_green(@signals, green.path, green.signal, old @now)
-    @phases.was_green(green.path, green.signal) == is_green
-      and @phases.has_counted(green)
-        == (is_green and ((old @phases).has_counted(green) or phases.has_repeat(result, green)))
-  }
-
-  claim @missed == old @missed + result
-  claim @now == old @now + 1
-
-  cut_off = @phases.cut_off(@signals, @routes, @now)
-  @receive_from_mixes()
-  @right_of_way.update_waivers(@routes)
-  step_routes(edit @routes, @right_of_way, @neighbors, @now)
-  @tailbacks.update(edit @routes, @neighbors)
-  missed = @phases.update(@signals, @now, cut_off, missed_on(@routes, @now))
-  add_up(missed, edit @missed_greens)
-  @missed = proof_only(@missed + missed)
-  @now += 1
-  for edit watch in @watches {
-    seen = watch.lookouts.map(
-      each => @routes.flat_map(route => route.slow_riders_on(each.stretch, each.blocked_path))
-    )
-    blockages.append(watch.update(seen, @now))
-  }
-
-  missed
-}
-
-fn Junction.receive_from_mixes(edit self) {
-  for path in 0..@demands.size {
-    party = @demands[path].draw() else continue
-    places = @layout.network.draw_route(path, edit @mix_routes[path])
-    route = @route_along(places)
-    match party {
-      :alone(arrival) => _ = @receive(route, arrival)
-      :pair(first, second) => _ = @receive_pair(route, first, second)
-    }
-  }
-}
-
-spec fn is_missed(green: MissedGreen, routes: [Route], now: Tenths) -> Bool {
-  any route in routes { route.is_missed(green, now) }
-}
-
-fn missed_on(routes: [Route], now: Tenths) -> List<MissedGreen> {
-  claim every green: MissedGreen {
-    result.count_of(green) == if is_missed(green, routes, now) { 1 } else { 0 }
-  }
-
-  var missed = Set<MissedGreen>()
-  for index, route in routes {
-    invariant every green: MissedGreen {
-      missed.has(green) == any done in 0..index { routes[done].is_missed(green, now) }
-    }
-
-    missed.extend(route.missed_greens(now))
-  }
-
-  missed.keys().sorted_by(green => (green.path, green.signal, green.rider))
-}
-
-fn add_up(missed: [MissedGreen], edit totals: List<Size>) {
-  claim totals.size == (old totals).size
-  claim every green in missed { green.path < totals.size }
-  claim every path, total in totals {
-    total == (old totals)[path] + missed.count(green => green.path == path)
-  }
-
-  for green in missed { totals[green.path] += 1 }
-}
-
-// The routes take turns, so that each sees which crossings the others have just taken.
-fn step_routes(
-  edit routes: List<Route>,
-  right_of_way: RightOfWay,
-  neighbors: Neighbors,
-  now: Tenths,
-) {
-  claim routes.size == (old routes).size
-  claim every found in right_of_way.conflicts {
-    is_shared(found, old routes) or not is_shared(found, routes)
-  }
-
-  claim every index, route in routes { route.arrived == (old routes)[index].arrived }
-  claim every index, route in routes { route.lights == (old routes)[index].lights }
-
-  for route in 0..routes.size {
-    if routes[route].is_idle() { continue }
-    gates = right_of_way.gates(route, routes, neighbors, now)
-    company = neighbors.company(route, routes)
-    routes[route].step(gates, right_of_way.taken_from(route, routes), company, now)
-  }
-}
-
-// Whether there's one position for each rider who's on a path.
-spec fn shows_everyone(positions: [Position], routes: [Route]) -> Bool {
-  positions.size == routes.sum(route => route.traffic.riders.size) and every route in routes {
-    every rider in route.traffic.riders {
-      any seen in positions { shows(seen, rider, route.path_of(rider)) }
-    }
-  }
-}
-
-spec fn shows(seen: Position, rider: Rider, path: Int) -> Bool {
-  seen.rider == rider.id
-    and seen.path == path
-    and seen.bike == rider.bike
-    and seen.is_overtaking == (rider.intent.pass is not none)
-}
-
-fn Junction.positions(self) -> List<Position> {
-  claim shows_everyone(result, @routes)
-
-  var positions = List<Position>()
-  for index, route in @routes {
-    invariant shows_everyone(positions, @routes[..index])
-
-    positions.append(positions_on(route))
-  }
-
-  positions.sorted_by(seen => (seen.path, seen.rider))
-}
-
-fn positions_on(route: Route) -> List<Position> {
-  claim result.size == route.traffic.riders.size
-  claim every at, rider in route.traffic.riders { shows(result[at], rider, route.path_of(rider)) }
-
-  route.traffic.riders.map(rider => position(rider, route.path_of(rider), route.traffic.course))
-}
-
-fn position(rider: Rider, path: Size, course: Course) -> Position {
-  claim shows(result, rider, path)
-
-  Pose { middle, heading, .. } = Pose.new(rider.bike, rider.front, rider.right, course)
-  Position {
-    rider: rider.id,
-    path,
-    bike: rider.bike,
-    x: middle.x,
-    y: middle.y,
-    heading,
-    speed: units.to_meters_per_second(rider.speed),
-    is_overtaking: rider.intent.pass is not none,
-  }
-}
-
 // Returns the totals for each path, in the order that the paths were given.
 export fn Junction.path_totals(self) -> List<PathTotals> {
   claim result.sum(totals => totals.outside + totals.riding + totals.finished) == @next_rider
@@ -617,34 +315,6 @@ export fn Junction.path_totals(self) -> List<PathTotals> {
   }
 
   totals
-}
-
-spec fn riders_in(totals: [PathTotals]) -> Int {
-  totals.sum(each => each.outside + each.riding + each.finished)
-}
-
-fn add_riders(route: Route, edit totals: List<PathTotals>) {
-  claim riders_in(totals) == riders_in(old totals) + route.arrived.size
-  claim totals.size == (old totals).size
-  claim every path, each in totals { each.missed_greens == (old totals)[path].missed_greens }
-
-  legs = route.itinerary.legs
-  for at, rider in route.traffic.riders {
-    invariant riders_in(totals) == riders_in(old totals) + at
-
-    totals[route.path_of(rider)].riding += 1
-  }
-
-  for index in 1..legs.size {
-    invariant riders_in(totals) == riders_in(old totals) + route.traffic.riders.size
-
-    turned = route.finished + route.traffic.riders.count(rider => rider.front > legs[index].start)
-    totals[legs[index - 1].path].turned_off += turned
-    totals[legs[index].path].turned_on += turned
-  }
-
-  totals[legs[0].path].outside += route.backlog.size
-  totals[legs[legs.size - 1].path].finished += route.finished
 }
 
 // Returns the crossings. A blockage names one by its position in this list.
