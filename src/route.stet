@@ -10,7 +10,7 @@ import ./overtaking
 import ./queue { Queue }
 import ./rider { Rider, RiderId, are_in_order, has_id }
 import ./riding
-import ./signal { Light, Signal, ends_green, line_before }
+import ./signal { Light, LightId, Signal, ends_green, line_before }
 import ./traffic { Traffic }
 import ./units { Millimeters, Speed, Tenths, nearer }
 
@@ -26,6 +26,8 @@ pub data MissedGreen {
   // When the phase ended.
   time: Tenths,
 }
+
+pub fn MissedGreen.light(self) -> LightId { LightId { path: @path, index: @signal } }
 
 pub type Route {
   pub readonly itinerary: Itinerary,
@@ -174,16 +176,13 @@ pub spec fn Route.has_waiting(self, green: MissedGreen) -> Bool {
 }
 
 spec fn is_waiting_in(each: Queue, green: MissedGreen) -> Bool {
-  (green.path, green.signal) == (each.light.path, each.light.index)
-    and each.waiting.has(green.rider)
+  green.light() == each.light.id() and each.waiting.has(green.rider)
 }
 
-// Returns the greens that would be missed if some lights turned red at this time. Each is named by
-// a path and one of its signals.
-pub fn Route.waiting_for(self, lights: Set<(Size, Size)>, time: Tenths) -> List<MissedGreen> {
+// Returns the greens that would be missed if some lights turned red at this time.
+pub fn Route.waiting_for(self, lights: Set<LightId>, time: Tenths) -> List<MissedGreen> {
   claim every green: MissedGreen {
-    result.has(green)
-      == (green.time == time and lights.has((green.path, green.signal)) and @has_waiting(green))
+    result.has(green) == (green.time == time and lights.has(green.light()) and @has_waiting(green))
   }
 
   var missed = List<MissedGreen>()
@@ -191,11 +190,11 @@ pub fn Route.waiting_for(self, lights: Set<(Size, Size)>, time: Tenths) -> List<
     invariant every green: MissedGreen {
       missed.has(green)
         == (green.time == time
-          and lights.has((green.path, green.signal))
+          and lights.has(green.light())
           and any done in @queues[..at] { is_waiting_in(done, green) })
     }
 
-    if lights.has((each.light.path, each.light.index)) {
+    if lights.has(each.light.id()) {
       missed.append(missed_by(each.waiting.keys(), each.light, time))
     }
   }
@@ -309,11 +308,7 @@ fn Route.update_queues(edit self) {
 
 // Whether a rider is waiting for a light, which may be as another route has it.
 pub fn Route.is_waiting(self, id: RiderId, light: Light) -> Bool {
-  @queues.any(
-    each => each.light.path == light.path
-      and each.light.index == light.index
-      and each.waiting.has(id)
-  )
+  @queues.any(each => each.light.id() == light.id() and each.waiting.has(id))
 }
 
 // Has those who are held up behind any of some riders wait for a light. Returns whether any are

@@ -37,6 +37,9 @@ pub fn Signal.is_green(self, time: Int) -> Bool {
   @greens.any(green => (time - green.start).floor_mod(@cycle) < green.duration)
 }
 
+// Names a light for the whole junction, by its path and which of that path's signals it is.
+pub data LightId { path: Size, index: Size }
+
 // A signal, and where it is along a route.
 pub data Light {
   // The stop line. A rider is through once their front wheel is over it.
@@ -48,6 +51,8 @@ pub data Light {
   path: Size = 0,
   index: Size = 0,
 }
+
+pub fn Light.id(self) -> LightId { LightId { path: @path, index: @index } }
 
 // Whether the step that begins at this time is the last of a green phase.
 pub spec fn ends_green(light: Light, now: Tenths) -> Bool {

@@ -8,9 +8,12 @@ import ./rider { Rider, RiderId }
 import ./route { Route }
 import ./signal { Light }
 
+// Names a route's queue for a light, by how many lights that route has before it.
+type QueueId { route: Size, lights_before: Size }
+
 pub type Tailbacks {
-  // For a route and one of its lights, those who are in that queue and bound elsewhere.
-  stuck: Map<(Size, Size), Set<RiderId>> = Map(),
+  // For each queue, those who are in it and bound elsewhere.
+  stuck: Map<QueueId, Set<RiderId>> = Map(),
 }
 
 pub fn Tailbacks.new() -> Tailbacks { Tailbacks {} }
@@ -33,10 +36,10 @@ pub fn Tailbacks.update(edit self, edit routes: List<Route>, neighbors: Neighbor
       if routes[route].is_idle() or neighbors.of(route).is_empty() { continue }
       for index in 0..routes[route].lights.size {
         light = routes[route].lights[index]
+        id = QueueId { route, lights_before: index }
         riders = lined_up(light, routes[route], neighbors.of(route), routes)
-        queued = in_queue(riders, before.get((route, index)) else Set())
-        @stuck[(route, index)] =
-          Set.of(queued.filter(each => not each.is_waiting).map(each => each.rider.id))
+        queued = in_queue(riders, before.get(id) else Set())
+        @stuck[id] = Set.of(queued.filter(each => not each.is_waiting).map(each => each.rider.id))
         if routes[route].lengthen_queue(index, queued.map(each => each.rider)) { has_grown = true }
       }
     }

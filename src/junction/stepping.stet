@@ -13,8 +13,8 @@ fn Junction.step(edit self, edit blockages: List<Blockage>) -> List<MissedGreen>
 
   // Those who have been counted are remembered for just as long as the light stays green.
   claim every green: MissedGreen {
-    is_green = phases.is_green(@signals, green.path, green.signal, old @now)
-    @phases.was_green(green.path, green.signal) == is_green
+    is_green = phases.is_green(@signals, green.light(), old @now)
+    @phases.was_green(green.light()) == is_green
       and @phases.has_counted(green)
         == (is_green and ((old @phases).has_counted(green) or phases.has_repeat(result, green)))
   }
