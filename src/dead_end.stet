@@ -91,7 +91,7 @@ fn is_held_by(other: Rider, rider: Rider, course: Course) -> Bool {
 
 // Returns the part of the width that a rider can shift in, and still stop in time and pull clear of
 // those behind.
-pub fn room_to_shift(rider: Rider, others: [Rider], course: Course) -> Span {
+pub fn safe_room(rider: Rider, others: [Rider], course: Course) -> Span {
   claim result.right <= rider.right and rider.right + rider.bike.width <= result.left
 
   var needed = rider.front + rider.speed + following.braking_distance(rider.speed)

@@ -75,7 +75,7 @@ pub fn farthest(rider: Rider, leavers: [Leaver]) -> Millimeters? {
 
 // Returns the part of some room that a rider can shift in. While both ways of a fork are in use,
 // nobody in it strays from the lines that they need, as others may be counting on that.
-pub fn room_to_shift(rider: Rider, leavers: [Leaver], room: Span) -> Span {
+pub fn room_in_fork(rider: Rider, leavers: [Leaver], room: Span) -> Span {
   claim if room.contains(rider.body()) { result.contains(rider.body()) }
 
   var allowed = room

@@ -42,7 +42,6 @@ pub data Intent {
   has_run_up: Bool = false,
   // How much wider the path is where a merging rider is, than on their way out.
   squeeze: Millimeters = 0,
-  shuffle: Shuffle = Shuffle {},
 }
 
 // On the straightened path, a rider is a rectangle that stays parallel to the direction of travel.
@@ -55,7 +54,9 @@ pub data Rider {
   front: Millimeters = 0,
   right: Millimeters = 0,
   speed: Speed = 0,
+  // Their intent is chosen afresh in each step, but they remember how they've stepped aside.
   intent: Intent = Intent {},
+  shuffle: Shuffle = Shuffle {},
   // Whether this is someone of another route, measured along the one in question.
   is_guest: Bool = false,
 }

@@ -20,7 +20,7 @@ const awareness = 70_000
 
 // Whether a rider has only moved sideways, and only toward their line.
 spec fn has_only_steered(before: Rider, after: Rider) -> Bool {
-  after == Rider { ..before, right: after.right, intent: after.intent }
+  after == Rider { ..before, right: after.right, intent: after.intent, shuffle: after.shuffle }
     and has_kept_to_line(before, after)
 }
 
@@ -50,6 +50,7 @@ pub spec fn has_earned_pass(
             ..before[at],
             right: after[at].right,
             intent: after[at].intent,
+            shuffle: after[at].shuffle,
           })
       })
 }
@@ -144,17 +145,17 @@ fn steer(edit traffic: Traffic, index: Size, stop: Millimeters?, company: Compan
     }
   }
 
-  shuffle = rider.intent.shuffle
   rider.intent = if guests.is_empty() {
     choose_intent(rider, others, traffic.riders, stop, leavers, traffic.course)
   } else {
     choose_intent(rider, others, traffic.riders + guests, stop, leavers, traffic.course)
   }
 
-  safe = dead_end.room_to_shift(rider, others, traffic.course)
-  room = shuffle.room_to_shift(rider, parting.room_to_shift(rider, company.now.leavers, safe))
+  safe = dead_end.safe_room(rider, others, traffic.course)
+  allowed = parting.room_in_fork(rider, company.now.leavers, safe)
+  room = rider.shuffle.room_while_resting(rider, allowed)
   traffic.shift(index, steering.next_right(rider, others, room), company.now.guests)
-  rider.intent.shuffle = shuffle.after(rider, traffic.riders[index].right - rider.right)
+  traffic.set_shuffle(index, rider.shuffle.after(rider, traffic.riders[index].right - rider.right))
   rider.right = traffic.riders[index].right
 
   rider.intent.keep_clear = dead_end.keep_clear(rider, others, traffic.course)

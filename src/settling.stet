@@ -21,7 +21,7 @@ pub data Shuffle {
 }
 
 // Returns the part of some room that a rider may step into.
-pub fn Shuffle.room_to_shift(self, rider: Rider, room: Span) -> Span {
+pub fn Shuffle.room_while_resting(self, rider: Rider, room: Span) -> Span {
   claim if room.contains(rider.body()) { result.contains(rider.body()) }
 
   needed = if rider.intent.merge is some(:going | :waiting) {

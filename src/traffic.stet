@@ -8,6 +8,7 @@ import ./company { Crowd }
 import ./course { Course }
 import ./parting { Leaver }
 import ./rider { Intent, Rider, fastest_walk }
+import ./settling { Shuffle }
 import ./units { Millimeters, Speed }
 
 spec fn are_apart(a: Rider, b: Rider) -> Bool {
@@ -86,6 +87,14 @@ pub fn Traffic.set_intent(edit self, index: Size, intent: Intent) {
   claim @riders == (old @riders).with_item_at(index, Rider { ..(old @riders)[index], intent })
 
   @riders[index].intent = intent
+}
+
+pub fn Traffic.set_shuffle(edit self, index: Size, shuffle: Shuffle) {
+  require index < @riders.size
+
+  claim @riders == (old @riders).with_item_at(index, Rider { ..(old @riders)[index], shuffle })
+
+  @riders[index].shuffle = shuffle
 }
 
 // Moves a rider sideways, unless a bike or an edge is in the way.
