@@ -12,6 +12,7 @@ import ./rider { Intent, Rider }
 import ./span { Span }
 import ./steering { side_gap }
 import ./units { Millimeters }
+import ./wishes { Slot, Wishes }
 
 // The narrowest place within this distance behind a rider is taken as the way in to where they are.
 const approach_length = 15_000
@@ -19,12 +20,24 @@ const approach_length = 15_000
 // Those who stand before a turn leave each other the berth that they'll need this far on.
 const into_turn = 5000
 
-// Someone who stands farther than this from a narrow way out takes long to reach it, and may hold
-// up the whole queue meanwhile.
-const within_reach = 2250
+// Before a turn, a rider stands a millimeter back for each this many that they're to one side.
+const stagger = 20
 
-// A place to stand.
-type Slot { line: Millimeters, front: Millimeters }
+// A slot's line goes on this much farther than a rider needs. Otherwise one who set off from it
+// would be using their reserve at once, and the whole row would have to wait for them.
+const slack = 100
+
+// The place that a rider is coming up to, and may have to wait in.
+type Area {
+  // How far their front wheel may go.
+  limit: Millimeters,
+  outlet: Outlet,
+  // The room where the rider is now.
+  here: Span,
+  // What riders leave between them once they stand, and what this one needs to get there.
+  spacing: Berth,
+  berth: Berth,
+}
 
 // Returns where a rider should stand. Returns none if they aren't about to stop, or have to merge
 // before they can.
@@ -41,41 +54,33 @@ pub fn choose_slot(
   if stop is none and not rider.is_rolling() { return none }
 
   horizon = rider.front + steering.sight(rider)
-  limit = min(stop else horizon, horizon)
+  area = Area.new(rider, min(stop else horizon, horizon), leavers, course)
+  straight_on = farthest_front(rider, rider.destination(), others, area)
+  if straight_on == horizon { return none }
+
+  room = area.here.hull(course.room(straight_on - rider.bike.length, straight_on))
+  wanted = Wishes {
+    way_in: course.room(rider.front - approach_length, rider.front),
+    narrowing: area.narrowing_from(room),
+    side: parting.own_side(rider, leavers, room),
+    mate: others.first_where(other => rider.is_with(other)),
+  }
+
+  band = band_to_search(rider, others, room, wanted.side, straight_on)
+  slots = slots_within(band, rider, others, area, wanted.narrowing, course)
+  best = try slots.max_by(slot => wanted.merit(rider, slot))
+  Intent { line: best.line, halt: best.front }
+}
+
+fn Area.new(rider: Rider, limit: Millimeters, leavers: [Leaver], course: Course) -> Area {
   outlet = outlet_after(limit, rider, leavers, course)
+  here = course.room(rider.rear(), rider.front)
   spacing = course.berth(rider.front, if outlet.is_turn { limit + into_turn } else { limit })
 
   // The turn doesn't keep anyone from getting into the bay, past those who stand in the way in.
-  here = course.room(rider.rear(), rider.front)
   is_outside = outlet.is_turn and here.width() + least_bay < course.room(limit, limit).width()
   berth = if is_outside { course.berth(rider.front, rider.front) } else { spacing }
-  straight_on = farthest_front(rider, rider.destination(), others, limit, berth)
-  if straight_on == horizon { return none }
-
-  room = here.hull(course.room(straight_on - rider.bike.length, straight_on))
-  var band = steering.free_band(rider, others, room, side_gap).hull(rider.body())
-
-  // A rider who's on the wrong side for their way asks to cross, while there's room for that.
-  side = parting.own_side(rider, leavers, room)
-  can_cross = rider.is_rolling() and straight_on - rider.front > bend.passing
-  if side is some(own) and can_cross and not own.contains(rider.body()) { band = band.hull(own) }
-
-  lead = lead_needed(rider, limit, course)
-  exit = course.room(limit - rider.bike.length, limit + lead)
-
-  // The first rider goes right up to the stop. From a bay short of it, they might never get past a
-  // green light that's followed closely by a red one.
-  is_first = not others.any(other => rider.is_behind(other) and other.front <= limit)
-  narrowing = if outlet.span.contains(room) and not outlet.is_turn { none } else { some(outlet) }
-  slots = lines_to_try(rider, others, band, exit, narrowing, spacing)
-    .filter_map(line => slot_on(rider, line, others, limit, lead, berth, course))
-    .map(slot => if outlet.is_turn { staggered(slot, rider, outlet.span) } else { slot })
-    .filter(slot => not is_first or slot.front == limit)
-
-  approach = course.room(rider.front - approach_length, rider.front)
-  mate = others.first_where(other => rider.is_with(other))
-  best = try slots.max_by(slot => merit(rider, slot, approach, narrowing, side, mate))
-  Intent { line: best.line, halt: best.front }
+  Area { limit, outlet, here, spacing, berth }
 }
 
 fn outlet_after(stop: Millimeters, rider: Rider, leavers: [Leaver], course: Course) -> Outlet {
@@ -89,17 +94,58 @@ fn outlet_after(stop: Millimeters, rider: Rider, leavers: [Leaver], course: Cour
   )
 }
 
+// Returns the way out, unless riders can go straight on through it from anywhere in some room.
+fn Area.narrowing_from(self, room: Span) -> Outlet? {
+  if @outlet.span.contains(room) and not @outlet.is_turn { none } else { @outlet }
+}
+
+// Returns the part of some room that a rider can get to. One who's on the wrong side for their way
+// also asks to cross, if they could still ride far enough on for that.
+fn band_to_search(
+  rider: Rider,
+  others: [Rider],
+  room: Span,
+  side: Span?,
+  straight_on: Millimeters,
+) -> Span {
+  band = steering.free_band(rider, others, room, side_gap).hull(rider.body())
+  own = side else return band
+  can_cross = rider.is_rolling() and straight_on - rider.front > bend.passing
+  if can_cross and not own.contains(rider.body()) { band.hull(own) } else { band }
+}
+
+// Returns the places in a band that a rider could take.
+fn slots_within(
+  band: Span,
+  rider: Rider,
+  others: [Rider],
+  area: Area,
+  narrowing: Outlet?,
+  course: Course,
+) -> List<Slot> {
+  Area { limit, outlet, .. } = area
+  lead = lead_needed(rider, limit, course)
+  exit = course.room(limit - rider.bike.length, limit + lead)
+
+  // The first rider goes right up to the stop. From a bay short of it, they might never get past a
+  // green light that's followed closely by a red one.
+  is_first = not others.any(other => rider.is_behind(other) and other.front <= limit)
+  lines_to_try(rider, others, band, exit, narrowing, area.spacing)
+    .filter_map(line => slot_on(rider, line, others, area, lead, course))
+    .map(slot => if outlet.is_turn { staggered(slot, rider, outlet.span) } else { slot })
+    .filter(slot => not is_first or slot.front == limit)
+}
+
 // On a bend, whoever is behind gives way, by however little. So a row stands a few centimeters back
 // toward its sides, and sets off from the inside out.
 fn staggered(slot: Slot, rider: Rider, exit: Span) -> Slot {
   aside = exit.overhang(rider.body_at(slot.line))
-  Slot { ..slot, front: max(slot.front - aside / 20, rider.front) }
+  Slot { ..slot, front: max(slot.front - aside / stagger, rider.front) }
 }
 
-// How far the line of a slot has to go on. With no slack, a rider who set off from it would be
-// using their reserve at once, and the whole row would have to wait for them.
+// Returns how far the line of a slot has to go on beyond it.
 fn lead_needed(rider: Rider, limit: Millimeters, course: Course) -> Millimeters {
-  dead_end.clear_of(limit, rider, course) - limit + 100
+  dead_end.clear_of(limit, rider, course) - limit + slack
 }
 
 // The lines that waste no width: hard against another rider, or an edge of the band or of the exit,
@@ -133,16 +179,10 @@ fn lines_to_try(
 }
 
 // Returns how far a rider could get within a span, once those ahead have stopped.
-fn farthest_front(
-  rider: Rider,
-  span: Span,
-  others: [Rider],
-  limit: Millimeters,
-  berth: Berth,
-) -> Millimeters {
-  var front = limit
+fn farthest_front(rider: Rider, span: Span, others: [Rider], area: Area) -> Millimeters {
+  var front = area.limit
   for other in others {
-    taken = other.destination().widened(berth.beside(rider, other))
+    taken = other.destination().widened(area.berth.beside(rider, other))
     if not rider.is_behind(other) or not taken.overlaps(span) { continue }
 
     if other.intent.halt is none and other.is_rolling() { continue }
@@ -158,22 +198,21 @@ fn slot_on(
   rider: Rider,
   line: Millimeters,
   others: [Rider],
-  limit: Millimeters,
+  area: Area,
   lead: Millimeters,
-  berth: Berth,
   course: Course,
 ) -> Slot? {
   body = rider.body_at(line)
 
   // For a bay that's still ahead, they ride on, and turn in behind anyone who's in the way.
-  is_bay_ahead = not course.room(rider.rear(), rider.front).contains(body)
+  is_bay_ahead = not area.here.contains(body)
   turn = if is_bay_ahead {
-    farthest_front(rider, body.hull(rider.body()), others, limit, berth)
+    farthest_front(rider, body.hull(rider.body()), others, area)
   } else {
     rider.front
   }
 
-  needed = farthest_front(rider, body, others, limit, berth) + lead
+  needed = farthest_front(rider, body, others, area) + lead
   front = (course.end_of(body, turn, needed) else needed) - lead
 
   turned = min(turn, front)
@@ -183,46 +222,4 @@ fn slot_on(
 
   fits = course.room(turned - rider.bike.length, front + lead).contains(body)
   if fits and front >= rider.front { Slot { line, front } } else { none }
-}
-
-// Riders want to be far forward, but give up a row to be beside a companion. Where that makes
-// little difference, they fill the area from the sides, which leaves the way in open for others.
-// They'd rather not stand astride two files of a narrowing ahead, and give up a row to avoid that
-// before a turn. They give up at least as much to be on their own side of a fork. They also give up
-// some ground to be within reach of a narrow way out.
-fn merit(
-  rider: Rider,
-  slot: Slot,
-  approach: Span,
-  narrowing: Outlet?,
-  side: Span?,
-  mate: Rider?,
-) -> Int {
-  body = rider.body_at(slot.line)
-  company = if mate is some(other) and is_beside(rider, slot, other) { 3000 } else { 0 }
-  aside = (body.middle() - approach.middle()).abs()
-  effort = (slot.line - rider.right).abs()
-  astride = match narrowing {
-    some(way) if way.is_astride(body) => if way.is_turn { 2500 } else { 500 }
-    else => 0
-  }
-
-  astray = if side is some(own) and not own.contains(body) {
-    2500 + 2 * own.overhang(body)
-  } else {
-    0
-  }
-
-  remote = match narrowing {
-    some(way) if way.is_bottleneck() => 2 * max(way.span.overhang(body) - within_reach, 0)
-    else => 0
-  }
-
-  8 * (slot.front + company - astride - astray - remote) + 2 * aside - effort
-}
-
-fn is_beside(rider: Rider, slot: Slot, other: Rider) -> Bool {
-  halt = other.intent.halt else return false
-  (halt - slot.front).abs() < rider.bike.length / 2
-    and rider.body_at(slot.line).widened(steering.elbow_room).overlaps(other.destination())
 }
