@@ -1,6 +1,7 @@
 import math { pi }
 import ./src/samples {
-  along_axis, between, eastward, narrowing_turn, right_turn, section, straight, with_bay,
+  along_axis, around_bend, between, eastward, narrowing_turn, quarter_turn, section, straight,
+  with_bay,
 }
 
 fn is_near(a: F64, b: F64) -> Bool { (a - b).abs() < 0.002 }
@@ -70,14 +71,19 @@ test "two layouts with the same seed get the same riders" {
   expect bikes_after_a_minute(2.0) == bikes_after_a_minute(4.0)
 }
 
-fn signal_at(stop_line: Size, start: Tenths, duration: Tenths) -> Signal {
-  Signal { stop_line, cycle: 600, greens: [Green { start, duration }] }
+// The times are in tenths of a second, from the start of the cycle.
+fn green_between(start: Tenths, end: Tenths) -> List<Green> {
+  [Green { start, duration: end - start }]
+}
+
+fn signal_at(stop_line: Size, start: Tenths, end: Tenths, cycle: Cycle = 600) -> Signal {
+  Signal { stop_line, cycle, greens: green_between(start, end) }
 }
 
 // A path with a stop line at x = 40, whose light turns green halfway through each minute.
 fn signaled(width: F64, green: Tenths) -> CyclePath {
   outline = eastward([(0.0, 0.0, width), (40.0, 0.0, width), (60.0, 0.0, width)])
-  CyclePath { outline, signals: [signal_at(1, 300, green)] }
+  CyclePath { outline, signals: [signal_at(1, 300, 300 + green)] }
 }
 
 test "a rider waits at the line while the light is red, and sets off when it turns green" {
@@ -160,25 +166,16 @@ test "a bay on either side fills up, though the path is narrow again right after
     (40.0, right, left),
     (40.5, 0.0, 2.0),
   ])
-  standing = queue_on(CyclePath { outline, signals: [signal_at(3, 300, 100)] })
+  standing = queue_on(CyclePath { outline, signals: [signal_at(3, 300, 400)] })
   expect standing.size == 12 and standing.all(seen => seen.x > 33.0)
-}
-
-// A 2 m path with a bay before its stop line at x = 0. It's back to 2 m at `end`.
-fn path_with_bay(width: F64, end: F64, cycle: Tenths, green_start: Tenths) -> CyclePath {
-  widths = [(-80.0, 2.0), (-7.0, 2.0), (-6.5, width), (0.0, width), (end, 2.0), (50.0, 2.0)]
-  CyclePath {
-    outline: eastward(widths.map(((x, across)) => (x, -across / 2.0, across / 2.0))),
-    signals: [
-      Signal { stop_line: 3, cycle, greens: [Green { start: green_start, duration: 150 }] },
-    ],
-  }
 }
 
 test "a bay fills up at red, and lets nearly as many through a green as the plain path" {
   (width, end, least_in_bay, least_through) =
     each((2.0, 0.5, 6, 24), (6.0, 0.5, 15, 20), (6.0, 3.0, 15, 20), (6.0, 8.0, 15, 20))
-  var junction = Junction.new([path_with_bay(width, end, 1800, 900)])
+  outline = with_bay(-width / 2.0, width / 2.0, start: -80.0, bay_end: end, end: 50.0)
+  var junction =
+    Junction.new([CyclePath { outline, signals: [signal_at(3, 900, 1050, cycle: 1800)] }])
   for _ in 0..40 { _ = junction.add_rider(0, :ordinary, 5.0) }
   red = junction.advance(899).positions
   expect red.count(seen => seen.speed == 0.0 and seen.x - 0.95 >= -6.5) >= least_in_bay
@@ -198,7 +195,7 @@ test "a waiting area holds as many if the path is drawn 3 cm to one side just af
 // right edge they reach.
 fn reach_of_queue(width: F64) -> F64 {
   outline = eastward([(-60.0, 0.0, 2.0), (0.0, 0.0, width), (30.0, 0.0, 2.0)])
-  var junction = Junction.new([CyclePath { outline, signals: [signal_at(1, 450, 150)] }], 1)
+  var junction = Junction.new([CyclePath { outline, signals: [signal_at(1, 450, 600)] }], 1)
   for _ in 0..12 { _ = junction.add_rider(0, :ordinary, 5.0) }
   reaches = junction.advance(449).positions.map(seen => seen.y + half_extent(seen, pi / 2.0))
   reaches.max() else panic("they're waiting")
@@ -518,15 +515,26 @@ fn overlap(a: Position, b: Position) -> F64 {
   least
 }
 
+// Takes one step, in which no two bikes may overlap by more than some distance.
+fn checked_step(edit junction: Junction, most_overlap: F64 = 0.1) -> Frame {
+  frame = junction.advance(1)
+  for index, seen in frame.positions {
+    for other in frame.positions[..index] {
+      if (seen.x - other.x).abs() < 3.0 { expect overlap(seen, other) <= most_overlap }
+    }
+  }
+
+  frame
+}
+
 // Runs until everyone has finished, and returns the paths of those who had to slow down.
 fn ride_out(edit junction: Junction, most_overlap: F64 = 0.0) -> List<Size> {
   var slowed = List<Size>()
   while junction.path_totals().any(totals => totals.outside + totals.riding > 0) {
-    frame = junction.advance(1)
+    frame = checked_step(edit junction, most_overlap)
     expect frame.time < 2400
-    for index, seen in frame.positions {
+    for seen in frame.positions {
       if seen.speed < 5.0 { slowed.push_unique(seen.path) }
-      for other in frame.positions[..index] { expect overlap(seen, other) <= most_overlap }
     }
   }
 
@@ -561,7 +569,7 @@ test "a rider whose side path begins at the main path stays outside until it's c
 
 test "a rider who stands across the mouth of a side path blocks it" {
   outline = eastward([(-20.0, 0.0, 2.0), (1.5, 0.0, 2.0), (20.0, 0.0, 2.0)])
-  signal = Signal { stop_line: 1, cycle: 900, greens: [Green { start: 600, duration: 300 }] }
+  signal = signal_at(1, 600, 900, cycle: 900)
   var junction = Junction.new([
     CyclePath { outline, signals: [signal], priority: 1 },
     path_between((0.0, -20.0), (0.0, 0.0)),
@@ -601,20 +609,9 @@ test "a path that ends 3 m short of another, or lies beside it, doesn't cross it
   expect Junction.new([main_path(), other]).crossing_totals() == []
 }
 
-// A path that runs 50 m east, turns a quarter left in six pieces, and runs 40 m north.
-fn around_bend(radius: F64, width: F64) -> List<Section> {
-  (inner, outer) = (radius - width / 2.0, radius + width / 2.0)
-  bend = List.filled_by(7, index => {
-    angle = F64(15 * index).to_radians()
-    section(inner * angle.sin(), -inner * angle.cos(), outer * angle.sin(), -outer * angle.cos())
-  })
-
-  [section(-50.0, -inner, -50.0, -outer)] + bend + [section(inner, 40.0, outer, 40.0)]
-}
-
 test "bikes in a queue on a bend don't stand on top of each other" {
-  signal = Signal { stop_line: 7, cycle: 1200, greens: [Green { start: 900, duration: 300 }] }
-  outline = around_bend(each(3.0, 5.0), 2.5)
+  signal = signal_at(7, 900, 1200, cycle: 1200)
+  outline = around_bend(each(1.75, 3.75), 2.5, -50.0, 40.0)
   var junction = Junction.new([CyclePath { outline, signals: [signal] }])
   for _ in 0..20 { _ = junction.add_rider(0, :ordinary, 5.0) }
   _ = ride_out(edit junction, most_overlap: 0.1)
@@ -657,7 +654,7 @@ test "one rider too many blocks the other path until the light turns green" {
 test "a rider gets past two lights that are close together and never green at once" {
   outline = eastward([(0.0, 0.0, 3.0), (30.0, 0.0, 3.0), (30.5, 1.0, 2.0), (40.0, 1.0, 2.0)])
   var junction =
-    Junction.new([CyclePath { outline, signals: [signal_at(1, 200, 100), signal_at(2, 400, 100)] }])
+    Junction.new([CyclePath { outline, signals: [signal_at(1, 200, 300), signal_at(2, 400, 500)] }])
   _ = junction.add_rider(0, each(Bike.all), 5.0)
   expect junction.advance(600).positions.is_empty()
 }
@@ -686,7 +683,7 @@ test "at a slanted stop line on the edge of another path, all of a bike waits sh
 test "a rider who's held up just short of a slanted stop line misses the green, and waits for the next" {
   outline = [0.0, 40.0, 42.4, 60.0].map(x => section(x + 0.5, 1.0, x - 0.5, 0.0))
   var junction =
-    Junction.new([CyclePath { outline, signals: [signal_at(1, 0, 300), signal_at(2, 400, 100)] }])
+    Junction.new([CyclePath { outline, signals: [signal_at(1, 0, 300), signal_at(2, 400, 500)] }])
   for _ in 0..2 { _ = junction.add_rider(0, :ordinary, 5.0) }
 
   // The first waits at the second light, which leaves the other's wheel 25 cm short of the line.
@@ -700,7 +697,7 @@ test "a rider who's held up just short of a slanted stop line misses the green, 
 test "a rider gets past two slanted stop lines at the very start of a path" {
   outline = [0.0, 0.4, 20.0].map(x => section(x + 2.0, 2.0, x, 0.0))
   var junction =
-    Junction.new([CyclePath { outline, signals: [signal_at(0, 200, 100), signal_at(1, 400, 100)] }])
+    Junction.new([CyclePath { outline, signals: [signal_at(0, 200, 300), signal_at(1, 400, 500)] }])
   _ = junction.add_rider(0, :cargo, 5.0)
   expect junction.advance(600).positions.is_empty()
 }
@@ -750,7 +747,7 @@ fn fork_paths(width: F64 = 2.0) -> List<CyclePath> {
   end = section(7.0 + width / 2.0, -45.0, 7.0 - width / 2.0, -45.0)
   [
     CyclePath { outline: along_axis([-80.0, 0.0, 2.0, 50.0]) },
-    CyclePath { outline: right_turn((2.0, -5.0), 5.0, 0) + [end] },
+    CyclePath { outline: quarter_turn(:right, (2.0, -5.0), 4.0) + [end] },
   ]
 }
 
@@ -760,20 +757,8 @@ fn fork(paths: [CyclePath], share: F64 = 0.5) -> Junction {
   Junction.with_links(paths, [fork_branch(share)], [], 1)
 }
 
-fn with_light(
-  take paths: List<CyclePath>,
-  path: Size,
-  stop_line: Size,
-  start: Tenths,
-  end: Tenths,
-  cycle: Tenths,
-) -> List<CyclePath> {
-  paths[path].signals.push(Signal {
-    stop_line,
-    cycle,
-    greens: [Green { start, duration: end - start }],
-  })
-
+fn with_light(take paths: List<CyclePath>, path: Size, light: Signal) -> List<CyclePath> {
+  paths[path].signals.push(light)
   paths
 }
 
@@ -810,7 +795,8 @@ test "a rider who takes a branch is shown on one path and then the other, and do
 
 test "a crowd that parts just after the line loses few of its green, and nobody overlaps" {
   turner = each(0, 1)
-  var junction = fork(with_light(fork_paths(), 0, 1, 900, 1050, 1800)), missed = List<MissedGreen>()
+  var junction = fork(with_light(fork_paths(), 0, signal_at(1, 900, 1050, cycle: 1800)))
+  var missed = List<MissedGreen>()
   for id in 0..40 {
     _ = junction.add_rider_via(0, if id % 2 == turner { [1] } else { [] }, :ordinary, 5.0)
   }
@@ -832,7 +818,7 @@ test "riders wait on the side of a bay that their way leaves from, whichever sid
     CyclePath { outline: narrowing_turn(-3.0, 3.0) },
   ]
   branch = Branch { path: 1, off: 0, section: 3, share: 0.5 }
-  var junction = Junction.with_links(with_light(paths, 0, 3, 300, 450, 600), [branch], [])
+  var junction = Junction.with_links(with_light(paths, 0, signal_at(3, 300, 450)), [branch], [])
   for id in 0..10 {
     _ = junction.add_rider_via(0, if id % 2 == turner { [1] } else { [] }, :ordinary, 5.0)
   }
@@ -845,20 +831,8 @@ test "riders wait on the side of a bay that their way leaves from, whichever sid
   expect junction.advance(0).positions.all(seen => seen.x > 0.0)
 }
 
-// Takes one step, in which no two bikes may overlap by more than 10 cm.
-fn checked_step(edit junction: Junction) -> Frame {
-  frame = junction.advance(1)
-  for index, seen in frame.positions {
-    for other in frame.positions[..index] {
-      if (seen.x - other.x).abs() < 3.0 { expect overlap(seen, other) <= 0.1 }
-    }
-  }
-
-  frame
-}
-
 fn who_slows_at_join(main_priority: Int, side_priority: Int) -> List<Size> {
-  side = [section(-6.0, -47.0, -4.0, -47.0)] + right_turn((0.0, -5.0), 5.0, 90)
+  side = [section(-6.0, -47.0, -4.0, -47.0)] + quarter_turn(:right, (0.0, -5.0), 4.0, heading: 90)
   paths = [
     CyclePath { outline: along_axis([-50.0, 0.0, 50.0]), priority: main_priority },
     CyclePath { outline: side, priority: side_priority },
@@ -906,10 +880,10 @@ fn turn_into_waiting_area() -> Junction {
   paths: List<CyclePath> = [
     CyclePath { outline: along_axis([-80.0, 5.0, 12.0, 60.0]) },
     CyclePath { outline: [-60.0, -4.0, 60.0].map(y => section(0.0, y, 2.0, y)), priority: 1 },
-    CyclePath { outline: right_turn((5.0, -4.0), 4.0, 90) },
+    CyclePath { outline: quarter_turn(:right, (5.0, -4.0), 3.0, heading: 90) },
   ]
   Junction.with_links(
-    with_light(paths, 0, 2, 450, 600, 600),
+    with_light(paths, 0, signal_at(2, 450, 600)),
     [Branch { path: 2, off: 1, section: 1, share: 0.5 }],
     [Join { path: 2, onto: 0, section: 1 }],
   )
@@ -938,7 +912,7 @@ test "companions turn off a track into a waiting area that others share" {
 
 test "a fork is refused if its sections don't match, or the branch has a mix" {
   var moved = fork_paths(), mixed = fork_paths()
-  moved[1].outline = right_turn((2.0, -5.1), 5.0, 0)
+  moved[1].outline = quarter_turn(:right, (2.0, -5.1), 4.0)
   mixed[1].mix = Mix { electric: 1.0 }
   expect fork(moved) fails :bad_link(1)
   expect fork(mixed) fails :starts_on_branch(1)
@@ -957,9 +931,9 @@ test "a second branch may have the rest of the share, and no more" {
 
 test "a branch that goes on round to the start of its path is refused" {
   var paths = fork_paths()
-  paths[1].outline += right_turn((2.0, -50.0), 5.0, -90)
-    + right_turn((-80.0, -50.0), 5.0, 180)
-    + right_turn((-80.0, -5.0), 5.0, 90)
+  paths[1].outline += quarter_turn(:right, (2.0, -50.0), 4.0, heading: -90)
+    + quarter_turn(:right, (-80.0, -50.0), 4.0, heading: 180)
+    + quarter_turn(:right, (-80.0, -5.0), 4.0, heading: 90)
   expect Junction.with_links(
     paths,
     [fork_branch()],
@@ -997,7 +971,7 @@ fn missed_by(riders: [RiderId], path: Size, time: Tenths) -> List<MissedGreen> {
 }
 
 test "a queue on a branch runs back onto its path, and only those who are turning miss the green" {
-  var junction = fork(with_light(fork_paths(), 1, 6, 1200, 1250, 1800))
+  var junction = fork(with_light(fork_paths(), 1, signal_at(6, 1200, 1250, cycle: 1800)))
   for _ in 0..30 { _ = junction.add_rider_via(0, [1], :ordinary, 5.0) }
   _ = junction.add_rider_via(0, [], :ordinary, 5.0)
 
@@ -1015,7 +989,7 @@ test "a queue on a branch runs back onto its path, and only those who are turnin
 // A fork 20 m from the start, with a light 7 m along the branch that's green for too short a time
 // to use.
 fn short_fork() -> List<CyclePath> {
-  var paths = with_light(fork_paths(), 1, 6, 599, 600, 600)
+  var paths = with_light(fork_paths(), 1, signal_at(6, 599, 600))
   paths[0].outline = along_axis([-18.0, 0.0, 2.0, 12.0, 50.0])
   paths
 }
@@ -1033,8 +1007,8 @@ test "riders who are bound elsewhere don't break a queue, on the path or outside
 }
 
 test "a rider behind the queue for another light isn't waiting for their own, once its queue has gone" {
-  var paths = with_light(short_fork(), 0, 3, 3000, 3100, 3100)
-  paths[1].signals[0].greens = [Green { start: 300, duration: 200 }]
+  var paths = with_light(short_fork(), 0, signal_at(3, 3000, 3100, cycle: 3100))
+  paths[1].signals[0].greens = green_between(300, 500)
   var junction = fork(paths)
   for _ in 0..6 { _ = junction.add_rider_via(0, [1], :ordinary, 5.0) }
   for _ in 0..24 { _ = junction.add_rider_via(0, [], :ordinary, 5.0) }
@@ -1058,7 +1032,7 @@ test "a queue runs back along both of the paths that feed it" {
 
 test "a stop line on the shared section holds everyone, and its green is missed once" {
   owner: Size = each(0, 1)
-  var junction = fork(with_light(fork_paths(), owner, 2 - 2 * owner, 400, 420, 600))
+  var junction = fork(with_light(fork_paths(), owner, signal_at(2 - 2 * owner, 400, 420)))
   for id in 0..10 {
     _ = junction.add_rider_via(0, if id % 2 == 0 { [1] } else { [] }, :ordinary, 5.0)
   }
@@ -1076,19 +1050,16 @@ test "a light for those who turn is refused on the shared section, and works on 
   paths = with_light(
     [CyclePath { outline: with_bay(-1.0, 1.0) }, CyclePath { outline: narrowing_turn(-1.0, 1.0) }],
     0,
-    3,
-    450,
-    600,
-    600,
+    signal_at(3, 450, 600),
   )
   branch = Branch { path: 1, off: 0, section: 3, share: 0.5 }
   expect Junction.with_links(
-    with_light(paths, 1, 0, 100, 300, 600),
+    with_light(paths, 1, signal_at(0, 100, 300)),
     [branch],
     [],
   ) fails :lights_on_shared_section(1)
 
-  var junction = Junction.with_links(with_light(paths, 1, 1, 100, 300, 600), [branch], [])
+  var junction = Junction.with_links(with_light(paths, 1, signal_at(1, 100, 300)), [branch], [])
   _ = junction.add_rider_via(0, [], :ordinary, 5.0)
   _ = junction.add_rider_via(0, [1], :ordinary, 5.0)
   _ = junction.advance(6000)
@@ -1106,7 +1077,9 @@ test "of any paths that have lights on one section, the highest-numbered is name
     CyclePath { outline: eastward([(0.0, -1.0, 1.0), (9.0, -6.0, -4.0)]) },
   ]
   for path, shared_section in [0, 1, 1, 0] {
-    if has_light[path] { paths = with_light(paths, path, shared_section, 0, 100, 600) }
+    if has_light[path] {
+      paths = with_light(paths, path, signal_at(shared_section, 0, 100))
+    }
   }
 
   branches = [0, 3].map(path => Branch { path, off: 1, section: 1, share: 0.2 })
@@ -1122,15 +1095,15 @@ test "of any paths that have lights on one section, the highest-numbered is name
 
 test "a queue in a loop doesn't come round and stand in its own way" {
   (priority, has_light) = each((0, false), (1, true))
-  round = right_turn((0.0, -5.0), 5.0, 0)
-    + right_turn((0.0, -5.0), 5.0, -90)[1..]
-    + right_turn((-10.0, -5.0), 5.0, 180)
+  round = quarter_turn(:right, (0.0, -5.0), 4.0)
+    + quarter_turn(:right, (0.0, -5.0), 4.0, heading: -90)[1..]
+    + quarter_turn(:right, (-10.0, -5.0), 4.0, heading: 180)
     + between((-15.0, 10.0), (-15.0, 20.0))
   var paths: List<CyclePath> = [
     CyclePath { outline: along_axis([-30.0, 0.0, 20.0]), priority },
     CyclePath { outline: round },
   ]
-  if has_light { paths = with_light(paths, 1, 19, 400, 600, 600) }
+  if has_light { paths = with_light(paths, 1, signal_at(19, 400, 600)) }
   var junction =
     Junction.with_links(paths, [Branch { path: 1, off: 0, section: 1, share: 0.5 }], [])
   for id in 0..60 {
@@ -1140,11 +1113,6 @@ test "a queue in a loop doesn't come round and stand in its own way" {
   while junction.path_totals().sum(totals => totals.finished) < 60 {
     expect checked_step(edit junction).time < 6000
   }
-}
-
-// The times are in tenths of a second, from the start of the cycle.
-fn green_between(start: Tenths, end: Tenths) -> List<Green> {
-  [Green { start, duration: end - start }]
 }
 
 // A path that runs east, with a light at x = 0.
@@ -1238,7 +1206,7 @@ fn road_with_turn(owner: Size) -> Junction {
     CyclePath { outline: narrowing_turn(-1.0, 1.0) },
   ]
   branch = Branch { path: 1, off: 0, section: 1, share: 0.5 }
-  Junction.with_links(with_light(paths, owner, 1 - owner, 450, 600, 600), [branch], [])
+  Junction.with_links(with_light(paths, owner, signal_at(1 - owner, 450, 600)), [branch], [])
 }
 
 test "new times hold the riders of every route, whether or not anyone had taken it before" {
@@ -1263,16 +1231,16 @@ fn four_lights(retimed: Signal) -> Junction {
   outline = along_axis([-30.0, 0.0, 20.0, 30.0])
   beside = eastward([-30.0, 0.0, 20.0, 30.0].map(x => (x, 5.0, 7.0)))
   var junction = Junction.new([
-    CyclePath { outline: beside, signals: [signal_at(1, 100, 30), signal_at(2, 200, 20)] },
-    CyclePath { outline, signals: [signal_at(1, 150, 30), retimed] },
+    CyclePath { outline: beside, signals: [signal_at(1, 100, 130), signal_at(2, 200, 220)] },
+    CyclePath { outline, signals: [signal_at(1, 150, 180), retimed] },
   ])
   for index in 0..12 { _ = junction.add_rider(index % 2, :ordinary, 5.0) }
   junction
 }
 
 test "new times leave the stop line where it is, and the other lights as they were" {
-  var junction = four_lights(signal_at(2, 300, 100))
-  var built = four_lights(Signal { stop_line: 2, cycle: 450, greens: green_between(400, 420) })
+  var junction = four_lights(signal_at(2, 300, 400))
+  var built = four_lights(signal_at(2, 400, 420, cycle: 450))
   expect_same_frames(edit junction, edit built, 120)
   junction.set_signal_times(1, 1, 450, green_between(400, 420))
   expect_same_frames(edit junction, edit built, 1500)

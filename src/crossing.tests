@@ -1,6 +1,6 @@
 import ./network { Branch, Join }
 import ./plan { Section }
-import ./samples { along_axis, right_turn, between, eastward, section, straight }
+import ./samples { along_axis, between, eastward, quarter_turn, section, straight }
 
 // Each crossing's entry and exit on the first path, and then on the second.
 fn crossings_of(
@@ -86,14 +86,14 @@ test "paths that cross twice have two crossings" {
 }
 
 test "a branch crosses its path from their shared section on, even if it's drawn a little early" {
-  turn = right_turn((2.0 - each(0.0, 0.04), -5.0), 5.0, 0)
+  turn = quarter_turn(:right, (2.0 - each(0.0, 0.04), -5.0), 4.0)
   branch = Branch { path: 1, off: 0, section: 1, share: 0.5 }
   [found] = crossings_of(along_axis([-80.0, 2.0, 50.0]), turn, [branch]) else panic("there's one")
   expect found.0 == 82_000 and 86_300 < found.1 < 86_500
 }
 
 test "a path that joins another crosses it as far as their shared section" {
-  turn = right_turn((0.0, -5.0), 5.0, 90)
+  turn = quarter_turn(:right, (0.0, -5.0), 4.0, heading: 90)
   join = Join { path: 1, onto: 0, section: 1 }
   [found] = crossings_of(along_axis([-50.0, 0.0, 50.0]), turn, [], [join]) else panic("there's one")
   expect 45_500 < found.0 < 45_700 and found.1 == 50_000

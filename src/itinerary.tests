@@ -1,12 +1,14 @@
 import ./berth { Berth }
 import ./network { Branch, Join }
 import ./plan { Section }
-import ./samples { along_axis, eastward, layout_of, narrowing_turn, right_turn, section, with_bay }
+import ./samples {
+  along_axis, eastward, layout_of, narrowing_turn, quarter_turn, section, with_bay,
+}
 import ./units { to_meters, to_millimeters }
 
 test "a route's course follows each path in turn, with no step where their sections differ" {
   slip = each(0.0, 0.04, -0.04)
-  turn = right_turn((2.0, slip - 5.0), 5.0, 0) + [section(8.0, -45.0, 6.0, -45.0)]
+  turn = quarter_turn(:right, (2.0, slip - 5.0), 4.0) + [section(8.0, -45.0, 6.0, -45.0)]
   branch = Branch { path: 1, off: 0, section: 1, share: 0.5 }
   layout = layout_of([along_axis([-80.0, 2.0, 50.0]), turn], [branch])
   itinerary = Itinerary.new(layout.network.named_route(0, [1]), layout)

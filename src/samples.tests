@@ -59,37 +59,55 @@ pub fn between(
   })
 }
 
-// A quarter turn to the right about a place, in six pieces. The riders' heading before it is in
-// degrees, and the path is 2 m wide.
-pub fn right_turn(about: (F64, F64), radius: F64, heading: Int) -> List<Section> {
+pub type Hand = left | right
+
+// A quarter turn about a place, in six pieces, with an inside edge of some radius. The riders'
+// heading before it is in degrees. It goes evenly from the first width to the second.
+pub fn quarter_turn(
+  hand: Hand,
+  about: (F64, F64),
+  inside: F64,
+  heading: Int = 0,
+  widths: (F64, F64) = (2.0, 2.0),
+) -> List<Section> {
+  sign = if hand == :left { 1 } else { -1 }
   List.filled_by(7, index => {
-    angle = F64(heading + 90 - 15 * index).to_radians()
+    angle = F64(heading + sign * (15 * index - 90)).to_radians()
+    outside = inside + widths.0 + (widths.1 - widths.0) * F64(index) / 6.0
+    (left, right) = if hand == :left { (inside, outside) } else { (outside, inside) }
     (dx, dy) = (angle.cos(), angle.sin())
-    (outer, inner) = (radius + 1.0, radius - 1.0)
-    section(about.0 + outer * dx, about.1 + outer * dy, about.0 + inner * dx, about.1 + inner * dy)
+    section(about.0 + left * dx, about.1 + left * dy, about.0 + right * dx, about.1 + right * dy)
   })
+}
+
+// A path that runs east from some x, turns a quarter left about the origin, and runs north to some
+// y.
+pub fn around_bend(inside: F64, width: F64, start: F64, end: F64) -> List<Section> {
+  outside = inside + width
+  [section(start, -inside, start, -outside)]
+    + quarter_turn(:left, (0.0, 0.0), inside, widths: (width, width))
+    + [section(inside, end, outside, end)]
 }
 
 // A quarter turn to the right from heading east at x = 0, with an inside edge of 3 m radius. It
 // narrows from between these two edges to 2 m, and then runs south.
 pub fn narrowing_turn(right: F64, left: F64) -> List<Section> {
-  center = right - 3.0
-  bend = List.filled_by(7, index => {
-    angle = F64(15 * index).to_radians()
-    outer = 5.0 + (left - right - 2.0) * F64(6 - index) / 6.0
-    (dx, dy) = (angle.sin(), angle.cos())
-    section(outer * dx, center + outer * dy, 3.0 * dx, center + 3.0 * dy)
-  })
-
-  bend + [section(5.0, -45.0, 3.0, -45.0)]
+  quarter_turn(:right, (0.0, right - 3.0), 3.0, widths: (left - right, 2.0))
+    + [section(5.0, -45.0, 3.0, -45.0)]
 }
 
 // A path that's 2 m wide and runs east along the x axis, with a bay between these two edges. Its
-// fourth section is at x = 0, where the bay begins to narrow, and is 40 m along.
-pub fn with_bay(right: F64, left: F64) -> List<Section> {
-  along_axis([-40.0, -7.0])
+// fourth section is at x = 0, where the bay begins to narrow.
+pub fn with_bay(
+  right: F64,
+  left: F64,
+  start: F64 = -40.0,
+  bay_end: F64 = 16.0,
+  end: F64 = 60.0,
+) -> List<Section> {
+  along_axis([start, -7.0])
     + eastward([(-6.5, right, left), (0.0, right, left)])
-    + along_axis([16.0, 60.0])
+    + along_axis([bay_end, end])
 }
 
 // A path that's 2 m wide and runs east along the x axis, with a section at each of these places.

@@ -2,7 +2,8 @@ import ./itinerary { Layout }
 import ./network { Branch, Join }
 import ./plan { Section }
 import ./samples {
-  along_axis, between, eastward, layout_of, narrowing_turn, right_turn, section, standing, with_bay,
+  along_axis, between, eastward, layout_of, narrowing_turn, quarter_turn, section, standing,
+  with_bay,
 }
 
 fn way(layout: Layout, path: Size, branches: [Size] = []) -> Itinerary {
@@ -15,7 +16,7 @@ fn turn() -> Layout {
     [
       along_axis([-80.0, 5.0, 60.0]),
       [-60.0, -4.0, 60.0].map(y => section(0.0, y, 2.0, y)),
-      right_turn((5.0, -4.0), 4.0, 90),
+      quarter_turn(:right, (5.0, -4.0), 3.0, heading: 90),
     ],
     [Branch { path: 2, off: 1, section: 1, share: 0.5 }],
     [Join { path: 2, onto: 0, section: 1 }],
@@ -60,9 +61,9 @@ test "a rider who changes paths inside a crossing doesn't take turns with those 
 }
 
 test "a route that comes round and crosses its first path takes turns with itself" {
-  round = right_turn((0.0, -5.0), 5.0, 0)
-    + right_turn((0.0, -5.0), 5.0, -90)[1..]
-    + right_turn((-10.0, -5.0), 5.0, 180)
+  round = quarter_turn(:right, (0.0, -5.0), 4.0)
+    + quarter_turn(:right, (0.0, -5.0), 4.0, heading: -90)[1..]
+    + quarter_turn(:right, (-10.0, -5.0), 4.0, heading: 180)
     + between((-15.0, 10.0), (-15.0, 20.0))
   layout = layout_of(
     [along_axis([-40.0, 0.0, 40.0]), round],
