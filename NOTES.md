@@ -48,6 +48,7 @@ These are the ones that neither SPEC.md nor README.md gives.
 ### Links and routes
 - The two sections of a link have to match within 4 cm at both edges. A path has at most one link of each kind, and nobody can start on a branch.
 - Links are refused as a loop even if a share of 0 would keep everyone off it. A mix or a rider is refused if the bike could be sent along a route that's too narrow for it.
+- If several paths have faults and there are no links, the first of those paths is named. With any link, every outline and stop line is checked before any mix.
 - A stop line on a shared section holds everyone who rides over it, whichever path lists it.
 - A junction is refused if more than one path has a light on the same shared section, and the highest-numbered of them is named. A light for those who turn needs a section of its own.
 - Each rider's whole route is drawn as they arrive, and companions share one. Routes depend on the seed and the shares, and not on widths, lights or priorities. The viewer may name a rider's branches instead, in any order, and whatever their shares.

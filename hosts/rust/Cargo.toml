@@ -2,6 +2,7 @@
 name = "waiting_area"
 version = "0.1.0"
 edition = "2021"
+default-run = "waiting_area"
 
 [dependencies]
 stet_junction = { path = "../../dist/rust" }

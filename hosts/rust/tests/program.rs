@@ -1,4 +1,4 @@
-//! Runs the built caller.
+//! Runs the built caller, and the example in README.md.
 
 use std::process::{Command, Output};
 use stet_junction::Junction;
@@ -23,7 +23,7 @@ fn a_wider_waiting_area_serves_the_same_riders_better() {
     assert!(narrow[2] > 10.0 * wide[2], "missed greens: {rows:?}");
     assert!(narrow[3] > 10.0 * wide[3], "time blocked: {rows:?}");
 
-    // README.md quotes these.
+    // A change in how riders behave shows up here first.
     let results: Vec<_> = rows.iter().map(|row| (row[2] as u32, row[3] as u32)).collect();
     assert_eq!(results, [(3252, 2176), (267, 938), (115, 281), (37, 46), (37, 45)]);
 }
@@ -64,4 +64,15 @@ fn an_impossible_width_is_explained() {
     let output = run(&["0.8", "10"]);
     assert_eq!(output.status.code(), Some(1));
     assert_eq!(output.stderr, b"path 0 is too narrow for cargo bikes\n");
+}
+
+#[test]
+fn the_example_in_the_readme_runs_as_shown() {
+    let readme = include_str!("../../../README.md");
+    assert!(readme.contains(&format!("```rust\n{}```", include_str!("../src/bin/compare.rs"))));
+
+    let output = Command::new(env!("CARGO_BIN_EXE_compare")).output().unwrap();
+    let printed = String::from_utf8(output.stdout).unwrap();
+    let indented: String = printed.lines().map(|line| format!("    {line}\n")).collect();
+    assert!(readme.contains(&format!("It prints:\n\n{indented}\n")), "{printed}");
 }

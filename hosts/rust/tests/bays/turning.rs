@@ -63,7 +63,7 @@ fn a_bay_with_a_branch_costs_at_most_a_fifth_for_other_seeds_shares_sides_and_pl
     }
 }
 
-/// README.md quotes these.
+/// README.md's warnings about forks go by these.
 #[test]
 #[ignore = "slow/hosts.sh runs this"]
 fn on_a_two_meter_path_a_bay_before_a_turn_gains_little_unless_everyone_turns() {

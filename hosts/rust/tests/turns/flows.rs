@@ -71,7 +71,7 @@ fn companions_from_a_mix_share_a_route() {
         .all(|path| riders.values().filter(|rider| rider.1 == *path).count() > 80));
 }
 
-/// README.md quotes these.
+/// README.md's warnings about forks go by these.
 #[test]
 #[ignore = "slow/hosts.sh runs this"]
 fn a_branch_costs_a_wide_path_more_of_its_flow() {
