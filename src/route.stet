@@ -27,7 +27,11 @@ pub data MissedGreen {
   time: Tenths,
 }
 
-pub fn MissedGreen.light(self) -> LightId { LightId { path: @path, index: @signal } }
+pub fn MissedGreen.light(self) -> LightId {
+  claim result.path == @path and result.index == @signal
+
+  LightId { path: @path, index: @signal }
+}
 
 pub type Route {
   pub readonly itinerary: Itinerary,

@@ -52,7 +52,11 @@ pub data Light {
   index: Size = 0,
 }
 
-pub fn Light.id(self) -> LightId { LightId { path: @path, index: @index } }
+pub fn Light.id(self) -> LightId {
+  claim result.path == @path and result.index == @index
+
+  LightId { path: @path, index: @index }
+}
 
 // Whether the step that begins at this time is the last of a green phase.
 pub spec fn ends_green(light: Light, now: Tenths) -> Bool {
